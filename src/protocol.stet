@@ -1,0 +1,42 @@
+// The wire format. A call is one line of JSON, and so is each event that answers it.
+import format { Flat }
+import json { Json }
+import ./plan { Name, Plan }
+import ./refusal { Refusal, refuse }
+
+// The client numbers its calls, and each event carries the number of the call that it answers.
+// The range is what every JSON reader keeps exact.
+pub type CallId = Int where 0 <= it < 1 << 53
+
+pub data Upload { name: Name, plan: Plan }
+
+pub type Call = upload(Upload)
+Call is Json { tag = :member("call") }
+
+data Envelope is Json { id: CallId }
+data Request is Json { id: CallId, call: Flat<Call> }
+
+// Returns none if the line isn't from a client of this protocol.
+pub fn read_id(line: [u8]) -> CallId? { json.try_decode<Envelope>(try line.utf8())?.id }
+
+// A misspelled field is refused, since ignoring one could drop a prerequisite.
+pub fn read_call(line: [u8]) -> Call fails Refusal {
+  request = json.decode_strict<Request>(line) catch e { refuse(:bad_call, "{e}") }
+  request.call.value
+}
+
+// Every call ends with exactly one `done` or `refused`.
+type Kind = done | refused
+
+data Event<T> { id: CallId?, event: Kind, body: Flat<T> }
+
+Event<T: Json> is Json
+
+fn event<T: Json + Copy + Owned>(id: CallId?, kind: Kind, take body: T) -> Text {
+  json.encode(Event { id, event: kind, body: Flat(body) }) + "\n"
+}
+
+pub fn done<T: Json + Copy + Owned>(id: CallId, take body: T) -> Text { event(id, :done, body) }
+
+// A refusal with no id is about the whole connection, which then closes.
+pub fn refused(id: CallId?, refusal: Refusal) -> Text { event(id, :refused, refusal) }

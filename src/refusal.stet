@@ -1,0 +1,14 @@
+// Why a call wasn't carried out. A client acts on the code, and a person reads the message.
+import json { Json }
+
+pub type Code =
+  | bad_call  // it isn't a call, or one of its fields is missing or out of range
+  | conflict  // the saved plan isn't the revision that the call was based on
+  | full      // the server has no room for it
+  | unsure    // the disk failed, and the write may or may not have been saved
+
+pub data Refusal is Json { code: Code, message: Text }
+
+pub fn refuse(code: Code, take message: Text) -> never fails Refusal {
+  fail Refusal { code, message }
+}
