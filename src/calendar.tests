@@ -1,4 +1,4 @@
-fn march(day: Int) -> Date { Date.of(2027, 3, day) else panic("it's a day in March") }
+import ./samples { march }
 
 // 2027-03-01 is a Monday.
 fn first_ten_days(crew: Crew) -> List<Int> { crews_by_day(crew, march(1).day_number(), 10) }

@@ -51,6 +51,14 @@ test "a call with a bad field is refused, and the connection stays open" {
   })
 }
 
+test "a plan that contradicts itself isn't saved" {
+  with_server(() => {
+    expect code_of(send("a", upload(two_surveys.replace(`["clinic-survey"]`, `["x"]`))))
+      == "bad_plan"
+    expect send("a", upload()).contains(`"event":"done"`)
+  })
+}
+
 test "a line that isn't a call closes the connection, and the lines after it aren't run" {
   with_server(() => {
     reply = write_bytes("stranger", "HELLO\n{upload()}\n", 1s)

@@ -3,6 +3,7 @@ import json { Json }
 
 pub type Code =
   | bad_call  // it isn't a call, or one of its fields is missing or out of range
+  | bad_plan  // the plan contradicts itself
   | conflict  // the saved plan isn't the revision that the call was based on
   | full      // the server has no room for it
   | unsure    // the disk failed, and the write may or may not have been saved

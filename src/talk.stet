@@ -4,6 +4,7 @@ import net
 import server/listener
 import ./protocol { CallId }
 import ./refusal { Code, Refusal }
+import ./resolve { resolve }
 import ./state
 
 const max_line_size = 16 << 20
@@ -32,7 +33,10 @@ data Receipt is Json { revision: state.Revision }
 
 fn answer(id: CallId, line: [u8]) -> Text {
   match protocol.read_call(line) {
-    :upload(upload) => protocol.done(id, Receipt { revision: state.save(upload.name, upload.plan) })
+    :upload(upload) => {
+      _ = resolve(upload.plan)
+      protocol.done(id, Receipt { revision: state.save(upload.name, upload.plan) })
+    }
   }
 }
 

@@ -1,0 +1,28 @@
+// Plans that the tests of several modules share.
+import time { Date }
+import ./plan { Crew, CrewsNeeded, Name, Plan, Program, Task, WorkingDays }
+
+// 2027-03-01 is a Monday.
+pub fn march(day: Int) -> Date { Date.of(2027, 3, day) else panic("it's a day in March") }
+
+pub fn survey(name: Name, program: Name, days: WorkingDays, after: [Name] = []) -> Task {
+  Task { name, program, days, crews: Map<Name, CrewsNeeded>.of_pairs([("surveyors", 1)]), after }
+}
+
+pub fn milestone(name: Name, program: Name, after: [Name]) -> Task {
+  Task { name, program, days: 0, after }
+}
+
+// Two programs each need the only surveyor for a week, and the school matters more.
+pub fn two_surveys() -> Plan {
+  Plan {
+    today: march(1),
+    crews: [Crew { name: "surveyors", count: 1 }],
+    programs: [Program { name: "school", priority: 2 }, Program { name: "clinic" }],
+    tasks: [
+      survey("clinic-survey", "clinic", 5),
+      milestone("clinic-ready", "clinic", ["clinic-survey"]),
+      survey("school-survey", "school", 5),
+    ],
+  }
+}
