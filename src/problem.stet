@@ -29,3 +29,29 @@ pub data Problem {
       and every need in task.needs { need.crew < on_duty.size }
       and every prerequisite in task.after { prerequisite < tasks.size }
   }
+
+// When one task is done. `end` is the day after its last working day, and a milestone, which has
+// none, ends as it starts.
+pub data Booking { start: Day, end: Day, days: List<Day> }
+  where start <= end
+    and every day in days { start <= day < end }
+    and every i in 1..days.size { days[i - 1] < days[i] }
+
+// Returns a need of the task that the calendar can't meet on that day, even if nothing else is
+// going on. The task pauses on such a day, which is called a calendar gap.
+pub fn Problem.calendar_gap(self, task: Task, day: Day) -> Need? {
+  task.needs.first_where(need => @on_duty[need.crew][day] < need.count)
+}
+
+// Books a task on the first days from `from` on that its calendars allow. Returns none if they run
+// out.
+pub fn Problem.booking_from(self, task: Task, from: Day) -> Booking? {
+  var days = List<Day>(), end = from
+  while days.size < task.days {
+    if end >= @horizon { return none }
+    if @calendar_gap(task, end) is none { days.push(end) }
+    end += 1
+  }
+
+  Booking { start: days.first() else from, end, days }
+}
