@@ -1,0 +1,81 @@
+// Places tasks one at a time, keeping count of the crews that are still free on each day.
+import ./problem { Day, Problem, Task, TaskId }
+
+// When each task starts and ends, by TaskId. Nothing has checked these yet.
+pub data Dates { starts: List<Day>, ends: List<Day> }
+
+// The task's crews aren't free for long enough before the horizon.
+pub data NoRoom { task: TaskId }
+
+pub type Board { problem: read Problem, free: List<List<Int>>, booked_until: Day = 0 }
+
+pub fn Board.new(problem: Problem) -> Board { Board { problem, free: problem.on_duty } }
+
+// Starts each task as early as the ones before it allow. A task has to come after its
+// prerequisites in `order`.
+pub fn Board.shift_earlier(edit self, order: [TaskId]) -> Dates fails NoRoom {
+  @clear()
+  var dates = Dates { starts: List.filled(order.size, 0), ends: List.filled(order.size, 0) }
+  for id in order {
+    task = @problem.tasks[id]
+    var ready = max(@problem.today, task.permit)
+    for before in task.after { ready = max(ready, dates.ends[before]) }
+
+    (start, end) = @earliest_opening(task, ready) else fail NoRoom { task: id }
+    @book(task, start, end)
+    dates.starts[id] = start
+    dates.ends[id] = end
+  }
+
+  dates
+}
+
+type Outlook = open | gap | taken
+
+fn Board.outlook(self, task: Task, day: Day) -> Outlook {
+  var outlook = Outlook.open
+  for need in task.needs {
+    if @problem.on_duty[need.crew][day] < need.count { return :gap }
+    if @free[need.crew][day] < need.count { outlook = :taken }
+  }
+
+  outlook
+}
+
+// A task pauses for a calendar gap, but not for other work, so a day that's taken ends a run.
+fn Board.earliest_opening(self, task: Task, ready: Day) -> (Day, Day)? {
+  if ready > @problem.horizon { return none }
+  var start = ready, end = ready, run = 0
+  while run < task.days {
+    if end == @problem.horizon { return none }
+    match @outlook(task, end) {
+      :open => {
+        if run == 0 { start = end }
+        run += 1
+      }
+      :gap => {}
+      :taken => run = 0
+    }
+
+    end += 1
+  }
+
+  (start, end)
+}
+
+fn Board.book(edit self, task: Task, start: Day, end: Day) {
+  for day in start..end {
+    if @problem.calendar_gap(task, day) is not none { continue }
+    for need in task.needs { @free[need.crew][day] -= need.count }
+  }
+
+  @booked_until = max(@booked_until, end)
+}
+
+fn Board.clear(edit self) {
+  for crew, counts in @problem.on_duty {
+    @free[crew][..@booked_until].copy_from(counts[..@booked_until])
+  }
+
+  @booked_until = 0
+}
