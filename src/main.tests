@@ -28,11 +28,28 @@ fn upload(plan: Str = two_surveys) -> Text {
 
 fn code_of(event: Str) -> Text { json.parse(event).at("code").text() }
 
-test "an uploaded plan survives a power failure" {
+const show = `{"id": 2, "call": "schedule", "name": "capital"}`
+
+test "an uploaded plan gets a schedule" {
   with_server(() => {
-    expect send("before", upload()) == `{"id":1,"event":"done","revision":1}`
+    expect code_of(send("a", show)) == "missing"
+    expect send("a", upload())
+      == `{"id":1,"event":"done","revision":1,"cost":2200,`
+        + `"programs":[{"name":"school","date":"2027-03-06"},{"name":"clinic","date":"2027-03-13"}],`
+        + `"milestones":[{"name":"clinic-ready","date":"2027-03-13"}]}`
+    expect json.parse(send("b", show)).at("tasks").item(0).json()
+      == `{"name":"clinic-survey","start":"2027-03-08",`
+        + `"work":[{"from":"2027-03-08","through":"2027-03-12"}]}`
+  })
+}
+
+test "a plan and its schedule survive a power failure" {
+  with_server(() => {
+    expect send("before", upload()).contains(`"event":"done"`)
+    schedule = send("before", show)
     power_loss()
     start([])
+    expect send("after", show) == schedule
     expect code_of(send("after", upload())) == "conflict"
   })
 }

@@ -55,3 +55,32 @@ pub fn Problem.booking_from(self, task: Task, from: Day) -> Booking? {
 
   Booking { start: days.first() else from, end, days }
 }
+
+// The day on which each program is complete, given each task's end. It's none if it has no tasks.
+pub fn Problem.program_ends(self, ends: [Day]) -> List<Day?> {
+  var latest = List<Day?>.filled(@priorities.size, none)
+  for id, task in @tasks {
+    latest[task.program] = max(latest[task.program] else 0, ends[id])
+  }
+
+  latest
+}
+
+// What the search tries to lower. A program costs its priority times the average wait for its
+// goals, in hundredths of a day. Its goals are its end and its milestones. With a sum in place of
+// the average, a program could get ahead of a more important one just by listing more milestones.
+pub fn Problem.cost(self, ends: [Day]) -> Int {
+  var waits = @program_ends(ends).map(end => @days_until(end else @today))
+  var goals = List.filled(waits.size, 1)
+  for id, task in @tasks {
+    if task.days > 0 { continue }
+    waits[task.program] += @days_until(ends[id])
+    goals[task.program] += 1
+  }
+
+  var total = 0
+  for program, priority in @priorities { total += priority * 100 * waits[program] / goals[program] }
+  total
+}
+
+fn Problem.days_until(self, day: Day) -> Int { max(day - @today, 0) }

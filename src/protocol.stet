@@ -9,8 +9,9 @@ import ./refusal { Refusal, refuse }
 pub type CallId = Int where 0 <= it < 1 << 53
 
 pub data Upload { name: Name, plan: Plan }
+pub data Show { name: Name }
 
-pub type Call = upload(Upload)
+pub type Call = upload(Upload) | schedule(Show)
 Call is Json { tag = :member("call") }
 
 data Envelope is Json { id: CallId }

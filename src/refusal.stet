@@ -4,6 +4,8 @@ import json { Json }
 pub type Code =
   | bad_call  // it isn't a call, or one of its fields is missing or out of range
   | bad_plan  // the plan contradicts itself
+  | no_room   // no schedule was found that fits the crews' calendars
+  | missing   // the call names something that doesn't exist
   | conflict  // the saved plan isn't the revision that the call was based on
   | full      // the server has no room for it
   | unsure    // the disk failed, and the write may or may not have been saved

@@ -1,11 +1,9 @@
 // Handles one connection: it reads each call, and sends the events that answer it.
-import json { Json }
 import net
 import server/listener
-import ./protocol { CallId }
+import ./calls
+import ./protocol
 import ./refusal { Code, Refusal }
-import ./resolve { resolve }
-import ./state
 
 const max_line_size = 16 << 20
 
@@ -25,18 +23,7 @@ pub fn handle_connection(edit connection: listener.Connection) {
     // The client may be speaking some other protocol, so its later lines mustn't run as calls.
     id = protocol.read_id(line)
       else return connection.send(goodbye(:bad_call, "a call is a JSON object with an id"))
-    connection.send(answer(id, line) catch refusal { protocol.refused(id, refusal) })
-  }
-}
-
-data Receipt is Json { revision: state.Revision }
-
-fn answer(id: CallId, line: [u8]) -> Text {
-  match protocol.read_call(line) {
-    :upload(upload) => {
-      _ = resolve(upload.plan)
-      protocol.done(id, Receipt { revision: state.save(upload.name, upload.plan) })
-    }
+    connection.send(calls.answer(id, line) catch refusal { protocol.refused(id, refusal) })
   }
 }
 

@@ -1,0 +1,41 @@
+// What a client is told about a schedule.
+import json { Json }
+import time { Date }
+import ./plan { Name, Span }
+import ./scenario { Scenario }
+
+// `date` is the first morning on which all the work that leads to it is done.
+pub data Goal { name: Name, date: Date }
+
+pub data Summary is Json { cost: Int, programs: List<Goal>, milestones: List<Goal> }
+
+pub fn summary(scenario: Scenario) -> Summary {
+  problem = scenario.schedule.problem
+  ends = scenario.schedule.bookings.map(booking => booking.end)
+  var programs = List<Goal>(), milestones = List<Goal>()
+  for id, latest in problem.program_ends(ends) {
+    end = latest else continue
+    programs.push(Goal { name: scenario.plan.programs[id].name, date: scenario.date(end) })
+  }
+
+  for id, task in scenario.plan.tasks {
+    if task.days == 0 {
+      milestones.push(Goal { name: task.name, date: scenario.date(ends[id]) })
+    }
+  }
+
+  Summary { cost: problem.cost(ends), programs, milestones }
+}
+
+pub data TaskDates is Json { name: Name, start: Date, work: List<Span> }
+
+pub fn task_dates(scenario: Scenario) -> List<TaskDates> {
+  List.filled_by(scenario.plan.tasks.size, id => {
+    booking = scenario.schedule.bookings[id]
+    TaskDates {
+      name: scenario.plan.tasks[id].name,
+      start: scenario.date(booking.start),
+      work: scenario.spans(booking.days),
+    }
+  })
+}

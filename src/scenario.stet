@@ -1,0 +1,64 @@
+// A plan together with a schedule for it.
+import time { Date }
+import ./board { NoRoom }
+import ./plan { Plan }
+import ./problem { Booking, Day, Problem }
+import ./refusal { Refusal, refuse }
+import ./resolve { first_date, resolve }
+import ./schedule { Schedule }
+import ./search { Search }
+
+pub type Scenario {
+  pub readonly plan: Frozen<Plan>,
+  pub readonly schedule: Frozen<Schedule>,
+  first: Date,
+}
+
+// `starts` has to come from the search, or from an earlier scenario of this plan.
+fn checked(plan: Frozen<Plan>, problem: Frozen<Problem>, starts: [Day]) -> Scenario {
+  var bookings = List<Booking>()
+  for id, task in problem.tasks {
+    bookings.push(problem.booking_from(task, starts[id]) else panic("a task runs past the horizon"))
+  }
+
+  passed = schedule.check(problem, bookings) else panic("the proposed dates break a rule")
+  Scenario { plan, schedule: Frozen.of(passed), first: first_date(plan) }
+}
+
+// Makes a plan's first schedule.
+pub fn draft(plan: Frozen<Plan>) -> Scenario fails Refusal {
+  problem = Frozen.of(resolve(plan))
+  search = Search(problem) catch NoRoom(no_room) {
+    name = plan.tasks[no_room.task].name
+    refuse(:no_room, "found no room for {name} within 30 years of {first_date(plan)}")
+  }
+
+  checked(plan, problem, search.starts())
+}
+
+// Rebuilds a scenario from its plan and its `start_dates`.
+pub fn restore(plan: Frozen<Plan>, starts: [Date]) -> Scenario {
+  problem = resolve(plan) catch _ { panic("a scenario's plan has been accepted before") }
+  first = first_date(plan)
+  checked(plan, Frozen.of(problem), starts.map(date => Day(time.days_between(first, date))))
+}
+
+pub fn Scenario.start_dates(self) -> List<Date> {
+  @schedule.bookings.map(booking => @date(booking.start))
+}
+
+pub fn Scenario.date(self, day: Day) -> Date {
+  @first.plus_days(day) else panic("resolve has checked that the horizon is a date")
+}
+
+// Joins days, which have to be in order, into runs of consecutive dates.
+pub fn Scenario.spans(self, days: [Day]) -> List<plan.Span> {
+  var spans = List<plan.Span>(), run_start = 0
+  for at, day in days {
+    if days.get(at + 1) == day + 1 { continue }
+    spans.push(plan.Span { from: @date(days[run_start]), through: @date(day) })
+    run_start = at + 1
+  }
+
+  spans
+}
