@@ -16,6 +16,10 @@ pub data Task {
   permit: Day = 0,
 }
 
+pub fn Task.crews_needed(self, crew: CrewId) -> Int {
+  @needs.sum(need => if need.crew == crew { need.count } else { 0 })
+}
+
 pub data Problem {
   today: Day,
   horizon: Day,              // All work has to be done before this day.

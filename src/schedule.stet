@@ -83,7 +83,7 @@ fn overbooked_day(problem: Problem, bookings: [Booking], crew: CrewId) -> Day? {
         == range_list(0, id).sum(each => crews_used(problem.tasks, bookings, each, crew, day))
     }
 
-    count = task.needs.sum(need => if need.crew == crew { need.count } else { 0 })
+    count = task.crews_needed(crew)
     if count != 0 { add_load(edit load, bookings[id], count) }
   }
 
