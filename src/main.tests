@@ -43,6 +43,24 @@ test "an uploaded plan gets a schedule" {
   })
 }
 
+test "a milestone is traced back through a prerequisite, a weekend and a busy crew" {
+  with_server(() => {
+    _ = send("a", upload())
+    trace = json.parse(
+      send("a", `{"id": 2, "call": "explain", "name": "capital", "task": "clinic-ready"}`)
+    )
+    expect trace.at("links").items().map(link => link.at("kind").text())
+      == ["prerequisite", "calendar_gap", "crew_shortage"]
+    expect trace.at("links").item(2).json()
+      == `{"kind":"crew_shortage","task":"clinic-survey","text":"clinic-survey needed 1 of the 1 `
+        + `surveyors on 2027-03-05, but school-survey had 1.","crew":"surveyors",`
+        + `"date":"2027-03-05","needed":1,"on_duty":1,"in_use":1,"holders":["school-survey"],`
+        + `"next":"school-survey"}`
+    expect trace.at("origin").json()
+      == `{"task":"school-survey","kind":"today","date":"2027-03-01"}`
+  })
+}
+
 test "a plan and its schedule survive a power failure" {
   with_server(() => {
     expect send("before", upload()).contains(`"event":"done"`)

@@ -10,8 +10,9 @@ pub type CallId = Int where 0 <= it < 1 << 53
 
 pub data Upload { name: Name, plan: Plan }
 pub data Show { name: Name }
+pub data Explain { name: Name, task: Name }
 
-pub type Call = upload(Upload) | schedule(Show)
+pub type Call = upload(Upload) | schedule(Show) | explain(Explain)
 Call is Json { tag = :member("call") }
 
 data Envelope is Json { id: CallId }
