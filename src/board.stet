@@ -18,6 +18,12 @@ pub fn Board.shift_earlier(edit self, order: [TaskId]) -> Dates fails NoRoom {
   var dates = Dates { starts: List.filled(order.size, 0), ends: List.filled(order.size, 0) }
   for id in order {
     task = @problem.tasks[id]
+    if task.started is some(booking) {
+      dates.starts[id] = booking.start
+      dates.ends[id] = booking.end
+      continue
+    }
+
     var ready = max(@problem.today, task.permit)
     for before in task.after { ready = max(ready, dates.ends[before]) }
 
@@ -72,10 +78,19 @@ fn Board.book(edit self, task: Task, start: Day, end: Day) {
   @booked_until = max(@booked_until, end)
 }
 
+// Leaves only the work that has started.
 fn Board.clear(edit self) {
   for crew, counts in @problem.on_duty {
     @free[crew][..@booked_until].copy_from(counts[..@booked_until])
   }
 
   @booked_until = 0
+  for task in @problem.tasks {
+    booking = task.started else continue
+    for need in task.needs {
+      for day in booking.days { @free[need.crew][day] -= need.count }
+    }
+
+    @booked_until = max(@booked_until, booking.end)
+  }
 }

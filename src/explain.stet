@@ -9,10 +9,10 @@ pub data Gap { day: Day, need: Need }
 pub data Shortage { day: Day, need: Need, in_use: Int, holders: List<TaskId>, next: TaskId }
 
 // The last thing, apart from the calendar, that a task waited for.
-pub type Cause = prerequisite(TaskId) | shortage(Shortage) | permit | today
+pub type Cause = prerequisite(TaskId) | shortage(Shortage) | permit | today | started
 
 // `cause` held the task until `released`. From then until its end, each day was either a gap or
-// available for it to work.
+// available for it to work. A task that has started has no gaps, since its days are simply given.
 pub data Step { task: TaskId, cause: Cause, released: Day, gaps: List<Gap> }
 
 spec fn is_real_gap(problem: Problem, task: Task, gap: Gap) -> Bool {
@@ -45,6 +45,7 @@ spec fn is_real_cause(schedule: Schedule, id: TaskId, cause: Cause, released: Da
     :shortage(shortage) => is_real_shortage(schedule, id, shortage) and shortage.day + 1 == released
     :permit => task.permit == released
     :today => schedule.problem.today == released
+    :started => task.started is some(pinned) and pinned.start == released
   }
 }
 
@@ -64,7 +65,7 @@ spec fn leads_to(cause: Cause) -> TaskId? {
   match cause {
     :prerequisite(before) => before
     :shortage(shortage) => shortage.next
-    :permit | :today => none
+    :permit | :today | :started => none
   }
 }
 
@@ -96,7 +97,7 @@ pub fn trace_back(schedule: Schedule, from: TaskId) -> List<Step> {
     id = match step.cause {
       :prerequisite(before) => before
       :shortage(shortage) => shortage.next
-      :permit | :today => return steps
+      :permit | :today | :started => return steps
     }
   }
 }
@@ -108,6 +109,10 @@ fn step_of(schedule: Schedule, id: TaskId) -> Step {
   problem = schedule.problem
   task = problem.tasks[id]
   booking = schedule.bookings[id]
+  if task.started is not none {
+    return Step { task: id, cause: :started, released: booking.start, gaps: [] }
+  }
+
   (ready, ready_cause) = readiness(schedule, id)
   var released = booking.start
   while released > ready and problem.calendar_gap(task, released - 1) is not none {

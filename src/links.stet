@@ -31,7 +31,7 @@ pub Reason is Json { tag = :member("kind") }
 pub data Link { task: Name, reason: Flat<Reason>, text: Text }
 
 // Where the chain of links ends.
-pub type OriginKind = permit | today
+pub type OriginKind = permit | today | started
 pub data Origin { task: Name, kind: OriginKind, date: Date }
 
 pub data Explanation is Json { task: Name, start: Date, links: List<Link>, origin: Origin }
@@ -58,6 +58,7 @@ pub fn explanation(scenario: Scenario, task: Name) -> Explanation fails Refusal 
       }
       :permit => :permit
       :today => :today
+      :started => :started
     }
 
     return Explanation { task, start, links, origin: Origin { task: name, kind, date } }

@@ -50,6 +50,8 @@ pub data Task {
   crews: Map<Name, CrewsNeeded> where it.size <= 8 = Map(),
   after: List<Name> where it.size <= 1_000 = [],
   permit: Date? = none,  // the first day on which it's allowed to start
+  started: Date? = none,
+  work: List<Span>? = none,  // a started task's working days, which by default follow the calendar
 }
 
 pub data Plan {

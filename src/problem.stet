@@ -14,6 +14,7 @@ pub data Task {
   needs: List<Need> = [],
   after: List<TaskId> = [],
   permit: Day = 0,
+  started: Booking? = none,
 }
 
 pub fn Task.crews_needed(self, crew: CrewId) -> Int {
@@ -48,8 +49,9 @@ pub fn Problem.calendar_gap(self, task: Task, day: Day) -> Need? {
 }
 
 // Books a task on the first days from `from` on that its calendars allow. Returns none if they run
-// out.
+// out. A task that has started keeps the booking that it has.
 pub fn Problem.booking_from(self, task: Task, from: Day) -> Booking? {
+  if task.started is some(pinned) { return pinned }
   var days = List<Day>(), end = from
   while days.size < task.days {
     if end >= @horizon { return none }
@@ -71,13 +73,13 @@ pub fn Problem.program_ends(self, ends: [Day]) -> List<Day?> {
 }
 
 // What the search tries to lower. A program costs its priority times the average wait for its
-// goals, in hundredths of a day. Its goals are its end and its milestones. With a sum in place of
-// the average, a program could get ahead of a more important one just by listing more milestones.
+// goals, in hundredths of a day. Its goals are its end and the milestones still ahead. With a sum
+// in place of the average, a program could overtake a more important one by listing more of those.
 pub fn Problem.cost(self, ends: [Day]) -> Int {
   var waits = @program_ends(ends).map(end => @days_until(end else @today))
   var goals = List.filled(waits.size, 1)
   for id, task in @tasks {
-    if task.days > 0 { continue }
+    if task.days > 0 or task.started is not none { continue }
     waits[task.program] += @days_until(ends[id])
     goals[task.program] += 1
   }

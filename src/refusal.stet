@@ -4,6 +4,7 @@ import json { Json }
 pub type Code =
   | bad_call  // it isn't a call, or one of its fields is missing or out of range
   | bad_plan  // the plan contradicts itself
+  | started   // work that has started would have to move
   | no_room   // no schedule was found that fits the crews' calendars
   | missing   // the call names something that doesn't exist
   | conflict  // the saved plan isn't the revision that the call was based on

@@ -5,16 +5,29 @@ import ./calendar
 import ./plan { Name, Plan }
 import ./problem { Day, Need, Problem, Task, TaskId }
 import ./refusal { refuse }
+import ./started
 
 pub const horizon = 10_958        // 30 years
 const max_working_days = 250_000  // of all of a plan's tasks together
 
-// The date of day 0.
-pub fn first_date(plan: Plan) -> Date { plan.today }
+// The date of day 0, which is today unless work started earlier.
+pub fn first_date(plan: Plan) -> Date {
+  var first = plan.today
+  for task in plan.tasks {
+    if task.started is some(date) and date < first { first = date }
+  }
+
+  first
+}
 
 pub fn resolve(plan: Plan) -> Problem {
   first = first_date(plan)
   if first.plus_days(horizon) is none { refuse(:bad_plan, "{first} is too far in the future") }
+  today = time.days_between(first, plan.today)
+  if today >= horizon {
+    refuse(:bad_plan, "the plan's work began more than 30 years ago")
+  }
+
   if plan.tasks.sum(task => task.days) > max_working_days {
     refuse(:bad_plan, "a plan can't have more than {max_working_days} working days in all")
   }
@@ -36,14 +49,17 @@ pub fn resolve(plan: Plan) -> Problem {
     }
   })
 
-  Problem {
-    today: time.days_between(first, plan.today),
+  var problem = Problem {
+    today,
     horizon,
     on_duty: plan.crews.map(crew => calendar.crews_by_day(crew, first.day_number(), horizon)),
     priorities: plan.programs.map(program => Int(program.priority)),
     order: dependency_order(plan, tasks),
     tasks,
   }
+
+  started.pin(edit problem, plan, first)
+  problem
 }
 
 // A permit that came before day 0 holds nothing back, just like one that isn't needed.

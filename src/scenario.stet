@@ -33,7 +33,17 @@ pub fn draft(plan: Frozen<Plan>) -> Scenario fails Refusal {
     refuse(:no_room, "found no room for {name} within 30 years of {first_date(plan)}")
   }
 
-  checked(plan, problem, search.starts())
+  checked(plan, problem, search.starts()).with_work_listed()
+}
+
+// Writes the days of started work into the plan, so that no later change to a calendar moves them.
+fn Scenario.with_work_listed(self) -> Scenario {
+  var listed = copy @plan.value
+  for id, edit task in listed.tasks {
+    if task.started is not none { task.work = @spans(@schedule.bookings[id].days) }
+  }
+
+  Scenario { ..self, plan: Frozen.of(listed) }
 }
 
 // Rebuilds a scenario from its plan and its `start_dates`.

@@ -22,8 +22,13 @@ pub type Schedule { pub readonly problem: Frozen<Problem>, pub readonly bookings
     }
   }
 
-  // No work is booked in the past.
-  claim every booking in @bookings { booking.start >= @problem.today }
+  // **Started work.** It stays on exactly its days, and no other work is booked in the past.
+  claim every id, booking in @bookings {
+    match @problem.tasks[id].started {
+      some(pinned) => booking == pinned
+      none => booking.start >= @problem.today
+    }
+  }
 
 // The number of crews of one kind that are at work on a day.
 pub spec fn at_work(tasks: [Task], bookings: [Booking], crew: Int, day: Int) -> Int {
@@ -57,7 +62,9 @@ pub fn check(problem: Frozen<Problem>, take bookings: List<Booking>) -> Schedule
   for id, booking in bookings {
     task = problem.tasks[id]
     if booking.days.size != task.days or booking.end > problem.horizon { return none }
-    if booking.start < max(problem.today, task.permit) { return none }
+    if task.started is some(pinned) and booking != pinned { return none }
+    if task.started is none and booking.start < problem.today { return none }
+    if booking.start < task.permit { return none }
     if task.after.any(before => bookings[before].end > booking.start) { return none }
   }
 
@@ -69,7 +76,7 @@ pub fn check(problem: Frozen<Problem>, take bookings: List<Booking>) -> Schedule
 }
 
 // The first day on which the bookings use more crews of this kind than exist.
-fn overbooked_day(problem: Problem, bookings: [Booking], crew: CrewId) -> Day? {
+pub fn overbooked_day(problem: Problem, bookings: [Booking], crew: CrewId) -> Day? {
   require bookings.size == problem.tasks.size, crew < problem.on_duty.size
   claim (result is none) == every day in 0..problem.horizon {
     at_work(problem.tasks, bookings, crew, day) <= problem.on_duty[crew][day]

@@ -53,6 +53,13 @@ test "a task can't start in the past or before its permit" {
   expect not passes([Task { ..work(1, 1), permit: 5 }], [on([4])])
 }
 
+test "started work stays on its days, even in the past" {
+  tasks = [Task { ..work(2, 1), started: on([0, 2]) }]
+  expect passes(tasks, [on([0, 2])])
+  expect not passes(tasks, [on([0, 1])])
+  expect not passes(tasks, [on([4, 5])])
+}
+
 test "work can't be left out, cut short or booked past the horizon" {
   expect not passes([work(1, 1)], [])
   expect not passes([work(2, 1)], [on([1])])
