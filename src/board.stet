@@ -36,6 +36,30 @@ pub fn Board.shift_earlier(edit self, order: [TaskId]) -> Dates fails NoRoom {
   dates
 }
 
+// Starts each task as late as it can without delaying a milestone or the end of a program, and
+// returns the new starts. `dates` has to come from `shift_earlier` with this order.
+pub fn Board.shift_later(edit self, order: [TaskId], dates: Dates) -> List<Day> {
+  @clear()
+  program_ends = @problem.program_ends(dates.ends)
+  var deadlines = @problem.tasks.map(task => program_ends[task.program] else panic("it has a task"))
+  var starts = copy dates.starts
+
+  // A task that moves takes no new day before its old end, and the tasks still to come end no later
+  // than that. So each can at least stay where it was.
+  for id in reverse order.sorted_by(each => dates.ends[each]) {
+    task = @problem.tasks[id]
+    if task.days > 0 and task.started is none {
+      (start, end) = @latest_opening(task, deadlines[id])
+      @book(task, start, end)
+      starts[id] = start
+    }
+
+    for before in task.after { deadlines[before] = min(deadlines[before], starts[id]) }
+  }
+
+  starts
+}
+
 type Outlook = open | gap | taken
 
 fn Board.outlook(self, task: Task, day: Day) -> Outlook {
@@ -64,6 +88,23 @@ fn Board.earliest_opening(self, task: Task, ready: Day) -> (Day, Day)? {
     }
 
     end += 1
+  }
+
+  (start, end)
+}
+
+fn Board.latest_opening(self, task: Task, deadline: Day) -> (Day, Day) {
+  var start = deadline, end = deadline, run = 0
+  while run < task.days {
+    start = Day.of(start - 1) else panic("the task's old days are still free")
+    match @outlook(task, start) {
+      :open => {
+        if run == 0 { end = start + 1 }
+        run += 1
+      }
+      :gap => {}
+      :taken => run = 0
+    }
   }
 
   (start, end)

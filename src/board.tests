@@ -46,10 +46,37 @@ test "the dates keep the rules, and no task could start sooner by itself" (
 
   if starts.is_empty() { return }
   id = Int(pick) % starts.size
+  if problem.tasks[id].started is not none { return }
   for day in 0..starts[id] {
     if problem.calendar_gap(problem.tasks[id], day) is not none { continue }
     var sooner = copy starts
     sooner[id] = day
     expect not keeps_the_rules(problem, sooner)
+  }
+}
+
+test "work that nothing is waiting for moves to the end of its program" {
+  problem = one_crew([2, 2, 0, 2, 2, 2], [4, 1, 2])
+  var board = Board(problem)
+  dates = board.shift_earlier(problem.order)
+  expect dates.starts == [0, 0, 1]
+  expect board.shift_later(problem.order, dates) == [0, 1, 3]
+}
+
+test "shifting later keeps the rules, and delays no milestone or program" (sketch: Sketch) {
+  problem = problem_of(sketch)
+  var board = Board(problem)
+  dates = board.shift_earlier(problem.order)
+  starts = board.shift_later(problem.order, dates)
+  expect keeps_the_rules(problem, starts)
+
+  ends = List.filled_by(starts.size, id => {
+    (problem.booking_from(problem.tasks[id], starts[id]) else panic("it fits")).end
+  })
+
+  expect problem.program_ends(ends) == problem.program_ends(dates.ends)
+  for id, task in problem.tasks {
+    expect starts[id] >= dates.starts[id]
+    if task.days == 0 { expect starts[id] == dates.starts[id] }
   }
 }
