@@ -1,4 +1,9 @@
 // Looks for a good schedule. What it varies is the order in which tasks get their crews.
+//
+// Each round makes some work more or less urgent at random, and schedules the result. It then
+// shifts all work as late as it can go and back as early as it can go, which closes up the holes
+// that were left. The same problem and seed always give the same schedules.
+import random { Rng }
 import ./board { Board, Dates, NoRoom }
 import ./problem { Day, Problem, TaskId }
 
@@ -10,10 +15,24 @@ fn attempt(edit board: Board, problem: Problem, take order: List<TaskId>) -> Att
   Attempt { order, cost: problem.cost(dates.ends), dates }
 }
 
-pub type Search { best: Attempt }
+// A round's result replaces the current attempt if it's no worse than the one from this many rounds
+// ago. That lets the search cross worse schedules to reach better ones.
+const memory_rounds = 10
+
+// After this many rounds with no change in cost, the search takes its next result however bad.
+const patience_rounds = 60
+
+pub type Search {
+  pub readonly rounds: Size = 0,
+  best: Attempt,
+  current: Attempt,
+  recent_costs: List<Int>,
+  last_change: Size = 0,  // the round in which the current cost last changed
+  rng: Rng,
+}
 
 // Begins with the best of a few rules of thumb.
-pub fn Search.new(problem: Problem) -> Search fails NoRoom {
+pub fn Search.new(problem: Problem, seed: u64 = 0) -> Search fails NoRoom {
   var board = Board(problem), best: Attempt? = none, failure: NoRoom? = none
   for keys in [longest_chain_first(problem), best_value_first(problem)] {
     tried = attempt(edit board, problem, reorder(problem, problem.order, keys)) catch no_room {
@@ -24,11 +43,83 @@ pub fn Search.new(problem: Problem) -> Search fails NoRoom {
     if best is not some(kept) or tried.cost < kept.cost { best = tried }
   }
 
-  Search { best: best else fail (failure else panic("each attempt either works or fails")) }
+  first = best else fail (failure else panic("each attempt either works or fails"))
+  Search {
+    best: first,
+    current: first,
+    recent_costs: List.filled(memory_rounds, first.cost),
+    rng: random.new(seed),
+  }
 }
 
 // The best schedule so far, by TaskId.
 pub fn Search.starts(self) -> [Day] { @best.dates.starts }
+pub fn Search.cost(self) -> Int { @best.cost }
+
+// Goes on until it finds a better schedule, or has done `last_round` rounds in all.
+pub fn Search.improve(edit self, problem: Problem, last_round: Size) {
+  claim @cost() <= old @cost()
+
+  var board = Board(problem)
+  while @rounds < last_round {
+    slot = @rounds % memory_rounds
+    @rounds += 1
+
+    // An order that leaves no room for some task is just a bad guess.
+    tried = next_attempt(edit board, problem, @current, edit @rng) catch NoRoom(_) { continue }
+    is_stuck = @rounds - @last_change > patience_rounds
+    if is_stuck { @recent_costs.fill(tried.cost) }
+    if tried.cost <= max(@current.cost, @recent_costs[slot]) {
+      if tried.cost != @current.cost { @last_change = @rounds }
+      @current = tried
+    }
+
+    @recent_costs[slot] = @current.cost
+    if @current.cost < @best.cost {
+      @best = @current
+      return
+    }
+  }
+}
+
+fn next_attempt(edit board: Board, problem: Problem, from: Attempt, edit rng: Rng) -> Attempt {
+  var keys = from.dates.starts.map(start => Int(start))
+  if not keys.is_empty() {
+    length = (from.dates.ends.max() else 0) - problem.today
+    for _ in 0..rng.below(4) { disturb(edit keys, problem, from.order, length, edit rng) }
+  }
+
+  order = reorder(problem, from.order, keys)
+  late_starts = board.shift_later(order, board.shift_earlier(order))
+  attempt(edit board, problem, reorder(problem, order, late_starts.map(start => Int(start))))
+}
+
+// Moves the keys of some related tasks by up to `length` days. Small moves are tried most often.
+fn disturb(edit keys: [Int], problem: Problem, order: [TaskId], length: Int, edit rng: Rng) {
+  distance = 1 + rng.below(max(length >> rng.below(6), 0) + 1)
+  shift = if rng.chance(0.5) { distance } else { -distance }
+  picked = rng.below(keys.size)
+  match rng.below(3) {
+    0 => keys[picked] += shift
+    1 => for id, is_needed in needed_for(problem, order, picked) {
+      if is_needed { keys[id] -= distance }
+    }
+    else => for id, task in problem.tasks {
+      if task.program == problem.tasks[picked].program { keys[id] += shift }
+    }
+  }
+}
+
+// Marks a task and everything that has to be done before it.
+fn needed_for(problem: Problem, order: [TaskId], goal: TaskId) -> List<Bool> {
+  var is_needed = List.filled_by(order.size, id => id == goal)
+  for id in reverse order {
+    if not is_needed[id] { continue }
+    for before in problem.tasks[id].after { is_needed[before] = true }
+  }
+
+  is_needed
+}
 
 // Sorts the tasks by their keys. A prerequisite is as urgent as anything that waits for it, and
 // ties keep their places in `order`, so every task stays after its prerequisites.
