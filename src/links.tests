@@ -1,8 +1,7 @@
 import ./plan { Crew, Plan, Task }
-import ./samples { march, survey, two_surveys }
-import ./scenario { draft }
+import ./samples { drafted, march, survey, two_surveys }
 
-fn explained(plan: Plan, task: Name) -> Explanation { explanation(draft(Frozen.of(plan)), task) }
+fn explained(plan: Plan, task: Name) -> Explanation { explanation(drafted(plan), task) }
 
 test "a milestone is explained by name" {
   found = explained(two_surveys(), "clinic-ready")

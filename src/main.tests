@@ -1,15 +1,35 @@
 // These tests run the real main on a simulated network, disk and clock.
 import json
-import server/scenarios { checkpoint, power_loss, send_sigterm, start, write_bytes }
+import random
+import server/scenarios {
+  checkpoint, power_loss, send_sigterm, start, write_bytes, write_bytes_until,
+}
+import ./plan { Crew, Name, Plan, Program }
+import ./samples { march, survey }
 
 with scenarios
 
 fn with_server(scenario: fn()) { scenarios.run(main, settings: ["--port", "8090"], scenario) }
 
-// Sends a line on the named connection, which stays open, and returns the lines that answer it.
-fn send(connection: Str, line: Str) -> Text {
-  write_bytes(connection, "{line}\n", 10s).bytes().utf8_lossy().trim_end()
+// Sends lines on the named connection, which stays open. Returns the events that arrive until as
+// many calls have ended as there were lines.
+fn send_all(connection: Str, lines: [Str]) -> List<Text> {
+  reply = write_bytes_until(connection, lines.join("\n") + "\n", 1m, so_far => {
+    text = so_far.bytes().utf8_lossy()
+    text.ends_with("\n") and text.lines().count(event => not is_improvement(event)) >= lines.size
+  })
+
+  reply.bytes().utf8_lossy().lines().map(line => Text(line))
 }
+
+// Returns the event that ends the call, which is empty if there wasn't one.
+fn send(connection: Str, line: Str) -> Text {
+  send_all(connection, [line]).last_where(event => not is_improvement(event)) else ""
+}
+
+fn is_improvement(event: Str) -> Bool { event.contains(`"event":"improved"`) }
+fn is_done(event: Str) -> Bool { event.contains(`"event":"done"`) }
+fn number(event: Str, field: Str) -> Int { json.parse(event).at(field).int() }
 
 // Two programs each need the only surveyor for a week. 2027-03-01 is a Monday.
 const two_surveys = """
@@ -22,8 +42,39 @@ const two_surveys = """
   \{"name": "school-survey", "program": "school", "days": 5, "crews": \{"surveyors": 1}}]}
   """.replace("\n", " ")
 
-fn upload(plan: Str = two_surveys) -> Text {
-  `{"id": 1, "call": "upload", "name": "capital", "plan": ` + plan + "}"
+// Work is best done in a different order from the one that the rules of thumb pick.
+fn many_surveys() -> Text {
+  var rng = random.new(2)
+  tasks = List.filled_by(24, i => {
+    after: List<Name> = if i >= 6 { ["t{i - 3 * rng.between(1, 2)}"] } else { [] }
+    var task = survey("t{i}", "p{i % 3}", rng.between(1, 9), after)
+    task.crews["surveyors"] = rng.between(1, 3)
+    task
+  })
+
+  programs = List.filled_by(3, i => Program { name: "p{i}", priority: i + 1 })
+  json.encode(Plan {
+    today: march(1),
+    crews: [Crew { name: "surveyors", count: 4 }],
+    programs,
+    tasks,
+  })
+}
+
+fn call(id: Int, kind: Str, fields: Str) -> Text {
+  "\{\"id\": {id}, \"call\": \"{kind}\", {fields}}"
+}
+
+const brief = `{"rounds": 50}`
+const endless = `{"rounds": 1000000000}`
+
+fn upload(
+  plan: Str = two_surveys,
+  id: Int = 1,
+  name: Str = "capital",
+  effort: Str = brief,
+) -> Text {
+  call(id, "upload", "\"name\": \"{name}\", \"plan\": {plan}, \"effort\": {effort}")
 }
 
 fn code_of(event: Str) -> Text { json.parse(event).at("code").text() }
@@ -34,12 +85,61 @@ test "an uploaded plan gets a schedule" {
   with_server(() => {
     expect code_of(send("a", show)) == "missing"
     expect send("a", upload())
-      == `{"id":1,"event":"done","revision":1,"cost":2200,`
+      == `{"id":1,"event":"done","revision":1,"ended_by":"rounds","step":0,"round":50,"cost":2200,`
         + `"programs":[{"name":"school","date":"2027-03-06"},{"name":"clinic","date":"2027-03-13"}],`
         + `"milestones":[{"name":"clinic-ready","date":"2027-03-13"}]}`
     expect json.parse(send("b", show)).at("tasks").item(0).json()
       == `{"name":"clinic-survey","start":"2027-03-08",`
         + `"work":[{"from":"2027-03-08","through":"2027-03-12"}]}`
+  })
+}
+
+test "each improvement is better than the last, and the best is saved" {
+  with_server(() => {
+    events = send_all("a", [upload(many_surveys(), effort: `{"rounds": 300}`)])
+    costs = events.filter(is_improvement).map(event => number(event, "cost"))
+    expect costs.size >= 3
+    for i in 1..costs.size {
+      expect costs[i] < costs[i - 1] and number(events[i], "step") == i
+    }
+
+    expect number(events[costs.size], "cost") == costs.last()
+    expect number(send("a", show), "cost") == costs.last()
+  })
+}
+
+test "other calls are answered while a search goes on, and it can be stopped" {
+  with_server(() => {
+    _ = send("a", upload())
+    lines = [upload(id: 5, name: "other", effort: endless), show, call(6, "stop", `"search": 5`)]
+    endings = send_all("a", lines.map(line => line[..])).filter(is_done)
+    expect endings.map(event => number(event, "id")) == [2, 6, 5]
+    expect endings[1].contains(`"was_running":true`) and endings[2].contains(`"ended_by":"stop"`)
+    expect send("a", call(6, "stop", `"search": 5`)).contains(`"was_running":false`)
+  })
+}
+
+test "a search ends when its time is up" {
+  with_server(() => {
+    expect send("a", upload(effort: `{"seconds": 0}`)).contains(`"ended_by":"seconds"`)
+  })
+}
+
+test "reusing the id of a running search closes the connection, and that abandons the search" {
+  with_server(() => {
+    reply = write_bytes("a", "{upload(effort: endless)}\n{upload()}\n", 1s)
+    expect reply.bytes().contains("call 1 is still running") and reply.is_closed()
+    expect code_of(send("b", show)) == "missing"
+  })
+}
+
+test "a connection can run only so many searches at once" {
+  with_server(() => {
+    searches = List.filled_by(17, id => upload(id: id, name: "plan{id}", effort: endless))
+    stops = List.filled_by(16, id => call(100 + id, "stop", "\"search\": {id}"))
+    events = send_all("a", (searches + stops).map(line => line[..]))
+    expect events.count(is_done) == 32
+    expect events.any(event => number(event, "id") == 16 and code_of(event) == "full")
   })
 }
 
@@ -63,7 +163,7 @@ test "a milestone is traced back through a prerequisite, a weekend and a busy cr
 
 test "a plan and its schedule survive a power failure" {
   with_server(() => {
-    expect send("before", upload()).contains(`"event":"done"`)
+    expect is_done(send("before", upload()))
     schedule = send("before", show)
     power_loss()
     start([])
@@ -82,7 +182,7 @@ test "a call with a bad field is refused, and the connection stays open" {
       (`"count": 1`, `"count": 1, "closed": [{"from": "2027-03-02", "through": "2027-03-01"}]`),
     )
     expect code_of(send("a", upload(two_surveys.replace(good, bad)))) == "bad_call"
-    expect send("a", upload()).contains(`"event":"done"`)
+    expect is_done(send("a", upload()))
   })
 }
 
@@ -90,7 +190,7 @@ test "a plan that contradicts itself isn't saved" {
   with_server(() => {
     expect code_of(send("a", upload(two_surveys.replace(`["clinic-survey"]`, `["x"]`))))
       == "bad_plan"
-    expect send("a", upload()).contains(`"event":"done"`)
+    expect is_done(send("a", upload()))
   })
 }
 
@@ -99,7 +199,7 @@ test "a line that isn't a call closes the connection, and the lines after it are
     reply = write_bytes("stranger", "HELLO\n{upload()}\n", 1s)
     expect code_of(reply.bytes().utf8_lossy()) == "bad_call"
     expect reply.is_closed()
-    expect send("a", upload()).contains(`"event":"done"`)
+    expect is_done(send("a", upload()))
   })
 }
 

@@ -8,11 +8,19 @@ import ./refusal { Refusal, refuse }
 // The range is what every JSON reader keeps exact.
 pub type CallId = Int where 0 <= it < 1 << 53
 
-pub data Upload { name: Name, plan: Plan }
+// A search ends at whichever limit comes first.
+pub data Effort {
+  rounds: Size where it <= 1_000_000_000 = 2_000,
+  seconds: Size where it <= 600 = 30,
+  seed: u64 = 0,
+}
+
+pub data Upload { name: Name, plan: Frozen<Plan>, effort: Effort = Effort {} }
+pub data Stop { search: CallId }
 pub data Show { name: Name }
 pub data Explain { name: Name, task: Name }
 
-pub type Call = upload(Upload) | schedule(Show) | explain(Explain)
+pub type Call = upload(Upload) | stop(Stop) | schedule(Show) | explain(Explain)
 Call is Json { tag = :member("call") }
 
 data Envelope is Json { id: CallId }
@@ -28,7 +36,7 @@ pub fn read_call(line: [u8]) -> Call fails Refusal {
 }
 
 // Every call ends with exactly one `done` or `refused`.
-type Kind = done | refused
+type Kind = improved | done | refused
 
 data Event<T> { id: CallId?, event: Kind, body: Flat<T> }
 
@@ -36,6 +44,10 @@ Event<T: Json> is Json
 
 fn event<T: Json + Copy + Owned>(id: CallId?, kind: Kind, take body: T) -> Text {
   json.encode(Event { id, event: kind, body: Flat(body) }) + "\n"
+}
+
+pub fn improved<T: Json + Copy + Owned>(id: CallId, take body: T) -> Text {
+  event(id, :improved, body)
 }
 
 pub fn done<T: Json + Copy + Owned>(id: CallId, take body: T) -> Text { event(id, :done, body) }

@@ -9,7 +9,7 @@ pub type Code =
   | missing   // the call names something that doesn't exist
   | conflict  // the saved plan isn't the revision that the call was based on
   | full      // the server has no room for it
-  | unsure    // the disk failed, and the write may or may not have been saved
+  | unsure    // the disk or the server failed, and a write may or may not have been saved
 
 pub data Refusal is Json { code: Code, message: Text }
 

@@ -1,6 +1,8 @@
 // Plans that the tests of several modules share.
 import time { Date }
 import ./plan { Crew, CrewsNeeded, Name, Plan, Program, Task, WorkingDays }
+import ./planner { Planner }
+import ./scenario { Scenario }
 
 // 2027-03-01 is a Monday.
 pub fn march(day: Int) -> Date { Date.of(2027, 3, day) else panic("it's a day in March") }
@@ -26,3 +28,6 @@ pub fn two_surveys() -> Plan {
     ],
   }
 }
+
+// A plan's first schedule, before any search.
+pub fn drafted(plan: Plan) -> Scenario { Planner(Frozen.of(plan)).best }

@@ -1,12 +1,9 @@
 // A plan together with a schedule for it.
 import time { Date }
-import ./board { NoRoom }
 import ./plan { Plan }
 import ./problem { Booking, Day, Problem }
-import ./refusal { Refusal, refuse }
 import ./resolve { first_date, resolve }
 import ./schedule { Schedule }
-import ./search { Search }
 
 pub type Scenario {
   pub readonly plan: Frozen<Plan>,
@@ -15,7 +12,7 @@ pub type Scenario {
 }
 
 // `starts` has to come from the search, or from an earlier scenario of this plan.
-fn checked(plan: Frozen<Plan>, problem: Frozen<Problem>, starts: [Day]) -> Scenario {
+pub fn checked(plan: Frozen<Plan>, problem: Frozen<Problem>, starts: [Day]) -> Scenario {
   var bookings = List<Booking>()
   for id, task in problem.tasks {
     bookings.push(problem.booking_from(task, starts[id]) else panic("a task runs past the horizon"))
@@ -25,19 +22,8 @@ fn checked(plan: Frozen<Plan>, problem: Frozen<Problem>, starts: [Day]) -> Scena
   Scenario { plan, schedule: Frozen.of(passed), first: first_date(plan) }
 }
 
-// Makes a plan's first schedule.
-pub fn draft(plan: Frozen<Plan>) -> Scenario fails Refusal {
-  problem = Frozen.of(resolve(plan))
-  search = Search(problem) catch NoRoom(no_room) {
-    name = plan.tasks[no_room.task].name
-    refuse(:no_room, "found no room for {name} within 30 years of {first_date(plan)}")
-  }
-
-  checked(plan, problem, search.starts()).with_work_listed()
-}
-
 // Writes the days of started work into the plan, so that no later change to a calendar moves them.
-fn Scenario.with_work_listed(self) -> Scenario {
+pub fn Scenario.with_work_listed(self) -> Scenario {
   var listed = copy @plan.value
   for id, edit task in listed.tasks {
     if task.started is not none { task.work = @spans(@schedule.bookings[id].days) }

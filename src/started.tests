@@ -1,8 +1,7 @@
 import ./links
 import ./plan { Extra, Span }
 import ./report
-import ./samples { march, milestone, survey, two_surveys }
-import ./scenario { Scenario, draft }
+import ./samples { drafted, march, milestone, survey, two_surveys }
 
 // The clinic's survey began on Thursday the 4th, and it's now Monday the 8th.
 fn under_way() -> Plan {
@@ -12,8 +11,6 @@ fn under_way() -> Plan {
 }
 
 fn span(from: Int, through: Int) -> Span { Span { from: march(from), through: march(through) } }
-
-fn drafted(plan: Plan) -> Scenario { draft(Frozen.of(plan)) }
 
 fn complaint(change: fn(edit Plan)) -> Text {
   var changed = under_way()

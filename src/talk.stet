@@ -1,29 +1,49 @@
 // Handles one connection: it reads each call, and sends the events that answer it.
 import net
+import tasks { Notify }
 import server/listener
 import ./calls
+import ./jobs
 import ./protocol
 import ./refusal { Code, Refusal }
+import ./session { Session }
 
 const max_line_size = 16 << 20
 
 pub const options: listener.Options = listener.Options {
-  idle_timeout: 1h,
+  idle_timeout: 1h,  // longer than any search
   request_read_timeout: 60s,
   shutdown_timeout: 4s,
   files_per_connection: 0,
   memory_per_connection: 4 << 20,
 }
 
+// The connection's searches end when it does.
 pub fn handle_connection(edit connection: listener.Connection) {
+  changed = Notify.new()
+  with Session = session.Calls(changed) {
+    tasks.cancel_when(() => converse(edit connection, changed), () => jobs.run_all(changed))
+  }
+}
+
+// This is the only task that writes to the socket, so events never run into each other.
+fn converse(edit connection: listener.Connection, changed: Notify) {
   loop {
-    connection.mark_idle()  // A shutdown doesn't wait for a connection that is between calls.
-    line = connection.read_line(max_line_size)
+    while Session.take_output() is some(event) { connection.send(event) }
+    connection.mark_idle()  // A shutdown doesn't wait for the next call, or for a search.
+    line = connection.read_line_or(max_line_size, changed, () => Session.has_output()) else continue
 
     // The client may be speaking some other protocol, so its later lines mustn't run as calls.
     id = protocol.read_id(line)
       else return connection.send(goodbye(:bad_call, "a call is a JSON object with an id"))
-    connection.send(calls.answer(id, line) catch refusal { protocol.refused(id, refusal) })
+
+    // Any event with this id would seem to come from the search.
+    if Session.is_running(id) {
+      return connection.send(goodbye(:bad_call, "call {id} is still running"))
+    }
+
+    reply = calls.answer(id, line) catch refusal { protocol.refused(id, refusal) }
+    if reply is some(event) { Session.post(event) }
   }
 }
 

@@ -1,0 +1,32 @@
+// Runs the search for one plan, a short slice at a time, and keeps its best result as a Scenario.
+import ./board { NoRoom }
+import ./plan { Plan }
+import ./refusal { Refusal, refuse }
+import ./resolve { first_date, resolve }
+import ./scenario { Scenario }
+import ./search { Search }
+
+// `step` counts the improvements on the first schedule.
+pub type Planner { pub readonly best: Scenario, pub readonly step: Size = 0, search: Search }
+
+pub fn Planner.new(plan: Frozen<Plan>, seed: u64 = 0) -> Planner fails Refusal {
+  problem = Frozen.of(resolve(plan))
+  search = Search(problem, seed) catch NoRoom(no_room) {
+    name = plan.tasks[no_room.task].name
+    refuse(:no_room, "found no room for {name} within 30 years of {first_date(plan)}")
+  }
+
+  Planner { best: scenario.checked(plan, problem, search.starts()).with_work_listed(), search }
+}
+
+pub fn Planner.rounds(self) -> Size { @search.rounds }
+
+// Searches until the next improvement, or for a few milliseconds' worth of rounds.
+pub fn Planner.continued(self, last_round: Size) -> Planner {
+  problem = @best.schedule.problem
+  slice = (20_000 / (problem.tasks.size + 1)).clamp(1, 100)
+  var search = @search
+  search.improve(problem, min(search.rounds + slice, last_round))
+  if search.cost() == @search.cost() { return Planner { ..self, search } }
+  Planner { best: scenario.checked(@best.plan, problem, search.starts()), step: @step + 1, search }
+}

@@ -1,0 +1,77 @@
+// What one connection's tasks share: the searches that it has going, and its unsent events.
+//
+// A panic in one of these methods would end the whole server, so their guards have to be proved.
+must only panic explicitly
+
+import tasks { Notify }
+import ./protocol { CallId, Upload }
+
+pub const max_searches = 16
+
+// A call that goes on while the connection reads others.
+pub data Job { id: CallId, upload: Frozen<Upload> }
+
+pub shared port Session = Calls {
+  begin,
+  next_job,
+  is_running,
+  stop,
+  should_stop,
+  finish,
+  post,
+  has_output,
+  take_output,
+}
+
+type Status = running | stopping
+
+pub type Calls {
+  changed: Notify,  // woken whenever there's a new job, or the outbox fills or empties
+  waiting: Deque<Job> = Deque(),
+  searches: Map<CallId, Status> = Map(),
+  outbox: Deque<Text> = Deque(),
+}
+
+pub fn Calls.new(changed: Notify) -> Calls { Calls { changed } }
+
+// Returns false if the connection has too many searches going.
+pub fn Calls.begin(edit self, take job: Job) -> Bool {
+  if @searches.size >= max_searches or @waiting.size >= max_searches { return false }
+  @searches[job.id] = :running
+  @waiting.push_back(job)
+  @changed.wake_all()
+  true
+}
+
+pub fn Calls.next_job(edit self) -> Job? { @waiting.pop_front() }
+
+pub fn Calls.is_running(self, id: CallId) -> Bool { @searches.has(id) }
+
+// Returns whether the search was still going.
+pub fn Calls.stop(edit self, id: CallId) -> Bool {
+  edit status = @searches.get(id) else return false
+  status = :stopping
+  true
+}
+
+pub fn Calls.should_stop(self, id: CallId) -> Bool { @searches.get(id) == :stopping }
+
+// Ends a search and posts its last event in one step, so a client that has seen the event can use
+// the id again at once.
+pub fn Calls.finish(edit self, id: CallId, take event: Text) {
+  @searches.swap_remove(id)
+  @post(event)
+}
+
+pub fn Calls.post(edit self, take event: Text) {
+  @outbox.push_back(event)
+  @changed.wake_all()
+}
+
+pub fn Calls.has_output(self) -> Bool { not @outbox.is_empty() }
+
+pub fn Calls.take_output(edit self) -> Text? {
+  event = try @outbox.pop_front()
+  @changed.wake_all()
+  event
+}
