@@ -1,0 +1,52 @@
+// The changes that a trial can make to a plan.
+import format { Flat }
+import json { Json }
+import time { Date }
+import ./plan { Extra, Name, Plan, Priority, Task, WorkingDays, max_periods }
+import ./refusal { Refusal, refuse }
+
+pub data MoreCrews { crew: Name, extra: Flat<Extra> }
+pub data NewPermit { task: Name, date: Date }
+pub data NewPriority { program: Name, priority: Priority }
+pub data NewDuration { task: Name, days: WorkingDays }
+
+pub type Change =
+  | crews(MoreCrews)
+  | permit(NewPermit)
+  | priority(NewPriority)
+  | duration(NewDuration)
+
+pub Change is Json { tag = :member("kind") }
+
+// Every task and program keeps its position, so the two plans' schedules can be compared.
+pub fn apply(take plan: Plan, changes: [Change]) -> Plan fails Refusal {
+  for change in changes {
+    match change {
+      :crews(more) => {
+        edit crew = plan.crews.first_where(each => each.name == more.crew)
+          else refuse(:missing, "there's no crew named {more.crew}")
+        if crew.extra.size >= max_periods {
+          refuse(:bad_plan, "{crew.name} can't have more than {max_periods} extras")
+        }
+
+        crew.extra.push(more.extra.value)
+      }
+      :permit(permit) => waiting_task(edit plan.tasks, permit.task).permit = permit.date
+      :duration(duration) => waiting_task(edit plan.tasks, duration.task).days = duration.days
+      :priority(priority) => {
+        edit program = plan.programs.first_where(each => each.name == priority.program)
+          else refuse(:missing, "there's no program named {priority.program}")
+        program.priority = priority.priority
+      }
+    }
+  }
+
+  plan
+}
+
+fn waiting_task(edit tasks: [Task], name: Name) -> edit Task fails Refusal {
+  edit task = tasks.first_where(each => each.name == name)
+    else refuse(:missing, "there's no task named {name}")
+  if task.started is some(date) { refuse(:started, "{name} started on {date}") }
+  task
+}
