@@ -3,37 +3,65 @@ import format { Flat }
 import json { Json }
 import server/config
 import ./links { Explanation }
+import ./plan { Name }
 import ./protocol { CallId }
 import ./refusal { Refusal, refuse }
 import ./report { Summary, TaskDates }
-import ./session { Job, Session }
+import ./scenario { Scenario }
+import ./session { Job, Session, Trial }
 import ./state { Revision }
 
+// Says which schedule a reply is about, since a trial may have improved since its last event.
+data Version { revision: Revision, step: Size? = none }
+
 data Stopped is Json { was_running: Bool }
-data FullSchedule is Json { revision: Revision, summary: Flat<Summary>, tasks: List<TaskDates> }
-data Trace is Json { revision: Revision, explanation: Flat<Explanation> }
+data FullSchedule is Json { version: Flat<Version>, summary: Flat<Summary>, tasks: List<TaskDates> }
+data Trace is Json { version: Flat<Version>, explanation: Flat<Explanation> }
 
 // Returns the call's only event, or none if it has begun a search, which posts its own.
 pub fn answer(id: CallId, line: [u8]) -> Text? fails Refusal {
   match protocol.read_call(line) {
-    :upload(upload) => {
-      begin(Job { id, upload: Frozen.of(upload) })
+    :upload(call) => {
+      begin(Job { id, name: call.name, effort: call.effort, purpose: :upload(call.plan) })
       none
     }
-    :stop(stop) => protocol.done(id, Stopped { was_running: Session.stop(stop.search) })
-    :schedule(show) => {
-      (revision, found) = state.load(show.name)
-      summary = Flat(report.summary(found))
-      protocol.done(id, FullSchedule { revision, summary, tasks: report.task_dates(found) })
+    :trial(call) => {
+      begin(Job { id, name: call.name, effort: call.effort, purpose: :trial(call.changes) })
+      none
     }
-    :explain(explain) => {
-      (revision, found) = state.load(explain.name)
-      protocol.done(id, Trace {
-        revision,
-        explanation: Flat(links.explanation(found, explain.task)),
-      })
-    }
+    :stop(call) => protocol.done(id, Stopped { was_running: Session.stop(call.search) })
+    :schedule(call) => protocol.done(id, full_schedule(call))
+    :explain(call) => protocol.done(id, trace_of(call))
   }
+}
+
+fn full_schedule(call: protocol.Show) -> FullSchedule {
+  (version, found) = find(call.name, call.trial)
+  summary = Flat(report.summary(found))
+  FullSchedule { version: Flat(version), summary, tasks: report.task_dates(found) }
+}
+
+fn trace_of(call: protocol.Explain) -> Trace {
+  (version, found) = find(call.name, call.trial)
+  Trace { version: Flat(version), explanation: Flat(links.explanation(found, call.task)) }
+}
+
+fn find(plan_name: Name?, trial_id: CallId?) -> (Version, Scenario) {
+  match (plan_name, trial_id) {
+    (some(name), none) => {
+      (revision, saved) = state.load(name)
+      (Version { revision }, saved)
+    }
+    (none, some(id)) => {
+      trial = find_trial(id)
+      (Version { revision: trial.revision, step: trial.step }, trial.scenario)
+    }
+    else => refuse(:bad_call, "give either a plan's name or a trial")
+  }
+}
+
+fn find_trial(id: CallId) -> Trial {
+  Session.trial(id) else refuse(:missing, "this connection has no schedule from a trial {id}")
 }
 
 fn begin(take job: Job) {

@@ -18,7 +18,7 @@ pub type Change =
 
 pub Change is Json { tag = :member("kind") }
 
-// Every task and program keeps its position, so the two plans' schedules can be compared.
+// Every task and program keeps its position, so the old schedule can be a first guess.
 pub fn apply(take plan: Plan, changes: [Change]) -> Plan fails Refusal {
   for change in changes {
     match change {

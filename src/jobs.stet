@@ -4,11 +4,14 @@ import cores
 import format { Flat }
 import json { Json }
 import tasks { Notify }
+import ./changes { Change }
+import ./plan { Plan }
 import ./planner { Planner }
-import ./protocol { CallId, Effort }
+import ./protocol
 import ./refusal { Refusal }
 import ./report { Summary }
-import ./session { Job, Session }
+import ./scenario { Scenario }
+import ./session { Job, Session, Trial }
 import ./state { Revision }
 
 // Returns once it's canceled, which also ends the searches.
@@ -43,46 +46,69 @@ data Outcome is Json { revision: Revision, ended_by: Ending, progress: Flat<Prog
 
 // Returns the job's last event.
 fn run(job: Job, changed: Notify) -> Text {
-  upload = job.upload
-  first = compute(() => Planner(upload.plan, upload.effort.seed))
-  (planner, ended_by) = stream_improvements(job.id, first, upload.effort, changed)
-  revision = state.save(upload.name, planner.best)
-  protocol.done(job.id, Outcome { revision, ended_by, progress: Flat(progress(planner)) })
+  outcome = match job.purpose {
+    :upload(plan) => upload(job, plan, changed)
+    :trial(to_try) => trial(job, to_try, changed)
+  }
+
+  protocol.done(job.id, outcome)
 }
 
-fn stream_improvements(
-  id: CallId,
+fn upload(job: Job, plan: Frozen<Plan>, changed: Notify) -> Outcome {
+  first = compute(() => Planner(plan, job.effort.seed))
+  (last, ended_by) = search(job, first, changed, planner => {
+    Session.post(protocol.improved(job.id, progress(planner)))
+  })
+
+  Outcome { revision: state.save(job.name, last.best), ended_by, progress: Flat(progress(last)) }
+}
+
+fn trial(job: Job, to_try: [Change], changed: Notify) -> Outcome {
+  (revision, baseline) = state.load(job.name)
+  first = compute(() => {
+    Planner(Frozen.of(changes.apply(baseline.plan, to_try)), job.effort.seed, baseline)
+  })
+
+  (last, ended_by) = search(job, first, changed, planner => {
+    step = planner.step
+    Session.keep_trial(job.id, Trial { name: job.name, revision, step, scenario: planner.best })
+    Session.post(protocol.improved(job.id, progress(planner, baseline)))
+  })
+
+  Outcome { revision, ended_by, progress: Flat(progress(last, baseline)) }
+}
+
+// Calls `announce` for the first schedule, and for each improvement on it.
+fn search(
+  job: Job,
   take first: Planner,
-  effort: Effort,
   changed: Notify,
+  announce: fn(Planner),
 ) -> (Planner, Ending) {
-  deadline = Clock.monotonic() + Duration.from_seconds(effort.seconds)
-  var planner = first
-  announce(id, planner, changed)
+  deadline = Clock.monotonic() + Duration.from_seconds(job.effort.seconds)
+  var planner = first, announced: Size? = none
   loop {
-    if planner.rounds() >= effort.rounds { return (planner, :rounds) }
-    if Session.should_stop(id) { return (planner, :stop) }
+    if announced != planner.step {
+      // A client that reads slowly slows its own searches, and doesn't fill the server's memory.
+      if not changed.wait_until(() => not Session.has_output()) { fail Disconnected {} }
+      announce(planner)
+      announced = planner.step
+    }
+
+    if planner.rounds() >= job.effort.rounds { return (planner, :rounds) }
+    if Session.should_stop(job.id) { return (planner, :stop) }
     if Clock.monotonic() >= deadline { return (planner, :seconds) }
-
-    next = compute(() => planner.continued(effort.rounds))
-    if next.step > planner.step { announce(id, next, changed) }
-    planner = next
+    planner = compute(() => planner.continued(job.effort.rounds))
   }
 }
 
-// Waits for earlier events to go out, so a client that reads slowly slows its own searches and
-// doesn't fill the server's memory.
-fn announce(id: CallId, planner: Planner, changed: Notify) {
-  if not changed.wait_until(() => not Session.has_output()) { fail Disconnected {} }
-  Session.post(protocol.improved(id, progress(planner)))
-}
-
-fn progress(planner: Planner) -> Progress {
-  Progress {
-    step: planner.step,
-    round: planner.rounds(),
-    summary: Flat(report.summary(planner.best)),
+fn progress(planner: Planner, baseline: Scenario? = none) -> Progress {
+  summary = match baseline {
+    some(saved) => report.comparison(planner.best, saved)
+    none => report.summary(planner.best)
   }
+
+  Progress { step: planner.step, round: planner.rounds(), summary: Flat(summary) }
 }
 
 fn compute(work: pure fn() -> Planner fails Refusal) -> Planner {

@@ -1,6 +1,7 @@
 // These tests run the real main on a simulated network, disk and clock.
 import json
 import random
+import tasks
 import server/scenarios {
   checkpoint, power_loss, send_sigterm, start, write_bytes, write_bytes_until,
 }
@@ -13,7 +14,7 @@ fn with_server(scenario: fn()) { scenarios.run(main, settings: ["--port", "8090"
 
 // Sends lines on the named connection, which stays open. Returns the events that arrive until as
 // many calls have ended as there were lines.
-fn send_all(connection: Str, lines: [Str]) -> List<Text> {
+fn send_all(connection: Str, lines: [Text]) -> List<Text> {
   reply = write_bytes_until(connection, lines.join("\n") + "\n", 1m, so_far => {
     text = so_far.bytes().utf8_lossy()
     text.ends_with("\n") and text.lines().count(event => not is_improvement(event)) >= lines.size
@@ -45,7 +46,7 @@ const two_surveys = """
 // Work is best done in a different order from the one that the rules of thumb pick.
 fn many_surveys() -> Text {
   var rng = random.new(2)
-  tasks = List.filled_by(24, i => {
+  work = List.filled_by(24, i => {
     after: List<Name> = if i >= 6 { ["t{i - 3 * rng.between(1, 2)}"] } else { [] }
     var task = survey("t{i}", "p{i % 3}", rng.between(1, 9), after)
     task.crews["surveyors"] = rng.between(1, 3)
@@ -57,7 +58,7 @@ fn many_surveys() -> Text {
     today: march(1),
     crews: [Crew { name: "surveyors", count: 4 }],
     programs,
-    tasks,
+    tasks: work,
   })
 }
 
@@ -112,7 +113,7 @@ test "other calls are answered while a search goes on, and it can be stopped" {
   with_server(() => {
     _ = send("a", upload())
     lines = [upload(id: 5, name: "other", effort: endless), show, call(6, "stop", `"search": 5`)]
-    endings = send_all("a", lines.map(line => line[..])).filter(is_done)
+    endings = send_all("a", lines).filter(is_done)
     expect endings.map(event => number(event, "id")) == [2, 6, 5]
     expect endings[1].contains(`"was_running":true`) and endings[2].contains(`"ended_by":"stop"`)
     expect send("a", call(6, "stop", `"search": 5`)).contains(`"was_running":false`)
@@ -137,9 +138,77 @@ test "a connection can run only so many searches at once" {
   with_server(() => {
     searches = List.filled_by(17, id => upload(id: id, name: "plan{id}", effort: endless))
     stops = List.filled_by(16, id => call(100 + id, "stop", "\"search\": {id}"))
-    events = send_all("a", (searches + stops).map(line => line[..]))
+    events = send_all("a", (searches + stops))
     expect events.count(is_done) == 32
     expect events.any(event => number(event, "id") == 16 and code_of(event) == "full")
+  })
+}
+
+const extra_crew = `{"kind": "crews", "crew": "surveyors", "count": 1}`
+const late_permit = `{"kind": "permit", "task": "school-survey", "date": "2027-03-10"}`
+const new_priority = `{"kind": "priority", "program": "clinic", "priority": 3}`
+
+fn trial(id: Int, change: Str, effort: Str = brief) -> Text {
+  call(id, "trial", "\"name\": \"capital\", \"changes\": [{change}], \"effort\": {effort}")
+}
+
+fn shifts(event: Str) -> List<Int> {
+  json.parse(event).at("programs").items().map(program => program.at("shift").int())
+}
+
+test "trials run at the same time, and don't affect each other or the saved plan" {
+  with_server(() => {
+    _ = send("a", upload())
+    saved = send("a", show)
+    lines = [trial(0, extra_crew), trial(1, late_permit), trial(2, new_priority)]
+    clients = simulate(only: [], () => tasks.map(["a", "b"], client => send_all(client, lines)))
+    for events in clients {
+      endings = events.filter(is_done).sorted_by(event => number(event, "id"))
+      expect endings.map(event => shifts(event)) == [[0, -7], [11, -7], [7, -7]]
+    }
+
+    expect send("a", show) == saved
+  })
+}
+
+test "a trial's schedule can be shown and explained, but only on its own connection" {
+  with_server(() => {
+    _ = send("a", upload())
+    _ = send("a", trial(7, late_permit))
+    explain = call(8, "explain", `"trial": 7, "task": "school-survey"`)
+    expect json.parse(send("a", explain)).at("origin").json()
+      == `{"task":"school-survey","kind":"permit","date":"2027-03-10"}`
+    expect send("a", call(9, "schedule", `"trial": 7`))
+      .contains(`"clinic-survey","start":"2027-03-01"`)
+    expect code_of(send("b", explain)) == "missing"
+    expect code_of(send("a", call(9, "schedule", `"trial": 7, "name": "capital"`))) == "bad_call"
+  })
+}
+
+test "a trial that changes nothing begins with the saved schedule" {
+  with_server(() => {
+    saved = send("a", upload(many_surveys()))
+    first = send_all("a", [trial(2, "")])[0]
+    expect number(saved, "step") > 0 and number(first, "cost") == number(saved, "cost")
+    expect shifts(first) == [0, 0, 0]
+  })
+}
+
+test "a trial that's refused leaves nothing behind under its id" {
+  with_server(() => {
+    _ = send("a", upload())
+    expect is_done(send("a", trial(7, extra_crew)))
+    expect code_of(send("a", trial(7, extra_crew.replace("1", "-1")))) == "no_room"
+    expect code_of(send("a", call(8, "schedule", `"trial": 7`))) == "missing"
+  })
+}
+
+test "a connection keeps its latest 32 trials" {
+  with_server(() => {
+    _ = send("a", upload())
+    for id in 0..33 { _ = send("a", trial(id, extra_crew)) }
+    expect code_of(send("a", call(99, "schedule", `"trial": 0`))) == "missing"
+    expect is_done(send("a", call(99, "schedule", `"trial": 1`)))
   })
 }
 

@@ -9,9 +9,12 @@ import ./search { Search }
 // `step` counts the improvements on the first schedule.
 pub type Planner { pub readonly best: Scenario, pub readonly step: Size = 0, search: Search }
 
-pub fn Planner.new(plan: Frozen<Plan>, seed: u64 = 0) -> Planner fails Refusal {
+// `baseline` is the scenario whose plan was changed to make this one.
+pub fn Planner.new(plan: Frozen<Plan>, seed: u64 = 0, baseline: Scenario? = none) -> Planner
+    fails Refusal {
   problem = Frozen.of(resolve(plan))
-  search = Search(problem, seed) catch NoRoom(no_room) {
+  like = baseline.map(known => known.schedule.bookings.map(booking => Int(booking.start)))
+  search = Search(problem, seed, like) catch NoRoom(no_room) {
     name = plan.tasks[no_room.task].name
     refuse(:no_room, "found no room for {name} within 30 years of {first_date(plan)}")
   }

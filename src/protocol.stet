@@ -1,6 +1,7 @@
 // The wire format. A call is one line of JSON, and so is each event that answers it.
 import format { Flat }
 import json { Json }
+import ./changes { Change }
 import ./plan { Name, Plan }
 import ./refusal { Refusal, refuse }
 
@@ -16,11 +17,20 @@ pub data Effort {
 }
 
 pub data Upload { name: Name, plan: Frozen<Plan>, effort: Effort = Effort {} }
-pub data Stop { search: CallId }
-pub data Show { name: Name }
-pub data Explain { name: Name, task: Name }
 
-pub type Call = upload(Upload) | stop(Stop) | schedule(Show) | explain(Explain)
+pub data BeginTrial {
+  name: Name,
+  changes: List<Change> where it.size <= 1_000,
+  effort: Effort = Effort {},
+}
+
+pub data Stop { search: CallId }
+
+// These are about either a saved plan, or the trial that an earlier call began.
+pub data Show { name: Name? = none, trial: CallId? = none }
+pub data Explain { name: Name? = none, trial: CallId? = none, task: Name }
+
+pub type Call = upload(Upload) | trial(BeginTrial) | stop(Stop) | schedule(Show) | explain(Explain)
 Call is Json { tag = :member("call") }
 
 data Envelope is Json { id: CallId }

@@ -5,7 +5,8 @@ import ./plan { Name, Span }
 import ./scenario { Scenario }
 
 // `date` is the first morning on which all the work that leads to it is done.
-pub data Goal { name: Name, date: Date }
+// In a trial, `shift` is how many days later that is than in the saved plan.
+pub data Goal { name: Name, date: Date, shift: Int? = none }
 
 pub data Summary is Json { cost: Int, programs: List<Goal>, milestones: List<Goal> }
 
@@ -25,6 +26,22 @@ pub fn summary(scenario: Scenario) -> Summary {
   }
 
   Summary { cost: problem.cost(ends), programs, milestones }
+}
+
+pub fn comparison(scenario: Scenario, baseline: Scenario) -> Summary {
+  var after = summary(scenario)
+  before = summary(baseline)
+  note_shifts(edit after.programs, before.programs)
+  note_shifts(edit after.milestones, before.milestones)
+  after
+}
+
+fn note_shifts(edit goals: [Goal], before: [Goal]) {
+  dates = Map.of(before, goal => (goal.name, goal.date))
+  for edit goal in goals {
+    // A change of duration can turn a task into a milestone, which has nothing to be compared with.
+    if dates.get(goal.name) is some(date) { goal.shift = time.days_between(date, goal.date) }
+  }
 }
 
 pub data TaskDates is Json { name: Name, start: Date, work: List<Span> }

@@ -31,10 +31,14 @@ pub type Search {
   rng: Rng,
 }
 
-// Begins with the best of a few rules of thumb.
-pub fn Search.new(problem: Problem, seed: u64 = 0) -> Search fails NoRoom {
+// Begins with the best of a few rules of thumb. `like` has the starts of a schedule for a similar
+// problem, whose order is kept unless another does better.
+pub fn Search.new(problem: Problem, seed: u64 = 0, take like: List<Int>? = none) -> Search
+    fails NoRoom {
   var board = Board(problem), best: Attempt? = none, failure: NoRoom? = none
-  for keys in [longest_chain_first(problem), best_value_first(problem)] {
+  var guesses: List<List<Int>> = [longest_chain_first(problem), best_value_first(problem)]
+  if like is some(starts) { guesses.insert(0, starts) }
+  for keys in guesses {
     tried = attempt(edit board, problem, reorder(problem, problem.order, keys)) catch no_room {
       failure = no_room
       continue

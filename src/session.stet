@@ -1,15 +1,24 @@
-// What one connection's tasks share: the searches that it has going, and its unsent events.
+// What one connection's tasks share: its searches, its trials and its unsent events.
 //
 // A panic in one of these methods would end the whole server, so their guards have to be proved.
 must only panic explicitly
 
 import tasks { Notify }
-import ./protocol { CallId, Upload }
+import ./changes { Change }
+import ./plan { Name, Plan }
+import ./protocol { CallId, Effort }
+import ./scenario { Scenario }
+import ./state { Revision }
 
 pub const max_searches = 16
+const max_trials = 32
 
 // A call that goes on while the connection reads others.
-pub data Job { id: CallId, upload: Frozen<Upload> }
+pub data Job { id: CallId, name: Name, effort: Effort, purpose: Purpose }
+pub type Purpose = upload(Frozen<Plan>) | trial(List<Change>)
+
+// The best that a trial has found, and the revision of the saved plan that it began from.
+pub data Trial { name: Name, revision: Revision, step: Size, scenario: Scenario }
 
 pub shared port Session = Calls {
   begin,
@@ -18,6 +27,8 @@ pub shared port Session = Calls {
   stop,
   should_stop,
   finish,
+  keep_trial,
+  trial,
   post,
   has_output,
   take_output,
@@ -29,6 +40,7 @@ pub type Calls {
   changed: Notify,  // woken whenever there's a new job, or the outbox fills or empties
   waiting: Deque<Job> = Deque(),
   searches: Map<CallId, Status> = Map(),
+  trials: Map<CallId, Trial> = Map(),  // oldest first
   outbox: Deque<Text> = Deque(),
 }
 
@@ -38,6 +50,7 @@ pub fn Calls.new(changed: Notify) -> Calls { Calls { changed } }
 pub fn Calls.begin(edit self, take job: Job) -> Bool {
   if @searches.size >= max_searches or @waiting.size >= max_searches { return false }
   @searches[job.id] = :running
+  @trials.retain((id, _) => id != job.id)
   @waiting.push_back(job)
   @changed.wake_all()
   true
@@ -62,6 +75,17 @@ pub fn Calls.finish(edit self, id: CallId, take event: Text) {
   @searches.swap_remove(id)
   @post(event)
 }
+
+// Makes room by forgetting the oldest trial that has ended.
+pub fn Calls.keep_trial(edit self, id: CallId, take trial: Trial) {
+  @trials[id] = trial
+  if @trials.size > max_trials
+      and @trials.keys().first_where(each => not @searches.has(each)) is some(oldest) {
+    @trials.retain((each, _) => each != oldest)
+  }
+}
+
+pub fn Calls.trial(self, id: CallId) -> Trial? { @trials.get(id) }
 
 pub fn Calls.post(edit self, take event: Text) {
   @outbox.push_back(event)
