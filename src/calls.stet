@@ -15,6 +15,7 @@ import ./state { Revision }
 data Version { revision: Revision, step: Size? = none }
 
 data Stopped is Json { was_running: Bool }
+data Receipt is Json { revision: Revision, summary: Flat<Summary> }
 data FullSchedule is Json { version: Flat<Version>, summary: Flat<Summary>, tasks: List<TaskDates> }
 data Trace is Json { version: Flat<Version>, explanation: Flat<Explanation> }
 
@@ -22,7 +23,13 @@ data Trace is Json { version: Flat<Version>, explanation: Flat<Explanation> }
 pub fn answer(id: CallId, line: [u8]) -> Text? fails Refusal {
   match protocol.read_call(line) {
     :upload(call) => {
-      begin(Job { id, name: call.name, effort: call.effort, purpose: :upload(call.plan) })
+      begin(Job {
+        id,
+        name: call.name,
+        effort: call.effort,
+        purpose: :upload(call.plan, call.replaces),
+      })
+
       none
     }
     :trial(call) => {
@@ -30,8 +37,26 @@ pub fn answer(id: CallId, line: [u8]) -> Text? fails Refusal {
       none
     }
     :stop(call) => protocol.done(id, Stopped { was_running: Session.stop(call.search) })
+    :adopt(call) => protocol.done(id, adopt(call.trial))
     :schedule(call) => protocol.done(id, full_schedule(call))
     :explain(call) => protocol.done(id, trace_of(call))
+  }
+}
+
+// A running trial could improve at any moment, and the client would adopt dates it hadn't seen.
+fn adopt(id: CallId) -> Receipt {
+  if Session.is_running(id) {
+    refuse(:conflict, "call {id} is still running, so stop it first")
+  }
+
+  trial = find_trial(id)
+  save(trial.name, trial.revision, trial.scenario)
+}
+
+fn save(name: Name, replaces: Revision, scenario: Scenario) -> Receipt {
+  Receipt {
+    revision: state.save(name, replaces, scenario),
+    summary: Flat(report.summary(scenario)),
   }
 }
 

@@ -12,7 +12,7 @@ import ./refusal { Refusal }
 import ./report { Summary }
 import ./scenario { Scenario }
 import ./session { Job, Session, Trial }
-import ./state { Revision }
+import ./state { Revision, database }
 
 // Returns once it's canceled, which also ends the searches.
 pub fn run_all(changed: Notify) {
@@ -47,20 +47,24 @@ data Outcome is Json { revision: Revision, ended_by: Ending, progress: Flat<Prog
 // Returns the job's last event.
 fn run(job: Job, changed: Notify) -> Text {
   outcome = match job.purpose {
-    :upload(plan) => upload(job, plan, changed)
+    :upload(plan, replaces) => upload(job, plan, replaces, changed)
     :trial(to_try) => trial(job, to_try, changed)
   }
 
   protocol.done(job.id, outcome)
 }
 
-fn upload(job: Job, plan: Frozen<Plan>, changed: Notify) -> Outcome {
+fn upload(job: Job, plan: Frozen<Plan>, replaces: Revision?, changed: Notify) -> Outcome {
   first = compute(() => Planner(plan, job.effort.seed))
+
+  // Saving checks this again. Checking now spares the client a search that can't be saved.
+  database.state().check_put(job.name, replaces, first.best)
   (last, ended_by) = search(job, first, changed, planner => {
     Session.post(protocol.improved(job.id, progress(planner)))
   })
 
-  Outcome { revision: state.save(job.name, last.best), ended_by, progress: Flat(progress(last)) }
+  revision = state.save(job.name, replaces, last.best)
+  Outcome { revision, ended_by, progress: Flat(progress(last)) }
 }
 
 fn trial(job: Job, to_try: [Change], changed: Notify) -> Outcome {

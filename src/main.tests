@@ -3,7 +3,7 @@ import json
 import random
 import tasks
 import server/scenarios {
-  checkpoint, power_loss, send_sigterm, start, write_bytes, write_bytes_until,
+  set_disk_fault, checkpoint, power_loss, send_sigterm, start, write_bytes, write_bytes_until,
 }
 import ./plan { Crew, Name, Plan, Program }
 import ./samples { march, survey }
@@ -209,6 +209,91 @@ test "a connection keeps its latest 32 trials" {
     for id in 0..33 { _ = send("a", trial(id, extra_crew)) }
     expect code_of(send("a", call(99, "schedule", `"trial": 0`))) == "missing"
     expect is_done(send("a", call(99, "schedule", `"trial": 1`)))
+  })
+}
+
+fn adopt(trial_id: Int) -> Text { call(3, "adopt", "\"trial\": {trial_id}") }
+
+test "an adopted trial becomes the saved plan, and trials of the old revision can't replace it" {
+  with_server(() => {
+    _ = send("a", upload())
+    _ = send_all("a", [trial(7, extra_crew), trial(8, late_permit)])
+    expect number(send("a", adopt(7)), "revision") == 2
+    expect number(send("b", show), "cost") == 1_500
+    expect code_of(send("a", adopt(8))) == "conflict"
+    expect shifts(send("a", trial(9, ""))) == [0, 0]
+  })
+}
+
+test "a trial can't be adopted until it has ended" {
+  with_server(() => {
+    _ = send("a", upload())
+    lines = [trial(7, extra_crew, endless), adopt(7), call(4, "stop", `"search": 7`)]
+    expect code_of(send_all("a", lines).filter(event => number(event, "id") == 3)[0]) == "conflict"
+    expect is_done(send("a", adopt(7)))
+  })
+}
+
+test "when two clients adopt at once, one wins and the other is told" {
+  with_server(() => {
+    _ = send("a", upload())
+    tried = [send("a", trial(7, extra_crew)), send("b", trial(7, late_permit))]
+    replies = simulate(only: [], () => tasks.map(["a", "b"], client => send(client, adopt(7))))
+    winner = replies.find_where(is_done) else panic("one of them wins")
+    expect code_of(replies[1 - winner]) == "conflict"
+    expect number(send("c", show), "cost") == number(tried[winner], "cost")
+  })
+}
+
+test "when two clients upload under one name at once, only one is saved" {
+  with_server(() => {
+    replies = simulate(only: [], () => tasks.map(["a", "b"], client => send(client, upload())))
+    expect replies.count(is_done) == 1
+    expect replies.any(reply => reply.contains(`"code":"conflict"`))
+  })
+}
+
+test "whatever fails, a trial is adopted whole or not at all, and a confirmed one is kept" {
+  with_server(() => {
+    _ = send("writer", upload())
+    _ = send("writer", trial(7, extra_crew))
+    reply = simulate(() => send("writer", adopt(7)))
+
+    shown = send("reader", show)
+    found = (number(shown, "revision"), number(shown, "cost"))
+    expect found == (2, 1_500) or (found == (1, 2_200) and not is_done(reply))
+  })
+}
+
+test "a save that fails is reported, and can be tried again" {
+  with_server(() => {
+    _ = send("a", upload())
+    _ = send("a", trial(7, extra_crew))
+    set_disk_fault(:full)
+    expect code_of(send("a", adopt(7))) == "full"
+    expect number(send("b", show), "revision") == 1
+    set_disk_fault(:ok)
+    expect is_done(send("a", adopt(7)))
+  })
+}
+
+fn replacement(revision: Int, plan: Str) -> Text {
+  upload(plan).replace(`"plan":`, "\"replaces\": {revision}, \"plan\":")
+}
+
+test "a plan can be replaced, but not so that started work moves" {
+  with_server(() => {
+    under_way =
+      two_surveys.replace(`"clinic", "days": 5`, `"clinic", "days": 5, "started": "2027-03-01"`)
+    expect code_of(send("a", replacement(1, under_way))) == "missing"
+    _ = send("a", upload())
+    expect number(send("a", replacement(1, under_way)), "revision") == 2
+    expect code_of(send("a", replacement(1, under_way))) == "conflict"
+    expect code_of(send("a", replacement(2, two_surveys))) == "started"
+    expect number(
+      send("a", replacement(2, under_way.replace(`"count": 1`, `"count": 2`))),
+      "revision",
+    ) == 3
   })
 }
 

@@ -4,6 +4,7 @@ import json { Json }
 import ./changes { Change }
 import ./plan { Name, Plan }
 import ./refusal { Refusal, refuse }
+import ./state { Revision }
 
 // The client numbers its calls, and each event carries the number of the call that it answers.
 // The range is what every JSON reader keeps exact.
@@ -16,7 +17,13 @@ pub data Effort {
   seed: u64 = 0,
 }
 
-pub data Upload { name: Name, plan: Frozen<Plan>, effort: Effort = Effort {} }
+// To replace a saved plan, give the revision that it's at.
+pub data Upload {
+  name: Name,
+  plan: Frozen<Plan>,
+  replaces: Revision? = none,
+  effort: Effort = Effort {},
+}
 
 pub data BeginTrial {
   name: Name,
@@ -25,12 +32,20 @@ pub data BeginTrial {
 }
 
 pub data Stop { search: CallId }
+pub data Adopt { trial: CallId }
 
 // These are about either a saved plan, or the trial that an earlier call began.
 pub data Show { name: Name? = none, trial: CallId? = none }
 pub data Explain { name: Name? = none, trial: CallId? = none, task: Name }
 
-pub type Call = upload(Upload) | trial(BeginTrial) | stop(Stop) | schedule(Show) | explain(Explain)
+pub type Call =
+  | upload(Upload)
+  | trial(BeginTrial)
+  | stop(Stop)
+  | adopt(Adopt)
+  | schedule(Show)
+  | explain(Explain)
+
 Call is Json { tag = :member("call") }
 
 data Envelope is Json { id: CallId }

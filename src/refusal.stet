@@ -7,7 +7,7 @@ pub type Code =
   | started   // work that has started would have to move
   | no_room   // no schedule was found that fits the crews' calendars
   | missing   // the call names something that doesn't exist
-  | conflict  // the saved plan isn't the revision that the call was based on
+  | conflict  // the plan or the trial isn't in the state that the call assumes
   | full      // the server has no room for it
   | unsure    // the disk or the server failed, and a write may or may not have been saved
 

@@ -15,7 +15,7 @@ const max_trials = 32
 
 // A call that goes on while the connection reads others.
 pub data Job { id: CallId, name: Name, effort: Effort, purpose: Purpose }
-pub type Purpose = upload(Frozen<Plan>) | trial(List<Change>)
+pub type Purpose = upload(plan: Frozen<Plan>, replaces: Revision?) | trial(List<Change>)
 
 // The best that a trial has found, and the revision of the saved plan that it began from.
 pub data Trial { name: Name, revision: Revision, step: Size, scenario: Scenario }

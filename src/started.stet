@@ -1,6 +1,6 @@
 // Work that has already started, and so keeps its days whatever else changes.
 import time { Date }
-import ./plan { Plan, Task }
+import ./plan { Name, Plan, Task }
 import ./problem { Booking, Day, Problem }
 import ./refusal { Refusal, refuse }
 import ./schedule
@@ -86,4 +86,23 @@ fn check_crews(problem: Problem, plan: Plan, first: Date) {
     date = first.plus_days(day) else panic("the horizon is a date")
     refuse(:started, "work that has started needs more {crew.name} than there are on {date}")
   }
+}
+
+// Returns a task that had started in `before`, and that `after` drops or puts on other days. Both
+// have to list their started work, as a Scenario's plan does.
+pub fn moved_task(before: Plan, after: Plan) -> Name? {
+  claim (result is none) == every task in before.tasks {
+    if task.started is not none {
+      after.tasks.any(
+        kept => kept.name == task.name and kept.started == task.started and kept.work == task.work
+      )
+    }
+  }
+
+  // Comparing dates first is much quicker than comparing names.
+  before.tasks.first_where(task => {
+    task.started is not none and not after.tasks.any(kept => {
+      kept.started == task.started and kept.name == task.name and kept.work == task.work
+    })
+  })?.name
 }

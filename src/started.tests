@@ -73,3 +73,21 @@ test "a list of work has to match its task" {
   endless = Span { from: march(4), through: Date { year: 9999, month: 12, day: 31 } }
   expect complaint(it => it.tasks[0].work = [endless]).ends_with("goes on for too long")
 }
+
+test "a new version of a plan can change anything but its started work" {
+  before = drafted(under_way()).plan
+  expect moved_by(before, it => it.tasks.reverse()) is none
+  expect moved_by(before, it => it.tasks[2].days = 9) is none
+  expect moved_by(before, it => it.tasks[0].work = [span(4, 4), span(5, 5), span(8, 10)]) is none
+  expect moved_by(before, it => it.tasks[0].started = march(5)) == "clinic-survey"
+  expect moved_by(before, it => it.tasks[0].started = none) == "clinic-survey"
+  expect moved_by(before, it => it.tasks[0].days = 6) == "clinic-survey"
+  expect moved_by(before, it => it.tasks.remove_range(0, 2)) == "clinic-survey"
+  expect moved_by(before, it => it.crews[0].closed = [span(9, 9)]) == "clinic-survey"
+}
+
+fn moved_by(before: Plan, change: fn(edit Plan)) -> Name? {
+  var changed = under_way()
+  change(edit changed)
+  moved_task(before, drafted(changed).plan)
+}

@@ -7,6 +7,7 @@ import server/store
 import ./plan { Name, Plan }
 import ./refusal { Refusal, refuse }
 import ./scenario { Scenario }
+import ./started
 
 const max_plans = 1_000
 
@@ -26,19 +27,53 @@ pub State is store.Tables
 pub const database = saved_state.Database<State>.new()
 
 pub State is saved_state.Stored {
-  fn rules(_before: State, _after: State, edit _tx: saved_state.Tx) {}
+  // This runs after every change, and nothing is saved if a rule is broken.
+  fn rules(before: State, after: State, edit tx: saved_state.Tx) {
+    keeps_started_work = after.plans.all_changes(before.plans, (_, was, now) => match (was, now) {
+      (some(earlier), some(later)) => started.moved_task(earlier.plan, later.plan) is none
+      else => true
+    })
+
+    tx.guard_rule("work that has started never moves", keeps_started_work)
+
+    has_new_revision = after.plans.all_changes(before.plans, (_, _, now) => {
+      now is not some(later) or before.last_revision < later.revision <= after.last_revision
+    })
+
+    tx.guard_rule("every save has a new revision", has_new_revision)
+  }
 }
 
-fn State.put(edit self, name: Name, scenario: Scenario) -> Revision {
-  if @plans.has(name) { refuse(:conflict, "there's already a plan named {name}") }
-  if @plans.size() >= max_plans { refuse(:full, "the server already has {max_plans} plans") }
-  @last_revision += 1
-  @plans.put(name, Saved {
-    revision: @last_revision,
-    plan: scenario.plan,
-    starts: scenario.start_dates(),
-  })
+// `replaces` is the revision that the caller has seen, or none for a new plan.
+fn State.check_revision(self, name: Name, replaces: Revision?) {
+  claim succeeds == (@plans.get(name)?.revision == replaces)
 
+  current = @plans.get(name)?.revision
+  if current == replaces { return }
+  revision = current else refuse(:missing, "there's no plan named {name}")
+  refuse(:conflict, "{name} is at revision {revision}")
+}
+
+// Refuses a scenario that couldn't be saved now.
+pub fn State.check_put(self, name: Name, replaces: Revision?, scenario: Scenario) fails Refusal {
+  @check_revision(name, replaces)
+  if @plans.get(name) is some(saved) {
+    if started.moved_task(saved.plan, scenario.plan) is some(task) {
+      refuse(:started, "{task} has started, so it has to stay in the plan with the same work")
+    }
+  } else if @plans.size() >= max_plans {
+    refuse(:full, "the server already has {max_plans} plans")
+  }
+}
+
+fn State.put(edit self, name: Name, replaces: Revision?, scenario: Scenario) -> Revision {
+  // **Saves.** Nobody overwrites a revision that they haven't seen.
+  claim if succeeds { (old @plans).get(name)?.revision == replaces }
+
+  @check_put(name, replaces, scenario)
+  @last_revision += 1
+  starts = scenario.start_dates()
+  @plans.put(name, Saved { revision: @last_revision, plan: scenario.plan, starts })
   @last_revision
 }
 
@@ -48,8 +83,11 @@ pub fn load(name: Name) -> (Revision, Scenario) fails Refusal {
 }
 
 // Returns once the plan is on disk.
-pub fn save(name: Name, scenario: Scenario) -> Revision fails Refusal {
-  database.change(rules.no_caller(), (state, _) => state.put(name, scenario)) catch error.Error(e) {
+pub fn save(name: Name, replaces: Revision?, scenario: Scenario) -> Revision fails Refusal {
+  database.change(
+    rules.no_caller(),
+    (state, _) => state.put(name, replaces, scenario),
+  ) catch error.Error(e) {
     refuse_unsaved(e)
   }
 }
