@@ -38,6 +38,7 @@ pub fn answer(id: CallId, line: [u8]) -> Text? fails Refusal {
     }
     :stop(call) => protocol.done(id, Stopped { was_running: Session.stop(call.search) })
     :adopt(call) => protocol.done(id, adopt(call.trial))
+    :advance(call) => protocol.done(id, advance(call))
     :schedule(call) => protocol.done(id, full_schedule(call))
     :explain(call) => protocol.done(id, trace_of(call))
   }
@@ -51,6 +52,12 @@ fn adopt(id: CallId) -> Receipt {
 
   trial = find_trial(id)
   save(trial.name, trial.revision, trial.scenario)
+}
+
+fn advance(call: protocol.Advance) -> Receipt {
+  (revision, saved) = state.load(call.name)
+  if revision != call.revision { refuse(:conflict, "{call.name} is at revision {revision}") }
+  save(call.name, revision, saved.advanced(call.today))
 }
 
 fn save(name: Name, replaces: Revision, scenario: Scenario) -> Receipt {

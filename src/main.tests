@@ -297,6 +297,18 @@ test "a plan can be replaced, but not so that started work moves" {
   })
 }
 
+test "work that time has reached stays put, whatever is tried afterward" {
+  with_server(() => {
+    _ = send("a", upload())
+    advance = call(4, "advance", `"name": "capital", "revision": 1, "today": "2027-03-03"`)
+    expect number(send("a", advance), "revision") == 2
+    expect code_of(send("a", advance)) == "conflict"
+    expect shifts(send("a", trial(7, new_priority))) == [0, 0]
+    expect shifts(send("a", trial(7, extra_crew))) == [0, -3]
+    expect code_of(send("a", trial(7, late_permit))) == "started"
+  })
+}
+
 test "a milestone is traced back through a prerequisite, a weekend and a busy crew" {
   with_server(() => {
     _ = send("a", upload())

@@ -1,6 +1,7 @@
 // The wire format. A call is one line of JSON, and so is each event that answers it.
 import format { Flat }
 import json { Json }
+import time { Date }
 import ./changes { Change }
 import ./plan { Name, Plan }
 import ./refusal { Refusal, refuse }
@@ -33,6 +34,7 @@ pub data BeginTrial {
 
 pub data Stop { search: CallId }
 pub data Adopt { trial: CallId }
+pub data Advance { name: Name, revision: Revision, today: Date }
 
 // These are about either a saved plan, or the trial that an earlier call began.
 pub data Show { name: Name? = none, trial: CallId? = none }
@@ -43,6 +45,7 @@ pub type Call =
   | trial(BeginTrial)
   | stop(Stop)
   | adopt(Adopt)
+  | advance(Advance)
   | schedule(Show)
   | explain(Explain)
 

@@ -2,6 +2,7 @@
 import time { Date }
 import ./plan { Plan }
 import ./problem { Booking, Day, Problem }
+import ./refusal { Refusal, refuse }
 import ./resolve { first_date, resolve }
 import ./schedule { Schedule }
 
@@ -34,9 +35,24 @@ pub fn Scenario.with_work_listed(self) -> Scenario {
 
 // Rebuilds a scenario from its plan and its `start_dates`.
 pub fn restore(plan: Frozen<Plan>, starts: [Date]) -> Scenario {
-  problem = resolve(plan) catch _ { panic("a scenario's plan has been accepted before") }
+  with_start_dates(plan, starts) catch _ { panic("a scenario's plan has been accepted before") }
+}
+
+fn with_start_dates(plan: Frozen<Plan>, starts: [Date]) -> Scenario fails Refusal {
   first = first_date(plan)
-  checked(plan, Frozen.of(problem), starts.map(date => Day(time.days_between(first, date))))
+  checked(plan, Frozen.of(resolve(plan)), starts.map(date => Day(time.days_between(first, date))))
+}
+
+// The same schedule on a later day. Whatever was to start before then has started.
+pub fn Scenario.advanced(self, today: Date) -> Scenario fails Refusal {
+  if today < @plan.today { refuse(:bad_call, "the plan is already at {@plan.today}") }
+  var later = Plan { ..@plan.value, today }
+  starts = @start_dates()
+  for id, edit task in later.tasks {
+    if starts[id] < today { task.started = starts[id] }
+  }
+
+  with_start_dates(Frozen.of(later), starts).with_work_listed()
 }
 
 pub fn Scenario.start_dates(self) -> List<Date> {
