@@ -3,7 +3,7 @@ import format { Flat }
 import json { Json }
 import server/config
 import ./links { Explanation }
-import ./plan { Name }
+import ./plan { Name, Plan }
 import ./protocol { CallId }
 import ./refusal { Refusal, refuse }
 import ./report { Summary, TaskDates }
@@ -18,6 +18,9 @@ data Stopped is Json { was_running: Bool }
 data Receipt is Json { revision: Revision, summary: Flat<Summary> }
 data FullSchedule is Json { version: Flat<Version>, summary: Flat<Summary>, tasks: List<TaskDates> }
 data Trace is Json { version: Flat<Version>, explanation: Flat<Explanation> }
+data Plans is Json { plans: List<state.Listing> }
+data Downloaded is Json { revision: Revision, plan: Frozen<Plan> }
+data Deleted is Json { name: Name }
 
 // Returns the call's only event, or none if it has begun a search, which posts its own.
 pub fn answer(id: CallId, line: [u8]) -> Text? fails Refusal {
@@ -41,6 +44,15 @@ pub fn answer(id: CallId, line: [u8]) -> Text? fails Refusal {
     :advance(call) => protocol.done(id, advance(call))
     :schedule(call) => protocol.done(id, full_schedule(call))
     :explain(call) => protocol.done(id, trace_of(call))
+    :plans => protocol.done(id, Plans { plans: state.list() })
+    :download(call) => {
+      saved = state.find(call.name)
+      protocol.done(id, Downloaded { revision: saved.revision, plan: saved.plan })
+    }
+    :delete(call) => {
+      state.delete(call.name, call.revision)
+      protocol.done(id, Deleted { name: call.name })
+    }
   }
 }
 

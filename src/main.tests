@@ -309,6 +309,36 @@ test "work that time has reached stays put, whatever is tried afterward" {
   })
 }
 
+test "a downloaded plan has its adopted changes and started work, and can be uploaded again" {
+  with_server(() => {
+    _ = send("a", upload())
+    _ = send("a", trial(7, extra_crew))
+    _ = send("a", adopt(7))
+    _ = send("a", call(4, "advance", `"name": "capital", "revision": 2, "today": "2027-03-03"`))
+    before = json.parse(send("a", show)).at("tasks").json()
+    downloaded = json.parse(send("a", call(5, "download", `"name": "capital"`))).at("plan").json()
+    expect number(send("a", replacement(3, downloaded)), "revision") == 4
+    expect json.parse(send("a", show)).at("tasks").json() == before
+  })
+}
+
+test "a deleted plan is gone, and its trials can't replace a new one of the same name" {
+  with_server(() => {
+    plans = `{"id": 6, "call": "plans"}`
+    _ = send("a", upload())
+    _ = send("a", trial(7, extra_crew))
+    expect code_of(send("b", call(4, "delete", `"name": "capital", "revision": 2`))) == "conflict"
+    expect is_done(send("b", call(4, "delete", `"name": "capital", "revision": 1`)))
+    expect send("b", plans).ends_with(`"plans":[]}`)
+    expect code_of(send("a", adopt(7))) == "missing"
+
+    _ = send("b", upload())
+    expect send("b", plans)
+      .ends_with(`"plans":[{"name":"capital","revision":2,"today":"2027-03-01"}]}`)
+    expect code_of(send("a", adopt(7))) == "conflict"
+  })
+}
+
 test "a milestone is traced back through a prerequisite, a weekend and a busy crew" {
   with_server(() => {
     _ = send("a", upload())

@@ -35,6 +35,8 @@ pub data BeginTrial {
 pub data Stop { search: CallId }
 pub data Adopt { trial: CallId }
 pub data Advance { name: Name, revision: Revision, today: Date }
+pub data Download { name: Name }
+pub data Delete { name: Name, revision: Revision }
 
 // These are about either a saved plan, or the trial that an earlier call began.
 pub data Show { name: Name? = none, trial: CallId? = none }
@@ -48,6 +50,9 @@ pub type Call =
   | advance(Advance)
   | schedule(Show)
   | explain(Explain)
+  | plans
+  | download(Download)
+  | delete(Delete)
 
 Call is Json { tag = :member("call") }
 

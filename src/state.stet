@@ -15,7 +15,7 @@ const max_plans = 1_000
 pub type Revision = Int
 
 // The rest of a schedule follows from the date on which each task starts.
-data Saved { revision: Revision, plan: Frozen<Plan>, starts: List<Date> }
+pub data Saved { revision: Revision, plan: Frozen<Plan>, starts: List<Date> }
 
 pub type State {
   plans: store.Table<Name, Saved> = store.Table(max_rows: max_plans),
@@ -77,8 +77,27 @@ fn State.put(edit self, name: Name, replaces: Revision?, scenario: Scenario) -> 
   @last_revision
 }
 
+fn State.remove(edit self, name: Name, revision: Revision) {
+  claim if succeeds { (old @plans).get(name)?.revision == revision }
+
+  @check_revision(name, revision)
+  @plans.remove(name)
+}
+
+pub data Listing { name: Name, revision: Revision, today: Date }
+
+pub fn list() -> List<Listing> {
+  database.state().plans.all().map(row => {
+    Listing { name: row.key(), revision: row.value().revision, today: row.value().plan.today }
+  })
+}
+
+pub fn find(name: Name) -> Saved fails Refusal {
+  database.state().plans.get(name) else refuse(:missing, "there's no plan named {name}")
+}
+
 pub fn load(name: Name) -> (Revision, Scenario) fails Refusal {
-  saved = database.state().plans.get(name) else refuse(:missing, "there's no plan named {name}")
+  saved = find(name)
   (saved.revision, scenario.restore(saved.plan, saved.starts))
 }
 
@@ -87,6 +106,15 @@ pub fn save(name: Name, replaces: Revision?, scenario: Scenario) -> Revision fai
   database.change(
     rules.no_caller(),
     (state, _) => state.put(name, replaces, scenario),
+  ) catch error.Error(e) {
+    refuse_unsaved(e)
+  }
+}
+
+pub fn delete(name: Name, revision: Revision) fails Refusal {
+  database.change(
+    rules.no_caller(),
+    (state, _) => state.remove(name, revision),
   ) catch error.Error(e) {
     refuse_unsaved(e)
   }
