@@ -2,13 +2,14 @@
 import format { Flat }
 import json { Json }
 import server/config
+import ./jobs
 import ./links { Explanation }
 import ./plan { Name, Plan }
 import ./protocol { CallId }
 import ./refusal { Refusal, refuse }
 import ./report { Summary, TaskDates }
 import ./scenario { Scenario }
-import ./session { Job, Session, Trial }
+import ./session { Job, Loaded, Session, Trial }
 import ./state { Revision }
 
 // Says which schedule a reply is about, since a trial may have improved since its last event.
@@ -36,7 +37,8 @@ pub fn answer(id: CallId, line: [u8]) -> Text? fails Refusal {
       none
     }
     :trial(call) => {
-      begin(Job { id, name: call.name, effort: call.effort, purpose: :trial(call.changes) })
+      purpose = session.Purpose.trial(load(call.name), call.changes)
+      begin(Job { id, name: call.name, effort: call.effort, purpose })
       none
     }
     :stop(call) => protocol.done(id, Stopped { was_running: Session.stop(call.search) })
@@ -67,9 +69,9 @@ fn adopt(id: CallId) -> Receipt {
 }
 
 fn advance(call: protocol.Advance) -> Receipt {
-  (revision, saved) = state.load(call.name)
+  Loaded { revision, scenario: saved } = load(call.name)
   if revision != call.revision { refuse(:conflict, "{call.name} is at revision {revision}") }
-  save(call.name, revision, saved.advanced(call.today))
+  save(call.name, revision, jobs.compute(() => saved.advanced(call.today)))
 }
 
 fn save(name: Name, replaces: Revision, scenario: Scenario) -> Receipt {
@@ -93,7 +95,7 @@ fn trace_of(call: protocol.Explain) -> Trace {
 fn find(plan_name: Name?, trial_id: CallId?) -> (Version, Scenario) {
   match (plan_name, trial_id) {
     (some(name), none) => {
-      (revision, saved) = state.load(name)
+      Loaded { revision, scenario: saved } = load(name)
       (Version { revision }, saved)
     }
     (none, some(id)) => {
@@ -102,6 +104,16 @@ fn find(plan_name: Name?, trial_id: CallId?) -> (Version, Scenario) {
     }
     else => refuse(:bad_call, "give either a plan's name or a trial")
   }
+}
+
+// Rebuilding the largest plan takes a tenth of a second, so the connection keeps its last one.
+fn load(name: Name) -> Loaded {
+  saved = state.find(name)
+  if Session.loaded(saved.revision) is some(loaded) { return loaded }
+  restored = jobs.compute(() => scenario.restore(saved.plan, saved.starts))
+  loaded = Loaded { revision: saved.revision, scenario: restored }
+  Session.keep_loaded(loaded)
+  loaded
 }
 
 fn find_trial(id: CallId) -> Trial {

@@ -11,7 +11,7 @@ import ./protocol
 import ./refusal { Refusal }
 import ./report { Summary }
 import ./scenario { Scenario }
-import ./session { Job, Session, Trial }
+import ./session { Job, Loaded, Session, Trial }
 import ./state { Revision, database }
 
 // Returns once it's canceled, which also ends the searches.
@@ -22,7 +22,6 @@ pub fn run_all(changed: Notify) {
     job => {
       last_event = tasks.isolated(() => run(job, changed)) catch e {
         match e {
-          Disconnected(_) => return
           Refusal(refusal) => protocol.refused(job.id, refusal)
           tasks.StopReport(report) => {
             Log.line("a search was stopped: {report}")
@@ -36,8 +35,6 @@ pub fn run_all(changed: Notify) {
   )
 }
 
-data Disconnected {}
-
 // Which limit ended a search.
 type Ending = rounds | seconds | stop
 
@@ -48,7 +45,7 @@ data Outcome is Json { revision: Revision, ended_by: Ending, progress: Flat<Prog
 fn run(job: Job, changed: Notify) -> Text {
   outcome = match job.purpose {
     :upload(plan, replaces) => upload(job, plan, replaces, changed)
-    :trial(to_try) => trial(job, to_try, changed)
+    :trial(loaded, to_try) => trial(job, loaded, to_try, changed)
   }
 
   protocol.done(job.id, outcome)
@@ -67,8 +64,8 @@ fn upload(job: Job, plan: Frozen<Plan>, replaces: Revision?, changed: Notify) ->
   Outcome { revision, ended_by, progress: Flat(progress(last)) }
 }
 
-fn trial(job: Job, to_try: [Change], changed: Notify) -> Outcome {
-  (revision, baseline) = state.load(job.name)
+fn trial(job: Job, loaded: Loaded, to_try: [Change], changed: Notify) -> Outcome {
+  Loaded { revision, scenario: baseline } = loaded
   first = compute(() => {
     Planner(Frozen.of(changes.apply(baseline.plan, to_try)), job.effort.seed, baseline)
   })
@@ -94,7 +91,7 @@ fn search(
   loop {
     if announced != planner.step {
       // A client that reads slowly slows its own searches, and doesn't fill the server's memory.
-      if not changed.wait_until(() => not Session.has_output()) { fail Disconnected {} }
+      if not changed.wait_until(() => not Session.has_output()) { fail closing() }
       announce(planner)
       announced = planner.step
     }
@@ -115,6 +112,11 @@ fn progress(planner: Planner, baseline: Scenario? = none) -> Progress {
   Progress { step: planner.step, round: planner.rounds(), summary: Flat(summary) }
 }
 
-fn compute(work: pure fn() -> Planner fails Refusal) -> Planner {
-  cores.compute(work) else fail Disconnected {}
+// Does long work on a helper thread.
+pub fn compute<T: Copy + Owned>(work: pure fn() -> T fails Refusal) -> T fails Refusal {
+  cores.compute(work) else fail closing()
+}
+
+fn closing() -> Refusal {
+  Refusal { code: :closing, message: "the connection is closing" }
 }

@@ -339,6 +339,18 @@ test "a deleted plan is gone, and its trials can't replace a new one of the same
   })
 }
 
+test "a connection sees each save, whichever plan it looked at last" {
+  with_server(() => {
+    _ = send("a", upload())
+    _ = send("a", upload(many_surveys(), name: "other"))
+    expect send("b", call(2, "schedule", `"name": "other"`)).contains(`"name":"p0"`)
+    expect number(send("b", show), "cost") == 2_200
+    _ = send("a", trial(7, extra_crew))
+    _ = send("a", adopt(7))
+    expect number(send("b", show), "cost") == 1_500
+  })
+}
+
 test "a milestone is traced back through a prerequisite, a weekend and a busy crew" {
   with_server(() => {
     _ = send("a", upload())

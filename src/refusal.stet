@@ -9,6 +9,7 @@ pub type Code =
   | missing   // the call names something that doesn't exist
   | conflict  // the plan or the trial isn't in the state that the call assumes
   | full      // the server has no room for it
+  | closing   // the server is ending the connection
   | unsure    // the disk or the server failed, and a write may or may not have been saved
 
 pub data Refusal is Json { code: Code, message: Text }

@@ -15,7 +15,13 @@ const max_trials = 32
 
 // A call that goes on while the connection reads others.
 pub data Job { id: CallId, name: Name, effort: Effort, purpose: Purpose }
-pub type Purpose = upload(plan: Frozen<Plan>, replaces: Revision?) | trial(List<Change>)
+
+pub type Purpose =
+  | upload(plan: Frozen<Plan>, replaces: Revision?)
+  | trial(baseline: Loaded, changes: List<Change>)
+
+// A saved plan, with its schedule rebuilt.
+pub data Loaded { revision: Revision, scenario: Scenario }
 
 // The best that a trial has found, and the revision of the saved plan that it began from.
 pub data Trial { name: Name, revision: Revision, step: Size, scenario: Scenario }
@@ -29,6 +35,8 @@ pub shared port Session = Calls {
   finish,
   keep_trial,
   trial,
+  keep_loaded,
+  loaded,
   post,
   has_output,
   take_output,
@@ -41,6 +49,7 @@ pub type Calls {
   waiting: Deque<Job> = Deque(),
   searches: Map<CallId, Status> = Map(),
   trials: Map<CallId, Trial> = Map(),  // oldest first
+  last_loaded: Loaded? = none,
   outbox: Deque<Text> = Deque(),
 }
 
@@ -86,6 +95,13 @@ pub fn Calls.keep_trial(edit self, id: CallId, take trial: Trial) {
 }
 
 pub fn Calls.trial(self, id: CallId) -> Trial? { @trials.get(id) }
+
+pub fn Calls.keep_loaded(edit self, take loaded: Loaded) { @last_loaded = loaded }
+
+// No two saves share a revision, even of different plans, so what this returns is never stale.
+pub fn Calls.loaded(self, revision: Revision) -> Loaded? {
+  if @last_loaded?.revision == revision { @last_loaded } else { none }
+}
 
 pub fn Calls.post(edit self, take event: Text) {
   @outbox.push_back(event)

@@ -96,11 +96,6 @@ pub fn find(name: Name) -> Saved fails Refusal {
   database.state().plans.get(name) else refuse(:missing, "there's no plan named {name}")
 }
 
-pub fn load(name: Name) -> (Revision, Scenario) fails Refusal {
-  saved = find(name)
-  (saved.revision, scenario.restore(saved.plan, saved.starts))
-}
-
 // Returns once the plan is on disk.
 pub fn save(name: Name, replaces: Revision?, scenario: Scenario) -> Revision fails Refusal {
   database.change(
