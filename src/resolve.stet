@@ -9,6 +9,7 @@ import ./started
 
 pub const horizon = 10_958        // 30 years
 const max_working_days = 250_000  // of all of a plan's tasks together
+const max_prerequisites = 100_000
 
 // The date of day 0, which is today unless work started earlier.
 pub fn first_date(plan: Plan) -> Date {
@@ -30,6 +31,10 @@ pub fn resolve(plan: Plan) -> Problem {
 
   if plan.tasks.sum(task => task.days) > max_working_days {
     refuse(:bad_plan, "a plan can't have more than {max_working_days} working days in all")
+  }
+
+  if plan.tasks.sum(task => task.after.size) > max_prerequisites {
+    refuse(:bad_plan, "a plan can't have more than {max_prerequisites} prerequisites in all")
   }
 
   crews = Names("crew", plan.crews.map(crew => crew.name))

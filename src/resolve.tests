@@ -55,3 +55,12 @@ test "a plan has to fit the calendar and the server" {
   expect complaint(Plan { ..two_surveys(), tasks: tasks[..100] }) == "accepted"
   expect complaint(Plan { ..two_surveys(), tasks }).ends_with("working days in all")
 }
+
+test "a plan can't have too many prerequisites" {
+  var tangled = two_surveys()
+  after = List<Name>.filled(1_000, "clinic-survey")
+  for i in 0..100 { tangled.tasks.push(milestone("m{i}", "clinic", after)) }
+  expect complaint(tangled).ends_with("prerequisites in all")
+  tangled.tasks[1].after = []
+  expect complaint(tangled) == "accepted"
+}
