@@ -411,12 +411,13 @@ test "a line that isn't a call closes the connection, and the lines after it are
   })
 }
 
-test "a shutdown doesn't wait for an idle client" {
+test "a shutdown doesn't wait for an idle client, and tells it why" {
   with_server(() => {
     _ = send("a", upload())
     since = checkpoint()
     send_sigterm()
     expect since.exit_codes() == [0]
     expect checkpoint().at - since.at < 1000
+    expect code_of(write_bytes("a", "", 1s).bytes().utf8_lossy()) == "closing"
   })
 }

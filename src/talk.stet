@@ -53,7 +53,9 @@ pub fn send_goodbye(socket: net.Conn, reason: listener.EndReason) {
   line = match reason {
     :full => goodbye(:full, "the server has no room for this connection")
     :too_long => goodbye(:bad_call, "a call can't be longer than {max_line_size} bytes")
-    :draining | :idle | :stopped(_) | :closed | :aborted => return
+    :draining => goodbye(:closing, "the server is shutting down")
+    :idle => goodbye(:closing, "the connection was silent for too long")
+    :stopped(_) | :closed | :aborted => return
   }
 
   _ = Net.write(socket, line)
