@@ -57,7 +57,7 @@ pub fn Calls.new(changed: Notify) -> Calls { Calls { changed } }
 
 // Returns false if the connection has too many searches going.
 pub fn Calls.begin(edit self, take job: Job) -> Bool {
-  if @searches.size >= max_searches or @waiting.size >= max_searches { return false }
+  if @searches.size >= max_searches { return false }
   @searches[job.id] = :running
   @trials.retain((id, _) => id != job.id)
   @waiting.push_back(job)

@@ -1,0 +1,155 @@
+// Runs the built server at its limits, with real sockets, threads and a real kill. Tests of
+// behavior, races and disk failures are in src/main.tests.
+import exec
+import json
+import net
+import settings
+import streams
+import time { Date }
+import /src/plan { Crew, Extra, Name, Plan, Program, Span, Task }
+
+fn day(n: Int) -> Date {
+  Date { year: 2027, month: 3, day: 1 }.plus_days(n) else panic("too late")
+}
+
+// Every list is as long as it may be, and so is the total of working days.
+fn largest_plan() -> Plan {
+  crews = List.filled_by(100, i => Crew {
+    name: "c{i}",
+    count: 9,
+    closed: List.filled_by(500, k => Span {
+      from: day(21 * k + i % 9),
+      through: day(21 * k + i % 9),
+    }),
+    extra: List.filled_by(499, k => Extra { count: 1 - 2 * (k % 2), from: day(k) }),
+  })
+
+  tasks = List.filled_by(5_000, i => {
+    var task = Task { name: "t{i}", program: "p{i / 25}", days: 50 }
+    for crew in [i % 97, 97 + i % 3] {
+      if crew < 97 or i % 20 == 0 { task.crews["c{crew}"] = 1 }
+    }
+
+    if i % 25 >= 5 {
+      task.after = List<Name>.filled_by(25, k => "t{i / 5 * 5 - 1 - k % 5}")
+    }
+
+    task
+  })
+
+  programs = List.filled_by(200, i => Program { name: "p{i}", priority: 1 + i * 7 % 1_000 })
+  Plan { today: day(0), crews, programs, tasks }
+}
+
+// Every task waits for the one crew, so the last one's explanation goes through them all.
+fn longest_queue() -> Plan {
+  tasks = List.filled_by(5_000, i => {
+    var task = Task { name: "t{i}", program: "p", days: 1 }
+    task.crews["c"] = 1
+    task
+  })
+
+  Plan {
+    today: day(0),
+    crews: [Crew { name: "c", count: 1 }],
+    programs: [Program { name: "p" }],
+    tasks,
+  }
+}
+
+unique type Client { socket: net.Conn, lines: streams.LineReader }
+
+fn Client.new(port: net.Port) -> Client {
+  Client {
+    socket: net.connect("127.0.0.1", port),
+    lines: streams.LineReader.new_fail_fast(64 << 20),
+  }
+}
+
+fn Client.send(self, id: Int, kind: Str, fields: Str) {
+  @socket.add("\{\"id\": {id}, \"call\": \"{kind}\", {fields}}\n".bytes)
+}
+
+fn Client.next_event(edit self) -> json.Doc {
+  if not @socket.next_line(edit @lines) { panic("the server closed the connection") }
+  event = json.parse(@lines.line())
+  if event.at("event").text() == "refused" { panic("refused: {event.at("message").text()}") }
+  event
+}
+
+// Passes over other events until this call is done.
+fn Client.wait_for(edit self, id: Int) -> json.Doc {
+  loop {
+    event = @next_event()
+    if event.at("id").int() == id and event.at("event").text() == "done" { return event }
+  }
+}
+
+fn Client.call(edit self, kind: Str, fields: Str) -> json.Doc {
+  @send(100, kind, fields)
+  @wait_for(100)
+}
+
+fn Client.upload(edit self, name: Str, plan: Plan) {
+  effort = `"effort": {"rounds": 5}`
+  _ = @call("upload", "\"name\": \"{name}\", {effort}, \"plan\": {json.encode(plan)}")
+}
+
+fn start_server(port: net.Port) -> exec.Child {
+  program = Env.get("PROGRAM") else panic("PROGRAM isn't set")
+  command = exec.any_program(program, ["--port", "{port}"])
+  :started(server) = exec.start(command, exec.Start { output: :pipe, error: :inherit })
+    else panic("the server didn't start")
+  if Exec.stream(server, :output)?.next() is none { panic("the server didn't start") }
+  server
+}
+
+// None of these trials would end for ten minutes, so each reply shows that they share the server.
+fn explain_during_trials(edit client: Client, port: net.Port) {
+  effort = `"effort": {"rounds": 1000000000, "seconds": 600}`
+  for id in 0..16 {
+    change = "\{\"kind\": \"crews\", \"crew\": \"c97\", \"count\": {id}}"
+    client.send(id, "trial", "\"name\": \"largest\", \"changes\": [{change}], {effort}")
+  }
+
+  var heard_from = Set<Int>()
+  while heard_from.size < 16 { heard_from.add(client.next_event().at("id").int()) }
+
+  var other = Client(port)
+  _ = other.call("explain", `"name": "largest", "task": "t4999"`)
+  _ = client.call("explain", `"trial": 3, "task": "t4999"`)
+  for id in 0..16 {
+    client.send(100, "stop", "\"search\": {id}")
+    if client.wait_for(id).at("ended_by").text() != "stop" { panic("a trial ended by itself") }
+  }
+}
+
+fn main() {
+  port = settings.port("PORT") else panic("PORT isn't set")
+  first_server = start_server(port)
+  var client = Client(port)
+
+  client.upload("queue", longest_queue())
+  links = client.call("explain", `"name": "queue", "task": "t4999"`).at("links").items().list()
+  shortages = links.count(link => link.at("kind").as_text() == "crew_shortage")
+  if shortages != 4_999 { panic("the queue's explanation has {shortages} shortages") }
+
+  client.upload("largest", largest_plan())
+  explain_during_trials(edit client, port)
+  tried = client.call("schedule", `"trial": 3`).at("tasks").json()
+  _ = client.call("adopt", `"trial": 3`)
+  _ = client.call("advance", `"name": "largest", "revision": 3, "today": "2028-03-01"`)
+
+  _ = exec.stop(first_server, :kill, 10s)
+  second_server = start_server(port)
+  client = Client(port)
+  if client.call("schedule", `"name": "largest"`).at("tasks").json() != tried {
+    panic("the adopted schedule didn't survive a kill")
+  }
+
+  client.send(1, "trial", `"name": "largest", "changes": [], "effort": {"rounds": 1000000000}`)
+  _ = client.next_event()
+  if exec.stop(second_server, :term, 10s) is not :exited(0) {
+    panic("the server didn't stop cleanly during a search")
+  }
+}
