@@ -13,3 +13,18 @@
 5. A trial changes nothing for anyone else until it's adopted.
 6. A plan that was confirmed as saved is never lost, and never overwritten by someone who hadn't seen it.
 7. Each improvement that's streamed is better than the one before it.
+
+## Other rules that a user would notice
+- A task works on each day that the calendar has all the crews it needs, and pauses on the others. It never pauses for another task. One that needs no crews, such as curing concrete, runs through weekends.
+- Extra crews work the same weekdays and closures as the rest of their kind. Lending out more crews than exist leaves none.
+- The date of a milestone or a program is the first morning on which all its work is done, so work that ends on a Friday gives a Saturday.
+- A milestone can't need crews. One that has been passed is marked `started`, and no longer counts toward the cost.
+- Work can only have started if its prerequisites had started and were done by then. Its days are fixed when it's first scheduled, so a later extra crew doesn't speed it up. A change that takes away its crews, or gives it a new permit or duration, is refused.
+- The server never reads the date from a clock. `advance` assumes that work went as scheduled. If it didn't, upload the plan again with the new `today` and what really started.
+- A trial searches further than the saved plan did, so some of its gain may not come from its changes. A trial with no changes shows how much.
+- An explanation follows one chain. When prerequisites end on the same day it follows one of them, and it prefers a prerequisite to a permit of the same date. A shortage is given for the last day on which it kept the task from starting, and the chain goes on with the holder that finishes first.
+- `no_room` means that none of the search's first guesses fitted the calendars. If crews exist only for a limited time, some other order might.
+- A stopped upload saves its best schedule so far. One whose connection closes while it's searching saves nothing.
+- A new search replaces the trial that had its id. Using the id of a search that's still running closes the connection, and so does a line that isn't a JSON object with an id, or an hour of silence.
+- A call with a field that the server doesn't know is refused.
+- Revisions are numbered across all plans, so one plan's may skip numbers.

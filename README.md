@@ -1,3 +1,79 @@
 # Projects sharing scarce crews
 
-A scheduling server that fits linked project tasks around limited crews. SPEC.md has the brief.
+A scheduling server for a project office whose programs compete for the same crews. Upload tasks, prerequisites and crew calendars, and it builds a schedule and streams improvements to it. Try an extra crew, a late permit or a new priority, several at once, and adopt the one you like. Ask what holds a milestone back, and it traces the date through prerequisites, calendar gaps and busy crews.
+
+## Running it
+
+    stet build
+    tmp/main --port 7400 --data data
+
+It listens on 127.0.0.1 only, since it has no sign-in, and keeps its plans in the folder `data`. In another bash shell, connect and upload [the example](examples/ministry.json):
+
+    exec 3<>/dev/tcp/127.0.0.1/7400; cat <&3 &
+    echo '{"id":1,"call":"upload","name":"capital","plan":'"$(tr -d '\n' < examples/ministry.json)"'}' >&3
+
+When that's `done`, try two changes at once, and ask about the clinic:
+
+    echo '{"id":2,"call":"trial","name":"capital","changes":[{"kind":"crews","crew":"inspectors","count":1}]}' >&3
+    echo '{"id":3,"call":"trial","name":"capital","changes":[{"kind":"permit","task":"clinic-footings","date":"2027-04-05"}]}' >&3
+    echo '{"id":4,"call":"explain","name":"capital","task":"clinic-ready"}' >&3
+
+The second inspector brings the clinic forward by 15 days, and the late permit puts it back by 9. The explanation begins:
+
+> clinic-ready waited for clinic-check until 2027-04-14.
+> clinic-check lost 3 days to the calendar for inspectors.
+> clinic-check needed 1 of the 1 inspectors on 2027-04-05, but school-check had 1.
+
+To keep the second inspector:
+
+    echo '{"id":5,"call":"adopt","trial":2}' >&3
+
+## The protocol
+
+A call is one line of JSON over TCP, with an `id` of your choice and the `call`'s name. Each event that answers it is a line with that `id` and an `event`. A call ends with one `done`, or one `refused` that has a `code` and a `message` ([src/refusal.stet](src/refusal.stet) lists the codes). Fields marked ? are optional.
+
+| Call | Fields | What it does |
+|-|-|-|
+| `upload` | `name`, `plan`, `replaces`?, `effort`? | Searches for a schedule and saves the best. To replace a plan, give its revision in `replaces`. |
+| `trial` | `name`, `changes`, `effort`? | Searches with the changes, and saves nothing. |
+| `stop` | `search` | Ends the upload or trial with that id, which keeps its best so far. |
+| `adopt` | `trial` | Saves a trial that has ended, unless the plan has been saved since it began. |
+| `schedule` | `name` or `trial` | Lists each task's `start` and its days of `work`. |
+| `explain` | `name` or `trial`, `task` | Traces a milestone or any other task backward. |
+| `advance` | `name`, `revision`, `today` | Moves the plan's date on. Work that was to start before then has started. |
+| `plans` | | Lists the saved plans and their revisions. |
+| `download` | `name` | Returns a plan in the form that `upload` takes. |
+| `delete` | `name`, `revision` | Removes a plan. |
+
+**Searches.** `upload` and `trial` go on in the background, so wait for an upload's `done` before you use its plan. Each sends `improved` for its first schedule and for every better one, with the `cost` and the date of each program and milestone. In a trial, `shift` says how many days later that is than in the saved plan. A search ends after `effort`'s `rounds` (2,000) or `seconds` (30), and its `seed` (0) picks the random choices. It's a heuristic, so the result may not be the best possible. A trial belongs to its connection, and closing that abandons its searches.
+
+**Plans.** A plan has `today`, `crews`, `programs` and `tasks`. A span is `{"from": date, "through": date}`, with both days included.
+- A crew has a `name`, a `count`, `weekdays`? (Monday to Friday), `closed`? spans, and `extra`? entries, each with a `count` that may be negative, `from`? and `through`?.
+- A program has a `name` and a `priority`? from 1 to 1,000. Higher goes first. The `cost` adds up each program's priority times the average wait for its milestones and its end, in hundredths of a day.
+- A task has a `name`, a `program`, its working `days`, the `crews`? that it needs by name, the tasks that it comes `after`?, and the date of its `permit`?. A task of 0 days is a milestone. One that's under way or done has the date that it `started`?, and may list its `work`? as spans.
+
+**Changes** have a `kind`: `crews` (`crew`, `count`, `from`?, `through`?), `permit` (`task`, `date`), `priority` (`program`, `priority`) or `duration` (`task`, `days`).
+
+**Explanations** have `links`, from the task backward. Each has a sentence in `text`, and a `kind` of `prerequisite`, `calendar_gap` or `crew_shortage`. The `origin` says where the chain ends: at a `permit`, at work that has `started`, or `today`.
+
+**Limits.** A plan may span 30 years, with 5,000 tasks, 200 programs, 100 kinds of crew, 100,000 prerequisites and 250,000 working days. [src/plan.stet](src/plan.stet) has the limits on single fields. A line may be 16 MiB, and the server holds 1,000 plans. A connection runs 16 searches at a time and remembers its last 32 trials.
+
+## What's proved, and what isn't
+
+Checked on every schedule before it's sent or saved, by a check that's proved to pass only those that keep these rules:
+- Every task gets all its working days, and none starts before its prerequisites finish or its permit comes.
+- No day uses more crews than exist.
+- Started work is on exactly its days, and nothing else is booked before today.
+
+Proved:
+- The number of crews on each day is what the weekdays, closures and extras say.
+- Every step of an explanation is a real prerequisite, calendar gap or crew shortage in that schedule. A shortage names exactly the tasks that held the crews, and the steps form one chain from the task that was asked about to its origin.
+- A save or a delete goes ahead only if the plan is at the revision that it was given.
+
+Checked on every save: a plan's new revision keeps each started task on the same days. The comparison is proved.
+
+Only tested:
+- Turning a plan's names and dates into the numbers that those proofs are about, and turning schedules and explanations back. Generated plans are audited for this, by separate code that works from the names and dates.
+- That the search's schedules pass the check, that every task has an explanation, and that each improvement costs less than the last. On small problems the search is compared with trying every order.
+- The protocol, that trials don't affect each other or the saved plan, and that a confirmed save survives a crash, a power failure or a full disk.
+- The largest plan, with 16 trials at once, on the built server.
