@@ -32,7 +32,6 @@ pub fn crews_by_day(crew: Crew, first: DayNumber, size: Size) -> List<Int> {
 
   var counts = List<Int>.filled(size, crew.count)
   for at, extra in crew.extra {
-    invariant counts.size == size
     invariant every day in 0..size {
       counts[day] == crew.count + crew.extra[..at].sum(each => added(each, first + day))
     }
@@ -42,7 +41,6 @@ pub fn crews_by_day(crew: Crew, first: DayNumber, size: Size) -> List<Int> {
   }
 
   for at, span in crew.closed {
-    invariant counts.size == size
     invariant every day in 0..size {
       counts[day]
         == if crew.closed[..at].any(each => is_within(each, first + day)) {

@@ -83,7 +83,6 @@ pub fn trace_back(schedule: Schedule, from: TaskId) -> List<Step> {
 
   var steps = List<Step>(), id = from
   loop {
-    invariant id < schedule.bookings.size
     invariant every step in steps { is_real_step(schedule, step) }
     invariant every i in 1..steps.size { leads_to(steps[i - 1].cause) == steps[i].task }
     invariant if steps.last() is some(last) {

@@ -84,7 +84,6 @@ pub fn overbooked_day(problem: Problem, bookings: [Booking], crew: CrewId) -> Da
 
   var load = List.filled(problem.horizon, 0)
   for id, task in problem.tasks {
-    invariant load.size == problem.horizon
     invariant every day in 0..load.size {
       load[day]
         == range_list(0, id).sum(each => crews_used(problem.tasks, bookings, each, crew, day))
