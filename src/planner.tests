@@ -95,3 +95,21 @@ test "every schedule and explanation holds up, through a plan's upload and a lat
     if row.start < today { expect report.task_dates(tried).has(row) }
   }
 }
+
+test "whatever work an upload says has started, it's refused or scheduled around" (seed: u64) {
+  var rng = random.new(seed)
+  var plan = Plan { ..some_plan(edit rng), today: march(12) }
+  for edit task in plan.tasks {
+    if not rng.chance(if task.after.is_empty() { 0.5 } else { 0.05 }) { continue }
+    from = rng.between(1, 13)
+    task.started = march(from)
+    if task.days > 0 and rng.chance(0.2) {
+      task.work = [Span { from: march(from), through: march(from + task.days - 1) }]
+    }
+  }
+
+  _ = audited_search(plan) catch Refusal(refusal) {
+    expect refusal.code is :bad_plan | :started
+    return
+  }
+}
