@@ -49,7 +49,7 @@ A call is one line of JSON over TCP, with an `id` of your choice and the `call`'
 
 **Plans.** A plan has `today`, `crews`, `programs` and `tasks`. A span is `{"from": date, "through": date}`, with both days included.
 - A crew has a `name`, a `count`, `weekdays`? (Monday to Friday), `closed`? spans, and `extra`? entries, each with a `count` that may be negative, `from`? and `through`?.
-- A program has a `name` and a `priority`? from 1 to 1,000. Higher goes first. The `cost` adds up each program's priority times the average wait for its milestones and its end, in hundredths of a day.
+- A program has a `name` and a `priority`? from 1 to 1,000. A higher one counts for more. The `cost` adds up each program's priority times the average wait for its milestones and its end, in hundredths of a day.
 - A task has a `name`, a `program`, its working `days`, the `crews`? that it needs by name, the tasks that it comes `after`?, and the date of its `permit`?. A task of 0 days is a milestone. One that's under way or done has the date that it `started`?, and may list its `work`? as spans.
 
 **Changes** have a `kind`: `crews` (`crew`, `count`, `from`?, `through`?), `permit` (`task`, `date`), `priority` (`program`, `priority`) or `duration` (`task`, `days`).
