@@ -2,17 +2,14 @@
 // of the code that it judges, so it covers the translation to and from the proved core.
 import time { Date }
 import ./links { Explanation, Link }
-import ./plan { Name, Plan, Span, Task }
-import ./report { TaskDates }
+import ./model { days_of, has_day }
+import ./plan { Name, Plan, Task }
+import ./random_plans { days_after }
+import ./report { Goal, Summary, TaskDates }
 
 pub data Audit { plan: Plan, dates: List<TaskDates> }
 
-fn days_of(spans: [Span]) -> List<Date> { spans.flat_map(span => span.from.through(span.through)) }
-fn day_after(date: Date) -> Date { date.plus_days(1) else panic("it's not the year 9999") }
-
-fn Audit.task(self, name: Name) -> Task {
-  @plan.tasks.first_where(task => task.name == name) else panic("no such task")
-}
+fn Audit.task(self, name: Name) -> Task { model.task_named(@plan, name) }
 
 fn Audit.row(self, name: Name) -> TaskDates {
   @dates.first_where(row => row.name == name) else panic("the task has no dates")
@@ -21,23 +18,14 @@ fn Audit.row(self, name: Name) -> TaskDates {
 // The first morning on which a task is done.
 fn Audit.done(self, name: Name) -> Date {
   row = @row(name)
-  if row.work.last() is some(span) { day_after(span.through) } else { row.start }
+  if row.work.last() is some(span) { days_after(span.through, 1) } else { row.start }
 }
 
-fn Audit.on_duty(self, name: Name, date: Date) -> Int {
-  crew = @plan.crews.first_where(each => each.name == name) else panic("no such crew")
-  weekday = ["mon", "tue", "wed", "thu", "fri", "sat", "sun"][date.weekday() - 1]
-  if not crew.weekdays.any(each => each.name == weekday) or days_of(crew.closed).has(date) {
-    return 0
-  }
-
-  extras = crew.extra.filter(extra => (extra.from else date) <= date <= (extra.through else date))
-  max(crew.count + extras.sum(extra => extra.count), 0)
-}
+fn Audit.on_duty(self, crew: Name, date: Date) -> Int { model.on_duty(@plan, crew, date) }
 
 fn Audit.holders(self, crew: Name, date: Date) -> List<Name> {
   @plan.tasks
-    .filter(task => task.crews.has(crew) and days_of(@row(task.name).work).has(date))
+    .filter(task => task.crews.has(crew) and has_day(@row(task.name).work, date))
     .map(task => task.name)
 }
 
@@ -51,6 +39,11 @@ pub fn Audit.check_schedule(self) {
     row = @row(task.name)
     days = days_of(row.work)
     expect days.size == task.days and (days.first() else row.start) == row.start
+    expect days == model.work_days(@plan, task, row.start)
+    for i in 1..row.work.size {
+      expect days_after(row.work[i - 1].through, 1) < row.work[i].from
+    }
+
     expect task.after.all(before => @done(before) <= row.start)
     expect row.start >= (task.permit else row.start)
     expect if task.started is some(date) { row.start == date } else { row.start >= @plan.today }
@@ -60,13 +53,59 @@ pub fn Audit.check_schedule(self) {
   }
 }
 
+// `baseline` is the saved plan, if this is a trial.
+pub fn Audit.check_summary(self, summary: Summary, baseline: Audit? = none) {
+  expect summary.programs == with_shifts(@programs(), baseline?.programs() else [])
+  expect summary.milestones == with_shifts(@milestones(), baseline?.milestones() else [])
+  expect summary.cost == @plan.programs.sum(program => {
+    end = @end_of(program.name) else return 0
+    ahead = @plan.tasks.filter(task => {
+      task.program == program.name and task.days == 0 and task.started is none
+    })
+
+    goals = ahead.map(task => @done(task.name)) + [end]
+    wait = goals.sum(date => max(time.days_between(@plan.today, date), 0))
+    program.priority * wait * 100 / goals.size
+  })
+}
+
+fn Audit.end_of(self, program: Name) -> Date? {
+  @plan.tasks.filter(task => task.program == program).map(task => @done(task.name)).max()
+}
+
+fn Audit.programs(self) -> List<Goal> {
+  @plan.programs.filter_map(program => Goal { name: program.name, date: try @end_of(program.name) })
+}
+
+fn Audit.milestones(self) -> List<Goal> {
+  @plan.tasks
+    .filter(task => task.days == 0)
+    .map(task => Goal { name: task.name, date: @done(task.name) })
+}
+
+fn with_shifts(goals: [Goal], before: [Goal]) -> List<Goal> {
+  goals.map(goal => {
+    was = before.first_where(each => each.name == goal.name) else return goal
+    Goal { ..goal, shift: goal.date.day_number() - was.date.day_number() }
+  })
+}
+
 pub fn Audit.check_explanation(self, name: Name, explanation: Explanation) {
   expect explanation.start == @row(name).start
 
-  var current = copy name
+  var current = copy name, gaps = List<Date>()
   for link in explanation.links {
     expect link.task == current
-    current = @check_link(link)
+    next = @check_link(link)
+    match link.reason.value {
+      :calendar_gap(gap) => gaps.append(days_of(gap.days))
+      :prerequisite(wait) => @check_idle_days(current, wait.date, replace(edit gaps, []))
+      :crew_shortage(short) => {
+        @check_idle_days(current, days_after(short.date, 1), replace(edit gaps, []))
+      }
+    }
+
+    current = next
   }
 
   origin = explanation.origin
@@ -76,6 +115,17 @@ pub fn Audit.check_explanation(self, name: Name, explanation: Explanation) {
     :permit => @task(current).permit else panic("it has no permit")
     :started => @task(current).started else panic("it hasn't started")
   }
+
+  expect (origin.kind is :started) == (@task(current).started is not none)
+  if origin.kind is not :started { @check_idle_days(current, origin.date, gaps) }
+}
+
+// Once a task is free to start, each day until it's done is either worked or named as a gap.
+fn Audit.check_idle_days(self, name: Name, released: Date, gaps: [Date]) {
+  task = @task(name)
+  expect max(@plan.today, task.permit else released) <= released <= @row(name).start
+  expect task.after.all(before => @done(before) <= released)
+  expect (gaps + days_of(@row(name).work)).sorted() + [@done(name)] == released.through(@done(name))
 }
 
 // Returns the task that the next link has to be about.

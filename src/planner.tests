@@ -1,64 +1,24 @@
-import format { Flat }
-import random { Rng }
-import time { Date }
+import random
 import ./audit { Audit }
-import ./changes { Change, MoreCrews, NewPermit, NewPriority }
+import ./changes
 import ./links
-import ./plan { Crew, Extra, Name, Program, Span, Task, Weekday }
+import ./model
+import ./plan { Span }
+import ./random_plans { days_after, some_changes, some_plan }
 import ./report
-import ./samples { march }
 
-fn some_day(edit rng: Rng) -> Date { march(rng.between(1, 31)) }
-
-fn some_crew(edit rng: Rng, name: Name) -> Crew {
-  closing = rng.between(1, 28)
-  Crew {
-    name,
-    count: rng.between(2, 3),
-    weekdays: rng.sample(Weekday.all, rng.between(4, 7)),
-    closed: [Span { from: march(closing), through: march(closing + rng.below(4)) }],
-    extra: [Extra { count: rng.between(-3, 2), through: some_day(edit rng) }],
-  }
+fn audit_of(plan: Plan, found: Scenario) -> Audit {
+  Audit { plan, dates: report.task_dates(found) }
 }
 
-fn some_task(edit rng: Rng, id: Size) -> Task {
-  var task = Task { name: "t{id}", program: "p{rng.below(2)}", days: rng.below(5) }
-  for crew in ["surveyors", "inspectors"] {
-    if task.days > 0 and rng.chance(0.7) { task.crews[crew] = rng.between(1, 2) }
-  }
-
-  for _ in 0..min(id, rng.below(3)) { task.after.push("t{rng.below(id)}") }
-  if rng.chance(0.2) { task.permit = some_day(edit rng) }
-  task
-}
-
-fn some_plan(edit rng: Rng) -> Plan {
-  var tasks = List.filled_by(10, id => some_task(edit rng, id))
-  rng.shuffle(edit tasks)
-  Plan {
-    today: march(rng.between(1, 7)),
-    crews: [some_crew(edit rng, "inspectors"), some_crew(edit rng, "surveyors")],
-    programs: [Program { name: "p0" }, Program { name: "p1", priority: 2 }],
-    tasks,
-  }
-}
-
-fn some_changes(edit rng: Rng, plan: Plan) -> List<Change> {
-  extra = Extra { count: rng.between(1, 2), from: some_day(edit rng) }
-  var picked: List<Change> = [
-    :crews(MoreCrews { crew: "surveyors", extra: Flat(extra) }),
-    :priority(NewPriority { program: "p0", priority: rng.between(1, 9) }),
-  ]
-  if plan.tasks.first_where(task => task.started is none) is some(waiting) {
-    picked.push(:permit(NewPermit { task: waiting.name, date: some_day(edit rng) }))
-  }
-
-  picked
-}
-
-fn audit(plan: Plan, found: Scenario) {
-  checker = Audit { plan, dates: report.task_dates(found) }
+fn audit(plan: Plan, found: Scenario, baseline: Scenario? = none) {
+  checker = audit_of(plan, found)
   checker.check_schedule()
+  checker.check_summary(report.summary(found))
+  if baseline is some(saved) {
+    checker.check_summary(report.comparison(found, saved), audit_of(saved.plan, saved))
+  }
+
   for task in plan.tasks {
     checker.check_explanation(task.name, links.explanation(found, task.name))
   }
@@ -67,12 +27,12 @@ fn audit(plan: Plan, found: Scenario) {
 // Searches, and checks each schedule on the way.
 fn audited_search(plan: Plan, baseline: Scenario? = none) -> Scenario {
   var planner = Planner(Frozen.of(plan), baseline: baseline)
-  audit(plan, planner.best)
+  audit(plan, planner.best, baseline)
   while planner.rounds() < 20 {
     next = planner.continued(20)
     if next.step > planner.step {
       expect report.summary(next.best).cost < report.summary(planner.best).cost
-      audit(plan, next.best)
+      audit(plan, next.best, baseline)
     }
 
     planner = next
@@ -81,30 +41,62 @@ fn audited_search(plan: Plan, baseline: Scenario? = none) -> Scenario {
   planner.best
 }
 
-test "every schedule and explanation holds up, through a plan's upload and a later trial" (
-  seed: u64,
-) {
+// Takes a generated plan through its upload, an advance and a trial. Returns the trial's refusal.
+fn upload_advance_and_try(seed: u64) -> refusal.Code? {
   var rng = random.new(seed)
-  uploaded = audited_search(some_plan(edit rng))
-  today = march(rng.between(7, 20))
+  plan = some_plan(edit rng)
+  uploaded = audited_search(plan)
+  rows = report.task_dates(uploaded)
+
+  today = days_after(plan.today, rng.below(if rng.chance(0.1) { 200 } else { 15 }))
   later = uploaded.advanced(today)
+  expect later.plan.value == model.advanced(plan, rows, today)
+  expect report.task_dates(later) == rows
   audit(later.plan, later)
 
-  tried = audited_search(changes.apply(later.plan, some_changes(edit rng, later.plan)), later)
-  for row in report.task_dates(uploaded) {
+  picked = some_changes(edit rng, later.plan)
+  changed = model.changed(later.plan, picked) else {
+    expect changes.apply(later.plan, picked) fails Refusal { code: :started, .. }
+    return :started
+  }
+
+  expect changes.apply(later.plan, picked) == changed
+  tried = audited_search(changed, later) catch Refusal(refused) {
+    expect refused.code == (model.fault(changed) else :no_room)
+    expect refused.code != :no_room or model.may_have_no_room(changed)
+    return refused.code
+  }
+
+  expect model.fault(changed) is none
+  for row in rows {
     if row.start < today { expect report.task_dates(tried).has(row) }
   }
+
+  none
+}
+
+test "every schedule, summary and explanation holds up, through an upload and a later trial" (
+  seed: u64,
+) {
+  _ = upload_advance_and_try(seed)
+}
+
+test "most generated trials are accepted, and the rest meet each kind of refusal" {
+  outcomes = List.filled_by(60, seed => upload_advance_and_try(u64(seed)))
+  expect outcomes.count(outcome => outcome is none) >= 30
+  expect outcomes.has(:started) and outcomes.has(:bad_plan) and outcomes.has(:no_room)
 }
 
 test "whatever work an upload says has started, it's refused or scheduled around" (seed: u64) {
   var rng = random.new(seed)
-  var plan = Plan { ..some_plan(edit rng), today: march(12) }
+  var plan = some_plan(edit rng, max_tasks: 10)
+  today = plan.today
   for edit task in plan.tasks {
     if not rng.chance(if task.after.is_empty() { 0.5 } else { 0.05 }) { continue }
-    from = rng.between(1, 13)
-    task.started = march(from)
+    from = days_after(today, rng.between(-11, 1))
+    task.started = from
     if task.days > 0 and rng.chance(0.2) {
-      task.work = [Span { from: march(from), through: march(from + task.days - 1) }]
+      task.work = [Span { from, through: days_after(from, task.days - 1) }]
     }
   }
 

@@ -1,0 +1,125 @@
+// What README.md and NOTES.md say about plans, written the slow and obvious way, in names and
+// dates. It calls none of the code that it judges.
+import time { Date }
+import ./changes { Change }
+import ./plan { Name, Plan, Span, Task }
+import ./random_plans { days_after }
+import ./refusal { Code }
+import ./report { TaskDates }
+
+pub fn days_of(spans: [Span]) -> List<Date> {
+  spans.flat_map(span => span.from.through(span.through))
+}
+
+pub fn has_day(spans: [Span], date: Date) -> Bool {
+  spans.any(span => span.from <= date <= span.through)
+}
+
+pub fn task_named(plan: Plan, name: Name) -> Task {
+  plan.tasks.first_where(task => task.name == name) else panic("no such task")
+}
+
+pub fn on_duty(plan: Plan, name: Name, date: Date) -> Int {
+  crew = plan.crews.first_where(each => each.name == name) else panic("no such crew")
+  weekday = ["mon", "tue", "wed", "thu", "fri", "sat", "sun"][date.weekday() - 1]
+  if not crew.weekdays.any(each => each.name == weekday) or has_day(crew.closed, date) { return 0 }
+  extras = crew.extra.filter(extra => (extra.from else date) <= date <= (extra.through else date))
+  max(crew.count + extras.sum(extra => extra.count), 0)
+}
+
+// The days on which a task works if it starts on or after `from`.
+pub fn work_days(plan: Plan, task: Task, from: Date) -> List<Date> {
+  if task.work is some(spans) { return days_of(spans) }
+  var days = List<Date>(), date = from
+  while days.size < task.days {
+    if task.crews.all((crew, count) => count <= on_duty(plan, crew, date)) { days.push(date) }
+    date = days_after(date, 1)
+  }
+
+  days
+}
+
+// The plan on a later day, if work went as `rows` says.
+pub fn advanced(plan: Plan, rows: [TaskDates], today: Date) -> Plan {
+  var later = Plan { ..plan, today }
+  for edit task in later.tasks {
+    row = rows.first_where(each => each.name == task.name) else panic("the task has no dates")
+    if row.start < today or task.started is not none {
+      task.started = row.start
+      task.work = row.work
+    }
+  }
+
+  later
+}
+
+// Returns none if a change names work that has started.
+pub fn changed(take plan: Plan, changes: [Change]) -> Plan? {
+  for change in changes {
+    match change {
+      :crews(more) => for edit crew in plan.crews {
+        if crew.name == more.crew { crew.extra.push(more.extra.value) }
+      }
+      :priority(new) => for edit program in plan.programs {
+        if program.name == new.program { program.priority = new.priority }
+      }
+      :permit(new) => for edit task in plan.tasks {
+        if task.name != new.task { continue }
+        if task.started is not none { return none }
+        task.permit = new.date
+      }
+      :duration(new) => for edit task in plan.tasks {
+        if task.name != new.task { continue }
+        if task.started is not none { return none }
+        task.days = new.days
+      }
+    }
+  }
+
+  plan
+}
+
+// The refusal that a plan has to get, if its names are in order and it's within the limits.
+pub fn fault(plan: Plan) -> Code? {
+  if plan.tasks.any(task => task.days == 0 and not task.crews.is_empty()) { return :bad_plan }
+  if plan.tasks.any(task => not could_have_started(plan, task)) { return :bad_plan }
+
+  var in_use = Map<(Name, Date), Int>()
+  for task in plan.tasks {
+    for date in work_days(plan, task, task.started else continue) {
+      for crew, count in task.crews { in_use.get_or_insert((crew, date), 0) += count }
+    }
+  }
+
+  for (crew, date), count in in_use {
+    if count > on_duty(plan, crew, date) { return :started }
+  }
+
+  none
+}
+
+fn could_have_started(plan: Plan, task: Task) -> Bool {
+  start = task.started else return task.work is none
+  days = work_days(plan, task, start)
+  (task.permit else start) <= start <= plan.today
+    and days.size == task.days
+    and (days.first() else start) == start
+    and every i in 1..days.size { days[i - 1] < days[i] }
+    and task.after.all(name => {
+      before = task_named(plan, name)
+      before.started is some(began)
+        and began <= start
+        and work_days(plan, before, began).all(date => date < start)
+    })
+}
+
+// Whether some task needs more crews than there will be once every loan with an end has ended.
+// Nothing else in a generated plan is a reason for `no_room`.
+pub fn may_have_no_room(plan: Plan) -> Bool {
+  plan.crews.any(crew => {
+    left = crew.count + crew.extra.filter(extra => extra.through is none).sum(extra => extra.count)
+    plan.tasks.any(
+      task => task.started is none and task.crews.get(crew.name) is some(n) and n > left
+    )
+  })
+}
