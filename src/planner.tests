@@ -1,11 +1,12 @@
-import random
+import random { Rng }
 import ./audit { Audit }
 import ./changes
 import ./links
 import ./model
-import ./plan { Span }
+import ./plan { Extra, Span }
 import ./random_plans { days_after, some_changes, some_plan }
 import ./report
+import ./samples { drafted }
 
 fn audit_of(plan: Plan, found: Scenario) -> Audit {
   Audit { plan, dates: report.task_dates(found) }
@@ -87,7 +88,18 @@ test "most generated trials are accepted, and the rest meet each kind of refusal
   expect outcomes.has(:started) and outcomes.has(:bad_plan) and outcomes.has(:no_room)
 }
 
-test "whatever work an upload says has started, it's refused or scheduled around" (seed: u64) {
+// Uploads a plan, and expects just the refusal that the model gives, which it returns.
+fn upload(plan: Plan) -> refusal.Code? {
+  _ = audited_search(plan) catch Refusal(refused) {
+    expect refused.code == model.fault(plan)
+    return refused.code
+  }
+
+  expect model.fault(plan) is none
+  none
+}
+
+test "an upload's started work is scheduled around if it's sound, and refused if not" (seed: u64) {
   var rng = random.new(seed)
   var plan = some_plan(edit rng, max_tasks: 10)
   today = plan.today
@@ -100,8 +112,63 @@ test "whatever work an upload says has started, it's refused or scheduled around
     }
   }
 
-  _ = audited_search(plan) catch Refusal(refusal) {
-    expect refusal.code is :bad_plan | :started
-    return
+  _ = upload(plan)
+}
+
+// A plan whose work went as scheduled. Some tasks list that by the day, and some don't list it.
+fn some_sound_progress(edit rng: Rng) -> Plan {
+  fresh = some_plan(edit rng, max_tasks: 20)
+  rows = report.task_dates(drafted(fresh))
+  var plan = model.advanced(fresh, rows, days_after(fresh.today, rng.below(30)))
+  for edit task in plan.tasks {
+    days = model.days_of(task.work else continue)
+    match rng.below(3) {
+      0 => task.work = none
+      1 => task.work = days.map(date => Span { from: date, through: date })
+      else => {}
+    }
+  }
+
+  plan
+}
+
+test "an upload whose work went as scheduled is always accepted" (seed: u64) {
+  var rng = random.new(seed)
+  expect upload(some_sound_progress(edit rng)) is none
+}
+
+// Sound progress with one small edit, which may or may not spoil it.
+fn some_doubtful_progress(seed: u64) -> Plan {
+  var rng = random.new(seed)
+  var plan = some_sound_progress(edit rng)
+  name = rng.choice(plan.tasks.filter(task => task.started is not none))?.name else return plan
+  edit task = plan.tasks.first_where(each => each.name == name) else panic("it came from the plan")
+  nearby = days_after(task.started else panic("it has started"), rng.between(-2, 2))
+  match rng.below(7) {
+    0 => task.started = nearby
+    1 => (task.started, task.work) = (nearby, none)
+    2 => task.started = none
+    3 => task.permit = nearby
+    4 => if edit task.work is some(spans) { rng.shuffle(edit spans) }
+    else => for edit crew in plan.crews {
+      crew.extra.push(Extra {
+        count: -rng.between(1, 3),
+        from: nearby,
+        through: days_after(nearby, 1),
+      })
+    }
+  }
+
+  plan
+}
+
+test "a slip in an upload's started work is refused, and a harmless edit isn't" (seed: u64) {
+  _ = upload(some_doubtful_progress(seed))
+}
+
+test "generated slips meet each verdict" {
+  verdicts = List.filled_by(100, seed => upload(some_doubtful_progress(u64(seed))))
+  for verdict in [none, some(refusal.Code.bad_plan), some(:started)] {
+    expect verdicts.count(each => each == verdict) >= 5
   }
 }
