@@ -56,9 +56,18 @@ spec fn is_real_step(schedule: Schedule, step: Step) -> Bool {
     and step.gaps.all(gap => {
       step.released <= gap.day < booking.end and is_real_gap(schedule.problem, task, gap)
     })
-    // No day between the cause and the start is left unexplained.
-    and step.released <= booking.start
-    and every day in step.released..booking.start { step.gaps.any(gap => gap.day == day) }
+    // The cause is the last thing that it waited for.
+    and task.permit <= step.released <= booking.start
+    and task.after.all(before => schedule.bookings[before].end <= step.released)
+    // From then until its end, each day is either worked or named as a gap.
+    and (step.cause is :started) == (task.started is not none)
+    and if step.cause is :started {
+      step.gaps.is_empty()
+    } else {
+      every day in step.released..booking.end {
+        step.gaps.any(gap => gap.day == day) != booking.works_on(day)
+      }
+    }
 }
 
 spec fn leads_to(cause: Cause) -> TaskId? {
@@ -116,7 +125,7 @@ fn step_of(schedule: Schedule, id: TaskId) -> Step {
   var released = booking.start
   while released > ready and problem.calendar_gap(task, released - 1) is not none {
     invariant ready <= released <= booking.start
-    invariant every day in released..booking.start { problem.calendar_gap(task, day) is not none }
+    invariant every day in released..booking.start { not problem.is_open(task, day) }
 
     released -= 1
   }
@@ -147,7 +156,7 @@ fn gaps_between(problem: Problem, task: Task, from: Day, until: Day) -> List<Gap
   require until <= problem.horizon, task.needs.all(need => need.crew < problem.on_duty.size)
   claim every gap in result { from <= gap.day < until and is_real_gap(problem, task, gap) }
   claim every day in from..until {
-    if problem.calendar_gap(task, day) is not none { result.any(gap => gap.day == day) }
+    result.any(gap => gap.day == day) != problem.is_open(task, day)
   }
 
   var gaps = List<Gap>()

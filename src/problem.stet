@@ -35,16 +35,35 @@ pub data Problem {
       and every prerequisite in task.after { prerequisite < tasks.size }
   }
 
-// When one task is done. `end` is the day after its last working day, and a milestone, which has
-// none, ends as it starts.
+// When one task is done. `start` is its first working day, and `end` is the day after its last. A
+// milestone, which has none, ends as it starts.
 pub data Booking { start: Day, end: Day, days: List<Day> }
   where start <= end
     and every day in days { start <= day < end }
     and every i in 1..days.size { days[i - 1] < days[i] }
+    and if days.is_empty() {
+      start == end
+    } else {
+      start == days[0] and end == days[days.size - 1] + 1
+    }
+
+pub spec fn Booking.works_on(self, day: Int) -> Bool { @days.any(worked => worked == day) }
+
+// Whether the calendar has every crew that the task needs on that day.
+pub spec fn Problem.is_open(self, task: Task, day: Int) -> Bool {
+  every need in task.needs { need.count <= (@on_duty.get(need.crew)?.get(day) else 0) }
+}
+
+// Whether the booking has just those days, from its start to its end, that the calendar allows.
+pub spec fn Problem.follows_calendar(self, task: Task, booking: Booking) -> Bool {
+  every day in booking.start..booking.end { booking.works_on(day) == @is_open(task, day) }
+}
 
 // Returns a need of the task that the calendar can't meet on that day, even if nothing else is
 // going on. The task pauses on such a day, which is called a calendar gap.
 pub fn Problem.calendar_gap(self, task: Task, day: Day) -> Need? {
+  claim (result is none) == @is_open(task, day)
+
   task.needs.first_where(need => @on_duty[need.crew][day] < need.count)
 }
 

@@ -9,6 +9,11 @@ pub type Schedule { pub readonly problem: Frozen<Problem>, pub readonly bookings
     booking.days.size == @problem.tasks[id].days and booking.end <= @problem.horizon
   }
 
+  // **Pauses.** A task pauses only for the calendar, unless it has started and its days are given.
+  claim every id, booking in @bookings {
+    @problem.tasks[id].started is not none or @problem.follows_calendar(@problem.tasks[id], booking)
+  }
+
   // **Prerequisites.** No task starts before its prerequisites finish, or before its permit comes.
   claim every id, booking in @bookings {
     booking.start >= @problem.tasks[id].permit
@@ -64,6 +69,7 @@ pub fn check(problem: Frozen<Problem>, take bookings: List<Booking>) -> Schedule
     if booking.days.size != task.days or booking.end > problem.horizon { return none }
     if task.started is some(pinned) and booking != pinned { return none }
     if task.started is none and booking.start < problem.today { return none }
+    if task.started is none and not pauses_only_for_gaps(problem, task, booking) { return none }
     if booking.start < task.permit { return none }
     if task.after.any(before => bookings[before].end > booking.start) { return none }
   }
@@ -73,6 +79,26 @@ pub fn check(problem: Frozen<Problem>, take bookings: List<Booking>) -> Schedule
   }
 
   Schedule { problem, bookings }
+}
+
+fn pauses_only_for_gaps(problem: Problem, task: Task, booking: Booking) -> Bool {
+  claim result == problem.follows_calendar(task, booking)
+
+  var next = 0
+  for day in booking.start..booking.end {
+    invariant 0 <= next <= booking.days.size
+    invariant every i in 0..booking.days.size { (booking.days[i] < day) == (i < next) }
+    invariant every each in booking.start..day {
+      booking.works_on(each) == problem.is_open(task, each)
+    }
+
+    is_worked = booking.days.get(next) == day
+    prove is_worked == booking.works_on(day)
+    if is_worked != (problem.calendar_gap(task, day) is none) { return false }
+    if is_worked { next += 1 }
+  }
+
+  true
 }
 
 // The first day on which the bookings use more crews of this kind than exist.

@@ -47,6 +47,13 @@ test "tasks can share a day's crews, but not use more" {
   expect not passes([work(1, 2), work(2, 1)], [on([7]), on([6, 7])])
 }
 
+test "a task can't skip a day on which its crews are on duty, unless its days were given" {
+  expect passes([work(2, 2)], [on([1, 4])])
+  expect not passes([work(2, 1)], [on([1, 4])])
+  expect not passes([Task { program: 0, days: 2 }], [on([2, 4])])
+  expect passes([Task { ..work(2, 1), started: on([1, 4]) }], [on([1, 4])])
+}
+
 test "a task can't start in the past or before its permit" {
   expect not passes([work(1, 1)], [on([0])])
   expect passes([Task { ..work(1, 1), permit: 5 }], [on([5])])
