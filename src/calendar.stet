@@ -1,20 +1,16 @@
 // Works out how many crews of one kind exist on each day.
 import time { Date, DayNumber }
-import ./plan { Crew, Extra, Span }
+import ./plan { Crew, Extra, covers }
 
 // Days are numbered from 1970-01-01 here, which was a Thursday.
-spec fn on_duty(crew: Crew, day: Int) -> Int {
+pub spec fn on_duty(crew: Crew, day: Int) -> Int {
   is_open = crew.weekdays.any(weekday => Int(weekday) == (day + 3).floor_mod(7))
-    and not crew.closed.any(span => is_within(span, day))
+    and not covers(crew.closed, day)
   if is_open {
     max(crew.count + crew.extra.sum(extra => added(extra, day)), 0)
   } else {
     0
   }
-}
-
-spec fn is_within(span: Span, day: Int) -> Bool {
-  span.from.day_number() <= day <= span.through.day_number()
 }
 
 spec fn added(extra: Extra, day: Int) -> Int {
@@ -43,7 +39,7 @@ pub fn crews_by_day(crew: Crew, first: DayNumber, size: Size) -> List<Int> {
   for at, span in crew.closed {
     invariant every day in 0..size {
       counts[day]
-        == if crew.closed[..at].any(each => is_within(each, first + day)) {
+        == if covers(crew.closed[..at], first + day) {
           0
         } else {
           crew.count + crew.extra.sum(each => added(each, first + day))

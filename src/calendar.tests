@@ -1,3 +1,4 @@
+import ./plan { Span }
 import ./samples { march }
 
 // 2027-03-01 is a Monday.

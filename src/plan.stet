@@ -22,6 +22,10 @@ pub type Weekday = mon | tue | wed | thu | fri | sat | sun
 // Both days are included.
 pub data Span { from: Date, through: Date } where from <= through, "can't end before it begins"
 
+// Claims give a date as its `day_number()`.
+pub spec fn Span.has(self, day: Int) -> Bool { @from.day_number() <= day <= @through.day_number() }
+pub spec fn covers(spans: [Span], day: Int) -> Bool { spans.any(span => span.has(day)) }
+
 // Crews that are hired for a while, or lent out if the count is negative. An end that's left out
 // is open.
 pub data Extra { count: CrewsAdded, from: Date? = none, through: Date? = none }

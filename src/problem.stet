@@ -70,9 +70,14 @@ pub fn Problem.calendar_gap(self, task: Task, day: Day) -> Need? {
 // Books a task on the first days from `from` on that its calendars allow. Returns none if they run
 // out. A task that has started keeps the booking that it has.
 pub fn Problem.booking_from(self, task: Task, from: Day) -> Booking? {
+  claim if result is some(booking) and task.started is none { @follows_calendar(task, booking) }
+
   if task.started is some(pinned) { return pinned }
   var days = List<Day>(), end = from
   while days.size < task.days {
+    invariant from <= end and every day in days { from <= day < end }
+    invariant every day in from..end { days.any(worked => worked == day) == @is_open(task, day) }
+
     if end >= @horizon { return none }
     if @calendar_gap(task, end) is none { days.push(end) }
     end += 1

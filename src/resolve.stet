@@ -2,6 +2,7 @@
 import graph
 import time { Date }
 import ./calendar
+import ./meaning
 import ./plan { Name, Plan }
 import ./problem { Day, Need, Problem, Task, TaskId }
 import ./refusal { refuse }
@@ -22,6 +23,9 @@ pub fn first_date(plan: Plan) -> Date {
 }
 
 pub fn resolve(plan: Plan) -> Problem {
+  // **Translation.** The problem has just the plan's tasks, prerequisites, needs and calendars.
+  claim if succeeds { meaning.stands_for(result, plan, first_date(plan)) }
+
   first = first_date(plan)
   if first.plus_days(horizon) is none { refuse(:bad_plan, "{first} is too far in the future") }
   today = time.days_between(first, plan.today)
@@ -37,23 +41,7 @@ pub fn resolve(plan: Plan) -> Problem {
     refuse(:bad_plan, "a plan can't have more than {max_prerequisites} prerequisites in all")
   }
 
-  crews = Names("crew", plan.crews.map(crew => crew.name))
-  programs = Names("program", plan.programs.map(program => program.name))
-  task_names = Names("task", plan.tasks.map(task => task.name))
-  tasks = plan.tasks.map(task => {
-    if task.days == 0 and not task.crews.is_empty() {
-      refuse(:bad_plan, "{task.name} takes no days, so it can't need crews")
-    }
-
-    Task {
-      program: programs.position(task.program, task.name),
-      days: task.days,
-      needs: task.crews.map((crew, count) => Need { crew: crews.position(crew, task.name), count }),
-      after: task.after.map(name => task_names.position(name, task.name)),
-      permit: permit_day(first, task.permit),
-    }
-  })
-
+  tasks = numbered_tasks(plan, first)
   var problem = Problem {
     today,
     horizon,
@@ -67,8 +55,60 @@ pub fn resolve(plan: Plan) -> Problem {
   problem
 }
 
+fn numbered_tasks(plan: Plan, first: Date) -> List<Task> {
+  claim if succeeds {
+    meaning.has_unique_names(plan) and result.size == plan.tasks.size
+  }
+
+  claim if succeeds {
+    every id, task in plan.tasks {
+      meaning.is_same_task(result[id], task, plan, first) and result[id].started is none
+    }
+  }
+
+  crews = Names("crew", plan.crews.map(crew => crew.name))
+  programs = Names("program", plan.programs.map(program => program.name))
+  task_names = Names("task", plan.tasks.map(task => task.name))
+  var tasks = List<Task>()
+  for task in plan.tasks {
+    if task.days == 0 and not task.crews.is_empty() {
+      refuse(:bad_plan, "{task.name} takes no days, so it can't need crews")
+    }
+
+    numbered = Task {
+      program: programs.position(task.program, task.name),
+      days: task.days,
+      needs: needs_of(task, crews),
+      after: task_names.positions_of(task.after, task.name),
+      permit: permit_day(first, task.permit),
+    }
+
+    prove meaning.is_same_task(numbered, task, plan, first)
+    tasks.push(numbered)
+  }
+
+  tasks
+}
+
+fn needs_of(task: plan.Task, crews: Names) -> List<Need> {
+  claim if succeeds {
+    result.size == task.crews.size and every i, entry in task.crews.entry_list() {
+      crews.positions.get(entry.key) == result[i].crew and result[i].count == entry.value
+    }
+  }
+
+  var needs = List<Need>()
+  for entry in task.crews.entry_list() {
+    needs.push(Need { crew: crews.position(entry.key, task.name), count: entry.value })
+  }
+
+  needs
+}
+
 // A permit that came before day 0 holds nothing back, just like one that isn't needed.
 fn permit_day(first: Date, permit: Date?) -> Day {
+  claim result == max(meaning.day_of(first, permit else first), 0)
+
   if permit is some(date) and date > first { time.days_between(first, date) } else { 0 }
 }
 
@@ -89,8 +129,16 @@ fn dependency_order(plan: Plan, tasks: [Task]) -> List<TaskId> {
 type Names { kind: Text, positions: Map<Name, Size> }
 
 fn Names.new(kind: Str, names: [Name]) -> Names {
+  claim if succeeds {
+    every position, name in names { result.positions.get(name) == position }
+      and every name, position in result.positions { names.get(position) == name }
+  }
+
   var positions = Map<Name, Size>()
   for position, name in names {
+    invariant every i in 0..position { positions.get(names[i]) == i }
+    invariant every each, i in positions { names.get(i) == each }
+
     if positions.has(name) { refuse(:bad_plan, "there are two {kind}s named {name}") }
     positions[name] = position
   }
@@ -101,4 +149,14 @@ fn Names.new(kind: Str, names: [Name]) -> Names {
 fn Names.position(self, name: Name, used_by: Name) -> Size {
   @positions.get(name)
     else refuse(:bad_plan, "{used_by} names the {@kind} {name}, which isn't in the plan")
+}
+
+fn Names.positions_of(self, names: [Name], used_by: Name) -> List<Size> {
+  claim if succeeds {
+    result.size == names.size and every i, name in names { @positions.get(name) == result[i] }
+  }
+
+  var found = List<Size>()
+  for name in names { found.push(@position(name, used_by)) }
+  found
 }

@@ -1,5 +1,6 @@
 // Work that has already started, and so keeps its days whatever else changes.
 import time { Date }
+import ./meaning { day_of, has_same_progress, has_same_terms, lists, stands_for }
 import ./plan { Name, Plan, Task }
 import ./problem { Booking, Day, Problem }
 import ./refusal { Refusal, refuse }
@@ -7,7 +8,18 @@ import ./schedule
 
 // Fixes the days of each task that the plan says has started. `first` is the date of day 0.
 pub fn pin(edit problem: Problem, plan: Plan, first: Date) fails Refusal {
+  proved require has_same_terms(problem, plan, first)
+  proved require every task in problem.tasks { task.started is none }
+  claim if succeeds { stands_for(problem, plan, first) }
+
   for id, task in plan.tasks {
+    invariant has_same_terms(problem, plan, first)
+    invariant every done in 0..id {
+      has_same_progress(problem, problem.tasks[done], plan.tasks[done], first)
+    }
+
+    invariant every left in id..plan.tasks.size { problem.tasks[left].started is none }
+
     if task.started is some(date) {
       if date > plan.today {
         refuse(:bad_plan, "{task.name} can't have started after today")
@@ -42,8 +54,12 @@ fn listed_booking(
   first: Date,
   horizon: Day,
 ) -> Booking {
+  claim if succeeds { lists(spans, result.days, first) }
+
   var days = List<Day>(), end = start
-  for span in spans {
+  for at, span in spans {
+    invariant lists(spans[..at], days, first)
+
     from = time.days_between(first, span.from)
     if from < end {
       refuse(:bad_plan, "the work of {task.name} isn't in order from its start")
