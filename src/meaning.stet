@@ -76,3 +76,8 @@ pub spec fn lists(spans: [plan.Span], days: [problem.Day], first: Date) -> Bool 
     }
   }
 }
+
+pub proof fn lists_by_date(spans: [plan.Span], days: [problem.Day], first: Date, day: Int) {
+  require lists(spans, days, first)
+  claim covers(spans, day) == days.any(each => each == day - first.day_number())
+}

@@ -25,6 +25,11 @@ pub data Span { from: Date, through: Date } where from <= through, "can't end be
 // Claims give a date as its `day_number()`.
 pub spec fn Span.has(self, day: Int) -> Bool { @from.day_number() <= day <= @through.day_number() }
 pub spec fn covers(spans: [Span], day: Int) -> Bool { spans.any(span => span.has(day)) }
+pub spec fn Span.length(self) -> Int { @through.day_number() - @from.day_number() + 1 }
+
+pub spec fn same_days(a: [Span], b: [Span]) -> Bool {
+  every day: Int { covers(a, day) == covers(b, day) }
+}
 
 // Crews that are hired for a while, or lent out if the count is negative. An end that's left out
 // is open.
@@ -66,3 +71,7 @@ pub data Plan {
 }
 
 pub Plan is Json
+
+pub fn Plan.lists_started_work(self) -> Bool {
+  @tasks.all(task => task.started is none or task.work is not none)
+}

@@ -12,6 +12,8 @@ pub type Planner { pub readonly best: Scenario, pub readonly step: Size = 0, sea
 // `baseline` is the scenario whose plan was changed to make this one.
 pub fn Planner.new(plan: Frozen<Plan>, seed: u64 = 0, baseline: Scenario? = none) -> Planner
     fails Refusal {
+  claim if succeeds { scenario.only_lists_work(plan, result.best.plan) }
+
   problem = Frozen.of(resolve(plan))
   like = baseline.map(known => known.schedule.bookings.map(booking => Int(booking.start)))
   search = Search(problem, seed, like) catch NoRoom(no_room) {
@@ -19,17 +21,19 @@ pub fn Planner.new(plan: Frozen<Plan>, seed: u64 = 0, baseline: Scenario? = none
     refuse(:no_room, "found no room for {name} within 30 years of {first_date(plan)}")
   }
 
-  Planner { best: scenario.checked(plan, problem, search.starts()).with_work_listed(), search }
+  Planner { best: scenario.checked(plan, problem, search.starts()), search }
 }
 
 pub fn Planner.rounds(self) -> Size { @search.rounds }
 
 // Searches until the next improvement, or for a few milliseconds' worth of rounds.
 pub fn Planner.continued(self, last_round: Size) -> Planner {
+  claim identical(result.best.plan, @best.plan)
+
   problem = @best.schedule.problem
   slice = (20_000 / (problem.tasks.size + 1)).clamp(1, 100)
   var search = @search
   search.improve(problem, min(search.rounds + slice, last_round))
   if search.cost() == @search.cost() { return Planner { ..self, search } }
-  Planner { best: scenario.checked(@best.plan, problem, search.starts()), step: @step + 1, search }
+  Planner { best: @best.rescheduled(search.starts()), step: @step + 1, search }
 }

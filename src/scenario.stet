@@ -1,6 +1,8 @@
 // A plan together with a schedule for it.
 import time { Date }
-import ./plan { Plan }
+import ./dates { date_of, spans_of }
+import ./meaning { has_same_progress, has_same_terms, lists, stands_for }
+import ./plan { Plan, Span, covers, same_days }
 import ./problem { Booking, Day, Problem }
 import ./refusal { Refusal, refuse }
 import ./resolve { first_date, resolve }
@@ -9,38 +11,93 @@ import ./schedule { Schedule }
 pub type Scenario {
   pub readonly plan: Frozen<Plan>,
   pub readonly schedule: Frozen<Schedule>,
-  first: Date,
+  pub readonly first: Date,  // the date of day 0
+}
+  // The schedule was checked against this very plan.
+  claim stands_for(@schedule.problem, @plan, @first)
+
+  // The plan lists the days of its started work, so no later change to a calendar can move them.
+  claim @plan.lists_started_work()
+
+// `problem` has to be what `resolve` made of the plan, and `starts` has to come from the search.
+pub fn checked(plan: Frozen<Plan>, problem: Frozen<Problem>, starts: [Day]) -> Scenario {
+  proved require stands_for(problem, plan, first_date(plan))
+  claim only_lists_work(plan, result.plan)
+
+  first = first_date(plan)
+  listed = Frozen.of(with_work_listed(plan, problem, first))
+  Scenario { plan: listed, schedule: checked_schedule(problem, starts), first }
 }
 
-// `starts` has to come from the search, or from an earlier scenario of this plan.
-pub fn checked(plan: Frozen<Plan>, problem: Frozen<Problem>, starts: [Day]) -> Scenario {
+// The same plan with another of the search's schedules.
+pub fn Scenario.rescheduled(self, starts: [Day]) -> Scenario {
+  Scenario { ..self, schedule: checked_schedule(@schedule.problem, starts) }
+}
+
+fn checked_schedule(problem: Frozen<Problem>, starts: [Day]) -> Frozen<Schedule> {
+  claim result.problem == problem
+
   var bookings = List<Booking>()
   for id, task in problem.tasks {
     bookings.push(problem.booking_from(task, starts[id]) else panic("a task runs past the horizon"))
   }
 
-  passed = schedule.check(problem, bookings) else panic("the proposed dates break a rule")
-  Scenario { plan, schedule: Frozen.of(passed), first: first_date(plan) }
+  Frozen.of(schedule.check(problem, bookings) else panic("the proposed dates break a rule"))
 }
 
-// Writes the days of started work into the plan, so that no later change to a calendar moves them.
-pub fn Scenario.with_work_listed(self) -> Scenario {
-  var listed = copy @plan.value
-  for id, edit task in listed.tasks {
-    if task.started is not none { task.work = @spans(@schedule.bookings[id].days) }
+// Whether two plans differ only in their lists of work, and every list that `given` has keeps its
+// days.
+pub spec fn only_lists_work(given: Plan, listed: Plan) -> Bool {
+  identical(listed, Plan { ..given, tasks: listed.tasks })
+    and listed.tasks.size == given.tasks.size
+    and every id, task in given.tasks {
+      identical(listed.tasks[id], plan.Task { ..task, work: listed.tasks[id].work })
+        and if task.work is some(spans) {
+          listed.tasks[id].work is some(kept) and same_days(spans, kept)
+        }
+    }
+}
+
+fn with_work_listed(plan: Plan, problem: Problem, first: Date) -> Plan {
+  proved require stands_for(problem, plan, first)
+  claim stands_for(problem, result, first) and result.lists_started_work()
+  claim only_lists_work(plan, result)
+
+  var tasks = List<plan.Task>()
+  for id, task in plan.tasks {
+    work = problem.tasks[id].started.map(pinned => spans_of(first, pinned.days))
+    prove if task.work is some(given) { work is some(kept) and same_days(given, kept) } by {
+      if task.work is some(given)
+          and work is some(kept)
+          and problem.tasks[id].started is some(pinned) {
+        prove every day: Int { covers(given, day) == covers(kept, day) } by {
+          meaning.lists_by_date(given, pinned.days, first, day)
+          meaning.lists_by_date(kept, pinned.days, first, day)
+        }
+      }
+    }
+
+    tasks.push(plan.Task { ..task, work })
   }
 
-  Scenario { ..self, plan: Frozen.of(listed) }
+  Plan { ..plan, tasks }
 }
 
 // Rebuilds a scenario from its plan and its `start_dates`.
 pub fn restore(plan: Frozen<Plan>, starts: [Date]) -> Scenario {
+  claim identical(result.plan, plan)
+
   with_start_dates(plan, starts) catch _ { panic("a scenario's plan has been accepted before") }
 }
 
 fn with_start_dates(plan: Frozen<Plan>, starts: [Date]) -> Scenario fails Refusal {
+  require plan.lists_started_work()
+  claim if succeeds { identical(result.plan, plan) }
+
   first = first_date(plan)
-  checked(plan, Frozen.of(resolve(plan)), starts.map(date => Day(time.days_between(first, date))))
+  problem = Frozen.of(resolve(plan))
+  days = starts.map(date => Day(time.days_between(first, date)))
+  Scenario { plan, schedule: checked_schedule(problem, days), first }
 }
 
 // The same schedule on a later day. Whatever was to start before then has started.
@@ -49,28 +106,18 @@ pub fn Scenario.advanced(self, today: Date) -> Scenario fails Refusal {
   var later = Plan { ..@plan.value, today }
   starts = @start_dates()
   for id, edit task in later.tasks {
-    if starts[id] < today { task.started = starts[id] }
+    if starts[id] < today {
+      task.started = starts[id]
+      task.work = @spans(@schedule.bookings[id].days)
+    }
   }
 
-  with_start_dates(Frozen.of(later), starts).with_work_listed()
+  with_start_dates(Frozen.of(later), starts)
 }
 
 pub fn Scenario.start_dates(self) -> List<Date> {
   @schedule.bookings.map(booking => @date(booking.start))
 }
 
-pub fn Scenario.date(self, day: Day) -> Date {
-  @first.plus_days(day) else panic("resolve has checked that the horizon is a date")
-}
-
-// Joins days, which have to be in order, into runs of consecutive dates.
-pub fn Scenario.spans(self, days: [Day]) -> List<plan.Span> {
-  var spans = List<plan.Span>(), run_start = 0
-  for at, day in days {
-    if days.get(at + 1) == day + 1 { continue }
-    spans.push(plan.Span { from: @date(days[run_start]), through: @date(day) })
-    run_start = at + 1
-  }
-
-  spans
-}
+pub fn Scenario.date(self, day: Day) -> Date { date_of(@first, day) }
+pub fn Scenario.spans(self, days: [Day]) -> List<Span> { spans_of(@first, days) }

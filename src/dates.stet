@@ -1,0 +1,36 @@
+// Turns a problem's days back into dates. `first` is the date of day 0.
+import time { Date }
+import ./meaning { day_of, lists }
+import ./plan { Span }
+import ./problem { Day }
+
+pub fn date_of(first: Date, day: Day) -> Date {
+  claim day_of(first, result) == day
+
+  proof time.date_round_trip_from_day(first.day_number() + day)
+  first.plus_days(day) else panic("resolve has checked that the horizon is a date")
+}
+
+// Joins days, which have to be in order, into runs of consecutive dates.
+pub fn spans_of(first: Date, days: [Day]) -> List<Span> {
+  claim lists(result, days, first)
+  claim result.sum(span => span.length()) == days.size
+
+  var spans = List<Span>(), run_start = 0
+  for at, day in days {
+    invariant 0 <= run_start <= at and (at < days.size or run_start == at)
+    invariant every i in run_start..min(at + 1, days.size) {
+      days[i] == days[run_start] + (i - run_start)
+    }
+
+    invariant lists(spans, days[..run_start], first)
+    invariant spans.sum(span => span.length()) == run_start
+
+    if days.get(at + 1) == day + 1 { continue }
+    prove every each in days[run_start]..=day { days[run_start + each - days[run_start]] == each }
+    spans.push(Span { from: date_of(first, days[run_start]), through: date_of(first, day) })
+    run_start = at + 1
+  }
+
+  spans
+}
