@@ -1,7 +1,8 @@
 // What a client is told about a schedule.
 import json { Json }
 import time { Date }
-import ./plan { Name, Span }
+import ./meaning
+import ./plan { Name, Span, covers }
 import ./scenario { Scenario }
 
 // `date` is the first morning on which all the work that leads to it is done.
@@ -47,12 +48,34 @@ fn note_shifts(edit goals: [Goal], before: [Goal]) {
 pub data TaskDates is Json { name: Name, start: Date, work: List<Span> }
 
 pub fn task_dates(scenario: Scenario) -> List<TaskDates> {
-  List.filled_by(scenario.plan.tasks.size, id => {
+  // A client is shown every task, on just the dates that src/promises.stet is about.
+  claim result.size == scenario.plan.tasks.size
+  claim every id, row in result { shows_task(row, scenario, id) }
+
+  var rows = List<TaskDates>()
+  for id, task in scenario.plan.tasks {
     booking = scenario.schedule.bookings[id]
-    TaskDates {
-      name: scenario.plan.tasks[id].name,
+    row = TaskDates {
+      name: task.name,
       start: scenario.date(booking.start),
       work: scenario.spans(booking.days),
     }
-  })
+
+    prove every day: Int { covers(row.work, day) == scenario.works_on(id, day) } by {
+      meaning.lists_by_date(row.work, booking.days, scenario.first, day)
+    }
+
+    prove shows_task(row, scenario, id)
+    rows.push(row)
+  }
+
+  rows
+}
+
+spec fn shows_task(row: TaskDates, scenario: Scenario, id: Int) -> Bool {
+  task = scenario.plan.tasks.get(id) else return false
+  row.name == task.name
+    and row.start.day_number() == scenario.start(id)
+    and row.work.sum(span => span.length()) == task.days
+    and every day: Int { covers(row.work, day) == scenario.works_on(id, day) }
 }

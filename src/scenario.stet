@@ -19,6 +19,19 @@ pub type Scenario {
   // The plan lists the days of its started work, so no later change to a calendar can move them.
   claim @plan.lists_started_work()
 
+// When the task at this position in the plan starts, ends and works, by `Date.day_number`.
+pub spec fn Scenario.start(self, id: Int) -> Int {
+  @first.day_number() + (@schedule.bookings.get(id)?.start else 0)
+}
+
+pub spec fn Scenario.end(self, id: Int) -> Int {
+  @first.day_number() + (@schedule.bookings.get(id)?.end else 0)
+}
+
+pub spec fn Scenario.works_on(self, id: Int, day: Int) -> Bool {
+  @schedule.bookings.get(id) is some(booking) and booking.works_on(day - @first.day_number())
+}
+
 // `problem` has to be what `resolve` made of the plan, and `starts` has to come from the search.
 pub fn checked(plan: Frozen<Plan>, problem: Frozen<Problem>, starts: [Day]) -> Scenario {
   proved require stands_for(problem, plan, first_date(plan))
