@@ -20,7 +20,11 @@ pub Change is Json { tag = :member("kind") }
 
 // Every task and program keeps its position, so the old schedule can be a first guess.
 pub fn apply(take plan: Plan, changes: [Change]) -> Plan fails Refusal {
+  claim if succeeds { has_started_tasks_of(result.tasks, (old plan).tasks) }
+
   for change in changes {
+    invariant has_started_tasks_of(plan.tasks, (old plan).tasks)
+
     match change {
       :crews(more) => {
         edit crew = plan.crews.first_where(each => each.name == more.crew)
@@ -42,6 +46,11 @@ pub fn apply(take plan: Plan, changes: [Change]) -> Plan fails Refusal {
   }
 
   plan
+}
+
+spec fn has_started_tasks_of(tasks: [Task], before: [Task]) -> Bool {
+  tasks.size == before.size
+    and every id, task in before { task.started is none or identical(tasks[id], task) }
 }
 
 fn waiting_task(edit tasks: [Task], name: Name) -> edit Task fails Refusal {

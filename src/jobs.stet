@@ -66,10 +66,7 @@ fn upload(job: Job, plan: Frozen<Plan>, replaces: Revision?, changed: Notify) ->
 
 fn trial(job: Job, loaded: Loaded, to_try: [Change], changed: Notify) -> Outcome {
   Loaded { revision, scenario: baseline } = loaded
-  first = compute(() => {
-    Planner(Frozen.of(changes.apply(baseline.plan, to_try)), job.effort.seed, baseline)
-  })
-
+  first = compute(() => Planner.for_trial(baseline, to_try, job.effort.seed))
   (last, ended_by) = search(job, first, changed, planner => {
     step = planner.step
     Session.keep_trial(job.id, Trial { name: job.name, revision, step, scenario: planner.best })

@@ -1,10 +1,12 @@
 // Runs the search for one plan, a short slice at a time, and keeps its best result as a Scenario.
 import ./board { NoRoom }
+import ./changes { Change }
 import ./plan { Plan }
 import ./refusal { Refusal, refuse }
 import ./resolve { first_date, resolve }
 import ./scenario { Scenario }
 import ./search { Search }
+import ./started
 
 // `step` counts the improvements on the first schedule.
 pub type Planner { pub readonly best: Scenario, pub readonly step: Size = 0, search: Search }
@@ -22,6 +24,13 @@ pub fn Planner.new(plan: Frozen<Plan>, seed: u64 = 0, baseline: Scenario? = none
   }
 
   Planner { best: scenario.checked(plan, problem, search.starts()), search }
+}
+
+pub fn Planner.for_trial(baseline: Scenario, to_try: [Change], seed: u64) -> Planner fails Refusal {
+  // No change that can be tried moves started work.
+  claim if succeeds { started.keeps_work(baseline.plan, result.best.plan) }
+
+  Planner(Frozen.of(changes.apply(baseline.plan, to_try)), seed, baseline)
 }
 
 pub fn Planner.rounds(self) -> Size { @search.rounds }

@@ -6,6 +6,7 @@ import ./plan { Crew, Name, Plan, Task, covers }
 import ./problem { CrewId, TaskId }
 import ./scenario { Scenario }
 import ./schedule { at_work, crews_used }
+import ./started { keeps_work }
 
 // **Prerequisites.** No task starts before all that it comes after is done, or before its permit.
 pub proof fn waits_for_prerequisites(scenario: Scenario, id: TaskId) {
@@ -71,6 +72,25 @@ pub proof fn keeps_listed_work(scenario: Scenario, id: TaskId, day: Int) {
 
   if task.work is some(spans) {
     lists_by_date(spans, scenario.schedule.bookings[id].days, scenario.first, day)
+  }
+}
+
+// Whatever else differs between two scenarios, if one's plan keeps the work of the other's, then
+// its schedule has that work on the same days. Saves and trials are proved to keep it.
+pub proof fn started_work_never_moves(before: Scenario, after: Scenario, id: TaskId, day: Int) {
+  require keeps_work(before.plan, after.plan)
+  require id < before.plan.tasks.size, before.plan.tasks[id].started is not none
+
+  spec name = before.plan.tasks[id].name
+  claim after.plan.tasks.any(task => task.name == name)
+  claim every kept, task in after.plan.tasks {
+    if task.name == name {
+      after.start(kept) == before.start(id)
+        and after.works_on(kept, day) == before.works_on(id, day)
+    }
+  } by {
+    keeps_listed_work(before, id, day)
+    keeps_listed_work(after, kept, day)
   }
 }
 

@@ -1,8 +1,7 @@
 // What a client is told about a schedule.
 import json { Json }
 import time { Date }
-import ./meaning
-import ./plan { Name, Span, covers }
+import ./plan { Name, Span }
 import ./scenario { Scenario }
 
 // `date` is the first morning on which all the work that leads to it is done.
@@ -54,19 +53,8 @@ pub fn task_dates(scenario: Scenario) -> List<TaskDates> {
 
   var rows = List<TaskDates>()
   for id, task in scenario.plan.tasks {
-    booking = scenario.schedule.bookings[id]
-    row = TaskDates {
-      name: task.name,
-      start: scenario.date(booking.start),
-      work: scenario.spans(booking.days),
-    }
-
-    prove every day: Int { covers(row.work, day) == scenario.works_on(id, day) } by {
-      meaning.lists_by_date(row.work, booking.days, scenario.first, day)
-    }
-
-    prove shows_task(row, scenario, id)
-    rows.push(row)
+    start = scenario.date(scenario.schedule.bookings[id].start)
+    rows.push(TaskDates { name: task.name, start, work: scenario.work(id) })
   }
 
   rows
@@ -77,5 +65,5 @@ spec fn shows_task(row: TaskDates, scenario: Scenario, id: Int) -> Bool {
   row.name == task.name
     and row.start.day_number() == scenario.start(id)
     and row.work.sum(span => span.length()) == task.days
-    and every day: Int { covers(row.work, day) == scenario.works_on(id, day) }
+    and scenario.is_work_of(id, row.work)
 }

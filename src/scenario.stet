@@ -2,8 +2,8 @@
 import time { Date }
 import ./dates { date_of, spans_of }
 import ./meaning { has_same_progress, has_same_terms, lists, stands_for }
-import ./plan { Plan, Span, covers, same_days }
-import ./problem { Booking, Day, Problem }
+import ./plan { Plan, Span, Task, covers, same_days }
+import ./problem { Booking, Day, Problem, TaskId }
 import ./refusal { Refusal, refuse }
 import ./resolve { first_date, resolve }
 import ./schedule { Schedule }
@@ -30,6 +30,10 @@ pub spec fn Scenario.end(self, id: Int) -> Int {
 
 pub spec fn Scenario.works_on(self, id: Int, day: Int) -> Bool {
   @schedule.bookings.get(id) is some(booking) and booking.works_on(day - @first.day_number())
+}
+
+pub spec fn Scenario.is_work_of(self, id: Int, spans: [Span]) -> Bool {
+  every day: Int { covers(spans, day) == @works_on(id, day) }
 }
 
 // `problem` has to be what `resolve` made of the plan, and `starts` has to come from the search.
@@ -64,7 +68,7 @@ pub spec fn only_lists_work(given: Plan, listed: Plan) -> Bool {
   identical(listed, Plan { ..given, tasks: listed.tasks })
     and listed.tasks.size == given.tasks.size
     and every id, task in given.tasks {
-      identical(listed.tasks[id], plan.Task { ..task, work: listed.tasks[id].work })
+      identical(listed.tasks[id], Task { ..task, work: listed.tasks[id].work })
         and if task.work is some(spans) {
           listed.tasks[id].work is some(kept) and same_days(spans, kept)
         }
@@ -76,7 +80,7 @@ fn with_work_listed(plan: Plan, problem: Problem, first: Date) -> Plan {
   claim stands_for(problem, result, first) and result.lists_started_work()
   claim only_lists_work(plan, result)
 
-  var tasks = List<plan.Task>()
+  var tasks = List<Task>()
   for id, task in plan.tasks {
     work = problem.tasks[id].started.map(pinned => spans_of(first, pinned.days))
     prove if task.work is some(given) { work is some(kept) and same_days(given, kept) } by {
@@ -90,7 +94,7 @@ fn with_work_listed(plan: Plan, problem: Problem, first: Date) -> Plan {
       }
     }
 
-    tasks.push(plan.Task { ..task, work })
+    tasks.push(Task { ..task, work })
   }
 
   Plan { ..plan, tasks }
@@ -115,17 +119,49 @@ fn with_start_dates(plan: Frozen<Plan>, starts: [Date]) -> Scenario fails Refusa
 
 // The same schedule on a later day. Whatever was to start before then has started.
 pub fn Scenario.advanced(self, today: Date) -> Scenario fails Refusal {
-  if today < @plan.today { refuse(:bad_call, "the plan is already at {@plan.today}") }
-  var later = Plan { ..@plan.value, today }
-  starts = @start_dates()
-  for id, edit task in later.tasks {
-    if starts[id] < today {
-      task.started = starts[id]
-      task.work = @spans(@schedule.bookings[id].days)
-    }
+  // **Advancing.** Just the work that it passes is marked as started, on the days that it had.
+  claim if succeeds {
+    identical(result.plan.value, Plan { ..@plan.value, today, tasks: result.plan.tasks })
+      and result.plan.tasks.size == @plan.tasks.size
+      and every id, task in result.plan.tasks { is_advanced(task, self, id, today) }
   }
 
-  with_start_dates(Frozen.of(later), starts)
+  if today < @plan.today { refuse(:bad_call, "the plan is already at {@plan.today}") }
+  var tasks = List<Task>()
+  for id in 0..@plan.tasks.size { tasks.push(@task_as_of(today, id)) }
+  with_start_dates(Frozen.of(Plan { ..@plan.value, today, tasks }), @start_dates())
+}
+
+spec fn is_advanced(task: Task, before: Scenario, id: Int, today: Date) -> Bool {
+  was = before.plan.tasks.get(id) else return false
+  if before.start(id) >= today.day_number() { return identical(task, was) }
+  identical(task, Task { ..was, started: task.started, work: task.work })
+    and task.started is some(date)
+    and date.day_number() == before.start(id)
+    and task.work is some(spans)
+    and before.is_work_of(id, spans)
+}
+
+fn Scenario.task_as_of(self, today: Date, id: TaskId) -> Task {
+  claim is_advanced(result, self, id, today)
+
+  start = @date(@schedule.bookings[id].start)
+  if start >= today { return @plan.tasks[id] }
+  Task { ..@plan.tasks[id], started: start, work: @work(id) }
+}
+
+// The days on which a task works.
+pub fn Scenario.work(self, id: TaskId) -> List<Span> {
+  claim @is_work_of(id, result)
+  claim result.sum(span => span.length()) == @plan.tasks[id].days
+
+  days = @schedule.bookings[id].days
+  spans = @spans(days)
+  prove every day: Int { covers(spans, day) == @works_on(id, day) } by {
+    meaning.lists_by_date(spans, days, @first, day)
+  }
+
+  spans
 }
 
 pub fn Scenario.start_dates(self) -> List<Date> {

@@ -1,7 +1,7 @@
 // Work that has already started, and so keeps its days whatever else changes.
 import time { Date }
 import ./meaning { day_of, has_same_progress, has_same_terms, lists, stands_for }
-import ./plan { Name, Plan, Task }
+import ./plan { Name, Plan, Task, same_days }
 import ./problem { Booking, Day, Problem }
 import ./refusal { Refusal, refuse }
 import ./schedule
@@ -104,21 +104,40 @@ fn check_crews(problem: Problem, plan: Plan, first: Date) {
   }
 }
 
-// Returns a task that had started in `before`, and that `after` drops or puts on other days. Both
-// have to list their started work, as a Scenario's plan does.
+// Every task that had started in `before` is in `after`, with the same start and the same days.
+pub spec fn keeps_work(before: Plan, after: Plan) -> Bool {
+  every task in before.tasks {
+    task.started is none or after.tasks.any(kept => is_same_work(task, kept))
+  }
+}
+
+pub spec fn is_same_work(task: Task, kept: Task) -> Bool {
+  kept.name == task.name
+    and kept.started == task.started
+    and task.work is some(spans)
+    and kept.work is some(kept_spans)
+    and same_days(spans, kept_spans)
+}
+
+// Returns a task that had started in `before`, and that `after` drops or puts on other days. Work
+// that isn't listed counts as moved, since a new calendar could move it.
 pub fn moved_task(before: Plan, after: Plan) -> Name? {
+  claim if result is none { keeps_work(before, after) }
   claim (result is none) == every task in before.tasks {
     if task.started is not none {
-      after.tasks.any(
-        kept => kept.name == task.name and kept.started == task.started and kept.work == task.work
-      )
+      task.work is not none
+        and after.tasks.any(
+          kept => kept.name == task.name and kept.started == task.started and kept.work == task.work
+        )
     }
   }
 
-  // Comparing dates first is much quicker than comparing names.
-  before.tasks.first_where(task => {
-    task.started is not none and not after.tasks.any(kept => {
-      kept.started == task.started and kept.name == task.name and kept.work == task.work
-    })
-  })?.name
+  before.tasks.first_where(task => task.started is not none and not is_kept(task, after))?.name
+}
+
+// Comparing dates first is much quicker than comparing names.
+fn is_kept(task: Task, after: Plan) -> Bool {
+  task.work is not none and after.tasks.any(kept => {
+    kept.started == task.started and kept.name == task.name and kept.work == task.work
+  })
 }

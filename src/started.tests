@@ -86,6 +86,12 @@ test "a new version of a plan can change anything but its started work" {
   expect moved_by(before, it => it.crews[0].closed = [span(9, 9)]) == "clinic-survey"
 }
 
+test "work that isn't listed counts as moved, since a new calendar could move it" {
+  var reopened = under_way()
+  reopened.crews[0].weekdays = plan.Weekday.all
+  expect moved_task(under_way(), reopened) == "clinic-survey"
+}
+
 fn moved_by(before: Plan, change: fn(edit Plan)) -> Name? {
   var changed = under_way()
   change(edit changed)
