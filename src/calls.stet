@@ -60,6 +60,14 @@ pub fn answer(id: CallId, line: [u8]) -> Text? fails Refusal {
 
 // A running trial could improve at any moment, and the client would adopt dates it hadn't seen.
 fn adopt(id: CallId) -> Receipt {
+  // What's saved is the trial's own schedule, and only over the revision that it began from.
+  claim before state.save(name, replaces, saved) {
+    last find_trial(id) returned tried
+      and name == tried.name
+      and replaces == tried.revision
+      and identical(saved, tried.scenario)
+  }
+
   if Session.is_running(id) {
     refuse(:conflict, "call {id} is still running, so stop it first")
   }
@@ -69,12 +77,18 @@ fn adopt(id: CallId) -> Receipt {
 }
 
 fn advance(call: protocol.Advance) -> Receipt {
+  claim before state.save(name, replaces, _) { name == call.name and replaces == call.revision }
+
   Loaded { revision, scenario: saved } = load(call.name)
   if revision != call.revision { refuse(:conflict, "{call.name} is at revision {revision}") }
   save(call.name, revision, jobs.compute(() => saved.advanced(call.today)))
 }
 
 fn save(name: Name, replaces: Revision, scenario: Scenario) -> Receipt {
+  claim if succeeds {
+    any state.save(_, _, _) returned revision { revision == result.revision }
+  }
+
   Receipt {
     revision: state.save(name, replaces, scenario),
     summary: Flat(report.summary(scenario)),

@@ -4,6 +4,7 @@ import cores
 import format { Flat }
 import json { Json }
 import tasks { Notify }
+import server/saved_state
 import ./changes { Change }
 import ./plan { Plan }
 import ./planner { Planner }
@@ -52,6 +53,13 @@ fn run(job: Job, changed: Notify) -> Text {
 }
 
 fn upload(job: Job, plan: Frozen<Plan>, replaces: Revision?, changed: Notify) -> Outcome {
+  // An upload is only confirmed once it has been saved, against the revision that the client gave.
+  claim if succeeds {
+    any state.save(name, seen, _) returned revision {
+      name == job.name and seen == replaces and revision == result.revision
+    }
+  }
+
   first = compute(() => Planner(plan, job.effort.seed))
 
   // Saving checks this again. Checking now spares the client a search that can't be saved.
@@ -65,6 +73,9 @@ fn upload(job: Job, plan: Frozen<Plan>, replaces: Revision?, changed: Notify) ->
 }
 
 fn trial(job: Job, loaded: Loaded, to_try: [Change], changed: Notify) -> Outcome {
+  // **Trials.** A trial never touches the saved plans.
+  claim never uses saved_state.Store
+
   Loaded { revision, scenario: baseline } = loaded
   first = compute(() => Planner.for_trial(baseline, to_try, job.effort.seed))
   (last, ended_by) = search(job, first, changed, planner => {

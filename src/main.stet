@@ -16,6 +16,9 @@ data Options is cli.Cli {
 }
 
 fn listen(port: net.Port) {
+  // A client's every write goes through one of the two functions that check its revision.
+  claim never uses saved_state.Store except [saved_state.Database.state, state.save, state.delete]
+
   has_listened = listener.serve(
     "127.0.0.1",
     port,

@@ -34,13 +34,27 @@ pub State is saved_state.Stored {
       else => true
     })
 
-    tx.guard_rule("work that has started never moves", keeps_started_work)
+    kept_started_work = tx.keeps_rule("work that has started never moves", keeps_started_work)
+    proved require kept_started_work
+
+    lists_work = after.plans.all_changes(before.plans, (_, _, now) => {
+      now is not some(later) or later.plan.lists_started_work()
+    })
+
+    kept_lists = tx.keeps_rule("a saved plan lists its started work", lists_work)
+    proved require kept_lists
 
     has_new_revision = after.plans.all_changes(before.plans, (_, _, now) => {
       now is not some(later) or before.last_revision < later.revision <= after.last_revision
     })
 
-    tx.guard_rule("every save has a new revision", has_new_revision)
+    kept_new_revision = tx.keeps_rule("every save has a new revision", has_new_revision)
+    proved require kept_new_revision
+
+    // Otherwise a delete could free a number, and a stale trial or cache would match the next save.
+    kept_count =
+      tx.keeps_rule("revisions never go back", before.last_revision <= after.last_revision)
+    proved require kept_count
   }
 }
 
@@ -56,6 +70,12 @@ fn State.check_revision(self, name: Name, replaces: Revision?) {
 
 // Refuses a scenario that couldn't be saved now.
 pub fn State.check_put(self, name: Name, replaces: Revision?, scenario: Scenario) fails Refusal {
+  claim succeeds == match @plans.row(name) {
+    some(saved) =>
+      replaces == saved.revision and started.moved_task(saved.plan, scenario.plan) is none
+    none => replaces is none and @plans.size() < max_plans
+  }
+
   @check_revision(name, replaces)
   if @plans.get(name) is some(saved) {
     if started.moved_task(saved.plan, scenario.plan) is some(task) {
@@ -70,6 +90,17 @@ fn State.put(edit self, name: Name, replaces: Revision?, scenario: Scenario) -> 
   // **Saves.** Nobody overwrites a revision that they haven't seen.
   claim if succeeds { (old @plans).get(name)?.revision == replaces }
 
+  // It saves this plan and its start dates, and touches no other plan.
+  claim if succeeds {
+    @plans.row(name) is some(saved)
+      and saved.revision == result
+      and identical(saved.plan, scenario.plan)
+      and saved.starts.size == scenario.plan.tasks.size
+      and every id, date in saved.starts { date.day_number() == scenario.start(id) }
+  }
+
+  claim @plans.differs_only_at(old @plans, name)
+
   @check_put(name, replaces, scenario)
   @last_revision += 1
   starts = scenario.start_dates()
@@ -78,7 +109,9 @@ fn State.put(edit self, name: Name, replaces: Revision?, scenario: Scenario) -> 
 }
 
 fn State.remove(edit self, name: Name, revision: Revision) {
-  claim if succeeds { (old @plans).get(name)?.revision == revision }
+  claim succeeds == ((old @plans).get(name)?.revision == revision)
+  claim if succeeds { @plans.row(name) is none }
+  claim @plans.differs_only_at(old @plans, name)
 
   @check_revision(name, revision)
   @plans.remove(name)
@@ -98,6 +131,11 @@ pub fn find(name: Name) -> Saved fails Refusal {
 
 // Returns once the plan is on disk.
 pub fn save(name: Name, replaces: Revision?, scenario: Scenario) -> Revision fails Refusal {
+  claim if succeeds { saved_state.Database.change returned _ }
+  claim before State.put(_, key, seen, saved) {
+    key == name and seen == replaces and identical(saved, scenario)
+  }
+
   database.change(
     rules.no_caller(),
     (state, _) => state.put(name, replaces, scenario),
@@ -107,6 +145,9 @@ pub fn save(name: Name, replaces: Revision?, scenario: Scenario) -> Revision fai
 }
 
 pub fn delete(name: Name, revision: Revision) fails Refusal {
+  claim if succeeds { saved_state.Database.change returned _ }
+  claim before State.remove(_, key, seen) { key == name and seen == revision }
+
   database.change(
     rules.no_caller(),
     (state, _) => state.remove(name, revision),
