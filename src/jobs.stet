@@ -94,24 +94,55 @@ fn search(
   changed: Notify,
   announce: fn(Planner),
 ) -> (Planner, Ending) {
+  // **Improvements.** Each costs less than the one before, and the last is the one that's kept.
+  claim before tell(next, _) {
+    not tell called
+      or (last tell(previous, _) returned _ and next.best.cost() < previous.best.cost())
+  }
+
+  claim if succeeds {
+    last tell(told, _) returned _ and identical(told.best, result.0.best)
+  }
+
   deadline = Clock.monotonic() + Duration.from_seconds(job.effort.seconds)
   var planner = first, announced: Size? = none
   loop {
+    invariant match announced {
+      none => not tell called
+      some(step) => last tell(told, _) returned _
+        and if planner.step == step {
+          identical(planner.best, told.best)
+        } else {
+          planner.best.cost() < told.best.cost()
+        }
+    }
+
     if announced != planner.step {
       // A client that reads slowly slows its own searches, and doesn't fill the server's memory.
       if not changed.wait_until(() => not Session.has_output()) { fail closing() }
-      announce(planner)
+      tell(planner, announce)
       announced = planner.step
     }
 
     if planner.rounds() >= job.effort.rounds { return (planner, :rounds) }
     if Session.should_stop(job.id) { return (planner, :stop) }
     if Clock.monotonic() >= deadline { return (planner, :seconds) }
-    planner = compute(() => planner.continued(job.effort.rounds))
+    planner = continued(planner, job.effort.rounds)
   }
 }
 
+fn continued(planner: Planner, last_round: Size) -> Planner {
+  claim if succeeds { result.follows(planner) }
+
+  compute(() => planner.continued(last_round))
+}
+
+// A claim can't name the calls of a parameter, so they go through here.
+fn tell(planner: Planner, announce: fn(Planner)) { announce(planner) }
+
 fn progress(planner: Planner, baseline: Scenario? = none) -> Progress {
+  claim result.step == planner.step and result.summary.value.cost == planner.best.cost()
+
   summary = match baseline {
     some(saved) => report.comparison(planner.best, saved)
     none => report.summary(planner.best)

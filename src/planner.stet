@@ -35,14 +35,28 @@ pub fn Planner.for_trial(baseline: Scenario, to_try: [Change], seed: u64) -> Pla
 
 pub fn Planner.rounds(self) -> Size { @search.rounds }
 
+// It has the same schedule as before, or else the next step, which costs less.
+pub spec fn Planner.follows(self, before: Planner) -> Bool {
+  if @step == before.step {
+    identical(@best, before.best)
+  } else {
+    @step == before.step + 1 and @best.cost() < before.best.cost()
+  }
+}
+
 // Searches until the next improvement, or for a few milliseconds' worth of rounds.
 pub fn Planner.continued(self, last_round: Size) -> Planner {
   claim identical(result.best.plan, @best.plan)
+  claim result.follows(self)
 
   problem = @best.schedule.problem
   slice = (20_000 / (problem.tasks.size + 1)).clamp(1, 100)
   var search = @search
   search.improve(problem, min(search.rounds + slice, last_round))
   if search.cost() == @search.cost() { return Planner { ..self, search } }
-  Planner { best: @best.rescheduled(search.starts()), step: @step + 1, search }
+
+  // The search works out its costs from dates that haven't been checked.
+  best = @best.rescheduled(search.starts())
+  if best.cost() >= @best.cost() { panic("the search's improvement costs no less") }
+  Planner { best, step: @step + 1, search }
 }

@@ -25,7 +25,7 @@ pub fn summary(scenario: Scenario) -> Summary {
     }
   }
 
-  Summary { cost: problem.cost(ends), programs, milestones }
+  Summary { cost: scenario.cost(), programs, milestones }
 }
 
 pub fn comparison(scenario: Scenario, baseline: Scenario) -> Summary {

@@ -164,6 +164,10 @@ pub fn Scenario.work(self, id: TaskId) -> List<Span> {
   spans
 }
 
+pub fn Scenario.cost(self) -> Int {
+  @schedule.problem.cost(@schedule.bookings.map(booking => booking.end))
+}
+
 pub fn Scenario.start_dates(self) -> List<Date> {
   @schedule.bookings.map(booking => @date(booking.start))
 }

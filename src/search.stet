@@ -62,7 +62,7 @@ pub fn Search.cost(self) -> Int { @best.cost }
 
 // Goes on until it finds a better schedule, or has done `last_round` rounds in all.
 pub fn Search.improve(edit self, problem: Problem, last_round: Size) {
-  claim @cost() <= old @cost()
+  claim @cost() < old @cost() or identical(@best, old @best)
 
   var board = Board(problem)
   while @rounds < last_round {
