@@ -19,7 +19,7 @@ spec fn is_real_gap(problem: Problem, task: Task, gap: Gap) -> Bool {
   task.needs.has(gap.need) and problem.on_duty[gap.need.crew][gap.day] < gap.need.count
 }
 
-spec fn is_real_shortage(schedule: Schedule, id: TaskId, shortage: Shortage) -> Bool {
+pub spec fn is_real_shortage(schedule: Schedule, id: TaskId, shortage: Shortage) -> Bool {
   Shortage { day, need, in_use, holders, next } = shortage
   tasks = schedule.problem.tasks
   tasks[id].needs.has(need)
@@ -43,13 +43,13 @@ spec fn is_real_cause(schedule: Schedule, id: TaskId, cause: Cause, released: Da
   match cause {
     :prerequisite(before) => task.after.has(before) and schedule.bookings[before].end == released
     :shortage(shortage) => is_real_shortage(schedule, id, shortage) and shortage.day + 1 == released
-    :permit => task.permit == released
+    :permit => task.permit == released and released > schedule.problem.today
     :today => schedule.problem.today == released
     :started => task.started is some(pinned) and pinned.start == released
   }
 }
 
-spec fn is_real_step(schedule: Schedule, step: Step) -> Bool {
+pub spec fn is_real_step(schedule: Schedule, step: Step) -> Bool {
   task = schedule.problem.tasks.get(step.task) else return false
   booking = schedule.bookings[step.task]
   is_real_cause(schedule, step.task, step.cause, step.released)

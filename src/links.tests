@@ -1,4 +1,4 @@
-import ./plan { Crew, Plan, Task }
+import ./plan { Crew, Task }
 import ./samples { drafted, march, survey, two_surveys }
 
 fn explained(plan: Plan, task: Name) -> Explanation { explanation(drafted(plan), task) }

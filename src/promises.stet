@@ -3,7 +3,7 @@
 import ./calendar { on_duty }
 import ./meaning { lists_by_date }
 import ./plan { Crew, Name, Plan, Task, covers }
-import ./problem { CrewId, TaskId }
+import ./problem { CrewId, Need, TaskId }
 import ./scenario { Scenario }
 import ./schedule { at_work, crews_used }
 import ./started { keeps_work }
@@ -104,6 +104,13 @@ pub spec fn held(scenario: Scenario, id: Int, crew: Name, day: Int) -> Int {
 
 pub spec fn in_use(scenario: Scenario, crew: Name, day: Int) -> Int {
   range_list(0, scenario.plan.tasks.size).sum(id => held(scenario, id, crew, day))
+}
+
+// A need that the scheduler knows by number is one that the plan has by name.
+pub proof fn need_by_name(scenario: Scenario, id: TaskId, need: Need) {
+  require id < scenario.plan.tasks.size, scenario.schedule.problem.tasks[id].needs.has(need)
+  claim scenario.plan.crews.get(need.crew) is some(crew)
+    and needed(scenario.plan.tasks[id], crew.name) == need.count
 }
 
 pub proof fn in_use_by_number(scenario: Scenario, crew: CrewId, day: Int) {
