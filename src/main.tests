@@ -1,11 +1,16 @@
 // These tests run the real main on a simulated network, disk and clock.
 import json
-import random
+import random { Rng }
 import tasks
 import server/scenarios {
   set_disk_fault, checkpoint, power_loss, send_sigterm, start, write_bytes, write_bytes_until,
 }
+import ./audit { Audit }
+import ./links { Explanation }
+import ./model
 import ./plan { Crew, Name, Plan, Program }
+import ./random_plans { days_after, some_changes, some_plan }
+import ./report { Summary, TaskDates }
 import ./samples { march, survey }
 
 with scenarios
@@ -419,5 +424,185 @@ test "a shutdown doesn't wait for an idle client, and tells it why" {
     expect since.exit_codes() == [0]
     expect checkpoint().at - since.at < 1000
     expect code_of(write_bytes("a", "", 1s).bytes().utf8_lossy()) == "closing"
+  })
+}
+
+type Client = ann | bo
+
+type Action =
+  | replace(Client)
+  | begin_trial(Client)
+  | adopt_trial(Client)
+  | advance(Client)
+  | delete(Client)
+  | look(Client)
+  | lose_power
+
+type Actions = List<Action> where it.size <= 16
+
+// A plan as a client is shown it, and the saved revision that it is or began from.
+data Version { revision: Int, audit: Audit }
+
+// What the server should have, and what each client last saw and tried.
+type Office {
+  rng: Rng,
+  saved: Version? = none,
+  last_revision: Int = 0,
+  seen: [Int?; 2] = [none, none],
+  trials: [Version?; 2] = [none, none],
+  restarts: Int = 0,
+}
+
+fn Office.send(self, client: Client, line: Str) -> Text { send("{client}{@restarts}", line) }
+
+const quick = `{"rounds": 5}`
+
+// Audits the schedule and the explanations that the server sends for a plan or a trial.
+fn Office.audited(self, client: Client, which: Str, plan: Plan) -> Audit {
+  shown = @send(client, call(2, "schedule", which))
+  audit = Audit { plan, dates: json.decode<List<TaskDates>>(json.parse(shown).at("tasks").json()) }
+  audit.check_schedule()
+  audit.check_summary(json.decode<Summary>(shown))
+  if plan.tasks.last() is some(task) {
+    explained = @send(client, call(2, "explain", "{which}, \"task\": \"{task.name}\""))
+    audit.check_explanation(task.name, json.decode<Explanation>(explained))
+  }
+
+  audit
+}
+
+// Expects a write to go ahead only if it's based on the saved revision, and says whether it did.
+fn Office.is_accepted(self, reply: Str, based_on: Int?) -> Bool {
+  if based_on == @saved?.revision {
+    expect is_done(reply)
+    return true
+  }
+
+  expect code_of(reply) == if @saved is none { "missing" } else { "conflict" }
+  false
+}
+
+fn Office.note_save(edit self, client: Client, reply: Str, audit: Audit) {
+  @last_revision += 1
+  expect number(reply, "revision") == @last_revision
+  if @saved?.audit is some(before) {
+    for row in before.dates {
+      if row.start < before.plan.today { expect audit.dates.has(row) }
+    }
+  }
+
+  @saved = Version { revision: @last_revision, audit }
+  @seen[Int(client)] = @last_revision
+}
+
+// Uploads the saved plan again with every waiting task a day longer, or a new one if there's none.
+fn Office.replace(edit self, client: Client) {
+  var plan = copy @saved?.audit.plan else some_plan(edit @rng, max_tasks: 8)
+  for edit task in plan.tasks {
+    if task.started is none and task.days > 0 { task.days += 1 }
+  }
+
+  seen = @seen[Int(client)]
+  line = if seen is some(revision) {
+    replacement(revision, json.encode(plan))
+  } else {
+    upload(json.encode(plan))
+  }
+
+  reply = @send(client, line.replace(brief, quick))
+
+  // If an adopted trial lent crews out for good, the longer tasks may not fit before they leave.
+  if model.may_have_no_room(plan) and not is_done(reply) and code_of(reply) == "no_room" { return }
+  if @is_accepted(reply, seen) { @note_save(client, reply, @audited(client, capital, plan)) }
+}
+
+const capital = `"name": "capital"`
+
+fn Office.begin_trial(edit self, client: Client) {
+  saved = @saved else return
+  picked = some_changes(edit @rng, saved.audit.plan)
+  reply = @send(client, trial(7, picked.map(change => json.encode(change)).join(","), quick))
+  @trials[Int(client)] = none
+  plan = model.changed(saved.audit.plan, picked) else {
+    expect code_of(reply) == "started"
+    return
+  }
+
+  if model.fault(plan) is some(code) {
+    expect code_of(reply) == code.name
+  } else if is_done(reply) {
+    audit = @audited(client, `"trial": 7`, plan)
+    audit.check_summary(json.decode<Summary>(reply), saved.audit)
+    @trials[Int(client)] = Version { revision: saved.revision, audit }
+  } else {
+    expect code_of(reply) == "no_room" and model.may_have_no_room(plan)
+  }
+}
+
+fn Office.adopt_trial(edit self, client: Client) {
+  reply = @send(client, adopt(7))
+  tried = @trials[Int(client)] else {
+    expect code_of(reply) == "missing"
+    return
+  }
+
+  if @is_accepted(reply, tried.revision) { @note_save(client, reply, tried.audit) }
+}
+
+fn Office.advance(edit self, client: Client) {
+  seen = @seen[Int(client)] else return
+  Audit { plan, dates } = @saved?.audit else return
+  today = days_after(plan.today, @rng.below(8))
+  reply =
+    @send(client, call(4, "advance", "{capital}, \"revision\": {seen}, \"today\": \"{today}\""))
+  if @is_accepted(reply, seen) {
+    @note_save(client, reply, Audit { plan: model.advanced(plan, dates, today), dates })
+  }
+}
+
+fn Office.act(edit self, action: Action) {
+  match action {
+    :replace(client) => @replace(client)
+    :begin_trial(client) => @begin_trial(client)
+    :adopt_trial(client) => @adopt_trial(client)
+    :advance(client) => @advance(client)
+    :look(client) => @seen[Int(client)] = @saved?.revision
+    :delete(client) => {
+      seen = @seen[Int(client)] else return
+      reply = @send(client, call(4, "delete", "{capital}, \"revision\": {seen}"))
+      if @is_accepted(reply, seen) { (@saved, @seen[Int(client)]) = (none, none) }
+    }
+    :lose_power => {
+      power_loss()
+      start([])
+      @restarts += 1
+      @trials = [none, none]
+    }
+  }
+}
+
+fn Office.check_saved(self, client: Client) {
+  downloaded = @send(client, call(5, "download", capital))
+  saved = @saved else {
+    expect code_of(downloaded) == "missing"
+    return
+  }
+
+  expect number(downloaded, "revision") == saved.revision
+  expect json.decode<Plan>(json.parse(downloaded).at("plan").json()) == saved.audit.plan
+  expect @audited(client, capital, saved.audit.plan) == saved.audit
+}
+
+test "whatever two clients do in turn, the server has just what a plain model says" (
+  seed: u64,
+  actions: Actions,
+) {
+  with_server(() => {
+    var office = Office { rng: random.new(seed) }
+    opening: List<Action> = [:replace(:ann), :look(:bo), :begin_trial(:bo)]
+    for action in opening + actions {
+      office.act(action)
+      for client in Client.all { office.check_saved(client) }
+    }
   })
 }
