@@ -85,6 +85,7 @@ fn upload(
 
 fn code_of(event: Str) -> Text { json.parse(event).at("code").text() }
 
+const capital = `"name": "capital"`
 const show = `{"id": 2, "call": "schedule", "name": "capital"}`
 
 test "an uploaded plan gets a schedule" {
@@ -279,6 +280,83 @@ test "a save that fails is reported, and can be tried again" {
     expect number(send("b", show), "revision") == 1
     set_disk_fault(:ok)
     expect is_done(send("a", adopt(7)))
+  })
+}
+
+const delete_first = call(4, "delete", `"name": "capital", "revision": 1`)
+const advance_first = call(4, "advance", `"name": "capital", "revision": 1, "today": "2027-03-03"`)
+
+// Each kind of write, based on revision 1 and on a trial 7 of it.
+fn writes() -> List<Text> {
+  [
+    adopt(7),
+    advance_first,
+    delete_first,
+    replacement(1, two_surveys.replace(`"days": 5`, `"days": 4`)),
+  ]
+}
+
+fn saved_plan(connection: Str) -> Text { send(connection, call(5, "download", capital)) }
+
+// What's saved after just this write.
+fn outcome_of(write: Str) -> Text {
+  var outcome = ""
+  with_server(() => {
+    _ = send("a", upload())
+    _ = send("a", trial(7, extra_crew))
+    expect is_done(send("a", write))
+    outcome = saved_plan("a")
+  })
+
+  outcome
+}
+
+test "of any two writes to one revision at once, just one is saved" {
+  lines = [writes()[each(0..4)], writes()[each(0..4)]]
+  outcomes = lines.map(line => outcome_of(line))
+  with_server(() => {
+    _ = send("a", upload())
+    for client in ["0", "1"] { _ = send(client, trial(7, extra_crew)) }
+    replies = simulate(only: [], () => tasks.map_index(2, i => send("{i}", lines[i])))
+    winner = replies.find_where(is_done) else panic("one of them wins")
+    expect code_of(replies[1 - winner])
+      == if lines[winner] == delete_first { "missing" } else { "conflict" }
+    expect saved_plan("a") == outcomes[winner]
+  })
+}
+
+test "whatever fails, each kind of write is saved whole or not at all, and a confirmed one is kept" {
+  write = writes()[each(0..4)]
+  after = outcome_of(write)
+  with_server(() => {
+    _ = send("writer", upload())
+    _ = send("writer", trial(7, extra_crew))
+    before = saved_plan("writer")
+    reply = simulate(() => send("writer", write))
+    power_loss()
+    start([])
+    found = saved_plan("reader")
+    expect found == after or (found == before and not is_done(reply))
+  })
+}
+
+test "an upload can't overwrite work that started while it was searching" {
+  with_server(() => {
+    _ = send("a", upload())
+    slow = replacement(1, two_surveys).replace(brief, endless)
+    events = send_all("a", [slow, advance_first, call(6, "stop", `"search": 1`)])
+    uploading = events.filter(event => number(event, "id") == 1)
+    expect is_improvement(uploading[0]) and code_of(uploading[1]) == "conflict"
+    expect saved_plan("b").contains(`"started":"2027-03-01"`)
+  })
+}
+
+test "a delete that fails is reported, and leaves the plan" {
+  with_server(() => {
+    _ = send("a", upload())
+    set_disk_fault(:full)
+    expect code_of(send("a", delete_first)) == "full"
+    expect number(send("b", show), "revision") == 1
   })
 }
 
@@ -515,8 +593,6 @@ fn Office.replace(edit self, client: Client) {
   if model.may_have_no_room(plan) and not is_done(reply) and code_of(reply) == "no_room" { return }
   if @is_accepted(reply, seen) { @note_save(client, reply, @audited(client, capital, plan)) }
 }
-
-const capital = `"name": "capital"`
 
 fn Office.begin_trial(edit self, client: Client) {
   saved = @saved else return

@@ -1,5 +1,7 @@
 import ./plan { Plan, Program }
+import ./random_plans { days_after }
 import ./refusal { Refusal }
+import ./resolve { horizon }
 import ./samples { drafted, march, survey, two_surveys }
 
 test "the program with the higher priority gets the crew first" {
@@ -24,6 +26,15 @@ test "a task's work is listed around its weekends, and one that needs no crew ru
 test "an empty plan has an empty schedule" {
   empty = Plan { today: march(1), crews: [], programs: [Program { name: "idle" }], tasks: [] }
   expect summary(drafted(empty)) == Summary { cost: 0, programs: [], milestones: [] }
+}
+
+test "a permit can hold a milestone until the horizon, but not past it" {
+  last = days_after(march(1), horizon)
+  var held = two_surveys()
+  held.tasks[1].permit = last
+  expect summary(drafted(held)).milestones == [Goal { name: "clinic-ready", date: last }]
+  held.tasks[1].permit = each(days_after(last, 1), Date { year: 9999, month: 12, day: 31 })
+  expect drafted(held) fails Refusal { code: :no_room, .. }
 }
 
 test "a task that needs more crews than there ever are is refused" {

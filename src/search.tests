@@ -73,6 +73,8 @@ test "the result doesn't depend on where the search was paused" {
 }
 
 test "orders that run past the horizon are passed over" {
-  first_end = Search(random_problem(1)).best.dates.ends.max() else panic("it has tasks")
-  expect finished(random_problem(1, horizon: first_end), 200).rounds == 200
+  seed = u64(each(0..10))
+  first_end = Search(random_problem(seed)).best.dates.ends.max() else panic("it has tasks")
+  search = finished(random_problem(seed, horizon: first_end), 200)
+  expect search.rounds == 200 and search.best.dates.ends.all(end => end <= first_end)
 }

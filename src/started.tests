@@ -62,6 +62,11 @@ test "started work can't use more crews than exist" {
   expect complaint(it => it.tasks[0].work = [span(4, 8)]).ends_with("on 2027-03-06")
 }
 
+test "started work that its calendar can never finish is refused" {
+  expect complaint(it => it.crews[0].extra = [Extra { count: -1, from: march(9) }])
+    == "the calendar has too few days to finish clinic-survey"
+}
+
 test "a list of work has to match its task" {
   expect complaint(it => it.tasks[0].work = [span(4, 4), span(9, 12)]) == "accepted"
   expect complaint(it => it.tasks[0].work = [span(4, 5)]).ends_with("but its work lists 2")
