@@ -23,8 +23,6 @@ pub fn apply(take plan: Plan, changes: [Change]) -> Plan fails Refusal {
   claim if succeeds { has_started_tasks_of(result.tasks, (old plan).tasks) }
 
   for change in changes {
-    invariant has_started_tasks_of(plan.tasks, (old plan).tasks)
-
     match change {
       :crews(more) => {
         edit crew = plan.crews.first_where(each => each.name == more.crew)

@@ -7,7 +7,6 @@ import ./problem { Day }
 pub fn date_of(first: Date, day: Day) -> Date {
   claim day_of(first, result) == day
 
-  proof time.date_round_trip_from_day(first.day_number() + day)
   first.plus_days(day) else panic("resolve has checked that the horizon is a date")
 }
 

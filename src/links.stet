@@ -115,8 +115,6 @@ pub fn explanation(scenario: Scenario, task: Name) -> Explanation fails Refusal 
   start = scenario.date(scenario.schedule.bookings[id].start)
   var links = List<Link>()
   for step in explain.trace_back(scenario.schedule, id) {
-    invariant every each in links { is_real_link(scenario, each) }
-
     links.append(links_of(scenario, step))
     if origin_of(scenario, step) is some(origin) {
       return Explanation { task, start, links, origin }

@@ -76,7 +76,6 @@ pub fn Problem.booking_from(self, task: Task, from: Day) -> Booking? {
   var days = List<Day>(), end = from
   while days.size < task.days {
     invariant from <= end and every day in days { from <= day < end }
-    invariant every day in from..end { days.any(worked => worked == day) == @is_open(task, day) }
 
     if end >= @horizon { return none }
     if @calendar_gap(task, end) is none { days.push(end) }

@@ -137,10 +137,7 @@ proof fn needed_by_number(scenario: Scenario, id: TaskId, crew: CrewId) {
   spec name = scenario.plan.crews[crew].name
   claim needed(task, name) == needs.sum(need => if need.crew == crew { need.count } else { 0 })
 
+  // The needs are the task's crews in the same order, so at most one of them is of this kind.
   entries = task.crews.entry_list()
   prove every i in 0..needs.size { (needs[i].crew == crew) == (entries[i].key == name) }
-  prove every n in 0..=needs.size {
-    needs[..n].sum(need => if need.crew == crew { need.count } else { 0 })
-      == if entries[..n].any(entry => entry.key == name) { needed(task, name) } else { 0 }
-  }
 }

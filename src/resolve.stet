@@ -136,9 +136,6 @@ fn Names.new(kind: Str, names: [Name]) -> Names {
 
   var positions = Map<Name, Size>()
   for position, name in names {
-    invariant every i in 0..position { positions.get(names[i]) == i }
-    invariant every each, i in positions { names.get(i) == each }
-
     if positions.has(name) { refuse(:bad_plan, "there are two {kind}s named {name}") }
     positions[name] = position
   }

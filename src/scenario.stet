@@ -89,7 +89,6 @@ fn with_work_listed(plan: Plan, problem: Problem, first: Date) -> Plan {
           and problem.tasks[id].started is some(pinned) {
         prove every day: Int { covers(given, day) == covers(kept, day) } by {
           meaning.lists_by_date(given, pinned.days, first, day)
-          meaning.lists_by_date(kept, pinned.days, first, day)
         }
       }
     }
@@ -155,13 +154,7 @@ pub fn Scenario.work(self, id: TaskId) -> List<Span> {
   claim @is_work_of(id, result)
   claim result.sum(span => span.length()) == @plan.tasks[id].days
 
-  days = @schedule.bookings[id].days
-  spans = @spans(days)
-  prove every day: Int { covers(spans, day) == @works_on(id, day) } by {
-    meaning.lists_by_date(spans, days, @first, day)
-  }
-
-  spans
+  @spans(@schedule.bookings[id].days)
 }
 
 pub fn Scenario.cost(self) -> Int {

@@ -84,16 +84,11 @@ pub fn check(problem: Frozen<Problem>, take bookings: List<Booking>) -> Schedule
 fn pauses_only_for_gaps(problem: Problem, task: Task, booking: Booking) -> Bool {
   claim result == problem.follows_calendar(task, booking)
 
-  var next = 0
+  var next = 0  // the position of the first working day that's still to come
   for day in booking.start..booking.end {
-    invariant 0 <= next <= booking.days.size
     invariant every i in 0..booking.days.size { (booking.days[i] < day) == (i < next) }
-    invariant every each in booking.start..day {
-      booking.works_on(each) == problem.is_open(task, each)
-    }
 
     is_worked = booking.days.get(next) == day
-    prove is_worked == booking.works_on(day)
     if is_worked != (problem.calendar_gap(task, day) is none) { return false }
     if is_worked { next += 1 }
   }

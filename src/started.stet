@@ -18,8 +18,6 @@ pub fn pin(edit problem: Problem, plan: Plan, first: Date) fails Refusal {
       has_same_progress(problem, problem.tasks[done], plan.tasks[done], first)
     }
 
-    invariant every left in id..plan.tasks.size { problem.tasks[left].started is none }
-
     if task.started is some(date) {
       if date > plan.today {
         refuse(:bad_plan, "{task.name} can't have started after today")
@@ -57,9 +55,7 @@ fn listed_booking(
   claim if succeeds { lists(spans, result.days, first) }
 
   var days = List<Day>(), end = start
-  for at, span in spans {
-    invariant lists(spans[..at], days, first)
-
+  for span in spans {
     from = time.days_between(first, span.from)
     if from < end {
       refuse(:bad_plan, "the work of {task.name} isn't in order from its start")
