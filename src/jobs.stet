@@ -11,8 +11,9 @@ import ./planner { Planner }
 import ./protocol
 import ./refusal { Refusal }
 import ./report { Summary }
-import ./scenario { Scenario }
+import ./scenario { Scenario, only_lists_work }
 import ./session { Job, Loaded, Session, Trial }
+import ./started { keeps_work }
 import ./state { Revision, database }
 
 // Returns once it's canceled, which also ends the searches.
@@ -60,6 +61,9 @@ fn upload(job: Job, plan: Frozen<Plan>, replaces: Revision?, changed: Notify) ->
     }
   }
 
+  // What's saved is a schedule of the plan that was uploaded.
+  claim before state.save(_, _, saved) { only_lists_work(plan, saved.plan) }
+
   first = compute(() => Planner(plan, job.effort.seed))
 
   // Saving checks this again. Checking now spares the client a search that can't be saved.
@@ -76,9 +80,16 @@ fn trial(job: Job, loaded: Loaded, to_try: [Change], changed: Notify) -> Outcome
   // **Trials.** A trial never touches the saved plans.
   claim never uses saved_state.Store
 
+  // Each of its schedules keeps the started work, and remembers which revision it began from.
+  claim before Session.keep_trial(_, kept) {
+    kept.revision == loaded.revision and keeps_work(loaded.scenario.plan, kept.scenario.plan)
+  }
+
   Loaded { revision, scenario: baseline } = loaded
   first = compute(() => Planner.for_trial(baseline, to_try, job.effort.seed))
+  prove keeps_work(baseline.plan, first.best.plan)
   (last, ended_by) = search(job, first, changed, planner => {
+    prove identical(planner.best.plan, first.best.plan)
     step = planner.step
     Session.keep_trial(job.id, Trial { name: job.name, revision, step, scenario: planner.best })
     Session.post(protocol.improved(job.id, progress(planner, baseline)))
@@ -96,24 +107,28 @@ fn search(
 ) -> (Planner, Ending) {
   // **Improvements.** Each costs less than the one before, and the last is the one that's kept.
   claim before tell(next, _) {
-    not tell called
-      or (last tell(previous, _) returned _ and next.best.cost() < previous.best.cost())
+    not tell called or (last tell(previous, _) returned _ and next.cost < previous.cost)
   }
 
   claim if succeeds {
     last tell(told, _) returned _ and identical(told.best, result.0.best)
   }
 
+  // Every schedule is for the same plan.
+  claim before tell(next, _) { identical(next.best.plan, first.best.plan) }
+  claim if succeeds { identical(result.0.best.plan, first.best.plan) }
+
   deadline = Clock.monotonic() + Duration.from_seconds(job.effort.seconds)
   var planner = first, announced: Size? = none
   loop {
+    invariant identical(planner.best.plan, (old first).best.plan)
     invariant match announced {
       none => not tell called
       some(step) => last tell(told, _) returned _
         and if planner.step == step {
           identical(planner.best, told.best)
         } else {
-          planner.best.cost() < told.best.cost()
+          planner.cost < told.cost
         }
     }
 
@@ -141,7 +156,7 @@ fn continued(planner: Planner, last_round: Size) -> Planner {
 fn tell(planner: Planner, announce: fn(Planner)) { announce(planner) }
 
 fn progress(planner: Planner, baseline: Scenario? = none) -> Progress {
-  claim result.step == planner.step and result.summary.value.cost == planner.best.cost()
+  claim result.step == planner.step and result.summary.value.cost == planner.cost
 
   summary = match baseline {
     some(saved) => report.comparison(planner.best, saved)

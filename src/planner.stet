@@ -9,7 +9,13 @@ import ./search { Search }
 import ./started
 
 // `step` counts the improvements on the first schedule.
-pub type Planner { pub readonly best: Scenario, pub readonly step: Size = 0, search: Search }
+pub type Planner {
+  pub readonly best: Scenario,
+  pub readonly cost: Int,
+  pub readonly step: Size = 0,
+  search: Search,
+}
+  claim @cost == @best.cost()
 
 // `baseline` is the scenario whose plan was changed to make this one.
 pub fn Planner.new(plan: Frozen<Plan>, seed: u64 = 0, baseline: Scenario? = none) -> Planner
@@ -23,7 +29,8 @@ pub fn Planner.new(plan: Frozen<Plan>, seed: u64 = 0, baseline: Scenario? = none
     refuse(:no_room, "found no room for {name} within 30 years of {first_date(plan)}")
   }
 
-  Planner { best: scenario.checked(plan, problem, search.starts()), search }
+  best = scenario.checked(plan, problem, search.starts())
+  Planner { best, cost: best.cost(), search }
 }
 
 pub fn Planner.for_trial(baseline: Scenario, to_try: [Change], seed: u64) -> Planner fails Refusal {
@@ -35,18 +42,17 @@ pub fn Planner.for_trial(baseline: Scenario, to_try: [Change], seed: u64) -> Pla
 
 pub fn Planner.rounds(self) -> Size { @search.rounds }
 
-// It has the same schedule as before, or else the next step, which costs less.
+// It has the same schedule as before, or else a cheaper one for the same plan.
 pub spec fn Planner.follows(self, before: Planner) -> Bool {
   if @step == before.step {
     identical(@best, before.best)
   } else {
-    @step == before.step + 1 and @best.cost() < before.best.cost()
+    @step == before.step + 1 and identical(@best.plan, before.best.plan) and @cost < before.cost
   }
 }
 
 // Searches until the next improvement, or for a few milliseconds' worth of rounds.
 pub fn Planner.continued(self, last_round: Size) -> Planner {
-  claim identical(result.best.plan, @best.plan)
   claim result.follows(self)
 
   problem = @best.schedule.problem
@@ -57,6 +63,7 @@ pub fn Planner.continued(self, last_round: Size) -> Planner {
 
   // The search works out its costs from dates that haven't been checked.
   best = @best.rescheduled(search.starts())
-  if best.cost() >= @best.cost() { panic("the search's improvement costs no less") }
-  Planner { best, step: @step + 1, search }
+  cost = best.cost()
+  if cost >= @cost { panic("the search's improvement costs no less") }
+  Planner { best, cost, step: @step + 1, search }
 }
