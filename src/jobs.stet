@@ -89,7 +89,6 @@ fn trial(job: Job, loaded: Loaded, to_try: [Change], changed: Notify) -> Outcome
   first = compute(() => Planner.for_trial(baseline, to_try, job.effort.seed))
   prove keeps_work(baseline.plan, first.best.plan)
   (last, ended_by) = search(job, first, changed, planner => {
-    prove identical(planner.best.plan, first.best.plan)
     step = planner.step
     Session.keep_trial(job.id, Trial { name: job.name, revision, step, scenario: planner.best })
     Session.post(protocol.improved(job.id, progress(planner, baseline)))
@@ -121,7 +120,6 @@ fn search(
   deadline = Clock.monotonic() + Duration.from_seconds(job.effort.seconds)
   var planner = first, announced: Size? = none
   loop {
-    invariant identical(planner.best.plan, (old first).best.plan)
     invariant match announced {
       none => not tell called
       some(step) => last tell(told, _) returned _

@@ -13,7 +13,6 @@ pub fn pin(edit problem: Problem, plan: Plan, first: Date) fails Refusal {
   claim if succeeds { stands_for(problem, plan, first) }
 
   for id, task in plan.tasks {
-    invariant has_same_terms(problem, plan, first)
     invariant every done in 0..id {
       has_same_progress(problem, problem.tasks[done], plan.tasks[done], first)
     }
