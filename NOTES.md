@@ -21,6 +21,7 @@
 - A milestone can't need crews. One that has been passed is marked `started`, and no longer counts toward the cost.
 - Work can only have started if its prerequisites had started and were done by then. Its days are fixed when it's first scheduled, so a later extra crew doesn't speed it up. A change that takes away its crews, or gives it a new permit or duration, is refused.
 - The server never reads the date from a clock. `advance` assumes that work went as scheduled. If it didn't, upload the plan again with the new `today` and what really started.
+- A started task's listed `work` may skip days on which its crews were on duty, since it says what really happened.
 - A trial searches further than the saved plan did, so some of its gain may not come from its changes. A trial with no changes shows how much.
 - An explanation follows one chain. When prerequisites end on the same day it follows one of them, and it prefers a prerequisite to a permit of the same date. A shortage is given for the last day on which it kept the task from starting, and the chain goes on with the holder that finishes first.
 - `no_room` means that none of the search's first guesses fitted the calendars. If crews exist only for a limited time, some other order might.

@@ -60,20 +60,32 @@ A call is one line of JSON over TCP, with an `id` of your choice and the `call`'
 
 ## What's proved, and what isn't
 
-Checked on every schedule before it's sent or saved, by a check that's proved to pass only those that keep these rules:
+The search itself isn't proved. Every schedule is checked at run time before it's sent or saved, and the check is proved to pass only those that keep these rules. [src/promises.stet](src/promises.stet) states them in the plan's own names and dates.
 - Every task gets all its working days, and none starts before its prerequisites finish or its permit comes.
-- No day uses more crews than exist.
-- Started work is on exactly its days, and nothing else is booked before today.
+- No day uses more crews than the weekdays, closures and extras give.
+- A task starts on its first working day and is done the morning after its last. Unless it has started, it pauses only on days when the calendar lacks its crews.
+- Started work is on exactly the days that the plan lists, and nothing else is booked before today.
 
-Proved:
-- The number of crews on each day is what the weekdays, closures and extras say.
-- Every step of an explanation is a real prerequisite, calendar gap or crew shortage in that schedule. A shortage names exactly the tasks that held the crews, and the steps form one chain from the task that was asked about to its origin.
-- A save or a delete goes ahead only if the plan is at the revision that it was given.
+Also checked at run time: each improvement costs less than the one before. It's proved that a search announces no others.
 
-Checked on every save: a plan's new revision keeps each started task on the same days. The comparison is proved.
+Proved, for calls that aren't refused:
+- **The plan.** The check uses just the plan's tasks, prerequisites, permits, needs and calendars. An upload saves the plan that it was given, with the days of its started work filled in.
+- **Dates.** `schedule` lists every task, with the start and the working days that were checked.
+- **Started work.** No trial moves it, and no save over a plan moves or drops it. A saved plan always lists its days. `advance` marks just the work that was to start before the new date as started, on the days that it had.
+- **Explanations.** Every link names a real prerequisite, calendar gap or crew shortage, by name and date. A prerequisite's date is the day after its last, a shortage names exactly the tasks that held the crews, and the origin's date is the plan's. The trace behind the links is one chain from the task that was asked about, and accounts for every idle day since the last thing that each task waited for.
+- **Trials.** A trial's search never touches the saved plans. `adopt` saves the trial's own schedule, and only over the revision that it began from.
+- **Saves.** A save or a delete goes ahead only if the plan is at the revision that it was given, and changes no other plan. No revision is used twice.
+
+The proofs take the store and the standard library at their word. The store's rules, on started work and revisions, are also checked at every write.
 
 Only tested:
-- Turning a plan's names and dates into the numbers that those proofs are about, and turning schedules and explanations back. Generated plans are audited for this, by separate code that works from the names and dates.
-- That the search's schedules pass the check, that every task has an explanation, and that each improvement costs less than the last. On small problems the search is compared with trying every order.
-- The protocol, that trials don't affect each other or the saved plan, and that a confirmed save survives a crash, a power failure or a full disk.
+- That a sound plan is accepted and an unsound one gets the right refusal, that the search's schedules pass the check, and that every task has an explanation. On small problems the search is compared with trying every order.
+- What each of a trial's changes does to the plan, and that `advance` leaves the dates of waiting tasks alone.
+- That started work which an upload doesn't list is filled in from the calendar.
+- The formula for the cost, and the dates and shifts of programs and milestones.
+- That an explanation's links cover its whole trace in order, and their sentences.
+- The protocol and its JSON, that each call answers from the right plan or trial, and that trials don't affect each other.
+- That a saved plan comes back with the same schedule, that just one of two racing writes wins, and that a confirmed write survives a crash, a power failure or a full disk.
 - The largest plan, with 16 trials at once, on the built server.
+
+Schedules, summaries, explanations and refusals are tested on generated plans, which have up to 40 tasks and 5 kinds of crew, and begin in any century. Separate code works out what to expect from the names and dates ([src/model.tests](src/model.tests), [src/audit.tests](src/audit.tests)).
