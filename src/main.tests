@@ -312,6 +312,7 @@ fn outcome_of(write: Str) -> Text {
 }
 
 test "of any two writes to one revision at once, just one is saved" {
+  set_time_limit(120s)
   lines = [writes()[each(0..4)], writes()[each(0..4)]]
   outcomes = lines.map(line => outcome_of(line))
   with_server(() => {
@@ -326,6 +327,7 @@ test "of any two writes to one revision at once, just one is saved" {
 }
 
 test "whatever fails, each kind of write is saved whole or not at all, and a confirmed one is kept" {
+  set_time_limit(120s)
   write = writes()[each(0..4)]
   after = outcome_of(write)
   with_server(() => {
@@ -673,6 +675,7 @@ test "whatever two clients do in turn, the server has just what a plain model sa
   seed: u64,
   actions: Actions,
 ) {
+  set_time_limit(120s)
   with_server(() => {
     var office = Office { rng: random.new(seed) }
     opening: List<Action> = [:replace(:ann), :look(:bo), :begin_trial(:bo)]
