@@ -6,7 +6,7 @@ import net
 import settings
 import streams
 import time { Date }
-import /src/plan { Crew, Extra, Name, Plan, Program, Span, Task }
+import /src/plan { Crew, Extra, Name, Plan, Program, Span, Task, Weekday }
 
 fn day(n: Int) -> Date {
   Date { year: 2027, month: 3, day: 1 }.plus_days(n) else panic("too late")
@@ -55,6 +55,21 @@ fn longest_queue() -> Plan {
     programs: [Program { name: "p" }],
     tasks,
   }
+}
+
+// Few tasks, but each takes almost 30 years, since the last of its crews only works on Mondays.
+fn slowest_rounds() -> Plan {
+  crews = List.filled_by(8, i => {
+    Crew { name: "c{i}", count: 1_000, weekdays: if i < 7 { Weekday.all } else { [:mon] } }
+  })
+
+  tasks = List.filled_by(166, i => {
+    var task = Task { name: "t{i}", program: "p", days: 1_500 }
+    for crew in crews { task.crews[crew.name] = 1 }
+    task
+  })
+
+  Plan { today: day(0), crews, programs: [Program { name: "p" }], tasks }
 }
 
 unique type Client { socket: net.Conn, lines: streams.LineReader }
@@ -124,6 +139,14 @@ fn explain_during_trials(edit client: Client, port: net.Port) {
   }
 }
 
+fn search_for_a_second(edit client: Client) {
+  client.upload("slow", slowest_rounds())
+  began = Clock.monotonic()
+  _ = client.call("trial", `"name": "slow", "changes": [], "effort": {"seconds": 1}`)
+  taken = Clock.monotonic() - began
+  if taken > 8s { panic("a search of one second took {taken}") }
+}
+
 fn main() {
   port = settings.port("PORT") else panic("PORT isn't set")
   first_server = start_server(port)
@@ -146,6 +169,8 @@ fn main() {
   if client.call("schedule", `"name": "largest"`).at("tasks").json() != tried {
     panic("the adopted schedule didn't survive a kill")
   }
+
+  search_for_a_second(edit client)
 
   client.send(1, "trial", `"name": "largest", "changes": [], "effort": {"rounds": 1000000000}`)
   _ = client.next_event()
