@@ -3,10 +3,10 @@ import ./audit { Audit }
 import ./changes
 import ./links
 import ./model
-import ./plan { Extra, Span }
+import ./plan { Crew, Extra, Program, Span, Task, Weekday }
 import ./random_plans { days_after, some_changes, some_plan }
 import ./report
-import ./samples { drafted }
+import ./samples { drafted, march }
 
 fn audit_of(plan: Plan, found: Scenario) -> Audit {
   Audit { plan, dates: report.task_dates(found) }
@@ -171,4 +171,38 @@ test "generated slips meet each verdict" {
   for verdict in [none, some(refusal.Code.bad_plan), some(:started)] {
     expect verdicts.count(each => each == verdict) >= 5
   }
+}
+
+// Tasks that never compete, so that no improvement cuts a slice short. They may be few or many,
+// short or long, and their last crew may work few days or arrive years from now.
+fn some_heavy_plan(edit rng: Rng) -> Plan {
+  today = march(1)
+  arrival = days_after(today, rng.below(3_000))
+  crews = List.filled_by(rng.between(1, 8), i => Crew {
+    name: "c{i}",
+    count: 0,
+    weekdays: rng.sample(Weekday.all[1..], rng.between(0, 6)) + [Weekday.mon],
+    extra: [Extra { count: 1_000, from: if rng.chance(0.2) { arrival } else { today } }],
+  })
+
+  days = 1 << rng.below(10)
+  tasks = List.filled_by(1 << rng.below(8), i => {
+    var task = Task { name: "t{i}", program: "p", days }
+    for crew in crews { task.crews[crew.name] = 1 }
+    task
+  })
+
+  Plan { today, crews, programs: [Program { name: "p" }], tasks }
+}
+
+// A search can only stop, or see that its time is up, between slices.
+test "whatever a plan's shape, a slice is one round or a little work" (seed: u64) {
+  set_time_limit(120s)
+  var rng = random.new(seed)
+  plan = some_heavy_plan(edit rng)
+  sliced = Planner(Frozen.of(plan)).continued(1_000)
+
+  // Each round has to look at the calendar for every day on which a task waits or works.
+  days_per_round = sliced.best.schedule.bookings.sum(booking => booking.end)
+  expect sliced.rounds() >= 1 and (sliced.rounds() - 1) * days_per_round <= 1_000_000
 }
