@@ -7,7 +7,12 @@ pub data Dates { starts: List<Day>, ends: List<Day> }
 // The task's crews aren't free for long enough before the horizon.
 pub data NoRoom { task: TaskId }
 
-pub type Board { problem: read Problem, free: List<List<Int>>, booked_until: Day = 0 }
+pub type Board {
+  problem: read Problem,
+  free: List<List<Int>>,
+  booked_until: Day = 0,
+  pub readonly steps: Int = 0,  // the work that it has done, counted in looks at a day
+}
 
 pub fn Board.new(problem: Problem) -> Board { Board { problem, free: problem.on_duty } }
 
@@ -62,7 +67,8 @@ pub fn Board.shift_later(edit self, order: [TaskId], dates: Dates) -> List<Day> 
 
 type Outlook = open | gap | taken
 
-fn Board.outlook(self, task: Task, day: Day) -> Outlook {
+fn Board.outlook(edit self, task: Task, day: Day) -> Outlook {
+  @steps += 1 + task.needs.size
   var outlook = Outlook.open
   for need in task.needs {
     if @problem.on_duty[need.crew][day] < need.count { return :gap }
@@ -73,7 +79,7 @@ fn Board.outlook(self, task: Task, day: Day) -> Outlook {
 }
 
 // A task pauses for a calendar gap, but not for other work, so a day that's taken ends a run.
-fn Board.earliest_opening(self, task: Task, ready: Day) -> (Day, Day)? {
+fn Board.earliest_opening(edit self, task: Task, ready: Day) -> (Day, Day)? {
   if ready > @problem.horizon { return none }
   var start = ready, end = ready, run = 0
   while run < task.days {
@@ -93,7 +99,7 @@ fn Board.earliest_opening(self, task: Task, ready: Day) -> (Day, Day)? {
   (start, end)
 }
 
-fn Board.latest_opening(self, task: Task, deadline: Day) -> (Day, Day) {
+fn Board.latest_opening(edit self, task: Task, deadline: Day) -> (Day, Day) {
   var start = deadline, end = deadline, run = 0
   while run < task.days {
     start = Day.of(start - 1) else panic("the task's old days are still free")
@@ -123,6 +129,7 @@ fn Board.book(edit self, task: Task, start: Day, end: Day) {
 fn Board.clear(edit self) {
   for crew, counts in @problem.on_duty {
     @free[crew][..@booked_until].copy_from(counts[..@booked_until])
+    @steps += @booked_until
   }
 
   @booked_until = 0
@@ -130,6 +137,7 @@ fn Board.clear(edit self) {
     booking = task.started else continue
     for need in task.needs {
       for day in booking.days { @free[need.crew][day] -= need.count }
+      @steps += booking.days.size
     }
 
     @booked_until = max(@booked_until, booking.end)

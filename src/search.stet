@@ -22,6 +22,10 @@ const memory_rounds = 10
 // After this many rounds with no change in cost, the search takes its next result however bad.
 const patience_rounds = 60
 
+// Some milliseconds of a board's work. A round may take a few steps or many millions, since that
+// depends on how long its tasks wait and work.
+const slice_steps = 4_000_000
+
 pub type Search {
   pub readonly rounds: Size = 0,
   best: Attempt,
@@ -60,12 +64,13 @@ pub fn Search.new(problem: Problem, seed: u64 = 0, take like: List<Int>? = none)
 pub fn Search.starts(self) -> [Day] { @best.dates.starts }
 pub fn Search.cost(self) -> Int { @best.cost }
 
-// Goes on until it finds a better schedule, or has done `last_round` rounds in all.
+// Goes on until it finds a better schedule, has done `last_round` rounds in all, or has done a
+// slice of work.
 pub fn Search.improve(edit self, problem: Problem, last_round: Size) {
   claim @cost() < old @cost() or identical(@best, old @best)
 
   var board = Board(problem)
-  while @rounds < last_round {
+  while @rounds < last_round and board.steps < slice_steps {
     slot = @rounds % memory_rounds
     @rounds += 1
 
