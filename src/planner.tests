@@ -6,7 +6,7 @@ import ./model
 import ./plan { Crew, Extra, Program, Span, Task, Weekday }
 import ./random_plans { days_after, some_changes, some_plan }
 import ./report
-import ./samples { drafted, march }
+import ./samples { crane_week, drafted, march }
 
 fn audit_of(plan: Plan, found: Scenario) -> Audit {
   Audit { plan, dates: report.task_dates(found) }
@@ -205,4 +205,8 @@ test "whatever a plan's shape, a slice is one round or a little work" (seed: u64
   // Each round has to look at the calendar for every day on which a task waits or works.
   days_per_round = sliced.best.schedule.bookings.sum(booking => booking.end)
   expect sliced.rounds() >= 1 and (sliced.rounds() - 1) * days_per_round <= 1_000_000
+}
+
+test "work that needs a hired crew gets it in time, even if other work is longer and matters more" {
+  expect upload(crane_week()) is none
 }

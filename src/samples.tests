@@ -1,6 +1,6 @@
 // Plans that the tests of several modules share.
 import time { Date }
-import ./plan { Crew, CrewsNeeded, Name, Plan, Program, Task, WorkingDays }
+import ./plan { Crew, CrewsNeeded, Extra, Name, Plan, Program, Task, WorkingDays }
 import ./planner { Planner }
 import ./scenario { Scenario }
 
@@ -26,6 +26,19 @@ pub fn two_surveys() -> Plan {
       milestone("clinic-ready", "clinic", ["clinic-survey"]),
       survey("school-survey", "school", 5),
     ],
+  }
+}
+
+// The crane is hired for the second week, so the bridge has to be surveyed before the school.
+pub fn crane_week() -> Plan {
+  hire = Extra { count: 1, from: march(8), through: march(12) }
+  var lift = Task { name: "lift", program: "bridge", days: 3, after: ["bridge-survey"] }
+  lift.crews["cranes"] = 1
+  Plan {
+    today: march(1),
+    crews: [Crew { name: "surveyors", count: 1 }, Crew { name: "cranes", count: 0, extra: [hire] }],
+    programs: [Program { name: "school", priority: 5 }, Program { name: "bridge" }],
+    tasks: [survey("school-survey", "school", 10), survey("bridge-survey", "bridge", 5), lift],
   }
 }
 
