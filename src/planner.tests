@@ -210,3 +210,47 @@ test "whatever a plan's shape, a slice is one round or a little work" (seed: u64
 test "work that needs a hired crew gets it in time, even if other work is longer and matters more" {
   expect upload(crane_week()) is none
 }
+
+// A plan that's known to have a schedule, and little else: tasks are booked in a random order, and
+// then each kind of crew leaves for good after its last day of work.
+fn some_tight_plan(seed: u64, max_tasks: Int) -> Plan {
+  var rng = random.new(seed)
+  var plan = some_plan(edit rng, max_tasks)
+
+  // With a program for each task, the priorities put them in any order.
+  var shuffled = Plan { ..plan, programs: [] }
+  for edit task in shuffled.tasks {
+    task.program = task.name
+    shuffled.programs.push(Program { name: task.name, priority: 1 << rng.below(10) })
+  }
+
+  dates = report.task_dates(drafted(shuffled))
+  for edit crew in plan.crews {
+    var last = plan.today
+    for id, task in shuffled.tasks {
+      if task.crews.has(crew.name) and dates[id].work.last() is some(span) {
+        last = max(last, span.through)
+      }
+    }
+
+    crew.extra.push(Extra { count: -1_000, from: days_after(last, 1) })
+  }
+
+  Audit { plan, dates }.check_schedule()
+  plan
+}
+
+test "a small plan that has a schedule is accepted, however soon its crews leave" (seed: u64) {
+  expect upload(some_tight_plan(seed, max_tasks: 8)) is none
+}
+
+// Whether there's a schedule at all is a hard problem, so this can't be promised of every seed.
+test "larger plans whose crews leave as soon as they can are accepted too" {
+  set_time_limit(120s)
+  refused = List.filled_by(100, seed => u64(seed)).filter(seed => {
+    _ = drafted(some_tight_plan(seed, max_tasks: 40)) catch Refusal(_) { return true }
+    false
+  })
+
+  expect refused == []
+}
