@@ -29,9 +29,7 @@ pub fn Board.shift_earlier(edit self, order: [TaskId]) -> Dates fails NoRoom {
       continue
     }
 
-    var ready = max(@problem.today, task.permit)
-    for before in task.after { ready = max(ready, dates.ends[before]) }
-
+    ready = @problem.ready_day(task, dates.ends)
     (start, end) = @earliest_opening(task, ready) else fail NoRoom { task: id }
     @book(task, start, end)
     dates.starts[id] = start

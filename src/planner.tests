@@ -254,3 +254,20 @@ test "larger plans whose crews leave as soon as they can are accepted too" {
 
   expect refused == []
 }
+
+test "a refusal names the task that can't fit, and not one that another order would suit" {
+  var hopeless = crane_week()
+  hopeless.tasks.push(Task { ..hopeless.tasks[2], name: "long-lift", days: 6, after: [] })
+  expect drafted(hopeless) fails Refusal {
+    code: :no_room,
+    message: "found no room for long-lift within 30 years of 2027-03-01",
+  }
+}
+
+test "tasks that each fit, but not together, are refused" {
+  var crowded = crane_week()
+  crowded.tasks.push(Task { ..crowded.tasks[2], name: "second-lift" })
+  expect drafted(crowded) fails Refusal { code: :no_room, .. }
+  crowded.tasks[3].days = 2
+  expect upload(crowded) is none
+}

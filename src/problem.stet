@@ -85,6 +85,13 @@ pub fn Problem.booking_from(self, task: Task, from: Day) -> Booking? {
   Booking { start: days.first() else from, end, days }
 }
 
+// The first day on which a waiting task could start if it needed no crews, given each task's end.
+pub fn Problem.ready_day(self, task: Task, ends: [Day]) -> Day {
+  var ready = max(@today, task.permit)
+  for before in task.after { ready = max(ready, ends[before]) }
+  ready
+}
+
 // The day on which each program is complete, given each task's end. It's none if it has no tasks.
 pub fn Problem.program_ends(self, ends: [Day]) -> List<Day?> {
   var latest = List<Day?>.filled(@priorities.size, none)

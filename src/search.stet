@@ -39,24 +39,55 @@ pub type Search {
 // problem, whose order is kept unless another does better.
 pub fn Search.new(problem: Problem, seed: u64 = 0, take like: List<Int>? = none) -> Search
     fails NoRoom {
-  var board = Board(problem), best: Attempt? = none, failure: NoRoom? = none
+  var board = Board(problem), rng = random.new(seed), best: Attempt? = none
   var guesses: List<List<Int>> = [longest_chain_first(problem), best_value_first(problem)]
   if like is some(starts) { guesses.insert(0, starts) }
   for keys in guesses {
-    tried = attempt(edit board, problem, reorder(problem, problem.order, keys)) catch no_room {
-      failure = no_room
+    tried = attempt(edit board, problem, reorder(problem, problem.order, keys)) catch NoRoom(_) {
       continue
     }
 
     if best is not some(kept) or tried.cost < kept.cost { best = tried }
   }
 
-  first = best else fail (failure else panic("each attempt either works or fails"))
-  Search {
-    best: first,
-    current: first,
-    recent_costs: List.filled(memory_rounds, first.cost),
-    rng: random.new(seed),
+  first = best else find_room(edit board, problem, edit rng)
+  Search { best: first, current: first, recent_costs: List.filled(memory_rounds, first.cost), rng }
+}
+
+// Nothing can stop a search before its first schedule, so looking for one has limits of its own.
+const room_tries = 5_000
+const room_steps = 200_000_000
+
+// Looks for any order that fits, when crews are only there for a while. A task that finds no room
+// goes further forward in the next try, along with its prerequisites.
+fn find_room(edit board: Board, problem: Problem, edit rng: Rng) -> Attempt fails NoRoom {
+  check_each_fits(problem)
+  var order = reorder(problem, problem.order, last_chance_first(problem)), tries = 0
+  loop {
+    return attempt(edit board, problem, order) catch NoRoom(no_room) {
+      tries += 1
+      if tries == room_tries or board.steps >= room_steps { fail no_room }
+      var keys = List.filled(order.size, 0)
+      for position, id in order { keys[id] = position }
+      keys[no_room.task] = rng.below(keys[no_room.task] + 1) - 1
+
+      // Its prerequisites may be in each other's way.
+      if rng.chance(0.5) { disturb(edit keys, problem, order, order.size, edit rng) }
+      order = reorder(problem, order, keys)
+      continue
+    }
+  }
+}
+
+// Fails if a task would have no room even if no two tasks competed, which no order can help.
+fn check_each_fits(problem: Problem) fails NoRoom {
+  var ends = List<Day>.filled(problem.tasks.size, 0)
+  for id in problem.order {
+    task = problem.tasks[id]
+    booking = problem.booking_from(task, problem.ready_day(task, ends))
+      else fail NoRoom { task: id }
+    if booking.end > problem.horizon { fail NoRoom { task: id } }
+    ends[id] = booking.end
   }
 }
 
@@ -148,6 +179,25 @@ fn longest_chain_first(problem: Problem) -> List<Int> {
   for id in reverse problem.order {
     keys[id] -= problem.tasks[id].days
     for before in problem.tasks[id].after { keys[before] = min(keys[before], keys[id]) }
+  }
+
+  keys
+}
+
+// Favors the tasks that have to start soonest if all work is to be done before its crews leave.
+// Each task has to fit by itself.
+fn last_chance_first(problem: Problem) -> List<Int> {
+  var keys = List<Int>.filled(problem.tasks.size, problem.horizon)
+  for id in reverse problem.order {
+    task = problem.tasks[id]
+    if task.started is not none { continue }
+    var days_left = task.days
+    while days_left > 0 {
+      keys[id] -= 1
+      if problem.calendar_gap(task, keys[id]) is none { days_left -= 1 }
+    }
+
+    for before in task.after { keys[before] = min(keys[before], keys[id]) }
   }
 
   keys
