@@ -407,6 +407,16 @@ test "a downloaded plan has its adopted changes and started work, and can be upl
   })
 }
 
+test "uploading a plan again doesn't throw away the schedule that was adopted" {
+  with_server(() => {
+    first = send("a", upload(many_surveys()))
+    _ = send("a", trial(7, "", `{"rounds": 1000}`))
+    adopted = send("a", adopt(7))
+    expect number(adopted, "cost") < number(first, "cost")
+    expect number(send("a", replacement(2, many_surveys())), "cost") <= number(adopted, "cost")
+  })
+}
+
 test "a deleted plan is gone, and its trials can't replace a new one of the same name" {
   with_server(() => {
     plans = `{"id": 6, "call": "plans"}`
