@@ -521,6 +521,7 @@ type Client = ann | bo
 
 type Action =
   | replace(Client)
+  | upload_again(Client)
   | begin_trial(Client)
   | adopt_trial(Client)
   | advance(Client)
@@ -536,6 +537,7 @@ data Version { revision: Int, audit: Audit }
 // What the server should have, and what each client last saw and tried.
 type Office {
   rng: Rng,
+  max_tasks: Int = 8,
   saved: Version? = none,
   last_revision: Int = 0,
   seen: [Int?; 2] = [none, none],
@@ -587,7 +589,7 @@ fn Office.note_save(edit self, client: Client, reply: Str, audit: Audit) {
 
 // Uploads the saved plan again with every waiting task a day longer, or a new one if there's none.
 fn Office.replace(edit self, client: Client) {
-  var plan = copy @saved?.audit.plan else some_plan(edit @rng, max_tasks: 8)
+  var plan = copy @saved?.audit.plan else some_plan(edit @rng, @max_tasks)
   for edit task in plan.tasks {
     if task.started is none and task.days > 0 { task.days += 1 }
   }
@@ -604,6 +606,18 @@ fn Office.replace(edit self, client: Client) {
   // If an adopted trial lent crews out for good, the longer tasks may not fit before they leave.
   if model.may_have_no_room(plan) and not is_done(reply) and code_of(reply) == "no_room" { return }
   if @is_accepted(reply, seen) { @note_save(client, reply, @audited(client, capital, plan)) }
+}
+
+// The same plan in another order is always accepted, and costs no more even without a search.
+fn Office.upload_again(edit self, client: Client) {
+  saved = @saved else return
+  var plan = copy saved.audit.plan
+  @rng.shuffle(edit plan.tasks)
+  cost = number(@send(client, show), "cost")
+  line = replacement(saved.revision, json.encode(plan))
+  reply = @send(client, line.replace(brief, `{"rounds": 0}`))
+  expect is_done(reply) and number(reply, "cost") <= cost
+  @note_save(client, reply, @audited(client, capital, plan))
 }
 
 fn Office.begin_trial(edit self, client: Client) {
@@ -651,6 +665,7 @@ fn Office.advance(edit self, client: Client) {
 fn Office.act(edit self, action: Action) {
   match action {
     :replace(client) => @replace(client)
+    :upload_again(client) => @upload_again(client)
     :begin_trial(client) => @begin_trial(client)
     :adopt_trial(client) => @adopt_trial(client)
     :advance(client) => @advance(client)
@@ -693,5 +708,16 @@ test "whatever two clients do in turn, the server has just what a plain model sa
       office.act(action)
       for client in Client.all { office.check_saved(client) }
     }
+  })
+}
+
+// These plans are large enough that a search usually beats its first guesses.
+test "after any kind of save, the same plan can be uploaded again and costs no more" (seed: u64) {
+  set_time_limit(120s)
+  with_server(() => {
+    var office = Office { rng: random.new(seed), max_tasks: 30 }
+    actions: List<Action> = [:replace(:ann), :begin_trial(:ann), :adopt_trial(:ann), :advance(:ann)]
+    for action in actions.first_items(office.rng.between(1, 4)) { office.act(action) }
+    office.upload_again(:bo)
   })
 }
