@@ -25,6 +25,7 @@
 - A trial searches further than the saved plan did, so some of its gain may not come from its changes. A trial with no changes shows how much.
 - An explanation follows one chain. When prerequisites end on the same day it follows one of them, and it prefers a prerequisite to a permit of the same date. A shortage is given for the last day on which it kept the task from starting, and the chain goes on with the holder that finishes first.
 - `no_room` means that a task can't fit its calendars at all, or that none of up to 5,000 orders of work fitted (fewer in a large plan). So if crews exist only for a limited time and there's little to spare, a schedule may still exist, and another `seed` may find it.
+- An upload that replaces a plan begins from the saved order of work, by the tasks' names. So the same plan is always accepted again, and never costs more.
 - A stopped upload saves its best schedule so far. One whose connection closes while it's searching saves nothing.
 - A new search replaces the trial that had its id. Using the id of a search that's still running closes the connection, and so does a line that isn't a JSON object with an id, or an hour of silence.
 - A call with a field that the server doesn't know is refused.

@@ -18,7 +18,6 @@ pub type Change =
 
 pub Change is Json { tag = :member("kind") }
 
-// Every task and program keeps its position, so the old schedule can be a first guess.
 pub fn apply(take plan: Plan, changes: [Change]) -> Plan fails Refusal {
   claim if succeeds { has_started_tasks_of(result.tasks, (old plan).tasks) }
 

@@ -64,7 +64,11 @@ fn upload(job: Job, plan: Frozen<Plan>, replaces: Revision?, changed: Notify) ->
   // What's saved is a schedule of the plan that was uploaded.
   claim before state.save(_, _, saved) { only_lists_work(plan, saved.plan) }
 
-  first = compute(() => Planner(plan, job.effort.seed))
+  replaced = state.get(job.name)
+  first = compute(() => {
+    baseline = replaced.map(saved => scenario.restore(saved.plan, saved.starts))
+    Planner(plan, job.effort.seed, baseline)
+  })
 
   // Saving checks this again. Checking now spares the client a search that can't be saved.
   database.state().check_put(job.name, replaces, first.best)

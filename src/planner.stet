@@ -1,9 +1,9 @@
 // Runs the search for one plan, a short slice at a time, and keeps its best result as a Scenario.
 import ./board { NoRoom }
 import ./changes { Change }
-import ./plan { Plan }
+import ./plan { Name, Plan }
 import ./refusal { Refusal, refuse }
-import ./resolve { first_date, resolve }
+import ./resolve { first_date, horizon, resolve }
 import ./scenario { Scenario }
 import ./search { Search }
 import ./started
@@ -17,13 +17,13 @@ pub type Planner {
 }
   claim @cost == @best.cost()
 
-// `baseline` is the scenario whose plan was changed to make this one.
+// `baseline` is the scenario that this plan changes or replaces. Its order is the first guess.
 pub fn Planner.new(plan: Frozen<Plan>, seed: u64 = 0, baseline: Scenario? = none) -> Planner
     fails Refusal {
   claim if succeeds { scenario.only_lists_work(plan, result.best.plan) }
 
   problem = Frozen.of(resolve(plan))
-  like = baseline.map(known => known.schedule.bookings.map(booking => Int(booking.start)))
+  like = baseline.map(known => starts_in(known, plan))
   search = Search(problem, seed, like) catch NoRoom(no_room) {
     name = plan.tasks[no_room.task].name
     refuse(:no_room, "found no room for {name} within 30 years of {first_date(plan)}")
@@ -31,6 +31,13 @@ pub fn Planner.new(plan: Frozen<Plan>, seed: u64 = 0, baseline: Scenario? = none
 
   best = scenario.checked(plan, problem, search.starts())
   Planner { best, cost: best.cost(), search }
+}
+
+// The day on which each of the plan's tasks starts in another scenario. New tasks come last.
+fn starts_in(known: Scenario, plan: Plan) -> List<Int> {
+  var starts = Map<Name, Int>()
+  for id, task in known.plan.tasks { starts[task.name] = known.schedule.bookings[id].start }
+  plan.tasks.map(task => starts.get(task.name) else horizon)
 }
 
 pub fn Planner.for_trial(baseline: Scenario, to_try: [Change], seed: u64) -> Planner fails Refusal {

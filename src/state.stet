@@ -125,8 +125,10 @@ pub fn list() -> List<Listing> {
   })
 }
 
+pub fn get(name: Name) -> Saved? { database.state().plans.get(name) }
+
 pub fn find(name: Name) -> Saved fails Refusal {
-  database.state().plans.get(name) else refuse(:missing, "there's no plan named {name}")
+  get(name) else refuse(:missing, "there's no plan named {name}")
 }
 
 // Returns once the plan is on disk.
