@@ -231,6 +231,15 @@ test "an adopted trial becomes the saved plan, and trials of the old revision ca
   })
 }
 
+test "a trial with a bad field doesn't leave an older one to be adopted in its place" {
+  with_server(() => {
+    _ = send("a", upload())
+    expect is_done(send("a", trial(7, extra_crew)))
+    expect code_of(send("a", trial(7, new_priority.replace("3", "0")))) == "bad_call"
+    expect not is_done(send("a", adopt(7)))
+  })
+}
+
 test "a trial can't be adopted until it has ended" {
   with_server(() => {
     _ = send("a", upload())
