@@ -200,12 +200,35 @@ test "a trial that changes nothing begins with the saved schedule" {
   })
 }
 
-test "a trial that's refused leaves nothing behind under its id" {
+test "a search that's refused, at whatever stage, leaves no trial behind under its id" {
+  (line, code, others_running) = each(
+    (trial(7, extra_crew.replace("count", "cuont")), "bad_call", 0),
+    (trial(7, extra_crew).replace("capital", "other"), "missing", 0),
+    (trial(7, extra_crew), "full", 16),
+    (trial(7, extra_crew.replace("surveyors", "divers")), "missing", 0),
+    (trial(7, extra_crew.replace("1", "-1")), "no_room", 0),
+    (upload("\{}", id: 7), "bad_call", 0),
+    (upload(id: 7), "full", 16),
+    (upload(id: 7), "conflict", 0),
+  )
   with_server(() => {
     _ = send("a", upload())
     expect is_done(send("a", trial(7, extra_crew)))
-    expect code_of(send("a", trial(7, extra_crew.replace("1", "-1")))) == "no_room"
+    others = List.filled_by(others_running, i => trial(100 + i, "", endless))
+    stops = List.filled_by(others_running, i => call(200 + i, "stop", "\"search\": {100 + i}"))
+    events = send_all("a", others + [line] + stops)
+    expect events.filter(event => number(event, "id") == 7).map(event => code_of(event)) == [code]
     expect code_of(send("a", call(8, "schedule", `"trial": 7`))) == "missing"
+    expect code_of(send("a", adopt(7))) == "missing"
+  })
+}
+
+test "any other call can use a trial's id, and leaves the trial alone even if it's refused" {
+  with_server(() => {
+    _ = send("a", upload())
+    _ = send("a", trial(7, extra_crew))
+    expect code_of(send("a", call(7, "explain", `"trial": 7, "tsak": "x"`))) == "bad_call"
+    expect is_done(send("a", call(7, "adopt", `"trial": 7`)))
   })
 }
 
