@@ -27,6 +27,6 @@
 - `no_room` means that a task can't fit its calendars at all, or that none of up to 5,000 orders of work fitted (fewer in a large plan). So if crews exist only for a limited time and there's little to spare, a schedule may still exist, and another `seed` may find it.
 - An upload that replaces a plan begins from the saved order of work, by the tasks' names. So the same plan is always accepted again, and never costs more.
 - A stopped upload saves its best schedule so far. One whose connection closes while it's searching saves nothing.
-- A new search replaces the trial that had its id. Using the id of a search that's still running closes the connection, and so does a line that isn't a JSON object with an id, or an hour of silence.
+- A new search replaces the trial that had its id, even if it's refused. Using the id of a search that's still running closes the connection, and so does a line that isn't a JSON object with an id, or an hour of silence.
 - A call with a field that the server doesn't know is refused.
 - Revisions are numbered across all plans, so one plan's may skip numbers.

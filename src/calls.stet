@@ -25,6 +25,9 @@ data Deleted is Json { name: Name }
 
 // Returns the call's only event, or none if it has begun a search, which posts its own.
 pub fn answer(id: CallId, line: [u8]) -> Text? fails Refusal {
+  // This comes before any refusal, or the client could take an older trial for this one.
+  if protocol.asks_for_search(line) { Session.forget_trial(id) }
+
   match protocol.read_call(line) {
     :upload(call) => {
       begin(Job {

@@ -62,6 +62,13 @@ data Request is Json { id: CallId, call: Flat<Call> }
 // Returns none if the line isn't from a client of this protocol.
 pub fn read_id(line: [u8]) -> CallId? { json.try_decode<Envelope>(try line.utf8())?.id }
 
+data Heading is Json { call: Text }
+
+// Whether the line is an upload or a trial, even one whose other fields are bad.
+pub fn asks_for_search(line: [u8]) -> Bool {
+  json.try_decode<Heading>(line.utf8() else return false)?.call is some("upload" | "trial")
+}
+
 // A misspelled field is refused, since ignoring one could drop a prerequisite.
 pub fn read_call(line: [u8]) -> Call fails Refusal {
   request = json.decode_strict<Request>(line) catch e { refuse(:bad_call, "{e}") }

@@ -34,6 +34,7 @@ pub shared port Session = Calls {
   should_stop,
   finish,
   keep_trial,
+  forget_trial,
   trial,
   keep_loaded,
   loaded,
@@ -59,7 +60,6 @@ pub fn Calls.new(changed: Notify) -> Calls { Calls { changed } }
 pub fn Calls.begin(edit self, take job: Job) -> Bool {
   if @searches.size >= max_searches { return false }
   @searches[job.id] = :running
-  @trials.retain((id, _) => id != job.id)
   @waiting.push_back(job)
   @changed.wake_all()
   true
@@ -90,9 +90,11 @@ pub fn Calls.keep_trial(edit self, id: CallId, take trial: Trial) {
   @trials[id] = trial
   if @trials.size > max_trials
       and @trials.keys().first_where(each => not @searches.has(each)) is some(oldest) {
-    @trials.retain((each, _) => each != oldest)
+    @forget_trial(oldest)
   }
 }
+
+pub fn Calls.forget_trial(edit self, id: CallId) { @trials.retain((each, _) => each != id) }
 
 pub fn Calls.trial(self, id: CallId) -> Trial? { @trials.get(id) }
 
