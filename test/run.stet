@@ -41,6 +41,19 @@ fn largest_plan() -> Plan {
   Plan { today: day(0), crews, programs, tasks }
 }
 
+// The largest plan with long names, and crews that never work two days running. Once its work has
+// started, each working day is listed as a span of its own.
+fn wordy_plan() -> Plan {
+  var plan = largest_plan()
+  for edit crew in plan.crews { (crew.count, crew.weekdays) = (30, [:mon, :wed, :fri]) }
+  for edit task in plan.tasks {
+    task.name = task.name.pad_start(64, '_')
+    for edit name in task.after { name = name.pad_start(64, '_') }
+  }
+
+  plan
+}
+
 // Every task waits for the one crew, so the last one's explanation goes through them all.
 fn longest_queue() -> Plan {
   tasks = List.filled_by(5_000, i => {
@@ -105,9 +118,12 @@ fn Client.call(edit self, kind: Str, fields: Str) -> json.Doc {
   @wait_for(100)
 }
 
-fn Client.upload(edit self, name: Str, plan: Plan) {
+// Returns the new revision.
+fn Client.upload(edit self, name: Str, plan: Plan) -> Int {
   effort = `"effort": {"rounds": 5}`
-  _ = @call("upload", "\"name\": \"{name}\", {effort}, \"plan\": {json.encode(plan)}")
+  @call("upload", "\"name\": \"{name}\", {effort}, \"plan\": {json.encode(plan)}")
+    .at("revision")
+    .int()
 }
 
 fn start_server(port: net.Port) -> exec.Child {
@@ -140,11 +156,21 @@ fn explain_during_trials(edit client: Client, port: net.Port) {
 }
 
 fn search_for_a_second(edit client: Client) {
-  client.upload("slow", slowest_rounds())
+  _ = client.upload("slow", slowest_rounds())
   began = Clock.monotonic()
   _ = client.call("trial", `"name": "slow", "changes": [], "effort": {"seconds": 1}`)
   taken = Clock.monotonic() - began
   if taken > 8s { panic("a search of one second took {taken}") }
+}
+
+fn upload_a_download(edit client: Client) {
+  revision = client.upload("wordy", wordy_plan())
+  _ = client.call(
+    "advance",
+    "\"name\": \"wordy\", \"revision\": {revision}, \"today\": \"2050-01-01\"",
+  )
+  plan = client.call("download", `"name": "wordy"`).at("plan").json()
+  _ = client.upload("copy", json.decode<Plan>(plan))
 }
 
 fn main() {
@@ -152,12 +178,12 @@ fn main() {
   first_server = start_server(port)
   var client = Client(port)
 
-  client.upload("queue", longest_queue())
+  _ = client.upload("queue", longest_queue())
   links = client.call("explain", `"name": "queue", "task": "t4999"`).at("links").items().list()
   shortages = links.count(link => link.at("kind").as_text() == "crew_shortage")
   if shortages != 4_999 { panic("the queue's explanation has {shortages} shortages") }
 
-  client.upload("largest", largest_plan())
+  _ = client.upload("largest", largest_plan())
   explain_during_trials(edit client, port)
   tried = client.call("schedule", `"trial": 3`).at("tasks").json()
   _ = client.call("adopt", `"trial": 3`)
@@ -171,6 +197,7 @@ fn main() {
   }
 
   search_for_a_second(edit client)
+  upload_a_download(edit client)
 
   client.send(1, "trial", `"name": "largest", "changes": [], "effort": {"rounds": 1000000000}`)
   _ = client.next_event()
