@@ -8,9 +8,9 @@ import ./problem { Day, Need, Problem, Task, TaskId }
 import ./refusal { refuse }
 import ./started
 
-pub const horizon = 10_958        // 30 years
-const max_working_days = 250_000  // of all of a plan's tasks together
-const max_prerequisites = 100_000
+pub const horizon = 10_958            // 30 years
+pub const max_working_days = 250_000  // of all of a plan's tasks together
+pub const max_prerequisites = 100_000
 
 // The date of day 0, which is today unless work started earlier.
 pub fn first_date(plan: Plan) -> Date {
