@@ -56,7 +56,7 @@ A call is one line of JSON over TCP, with an `id` of your choice and the `call`'
 
 **Explanations** have `links`, from the task backward. Each has a sentence in `text`, and a `kind` of `prerequisite`, `calendar_gap` or `crew_shortage`. The `origin` says where the chain ends: at a `permit`, at work that has `started`, or `today`.
 
-**Limits.** A plan may span 30 years, with 5,000 tasks, 200 programs, 100 kinds of crew, 100,000 prerequisites and 250,000 working days. [src/plan.stet](src/plan.stet) has the limits on single fields. A line may be 16 MiB, and the server holds 1,000 plans. A connection runs 16 searches at a time and remembers its last 32 trials.
+**Limits.** A plan may span 30 years, with 5,000 tasks, 200 programs, 100 kinds of crew, 100,000 prerequisites and 250,000 working days. [src/plan.stet](src/plan.stet) has the limits on single fields. A line may be 32 MiB, and the server holds 1,000 plans. A connection runs 16 searches at a time and remembers its last 32 trials.
 
 ## What's proved, and what isn't
 

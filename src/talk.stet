@@ -8,7 +8,7 @@ import ./protocol
 import ./refusal { Code, Refusal }
 import ./session { Session }
 
-const max_line_size = 16 << 20
+const max_line_size = 32 << 20  // enough to upload any plan that can be downloaded
 
 pub const options: listener.Options = listener.Options {
   idle_timeout: 1h,  // longer than any search
