@@ -110,6 +110,14 @@ pub fn explanation(scenario: Scenario, task: Name) -> Explanation fails Refusal 
 
   claim if succeeds { is_real_origin(scenario.plan, result.origin) }
 
+  // Real links about some other task would be no answer.
+  claim before explain.trace_back(_, from) { scenario.plan.tasks.get(from)?.name == task }
+  claim if succeeds {
+    result.task == task and any id, each in scenario.plan.tasks {
+      each.name == task and result.start.day_number() == scenario.start(id)
+    }
+  }
+
   id = scenario.plan.tasks.find_where(each => each.name == task)
     else refuse(:missing, "there's no task named {task}")
   start = scenario.date(scenario.schedule.bookings[id].start)
