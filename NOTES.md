@@ -4,6 +4,11 @@
 - **May started work run long or finish early?** The spec says that it never moves, and that's taken strictly: it keeps every one of its working days. An overrun has to be entered as a follow-on task, and a start that was entered by mistake can only be undone by deleting the plan.
 - **Who may connect?** The spec doesn't say. There's no sign-in, so the server listens only on the machine that it runs on.
 - **What makes one schedule better than another?** The spec doesn't say. Here, a program costs its priority times the average wait for its milestones and its end, and a lower total is better. There are no due dates.
+- **How much of the past may an upload rewrite?** It has to keep the days of started work, but it may change that work's crews, and it may set `today` back as far as the latest start, which `advance` refuses. That lets a slip be corrected, but an old file can then book work on days that have gone. Both could be refused.
+- **Should a change of crews with no `from` begin today?** It covers the past too, so lending out a crew is refused if work that's long finished used it. Giving `from` avoids that.
+- **Should a milestone be passed without being marked?** If an upload's work is done but its milestone isn't marked `started`, the milestone and its program are dated today. They could get the day on which that work was done.
+- **Should a trial be compared with an equal search of the saved plan?** It's compared with the saved schedule, and searches further than that did, so some of its gain may not come from its changes. On a 200-task plan, a trial with no changes gained 3 to 5 days for every program. A fair comparison would double a trial's work.
+- **Should an upload outlive its connection?** One whose client closes, or just shuts down its sending side as `nc -N` does, saves nothing and sends no last event. It could go on and be saved.
 
 ## Rules that must always hold
 1. No task starts before its prerequisites finish, or before its permit comes.
@@ -22,11 +27,10 @@
 - Work can only have started if its prerequisites had started and were done by then. Its days are fixed when it's first scheduled, so a later extra crew doesn't speed it up. A change that takes away its crews, or gives it a new permit or duration, is refused.
 - The server never reads the date from a clock. `advance` assumes that work went as scheduled. If it didn't, upload the plan again with the new `today` and what really started.
 - A started task's listed `work` may skip days on which its crews were on duty, since it says what really happened.
-- A trial searches further than the saved plan did, so some of its gain may not come from its changes. A trial with no changes shows how much.
 - An explanation follows one chain. When prerequisites end on the same day it follows one of them, and it prefers a prerequisite to a permit of the same date. A shortage is given for the last day on which it kept the task from starting, and the chain goes on with the holder that finishes first.
 - `no_room` means that a task can't fit its calendars at all, or that none of up to 5,000 orders of work fitted (fewer in a large plan). So if crews exist only for a limited time and there's little to spare, a schedule may still exist, and another `seed` may find it.
 - An upload that replaces a plan begins from the saved order of work, by the tasks' names. So the same plan is always accepted again, and never costs more.
-- A stopped upload saves its best schedule so far. One whose connection closes while it's searching saves nothing.
+- A search that's stopped or out of time still finds its first schedule, and finishes the round that it's in. A stopped upload saves its best so far.
 - A new search replaces the trial that had its id, even if it's refused. Using the id of a search that's still running closes the connection, and so does a line that isn't a JSON object with an id, or an hour of silence.
 - A call with a field that the server doesn't know is refused.
 - Revisions are numbered across all plans, so one plan's may skip numbers.

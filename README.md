@@ -80,6 +80,9 @@ The proofs take the store and the standard library at their word. The store's ru
 
 Only tested:
 - That a sound plan is accepted and an unsound one gets the right refusal, that the search's schedules pass the check, and that every task has an explanation. On small problems the search is compared with trying every order.
+- That a plan whose crews leave is accepted if it has a schedule. This can fail when there's almost no time to spare.
+- That a downloaded plan can be uploaded again, and then costs no more.
+- That a search ends soon after its time is up.
 - What each of a trial's changes does to the plan, and that `advance` leaves the dates of waiting tasks alone.
 - That started work which an upload doesn't list is filled in from the calendar.
 - The formula for the cost, and the dates and shifts of programs and milestones.
