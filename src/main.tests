@@ -2,6 +2,7 @@
 import json
 import random { Rng }
 import tasks
+import time { Date }
 import server/scenarios {
   set_disk_fault, checkpoint, power_loss, send_sigterm, start, write_bytes, write_bytes_until,
 }
@@ -197,6 +198,64 @@ test "a trial that changes nothing begins with the saved schedule" {
     first = send_all("a", [trial(2, "")])[0]
     expect number(saved, "step") > 0 and number(first, "cost") == number(saved, "cost")
     expect shifts(first) == [0, 0, 0]
+  })
+}
+
+// The plan of two_surveys with no milestone. `site` is saved on 1 to 5 March, and `route` on 8
+// to 12.
+const site_and_route = """
+  \{"today": "2027-03-01",
+  "crews": [\{"name": "surveyors", "count": 1}],
+  "programs": [\{"name": "school", "priority": 2}, \{"name": "road", "priority": 1}],
+  "tasks": [
+  \{"name": "site", "program": "school", "days": 5, "crews": \{"surveyors": 1}},
+  \{"name": "route", "program": "road", "days": 5, "crews": \{"surveyors": 1}}]}
+  """.replace("\n", " ")
+
+const site_permit = `{"kind": "permit", "task": "site", "date": "2027-03-03"}`
+const usual = `{}`
+const no_search = `{"rounds": 0}`
+
+// The cost, and then each program's date, shift and direct shift.
+fn figures(event: Str) -> (Int, List<(Date, Int?, Int?)>) {
+  programs = json.parse(event).at("programs").items().map(goal => {
+    date = json.decode<Date>(goal.at("date").json())
+    (date, goal.at("shift").as_int(), goal.at("direct").as_int())
+  })
+
+  (number(event, "cost"), programs)
+}
+
+test "a trial shows what a late permit does by itself, beside what the search makes of it" {
+  with_server(() => {
+    _ = send("a", upload(site_and_route))
+    events = send_all("a", [trial(7, site_permit, usual)])
+    expect figures(events[0]) == (3_400, [(march(10), 4, 4), (march(17), 4, 4)])
+    expect figures(events[events.size - 1]) == (2_900, [(march(13), 7, 4), (march(6), -7, 4)])
+  })
+}
+
+test "a new priority moves nothing by itself, and can be adopted that way" {
+  with_server(() => {
+    _ = send("a", upload(site_and_route))
+    saved = json.parse(send("a", show)).at("tasks").json()
+    urgent = `{"kind": "priority", "program": "road", "priority": 9}`
+    expect figures(send("a", trial(7, urgent, no_search)))
+      == (11_800, [(march(6), 0, 0), (march(13), 0, 0)])
+    expect figures(send("a", trial(8, urgent, usual)))
+      == (6_900, [(march(13), 7, 0), (march(6), -7, 0)])
+    expect is_done(send("a", adopt(7)))
+    expect json.parse(send("a", show)).at("tasks").json() == saved
+  })
+}
+
+test "if the saved order doesn't fit, a trial finds another and has no direct shifts" {
+  with_server(() => {
+    _ = send("a", upload(site_and_route))
+    leaving = `{"kind": "crews", "crew": "surveyors", "count": -1, "from": "2027-03-13"}`
+    events = send_all("a", [trial(7, "{site_permit}, {leaving}", each(usual, no_search))])
+    expect figures(events[events.size - 1]) == (2_900, [(march(13), 7, none), (march(6), -7, none)])
+    expect not events.any(event => event.contains("direct"))
   })
 }
 
