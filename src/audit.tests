@@ -55,8 +55,11 @@ pub fn Audit.check_schedule(self) {
 
 // `baseline` is the saved plan, if this is a trial.
 pub fn Audit.check_summary(self, summary: Summary, baseline: Audit? = none) {
-  expect summary.programs == with_shifts(@programs(), baseline?.programs() else [])
-  expect summary.milestones == with_shifts(@milestones(), baseline?.milestones() else [])
+  direct = if baseline is some(saved) { direct_from(@plan, saved) } else { none }
+  expect summary.programs
+    == with_shifts(@programs(), baseline?.programs() else [], direct?.programs() else [])
+  expect summary.milestones
+    == with_shifts(@milestones(), baseline?.milestones() else [], direct?.milestones() else [])
   expect summary.cost == @plan.programs.sum(program => {
     end = @end_of(program.name) else return 0
     ahead = @plan.tasks.filter(task => {
@@ -83,11 +86,27 @@ fn Audit.milestones(self) -> List<Goal> {
     .map(task => Goal { name: task.name, date: @done(task.name) })
 }
 
-fn with_shifts(goals: [Goal], before: [Goal]) -> List<Goal> {
+fn with_shifts(goals: [Goal], before: [Goal], direct: [Goal]) -> List<Goal> {
   goals.map(goal => {
     was = before.first_where(each => each.name == goal.name) else return goal
-    Goal { ..goal, shift: goal.date.day_number() - was.date.day_number() }
+    in_order = direct.first_where(each => each.name == goal.name)
+    Goal {
+      ..goal,
+      shift: goal.date.day_number() - was.date.day_number(),
+      direct: in_order.map(each => each.date.day_number() - was.date.day_number()),
+    }
   })
+}
+
+// The direct schedule that a changed plan has to get, if it has one.
+pub fn direct_from(plan: Plan, saved: Audit) -> Audit? {
+  slots = try model.direct(plan, saved.dates)
+  dates = plan.tasks.map(task => {
+    slot = slots.get(task.name) else panic("every task has a slot")
+    TaskDates { name: task.name, start: slot.start, work: model.spans_of(slot.days) }
+  })
+
+  Audit { plan, dates }
 }
 
 pub fn Audit.check_explanation(self, name: Name, explanation: Explanation) {

@@ -6,7 +6,7 @@ import time { Date }
 import server/scenarios {
   set_disk_fault, checkpoint, power_loss, send_sigterm, start, write_bytes, write_bytes_until,
 }
-import ./audit { Audit }
+import ./audit { Audit, direct_from }
 import ./links { Explanation }
 import ./model
 import ./plan { Crew, Name, Plan, Program }
@@ -714,7 +714,9 @@ fn Office.upload_again(edit self, client: Client) {
 fn Office.begin_trial(edit self, client: Client) {
   saved = @saved else return
   picked = some_changes(edit @rng, saved.audit.plan)
-  reply = @send(client, trial(7, picked.map(change => json.encode(change)).join(","), quick))
+  rounds = if @rng.chance(0.3) { 0 } else { 5 }
+  effort = "\{\"rounds\": {rounds}, \"seed\": {@rng.below(100)}}"
+  reply = @send(client, trial(7, picked.map(change => json.encode(change)).join(","), effort))
   @trials[Int(client)] = none
   plan = model.changed(saved.audit.plan, picked) else {
     expect code_of(reply) == "started"
@@ -726,6 +728,7 @@ fn Office.begin_trial(edit self, client: Client) {
   } else if is_done(reply) {
     audit = @audited(client, `"trial": 7`, plan)
     audit.check_summary(json.decode<Summary>(reply), saved.audit)
+    if rounds == 0 and direct_from(plan, saved.audit) is some(direct) { expect audit == direct }
     @trials[Int(client)] = Version { revision: saved.revision, audit }
   } else {
     expect code_of(reply) == "no_room" and model.may_have_no_room(plan)

@@ -11,6 +11,19 @@ pub fn days_of(spans: [Span]) -> List<Date> {
   spans.flat_map(span => span.from.through(span.through))
 }
 
+pub fn spans_of(days: [Date]) -> List<Span> {
+  var spans = List<Span>()
+  for date in days {
+    if edit spans.last() is some(span) and days_after(span.through, 1) == date {
+      span.through = date
+    } else {
+      spans.push(Span { from: date, through: date })
+    }
+  }
+
+  spans
+}
+
 pub fn has_day(spans: [Span], date: Date) -> Bool {
   spans.any(span => span.from <= date <= span.through)
 }
@@ -77,6 +90,62 @@ pub fn changed(take plan: Plan, changes: [Change]) -> Plan? {
   }
 
   plan
+}
+
+// Where a task is in a direct schedule. `done` is the morning after its last day.
+pub data Slot { start: Date, done: Date, days: List<Date> }
+
+fn slot(from: Date, days: [Date]) -> Slot {
+  last = days.last() else return Slot { start: from, done: from, days }
+  Slot { start: days[0], done: days_after(last, 1), days }
+}
+
+// A changed plan in the order of work that `saved` has. Returns none if that order doesn't fit.
+pub fn direct(plan: Plan, saved: [TaskDates]) -> Map<Name, Slot>? {
+  var slots = Map<Name, Slot>()
+  for task in plan.tasks {
+    if task.started is some(date) { slots[task.name] = slot(date, work_days(plan, task, date)) }
+  }
+
+  // Sorting leaves tasks with equal starts as the plan lists them.
+  var waiting = plan.tasks.filter(task => task.started is none).sorted_by(task => {
+    saved.first_where(row => row.name == task.name)?.start else panic("the task has no dates")
+  })
+
+  while not waiting.is_empty() {
+    // A task that needs no crews doesn't have to wait its turn for them.
+    no_crews = waiting.find_where(task => {
+      task.crews.is_empty() and task.after.all(name => slots.has(name))
+    })
+
+    task = waiting.remove(no_crews else 0)
+    slots[task.name] = try earliest_slot(plan, slots, task)
+  }
+
+  slots
+}
+
+// A generated plan's calendars soon repeat each week, so what doesn't fit in five years never does.
+fn earliest_slot(plan: Plan, slots: Map<Name, Slot>, task: Task) -> Slot? {
+  var ready = max(plan.today, task.permit else plan.today)
+  for name in task.after {
+    ready = max(ready, slots.get(name)?.done else panic("it has no slot"))
+  }
+
+  var days = List<Date>()
+  for date in ready.through(days_after(ready, 5 * 365)) {
+    if days.size == task.days { return slot(ready, days) }
+    if task.crews.any((crew, count) => count > on_duty(plan, crew, date)) { continue }
+    at_work = plan.tasks.filter(other => slots.get(other.name)?.days.has(date) else false)
+    is_free = task.crews.all((crew, count) => {
+      count + at_work.sum(other => Int(other.crews.get(crew) else 0)) <= on_duty(plan, crew, date)
+    })
+
+    // A task can't pause for other work, so it has to begin again.
+    if is_free { days.push(date) } else { days.clear() }
+  }
+
+  none
 }
 
 // The refusal that a plan has to get, if its names are in order and it's within the limits.

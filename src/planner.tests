@@ -1,12 +1,13 @@
+import json
 import random { Rng }
-import ./audit { Audit }
+import ./audit { Audit, direct_from }
 import ./changes
 import ./links
 import ./model
 import ./plan { Crew, Extra, Program, Span, Task, Weekday }
 import ./random_plans { days_after, some_changes, some_plan }
 import ./report
-import ./samples { crane_week, drafted, march }
+import ./samples { crane_week, drafted, march, milestone, survey }
 
 fn audit_of(plan: Plan, found: Scenario) -> Audit {
   Audit { plan, dates: report.task_dates(found) }
@@ -86,6 +87,46 @@ test "most generated trials are accepted, and the rest meet each kind of refusal
   outcomes = List.filled_by(60, seed => upload_advance_and_try(u64(seed)))
   expect outcomes.count(outcome => outcome is none) >= 30
   expect outcomes.has(:started) and outcomes.has(:bad_plan) and outcomes.has(:no_room)
+}
+
+// A generated plan that has been searched for a while, and is often some days in.
+fn some_saved(edit rng: Rng) -> Scenario {
+  var planner = Planner(Frozen.of(some_plan(edit rng)))
+  last_round = rng.below(20)
+  while planner.rounds() < last_round { planner = planner.continued(last_round) }
+  planner.best.advanced(days_after(planner.best.plan.today, max(rng.between(-10, 20), 0)))
+}
+
+test "a trial begins with the changed plan in the saved order, whatever its seed" (
+  seed: u64,
+  trial_seed: u64,
+) {
+  var rng = random.new(seed)
+  saved = some_saved(edit rng)
+  picked = some_changes(edit rng, saved.plan)
+  changed = model.changed(saved.plan, picked) else return
+  if model.fault(changed) is not none { return }
+  expected = direct_from(changed, audit_of(saved.plan, saved)) else return
+  expect report.task_dates(Planner.for_trial(saved, picked, trial_seed).best) == expected.dates
+}
+
+test "a trial with no changes begins with every task where it was" (seed: u64) {
+  var rng = random.new(seed)
+  saved = some_saved(edit rng)
+  expect report.task_dates(Planner.for_trial(saved, [], seed).best) == report.task_dates(saved)
+}
+
+test "of tasks that started together, the first listed gets the crew, whatever waits for what" {
+  var tasks: List<Task> = [survey("a", "p", 1), survey("b", "p", 1), survey("c", "p", 1)]
+  tasks[each(0..3)].after = ["go"]
+  tasks.insert(each(0..4), milestone("go", "p", []))
+  tasks.insert(0, milestone("end", "p", [each("a", "b", "c")]))
+  crews = [Crew { name: "surveyors", count: 3 }]
+  saved = drafted(Plan { today: march(1), crews, programs: [Program { name: "p" }], tasks })
+  fewer = json.decode<Change>(`{"kind": "crews", "crew": "surveyors", "count": -2}`)
+  dates = report.task_dates(Planner.for_trial(saved, [fewer], 0).best)
+  expect dates.filter(row => not row.work.is_empty()).map(row => row.start)
+    == [march(1), march(2), march(3)]
 }
 
 // Uploads a plan, and expects just the refusal that the model gives, which it returns.
