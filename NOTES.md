@@ -7,7 +7,6 @@
 - **How much of the past may an upload rewrite?** It has to keep the days of started work, but it may change that work's crews, and it may set `today` back as far as the latest start, which `advance` refuses. That lets a slip be corrected, but an old file can then book work on days that have gone. Both could be refused.
 - **Should a change of crews with no `from` begin today?** It covers the past too, so lending out a crew is refused if work that's long finished used it. Giving `from` avoids that.
 - **Should a milestone be passed without being marked?** If an upload's work is done but its milestone isn't marked `started`, the milestone and its program are dated today. They could get the day on which that work was done.
-- **Should a trial be compared with an equal search of the saved plan?** It's compared with the saved schedule, and searches further than that did, so some of its gain may not come from its changes. On a 200-task plan, a trial with no changes gained 3 to 5 days for every program. A fair comparison would double a trial's work.
 - **Should an upload outlive its connection?** One whose client closes, or just shuts down its sending side as `nc -N` does, saves nothing and sends no last event. It could go on and be saved.
 
 ## Rules that must always hold
@@ -18,6 +17,7 @@
 5. A trial changes nothing for anyone else until it's adopted.
 6. A plan that was confirmed as saved is never lost, and never overwritten by someone who hadn't seen it.
 7. Each improvement that's streamed is better than the one before it.
+8. A trial's `direct` figures depend only on the saved schedule and the changes, never on `effort`. With no changes, they're all 0.
 
 ## Other rules that a user would notice
 - A task works on each day that the calendar has all the crews it needs, and pauses on the others. It never pauses for another task. One that needs no crews, such as curing concrete, runs through weekends.
@@ -31,6 +31,7 @@
 - `no_room` means that a task can't fit its calendars at all, or that none of up to 5,000 orders of work fitted (fewer in a large plan). So if crews exist only for a limited time and there's little to spare, a schedule may still exist, and another `seed` may find it.
 - An upload that replaces a plan begins from the saved order of work, by the tasks' names. So the same plan is always accepted again, and never costs more.
 - A search that's stopped or out of time still finds its first schedule, and finishes the round that it's in. A stopped upload saves its best so far.
+- A milestone that a trial has made out of a task has neither `shift` nor `direct`.
 - A new search replaces the trial that had its id, even if it's refused. Using the id of a search that's still running closes the connection, and so does a line that isn't a JSON object with an id, or an hour of silence.
 - A call with a field that the server doesn't know is refused.
 - Revisions are numbered across all plans, so one plan's may skip numbers.

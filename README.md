@@ -45,7 +45,13 @@ A call is one line of JSON over TCP, with an `id` of your choice and the `call`'
 | `download` | `name` | Returns a plan in the form that `upload` takes. |
 | `delete` | `name`, `revision` | Removes a plan. |
 
-**Searches.** `upload` and `trial` go on in the background, so wait for an upload's `done` before you use its plan. Each sends `improved` for its first schedule and for every better one, with the `cost` and the date of each program and milestone. In a trial, `shift` says how many days later that is than in the saved plan. A search ends after `effort`'s `rounds` (2,000) or `seconds` (30), and its `seed` (0) picks the random choices. It's a heuristic, so the result may not be the best possible. A trial belongs to its connection, and closing that abandons its searches.
+**Searches.** `upload` and `trial` go on in the background, so wait for an upload's `done` before you use its plan. Each sends `improved` for its first schedule and for every better one, with the `cost` and the date of each program and milestone. A search ends after `effort`'s `rounds` (2,000) or `seconds` (30), and its `seed` (0) picks the random choices. It's a heuristic, so the result may not be the best possible. A trial belongs to its connection, and closing that abandons its searches.
+
+**Reading a trial.** A trial's first schedule is its *direct* schedule: the changed plan in the saved order of work. Waiting tasks get their crews in the order of their saved starts, or as the plan lists them where those are equal, each from the earliest day that keeps every rule. The search then looks for a better order. Each program and milestone has two figures, both in days later than the saved plan:
+- Read `direct` to learn what the changes do by themselves. It's the shift in the direct schedule, so it's the same in every event and for any `effort`, and 0 with no changes.
+- Read `shift` to learn what you'd get by adopting this schedule. It includes whatever the search has reshuffled, which may have nothing to do with the changes.
+
+To explain or adopt the direct schedule itself, give `"effort": {"rounds": 0}`. If the saved order doesn't fit the changed plan, there's no `direct`, and the trial begins with another order.
 
 **Plans.** A plan has `today`, `crews`, `programs` and `tasks`. A span is `{"from": date, "through": date}`, with both days included.
 - A crew has a `name`, a `count`, `weekdays`? (Monday to Friday), `closed`? spans, and `extra`? entries, each with a `count` that may be negative, `from`? and `through`?.
@@ -86,6 +92,7 @@ Only tested:
 - What each of a trial's changes does to the plan, and that `advance` leaves the dates of waiting tasks alone.
 - That started work which an upload doesn't list is filled in from the calendar.
 - The formula for the cost, and the dates and shifts of programs and milestones.
+- That a trial begins with its direct schedule, and that `direct` comes from that whatever the effort.
 - That an explanation's links cover its whole trace in order, and their sentences.
 - The protocol and its JSON, that each call answers from the right plan or trial, and that trials don't affect each other.
 - That a saved plan comes back with the same schedule, that just one of two racing writes wins, and that a confirmed write survives a crash, a power failure or a full disk.

@@ -161,7 +161,7 @@ fn progress(planner: Planner, baseline: Scenario? = none) -> Progress {
   claim result.step == planner.step and result.summary.value.cost == planner.cost
 
   summary = match baseline {
-    some(saved) => report.comparison(planner.best, saved)
+    some(saved) => report.comparison(planner.best, saved, planner.direct)
     none => report.summary(planner.best)
   }
 

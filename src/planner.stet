@@ -2,35 +2,40 @@
 import ./board { NoRoom }
 import ./changes { Change }
 import ./plan { Name, Plan }
+import ./problem { Problem }
 import ./refusal { Refusal, refuse }
 import ./resolve { first_date, horizon, resolve }
 import ./scenario { Scenario }
 import ./search { Search }
 import ./started
 
-// `step` counts the improvements on the first schedule.
+// `step` counts the improvements on the first schedule. In a trial, that's the `direct` one, which
+// has the changed plan in the saved order of work, unless that order doesn't fit.
 pub type Planner {
   pub readonly best: Scenario,
   pub readonly cost: Int,
   pub readonly step: Size = 0,
+  pub readonly direct: Scenario? = none,
   search: Search,
 }
   claim @cost == @best.cost()
 
-// `baseline` is the scenario that this plan changes or replaces. Its order is the first guess.
+// `baseline` is the scenario that this plan replaces. Its order is the first guess.
 pub fn Planner.new(plan: Frozen<Plan>, seed: u64 = 0, baseline: Scenario? = none) -> Planner
     fails Refusal {
   claim if succeeds { scenario.only_lists_work(plan, result.best.plan) }
 
   problem = Frozen.of(resolve(plan))
-  like = baseline.map(known => starts_in(known, plan))
-  search = Search(problem, seed, like) catch NoRoom(no_room) {
+  search = any_order(plan, problem, seed, baseline.map(known => starts_in(known, plan)))
+  best = scenario.checked(plan, problem, search.starts())
+  Planner { best, cost: best.cost(), search }
+}
+
+fn any_order(plan: Plan, problem: Problem, seed: u64, take like: List<Int>?) -> Search {
+  Search(problem, seed, like) catch NoRoom(no_room) {
     name = plan.tasks[no_room.task].name
     refuse(:no_room, "found no room for {name} within 30 years of {first_date(plan)}")
   }
-
-  best = scenario.checked(plan, problem, search.starts())
-  Planner { best, cost: best.cost(), search }
 }
 
 // The day on which each of the plan's tasks starts in another scenario. New tasks come last.
@@ -44,7 +49,14 @@ pub fn Planner.for_trial(baseline: Scenario, to_try: [Change], seed: u64) -> Pla
   // No change that can be tried moves started work.
   claim if succeeds { started.keeps_work(baseline.plan, result.best.plan) }
 
-  Planner(Frozen.of(changes.apply(baseline.plan, to_try)), seed, baseline)
+  plan = Frozen.of(changes.apply(baseline.plan, to_try))
+  problem = Frozen.of(resolve(plan))
+  saved_starts = starts_in(baseline, plan)
+  in_order = Search.in_order(problem, seed, saved_starts)
+  is_direct = in_order is not none
+  search = in_order else any_order(plan, problem, seed, saved_starts)
+  best = scenario.checked(plan, problem, search.starts())
+  Planner { best, cost: best.cost(), direct: if is_direct { best } else { none }, search }
 }
 
 pub fn Planner.rounds(self) -> Size { @search.rounds }
@@ -72,5 +84,5 @@ pub fn Planner.continued(self, last_round: Size) -> Planner {
   best = @best.rescheduled(search.starts())
   cost = best.cost()
   if cost >= @cost { panic("the search's improvement costs no less") }
-  Planner { best, cost, step: @step + 1, search }
+  Planner { best, cost, step: @step + 1, direct: @direct, search }
 }

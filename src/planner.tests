@@ -13,12 +13,12 @@ fn audit_of(plan: Plan, found: Scenario) -> Audit {
   Audit { plan, dates: report.task_dates(found) }
 }
 
-fn audit(plan: Plan, found: Scenario, baseline: Scenario? = none) {
+fn audit(plan: Plan, found: Scenario, baseline: Scenario? = none, direct: Scenario? = none) {
   checker = audit_of(plan, found)
   checker.check_schedule()
   checker.check_summary(report.summary(found))
   if baseline is some(saved) {
-    checker.check_summary(report.comparison(found, saved), audit_of(saved.plan, saved))
+    checker.check_summary(report.comparison(found, saved, direct), audit_of(saved.plan, saved))
   }
 
   for task in plan.tasks {
@@ -27,14 +27,18 @@ fn audit(plan: Plan, found: Scenario, baseline: Scenario? = none) {
 }
 
 // Searches, and checks each schedule on the way.
-fn audited_search(plan: Plan, baseline: Scenario? = none) -> Scenario {
-  var planner = Planner(Frozen.of(plan), baseline: baseline)
-  audit(plan, planner.best, baseline)
+fn audited_search(plan: Plan, baseline: Scenario? = none, to_try: [Change] = []) -> Scenario {
+  var planner = match baseline {
+    some(saved) => Planner.for_trial(saved, to_try, 0)
+    none => Planner(Frozen.of(plan))
+  }
+
+  audit(plan, planner.best, baseline, planner.direct)
   while planner.rounds() < 20 {
     next = planner.continued(20)
     if next.step > planner.step {
       expect report.summary(next.best).cost < report.summary(planner.best).cost
-      audit(plan, next.best, baseline)
+      audit(plan, next.best, baseline, next.direct)
     }
 
     planner = next
@@ -63,7 +67,7 @@ fn upload_advance_and_try(seed: u64) -> refusal.Code? {
   }
 
   expect changes.apply(later.plan, picked) == changed
-  tried = audited_search(changed, later) catch Refusal(refused) {
+  tried = audited_search(changed, later, picked) catch Refusal(refused) {
     expect refused.code == (model.fault(changed) else :no_room)
     expect refused.code != :no_room or model.may_have_no_room(changed)
     return refused.code

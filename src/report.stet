@@ -29,19 +29,23 @@ pub fn summary(scenario: Scenario) -> Summary {
   Summary { cost: scenario.cost(), programs, milestones }
 }
 
-pub fn comparison(scenario: Scenario, baseline: Scenario) -> Summary {
+pub fn comparison(scenario: Scenario, baseline: Scenario, direct: Scenario?) -> Summary {
   var after = summary(scenario)
   before = summary(baseline)
-  note_shifts(edit after.programs, before.programs)
-  note_shifts(edit after.milestones, before.milestones)
+  in_order = direct.map(each => summary(each))
+  note_shifts(edit after.programs, before.programs, in_order?.programs else [])
+  note_shifts(edit after.milestones, before.milestones, in_order?.milestones else [])
   after
 }
 
-fn note_shifts(edit goals: [Goal], before: [Goal]) {
-  dates = Map.of(before, goal => (goal.name, goal.date))
+fn note_shifts(edit goals: [Goal], before: [Goal], direct: [Goal]) {
+  saved_dates = Map.of(before, goal => (goal.name, goal.date))
+  direct_dates = Map.of(direct, goal => (goal.name, goal.date))
   for edit goal in goals {
     // A change of duration can turn a task into a milestone, which has nothing to be compared with.
-    if dates.get(goal.name) is some(date) { goal.shift = time.days_between(date, goal.date) }
+    saved = saved_dates.get(goal.name) else continue
+    goal.shift = time.days_between(saved, goal.date)
+    goal.direct = direct_dates.get(goal.name).map(date => time.days_between(saved, date))
   }
 }
 

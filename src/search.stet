@@ -39,19 +39,37 @@ pub type Search {
 // problem, whose order is kept unless another does better.
 pub fn Search.new(problem: Problem, seed: u64 = 0, take like: List<Int>? = none) -> Search
     fails NoRoom {
-  var board = Board(problem), rng = random.new(seed), best: Attempt? = none
-  var guesses: List<List<Int>> = [longest_chain_first(problem), best_value_first(problem)]
-  if like is some(starts) { guesses.insert(0, starts) }
-  for keys in guesses {
-    tried = attempt(edit board, problem, reorder(problem, problem.order, keys)) catch NoRoom(_) {
-      continue
-    }
+  var board = Board(problem), rng = random.new(seed)
+  similar = if like is some(starts) { guess(edit board, problem, starts) } else { none }
+  first = best_guess(edit board, problem, similar) else find_room(edit board, problem, edit rng)
+  Search { best: first, current: first, recent_costs: List.filled(memory_rounds, first.cost), rng }
+}
 
+// Begins with the tasks in the order of `starts`, and equal ones in the order of their ids. A rule
+// of thumb that does better is left for `improve` to find. Returns none if that order doesn't fit.
+pub fn Search.in_order(problem: Problem, seed: u64, starts: [Int]) -> Search? {
+  var board = Board(problem)
+  best =
+    try guess(edit board, problem, List.filled_by(starts.size, id => starts[id] * starts.size + id))
+  current = best_guess(edit board, problem, best) else panic("one guess fits")
+  recent_costs = List.filled(memory_rounds, current.cost)
+  Search { best, current, recent_costs, rng: random.new(seed) }
+}
+
+// Gives the tasks their crews in the order of their keys. Returns none if that leaves no room.
+fn guess(edit board: Board, problem: Problem, take keys: List<Int>) -> Attempt? {
+  attempt(edit board, problem, reorder(problem, problem.order, keys)) catch NoRoom(_) { none }
+}
+
+// Returns `known`, unless a rule of thumb does better.
+fn best_guess(edit board: Board, problem: Problem, take known: Attempt?) -> Attempt? {
+  var best = known
+  for keys in [longest_chain_first(problem), best_value_first(problem)] {
+    tried = guess(edit board, problem, keys) else continue
     if best is not some(kept) or tried.cost < kept.cost { best = tried }
   }
 
-  first = best else find_room(edit board, problem, edit rng)
-  Search { best: first, current: first, recent_costs: List.filled(memory_rounds, first.cost), rng }
+  best
 }
 
 // Nothing can stop a search before its first schedule, so looking for one has limits of its own.
@@ -101,7 +119,8 @@ pub fn Search.improve(edit self, problem: Problem, last_round: Size) {
   claim @cost() < old @cost() or identical(@best, old @best)
 
   var board = Board(problem)
-  while @rounds < last_round and board.steps < slice_steps {
+  while @current.cost >= @best.cost {
+    if @rounds >= last_round or board.steps >= slice_steps { return }
     slot = @rounds % memory_rounds
     @rounds += 1
 
@@ -115,11 +134,9 @@ pub fn Search.improve(edit self, problem: Problem, last_round: Size) {
     }
 
     @recent_costs[slot] = @current.cost
-    if @current.cost < @best.cost {
-      @best = @current
-      return
-    }
   }
+
+  @best = @current
 }
 
 fn next_attempt(edit board: Board, problem: Problem, from: Attempt, edit rng: Rng) -> Attempt {
