@@ -9,7 +9,7 @@ import server/scenarios {
 import ./audit { Audit, direct_from }
 import ./links { Explanation }
 import ./model
-import ./plan { Crew, Name, Plan, Program }
+import ./plan { Crew, Extra, Name, Plan, Program }
 import ./random_plans { days_after, some_changes, some_plan }
 import ./report { Summary, TaskDates }
 import ./samples { march, survey }
@@ -482,6 +482,45 @@ test "work that time has reached stays put, whatever is tried afterward" {
     expect shifts(send("a", trial(7, new_priority))) == [0, 0]
     expect shifts(send("a", trial(7, extra_crew))) == [0, -3]
     expect code_of(send("a", trial(7, late_permit))) == "started"
+  })
+}
+
+// Saves site_and_route as revision 2, on a Monday when its first survey is over.
+fn save_second_week() {
+  _ = send("a", upload(site_and_route))
+  advance = call(4, "advance", `"name": "capital", "revision": 1, "today": "2027-03-08"`)
+  expect is_done(send("a", advance))
+}
+
+fn downloaded_plan(connection: Str) -> Plan {
+  json.decode<Plan>(json.parse(saved_plan(connection)).at("plan").json())
+}
+
+fn lend_surveyor(dates: Str) -> Text {
+  trial(7, "\{\"kind\": \"crews\", \"crew\": \"surveyors\", \"count\": -1, {dates}}", usual)
+}
+
+test "a crew that's lent with no first day goes from today, whatever finished work used it" {
+  with_server(() => {
+    save_second_week()
+    tried = send("a", lend_surveyor(`"through": "2027-03-12"`))
+    expect is_done(tried)
+    expect figures(tried).1 == [(march(6), 0, 0), (march(20), 7, 7)]
+    expect is_done(send("a", adopt(7)))
+    expect downloaded_plan("a").crews[0].extra
+      == [Extra { count: -1, from: march(8), through: march(12) }]
+  })
+}
+
+test "a loan with no first day can't have ended, and one with a first day covers just what it says" {
+  with_server(() => {
+    save_second_week()
+    expect code_of(send("a", lend_surveyor(`"through": "2027-03-05"`))) == "bad_call"
+    expect code_of(send("a", lend_surveyor(`"through": "2027-03-07"`))) == "bad_call"
+    expect is_done(send("a", lend_surveyor(`"through": "2027-03-08"`)))
+    expect code_of(send("a", lend_surveyor(`"from": "2027-03-01", "through": "2027-03-12"`)))
+      == "started"
+    expect is_done(send("a", lend_surveyor(`"from": "2027-02-01", "through": "2027-02-05"`)))
   })
 }
 
