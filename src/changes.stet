@@ -2,6 +2,7 @@
 import format { Flat }
 import json { Json }
 import time { Date }
+import ./calendar { on_duty }
 import ./plan { Extra, Name, Plan, Priority, Task, WorkingDays, max_periods }
 import ./refusal { Refusal, refuse }
 
@@ -20,6 +21,11 @@ pub Change is Json { tag = :member("kind") }
 
 pub fn apply(take plan: Plan, changes: [Change]) -> Plan fails Refusal {
   claim if succeeds { has_started_tasks_of(result.tasks, (old plan).tasks) }
+
+  // **The past.** Only a change that names an earlier `from` alters the crews of a day that's gone.
+  claim if succeeds and not changes.any(change => reaches_back(change, (old plan).today)) {
+    has_past_of(result, old plan)
+  }
 
   for change in changes {
     match change {
@@ -48,6 +54,18 @@ pub fn apply(take plan: Plan, changes: [Change]) -> Plan fails Refusal {
 spec fn has_started_tasks_of(tasks: [Task], before: [Task]) -> Bool {
   tasks.size == before.size
     and every id, task in before { task.started is none or identical(tasks[id], task) }
+}
+
+spec fn reaches_back(change: Change, today: Date) -> Bool {
+  change is :crews(more) and more.extra.value.from is some(from) and from < today
+}
+
+spec fn has_past_of(plan: Plan, before: Plan) -> Bool {
+  plan.crews.size == before.crews.size and every id, crew in before.crews {
+    every day: Int {
+      day >= before.today.day_number() or on_duty(plan.crews[id], day) == on_duty(crew, day)
+    }
+  }
 }
 
 fn waiting_task(edit tasks: [Task], name: Name) -> edit Task fails Refusal {

@@ -757,11 +757,12 @@ fn Office.begin_trial(edit self, client: Client) {
   effort = "\{\"rounds\": {rounds}, \"seed\": {@rng.below(100)}}"
   reply = @send(client, trial(7, picked.map(change => json.encode(change)).join(","), effort))
   @trials[Int(client)] = none
-  plan = model.changed(saved.audit.plan, picked) else {
-    expect code_of(reply) == "started"
+  if model.bad_change(saved.audit.plan, picked) is some(code) {
+    expect code_of(reply) == code.name
     return
   }
 
+  plan = model.changed(saved.audit.plan, picked)
   if model.fault(plan) is some(code) {
     expect code_of(reply) == code.name
   } else if is_done(reply) {

@@ -2,7 +2,7 @@
 // dates. It calls none of the code that it judges.
 import time { Date }
 import ./changes { Change }
-import ./plan { Name, Plan, Span, Task }
+import ./plan { Extra, Name, Plan, Span, Task }
 import ./random_plans { days_after }
 import ./refusal { Code }
 import ./report { TaskDates }
@@ -66,25 +66,41 @@ pub fn advanced(plan: Plan, rows: [TaskDates], today: Date) -> Plan {
   later
 }
 
-// Returns none if a change names work that has started.
-pub fn changed(take plan: Plan, changes: [Change]) -> Plan? {
+// The refusal for the first change that can't be made, if they all name something in the plan.
+pub fn bad_change(plan: Plan, changes: [Change]) -> Code? {
+  for change in changes {
+    match change {
+      :crews(more) => {
+        Extra { from, through, .. } = more.extra.value
+        if from is none and (through else plan.today) < plan.today { return :bad_call }
+      }
+      :priority(_) => {}
+      :permit(new) => if task_named(plan, new.task).started is not none { return :started }
+      :duration(new) => if task_named(plan, new.task).started is not none { return :started }
+    }
+  }
+
+  none
+}
+
+pub fn changed(take plan: Plan, changes: [Change]) -> Plan {
+  today = plan.today
   for change in changes {
     match change {
       :crews(more) => for edit crew in plan.crews {
-        if crew.name == more.crew { crew.extra.push(more.extra.value) }
+        extra = more.extra.value
+        if crew.name == more.crew {
+          crew.extra.push(Extra { ..extra, from: extra.from else today })
+        }
       }
       :priority(new) => for edit program in plan.programs {
         if program.name == new.program { program.priority = new.priority }
       }
       :permit(new) => for edit task in plan.tasks {
-        if task.name != new.task { continue }
-        if task.started is not none { return none }
-        task.permit = new.date
+        if task.name == new.task { task.permit = new.date }
       }
       :duration(new) => for edit task in plan.tasks {
-        if task.name != new.task { continue }
-        if task.started is not none { return none }
-        task.days = new.days
+        if task.name == new.task { task.days = new.days }
       }
     }
   }

@@ -61,11 +61,12 @@ fn upload_advance_and_try(seed: u64) -> refusal.Code? {
   audit(later.plan, later)
 
   picked = some_changes(edit rng, later.plan)
-  changed = model.changed(later.plan, picked) else {
-    expect changes.apply(later.plan, picked) fails Refusal { code: :started, .. }
-    return :started
+  if model.bad_change(later.plan, picked) is some(code) {
+    expect changes.apply(later.plan, picked) fails Refusal { code, .. }
+    return code
   }
 
+  changed = model.changed(later.plan, picked)
   expect changes.apply(later.plan, picked) == changed
   tried = audited_search(changed, later, picked) catch Refusal(refused) {
     expect refused.code == (model.fault(changed) else :no_room)
@@ -91,6 +92,7 @@ test "most generated trials are accepted, and the rest meet each kind of refusal
   outcomes = List.filled_by(60, seed => upload_advance_and_try(u64(seed)))
   expect outcomes.count(outcome => outcome is none) >= 30
   expect outcomes.has(:started) and outcomes.has(:bad_plan) and outcomes.has(:no_room)
+  expect outcomes.has(:bad_call)
 }
 
 // A generated plan that has been searched for a while, and is often some days in.
@@ -108,7 +110,8 @@ test "a trial begins with the changed plan in the saved order, whatever its seed
   var rng = random.new(seed)
   saved = some_saved(edit rng)
   picked = some_changes(edit rng, saved.plan)
-  changed = model.changed(saved.plan, picked) else return
+  if model.bad_change(saved.plan, picked) is not none { return }
+  changed = model.changed(saved.plan, picked)
   if model.fault(changed) is not none { return }
   expected = direct_from(changed, audit_of(saved.plan, saved)) else return
   expect report.task_dates(Planner.for_trial(saved, picked, trial_seed).best) == expected.dates
