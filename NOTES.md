@@ -5,7 +5,6 @@
 - **Who may connect?** The spec doesn't say. There's no sign-in, so the server listens only on the machine that it runs on.
 - **What makes one schedule better than another?** The spec doesn't say. Here, a program costs its priority times the average wait for its milestones and its end, and a lower total is better. There are no due dates.
 - **How much of the past may an upload rewrite?** It has to keep the days of started work, but it may change that work's crews, and it may set `today` back as far as the latest start, which `advance` refuses. That lets a slip be corrected, but an old file can then book work on days that have gone. Both could be refused.
-- **Should a change of crews with no `from` begin today?** It covers the past too, so lending out a crew is refused if work that's long finished used it. Giving `from` avoids that.
 - **Should a milestone be passed without being marked?** If an upload's work is done but its milestone isn't marked `started`, the milestone and its program are dated today. They could get the day on which that work was done.
 - **Should an upload outlive its connection?** One whose client closes, or just shuts down its sending side as `nc -N` does, saves nothing and sends no last event. It could go on and be saved.
 

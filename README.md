@@ -54,11 +54,11 @@ A call is one line of JSON over TCP, with an `id` of your choice and the `call`'
 To explain or adopt the direct schedule itself, give `"effort": {"rounds": 0}`. If the saved order doesn't fit the changed plan, there's no `direct`, and the trial begins with another order.
 
 **Plans.** A plan has `today`, `crews`, `programs` and `tasks`. A span is `{"from": date, "through": date}`, with both days included.
-- A crew has a `name`, a `count`, `weekdays`? (Monday to Friday), `closed`? spans, and `extra`? entries, each with a `count` that may be negative, `from`? and `through`?.
+- A crew has a `name`, a `count`, `weekdays`? (Monday to Friday), `closed`? spans, and `extra`? entries, each with a `count` that may be negative, `from`? and `through`?. An end that's left out is open.
 - A program has a `name` and a `priority`? from 1 to 1,000. A higher one counts for more. The `cost` adds up each program's priority times the average wait for its milestones and its end, in hundredths of a day.
 - A task has a `name`, a `program`, its working `days`, the `crews`? that it needs by name, the tasks that it comes `after`?, and the date of its `permit`?. A task of 0 days is a milestone. One that's under way or done has the date that it `started`?, and may list its `work`? as spans.
 
-**Changes** have a `kind`: `crews` (`crew`, `count`, `from`?, `through`?), `permit` (`task`, `date`), `priority` (`program`, `priority`) or `duration` (`task`, `days`).
+**Changes** have a `kind`: `crews` (`crew`, `count`, `from`?, `through`?), `permit` (`task`, `date`), `priority` (`program`, `priority`) or `duration` (`task`, `days`). A `crews` change with no `from` begins on the plan's `today`, and is saved with that date if it's adopted. If its `through` is before today, it's refused as `bad_call`.
 
 **Explanations** have `links`, from the task backward. Each has a sentence in `text`, and a `kind` of `prerequisite`, `calendar_gap` or `crew_shortage`. The `origin` says where the chain ends: at a `permit`, at work that has `started`, or `today`.
 
@@ -79,7 +79,7 @@ Proved, for calls that aren't refused:
 - **Dates.** `schedule` lists every task, with the start and the working days that were checked.
 - **Started work.** No trial moves it, and no save over a plan moves or drops it. A saved plan always lists its days. `advance` marks just the work that was to start before the new date as started, on the days that it had.
 - **Explanations.** Every link names a real prerequisite, calendar gap or crew shortage, by name and date. A prerequisite's date is the day after its last, a shortage names exactly the tasks that held the crews, and the origin's date is the plan's. The trace behind the links is one chain from the task that was asked about, and accounts for every idle day since the last thing that each task waited for.
-- **Trials.** A trial's search never touches the saved plans. `adopt` saves the trial's own schedule, and only over the revision that it began from.
+- **Trials.** A trial's search never touches the saved plans. `adopt` saves the trial's own schedule, and only over the revision that it began from. Changes leave the number of crews on each day before today alone, unless one of them gives an earlier `from`.
 - **Saves.** A save or a delete goes ahead only if the plan is at the revision that it was given, and changes no other plan. No revision is used twice.
 
 The proofs take the store and the standard library at their word. The store's rules, on started work and revisions, are also checked at every write.

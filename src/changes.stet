@@ -27,6 +27,7 @@ pub fn apply(take plan: Plan, changes: [Change]) -> Plan fails Refusal {
     has_past_of(result, old plan)
   }
 
+  today = plan.today
   for change in changes {
     match change {
       :crews(more) => {
@@ -36,7 +37,7 @@ pub fn apply(take plan: Plan, changes: [Change]) -> Plan fails Refusal {
           refuse(:bad_plan, "{crew.name} can't have more than {max_periods} extras")
         }
 
-        crew.extra.push(more.extra.value)
+        crew.extra.push(with_first_day(more.extra.value, today))
       }
       :permit(permit) => waiting_task(edit plan.tasks, permit.task).permit = permit.date
       :duration(duration) => waiting_task(edit plan.tasks, duration.task).days = duration.days
@@ -49,6 +50,16 @@ pub fn apply(take plan: Plan, changes: [Change]) -> Plan fails Refusal {
   }
 
   plan
+}
+
+// Unlike an extra in an uploaded plan, a change with no `from` begins today.
+fn with_first_day(extra: Extra, today: Date) -> Extra fails Refusal {
+  if extra.from is not none { return extra }
+  if extra.through is some(last) and last < today {
+    refuse(:bad_call, "a change with no from begins on {today}, so it can't end on {last}")
+  }
+
+  Extra { ..extra, from: today }
 }
 
 spec fn has_started_tasks_of(tasks: [Task], before: [Task]) -> Bool {
