@@ -524,6 +524,23 @@ test "a loan with no first day can't have ended, and one with a first day covers
   })
 }
 
+const list_plans = `{"id": 6, "call": "plans"}`
+
+test "an old file can't set a plan's date back" {
+  with_server(() => {
+    save_second_week()
+    listed = send("a", list_plans)
+    current = downloaded_plan("a")
+    outdated = json.encode(Plan { ..current, today: march(5) })
+    refused = send("a", replacement(2, outdated))
+    expect not is_done(refused)
+    expect code_of(refused) == "bad_call" and refused.contains("2027-03-08")
+    expect code_of(send("a", replacement(1, outdated))) == "conflict"
+    expect send("a", list_plans) == listed
+    expect is_done(send("a", replacement(2, json.encode(current))))
+  })
+}
+
 test "a downloaded plan has its adopted changes and started work, and can be uploaded again" {
   with_server(() => {
     _ = send("a", upload())
@@ -549,16 +566,15 @@ test "uploading a plan again doesn't throw away the schedule that was adopted" {
 
 test "a deleted plan is gone, and its trials can't replace a new one of the same name" {
   with_server(() => {
-    plans = `{"id": 6, "call": "plans"}`
     _ = send("a", upload())
     _ = send("a", trial(7, extra_crew))
     expect code_of(send("b", call(4, "delete", `"name": "capital", "revision": 2`))) == "conflict"
     expect is_done(send("b", call(4, "delete", `"name": "capital", "revision": 1`)))
-    expect send("b", plans).ends_with(`"plans":[]}`)
+    expect send("b", list_plans).ends_with(`"plans":[]}`)
     expect code_of(send("a", adopt(7))) == "missing"
 
     _ = send("b", upload())
-    expect send("b", plans)
+    expect send("b", list_plans)
       .ends_with(`"plans":[{"name":"capital","revision":2,"today":"2027-03-01"}]}`)
     expect code_of(send("a", adopt(7))) == "conflict"
   })
