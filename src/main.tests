@@ -668,6 +668,7 @@ type Client = ann | bo
 type Action =
   | replace(Client)
   | upload_again(Client)
+  | upload_backdated(Client)
   | begin_trial(Client)
   | adopt_trial(Client)
   | advance(Client)
@@ -766,6 +767,26 @@ fn Office.upload_again(edit self, client: Client) {
   @note_save(client, reply, @audited(client, capital, plan))
 }
 
+// An earlier date is refused as such, even if the file also lacks work that has started since, or
+// has work that started after its date.
+fn Office.upload_backdated(edit self, client: Client) {
+  saved = @saved else return
+  seen = @seen[Int(client)] else return
+  var plan = copy saved.audit.plan
+  plan.today = days_after(plan.today, -@rng.between(1, 10))
+  if @rng.chance(0.5) {
+    for edit task in plan.tasks { (task.started, task.work) = (none, none) }
+  }
+
+  reply = @send(client, replacement(seen, json.encode(plan)))
+  expect not is_done(reply)
+  if seen == saved.revision {
+    expect code_of(reply) == "bad_call" and reply.contains("{saved.audit.plan.today}")
+  } else {
+    expect code_of(reply) == "conflict"
+  }
+}
+
 fn Office.begin_trial(edit self, client: Client) {
   saved = @saved else return
   picked = some_changes(edit @rng, saved.audit.plan)
@@ -816,6 +837,7 @@ fn Office.act(edit self, action: Action) {
   match action {
     :replace(client) => @replace(client)
     :upload_again(client) => @upload_again(client)
+    :upload_backdated(client) => @upload_backdated(client)
     :begin_trial(client) => @begin_trial(client)
     :adopt_trial(client) => @adopt_trial(client)
     :advance(client) => @advance(client)
@@ -869,5 +891,16 @@ test "after any kind of save, the same plan can be uploaded again and costs no m
     actions: List<Action> = [:replace(:ann), :begin_trial(:ann), :adopt_trial(:ann), :advance(:ann)]
     for action in actions.first_items(office.rng.between(1, 4)) { office.act(action) }
     office.upload_again(:bo)
+  })
+}
+
+test "however far work has got, no upload sets the date back" (seed: u64) {
+  set_time_limit(120s)
+  with_server(() => {
+    var office = Office { rng: random.new(seed) }
+    opening: List<Action> = [:replace(:ann), :look(:bo), :advance(:ann), :advance(:ann)]
+    for action in opening { office.act(action) }
+    for client in Client.all { office.upload_backdated(client) }
+    office.check_saved(:ann)
   })
 }

@@ -44,6 +44,14 @@ pub State is saved_state.Stored {
     kept_lists = tx.keeps_rule("a saved plan lists its started work", lists_work)
     proved require kept_lists
 
+    keeps_date = after.plans.all_changes(before.plans, (_, was, now) => match (was, now) {
+      (some(earlier), some(later)) => earlier.plan.today <= later.plan.today
+      else => true
+    })
+
+    kept_date = tx.keeps_rule("a plan's date never goes back", keeps_date)
+    proved require kept_date
+
     has_new_revision = after.plans.all_changes(before.plans, (_, _, now) => {
       now is not some(later) or before.last_revision < later.revision <= after.last_revision
     })

@@ -30,6 +30,11 @@ test "no write can move started work" {
   expect not is_allowed(2, drafted(two_surveys()))
 }
 
+test "no write can set a plan's date back" {
+  expect is_allowed(2, under_way())
+  expect not is_allowed(2, drafted(two_surveys()).advanced(march(2)))
+}
+
 test "no write can reuse a revision" { expect not is_allowed(1, under_way().advanced(march(9))) }
 
 test "no write can save started work without its days" {
