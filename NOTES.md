@@ -4,7 +4,6 @@
 - **May started work run long or finish early?** The spec says that it never moves, and that's taken strictly: it keeps every one of its working days. An overrun has to be entered as a follow-on task, and a start that was entered by mistake can only be undone by deleting the plan.
 - **Who may connect?** The spec doesn't say. There's no sign-in, so the server listens only on the machine that it runs on.
 - **What makes one schedule better than another?** The spec doesn't say. Here, a program costs its priority times the average wait for its milestones and its end, and a lower total is better. There are no due dates.
-- **How much of the past may an upload rewrite?** It has to keep the days of started work, but it may change that work's crews, and it may set `today` back as far as the latest start, which `advance` refuses. That lets a slip be corrected, but an old file can then book work on days that have gone. Both could be refused.
 - **Should a milestone be passed without being marked?** If an upload's work is done but its milestone isn't marked `started`, the milestone and its program are dated today. They could get the day on which that work was done.
 - **Should an upload outlive its connection?** One whose client closes, or just shuts down its sending side as `nc -N` does, saves nothing and sends no last event. It could go on and be saved.
 
@@ -17,6 +16,7 @@
 6. A plan that was confirmed as saved is never lost, and never overwritten by someone who hadn't seen it.
 7. Each improvement that's streamed is better than the one before it.
 8. A trial's `direct` figures depend only on the saved schedule and the changes, never on `effort`. With no changes, they're all 0.
+9. A saved plan's `today` never goes back.
 
 ## Other rules that a user would notice
 - A task works on each day that the calendar has all the crews it needs, and pauses on the others. It never pauses for another task. One that needs no crews, such as curing concrete, runs through weekends.
@@ -28,6 +28,8 @@
 - A started task's listed `work` may skip days on which its crews were on duty, since it says what really happened.
 - An explanation follows one chain. When prerequisites end on the same day it follows one of them, and it prefers a prerequisite to a permit of the same date. A shortage is given for the last day on which it kept the task from starting, and the chain goes on with the holder that finishes first.
 - `no_room` means that a task can't fit its calendars at all, or that none of up to 5,000 orders of work fitted (fewer in a large plan). So if crews exist only for a limited time and there's little to spare, a schedule may still exist, and another `seed` may find it.
+- A replacement with an earlier `today` is refused for that, whatever else is wrong with its plan, but a wrong revision is still `conflict`. A plan that has been deleted can be uploaded again with any date.
+- An upload may correct the crews of started work, but not its days.
 - An upload that replaces a plan begins from the saved order of work, by the tasks' names. So the same plan is always accepted again, and never costs more.
 - A search that's stopped or out of time still finds its first schedule, and finishes the round that it's in. A stopped upload saves its best so far.
 - A milestone that a trial has made out of a task has neither `shift` nor `direct`.

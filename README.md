@@ -34,7 +34,7 @@ A call is one line of JSON over TCP, with an `id` of your choice and the `call`'
 
 | Call | Fields | What it does |
 |-|-|-|
-| `upload` | `name`, `plan`, `replaces`?, `effort`? | Searches for a schedule and saves the best. To replace a plan, give its revision in `replaces`. |
+| `upload` | `name`, `plan`, `replaces`?, `effort`? | Searches for a schedule and saves the best. To replace a plan, give its revision in `replaces`. A `today` before the saved plan's is refused as `bad_call`. |
 | `trial` | `name`, `changes`, `effort`? | Searches with the changes, and saves nothing. |
 | `stop` | `search` | Ends the upload or trial with that id, which keeps its best so far. |
 | `adopt` | `trial` | Saves a trial that has ended, unless the plan has been saved since it began. |
@@ -80,9 +80,9 @@ Proved, for calls that aren't refused:
 - **Started work.** No trial moves it, and no save over a plan moves or drops it. A saved plan always lists its days. `advance` marks just the work that was to start before the new date as started, on the days that it had.
 - **Explanations.** Every link names a real prerequisite, calendar gap or crew shortage, by name and date. A prerequisite's date is the day after its last, a shortage names exactly the tasks that held the crews, and the origin's date is the plan's. The trace behind the links is one chain from the task that was asked about, and accounts for every idle day since the last thing that each task waited for.
 - **Trials.** A trial's search never touches the saved plans. `adopt` saves the trial's own schedule, and only over the revision that it began from. Changes leave the number of crews on each day before today alone, unless one of them gives an earlier `from`.
-- **Saves.** A save or a delete goes ahead only if the plan is at the revision that it was given, and changes no other plan. No revision is used twice.
+- **Saves.** A save or a delete goes ahead only if the plan is at the revision that it was given, and changes no other plan. No revision is used twice, and no save sets a plan's `today` back.
 
-The proofs take the store and the standard library at their word. The store's rules, on started work and revisions, are also checked at every write.
+The proofs take the store and the standard library at their word. The store's rules, on started work, dates and revisions, are also checked at every write.
 
 Only tested:
 - That a sound plan is accepted and an unsound one gets the right refusal, that the search's schedules pass the check, and that every task has an explanation. On small problems the search is compared with trying every order.

@@ -64,6 +64,8 @@ fn upload(job: Job, plan: Frozen<Plan>, replaces: Revision?, changed: Notify) ->
   // What's saved is a schedule of the plan that was uploaded.
   claim before state.save(_, _, saved) { only_lists_work(plan, saved.plan) }
 
+  // An old file may have other faults that only come from its date, so that's checked first.
+  database.state().check_date(job.name, replaces, plan.today)
   replaced = state.get(job.name)
   first = compute(() => {
     baseline = replaced.map(saved => scenario.restore(saved.plan, saved.starts))

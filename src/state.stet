@@ -76,15 +76,25 @@ fn State.check_revision(self, name: Name, replaces: Revision?) {
   refuse(:conflict, "{name} is at revision {revision}")
 }
 
+// Refuses a plan that's dated before the one that's saved under its name.
+pub fn State.check_date(self, name: Name, replaces: Revision?, today: Date) fails Refusal {
+  saved = @plans.get(name) else return
+  if today >= saved.plan.today { return }
+  @check_revision(name, replaces)  // A wrong revision is a conflict, whatever the date.
+  refuse(:bad_call, "{name} is already at {saved.plan.today}")
+}
+
 // Refuses a scenario that couldn't be saved now.
 pub fn State.check_put(self, name: Name, replaces: Revision?, scenario: Scenario) fails Refusal {
   claim succeeds == match @plans.row(name) {
-    some(saved) =>
-      replaces == saved.revision and started.moved_task(saved.plan, scenario.plan) is none
+    some(saved) => replaces == saved.revision
+      and saved.plan.today <= scenario.plan.today
+      and started.moved_task(saved.plan, scenario.plan) is none
     none => replaces is none and @plans.size() < max_plans
   }
 
   @check_revision(name, replaces)
+  @check_date(name, replaces, scenario.plan.today)
   if @plans.get(name) is some(saved) {
     if started.moved_task(saved.plan, scenario.plan) is some(task) {
       refuse(:started, "{task} has started, so it has to stay in the plan with the same work")
