@@ -1,5 +1,6 @@
 // These tests run the real main on a simulated network, disk and clock.
 import json
+import net
 import random { Rng }
 import tasks
 import time { Date }
@@ -649,6 +650,32 @@ test "a line that isn't a call closes the connection, and the lines after it are
     expect code_of(reply.bytes().utf8_lossy()) == "bad_call"
     expect reply.is_closed()
     expect is_done(send("a", upload()))
+  })
+}
+
+// Sends text on a new connection and at once shuts down its sending side, as `nc -N` does.
+fn half_closed(text: Str) -> net.Conn {
+  socket = net.connect("127.0.0.1", scenarios.port)
+  socket.add(text.bytes)
+  Net.shutdown(socket)
+  socket
+}
+
+// Reads until the server closes the connection, and returns all but the improvements.
+fn last_events(socket: net.Conn) -> List<Text> {
+  var received = List<u8>()
+  while socket.next() is some(bytes) { received.extend(bytes) }
+  received.utf8_lossy().lines().filter(event => not is_improvement(event)).map(line => Text(line))
+}
+
+test "an upload and a trial run to their ends after the client shuts down its sending side" {
+  with_server(() => {
+    _ = send("a", upload(site_and_route))
+    lines = [upload(site_and_route, name: "piped", effort: usual), trial(7, site_permit, usual)]
+    endings = last_events(half_closed(lines.join("\n") + "\n"))
+    expect endings.map(event => (number(event, "id"), number(event, "cost"))).sorted()
+      == [(1, 2_200), (7, 2_900)]
+    expect send("a", list_plans).contains(`"name":"piped"`)
   })
 }
 
