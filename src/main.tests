@@ -5,7 +5,7 @@ import random { Rng }
 import tasks
 import time { Date }
 import server/scenarios {
-  set_disk_fault, checkpoint, power_loss, send_sigterm, start, write_bytes, write_bytes_until,
+  set_disk_fault, checkpoint, power_loss, send_sigterm, start, wait, write_bytes, write_bytes_until,
 }
 import ./audit { Audit, direct_from }
 import ./links { Explanation }
@@ -676,6 +676,72 @@ test "an upload and a trial run to their ends after the client shuts down its se
     expect endings.map(event => (number(event, "id"), number(event, "cost"))).sorted()
       == [(1, 2_200), (7, 2_900)]
     expect send("a", list_plans).contains(`"name":"piped"`)
+  })
+}
+
+type Piped = new_plan | taken_name | good_trial | bad_trial | bad_field | look | stop_first
+type Pipeline = List<Piped> where it.size <= 16
+
+// The call, and the code of its refusal if it has to get one.
+fn piped_call(id: Int, piped: Piped) -> (Text, Text?) {
+  match piped {
+    :new_plan => (upload(many_surveys(), id, "plan{id}"), none)
+    :taken_name => (upload(id: id), "conflict")
+    :good_trial => (trial(id, late_permit), none)
+    :bad_trial => (trial(id, site_permit), "missing")
+    :bad_field => (upload("\{}", id), "bad_call")
+    :look => (call(id, "schedule", capital), none)
+    :stop_first => (call(id, "stop", `"search": 0`), none)
+  }
+}
+
+test "whatever a client sends before it stops sending, each whole call gets one last event" (
+  pipeline: Pipeline,
+  ends_mid_line: Bool,
+) {
+  set_time_limit(120s)
+  with_server(() => {
+    _ = send("a", upload())
+    sent = List.filled_by(pipeline.size, id => piped_call(id, pipeline[id]))
+    text = sent.map(((line, _)) => line + "\n").join("")
+      + if ends_mid_line { `{"id": 9` } else { "" }
+    endings = last_events(half_closed(text)).sorted_by(event => number(event, "id"))
+    expect endings.size == sent.size
+    listed = send("a", list_plans)
+    for id, event in endings {
+      expect number(event, "id") == id
+      expect if sent[id].1 is some(code) { code_of(event) == code } else { is_done(event) }
+      expect listed.contains("\"plan{id}\"") == (pipeline[id] is :new_plan)
+    }
+  })
+}
+
+// Its first schedule is the best, so it sends nothing more until its time is up.
+const quiet_upload = upload(effort: `{"rounds": 1000000000, "seconds": 3}`) + "\n"
+
+test "a client that has stopped sending is waited for, however long its search is quiet" {
+  with_server(() => {
+    expect last_events(half_closed(quiet_upload))[0].contains(`"ended_by":"seconds"`)
+  })
+}
+
+test "once an event can't be delivered, the searches are abandoned" {
+  with_server(() => {
+    Net.close(half_closed(quiet_upload))
+    wait(5s)
+    expect code_of(send("a", show)) == "missing"
+  })
+}
+
+test "a shutdown doesn't wait for the searches of a client that has stopped sending" {
+  with_server(() => {
+    socket = half_closed(upload(effort: endless) + "\n")
+    wait(1s)
+    since = checkpoint()
+    send_sigterm()
+    expect since.exit_codes() == [0]
+    expect checkpoint().at - since.at < 1000
+    expect last_events(socket).map(event => code_of(event)) == ["closing"]
   })
 }
 
