@@ -5,7 +5,6 @@
 - **Who may connect?** The spec doesn't say. There's no sign-in, so the server listens only on the machine that it runs on.
 - **What makes one schedule better than another?** The spec doesn't say. Here, a program costs its priority times the average wait for its milestones and its end, and a lower total is better. There are no due dates.
 - **Should a milestone be passed without being marked?** If an upload's work is done but its milestone isn't marked `started`, the milestone and its program are dated today. They could get the day on which that work was done.
-- **Should an upload outlive its connection?** One whose client closes, or just shuts down its sending side as `nc -N` does, saves nothing and sends no last event. It could go on and be saved.
 
 ## Rules that must always hold
 1. No task starts before its prerequisites finish, or before its permit comes.
@@ -17,6 +16,7 @@
 7. Each improvement that's streamed is better than the one before it.
 8. A trial's `direct` figures depend only on the saved schedule and the changes, never on `effort`. With no changes, they're all 0.
 9. A saved plan's `today` never goes back.
+10. A client that's still listening to a running server gets one last event for each call, unless it broke the protocol.
 
 ## Other rules that a user would notice
 - A task works on each day that the calendar has all the crews it needs, and pauses on the others. It never pauses for another task. One that needs no crews, such as curing concrete, runs through weekends.
@@ -33,6 +33,7 @@
 - An upload that replaces a plan begins from the saved order of work, by the tasks' names. So the same plan is always accepted again, and never costs more.
 - A search that's stopped or out of time still finds its first schedule, and finishes the round that it's in. A stopped upload saves its best so far.
 - A milestone that a trial has made out of a task has neither `shift` nor `direct`.
-- A new search replaces the trial that had its id, even if it's refused. Using the id of a search that's still running closes the connection, and so does a line that isn't a JSON object with an id, or an hour of silence.
+- A new search replaces the trial that had its id, even if it's refused. Using the id of a search that's still running closes the connection, and so does a line that isn't a JSON object with an id, one that takes over a minute to arrive, or an hour of silence.
+- If a client stops sending partway through a line, that part isn't a call and gets no event. The calls before it still run to their ends.
 - A call with a field that the server doesn't know is refused.
 - Revisions are numbered across all plans, so one plan's may skip numbers.

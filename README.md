@@ -45,7 +45,9 @@ A call is one line of JSON over TCP, with an `id` of your choice and the `call`'
 | `download` | `name` | Returns a plan in the form that `upload` takes. |
 | `delete` | `name`, `revision` | Removes a plan. |
 
-**Searches.** `upload` and `trial` go on in the background, so wait for an upload's `done` before you use its plan. Each sends `improved` for its first schedule and for every better one, with the `cost` and the date of each program and milestone. A search ends after `effort`'s `rounds` (2,000) or `seconds` (30), and its `seed` (0) picks the random choices. It's a heuristic, so the result may not be the best possible. A trial belongs to its connection, and closing that abandons its searches.
+**Searches.** `upload` and `trial` go on in the background, so wait for an upload's `done` before you use its plan. Each sends `improved` for its first schedule and for every better one, with the `cost` and the date of each program and milestone. A search ends after `effort`'s `rounds` (2,000) or `seconds` (30), and its `seed` (0) picks the random choices. It's a heuristic, so the result may not be the best possible. A trial belongs to its connection.
+
+**Closing.** If a client shuts down only its sending side, as `nc -N` does, each call that it has sent runs to its last event, and then the server closes the connection. Each call needs its newline. Once an event can't be delivered, the connection's searches are abandoned. So an upload whose client has gone may or may not be saved, and `plans` will show which. A shutdown of the server doesn't wait for searches.
 
 **Reading a trial.** A trial's first schedule is its *direct* schedule: the changed plan in the saved order of work. Waiting tasks get their crews in the order of their saved starts, or as the plan lists them where those are equal, each from the earliest day that keeps every rule. The search then looks for a better order. Each program and milestone has two figures, both in days later than the saved plan:
 - Read `direct` to learn what the changes do by themselves. It's the shift in the direct schedule, so it's the same in every event and for any `effort`, and 0 with no changes.
@@ -95,6 +97,7 @@ Only tested:
 - That a trial begins with its direct schedule, and that `direct` comes from that whatever the effort.
 - That an explanation's links cover its whole trace in order, and their sentences.
 - The protocol and its JSON, that each call answers from the right plan or trial, and that trials don't affect each other.
+- That each call gets one last event after its client stops sending, and that its searches are abandoned if it has gone or the server shuts down.
 - That a saved plan comes back with the same schedule, that just one of two racing writes wins, and that a confirmed write survives a crash, a power failure or a full disk.
 - The largest plan, with 16 trials at once, on the built server.
 

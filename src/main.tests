@@ -716,32 +716,11 @@ test "whatever a client sends before it stops sending, each whole call gets one 
   })
 }
 
-// Its first schedule is the best, so it sends nothing more until its time is up.
-const quiet_upload = upload(effort: `{"rounds": 1000000000, "seconds": 3}`) + "\n"
-
-test "a client that has stopped sending is waited for, however long its search is quiet" {
-  with_server(() => {
-    expect last_events(half_closed(quiet_upload))[0].contains(`"ended_by":"seconds"`)
-  })
-}
-
 test "once an event can't be delivered, the searches are abandoned" {
   with_server(() => {
-    Net.close(half_closed(quiet_upload))
+    Net.close(half_closed(upload(many_surveys(), effort: `{"rounds": 300}`) + "\n"))
     wait(5s)
     expect code_of(send("a", show)) == "missing"
-  })
-}
-
-test "a shutdown doesn't wait for the searches of a client that has stopped sending" {
-  with_server(() => {
-    socket = half_closed(upload(effort: endless) + "\n")
-    wait(1s)
-    since = checkpoint()
-    send_sigterm()
-    expect since.exit_codes() == [0]
-    expect checkpoint().at - since.at < 1000
-    expect last_events(socket).map(event => code_of(event)) == ["closing"]
   })
 }
 

@@ -40,6 +40,7 @@ pub shared port Session = Calls {
   loaded,
   post,
   has_output,
+  owes_events,
   take_output,
 }
 
@@ -111,6 +112,9 @@ pub fn Calls.post(edit self, take event: Text) {
 }
 
 pub fn Calls.has_output(self) -> Bool { not @outbox.is_empty() }
+
+// Whether the client has yet to be sent some call's last event.
+pub fn Calls.owes_events(self) -> Bool { @has_output() or not @searches.is_empty() }
 
 pub fn Calls.take_output(edit self) -> Text? {
   event = try @outbox.pop_front()

@@ -29,9 +29,17 @@ pub fn handle_connection(edit connection: listener.Connection) {
 // This is the only task that writes to the socket, so events never run into each other.
 fn converse(edit connection: listener.Connection, changed: Notify) {
   loop {
-    while Session.take_output() is some(event) { connection.send(event) }
-    connection.mark_idle()  // A shutdown doesn't wait for the next call, or for a search.
-    line = connection.read_line_or(max_line_size, changed, () => Session.has_output()) else continue
+    send_events(edit connection)
+    next = connection.read_line_or(
+      max_line_size,
+      changed,
+      () => Session.has_output(),
+    ) catch :closed {
+      finish_calls(edit connection, changed)
+      fail listener.EndReason.closed
+    }
+
+    line = next else continue
 
     // The client may be speaking some other protocol, so its later lines mustn't run as calls.
     id = protocol.read_id(line)
@@ -45,6 +53,23 @@ fn converse(edit connection: listener.Connection, changed: Notify) {
     reply = calls.answer(id, line) catch refusal { protocol.refused(id, refusal) }
     if reply is some(event) { Session.post(event) }
   }
+}
+
+// The client has stopped sending, but may still be listening. If it has gone, the next event resets
+// the connection. Neither that nor a shutdown ends a wait, so the waits are short.
+fn finish_calls(edit connection: listener.Connection, changed: Notify) {
+  while Session.owes_events() {
+    if listener.is_draining() { fail listener.EndReason.draining }
+    if Net.peek(connection.socket) is :broken { fail listener.EndReason.aborted }
+    _ = connection.wait_for(changed, 100ms, () => Session.has_output())
+    send_events(edit connection)
+    connection.flush()
+  }
+}
+
+fn send_events(edit connection: listener.Connection) {
+  while Session.take_output() is some(event) { connection.send(event) }
+  connection.mark_idle()  // A shutdown doesn't wait for the next call, or for a search.
 }
 
 fn goodbye(code: Code, message: Str) -> Text { protocol.refused(none, Refusal { code, message }) }

@@ -95,7 +95,8 @@ fn Client.new(port: net.Port) -> Client {
 }
 
 fn Client.send(self, id: Int, kind: Str, fields: Str) {
-  @socket.add("\{\"id\": {id}, \"call\": \"{kind}\", {fields}}\n".bytes)
+  comma = if fields.is_empty() { "" } else { "," }
+  @socket.add("\{\"id\": {id}, \"call\": \"{kind}\"{comma} {fields}}\n".bytes)
 }
 
 fn Client.next_event(edit self) -> json.Doc {
@@ -173,6 +174,30 @@ fn upload_a_download(edit client: Client) {
   _ = client.upload("copy", json.decode<Plan>(plan))
 }
 
+// Uploads a plan whose first schedule is its best, so that the search is then quiet until its time
+// is up. The client at once shuts down its sending side.
+fn pipe_upload(port: net.Port, name: Str, seconds: Int) -> Client {
+  plan = json.encode(Plan { ..longest_queue(), tasks: longest_queue().tasks[..2] })
+  effort = "\"effort\": \{\"rounds\": 1000000000, \"seconds\": {seconds}}"
+  client = Client(port)
+  client.send(1, "upload", "\"name\": \"{name}\", {effort}, \"plan\": {plan}")
+  Net.shutdown(client.socket)
+  client
+}
+
+// If the search of the client that has gone went on, it would be saved before the other one ends.
+fn wait_only_for_a_listener(edit client: Client, port: net.Port) {
+  Net.close(pipe_upload(port, "gone", 2).socket)
+  var listener = pipe_upload(port, "piped", 3)
+  if listener.wait_for(1).at("ended_by").text() != "seconds" {
+    panic("a piped upload was cut short")
+  }
+
+  if listener.socket.next() is not none { panic("the server sent more after its last event") }
+  saved = client.call("plans", "").at("plans").json()
+  if not saved.contains(`"piped"`) or saved.contains(`"gone"`) { panic("the plans are {saved}") }
+}
+
 fn main() {
   port = settings.port("PORT") else panic("PORT isn't set")
   first_server = start_server(port)
@@ -198,10 +223,21 @@ fn main() {
 
   search_for_a_second(edit client)
   upload_a_download(edit client)
+  wait_only_for_a_listener(edit client, port)
 
   client.send(1, "trial", `"name": "largest", "changes": [], "effort": {"rounds": 1000000000}`)
   _ = client.next_event()
+  var piped = pipe_upload(port, "endless", 600)
+  _ = piped.next_event()
+  began = Clock.monotonic()
   if exec.stop(second_server, :term, 10s) is not :exited(0) {
     panic("the server didn't stop cleanly during a search")
+  }
+
+  // If the shutdown had waited, it would have gone on for most of its four seconds.
+  taken = Clock.monotonic() - began
+  if taken > 2500ms { panic("the shutdown took {taken}") }
+  if not piped.socket.next_line(edit piped.lines) or not piped.lines.line().contains("closing") {
+    panic("a client that had stopped sending wasn't told of the shutdown")
   }
 }
