@@ -1,10 +1,7 @@
 # Notes
 
 ## Open questions
-- **May started work run long or finish early?** The spec says that it never moves, and that's taken strictly: it keeps every one of its working days. An overrun has to be entered as a follow-on task, and a start that was entered by mistake can only be undone by deleting the plan.
-- **Who may connect?** The spec doesn't say. There's no sign-in, so the server listens only on the machine that it runs on.
-- **What makes one schedule better than another?** The spec doesn't say. Here, a program costs its priority times the average wait for its milestones and its end, and a lower total is better. There are no due dates.
-- **Should a milestone be passed without being marked?** If an upload's work is done but its milestone isn't marked `started`, the milestone and its program are dated today. They could get the day on which that work was done.
+- **Should a connection that's closed for lack of memory finish its searches first?** If the server has no memory to read a line, it sends a `full` with no id and closes the connection, so calls that were still searching get no last event, despite rule 10. Finishing them would hold on to the memory that's short.
 
 ## Rules that must always hold
 1. No task starts before its prerequisites finish, or before its permit comes.
@@ -22,8 +19,9 @@
 - A task works on each day that the calendar has all the crews it needs, and pauses on the others. It never pauses for another task. One that needs no crews, such as curing concrete, runs through weekends.
 - Extra crews work the same weekdays and closures as the rest of their kind. Lending out more crews than exist leaves none.
 - The date of a milestone or a program is the first morning on which all its work is done, so work that ends on a Friday gives a Saturday.
-- A milestone can't need crews. One that has been passed is marked `started`, and no longer counts toward the cost.
+- A milestone can't need crews. It's passed only when an upload or `advance` marks it `started`, and then no longer counts toward the cost. Until then it's dated no earlier than today, even if its work is done.
 - Work can only have started if its prerequisites had started and were done by then. Its days are fixed when it's first scheduled, so a later extra crew doesn't speed it up. A change that takes away its crews, or gives it a new permit or duration, is refused.
+- Started work keeps every one of its working days, so an overrun has to be entered as a follow-on task. A start that was entered by mistake can only be undone by deleting the plan.
 - The server never reads the date from a clock. `advance` assumes that work went as scheduled. If it didn't, upload the plan again with the new `today` and what really started.
 - A started task's listed `work` may skip days on which its crews were on duty, since it says what really happened.
 - An explanation follows one chain. When prerequisites end on the same day it follows one of them, and it prefers a prerequisite to a permit of the same date. A shortage is given for the last day on which it kept the task from starting, and the chain goes on with the holder that finishes first.
