@@ -18,7 +18,7 @@ When that's `done`, try two changes at once, and ask about the clinic:
     echo '{"id":3,"call":"trial","name":"capital","changes":[{"kind":"permit","task":"clinic-footings","date":"2027-04-05"}]}' >&3
     echo '{"id":4,"call":"explain","name":"capital","task":"clinic-ready"}' >&3
 
-The second inspector brings the clinic forward by 15 days, and the late permit puts it back by 9. The explanation begins:
+The second inspector brings the clinic forward by a day in the saved order of work (`direct`), and by 15 once the search has reordered it (`shift`). The late permit puts it back by 9 either way. The explanation begins:
 
 > clinic-ready waited for clinic-check until 2027-04-14.
 > clinic-check lost 3 days to the calendar for inspectors.
@@ -81,7 +81,7 @@ Proved, for calls that aren't refused:
 - **Dates.** `schedule` lists every task, with the start and the working days that were checked.
 - **Started work.** No trial moves it, and no save over a plan moves or drops it. A saved plan always lists its days. `advance` marks just the work that was to start before the new date as started, on the days that it had.
 - **Explanations.** Every link names a real prerequisite, calendar gap or crew shortage, by name and date. A prerequisite's date is the day after its last, a shortage names exactly the tasks that held the crews, and the origin's date is the plan's. The trace behind the links is one chain from the task that was asked about, and accounts for every idle day since the last thing that each task waited for.
-- **Trials.** A trial's search never touches the saved plans. `adopt` saves the trial's own schedule, and only over the revision that it began from. Changes leave the number of crews on each day before today alone, unless one of them gives an earlier `from`.
+- **Trials.** A trial's search never touches the saved plans. `adopt` saves the trial's own schedule, and only over the revision that it began from. Applying a trial's changes leaves the number of crews on each day before today alone, unless one of them gives an earlier `from`.
 - **Saves.** A save or a delete goes ahead only if the plan is at the revision that it was given, and changes no other plan. No revision is used twice, and no save sets a plan's `today` back.
 
 The proofs take the store and the standard library at their word. The store's rules, on started work, dates and revisions, are also checked at every write.
@@ -91,7 +91,7 @@ Only tested:
 - That a plan whose crews leave is accepted if it has a schedule. This can fail when there's almost no time to spare.
 - That a downloaded plan can be uploaded again, and then costs no more.
 - That a search ends soon after its time is up.
-- What each of a trial's changes does to the plan, and that `advance` leaves the dates of waiting tasks alone.
+- What else each of a trial's changes does to the plan, that the trial schedules that plan, and that `advance` leaves the dates of waiting tasks alone.
 - That started work which an upload doesn't list is filled in from the calendar.
 - The formula for the cost, and the dates and shifts of programs and milestones.
 - That a trial begins with its direct schedule, and that `direct` comes from that whatever the effort.
