@@ -1,33 +1,43 @@
 # Notes
 
 ## Open questions
-- **Should a connection that's closed for lack of memory finish its searches first?** If the server has no memory to read a line, it sends a `full` with no id and closes the connection, so calls that were still searching get no last event, despite rule 10. Finishing them would hold on to the memory that's short.
+- **Should a trial's changes be able to rescue an update that's refused?** A trial advances first, just as `advance` would. So if the update alone is `no_room`, or its reports need more crews than there were, the trial is refused too, even if another order or its own extra crew would fit. For now, adopt the extra crew first, and then enter the update.
+- **Which `today` does a closure count from, when the same call moves the date on?** It counts from the new one, in a trial and in a replacement. So a closure between the two dates that touches started work is refused as `started`. For now, save the closure first, and then move the date.
 
 ## Rules that must always hold
 1. No task starts before its prerequisites finish, or before its permit comes.
 2. No day uses more crews than exist.
-3. Work already started never moves.
+3. Work already started never moves: its start, and its days before the saved `today`, never change.
 4. Every link in an explanation names a real prerequisite, calendar gap or crew shortage in that schedule.
 5. A trial changes nothing for anyone else until it's adopted.
 6. A plan that was confirmed as saved is never lost, and never overwritten by someone who hadn't seen it.
 7. Each improvement that's streamed is better than the one before it.
-8. A trial's `direct` figures depend only on the saved schedule and the changes, never on `effort`. With no changes, they're all 0.
+8. A trial's `direct` figures depend only on the saved schedule, its `today` and `progress`, and the changes, never on `effort`. With no changes and no reports, they're all 0.
 9. A saved plan's `today` never goes back.
-10. A client that's still listening to a running server gets one last event for each call, unless it broke the protocol.
+10. A client that's still listening to a running server gets one last event for each call, unless it broke the protocol, or the server had no memory to read its line and so closed the connection.
+11. What's left of started work changes only by a report on it or by a day that its calendar loses, never by a search.
+12. `advance` saves exactly the schedule that a trial shows with the same `today` and `progress`, no changes and `rounds` 0.
 
 ## Other rules that a user would notice
 - A task works on each day that the calendar has all the crews it needs, and pauses on the others. It never pauses for another task. One that needs no crews, such as curing concrete, runs through weekends.
 - Extra crews work the same weekdays and closures as the rest of their kind. Lending out more crews than exist leaves none.
 - The date of a milestone or a program is the first morning on which all its work is done, so work that ends on a Friday gives a Saturday.
-- A milestone can't need crews. It's passed only when an upload or `advance` marks it `started`, and then no longer counts toward the cost. Until then it's dated no earlier than today, even if its work is done.
-- Work can only have started if its prerequisites had started and were done by then. Its days are fixed when it's first scheduled, so a later extra crew doesn't speed it up. A change that takes away its crews, or gives it a new permit or duration, is refused.
-- Started work keeps every one of its working days, so an overrun has to be entered as a follow-on task. A start that was entered by mistake can only be undone by deleting the plan.
-- The server never reads the date from a clock. `advance` assumes that work went as scheduled. If it didn't, upload the plan again with the new `today` and what really started.
+- A milestone can't need crews. It's passed only when an upload or an advance marks it `started`, and then no longer counts toward the cost. Until then it's dated no earlier than today, even if its work is done.
+- Work can only have started if its prerequisites had started and were done by then. A later extra crew doesn't speed it up until it's next reported on. A change that gives it a new permit or duration is refused.
+- A start that was entered by mistake can only be undone by deleting the plan.
+- The server never reads the date from a clock.
+- A day that's lost to a closure is made up after the task's old last day, and isn't given back if the closure is lifted. If the calendar has too few days for that, it's `no_room`. A task can't lose its first day, even if that's today, so such a closure is refused as `started`.
+- A waiting task can be reported to have started before the saved `today`. If it comes after a milestone that hasn't been passed, that needs a report too.
+- `left`, or a later `finished`, reopens a task that was done, unless something that comes after it has started.
+- A `finished` before the saved `today` has to be the last day that a started task worked before then. Any other is `started`, except that a later day without its crews is `bad_plan`.
+- `"waiting": false` is the same as leaving it out. An empty `progress` counts as given, so its `done` has `shift` and `held`.
+- A report that takes a task over 3,000 `days` is `bad_call`, as in an upload.
+- In a trial with `today` or `progress`, the direct schedule keeps the order of the saved plan, and not that of the schedule which the update alone would give.
 - A started task's listed `work` may skip days on which its crews were on duty, since it says what really happened.
 - An explanation follows one chain. When prerequisites end on the same day it follows one of them, and it prefers a prerequisite to a permit of the same date. A shortage is given for the last day on which it kept the task from starting, and the chain goes on with the holder that finishes first.
-- `no_room` means that a task can't fit its calendars at all, or that none of up to 5,000 orders of work fitted (fewer in a large plan). So if crews exist only for a limited time and there's little to spare, a schedule may still exist, and another `seed` may find it.
+- In a search, `no_room` means that a task can't fit its calendars at all, or that none of up to 5,000 orders of work fitted (fewer in a large plan). So if crews exist only for a limited time and there's little to spare, a schedule may still exist, and another `seed` may find it.
 - A replacement with an earlier `today` is refused for that, whatever else is wrong with its plan, but a wrong revision is still `conflict`. A plan that has been deleted can be uploaded again with any date.
-- An upload may correct the crews of started work, but not its days.
+- An upload may correct the crews of started work, but that can't change its days. A day is lost only if the new calendar lacks both the crews that were saved and the corrected ones.
 - An upload that replaces a plan begins from the saved order of work, by the tasks' names. So the same plan is always accepted again, and never costs more.
 - A search that's stopped or out of time still finds its first schedule, and finishes the round that it's in. A stopped upload saves its best so far.
 - A milestone that a trial has made out of a task has neither `shift` nor `direct`.
