@@ -1,7 +1,7 @@
 // Turns a problem's days back into dates. `first` is the date of day 0.
 import time { Date }
 import ./meaning { day_of, lists }
-import ./plan { Span }
+import ./plan { Span, covers }
 import ./problem { Day }
 
 pub fn date_of(first: Date, day: Day) -> Date {
@@ -32,4 +32,24 @@ pub fn spans_of(first: Date, days: [Day]) -> List<Span> {
   }
 
   spans
+}
+
+// The part of some spans that comes before a date.
+pub fn spans_before(spans: [Span], date: Date) -> List<Span> {
+  claim every day: Int {
+    covers(result, day) == (covers(spans, day) and day < date.day_number())
+  }
+
+  var earlier = List<Span>()
+  for at, span in spans {
+    invariant every day: Int {
+      covers(earlier, day) == (covers(spans[..at], day) and day < date.day_number())
+    }
+
+    if span.from >= date { continue }
+    eve = date.plus_days(-1) else panic("the span begins earlier still")
+    earlier.push(Span { from: span.from, through: min(span.through, eve) })
+  }
+
+  earlier
 }

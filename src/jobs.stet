@@ -64,6 +64,14 @@ fn upload(job: Job, plan: Frozen<Plan>, replaces: Revision?, changed: Notify) ->
   // What's saved is a schedule of the plan that was uploaded.
   claim before state.save(_, _, saved) { only_lists_work(plan, saved.plan) }
 
+  // It has been checked against the started work of the revision that it replaces.
+  claim before state.save(_, _, saved) {
+    last state.State.check_upload(_, name, seen, checked) returned _
+      and name == job.name
+      and seen == replaces
+      and identical(saved.plan, checked.plan)
+  }
+
   // An old file may have other faults that only come from its date, so that's checked first.
   database.state().check_date(job.name, replaces, plan.today)
   replaced = state.get(job.name)
@@ -72,8 +80,8 @@ fn upload(job: Job, plan: Frozen<Plan>, replaces: Revision?, changed: Notify) ->
     Planner(plan, job.effort.seed, baseline)
   })
 
-  // Saving checks this again. Checking now spares the client a search that can't be saved.
-  database.state().check_put(job.name, replaces, first.best)
+  // The save only goes ahead over the revision that's checked here.
+  database.state().check_upload(job.name, replaces, first.best)
   (last, ended_by) = search(job, first, changed, planner => {
     Session.post(protocol.improved(job.id, progress(planner)))
   })

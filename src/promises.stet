@@ -6,7 +6,7 @@ import ./plan { Crew, Name, Plan, Task, covers }
 import ./problem { CrewId, Need, TaskId }
 import ./scenario { Scenario }
 import ./schedule { at_work, crews_used }
-import ./started { keeps_work }
+import ./started { keeps_past }
 
 // **Prerequisites.** No task starts before all that it comes after is done, or before its permit.
 pub proof fn waits_for_prerequisites(scenario: Scenario, id: TaskId) {
@@ -75,10 +75,10 @@ pub proof fn keeps_listed_work(scenario: Scenario, id: TaskId, day: Int) {
   }
 }
 
-// Whatever else differs between two scenarios, if one's plan keeps the work of the other's, then
+// Whatever else differs between two scenarios, if one's plan keeps the past of the other's, then
 // its schedule has that work on the same days. Saves and trials are proved to keep it.
 pub proof fn started_work_never_moves(before: Scenario, after: Scenario, id: TaskId, day: Int) {
-  require keeps_work(before.plan, after.plan)
+  require keeps_past(before.plan, after.plan)
   require id < before.plan.tasks.size, before.plan.tasks[id].started is not none
 
   spec name = before.plan.tasks[id].name
@@ -86,7 +86,9 @@ pub proof fn started_work_never_moves(before: Scenario, after: Scenario, id: Tas
   claim every kept, task in after.plan.tasks {
     if task.name == name {
       after.start(kept) == before.start(id)
-        and after.works_on(kept, day) == before.works_on(id, day)
+        and if day < before.plan.today.day_number() {
+          after.works_on(kept, day) == before.works_on(id, day)
+        }
     }
   } by {
     keeps_listed_work(before, id, day)

@@ -1,7 +1,8 @@
 // Work that has already started, and so keeps its days whatever else changes.
 import time { Date }
+import ./dates { spans_before }
 import ./meaning { day_of, has_same_progress, has_same_terms, lists, stands_for }
-import ./plan { Name, Plan, Task, same_days }
+import ./plan { Name, Plan, Task, covers, same_days }
 import ./problem { Booking, Day, Problem }
 import ./refusal { Refusal, refuse }
 import ./schedule
@@ -114,25 +115,57 @@ pub spec fn is_same_work(task: Task, kept: Task) -> Bool {
     and same_days(spans, kept_spans)
 }
 
-// Returns a task that had started in `before`, and that `after` drops or puts on other days. Work
+// Returns a task that had started in `before`, and that `after` drops or puts on any other day.
+pub fn altered_task(before: Plan, after: Plan) -> Name? {
+  claim if result is none { keeps_work(before, after) }
+
+  before.tasks.first_where(task => {
+    task.started is not none
+      and (task.work is none or not after.tasks.any(kept => {
+        kept.started == task.started and kept.name == task.name and kept.work == task.work
+      }))
+  })?.name
+}
+
+// Every task that had started in `before` is in `after`, with the same start and the same days
+// before `before.today`.
+pub spec fn keeps_past(before: Plan, after: Plan) -> Bool {
+  every task in before.tasks {
+    task.started is none or after.tasks.any(kept => has_same_past(task, kept, before.today))
+  }
+}
+
+pub spec fn has_same_past(task: Task, kept: Task, today: Date) -> Bool {
+  kept.name == task.name
+    and kept.started == task.started
+    and task.work is some(spans)
+    and kept.work is some(kept_spans)
+    and every day: Int {
+      day >= today.day_number() or covers(spans, day) == covers(kept_spans, day)
+    }
+}
+
+// Returns a task that had started in `before`, and that `after` drops or gives another past. Work
 // that isn't listed counts as moved, since a new calendar could move it.
 pub fn moved_task(before: Plan, after: Plan) -> Name? {
-  claim if result is none { keeps_work(before, after) }
+  claim if result is none { keeps_past(before, after) }
   claim (result is none) == every task in before.tasks {
-    if task.started is not none {
-      task.work is not none
-        and after.tasks.any(
-          kept => kept.name == task.name and kept.started == task.started and kept.work == task.work
-        )
-    }
+    task.started is none or after.tasks.any(kept => lists_same_past(task, kept, before.today))
   }
 
-  before.tasks.first_where(task => task.started is not none and not is_kept(task, after))?.name
+  before.tasks.first_where(task => {
+    task.started is not none
+      and not after.tasks.any(kept => lists_same_past(task, kept, before.today))
+  })?.name
 }
 
 // Comparing dates first is much quicker than comparing names.
-fn is_kept(task: Task, after: Plan) -> Bool {
-  task.work is not none and after.tasks.any(kept => {
-    kept.started == task.started and kept.name == task.name and kept.work == task.work
-  })
+fn lists_same_past(task: Task, kept: Task, today: Date) -> Bool {
+  claim if result { has_same_past(task, kept, today) }
+
+  kept.started == task.started
+    and kept.name == task.name
+    and task.work is some(spans)
+    and kept.work is some(kept_spans)
+    and spans_before(spans, today) == spans_before(kept_spans, today)
 }

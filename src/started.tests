@@ -100,5 +100,22 @@ test "work that isn't listed counts as moved, since a new calendar could move it
 fn moved_by(before: Plan, change: fn(edit Plan)) -> Name? {
   var changed = under_way()
   change(edit changed)
-  moved_task(before, drafted(changed).plan)
+  altered_task(before, drafted(changed).plan)
+}
+
+test "started work has moved if its start or a day before today differs, and not otherwise" {
+  before = drafted(under_way()).plan
+  (work, has_moved) = each<(List<Span>, Bool)>(
+    ([span(4, 5), span(8, 10)], false),
+    ([span(4, 5)], false),
+    ([span(4, 5), span(9, 12)], false),
+    ([span(4, 4), span(8, 11)], true),
+    ([span(4, 5), span(7, 10)], true),
+    ([span(5, 5), span(8, 10)], true),
+  )
+  var after = copy before.value
+  (after.tasks[0].started, after.tasks[0].work) = (work[0].from, work)
+  expect (moved_task(before, after) is not none) == has_moved
+  after.tasks.remove_range(0, 2)
+  expect moved_task(before, after) == "clinic-survey"
 }

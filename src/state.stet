@@ -85,7 +85,7 @@ pub fn State.check_date(self, name: Name, replaces: Revision?, today: Date) fail
 }
 
 // Refuses a scenario that couldn't be saved now.
-pub fn State.check_put(self, name: Name, replaces: Revision?, scenario: Scenario) fails Refusal {
+fn State.check_put(self, name: Name, replaces: Revision?, scenario: Scenario) fails Refusal {
   claim succeeds == match @plans.row(name) {
     some(saved) => replaces == saved.revision
       and saved.plan.today <= scenario.plan.today
@@ -96,12 +96,25 @@ pub fn State.check_put(self, name: Name, replaces: Revision?, scenario: Scenario
   @check_revision(name, replaces)
   @check_date(name, replaces, scenario.plan.today)
   if @plans.get(name) is some(saved) {
-    if started.moved_task(saved.plan, scenario.plan) is some(task) {
-      refuse(:started, "{task} has started, so it has to stay in the plan with the same work")
-    }
+    if started.moved_task(saved.plan, scenario.plan) is some(task) { refuse_moved(task) }
   } else if @plans.size() >= max_plans {
     refuse(:full, "the server already has {max_plans} plans")
   }
+}
+
+// Refuses an upload that couldn't be saved now, or that changes what's left of started work.
+pub fn State.check_upload(self, name: Name, replaces: Revision?, scenario: Scenario) fails Refusal {
+  claim if succeeds and @plans.row(name) is some(saved) {
+    replaces == saved.revision and started.keeps_work(saved.plan, scenario.plan)
+  }
+
+  @check_put(name, replaces, scenario)
+  saved = @plans.get(name) else return
+  if started.altered_task(saved.plan, scenario.plan) is some(task) { refuse_moved(task) }
+}
+
+fn refuse_moved(task: Name) -> never fails Refusal {
+  refuse(:started, "{task} has started, so it has to stay in the plan with the same work")
 }
 
 fn State.put(edit self, name: Name, replaces: Revision?, scenario: Scenario) -> Revision {

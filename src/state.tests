@@ -30,6 +30,17 @@ test "no write can move started work" {
   expect not is_allowed(2, drafted(two_surveys()))
 }
 
+test "a write can change what's left of started work, but an upload can't" {
+  var longer = copy under_way().plan.value
+  (longer.tasks[2].days, longer.tasks[2].work) = (6, none)
+  expect is_allowed(2, drafted(longer))
+
+  var state = State {}
+  _ = state.put("capital", none, under_way())
+  expect state.check_upload("capital", 1, drafted(longer)) fails Refusal { code: :started, .. }
+  expect state.check_upload("capital", 2, drafted(longer)) fails Refusal { code: :conflict, .. }
+}
+
 test "no write can set a plan's date back" {
   expect is_allowed(2, under_way())
   expect not is_allowed(2, drafted(two_surveys()).advanced(march(2)))
