@@ -53,6 +53,18 @@ pub fn Audit.check_schedule(self) {
   }
 }
 
+// Whatever had started has the same start, and the same days before the earlier plan's date.
+pub fn Audit.check_past(self, before: Audit) {
+  today = before.plan.today
+  for row in before.dates {
+    if row.start >= today { continue }
+    now = @row(row.name)
+    expect now.start == row.start
+    expect days_of(now.work).filter(date => date < today)
+      == days_of(row.work).filter(date => date < today)
+  }
+}
+
 // `baseline` is the saved plan, if this is a trial.
 pub fn Audit.check_summary(self, summary: Summary, baseline: Audit? = none) {
   direct = if baseline is some(saved) { direct_from(@plan, saved) } else { none }

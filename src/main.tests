@@ -10,10 +10,10 @@ import server/scenarios {
 import ./audit { Audit, direct_from }
 import ./links { Explanation }
 import ./model
-import ./plan { Crew, Extra, Name, Plan, Program }
+import ./plan { Crew, Extra, Name, Plan, Program, Span }
 import ./random_plans { days_after, some_changes, some_plan }
 import ./report { Summary, TaskDates }
-import ./samples { march, survey }
+import ./samples { march, span, survey }
 
 with scenarios
 
@@ -525,6 +525,45 @@ test "a loan with no first day can't have ended, and one with a first day covers
   })
 }
 
+// Saves site_and_route as revision 1, with the milestone `ready` after `site`.
+fn save_first_week() {
+  ready = `{"name": "ready", "program": "school", "days": 0, "after": ["site"]}, `
+  route = `{"name": "route"`
+  expect is_done(send("a", upload(site_and_route.replace(route, ready + route))))
+}
+
+fn advance_to(day: Int, revision: Int = 1) -> Text {
+  call(4, "advance", "{capital}, \"revision\": {revision}, \"today\": \"{march(day)}\"")
+}
+
+// The working days of `site` and of `route`, in the saved plan or a trial.
+fn work_in(which: Str = capital, connection: Str = "a") -> (List<Span>, List<Span>) {
+  shown = send(connection, call(2, "schedule", which))
+  rows = json.decode<List<TaskDates>>(json.parse(shown).at("tasks").json())
+  (rows[0].work, rows[2].work)
+}
+
+// The date, shift and direct shift of `school`, `road` and `ready`.
+fn goals(event: Str) -> List<(Date, Int?, Int?)> {
+  summary = json.decode<Summary>(event)
+  (summary.programs + summary.milestones).map(goal => (goal.date, goal.shift, goal.direct))
+}
+
+test "started work makes up a day that a trial closes, unless the closure reaches the past" {
+  with_server(() => {
+    save_first_week()
+    _ = send("a", advance_to(3))
+    expect code_of(send("a", lend_surveyor(`"from": "2027-03-02", "through": "2027-03-04"`)))
+      == "started"
+    expect goals(send("a", lend_surveyor(`"from": "2027-03-04", "through": "2027-03-04"`)))
+      == [(march(9), 3, 3), (march(16), 3, 3), (march(9), 3, 3)]
+    paused = work_in(`"trial": 7`)
+    expect paused == ([span(1, 3), span(5, 5), span(8, 8)], [span(9, 12), span(15, 15)])
+    expect is_done(send("a", adopt(7)))
+    expect work_in() == paused
+  })
+}
+
 const list_plans = `{"id": 6, "call": "plans"}`
 
 test "an old file can't set a plan's date back" {
@@ -796,11 +835,7 @@ fn Office.is_accepted(self, reply: Str, based_on: Int?) -> Bool {
 fn Office.note_save(edit self, client: Client, reply: Str, audit: Audit) {
   @last_revision += 1
   expect number(reply, "revision") == @last_revision
-  if @saved?.audit is some(before) {
-    for row in before.dates {
-      if row.start < before.plan.today { expect audit.dates.has(row) }
-    }
-  }
+  if @saved?.audit is some(before) { audit.check_past(before) }
 
   @saved = Version { revision: @last_revision, audit }
   @seen[Int(client)] = @last_revision
@@ -871,10 +906,14 @@ fn Office.begin_trial(edit self, client: Client) {
     return
   }
 
-  plan = model.changed(saved.audit.plan, picked)
-  if model.fault(plan) is some(code) {
+  changed = model.changed(saved.audit.plan, picked)
+  if model.changed_fault(changed) is some(code) {
     expect code_of(reply) == code.name
-  } else if is_done(reply) {
+    return
+  }
+
+  plan = model.made_up(changed) else panic("it has no fault")
+  if is_done(reply) {
     audit = @audited(client, `"trial": 7`, plan)
     audit.check_summary(json.decode<Summary>(reply), saved.audit)
     if rounds == 0 and direct_from(plan, saved.audit) is some(direct) { expect audit == direct }

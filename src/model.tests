@@ -40,12 +40,16 @@ pub fn on_duty(plan: Plan, name: Name, date: Date) -> Int {
   max(crew.count + extras.sum(extra => extra.count), 0)
 }
 
+fn has_crews(plan: Plan, task: Task, date: Date) -> Bool {
+  task.crews.all((crew, count) => count <= on_duty(plan, crew, date))
+}
+
 // The days on which a task works if it starts on or after `from`.
 pub fn work_days(plan: Plan, task: Task, from: Date) -> List<Date> {
   if task.work is some(spans) { return days_of(spans) }
   var days = List<Date>(), date = from
   while days.size < task.days {
-    if task.crews.all((crew, count) => count <= on_duty(plan, crew, date)) { days.push(date) }
+    if has_crews(plan, task, date) { days.push(date) }
     date = days_after(date, 1)
   }
 
@@ -106,6 +110,31 @@ pub fn changed(take plan: Plan, changes: [Change]) -> Plan {
   }
 
   plan
+}
+
+// A changed plan once its started work has made up the days that it lost. Returns none if some task
+// never can. One that lacks its crews on its first day or before today is left as it is.
+pub fn made_up(plan: Plan) -> Plan? {
+  var later = copy plan
+  for edit task in later.tasks {
+    had = days_of(task.work else continue)
+    last = had.last() else continue
+    lost = had.filter(date => not has_crews(plan, task, date))
+    if lost.is_empty() or lost.any(date => date < plan.today or date == task.started) { continue }
+    afterward = days_after(last, 1).through(days_after(last, 5 * 365))
+    days =
+      had.filter(date => not lost.has(date)) + afterward.filter(date => has_crews(plan, task, date))
+    if days.size < task.days { return none }
+    task.work = spans_of(days[..task.days])
+  }
+
+  later
+}
+
+// The refusal that a plan has to get once a trial has changed it.
+pub fn changed_fault(plan: Plan) -> Code? {
+  if plan.tasks.any(task => task.days == 0 and not task.crews.is_empty()) { return :bad_plan }
+  fault(made_up(plan) else return :no_room)
 }
 
 // Where a task is in a direct schedule. `done` is the morning after its last day.

@@ -4,7 +4,7 @@ import ./changes { Change }
 import ./plan { Name, Plan }
 import ./problem { Problem }
 import ./refusal { Refusal, refuse }
-import ./resolve { first_date, horizon, resolve }
+import ./resolve { first_date, horizon, resolve, resolve_changed }
 import ./scenario { Scenario }
 import ./search { Search }
 import ./started
@@ -46,11 +46,12 @@ fn starts_in(known: Scenario, plan: Plan) -> List<Int> {
 }
 
 pub fn Planner.for_trial(baseline: Scenario, to_try: [Change], seed: u64) -> Planner fails Refusal {
-  // No change that can be tried moves started work.
+  // No change that can be tried moves started work, or alters what's left of it but by a closure.
   claim if succeeds { started.keeps_work(baseline.plan, result.best.plan) }
 
-  plan = Frozen.of(changes.apply(baseline.plan, to_try))
-  problem = Frozen.of(resolve(plan))
+  var changed = changes.apply(baseline.plan, to_try)
+  problem = Frozen.of(resolve_changed(edit changed))
+  plan = Frozen.of(changed)
   saved_starts = starts_in(baseline, plan)
   in_order = Search.in_order(problem, seed, saved_starts)
   is_direct = in_order is not none

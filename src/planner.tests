@@ -68,16 +68,19 @@ fn upload_advance_and_try(seed: u64) -> refusal.Code? {
 
   changed = model.changed(later.plan, picked)
   expect changes.apply(later.plan, picked) == changed
-  tried = audited_search(changed, later, picked) catch Refusal(refused) {
-    expect refused.code == (model.fault(changed) else :no_room)
-    expect refused.code != :no_room or model.may_have_no_room(changed)
+  if model.changed_fault(changed) is some(code) {
+    expect Planner.for_trial(later, picked, 0) fails Refusal { code, .. }
+    return code
+  }
+
+  made_up = model.made_up(changed) else panic("it has no fault")
+  tried = audited_search(made_up, later, picked) catch Refusal(refused) {
+    expect refused.code == :no_room and model.may_have_no_room(changed)
     return refused.code
   }
 
-  expect model.fault(changed) is none
-  for row in rows {
-    if row.start < today { expect report.task_dates(tried).has(row) }
-  }
+  expect tried.plan.value == made_up
+  audit_of(made_up, tried).check_past(audit_of(later.plan, later))
 
   none
 }
@@ -111,7 +114,7 @@ test "a trial begins with the changed plan in the saved order, whatever its seed
   saved = some_saved(edit rng)
   picked = some_changes(edit rng, saved.plan)
   if model.bad_change(saved.plan, picked) is not none { return }
-  changed = model.changed(saved.plan, picked)
+  changed = model.made_up(model.changed(saved.plan, picked)) else return
   if model.fault(changed) is not none { return }
   expected = direct_from(changed, audit_of(saved.plan, saved)) else return
   expect report.task_dates(Planner.for_trial(saved, picked, trial_seed).best) == expected.dates

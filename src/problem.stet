@@ -85,6 +85,16 @@ pub fn Problem.booking_from(self, task: Task, from: Day) -> Booking? {
   Booking { start: days.first() else from, end, days }
 }
 
+// The first `count` days from `from` on that have the task's crews, or none if there aren't as
+// many.
+pub fn Problem.open_days(self, task: Task, from: Day, count: Size) -> List<Day>? {
+  claim if result is some(days) {
+    days.size == count and every day in days { day >= from }
+  }
+
+  @booking_from(Task { ..task, days: count, started: none }, from)?.days
+}
+
 // The first day on which a waiting task could start if it needed no crews, given each task's end.
 pub fn Problem.ready_day(self, task: Task, ends: [Day]) -> Day {
   var ready = max(@today, task.permit)

@@ -2,6 +2,7 @@
 import graph
 import time { Date }
 import ./calendar
+import ./closures
 import ./meaning
 import ./plan { Name, Plan }
 import ./problem { Day, Need, Problem, Task, TaskId }
@@ -26,6 +27,29 @@ pub fn resolve(plan: Plan) -> Problem {
   // **Translation.** The problem has just the plan's tasks, prerequisites, needs and calendars.
   claim if succeeds { meaning.stands_for(result, plan, first_date(plan)) }
 
+  var problem = terms(plan)
+  started.pin(edit problem, plan, first_date(plan))
+  problem
+}
+
+// The same for a saved plan that has been changed, whose started work may have days to make up.
+pub fn resolve_changed(edit plan: Plan) -> Problem {
+  claim if succeeds { meaning.stands_for(result, plan, first_date(plan)) }
+  claim if succeeds { closures.only_makes_up(old plan, plan) }
+
+  var problem = terms(plan)
+  closures.make_up(edit plan, problem, first_date(plan))
+  started.pin(edit problem, plan, first_date(plan))
+  problem
+}
+
+// The problem with no task started yet.
+fn terms(plan: Plan) -> Problem {
+  claim if succeeds { meaning.has_same_terms(result, plan, first_date(plan)) }
+  claim if succeeds {
+    every task in result.tasks { task.started is none }
+  }
+
   first = first_date(plan)
   if first.plus_days(horizon) is none { refuse(:bad_plan, "{first} is too far in the future") }
   today = time.days_between(first, plan.today)
@@ -42,7 +66,7 @@ pub fn resolve(plan: Plan) -> Problem {
   }
 
   tasks = numbered_tasks(plan, first)
-  var problem = Problem {
+  Problem {
     today,
     horizon,
     on_duty: plan.crews.map(crew => calendar.crews_by_day(crew, first.day_number(), horizon)),
@@ -50,9 +74,6 @@ pub fn resolve(plan: Plan) -> Problem {
     order: dependency_order(plan, tasks),
     tasks,
   }
-
-  started.pin(edit problem, plan, first)
-  problem
 }
 
 fn numbered_tasks(plan: Plan, first: Date) -> List<Task> {

@@ -1,11 +1,13 @@
 // Plans that the tests of several modules share.
 import time { Date }
-import ./plan { Crew, CrewsNeeded, Extra, Name, Plan, Program, Task, WorkingDays }
+import ./plan { Crew, CrewsNeeded, Extra, Name, Plan, Program, Span, Task, WorkingDays }
 import ./planner { Planner }
 import ./scenario { Scenario }
 
 // 2027-03-01 is a Monday.
 pub fn march(day: Int) -> Date { Date.of(2027, 3, day) else panic("it's a day in March") }
+
+pub fn span(from: Int, through: Int) -> Span { Span { from: march(from), through: march(through) } }
 
 pub fn survey(name: Name, program: Name, days: WorkingDays, after: [Name] = []) -> Task {
   Task { name, program, days, crews: Map<Name, CrewsNeeded>.of_pairs([("surveyors", 1)]), after }

@@ -1,8 +1,9 @@
 // Work that has already started, and so keeps its days whatever else changes.
 import time { Date }
+import ./closures { follows_closures }
 import ./dates { spans_before }
 import ./meaning { day_of, has_same_progress, has_same_terms, lists, stands_for }
-import ./plan { Name, Plan, Task, covers, same_days }
+import ./plan { Name, Plan, Task, covers }
 import ./problem { Booking, Day, Problem }
 import ./refusal { Refusal, refuse }
 import ./schedule
@@ -45,7 +46,7 @@ pub fn pin(edit problem: Problem, plan: Plan, first: Date) fails Refusal {
   check_crews(problem, plan, first)
 }
 
-fn listed_booking(
+pub fn listed_booking(
   task: Task,
   spans: [plan.Span],
   start: Day,
@@ -100,19 +101,21 @@ fn check_crews(problem: Problem, plan: Plan, first: Date) {
   }
 }
 
-// Every task that had started in `before` is in `after`, with the same start and the same days.
+// Every task that had started in `before` is in `after`, with the same start and as many days. They
+// are the same days, except for those that `after`'s calendars make it lose and make up.
 pub spec fn keeps_work(before: Plan, after: Plan) -> Bool {
   every task in before.tasks {
-    task.started is none or after.tasks.any(kept => is_same_work(task, kept))
+    task.started is none or after.tasks.any(kept => is_same_work(task, kept, after))
   }
 }
 
-pub spec fn is_same_work(task: Task, kept: Task) -> Bool {
+pub spec fn is_same_work(task: Task, kept: Task, after: Plan) -> Bool {
   kept.name == task.name
     and kept.started == task.started
+    and kept.days == task.days
     and task.work is some(spans)
     and kept.work is some(kept_spans)
-    and same_days(spans, kept_spans)
+    and follows_closures(after, kept, spans, kept_spans)
 }
 
 // Returns a task that had started in `before`, and that `after` drops or puts on any other day.

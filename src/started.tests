@@ -1,7 +1,7 @@
 import ./links
 import ./plan { Extra, Span }
 import ./report
-import ./samples { drafted, march, milestone, survey, two_surveys }
+import ./samples { drafted, march, milestone, span, survey, two_surveys }
 
 // The clinic's survey began on Thursday the 4th, and it's now Monday the 8th.
 fn under_way() -> Plan {
@@ -9,8 +9,6 @@ fn under_way() -> Plan {
   changed.tasks[0].started = march(4)
   changed
 }
-
-fn span(from: Int, through: Int) -> Span { Span { from: march(from), through: march(through) } }
 
 fn complaint(change: fn(edit Plan)) -> Text {
   var changed = under_way()
