@@ -2,12 +2,13 @@
 // its end. `problem` always has the terms of `plan`, and `first` is the date of its day 0.
 import time { Date }
 import ./calendar { on_duty }
-import ./dates { spans_of }
+import ./dates { joined, spans_of }
 import ./meaning { has_same_terms }
-import ./plan { Plan, Span, Task, covers }
-import ./problem { Problem, TaskId }
+import ./plan { Name, Plan, Span, Task, covers }
+import ./problem { Day, Problem, TaskId }
 import ./promises { needed }
 import ./refusal { Refusal, refuse }
+import ./scenario { Scenario }
 import ./started
 
 spec fn is_closed(plan: Plan, task: Task, day: Int) -> Bool {
@@ -45,19 +46,47 @@ spec fn is_made_up(plan: Plan, task: Task, kept: Task) -> Bool {
     }
 }
 
-// Gives each started task the days that the plan's calendars leave it.
-pub fn make_up(edit plan: Plan, problem: Problem, first: Date) fails Refusal {
+// Each task that lists the days that it had in `saved` gets those that the plan's calendars leave
+// it.
+pub fn make_up(edit plan: Plan, problem: Problem, first: Date, saved: Plan) fails Refusal {
   proved require has_same_terms(problem, plan, first)
   claim if succeeds { only_makes_up(old plan, plan) }
 
-  for id in 0..plan.tasks.size {
-    if plan.tasks[id].started is not none {
-      plan.tasks[id].work = work_after_closures(plan, problem, first, id, plan.tasks[id])
+  for was in saved.tasks {
+    id = position_of(was, plan) else continue
+    if plan.tasks[id].work.map(spans => joined(spans)) == was.work {
+      plan.tasks[id].work = work_after_closures(plan, problem, first, id, was)
     }
   }
 }
 
-// The work of the task at this position, if it had been as `was` lists it.
+// Returns a task that had started in `saved`, and whose days aren't just what closures leave it.
+pub fn altered_task(saved: Plan, scenario: Scenario) -> Name? {
+  claim if result is none { started.keeps_work(saved, scenario.plan) }
+
+  saved.tasks.first_where(was => was.started is not none and not is_kept(was, scenario))?.name
+}
+
+fn is_kept(was: Task, scenario: Scenario) -> Bool {
+  plan = scenario.plan
+  id = position_of(was, plan) else return false
+  work = work_after_closures(plan, scenario.schedule.problem, scenario.first, id, was) catch _ {
+    return false
+  }
+
+  plan.tasks[id].work == work
+}
+
+// Where a plan has this started task, with the same start and length. Comparing dates first is much
+// quicker than comparing names.
+fn position_of(was: Task, plan: Plan) -> TaskId? {
+  if was.started is none { return none }
+  plan.tasks.find_where(task => {
+    task.started == was.started and task.days == was.days and task.name == was.name
+  })
+}
+
+// The work of the task at this position, which was saved as `was`.
 fn work_after_closures(
   plan: Plan,
   problem: Problem,
@@ -73,9 +102,19 @@ fn work_after_closures(
   lost = booking.days.filter(day => problem.calendar_gap(task, day) is not none)
   first_lost = lost.first() else return spans
 
-  // It can't lose its start or a day that has gone, so these are left for `pin` to refuse.
+  // It can't lose its start, a day that has gone, or a day that only a correction to its crews
+  // rules out. Its days then stay as they were, which `pin` refuses.
   if first_lost == start or first_lost < problem.today { return spans }
+  if not lost.all(day => lacks_crews(plan, problem, was, day)) { return spans }
+
   added = problem.open_days(task, booking.end, lost.size)
     else refuse(:no_room, "the calendar has too few days to finish {was.name}")
   spans_of(first, booking.days.filter(day => problem.calendar_gap(task, day) is none) + added)
+}
+
+fn lacks_crews(plan: Plan, problem: Problem, task: Task, day: Day) -> Bool {
+  task.crews.any((name, count) => {
+    plan.crews.find_where(crew => crew.name == name) is not some(id)
+      or problem.on_duty[id][day] < count
+  })
 }

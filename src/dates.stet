@@ -1,7 +1,7 @@
 // Turns a problem's days back into dates. `first` is the date of day 0.
 import time { Date }
 import ./meaning { day_of, lists }
-import ./plan { Span, covers }
+import ./plan { Span, covers, same_days }
 import ./problem { Day }
 
 pub fn date_of(first: Date, day: Day) -> Date {
@@ -52,4 +52,22 @@ pub fn spans_before(spans: [Span], date: Date) -> List<Span> {
   }
 
   earlier
+}
+
+// Makes one span of any that follow each other with no day between, as `spans_of` would.
+pub fn joined(spans: [Span]) -> List<Span> {
+  claim same_days(spans, result)
+
+  var runs = List<Span>()
+  for at, span in spans {
+    invariant same_days(spans[..at], runs)
+
+    if edit runs.last() is some(run) and time.days_between(run.through, span.from) == 1 {
+      run.through = span.through
+    } else {
+      runs.push(span)
+    }
+  }
+
+  runs
 }

@@ -6,6 +6,7 @@ import json { Json }
 import tasks { Notify }
 import server/saved_state
 import ./changes { Change }
+import ./closures { only_makes_up }
 import ./plan { Plan }
 import ./planner { Planner }
 import ./protocol
@@ -61,8 +62,10 @@ fn upload(job: Job, plan: Frozen<Plan>, replaces: Revision?, changed: Notify) ->
     }
   }
 
-  // What's saved is a schedule of the plan that was uploaded.
-  claim before state.save(_, _, saved) { only_lists_work(plan, saved.plan) }
+  // What's saved is a schedule of the plan that was uploaded. Only a replacement makes up days.
+  claim before state.save(_, _, saved) {
+    only_makes_up(plan, saved.plan) and (replaces is not none or only_lists_work(plan, saved.plan))
+  }
 
   // It has been checked against the started work of the revision that it replaces.
   claim before state.save(_, _, saved) {
@@ -74,7 +77,7 @@ fn upload(job: Job, plan: Frozen<Plan>, replaces: Revision?, changed: Notify) ->
 
   // An old file may have other faults that only come from its date, so that's checked first.
   database.state().check_date(job.name, replaces, plan.today)
-  replaced = state.get(job.name)
+  replaced = if replaces is none { none } else { state.get(job.name) }
   first = compute(() => {
     baseline = replaced.map(saved => scenario.restore(saved.plan, saved.starts))
     Planner(plan, job.effort.seed, baseline)

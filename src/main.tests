@@ -564,6 +564,31 @@ test "started work makes up a day that a trial closes, unless the closure reache
   })
 }
 
+test "a replacement that closes a day of started work may list the old days, the new, or neither" {
+  paused: List<Span> = [span(1, 3), span(5, 5), span(8, 8)]
+  listed = each<List<Span>?>([span(1, 5)], [span(1, 2), span(3, 5)], paused, none)
+  with_server(() => {
+    save_first_week()
+    _ = send("a", advance_to(3))
+    var plan = downloaded_plan("a")
+    (plan.crews[0].closed, plan.tasks[0].work) = ([span(4, 4)], listed)
+    expect is_done(send("a", replacement(2, json.encode(plan))))
+    expect work_in() == (paused, [span(9, 12), span(15, 15)])
+  })
+}
+
+test "neither an upload nor a change can make started work longer" {
+  with_server(() => {
+    save_first_week()
+    _ = send("a", advance_to(3))
+    var plan = downloaded_plan("a")
+    (plan.tasks[0].days, plan.tasks[0].work) = (6, [span(1, 5), span(8, 8)])
+    expect code_of(send("a", replacement(2, json.encode(plan)))) == "started"
+    expect code_of(send("a", trial(7, `{"kind": "duration", "task": "site", "days": 6}`)))
+      == "started"
+  })
+}
+
 const list_plans = `{"id": 6, "call": "plans"}`
 
 test "an old file can't set a plan's date back" {

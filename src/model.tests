@@ -131,7 +131,7 @@ pub fn made_up(plan: Plan) -> Plan? {
   later
 }
 
-// The refusal that a plan has to get once a trial has changed it.
+// The refusal that a plan has to get once a trial or a replacement has changed it.
 pub fn changed_fault(plan: Plan) -> Code? {
   if plan.tasks.any(task => task.days == 0 and not task.crews.is_empty()) { return :bad_plan }
   fault(made_up(plan) else return :no_room)

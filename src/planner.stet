@@ -1,6 +1,7 @@
 // Runs the search for one plan, a short slice at a time, and keeps its best result as a Scenario.
 import ./board { NoRoom }
 import ./changes { Change }
+import ./closures
 import ./plan { Name, Plan }
 import ./problem { Problem }
 import ./refusal { Refusal, refuse }
@@ -21,11 +22,16 @@ pub type Planner {
   claim @cost == @best.cost()
 
 // `baseline` is the scenario that this plan replaces. Its order is the first guess.
-pub fn Planner.new(plan: Frozen<Plan>, seed: u64 = 0, baseline: Scenario? = none) -> Planner
+pub fn Planner.new(given: Frozen<Plan>, seed: u64 = 0, baseline: Scenario? = none) -> Planner
     fails Refusal {
-  claim if succeeds { scenario.only_lists_work(plan, result.best.plan) }
+  claim if succeeds { closures.only_makes_up(given, result.best.plan) }
+  claim if succeeds and baseline is none { scenario.only_lists_work(given, result.best.plan) }
 
-  problem = Frozen.of(resolve(plan))
+  (plan, problem) = match baseline {
+    some(saved) => resolve_changed(given, saved.plan)
+    none => (given, Frozen.of(resolve(given)))
+  }
+
   search = any_order(plan, problem, seed, baseline.map(known => starts_in(known, plan)))
   best = scenario.checked(plan, problem, search.starts())
   Planner { best, cost: best.cost(), search }
@@ -49,9 +55,7 @@ pub fn Planner.for_trial(baseline: Scenario, to_try: [Change], seed: u64) -> Pla
   // No change that can be tried moves started work, or alters what's left of it but by a closure.
   claim if succeeds { started.keeps_work(baseline.plan, result.best.plan) }
 
-  var changed = changes.apply(baseline.plan, to_try)
-  problem = Frozen.of(resolve_changed(edit changed))
-  plan = Frozen.of(changed)
+  (plan, problem) = resolve_changed(changes.apply(baseline.plan, to_try), baseline.plan)
   saved_starts = starts_in(baseline, plan)
   in_order = Search.in_order(problem, seed, saved_starts)
   is_direct = in_order is not none

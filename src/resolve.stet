@@ -32,15 +32,15 @@ pub fn resolve(plan: Plan) -> Problem {
   problem
 }
 
-// The same for a saved plan that has been changed, whose started work may have days to make up.
-pub fn resolve_changed(edit plan: Plan) -> Problem {
-  claim if succeeds { meaning.stands_for(result, plan, first_date(plan)) }
-  claim if succeeds { closures.only_makes_up(old plan, plan) }
+// The same for a new version of `saved`, whose started work may have days to make up.
+pub fn resolve_changed(take plan: Plan, saved: Plan) -> (Frozen<Plan>, Frozen<Problem>) {
+  claim if succeeds { meaning.stands_for(result.1, result.0, first_date(result.0)) }
+  claim if succeeds { closures.only_makes_up(old plan, result.0) }
 
   var problem = terms(plan)
-  closures.make_up(edit plan, problem, first_date(plan))
+  closures.make_up(edit plan, problem, first_date(plan), saved)
   started.pin(edit problem, plan, first_date(plan))
-  problem
+  (Frozen.of(plan), Frozen.of(problem))
 }
 
 // The problem with no task started yet.

@@ -118,18 +118,6 @@ pub spec fn is_same_work(task: Task, kept: Task, after: Plan) -> Bool {
     and follows_closures(after, kept, spans, kept_spans)
 }
 
-// Returns a task that had started in `before`, and that `after` drops or puts on any other day.
-pub fn altered_task(before: Plan, after: Plan) -> Name? {
-  claim if result is none { keeps_work(before, after) }
-
-  before.tasks.first_where(task => {
-    task.started is not none
-      and (task.work is none or not after.tasks.any(kept => {
-        kept.started == task.started and kept.name == task.name and kept.work == task.work
-      }))
-  })?.name
-}
-
 // Every task that had started in `before` is in `after`, with the same start and the same days
 // before `before.today`.
 pub spec fn keeps_past(before: Plan, after: Plan) -> Bool {

@@ -1,3 +1,4 @@
+import ./closures
 import ./links
 import ./plan { Extra, Span }
 import ./report
@@ -86,7 +87,10 @@ test "a new version of a plan can change anything but its started work" {
   expect moved_by(before, it => it.tasks[0].started = none) == "clinic-survey"
   expect moved_by(before, it => it.tasks[0].days = 6) == "clinic-survey"
   expect moved_by(before, it => it.tasks.remove_range(0, 2)) == "clinic-survey"
-  expect moved_by(before, it => it.crews[0].closed = [span(9, 9)]) == "clinic-survey"
+  expect moved_by(before, it => it.crews[0].closed = [span(5, 5)]) == "clinic-survey"
+  expect moved_by(before, it => it.crews[0].closed = [span(9, 9)]) is none
+  expect moved_by(before, it => it.tasks[0].work = [span(4, 5), span(8, 8), span(10, 11)])
+    == "clinic-survey"
 }
 
 test "work that isn't listed counts as moved, since a new calendar could move it" {
@@ -98,7 +102,7 @@ test "work that isn't listed counts as moved, since a new calendar could move it
 fn moved_by(before: Plan, change: fn(edit Plan)) -> Name? {
   var changed = under_way()
   change(edit changed)
-  altered_task(before, drafted(changed).plan)
+  closures.altered_task(before, drafted(changed))
 }
 
 test "started work has moved if its start or a day before today differs, and not otherwise" {

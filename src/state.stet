@@ -4,6 +4,7 @@ import time { Date }
 import server/rules
 import server/saved_state
 import server/store
+import ./closures
 import ./plan { Name, Plan }
 import ./refusal { Refusal, refuse }
 import ./scenario { Scenario }
@@ -102,7 +103,8 @@ fn State.check_put(self, name: Name, replaces: Revision?, scenario: Scenario) fa
   }
 }
 
-// Refuses an upload that couldn't be saved now, or that changes what's left of started work.
+// Refuses an upload that couldn't be saved now, or that changes what's left of started work in any
+// way but by a closure.
 pub fn State.check_upload(self, name: Name, replaces: Revision?, scenario: Scenario) fails Refusal {
   claim if succeeds and @plans.row(name) is some(saved) {
     replaces == saved.revision and started.keeps_work(saved.plan, scenario.plan)
@@ -110,7 +112,7 @@ pub fn State.check_upload(self, name: Name, replaces: Revision?, scenario: Scena
 
   @check_put(name, replaces, scenario)
   saved = @plans.get(name) else return
-  if started.altered_task(saved.plan, scenario.plan) is some(task) { refuse_moved(task) }
+  if closures.altered_task(saved.plan, scenario) is some(task) { refuse_moved(task) }
 }
 
 fn refuse_moved(task: Name) -> never fails Refusal {
