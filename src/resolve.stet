@@ -44,7 +44,7 @@ pub fn resolve_changed(take plan: Plan, saved: Plan) -> (Frozen<Plan>, Frozen<Pr
 }
 
 // The problem with no task started yet.
-fn terms(plan: Plan) -> Problem {
+pub fn terms(plan: Plan) -> Problem {
   claim if succeeds { meaning.has_same_terms(result, plan, first_date(plan)) }
   claim if succeeds {
     every task in result.tasks { task.started is none }

@@ -1,0 +1,206 @@
+// Reports of what really happened, and the days that they give their tasks.
+import json { Json }
+import time { Date }
+import ./dates { spans_before, spans_of }
+import ./plan { Name, Plan, Task, WorkingDays }
+import ./problem { Day, Problem, TaskId }
+import ./refusal { Refusal, refuse }
+import ./resolve { first_date, horizon, max_working_days }
+import ./scenario { Scenario }
+import ./started { has_same_past }
+
+// `left` counts working days from the new date. Its range is checked along with the other fields,
+// so that the refusal can name the task.
+pub data Report is Json {
+  task: Name,
+  waiting: Bool = false,
+  started: Date? = none,
+  finished: Date? = none,
+  left: Int? = none,
+}
+
+// The report on each of the plan's tasks, if it has one.
+pub fn by_task(plan: Plan, reports: [Report]) -> List<Report?> fails Refusal {
+  claim if succeeds {
+    result.size == plan.tasks.size and every id, task in plan.tasks {
+      result[id] is none or reports.any(report => report.task == task.name)
+    }
+  }
+
+  var ids = Map<Name, TaskId>(), found = List<Report?>.filled(plan.tasks.size, none)
+  for id, task in plan.tasks { ids[task.name] = id }
+  for report in reports {
+    id = ids.get(report.task) else refuse(:missing, "there's no task named {report.task}")
+    if found[id] is not none { refuse(:bad_call, "{report.task} is reported twice") }
+    found[id] = report
+  }
+
+  found
+}
+
+// The saved plan on a later day, with each reported task's real start and days. Nothing has checked
+// yet that they fit with other work.
+pub fn apply(saved: Scenario, today: Date, reports: [Report?]) -> Plan fails Refusal {
+  require reports.size == saved.plan.tasks.size, today >= saved.plan.today
+  claim if succeeds {
+    result.today == today and result.tasks.size == saved.plan.tasks.size
+  }
+
+  // **Reports.** One changes only its own task, and never that task's past.
+  claim if succeeds {
+    every id, was in saved.plan.tasks {
+      if reports[id] is none {
+        identical(result.tasks[id], was)
+      } else {
+        was.started is none or has_same_past(was, result.tasks[id], saved.plan.today)
+      }
+    }
+  }
+
+  // The starts come first, since the calendars have to reach back to the earliest.
+  var plan = Plan { ..saved.plan.value, today }
+  for id, report in reports {
+    if report is some(given) { plan.tasks[id].started = real_start(given, saved, id, today) }
+  }
+
+  calendar = Calendar { problem: resolve.terms(plan), first: first_date(plan) }
+  var total = 0
+  for id, task in plan.tasks {
+    if reports[id] is none or task.started is none { total += task.days }
+  }
+
+  for id, report in reports {
+    given = report else continue
+    start = plan.tasks[id].started else continue
+    task = calendar.as_reported(id, saved.plan.tasks[id], given, start, saved.plan.today)
+    total += task.days
+    if total > max_working_days {
+      refuse(:bad_plan, "{task.name} would take the plan over {max_working_days} working days")
+    }
+
+    plan.tasks[id] = task
+  }
+
+  plan
+}
+
+// Returns none if the task is waiting.
+fn real_start(report: Report, saved: Scenario, id: TaskId, today: Date) -> Date? fails Refusal {
+  was = saved.plan.tasks[id]
+  check_fields(report, was)
+  start: Date? = if report.waiting {
+    none
+  } else {
+    report.started else saved.date(saved.schedule.bookings[id].start)
+  }
+
+  if start is some(date) { check_dates(report, date, today) }
+  if was.started is some(date) and start != date {
+    refuse(:started, "{was.name} started on {date}")
+  }
+
+  if start is some(date) and time.days_between(date, today) >= horizon {
+    refuse(:bad_plan, "{was.name} would have begun more than 30 years ago")
+  }
+
+  start
+}
+
+fn check_fields(report: Report, task: Task) fails Refusal {
+  Report { task: name, waiting, started: start, finished, left } = report
+  has_end = finished is not none or left is not none
+  has_work = has_end or start is not none
+  if not waiting and not has_work { refuse(:bad_call, "the report on {name} says nothing") }
+  if waiting and has_work {
+    refuse(:bad_call, "{name} can't be waiting if it has started")
+  }
+
+  if finished is not none and left is not none {
+    refuse(:bad_call, "{name} can't have days left if it has finished")
+  }
+
+  if has_end and task.days == 0 {
+    refuse(:bad_call, "{name} is a milestone, so it has no days")
+  }
+
+  if left is some(days) and days < 1 { refuse(:bad_call, "{name} must have at least 1 day left") }
+}
+
+fn check_dates(report: Report, start: Date, today: Date) fails Refusal {
+  name = report.task
+  if start >= today {
+    refuse(:bad_call, "the start of {name}, {start}, isn't before {today}")
+  }
+
+  last = report.finished else return
+  if last >= today {
+    refuse(:bad_call, "the finish of {name}, {last}, isn't before {today}")
+  }
+
+  if last < start {
+    refuse(:bad_call, "{name} can't have finished before its start, {start}")
+  }
+}
+
+// The calendars of the plan on its new date. `first` is the date of day 0.
+type Calendar { problem: Problem, first: Date }
+
+fn Calendar.day(self, date: Date) -> Day { time.days_between(@first, date) }
+
+fn Calendar.is_open(self, id: TaskId, day: Day) -> Bool {
+  @problem.calendar_gap(@problem.tasks[id], day) is none
+}
+
+fn Calendar.count_open(self, id: TaskId, from: Day, until: Day) -> Size {
+  var count = 0
+  for day in from..until {
+    if @is_open(id, day) { count += 1 }
+  }
+
+  count
+}
+
+fn Calendar.check_open(self, id: TaskId, name: Name, date: Date) fails Refusal {
+  if not @is_open(id, @day(date)) { refuse(:bad_plan, "{date} isn't a working day of {name}") }
+}
+
+// A task keeps its days before the saved date. From there, or from its start if it had been
+// waiting, it follows the calendar.
+fn Calendar.as_reported(
+  self,
+  id: TaskId,
+  was: Task,
+  report: Report,
+  start: Date,
+  saved_today: Date,
+) -> Task fails Refusal {
+  kept = spans_before(was.work else [], saved_today)
+  from = if was.started is none { start } else { saved_today }
+  if report.finished is some(last) and kept.last()?.through != last {
+    if kept.any(span => span.through > last) { refuse_past(was.name, saved_today) }
+    @check_open(id, was.name, last)
+    if last < from { refuse_past(was.name, saved_today) }
+  }
+
+  @check_open(id, was.name, start)
+  worked = kept.sum(span => time.days_between(span.from, span.through) + 1)
+  total = match (report.finished, report.left) {
+    (some(last), _) => worked + @count_open(id, @day(from), @day(last) + 1)
+    (none, some(left)) => left.checked_add(worked + @count_open(id, @day(from), @problem.today))
+      else refuse_length(was.name)
+    (none, none) => Int(was.days)
+  }
+
+  days = WorkingDays.of(total) else refuse_length(was.name)
+  rest = @problem.open_days(@problem.tasks[id], @day(from), days - worked)
+    else refuse(:no_room, "the calendar has too few days to finish {was.name}")
+  Task { ..was, days, started: start, work: kept + spans_of(@first, rest) }
+}
+
+fn refuse_past(name: Name, saved_today: Date) -> never fails Refusal {
+  refuse(:started, "{name} has started, so its days before {saved_today} can't change")
+}
+
+fn refuse_length(name: Name) -> never fails Refusal {
+  refuse(:bad_call, "{name} would take more days than a task can")
+}
