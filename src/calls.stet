@@ -11,12 +11,13 @@ import ./report { Summary, TaskDates }
 import ./scenario { Scenario }
 import ./session { Job, Loaded, Session, Trial }
 import ./state { Revision }
+import ./update
 
 // Says which schedule a reply is about, since a trial may have improved since its last event.
 data Version { revision: Revision, step: Size? = none }
 
 data Stopped is Json { was_running: Bool }
-data Receipt is Json { revision: Revision, summary: Flat<Summary> }
+data Receipt is Json { revision: Revision, summary: Flat<Summary>, held: List<Name>? = none }
 data FullSchedule is Json { version: Flat<Version>, summary: Flat<Summary>, tasks: List<TaskDates> }
 data Trace is Json { version: Flat<Version>, explanation: Flat<Explanation> }
 data Plans is Json { plans: List<state.Listing> }
@@ -82,9 +83,21 @@ fn adopt(id: CallId) -> Receipt {
 fn advance(call: protocol.Advance) -> Receipt {
   claim before state.save(name, replaces, _) { name == call.name and replaces == call.revision }
 
+  // What's saved is the update that was asked for.
+  claim before state.save(_, _, later) {
+    last load(_) returned loaded
+      and loaded.revision == call.revision
+      and later.plan.today == call.today
+      and update.keeps_unreported(loaded.scenario.plan, later.plan, call.progress else [])
+  }
+
   Loaded { revision, scenario: saved } = load(call.name)
   if revision != call.revision { refuse(:conflict, "{call.name} is at revision {revision}") }
-  save(call.name, revision, jobs.compute(() => saved.advanced(call.today)))
+  later = jobs.compute(() => update.advance(saved, call.today, call.progress))
+  receipt = save(call.name, revision, later.scenario)
+  if call.progress is none { return receipt }
+  summary = Flat(report.comparison(later.scenario, saved, none))
+  Receipt { ..receipt, summary, held: later.held }
 }
 
 fn save(name: Name, replaces: Revision, scenario: Scenario) -> Receipt {

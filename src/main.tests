@@ -11,6 +11,7 @@ import ./audit { Audit, direct_from }
 import ./links { Explanation }
 import ./model
 import ./plan { Crew, Extra, Name, Plan, Program, Span }
+import ./progress { Report }
 import ./random_plans { days_after, some_changes, some_plan }
 import ./report { Summary, TaskDates }
 import ./samples { march, span, survey }
@@ -586,6 +587,112 @@ test "neither an upload nor a change can make started work longer" {
     expect code_of(send("a", replacement(2, json.encode(plan)))) == "started"
     expect code_of(send("a", trial(7, `{"kind": "duration", "task": "site", "days": 6}`)))
       == "started"
+  })
+}
+
+// A report on a task, in which a date is given as its day in March.
+fn on(task: Name, started: Int? = none, finished: Int? = none, left: Int? = none) -> Report {
+  Report { task, started: started.map(march), finished: finished.map(march), left }
+}
+
+const site_waits = Report { task: "site", waiting: true }
+
+fn report_on(day: Int, reports: List<Report>, revision: Int = 1) -> Text {
+  advance_to(day, revision).replace(capital, "{capital}, \"progress\": {json.encode(reports)}")
+}
+
+fn held(event: Str) -> List<Text> { json.decode<List<Text>>(json.parse(event).at("held").json()) }
+
+fn started_on(connection: Str = "a") -> List<Date?> {
+  downloaded_plan(connection).tasks.map(task => task.started)
+}
+
+test "an overrun holds what follows it, and can be corrected after a restart" {
+  with_server(() => {
+    save_first_week()
+    overrun = send("a", report_on(8, [on("site", left: 2)]))
+    expect work_in() == ([span(1, 5), span(8, 9)], [span(10, 12), span(15, 16)])
+    expect downloaded_plan("a").tasks[0].days == 7
+    expect goals(overrun) == [(march(10), 4, none), (march(17), 4, none), (march(10), 4, none)]
+    expect number(overrun, "cost") == 1_300 and held(overrun) == ["ready"]
+
+    power_loss()
+    start([])
+    finish = send("b", report_on(9, [on("site", finished: 8)], revision: 2))
+    expect downloaded_plan("b").tasks[0].days == 6
+    expect goals(finish) == [(march(9), -1, none), (march(16), -1, none), (march(9), -1, none)]
+    expect held(finish) == []
+  })
+}
+
+test "an unreported task is held if an overrun had its crew" {
+  with_server(() => {
+    save_first_week()
+    late = send("a", report_on(15, [on("site", finished: 9)]))
+    expect started_on() == [march(1), march(10), none] and held(late) == ["route"]
+    expect work_in().1 == [span(15, 19)] and shifts(late) == [4, 7]
+  })
+}
+
+test "a task that's reported to have started late isn't held" {
+  with_server(() => {
+    save_first_week()
+    late = send("a", report_on(15, [on("site", finished: 9), on("route", started: 10)]))
+    expect work_in().1 == [span(10, 12), span(15, 16)]
+    expect shifts(late) == [4, 4] and held(late) == []
+  })
+}
+
+test "an early finish brings waiting work forward" {
+  with_server(() => {
+    save_first_week()
+    early = send("a", report_on(4, [on("site", finished: 3)]))
+    expect downloaded_plan("a").tasks[0].days == 3 and started_on() == [march(1), none, none]
+    expect work_in().1 == [span(4, 5), span(8, 10)]
+    expect goals(early) == [(march(4), -2, none), (march(11), -2, none), (march(4), -2, none)]
+  })
+}
+
+test "an early finish that's reported late passes its milestone, but starts nothing sooner" {
+  with_server(() => {
+    save_first_week()
+    early = send("a", report_on(9, [on("site", finished: 3)]))
+    expect started_on() == [march(1), march(4), march(8)] and shifts(early) == [-2, 0]
+  })
+}
+
+test "an update that can't be right is refused, and saves nothing" {
+  (report, code, named) = each<(Report, Text, Text)>(
+    (site_waits, "started", "site"),
+    (on("site", started: 2), "started", "site"),
+    (on("site", finished: 2), "started", "site"),
+    (on("route", started: 5), "started", "surveyors"),
+    (on("site", left: 0), "bad_call", "site"),
+    (on("site", finished: 8), "bad_call", "site"),
+    (on("ready", left: 1), "bad_call", "ready"),
+    (on("route", left: 3), "bad_call", "route"),
+    (on("site", finished: 6), "bad_plan", "site"),
+    (on("ready", started: 5), "bad_plan", "ready"),
+    (on("bridge", left: 1), "missing", "bridge"),
+  )
+  with_server(() => {
+    save_first_week()
+    _ = send("a", advance_to(4))
+    before = saved_plan("a")
+    refused = send("a", report_on(8, [report], revision: 2))
+    expect code_of(refused) == code and refused.contains(named)
+    expect saved_plan("a") == before
+  })
+}
+
+test "an advance has shifts and held tasks only if it's given progress, and never goes back" {
+  with_server(() => {
+    save_first_week()
+    plain = send("a", advance_to(3))
+    expect is_done(plain) and not plain.contains("shift") and not plain.contains("held")
+    empty = send("a", report_on(4, [], revision: 2))
+    expect shifts(empty) == [0, 0] and held(empty) == []
+    expect code_of(send("a", report_on(3, [], revision: 3))) == "bad_call"
   })
 }
 

@@ -1,5 +1,5 @@
 // Runs the search for one plan, a short slice at a time, and keeps its best result as a Scenario.
-import ./board { NoRoom }
+import ./board { Board, NoRoom }
 import ./changes { Change }
 import ./closures
 import ./plan { Name, Plan }
@@ -7,7 +7,7 @@ import ./problem { Problem }
 import ./refusal { Refusal, refuse }
 import ./resolve { first_date, horizon, resolve, resolve_changed }
 import ./scenario { Scenario }
-import ./search { Search }
+import ./search { Search, order_of_work }
 import ./started
 
 // `step` counts the improvements on the first schedule. In a trial, that's the `direct` one, which
@@ -38,10 +38,23 @@ pub fn Planner.new(given: Frozen<Plan>, seed: u64 = 0, baseline: Scenario? = non
 }
 
 fn any_order(plan: Plan, problem: Problem, seed: u64, take like: List<Int>?) -> Search {
-  Search(problem, seed, like) catch NoRoom(no_room) {
-    name = plan.tasks[no_room.task].name
-    refuse(:no_room, "found no room for {name} within 30 years of {first_date(plan)}")
-  }
+  Search(problem, seed, like) catch NoRoom(no_room) { refuse_room(plan, no_room) }
+}
+
+// The plan in the order of work that `saved` has, with no search for another.
+pub fn in_saved_order(plan: Frozen<Plan>, saved: Scenario) -> Scenario fails Refusal {
+  claim if succeeds { scenario.only_lists_work(plan, result.plan) }
+
+  problem = Frozen.of(resolve(plan))
+  var board = Board(problem)
+  order = order_of_work(problem, starts_in(saved, plan))
+  dates = board.shift_earlier(order) catch NoRoom(no_room) { refuse_room(plan, no_room) }
+  scenario.checked(plan, problem, dates.starts)
+}
+
+fn refuse_room(plan: Plan, no_room: NoRoom) -> never fails Refusal {
+  name = plan.tasks[no_room.task].name
+  refuse(:no_room, "found no room for {name} within 30 years of {first_date(plan)}")
 }
 
 // The day on which each of the plan's tasks starts in another scenario. New tasks come last.

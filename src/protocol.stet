@@ -4,6 +4,7 @@ import json { Json }
 import time { Date }
 import ./changes { Change }
 import ./plan { Name, Plan }
+import ./progress { Report }
 import ./refusal { Refusal, refuse }
 import ./state { Revision }
 
@@ -34,7 +35,7 @@ pub data BeginTrial {
 
 pub data Stop { search: CallId }
 pub data Adopt { trial: CallId }
-pub data Advance { name: Name, revision: Revision, today: Date }
+pub data Advance { name: Name, revision: Revision, today: Date, progress: List<Report>? = none }
 pub data Download { name: Name }
 pub data Delete { name: Name, revision: Revision }
 

@@ -5,8 +5,8 @@ import ./plan { Name, Span }
 import ./scenario { Scenario }
 
 // `date` is the first morning on which all the work that leads to it is done.
-// In a trial, `shift` is how many days later that is than in the saved plan, and `direct` is its
-// shift in the trial's direct schedule.
+// In a trial or an advance with progress, `shift` is how many days later that is than in the saved
+// plan. In a trial, `direct` is its shift in the direct schedule.
 pub data Goal { name: Name, date: Date, shift: Int? = none, direct: Int? = none }
 
 pub data Summary is Json { cost: Int, programs: List<Goal>, milestones: List<Goal> }

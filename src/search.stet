@@ -45,12 +45,19 @@ pub fn Search.new(problem: Problem, seed: u64 = 0, take like: List<Int>? = none)
   Search { best: first, current: first, recent_costs: List.filled(memory_rounds, first.cost), rng }
 }
 
-// Begins with the tasks in the order of `starts`, and equal ones in the order of their ids. A rule
-// of thumb that does better is left for `improve` to find. Returns none if that order doesn't fit.
+// The tasks in the order of `starts`, and equal ones in the order of their ids.
+pub fn order_of_work(problem: Problem, starts: [Int]) -> List<TaskId> {
+  reorder(problem, problem.order, List.filled_by(starts.size, id => starts[id] * starts.size + id))
+}
+
+// Begins with that order. A rule of thumb that does better is left for `improve` to find. Returns
+// none if the order doesn't fit.
 pub fn Search.in_order(problem: Problem, seed: u64, starts: [Int]) -> Search? {
   var board = Board(problem)
-  best =
-    try guess(edit board, problem, List.filled_by(starts.size, id => starts[id] * starts.size + id))
+  best = attempt(edit board, problem, order_of_work(problem, starts)) catch NoRoom(_) {
+    return none
+  }
+
   current = best_guess(edit board, problem, best) else panic("one guess fits")
   recent_costs = List.filled(memory_rounds, current.cost)
   Search { best, current, recent_costs, rng: random.new(seed) }

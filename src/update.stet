@@ -1,0 +1,117 @@
+// Moves a saved plan on to a new date. `advance` and a trial both do that here, so they agree.
+import time { Date }
+import ./plan { Name, Plan }
+import ./planner
+import ./problem { Day, Problem, TaskId }
+import ./progress { Report }
+import ./refusal { Refusal, refuse }
+import ./scenario { Scenario }
+import ./search
+import ./started { is_same_work, keeps_past }
+
+// `held` has the unreported tasks that were to start before the new date and haven't. It's none if
+// no progress was given.
+pub data Advanced { scenario: Scenario, held: List<Name>? = none }
+
+pub fn advance(saved: Scenario, today: Date, reported: List<Report>?) -> Advanced fails Refusal {
+  claim if succeeds {
+    result.scenario.plan.today == today and today >= saved.plan.today
+  }
+
+  // **Started work.** Its past stays, and so does the rest unless there's a report on it.
+  claim if succeeds { keeps_past(saved.plan, result.scenario.plan) }
+  claim if succeeds {
+    keeps_unreported(saved.plan, result.scenario.plan, reported else [])
+  }
+
+  given = reported else return Advanced { scenario: saved.advanced(today) }
+  if today < saved.plan.today {
+    refuse(:bad_call, "the plan is already at {saved.plan.today}")
+  }
+
+  reports = progress.by_task(saved.plan, given)
+  var plan = progress.apply(saved, today, reports)
+  start_unreported(edit plan, saved, reports)
+
+  var held = List<Name>()
+  for id, start in saved.start_dates() {
+    task = plan.tasks[id]
+    if reports[id] is none and task.started is none and start < today { held.push(task.name) }
+  }
+
+  Advanced { scenario: planner.in_saved_order(Frozen.of(plan), saved), held }
+}
+
+// Like `started.keeps_work`, for just the tasks that have no report.
+pub spec fn keeps_unreported(before: Plan, after: Plan, reports: [Report]) -> Bool {
+  every task in before.tasks {
+    task.started is none
+      or reports.any(report => report.task == task.name)
+      or after.tasks.any(kept => is_same_work(task, kept, after))
+  }
+}
+
+// Starts the unreported tasks that could go ahead as scheduled, and passes the milestones that were
+// reached. The days here are those of `saved`.
+fn start_unreported(edit plan: Plan, saved: Scenario, reports: [Report?]) {
+  claim plan.today == (old plan).today and plan.tasks.size == (old plan).tasks.size
+  claim every id, task in (old plan).tasks {
+    task.started is none or identical(plan.tasks[id], task)
+  }
+
+  problem = saved.schedule.problem
+  bookings = saved.schedule.bookings
+  today: Day = time.days_between(saved.first, plan.today)
+  var underway = Underway(saved, plan)
+  for id in search.order_of_work(problem, bookings.map(booking => Int(booking.start))) {
+    if plan.tasks[id].started is not none or reports[id] is not none { continue }
+    task = problem.tasks[id]
+    ready = problem.ready_day(task, underway.ends)
+    (start, end) = if task.days == 0 {
+      (ready, ready)
+    } else {
+      (bookings[id].start, bookings[id].end)
+    }
+
+    if start < ready or start >= today or not underway.has_room(id, bookings[id].days) { continue }
+    underway.book(id, bookings[id].days, end)
+    plan.tasks[id].started = saved.date(start)
+    plan.tasks[id].work = saved.work(id)
+  }
+}
+
+// The crews that started work leaves free, and when each task ends. One that hasn't started is
+// given the new date, so that nothing can follow it before then.
+type Underway { problem: Frozen<Problem>, free: List<List<Int>>, ends: List<Day> }
+
+fn Underway.new(saved: Scenario, plan: Plan) -> Underway {
+  problem = saved.schedule.problem
+  ends = List<Day>.filled(plan.tasks.size, time.days_between(saved.first, plan.today))
+  var underway = Underway { problem, free: problem.on_duty, ends }
+  for id, task in plan.tasks {
+    var end = time.days_between(saved.first, task.started else continue), days = List<Day>()
+    for span in task.work else [] {
+      end = time.days_between(saved.first, span.through) + 1
+
+      // A report may have days that the saved schedule doesn't reach, and so can't want.
+      from = max(time.days_between(saved.first, span.from), problem.today)
+      for day in from..min(end, problem.horizon) { days.push(day) }
+    }
+
+    underway.book(id, days, max(end, problem.today))
+  }
+
+  underway
+}
+
+fn Underway.has_room(self, id: TaskId, days: [Day]) -> Bool {
+  @problem.tasks[id].needs.all(need => days.all(day => @free[need.crew][day] >= need.count))
+}
+
+fn Underway.book(edit self, id: TaskId, days: [Day], end: Day) {
+  for need in @problem.tasks[id].needs {
+    for day in days { @free[need.crew][day] -= need.count }
+  }
+
+  @ends[id] = end
+}
