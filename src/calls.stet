@@ -41,7 +41,7 @@ pub fn answer(id: CallId, line: [u8]) -> Text? fails Refusal {
       none
     }
     :trial(call) => {
-      purpose = session.Purpose.trial(load(call.name), call.changes)
+      purpose = session.Purpose.trial(load(call.name), call)
       begin(Job { id, name: call.name, effort: call.effort, purpose })
       none
     }

@@ -23,7 +23,7 @@ fn under_way(surveys: [List<Span>]) -> Scenario {
 fn after_loan(saved: Scenario, from: Int, through: Int?) -> List<Span> {
   extra = Flat(Extra { count: -1, from: march(from), through: through.map(march) })
   loan = Change.crews(MoreCrews { crew: "surveyors", extra })
-  Planner.for_trial(saved, [loan], 0).best.work(0)
+  Planner.for_trial(saved, saved.plan, [loan], 0).best.work(0)
 }
 
 test "a lost day is made up on the next working day after the task's end" {

@@ -5,17 +5,17 @@ import format { Flat }
 import json { Json }
 import tasks { Notify }
 import server/saved_state
-import ./changes { Change }
 import ./closures { only_makes_up }
-import ./plan { Plan }
+import ./plan { Name, Plan }
 import ./planner { Planner }
-import ./protocol
+import ./protocol { BeginTrial }
 import ./refusal { Refusal }
 import ./report { Summary }
 import ./scenario { Scenario, only_lists_work }
 import ./session { Job, Loaded, Session, Trial }
-import ./started { keeps_work }
+import ./started { keeps_past }
 import ./state { Revision, database }
+import ./update { Advanced, keeps_unreported }
 
 // Returns once it's canceled, which also ends the searches.
 pub fn run_all(changed: Notify) {
@@ -42,13 +42,19 @@ pub fn run_all(changed: Notify) {
 type Ending = rounds | seconds | stop
 
 data Progress is Json { step: Size, round: Size, summary: Flat<Summary> }
-data Outcome is Json { revision: Revision, ended_by: Ending, progress: Flat<Progress> }
+
+data Outcome is Json {
+  revision: Revision,
+  ended_by: Ending,
+  progress: Flat<Progress>,
+  held: List<Name>? = none,
+}
 
 // Returns the job's last event.
 fn run(job: Job, changed: Notify) -> Text {
   outcome = match job.purpose {
     :upload(plan, replaces) => upload(job, plan, replaces, changed)
-    :trial(loaded, to_try) => trial(job, loaded, to_try, changed)
+    :trial(loaded, call) => trial(job, loaded, call, changed)
   }
 
   protocol.done(job.id, outcome)
@@ -93,25 +99,42 @@ fn upload(job: Job, plan: Frozen<Plan>, replaces: Revision?, changed: Notify) ->
   Outcome { revision, ended_by, progress: Flat(progress(last)) }
 }
 
-fn trial(job: Job, loaded: Loaded, to_try: [Change], changed: Notify) -> Outcome {
+fn trial(job: Job, loaded: Loaded, call: BeginTrial, changed: Notify) -> Outcome {
   // **Trials.** A trial never touches the saved plans.
   claim never uses saved_state.Store
 
   // Each of its schedules keeps the started work, and remembers which revision it began from.
   claim before Session.keep_trial(_, kept) {
-    kept.revision == loaded.revision and keeps_work(loaded.scenario.plan, kept.scenario.plan)
+    kept.revision == loaded.revision
+      and keeps_past(loaded.scenario.plan, kept.scenario.plan)
+      and keeps_unreported(loaded.scenario.plan, kept.scenario.plan, call.progress else [])
   }
 
   Loaded { revision, scenario: baseline } = loaded
-  first = compute(() => Planner.for_trial(baseline, to_try, job.effort.seed))
-  prove keeps_work(baseline.plan, first.best.plan)
+  (first, held) = compute(() => begin_trial(baseline, call))
   (last, ended_by) = search(job, first, changed, planner => {
     step = planner.step
     Session.keep_trial(job.id, Trial { name: job.name, revision, step, scenario: planner.best })
     Session.post(protocol.improved(job.id, progress(planner, baseline)))
   })
 
-  Outcome { revision, ended_by, progress: Flat(progress(last, baseline)) }
+  Outcome { revision, ended_by, progress: Flat(progress(last, baseline)), held }
+}
+
+// Advances as the call asks, and then applies its changes. Also returns the tasks that were held.
+fn begin_trial(saved: Scenario, call: BeginTrial) -> (Planner, List<Name>?) fails Refusal {
+  claim if succeeds { keeps_past(saved.plan, result.0.best.plan) }
+  claim if succeeds {
+    keeps_unreported(saved.plan, result.0.best.plan, call.progress else [])
+  }
+
+  later = if call.today is none and call.progress is none {
+    Advanced { scenario: saved }
+  } else {
+    update.advance(saved, call.today else saved.plan.today, call.progress)
+  }
+
+  (Planner.for_trial(saved, later.scenario.plan, call.changes, call.effort.seed), later.held)
 }
 
 // Calls `announce` for the first schedule, and for each improvement on it.

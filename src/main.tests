@@ -696,6 +696,66 @@ test "an advance has shifts and held tasks only if it's given progress, and neve
   })
 }
 
+// Gives a trial the fields of an update.
+fn looking(line: Str, today: Date?, reports: List<Report>?) -> Text {
+  var fields = copy capital
+  if today is some(date) { fields.add(", \"today\": \"{date}\"") }
+  if reports is some(given) { fields.add(", \"progress\": {json.encode(given)}") }
+  line.replace(capital, fields)
+}
+
+test "a trial can look at an update with its changes, and adopting it saves both" {
+  with_server(() => {
+    save_first_week()
+    urgent = trial(7, `{"kind": "priority", "program": "road", "priority": 9}`, usual)
+    events = send_all("a", [looking(urgent, march(3), [site_waits])])
+    last = events[events.size - 1]
+    expect number(events[0], "cost") == 14_000
+    expect goals(events[0]) == [(march(10), 4, 4), (march(17), 4, 4), (march(10), 4, 4)]
+    expect figures(last) == (9_100, [(march(17), 11, 4), (march(10), -3, 4)]) and held(last) == []
+    expect send("a", list_plans).contains("2027-03-01")
+    expect is_done(send("a", adopt(7)))
+    expect send("a", list_plans).contains("2027-03-03") and started_on() == [none, none, none]
+  })
+}
+
+test "a trial can look at an overrun without moving the date" {
+  with_server(() => {
+    save_first_week()
+    _ = send("a", advance_to(3))
+    tried = send("a", looking(trial(7, "", usual), none, [on("site", left: 4)]))
+    expect work_in(`"trial": 7`).0 == [span(1, 5), span(8, 8)]
+    expect goals(tried) == [(march(9), 3, 3), (march(16), 3, 3), (march(9), 3, 3)]
+  })
+}
+
+test "a trial's changes meet the plan as it is on the trial's date" {
+  with_server(() => {
+    save_first_week()
+    expect code_of(send("a", looking(trial(7, site_permit), march(2), none))) == "started"
+    expect code_of(send("a", looking(trial(7, ""), days_after(march(1), -1), none))) == "bad_call"
+    tried = send("a", looking(lend_surveyor(`"through": "2027-03-04"`), march(4), none))
+    expect shifts(tried) == [3, 3] and not tried.contains("held")
+    expect work_in(`"trial": 7`).0 == [span(1, 3), span(5, 5), span(8, 8)]
+  })
+}
+
+test "an update that doesn't fit in the saved order has no room, in an advance or a trial" {
+  with_server(() => {
+    save_first_week()
+    _ = send("a", lend_surveyor(`"from": "2027-03-16"`))
+    _ = send("a", adopt(7))
+    overrun: List<Report> = [on("site", left: 2)]
+    lines = [
+      report_on(8, overrun, revision: 2),
+      looking(trial(7, "", no_search), march(8), overrun),
+    ]
+    for event in send_all("a", lines) {
+      expect code_of(event) == "no_room" and event.contains("route")
+    }
+  })
+}
+
 const list_plans = `{"id": 6, "call": "plans"}`
 
 test "an old file can't set a plan's date back" {

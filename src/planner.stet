@@ -64,12 +64,18 @@ fn starts_in(known: Scenario, plan: Plan) -> List<Int> {
   plan.tasks.map(task => starts.get(task.name) else horizon)
 }
 
-pub fn Planner.for_trial(baseline: Scenario, to_try: [Change], seed: u64) -> Planner fails Refusal {
-  // No change that can be tried moves started work, or alters what's left of it but by a closure.
-  claim if succeeds { started.keeps_work(baseline.plan, result.best.plan) }
+// Tries changes to `from`, which is the saved plan or that plan on a later day.
+pub fn Planner.for_trial(saved: Scenario, from: Plan, to_try: [Change], seed: u64) -> Planner
+    fails Refusal {
+  require from.lists_started_work()
 
-  (plan, problem) = resolve_changed(changes.apply(baseline.plan, to_try), baseline.plan)
-  saved_starts = starts_in(baseline, plan)
+  // No change that can be tried moves started work, or alters what's left of it but by a closure.
+  claim if succeeds {
+    started.keeps_work(from, result.best.plan) and result.best.plan.today == from.today
+  }
+
+  (plan, problem) = resolve_changed(changes.apply(from, to_try), from)
+  saved_starts = starts_in(saved, plan)
   in_order = Search.in_order(problem, seed, saved_starts)
   is_direct = in_order is not none
   search = in_order else any_order(plan, problem, seed, saved_starts)

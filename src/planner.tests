@@ -29,7 +29,7 @@ fn audit(plan: Plan, found: Scenario, baseline: Scenario? = none, direct: Scenar
 // Searches, and checks each schedule on the way.
 fn audited_search(plan: Plan, baseline: Scenario? = none, to_try: [Change] = []) -> Scenario {
   var planner = match baseline {
-    some(saved) => Planner.for_trial(saved, to_try, 0)
+    some(saved) => Planner.for_trial(saved, saved.plan, to_try, 0)
     none => Planner(Frozen.of(plan))
   }
 
@@ -69,7 +69,7 @@ fn upload_advance_and_try(seed: u64) -> refusal.Code? {
   changed = model.changed(later.plan, picked)
   expect changes.apply(later.plan, picked) == changed
   if model.changed_fault(changed) is some(code) {
-    expect Planner.for_trial(later, picked, 0) fails Refusal { code, .. }
+    expect Planner.for_trial(later, later.plan, picked, 0) fails Refusal { code, .. }
     return code
   }
 
@@ -117,13 +117,15 @@ test "a trial begins with the changed plan in the saved order, whatever its seed
   changed = model.made_up(model.changed(saved.plan, picked)) else return
   if model.fault(changed) is not none { return }
   expected = direct_from(changed, audit_of(saved.plan, saved)) else return
-  expect report.task_dates(Planner.for_trial(saved, picked, trial_seed).best) == expected.dates
+  expect report.task_dates(Planner.for_trial(saved, saved.plan, picked, trial_seed).best)
+    == expected.dates
 }
 
 test "a trial with no changes begins with every task where it was" (seed: u64) {
   var rng = random.new(seed)
   saved = some_saved(edit rng)
-  expect report.task_dates(Planner.for_trial(saved, [], seed).best) == report.task_dates(saved)
+  expect report.task_dates(Planner.for_trial(saved, saved.plan, [], seed).best)
+    == report.task_dates(saved)
 }
 
 test "of tasks that started together, the first listed gets the crew, whatever waits for what" {
@@ -134,7 +136,7 @@ test "of tasks that started together, the first listed gets the crew, whatever w
   crews = [Crew { name: "surveyors", count: 3 }]
   saved = drafted(Plan { today: march(1), crews, programs: [Program { name: "p" }], tasks })
   fewer = json.decode<Change>(`{"kind": "crews", "crew": "surveyors", "count": -2}`)
-  dates = report.task_dates(Planner.for_trial(saved, [fewer], 0).best)
+  dates = report.task_dates(Planner.for_trial(saved, saved.plan, [fewer], 0).best)
   expect dates.filter(row => not row.work.is_empty()).map(row => row.start)
     == [march(1), march(2), march(3)]
 }

@@ -29,6 +29,8 @@ pub data Upload {
 
 pub data BeginTrial {
   name: Name,
+  today: Date? = none,
+  progress: List<Report>? = none,
   changes: List<Change> where it.size <= 1_000,
   effort: Effort = Effort {},
 }

@@ -4,9 +4,8 @@
 must only panic explicitly
 
 import tasks { Notify }
-import ./changes { Change }
 import ./plan { Name, Plan }
-import ./protocol { CallId, Effort }
+import ./protocol { BeginTrial, CallId, Effort }
 import ./scenario { Scenario }
 import ./state { Revision }
 
@@ -18,7 +17,7 @@ pub data Job { id: CallId, name: Name, effort: Effort, purpose: Purpose }
 
 pub type Purpose =
   | upload(plan: Frozen<Plan>, replaces: Revision?)
-  | trial(baseline: Loaded, changes: List<Change>)
+  | trial(baseline: Loaded, call: BeginTrial)
 
 // A saved plan, with its schedule rebuilt.
 pub data Loaded { revision: Revision, scenario: Scenario }
