@@ -11,7 +11,7 @@ pub data Audit { plan: Plan, dates: List<TaskDates> }
 
 fn Audit.task(self, name: Name) -> Task { model.task_named(@plan, name) }
 
-fn Audit.row(self, name: Name) -> TaskDates {
+pub fn Audit.row(self, name: Name) -> TaskDates {
   @dates.first_where(row => row.name == name) else panic("the task has no dates")
 }
 

@@ -40,7 +40,7 @@ pub fn on_duty(plan: Plan, name: Name, date: Date) -> Int {
   max(crew.count + extras.sum(extra => extra.count), 0)
 }
 
-fn has_crews(plan: Plan, task: Task, date: Date) -> Bool {
+pub fn has_crews(plan: Plan, task: Task, date: Date) -> Bool {
   task.crews.all((crew, count) => count <= on_duty(plan, crew, date))
 }
 

@@ -5,6 +5,8 @@ import random { Rng }
 import time { Date }
 import ./changes { Change, MoreCrews, NewDuration, NewPermit, NewPriority }
 import ./plan { Crew, Extra, Name, Plan, Program, Span, Task, Weekday }
+import ./progress { Report }
+import ./report { TaskDates }
 
 pub fn days_after(date: Date, days: Int) -> Date {
   date.plus_days(days) else panic("it's between the years 0 and 9999")
@@ -123,5 +125,42 @@ pub fn some_changes(edit rng: Rng, plan: Plan) -> List<Change> {
     }
   }
 
+  picked
+}
+
+// Reports on a few tasks, mostly those that were to be at work in the days up to `today`. Their
+// fields go together, but their dates may be impossible.
+pub fn some_reports(edit rng: Rng, plan: Plan, rows: [TaskDates], today: Date) -> List<Report> {
+  var picked = List<Report>()
+  for id, task in plan.tasks {
+    row = rows[id]
+    last = row.work.last()?.through else row.start
+    is_current = row.start < today and last >= plan.today
+    is_awaited = plan.tasks.any(other => other.after.has(task.name))
+    if not rng.chance(if not is_current { 0.01 } else if is_awaited { 0.5 } else { 0.15 }) {
+      continue
+    }
+
+    var report = Report { task: task.name }
+    if rng.chance(if task.started is none { 0.3 } else { 0.03 }) {
+      picked.push(Report { ..report, waiting: true })
+      continue
+    }
+
+    if task.days > 0 and rng.chance(0.5) {
+      report.left = rng.between(1, 6)
+    } else if task.days > 0 and rng.chance(0.7) {
+      report.finished =
+        days_after(row.start, rng.below(max(time.days_between(row.start, today), 1)))
+    }
+
+    if (report.left is none and report.finished is none) or rng.chance(0.2) {
+      report.started = days_after(row.start, if rng.chance(0.5) { 0 } else { rng.between(-3, 3) })
+    }
+
+    picked.push(report)
+  }
+
+  rng.shuffle(edit picked)
   picked
 }
