@@ -12,9 +12,10 @@ import ./links { Explanation }
 import ./model
 import ./plan { Crew, Extra, Name, Plan, Program, Span }
 import ./progress { Report }
-import ./random_plans { days_after, some_changes, some_plan }
+import ./random_plans { days_after, some_changes, some_plan, some_reports }
 import ./report { Summary, TaskDates }
 import ./samples { march, span, survey }
+import ./update_model
 
 with scenarios
 
@@ -384,6 +385,7 @@ fn writes() -> List<Text> {
   [
     adopt(7),
     advance_first,
+    report_on(8, [on("school-survey", left: 2)]),
     delete_first,
     replacement(1, two_surveys.replace(`"days": 5`, `"days": 4`)),
   ]
@@ -406,7 +408,7 @@ fn outcome_of(write: Str) -> Text {
 
 test "of any two writes to one revision at once, just one is saved" {
   set_time_limit(120s)
-  lines = [writes()[each(0..4)], writes()[each(0..4)]]
+  lines = [writes()[each(0..5)], writes()[each(0..5)]]
   outcomes = lines.map(line => outcome_of(line))
   with_server(() => {
     _ = send("a", upload())
@@ -421,7 +423,7 @@ test "of any two writes to one revision at once, just one is saved" {
 
 test "whatever fails, each kind of write is saved whole or not at all, and a confirmed one is kept" {
   set_time_limit(120s)
-  write = writes()[each(0..4)]
+  write = writes()[each(0..5)]
   after = outcome_of(write)
   with_server(() => {
     _ = send("writer", upload())
@@ -975,6 +977,8 @@ type Action =
   | begin_trial(Client)
   | adopt_trial(Client)
   | advance(Client)
+  | enter_progress(Client)
+  | try_update(Client)
   | delete(Client)
   | look(Client)
   | lose_power
@@ -1086,19 +1090,32 @@ fn Office.upload_backdated(edit self, client: Client) {
   }
 }
 
-fn Office.begin_trial(edit self, client: Client) {
+fn Office.some_update(edit self, saved: Audit) -> (Date, List<Report>) {
+  today = days_after(saved.plan.today, @rng.below(8))
+  (today, some_reports(edit @rng, saved.plan, saved.dates, today))
+}
+
+fn Office.begin_trial(edit self, client: Client, with_update: Bool = false) {
   saved = @saved else return
   picked = some_changes(edit @rng, saved.audit.plan)
   rounds = if @rng.chance(0.3) { 0 } else { 5 }
   effort = "\{\"rounds\": {rounds}, \"seed\": {@rng.below(100)}}"
-  reply = @send(client, trial(7, picked.map(change => json.encode(change)).join(","), effort))
+  line = trial(7, picked.map(change => json.encode(change)).join(","), effort)
+  (today, reports) = @some_update(saved.audit)
+  reply = @send(client, if with_update { looking(line, today, reports) } else { line })
   @trials[Int(client)] = none
-  if model.bad_change(saved.audit.plan, picked) is some(code) {
+
+  var from = copy saved.audit.plan
+  if with_update {
+    from = (expect_update(reply, saved.audit, today, reports) else return).plan
+  }
+
+  if model.bad_change(from, picked) is some(code) {
     expect code_of(reply) == code.name
     return
   }
 
-  changed = model.changed(saved.audit.plan, picked)
+  changed = model.changed(from, picked)
   if model.changed_fault(changed) is some(code) {
     expect code_of(reply) == code.name
     return
@@ -1136,6 +1153,39 @@ fn Office.advance(edit self, client: Client) {
   }
 }
 
+// Returns the schedule that an update has to give, or none if it has to be refused, as it was.
+fn expect_update(reply: Str, saved: Audit, today: Date, reports: [Report]) -> Audit? {
+  match update_model.expected(saved, today, reports) {
+    :refused(codes) => {
+      expect codes.any(code => code.name == code_of(reply))
+      none
+    }
+    :accepted(schedule, names) => {
+      if is_done(reply) { expect held(reply) == names.map(name => Text(name)) }
+      schedule
+    }
+  }
+}
+
+// Looks at an update first, and then enters it.
+fn Office.enter_progress(edit self, client: Client) {
+  saved = @saved else return
+  (today, reports) = @some_update(saved.audit)
+  tried = @send(client, looking(trial(8, "", no_search), today, reports))
+  fields = "\"revision\": {saved.revision}, {capital}"
+  reply = @send(client, looking(call(4, "advance", fields), today, reports))
+  schedule = expect_update(reply, saved.audit, today, reports) else {
+    expect code_of(tried) == code_of(reply)
+    return
+  }
+
+  expect is_done(reply) and held(tried) == held(reply)
+  expect @audited(client, `"trial": 8`, schedule.plan) == schedule
+  schedule.check_summary(json.decode<Summary>(tried), saved.audit)
+  expect goals(reply).map(goal => (goal.0, goal.1)) == goals(tried).map(goal => (goal.0, goal.1))
+  @note_save(client, reply, schedule)
+}
+
 fn Office.act(edit self, action: Action) {
   match action {
     :replace(client) => @replace(client)
@@ -1144,6 +1194,8 @@ fn Office.act(edit self, action: Action) {
     :begin_trial(client) => @begin_trial(client)
     :adopt_trial(client) => @adopt_trial(client)
     :advance(client) => @advance(client)
+    :enter_progress(client) => @enter_progress(client)
+    :try_update(client) => @begin_trial(client, with_update: true)
     :look(client) => @seen[Int(client)] = @saved?.revision
     :delete(client) => {
       seen = @seen[Int(client)] else return
@@ -1191,8 +1243,16 @@ test "after any kind of save, the same plan can be uploaded again and costs no m
   set_time_limit(120s)
   with_server(() => {
     var office = Office { rng: random.new(seed), max_tasks: 30 }
-    actions: List<Action> = [:replace(:ann), :begin_trial(:ann), :adopt_trial(:ann), :advance(:ann)]
-    for action in actions.first_items(office.rng.between(1, 4)) { office.act(action) }
+    actions: List<Action> = [
+      :replace(:ann),
+      :begin_trial(:ann),
+      :adopt_trial(:ann),
+      :advance(:ann),
+      :enter_progress(:ann),
+      :try_update(:ann),
+      :adopt_trial(:ann),
+    ]
+    for action in actions.first_items(office.rng.between(1, actions.size)) { office.act(action) }
     office.upload_again(:bo)
   })
 }
