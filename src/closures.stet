@@ -52,9 +52,11 @@ pub fn make_up(edit plan: Plan, problem: Problem, first: Date, saved: Plan) fail
   proved require has_same_terms(problem, plan, first)
   claim if succeeds { only_makes_up(old plan, plan) }
 
+  ids = plan.task_ids()
   for was in saved.tasks {
-    id = position_of(was, plan) else continue
-    if plan.tasks[id].work.map(spans => joined(spans)) == was.work {
+    id = ids.get(was.name) else continue
+    if has_same_start_and_length(was, plan.tasks[id])
+        and plan.tasks[id].work.map(spans => joined(spans)) == was.work {
       plan.tasks[id].work = work_after_closures(plan, problem, first, id, was)
     }
   }
@@ -64,12 +66,18 @@ pub fn make_up(edit plan: Plan, problem: Problem, first: Date, saved: Plan) fail
 pub fn altered_task(saved: Plan, scenario: Scenario) -> Name? {
   claim if result is none { started.keeps_work(saved, scenario.plan) }
 
-  saved.tasks.first_where(was => was.started is not none and not is_kept(was, scenario))?.name
+  ids = scenario.plan.task_ids()
+  for was in saved.tasks {
+    if was.started is none { continue }
+    if ids.get(was.name) is not some(id) or not is_kept(was, scenario, id) { return was.name }
+  }
+
+  none
 }
 
-fn is_kept(was: Task, scenario: Scenario) -> Bool {
+fn is_kept(was: Task, scenario: Scenario, id: TaskId) -> Bool {
   plan = scenario.plan
-  id = position_of(was, plan) else return false
+  if not has_same_start_and_length(was, plan.tasks[id]) { return false }
   work = work_after_closures(plan, scenario.schedule.problem, scenario.first, id, was) catch _ {
     return false
   }
@@ -77,13 +85,8 @@ fn is_kept(was: Task, scenario: Scenario) -> Bool {
   plan.tasks[id].work == work
 }
 
-// Where a plan has this started task, with the same start and length. Comparing dates first is much
-// quicker than comparing names.
-fn position_of(was: Task, plan: Plan) -> TaskId? {
-  if was.started is none { return none }
-  plan.tasks.find_where(task => {
-    task.started == was.started and task.days == was.days and task.name == was.name
-  })
+fn has_same_start_and_length(was: Task, task: Task) -> Bool {
+  was.started is not none and task.started == was.started and task.days == was.days
 }
 
 // The work of the task at this position, which was saved as `was`.

@@ -75,3 +75,12 @@ pub Plan is Json
 pub fn Plan.lists_started_work(self) -> Bool {
   @tasks.all(task => task.started is none or task.work is not none)
 }
+
+// Each task's position in the list, by its name.
+pub fn Plan.task_ids(self) -> Map<Name, Size> {
+  claim every name, id in result { @tasks.get(id)?.name == name }
+
+  var ids = Map<Name, Size>()
+  for id, task in @tasks { ids[task.name] = id }
+  ids
+}

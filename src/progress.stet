@@ -27,8 +27,8 @@ pub fn by_task(plan: Plan, reports: [Report]) -> List<Report?> fails Refusal {
     }
   }
 
-  var ids = Map<Name, TaskId>(), found = List<Report?>.filled(plan.tasks.size, none)
-  for id, task in plan.tasks { ids[task.name] = id }
+  ids = plan.task_ids()
+  var found = List<Report?>.filled(plan.tasks.size, none)
   for report in reports {
     id = ids.get(report.task) else refuse(:missing, "there's no task named {report.task}")
     if found[id] is not none { refuse(:bad_call, "{report.task} is reported twice") }
