@@ -84,16 +84,18 @@ fn advance(call: protocol.Advance) -> Receipt {
   claim before state.save(name, replaces, _) { name == call.name and replaces == call.revision }
 
   // What's saved is the update that was asked for.
-  claim before state.save(_, _, later) {
+  claim before state.save(_, _, kept) {
     last load(_) returned loaded
       and loaded.revision == call.revision
-      and later.plan.today == call.today
-      and update.keeps_unreported(loaded.scenario.plan, later.plan, call.progress else [])
+      and kept.plan.today == call.today
+      and update.keeps_unreported(loaded.scenario.plan, kept.plan, call.progress else [])
   }
 
   Loaded { revision, scenario: saved } = load(call.name)
   if revision != call.revision { refuse(:conflict, "{call.name} is at revision {revision}") }
   later = jobs.compute(() => update.advance(saved, call.today, call.progress))
+  prove later.scenario.plan.today == call.today
+  prove update.keeps_unreported(saved.plan, later.scenario.plan, call.progress else [])
   receipt = save(call.name, revision, later.scenario)
   if call.progress is none { return receipt }
   summary = Flat(report.comparison(later.scenario, saved, none))

@@ -21,6 +21,7 @@ pub Change is Json { tag = :member("kind") }
 
 pub fn apply(take plan: Plan, changes: [Change]) -> Plan fails Refusal {
   claim if succeeds { has_started_tasks_of(result.tasks, (old plan).tasks) }
+  claim if succeeds { result.today == (old plan).today }
 
   // **The past.** Only a change that names an earlier `from` alters the crews of a day that's gone.
   claim if succeeds and not changes.any(change => reaches_back(change, (old plan).today)) {

@@ -3,9 +3,9 @@
 import time { Date }
 import ./calendar { on_duty }
 import ./dates { joined, spans_of }
-import ./meaning { has_same_terms }
-import ./plan { Name, Plan, Span, Task, covers }
-import ./problem { Day, Problem, TaskId }
+import ./meaning { day_of, has_same_terms, lists, lists_by_date }
+import ./plan { Name, Plan, Span, Task, covers, same_days }
+import ./problem { Booking, Day, Problem, TaskId }
 import ./promises { needed }
 import ./refusal { Refusal, refuse }
 import ./scenario { Scenario }
@@ -26,7 +26,7 @@ pub spec fn follows_closures(plan: Plan, task: Task, was: [Span], now: [Span]) -
     and every day: Int {
       if covers(now, day) and not covers(was, day) {
         day >= plan.today.day_number()
-          and every span in was { span.through.day_number() < day }
+          and every had: Int { not covers(was, had) or had < day }
           and any lost: Int { covers(was, lost) and not covers(now, lost) }
       }
     }
@@ -40,10 +40,11 @@ pub spec fn only_makes_up(given: Plan, made_up: Plan) -> Bool {
 }
 
 spec fn is_made_up(plan: Plan, task: Task, kept: Task) -> Bool {
-  identical(kept, Task { ..task, work: kept.work })
-    and if task.work is some(was) {
-      kept.work is some(now) and follows_closures(plan, task, was, now)
-    }
+  identical(kept, Task { ..task, work: kept.work }) and keeps_or_makes_up(plan, task, kept.work)
+}
+
+spec fn keeps_or_makes_up(plan: Plan, task: Task, work: List<Span>?) -> Bool {
+  if task.work is some(was) { work is some(now) and follows_closures(plan, task, was, now) }
 }
 
 // Each task that lists the days that it had in `saved` gets those that the plan's calendars leave
@@ -52,14 +53,42 @@ pub fn make_up(edit plan: Plan, problem: Problem, first: Date, saved: Plan) fail
   proved require has_same_terms(problem, plan, first)
   claim if succeeds { only_makes_up(old plan, plan) }
 
-  ids = plan.task_ids()
-  for was in saved.tasks {
-    id = ids.get(was.name) else continue
-    if has_same_start_and_length(was, plan.tasks[id])
-        and plan.tasks[id].work.map(spans => joined(spans)) == was.work {
-      plan.tasks[id].work = work_after_closures(plan, problem, first, id, was)
+  ids = saved.task_ids()
+  var work = List<List<Span>?>()
+  for id, task in plan.tasks {
+    invariant work.size == id
+    invariant every done in 0..id { keeps_or_makes_up(plan, plan.tasks[done], work[done]) }
+
+    if ids.get(task.name) is some(at) and lists_saved_days(task, saved.tasks[at]) {
+      spans = work_after_closures(plan, problem, first, id, saved.tasks[at])
+      prove keeps_or_makes_up(plan, task, spans)
+      work.push(spans)
+    } else {
+      prove keeps_or_makes_up(plan, task, task.work)
+      work.push(task.work)
     }
   }
+
+  for id, spans in work {
+    invariant identical(plan, Plan { ..old plan, tasks: plan.tasks })
+      and plan.tasks.size == work.size
+    invariant every each, task in (old plan).tasks {
+      identical(plan.tasks[each], Task {
+        ..task,
+        work: if each < id { work[each] } else { task.work },
+      })
+    }
+
+    plan.tasks[id].work = spans
+  }
+}
+
+fn lists_saved_days(task: Task, was: Task) -> Bool {
+  claim if result {
+    task.work is some(given) and was.work is some(had) and same_days(given, had)
+  }
+
+  has_same_start_and_length(was, task) and task.work is some(spans) and was.work == joined(spans)
 }
 
 // Returns a task that had started in `saved`, and whose days aren't just what closures leave it.
@@ -67,7 +96,12 @@ pub fn altered_task(saved: Plan, scenario: Scenario) -> Name? {
   claim if result is none { started.keeps_work(saved, scenario.plan) }
 
   ids = scenario.plan.task_ids()
-  for was in saved.tasks {
+  for at, was in saved.tasks {
+    invariant every task in saved.tasks[..at] {
+      task.started is none
+        or scenario.plan.tasks.any(kept => started.is_same_work(task, kept, scenario.plan))
+    }
+
     if was.started is none { continue }
     if ids.get(was.name) is not some(id) or not is_kept(was, scenario, id) { return was.name }
   }
@@ -76,6 +110,11 @@ pub fn altered_task(saved: Plan, scenario: Scenario) -> Name? {
 }
 
 fn is_kept(was: Task, scenario: Scenario, id: TaskId) -> Bool {
+  proved require scenario.plan.tasks.get(id)?.name == was.name
+  claim if result {
+    started.is_same_work(was, scenario.plan.tasks[id], scenario.plan)
+  }
+
   plan = scenario.plan
   if not has_same_start_and_length(was, plan.tasks[id]) { return false }
   work = work_after_closures(plan, scenario.schedule.problem, scenario.first, id, was) catch _ {
@@ -97,6 +136,15 @@ fn work_after_closures(
   id: TaskId,
   was: Task,
 ) -> List<Span>? fails Refusal {
+  proved require has_same_terms(problem, plan, first) and id < plan.tasks.size
+  proved require was.started is not none
+  claim if succeeds {
+    match was.work {
+      some(had) => result is some(now) and follows_closures(plan, plan.tasks[id], had, now)
+      none => result is none
+    }
+  }
+
   spans = try was.work
   if spans.all(span => span.through < plan.today) { return spans }
   start = time.days_between(first, try was.started)
@@ -112,7 +160,62 @@ fn work_after_closures(
 
   added = problem.open_days(task, booking.end, lost.size)
     else refuse(:no_room, "the calendar has too few days to finish {was.name}")
-  spans_of(first, booking.days.filter(day => problem.calendar_gap(task, day) is none) + added)
+  days = booking.days.filter(day => problem.calendar_gap(task, day) is none) + added
+  now = spans_of(first, days)
+  prove every day in lost { day >= first_lost }
+  prove every day in booking.days { problem.is_open(task, day) == not lost.has(day) }
+  prove every day in booking.days { days.has(day) == not lost.has(day) }
+  prove every day in days { booking.days.has(day) or day >= booking.end }
+  prove every day in lost { day < problem.horizon and not problem.is_open(task, day) }
+  prove every day in lost { is_closed(plan, plan.tasks[id], first.day_number() + day) }
+  prove booking.days.has(first_lost) and not days.has(first_lost)
+  proof follows_closures_by_date(plan, plan.tasks[id], first, spans, booking, now, days, first_lost)
+  now
+}
+
+// What holds of a problem's days holds of the dates that list them.
+proof fn follows_closures_by_date(
+  plan: Plan,
+  task: Task,
+  first: Date,
+  was: [Span],
+  booking: Booking,
+  now: [Span],
+  days: [Day],
+  lost: Day,
+) {
+  require lists(was, booking.days, first), lists(now, days, first)
+  require booking.days.has(lost), not days.has(lost), lost >= day_of(first, plan.today)
+  require every day in booking.days {
+    days.has(day) or (day >= lost and is_closed(plan, task, first.day_number() + day))
+  }
+
+  require every day in days { booking.days.has(day) or day >= booking.end }
+  claim follows_closures(plan, task, was, now)
+
+  origin = first.day_number()
+  prove every day: Int {
+    covers(was, day) == booking.days.any(each => each == day - origin)
+  } by {
+    lists_by_date(was, booking.days, first, day)
+  }
+
+  prove every day: Int { covers(now, day) == days.any(each => each == day - origin) } by {
+    lists_by_date(now, days, first, day)
+  }
+
+  prove covers(was, origin + lost) and not covers(now, origin + lost) by {
+    lists_by_date(was, booking.days, first, origin + lost)
+    lists_by_date(now, days, first, origin + lost)
+  }
+
+  prove every day: Int {
+    if covers(was, day) { day < origin + booking.end }
+  }
+
+  prove every day: Int {
+    if covers(now, day) and not covers(was, day) { day >= origin + booking.end }
+  }
 }
 
 fn lacks_crews(plan: Plan, problem: Problem, task: Task, day: Day) -> Bool {

@@ -13,9 +13,9 @@ import ./refusal { Refusal }
 import ./report { Summary }
 import ./scenario { Scenario, only_lists_work }
 import ./session { Job, Loaded, Session, Trial }
-import ./started { keeps_past }
+import ./started { is_same_work, keeps_past }
 import ./state { Revision, database }
-import ./update { Advanced, keeps_unreported }
+import ./update { Advanced, is_reported }
 
 // Returns once it's canceled, which also ends the searches.
 pub fn run_all(changed: Notify) {
@@ -106,12 +106,12 @@ fn trial(job: Job, loaded: Loaded, call: BeginTrial, changed: Notify) -> Outcome
   // Each of its schedules keeps the started work, and remembers which revision it began from.
   claim before Session.keep_trial(_, kept) {
     kept.revision == loaded.revision
-      and keeps_past(loaded.scenario.plan, kept.scenario.plan)
-      and keeps_unreported(loaded.scenario.plan, kept.scenario.plan, call.progress else [])
+      and keeps_started_work(loaded.scenario.plan, kept.scenario.plan, call)
   }
 
   Loaded { revision, scenario: baseline } = loaded
   (first, held) = compute(() => begin_trial(baseline, call))
+  prove keeps_started_work(baseline.plan, first.best.plan, call)
   (last, ended_by) = search(job, first, changed, planner => {
     step = planner.step
     Session.keep_trial(job.id, Trial { name: job.name, revision, step, scenario: planner.best })
@@ -121,12 +121,20 @@ fn trial(job: Job, loaded: Loaded, call: BeginTrial, changed: Notify) -> Outcome
   Outcome { revision, ended_by, progress: Flat(progress(last, baseline)), held }
 }
 
+// Started work has the same past. The rest of it differs only by closures, unless it's reported on.
+spec fn keeps_started_work(saved: Plan, tried: Plan, call: BeginTrial) -> Bool {
+  keeps_past(saved, tried)
+    and tried.tasks.size == saved.tasks.size
+    and every id, task in saved.tasks {
+      task.started is none
+        or is_reported(task, call.progress else [])
+        or is_same_work(task, tried.tasks[id], tried)
+    }
+}
+
 // Advances as the call asks, and then applies its changes. Also returns the tasks that were held.
 fn begin_trial(saved: Scenario, call: BeginTrial) -> (Planner, List<Name>?) fails Refusal {
-  claim if succeeds { keeps_past(saved.plan, result.0.best.plan) }
-  claim if succeeds {
-    keeps_unreported(saved.plan, result.0.best.plan, call.progress else [])
-  }
+  claim if succeeds { keeps_started_work(saved.plan, result.0.best.plan, call) }
 
   later = if call.today is none and call.progress is none {
     Advanced { scenario: saved }
@@ -134,7 +142,20 @@ fn begin_trial(saved: Scenario, call: BeginTrial) -> (Planner, List<Name>?) fail
     update.advance(saved, call.today else saved.plan.today, call.progress)
   }
 
-  (Planner.for_trial(saved, later.scenario.plan, call.changes, call.effort.seed), later.held)
+  prove later.scenario.plan.today >= saved.plan.today
+  prove update.keeps_unreported(saved.plan, later.scenario.plan, call.progress else [])
+  first = Planner.for_trial(saved, later.scenario.plan, call.changes, call.effort.seed)
+  prove every id, task in saved.plan.tasks {
+    task.started is none or started.has_same_past(task, first.best.plan.tasks[id], saved.plan.today)
+  }
+
+  prove every id, task in saved.plan.tasks {
+    task.started is none
+      or is_reported(task, call.progress else [])
+      or is_same_work(task, first.best.plan.tasks[id], first.best.plan)
+  }
+
+  (first, later.held)
 }
 
 // Calls `announce` for the first schedule, and for each improvement on it.

@@ -2,7 +2,8 @@
 import json { Json }
 import time { Date }
 import ./dates { spans_before, spans_of }
-import ./plan { Name, Plan, Task, WorkingDays }
+import ./meaning
+import ./plan { Name, Plan, Task, covers, WorkingDays }
 import ./problem { Day, Problem, TaskId }
 import ./refusal { Refusal, refuse }
 import ./resolve { first_date, horizon, max_working_days }
@@ -60,6 +61,15 @@ pub fn apply(saved: Scenario, today: Date, reports: [Report?]) -> Plan fails Ref
   // The starts come first, since the calendars have to reach back to the earliest.
   var plan = Plan { ..saved.plan.value, today }
   for id, report in reports {
+    invariant plan.today == today and plan.tasks.size == reports.size
+    invariant every each, was in saved.plan.tasks {
+      if reports[each] is none {
+        identical(plan.tasks[each], was)
+      } else {
+        was.started is none or (plan.tasks[each].started == was.started)
+      }
+    }
+
     if report is some(given) { plan.tasks[id].started = real_start(given, saved, id, today) }
   }
 
@@ -70,6 +80,16 @@ pub fn apply(saved: Scenario, today: Date, reports: [Report?]) -> Plan fails Ref
   }
 
   for id, report in reports {
+    invariant plan.today == today and plan.tasks.size == reports.size
+    invariant every each, was in saved.plan.tasks {
+      if reports[each] is none {
+        identical(plan.tasks[each], was)
+      } else if was.started is not none {
+        plan.tasks[each].started == was.started
+          and (each >= id or has_same_past(was, plan.tasks[each], saved.plan.today))
+      }
+    }
+
     given = report else continue
     start = plan.tasks[id].started else continue
     task = calendar.as_reported(id, saved.plan.tasks[id], given, start, saved.plan.today)
@@ -86,6 +106,8 @@ pub fn apply(saved: Scenario, today: Date, reports: [Report?]) -> Plan fails Ref
 
 // Returns none if the task is waiting.
 fn real_start(report: Report, saved: Scenario, id: TaskId, today: Date) -> Date? fails Refusal {
+  claim if succeeds and saved.plan.tasks[id].started is some(date) { result == date }
+
   was = saved.plan.tasks[id]
   check_fields(report, was)
   start: Date? = if report.waiting {
@@ -174,6 +196,11 @@ fn Calendar.as_reported(
   start: Date,
   saved_today: Date,
 ) -> Task fails Refusal {
+  claim if succeeds { result.started == start }
+  claim if succeeds and was.started == start and was.work is not none {
+    has_same_past(was, result, saved_today)
+  }
+
   kept = spans_before(was.work else [], saved_today)
   from = if was.started is none { start } else { saved_today }
   if report.finished is some(last) and kept.last()?.through != last {
@@ -194,7 +221,18 @@ fn Calendar.as_reported(
   days = WorkingDays.of(total) else refuse_length(was.name)
   rest = @problem.open_days(@problem.tasks[id], @day(from), days - worked)
     else refuse(:no_room, "the calendar has too few days to finish {was.name}")
-  Task { ..was, days, started: start, work: kept + spans_of(@first, rest) }
+  later = spans_of(@first, rest)
+  prove every day: Int {
+    if covers(later, day) { day >= from.day_number() }
+  } by {
+    meaning.lists_by_date(later, rest, @first, day)
+  }
+
+  prove every day: Int {
+    covers(kept + later, day) == (covers(kept, day) or covers(later, day))
+  }
+
+  Task { ..was, days, started: start, work: kept + later }
 }
 
 fn refuse_past(name: Name, saved_today: Date) -> never fails Refusal {

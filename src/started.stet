@@ -54,6 +54,9 @@ pub fn listed_booking(
   horizon: Day,
 ) -> Booking {
   claim if succeeds { lists(spans, result.days, first) }
+  claim if succeeds {
+    every day in result.days { day < horizon }
+  }
 
   var days = List<Day>(), end = start
   for span in spans {

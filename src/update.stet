@@ -1,13 +1,14 @@
 // Moves a saved plan on to a new date. `advance` and a trial both do that here, so they agree.
 import time { Date }
-import ./plan { Name, Plan }
+import ./plan { Name, Plan, Task, covers, same_days }
 import ./planner
 import ./problem { Day, Problem, TaskId }
 import ./progress { Report }
+import ./promises
 import ./refusal { Refusal, refuse }
 import ./scenario { Scenario }
 import ./search
-import ./started { is_same_work, keeps_past }
+import ./started { has_same_past }
 
 // `held` has the unreported tasks that were to start before the new date and haven't. It's none if
 // no progress was given.
@@ -19,12 +20,29 @@ pub fn advance(saved: Scenario, today: Date, reported: List<Report>?) -> Advance
   }
 
   // **Started work.** Its past stays, and so does the rest unless there's a report on it.
-  claim if succeeds { keeps_past(saved.plan, result.scenario.plan) }
   claim if succeeds {
     keeps_unreported(saved.plan, result.scenario.plan, reported else [])
   }
 
-  given = reported else return Advanced { scenario: saved.advanced(today) }
+  given = reported else {
+    later = saved.advanced(today)
+    prove every id, task in saved.plan.tasks {
+      task.started is none or has_same_days(task, later.plan.tasks[id])
+    } by {
+      prove if task.started is not none and task.work is some(spans) {
+        saved.is_work_of(id, spans) and task.started?.day_number() == saved.start(id)
+      } by {
+        prove every day: Int {
+          if task.work is some(spans) { covers(spans, day) == saved.works_on(id, day) }
+        } by {
+          promises.keeps_listed_work(saved, id, day)
+        }
+      }
+    }
+
+    return Advanced { scenario: later }
+  }
+
   if today < saved.plan.today {
     refuse(:bad_call, "the plan is already at {saved.plan.today}")
   }
@@ -42,13 +60,25 @@ pub fn advance(saved: Scenario, today: Date, reported: List<Report>?) -> Advance
   Advanced { scenario: planner.in_saved_order(Frozen.of(plan), saved), held }
 }
 
-// Like `started.keeps_work`, for just the tasks that have no report.
+// Each started task has the same past, and all the same days unless there's a report on it.
 pub spec fn keeps_unreported(before: Plan, after: Plan, reports: [Report]) -> Bool {
-  every task in before.tasks {
-    task.started is none
-      or reports.any(report => report.task == task.name)
-      or after.tasks.any(kept => is_same_work(task, kept, after))
+  after.tasks.size == before.tasks.size and every id, task in before.tasks {
+    if task.started is not none {
+      has_same_past(task, after.tasks[id], before.today)
+        and (is_reported(task, reports) or has_same_days(task, after.tasks[id]))
+    }
   }
+}
+
+pub spec fn is_reported(task: Task, reports: [Report]) -> Bool {
+  reports.any(report => report.task == task.name)
+}
+
+spec fn has_same_days(task: Task, kept: Task) -> Bool {
+  identical(kept, Task { ..task, work: kept.work })
+    and task.work is some(spans)
+    and kept.work is some(kept_spans)
+    and same_days(spans, kept_spans)
 }
 
 // Starts the unreported tasks that could go ahead as scheduled, and passes the milestones that were
