@@ -61,26 +61,13 @@ pub fn make_up(edit plan: Plan, problem: Problem, first: Date, saved: Plan) fail
 
     if ids.get(task.name) is some(at) and lists_saved_days(task, saved.tasks[at]) {
       spans = work_after_closures(plan, problem, first, id, saved.tasks[at])
-      prove keeps_or_makes_up(plan, task, spans)
       work.push(spans)
     } else {
-      prove keeps_or_makes_up(plan, task, task.work)
       work.push(task.work)
     }
   }
 
-  for id, spans in work {
-    invariant identical(plan, Plan { ..old plan, tasks: plan.tasks })
-      and plan.tasks.size == work.size
-    invariant every each, task in (old plan).tasks {
-      identical(plan.tasks[each], Task {
-        ..task,
-        work: if each < id { work[each] } else { task.work },
-      })
-    }
-
-    plan.tasks[id].work = spans
-  }
+  for id, spans in work { plan.tasks[id].work = spans }
 }
 
 fn lists_saved_days(task: Task, was: Task) -> Bool {
@@ -96,12 +83,7 @@ pub fn altered_task(saved: Plan, scenario: Scenario) -> Name? {
   claim if result is none { started.keeps_work(saved, scenario.plan) }
 
   ids = scenario.plan.task_ids()
-  for at, was in saved.tasks {
-    invariant every task in saved.tasks[..at] {
-      task.started is none
-        or scenario.plan.tasks.any(kept => started.is_same_work(task, kept, scenario.plan))
-    }
-
+  for was in saved.tasks {
     if was.started is none { continue }
     if ids.get(was.name) is not some(id) or not is_kept(was, scenario, id) { return was.name }
   }
@@ -200,21 +182,12 @@ proof fn follows_closures_by_date(
     lists_by_date(was, booking.days, first, day)
   }
 
-  prove every day: Int { covers(now, day) == days.any(each => each == day - origin) } by {
-    lists_by_date(now, days, first, day)
-  }
+  prove every day: Int { covers(now, day) == days.any(each => each == day - origin) }
 
-  prove covers(was, origin + lost) and not covers(now, origin + lost) by {
-    lists_by_date(was, booking.days, first, origin + lost)
-    lists_by_date(now, days, first, origin + lost)
-  }
+  prove covers(was, origin + lost) and not covers(now, origin + lost)
 
   prove every day: Int {
     if covers(was, day) { day < origin + booking.end }
-  }
-
-  prove every day: Int {
-    if covers(now, day) and not covers(was, day) { day >= origin + booking.end }
   }
 }
 

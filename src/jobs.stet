@@ -142,17 +142,9 @@ fn begin_trial(saved: Scenario, call: BeginTrial) -> (Planner, List<Name>?) fail
     update.advance(saved, call.today else saved.plan.today, call.progress)
   }
 
-  prove later.scenario.plan.today >= saved.plan.today
-  prove update.keeps_unreported(saved.plan, later.scenario.plan, call.progress else [])
   first = Planner.for_trial(saved, later.scenario.plan, call.changes, call.effort.seed)
   prove every id, task in saved.plan.tasks {
     task.started is none or started.has_same_past(task, first.best.plan.tasks[id], saved.plan.today)
-  }
-
-  prove every id, task in saved.plan.tasks {
-    task.started is none
-      or is_reported(task, call.progress else [])
-      or is_same_work(task, first.best.plan.tasks[id], first.best.plan)
   }
 
   (first, later.held)

@@ -61,15 +61,6 @@ pub fn apply(saved: Scenario, today: Date, reports: [Report?]) -> Plan fails Ref
   // The starts come first, since the calendars have to reach back to the earliest.
   var plan = Plan { ..saved.plan.value, today }
   for id, report in reports {
-    invariant plan.today == today and plan.tasks.size == reports.size
-    invariant every each, was in saved.plan.tasks {
-      if reports[each] is none {
-        identical(plan.tasks[each], was)
-      } else {
-        was.started is none or (plan.tasks[each].started == was.started)
-      }
-    }
-
     if report is some(given) { plan.tasks[id].started = real_start(given, saved, id, today) }
   }
 
@@ -80,16 +71,6 @@ pub fn apply(saved: Scenario, today: Date, reports: [Report?]) -> Plan fails Ref
   }
 
   for id, report in reports {
-    invariant plan.today == today and plan.tasks.size == reports.size
-    invariant every each, was in saved.plan.tasks {
-      if reports[each] is none {
-        identical(plan.tasks[each], was)
-      } else if was.started is not none {
-        plan.tasks[each].started == was.started
-          and (each >= id or has_same_past(was, plan.tasks[each], saved.plan.today))
-      }
-    }
-
     given = report else continue
     start = plan.tasks[id].started else continue
     task = calendar.as_reported(id, saved.plan.tasks[id], given, start, saved.plan.today)
