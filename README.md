@@ -1,6 +1,6 @@
 # Projects sharing scarce crews
 
-A scheduling server for a project office whose programs compete for the same crews. Upload tasks, prerequisites and crew calendars, and it builds a schedule and streams improvements to it. Try an extra crew, a late permit or a new priority, several at once, and adopt the one you like. Ask what holds a milestone back, and it traces the date through prerequisites, calendar gaps and busy crews.
+A scheduling server for a project office whose programs compete for the same crews. Upload tasks, prerequisites and crew calendars, and it builds a schedule and streams improvements to it. Try an extra crew, a late permit or a new priority, several at once, and adopt the one you like. Each week, enter what really happened. Ask what holds a milestone back, and it traces the date through prerequisites, calendar gaps and busy crews.
 
 ## Running it
 
@@ -28,6 +28,20 @@ To keep the second inspector:
 
     echo '{"id":5,"call":"adopt","trial":2}' >&3
 
+## A weekly update
+
+A week later, the bridge's survey has finished two days late, and the clinic's has three days to go where it should have had one. Everything else went to plan. Look at what that does first:
+
+    echo '{"id":6,"call":"trial","name":"capital","today":"2027-03-08","progress":[{"task":"bridge-survey","finished":"2027-03-05"},{"task":"clinic-survey","left":3}],"changes":[],"effort":{"rounds":0}}' >&3
+
+The school has a `shift` of 4 days, the clinic 0 and the bridge 1. `held` is `["bridge-piers"]`, which was to start on 4 March but had to wait for its survey. To save just that schedule, over the revision that the trial gave:
+
+    echo '{"id":7,"call":"advance","name":"capital","revision":2,"today":"2027-03-08","progress":[{"task":"bridge-survey","finished":"2027-03-05"},{"task":"clinic-survey","left":3}]}' >&3
+
+If both surveyors are then called away tomorrow, the clinic's survey makes that day up on 11 March. The school slips by 1 more day, and the bridge by 4:
+
+    echo '{"id":8,"call":"trial","name":"capital","changes":[{"kind":"crews","crew":"surveyors","count":-2,"from":"2027-03-09","through":"2027-03-09"}]}' >&3
+
 ## The protocol
 
 A call is one line of JSON over TCP, with an `id` of your choice and the `call`'s name. Each event that answers it is a line with that `id` and an `event`. A call ends with one `done`, or one `refused` that has a `code` and a `message` ([src/refusal.stet](src/refusal.stet) lists the codes). Fields marked ? are optional.
@@ -35,12 +49,12 @@ A call is one line of JSON over TCP, with an `id` of your choice and the `call`'
 | Call | Fields | What it does |
 |-|-|-|
 | `upload` | `name`, `plan`, `replaces`?, `effort`? | Searches for a schedule and saves the best. To replace a plan, give its revision in `replaces`. A `today` before the saved plan's is refused as `bad_call`. |
-| `trial` | `name`, `changes`, `effort`? | Searches with the changes, and saves nothing. |
+| `trial` | `name`, `today`?, `progress`?, `changes`, `effort`? | Searches with the changes, and saves nothing. With `today` or `progress`, it first advances as `advance` would. |
 | `stop` | `search` | Ends the upload or trial with that id, which keeps its best so far. |
-| `adopt` | `trial` | Saves a trial that has ended, unless the plan has been saved since it began. |
+| `adopt` | `trial` | Saves a trial that has ended, with its date and progress, unless the plan has been saved since it began. |
 | `schedule` | `name` or `trial` | Lists each task's `start` and its days of `work`. |
 | `explain` | `name` or `trial`, `task` | Traces a milestone or any other task backward. |
-| `advance` | `name`, `revision`, `today` | Moves the plan's date on. Work that was to start before then has started. |
+| `advance` | `name`, `revision`, `today`, `progress`? | Moves the plan's date on. Without `progress`, work that was to start before then has started. |
 | `plans` | | Lists the saved plans and their revisions. |
 | `download` | `name` | Returns a plan in the form that `upload` takes. |
 | `delete` | `name`, `revision` | Removes a plan. |
@@ -50,7 +64,7 @@ A call is one line of JSON over TCP, with an `id` of your choice and the `call`'
 **Closing.** If a client shuts down only its sending side, as `nc -N` does, each call that it has sent runs to its last event, and then the server closes the connection. Each call needs its newline. Once an event can't be delivered, the connection's searches are abandoned. So an upload whose client has gone may or may not be saved, and `plans` will show which. A shutdown of the server doesn't wait for searches.
 
 **Reading a trial.** A trial's first schedule is its *direct* schedule: the changed plan in the saved order of work. Waiting tasks get their crews in the order of their saved starts, or as the plan lists them where those are equal, each from the earliest day that keeps every rule. The search then looks for a better order. Each program and milestone has two figures, both in days later than the saved plan:
-- Read `direct` to learn what the changes do by themselves. It's the shift in the direct schedule, so it's the same in every event and for any `effort`, and 0 with no changes.
+- Read `direct` to learn what the changes do by themselves. It's the shift in the direct schedule, so it's the same in every event and for any `effort`, and 0 with no changes. In a trial with `progress`, it includes what the reports do.
 - Read `shift` to learn what you'd get by adopting this schedule. It includes whatever the search has reshuffled, which may have nothing to do with the changes.
 
 To explain or adopt the direct schedule itself, give `"effort": {"rounds": 0}`. If the saved order doesn't fit the changed plan, there's no `direct`, and the trial begins with another order.
@@ -61,6 +75,22 @@ To explain or adopt the direct schedule itself, give `"effort": {"rounds": 0}`. 
 - A task has a `name`, a `program`, its working `days`, the `crews`? that it needs by name, the tasks that it comes `after`?, and the date of its `permit`?. A task of 0 days is a milestone. One that's under way or done has the date that it `started`?, and may list its `work`? as spans.
 
 **Changes** have a `kind`: `crews` (`crew`, `count`, `from`?, `through`?), `permit` (`task`, `date`), `priority` (`program`, `priority`) or `duration` (`task`, `days`). A `crews` change with no `from` begins on the plan's `today`, and is saved with that date if it's adopted. If its `through` is before today, it's refused as `bad_call`.
+
+**Progress** is a list of reports. Each names a `task`, and has either `"waiting": true`, if it hasn't started, or some of these:
+- `started` is its real first day. Without it, the saved start is meant. It's the only one that a milestone can have.
+- `finished` is its real last day.
+- `left` is its working days still to go from the new `today`, at least 1. It can't go with `finished`.
+
+A reported task keeps its days before the saved `today`. From there, or from its start if it had been waiting, it works whenever the calendar has its crews, and its `days` becomes the new total. With `started` alone, the total stays. The unreported tasks are settled next, in the saved order of work:
+- Started work keeps its days.
+- A task that was to start before the new date starts on its saved days, if its prerequisites were done by then and its crews are free on all those days. Otherwise it's still waiting.
+- A milestone is passed on the day that it's reached (the saved `today` at the earliest), if that's before the new date.
+
+Waiting tasks then follow the saved order of work, and if that doesn't fit, it's `no_room`. The `done` gives each program and milestone its `shift`, and `held` lists the unreported tasks and milestones that were to start before the new date and haven't.
+
+A report is refused as `missing` if its task is unknown. It's `bad_call` if it's the task's second, says nothing, has fields that don't go together, or has a start or finish that isn't before the new `today`. It's `started` if it would undo or move a start, or change a started task's days before the saved `today`, and `bad_plan` if its start or finish isn't a working day. Other impossible facts are refused as an upload of them would be.
+
+**Closures.** If a change or a replacement's calendar leaves a started task without its crews on one of its days from `today` on, it loses that day and makes it up at its end. The replacement may list the old days or the new. Nothing pauses for another task, so started tasks that fit alone but not together are refused as `started`. So is any other change to started work's days by an upload or a change.
 
 **Explanations** have `links`, from the task backward. Each has a sentence in `text`, and a `kind` of `prerequisite`, `calendar_gap` or `crew_shortage`. The `origin` says where the chain ends: at a `permit`, at work that has `started`, or `today`.
 
@@ -77,21 +107,27 @@ The search itself isn't proved. Every schedule is checked at run time before it'
 Also checked at run time: each improvement costs less than the one before. It's proved that a search announces no others.
 
 Proved, for calls that aren't refused:
-- **The plan.** The check uses just the plan's tasks, prerequisites, permits, needs and calendars. An upload saves the plan that it was given, with the days of its started work filled in.
+- **The plan.** The check uses just the plan's tasks, prerequisites, permits, needs and calendars. An upload saves the plan that it was given, with the days of its started work filled in, or in a replacement, made up after a closure.
 - **Dates.** `schedule` lists every task, with the start and the working days that were checked.
-- **Started work.** No trial moves it, and no save over a plan moves or drops it. A saved plan always lists its days. `advance` marks just the work that was to start before the new date as started, on the days that it had.
+- **Started work.** No trial, and no save over a plan, drops it or changes its start or its days before the saved `today`. A saved plan always lists its days.
+- **What's left of it.** `advance` changes a started task's days only if there's a report on it. Without one, a trial or a replacement keeps their number, takes away only days from `today` on that lack its crews, and adds only days after its old end.
+- **Advancing.** Without `progress`, it marks just the work that was to start before the new date as started, on the days that it had.
 - **Explanations.** Every link names a real prerequisite, calendar gap or crew shortage, by name and date. A prerequisite's date is the day after its last, a shortage names exactly the tasks that held the crews, and the origin's date is the plan's. The trace behind the links is one chain from the task that was asked about, and accounts for every idle day since the last thing that each task waited for.
 - **Trials.** A trial's search never touches the saved plans. `adopt` saves the trial's own schedule, and only over the revision that it began from. Applying a trial's changes leaves the number of crews on each day before today alone, unless one of them gives an earlier `from`.
 - **Saves.** A save or a delete goes ahead only if the plan is at the revision that it was given, and changes no other plan. No revision is used twice, and no save sets a plan's `today` back.
 
-The proofs take the store and the standard library at their word. The store's rules, on started work, dates and revisions, are also checked at every write.
+The proofs take the store and the standard library at their word. The store's rules, on started work's past, dates and revisions, are also checked at every write.
 
 Only tested:
 - That a sound plan is accepted and an unsound one gets the right refusal, that the search's schedules pass the check, and that every task has an explanation. On small problems the search is compared with trying every order.
 - That a plan whose crews leave is accepted if it has a schedule. This can fail when there's almost no time to spare.
 - That a downloaded plan can be uploaded again, and then costs no more.
 - That a search ends soon after its time is up.
-- What else each of a trial's changes does to the plan, that the trial schedules that plan, and that `advance` leaves the dates of waiting tasks alone.
+- What else each of a trial's changes does to the plan, that the trial schedules that plan, and that `advance` without `progress` leaves the dates of waiting tasks alone.
+- The days that a report gives its task, which unreported tasks start or are held, and how waiting tasks then follow.
+- That `advance` saves just the schedule that a trial shows with the same `today` and `progress`, no changes and `rounds` 0.
+- That a closure is accepted when it should be, and that lost days are made up on the first days possible.
+- The weekly update above.
 - That started work which an upload doesn't list is filled in from the calendar.
 - The formula for the cost, and the dates and shifts of programs and milestones.
 - That a trial begins with its direct schedule, and that `direct` comes from that whatever the effort.
@@ -99,6 +135,6 @@ Only tested:
 - The protocol and its JSON, that each call answers from the right plan or trial, and that trials don't affect each other.
 - That each call gets one last event after its client stops sending, and that its searches are abandoned if it has gone or the server shuts down.
 - That a saved plan comes back with the same schedule, that just one of two racing writes wins, and that a confirmed write survives a crash, a power failure or a full disk.
-- The largest plan, with 16 trials at once, on the built server.
+- The largest plan, with 16 trials at once, and with a report on every task, on the built server.
 
-Schedules, summaries, explanations and refusals are tested on generated plans, which have up to 40 tasks and 5 kinds of crew, and begin in any century. Separate code works out what to expect from the names and dates ([src/model.tests](src/model.tests), [src/audit.tests](src/audit.tests)).
+Schedules, updates, summaries, explanations and refusals are tested on generated plans, which have up to 40 tasks and 5 kinds of crew, and begin in any century. Separate code works out what to expect from the names and dates ([src/model.tests](src/model.tests), [src/update_model.tests](src/update_model.tests), [src/audit.tests](src/audit.tests)).

@@ -758,6 +758,30 @@ test "an update that doesn't fit in the saved order has no room, in an advance o
   })
 }
 
+const readme: [u8] = embed "../README.md"
+const ministry: [u8] = embed "../examples/ministry.json"
+
+test "README.md's calls run as shown" {
+  example = ministry.utf8_lossy().replace("\n", "")
+  lines = readme.utf8_lossy().lines().filter_map(line => {
+    quoted = try line.strip_prefix("    echo '")?.strip_suffix("' >&3")
+    quoted.replace(`'"$(tr -d '\n' < examples/ministry.json)"'`, example)
+  })
+
+  with_server(() => {
+    replies = lines.map(line => send("a", line))
+    expect replies.size == 8 and replies.all(is_done)
+    for reply in replies[5..7] {
+      expect shifts(reply) == [4, 0, 1] and held(reply) == ["bridge-piers"]
+    }
+
+    expect shifts(replies[7]) == [1, 0, 4]
+    shown = json.parse(send("a", call(9, "schedule", `"trial": 8`))).at("tasks").json()
+    clinic_survey = json.decode<List<TaskDates>>(shown)[4]
+    expect clinic_survey.work == [span(1, 5), span(8, 8), span(10, 11)]
+  })
+}
+
 const list_plans = `{"id": 6, "call": "plans"}`
 
 test "an old file can't set a plan's date back" {

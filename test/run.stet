@@ -7,6 +7,7 @@ import settings
 import streams
 import time { Date }
 import /src/plan { Crew, Extra, Name, Plan, Program, Span, Task, Weekday }
+import /src/progress { Report }
 
 fn day(n: Int) -> Date {
   Date { year: 2027, month: 3, day: 1 }.plus_days(n) else panic("too late")
@@ -156,6 +157,32 @@ fn explain_during_trials(edit client: Client, port: net.Port) {
   }
 }
 
+// Reports on every task of the largest plan, and then takes its crews away for a month.
+fn update_everything(edit client: Client) {
+  downloaded = client.call("download", `"name": "largest"`)
+  plan = json.decode<Plan>(downloaded.at("plan").json())
+  reports = plan.tasks.map(task => {
+    Report { task: task.name, waiting: task.started is none, started: task.started }
+  })
+
+  update = "\"name\": \"largest\", \"today\": \"2028-03-08\", \"progress\": {json.encode(reports)}"
+  _ = client.call("trial", update + `, "changes": [], "effort": {"rounds": 0}`)
+  tried = client.call("schedule", `"trial": 100`).at("tasks").json()
+  revision = downloaded.at("revision").int()
+  saved = client.call("advance", "{update}, \"revision\": {revision}").at("revision").int()
+  if client.call("schedule", `"name": "largest"`).at("tasks").json() != tried {
+    panic("the update wasn't saved as its trial showed it")
+  }
+
+  var closed = json.decode<Plan>(client.call("download", `"name": "largest"`).at("plan").json())
+  for edit crew in closed.crews {
+    crew.closed[499] = Span { from: day(380), through: day(410) }
+  }
+
+  fields = "\"replaces\": {saved}, \"plan\": {json.encode(closed)}"
+  _ = client.call("upload", `"name": "largest", "effort": {"rounds": 0}, ` + fields)
+}
+
 fn search_for_a_second(edit client: Client) {
   _ = client.upload("slow", slowest_rounds())
   began = Clock.monotonic()
@@ -221,6 +248,7 @@ fn main() {
     panic("the adopted schedule didn't survive a kill")
   }
 
+  update_everything(edit client)
   search_for_a_second(edit client)
   upload_a_download(edit client)
   wait_only_for_a_listener(edit client, port)
