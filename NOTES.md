@@ -1,8 +1,8 @@
 # Notes
 
 ## Open questions
-- **Should a trial's changes be able to rescue an update that's refused?** A trial advances first, just as `advance` would. So if the update alone is `no_room`, or its reports need more crews than there were, the trial is refused too, even if another order or its own extra crew would fit. For now, adopt the extra crew first, and then enter the update.
-- **Which `today` does a closure count from, when the same call moves the date on?** It counts from the new one, in a trial and in a replacement. So a closure between the two dates that touches started work is refused as `started`. For now, save the closure first, and then move the date.
+- **Should what came after a dropped task still wait for what came before it?** The ticket doesn't say, and none of its cases drops the middle of a chain. It does wait, because of rule 1: otherwise waiving a check would let a school be ready before its footings are poured. So a task's `after` takes on the dropped task's prerequisites. To cut that link too, upload an edited download.
+- **May a task that has started be dropped?** The ticket makes no exception, but that would break rule 3. So it's refused as `started`, even if the task is done or is a milestone that's been passed. To cut a task short, report it `finished`.
 
 ## Rules that must always hold
 1. No task starts before its prerequisites finish, or before its permit comes.
@@ -17,6 +17,8 @@
 10. A client that's still listening to a running server gets one last event for each call, unless it broke the protocol, or the server had no memory to read its line and so closed the connection.
 11. What's left of started work changes only by a report on it or by a day that its calendar loses, never by a search.
 12. `advance` saves exactly the schedule that a trial shows with the same `today` and `progress`, no changes and `rounds` 0.
+13. No schedule, explanation or download of a plan names a task that was dropped from it.
+14. Once a drop is adopted, the plan's download can be uploaded again.
 
 ## Other rules that a user would notice
 - A task works on each day that the calendar has all the crews it needs, and pauses on the others. It never pauses for another task. One that needs no crews, such as curing concrete, runs through weekends.
@@ -41,6 +43,9 @@
 - An upload that replaces a plan begins from the saved order of work, by the tasks' names. So the same plan is always accepted again, and never costs more.
 - A search that's stopped or out of time still finds its first schedule, and finishes the round that it's in. A stopped upload saves its best so far.
 - A milestone that a trial has made out of a task has neither `shift` nor `direct`.
+- A dropped task's permit goes with it, and holds nothing else back.
+- A drop is refused as `bad_plan` if passing on its prerequisites would give a task more than 1,000, or the plan more than 100,000, even if a later change would drop some of them.
+- A trial's own `today` and `progress` can start a task, which then can't be dropped. Report it as `waiting` to drop it.
 - A new search replaces the trial that had its id, even if it's refused. Using the id of a search that's still running closes the connection, and so does a line that isn't a JSON object with an id, one that takes over a minute to arrive, or an hour of silence.
 - If a client stops sending partway through a line, that part isn't a call and gets no event. The calls before it still run to their ends.
 - A call with a field that the server doesn't know is refused.
