@@ -90,7 +90,11 @@ Waiting tasks then follow the saved order of work, and if that doesn't fit, it's
 
 A report is refused as `missing` if its task is unknown. It's `bad_call` if it's the task's second, says nothing, has fields that don't go together, or has a start or finish that isn't before the new `today`. It's `started` if it would undo or move a start, or change a started task's days before the saved `today`, and `bad_plan` if its start or finish isn't a working day. Other impossible facts are refused as an upload of them would be.
 
-**Closures.** If a change or a replacement's calendar leaves a started task without its crews on one of its days from `today` on, it loses that day and makes it up at its end. The replacement may list the old days or the new. Nothing pauses for another task, so started tasks that fit alone but not together are refused as `started`. So is any other change to started work's days by an upload or a change.
+A trial advances before it applies its changes, so they can't rescue an update that's refused by itself. If an update needs an extra crew, save that crew first, and then enter the update.
+
+**Closures.** If a change or a replacement's calendar leaves a started task without its crews on one of its days from `today` on, it loses that day and makes it up at its end. The replacement may list the old days or the new. Nothing pauses for another task, so started tasks that fit alone but not together are refused as `started`. So is any other change to started work's days by an upload or a change, and a closure can't take a started task's first day.
+
+When a call also moves the date, a closure counts from the new `today`. So if started work lost a day between the two dates, save that closure first, and then enter the update.
 
 **Explanations** have `links`, from the task backward. Each has a sentence in `text`, and a `kind` of `prerequisite`, `calendar_gap` or `crew_shortage`. The `origin` says where the chain ends: at a `permit`, at work that has `started`, or `today`.
 

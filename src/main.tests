@@ -758,6 +758,32 @@ test "an update that doesn't fit in the saved order has no room, in an advance o
   })
 }
 
+test "an update that needs an extra crew is accepted once that crew has been saved" {
+  with_server(() => {
+    save_first_week()
+    both_at_work: List<Report> = [on("site", started: 1), on("route", started: 2)]
+    hire = `{"kind": "crews", "crew": "surveyors", "count": 1, "from": "2027-03-01"}`
+    expect code_of(send("a", looking(trial(7, hire), march(4), both_at_work))) == "started"
+    _ = send("a", trial(7, hire))
+    _ = send("a", adopt(7))
+    expect is_done(send("a", report_on(4, both_at_work, revision: 2)))
+    expect work_in() == ([span(1, 5)], [span(2, 5), span(8, 8)])
+  })
+}
+
+test "a closure before an update's date is accepted if it's saved first" {
+  with_server(() => {
+    save_first_week()
+    closure = lend_surveyor(`"from": "2027-03-03", "through": "2027-03-03"`)
+    _ = send("a", advance_to(2))
+    expect code_of(send("a", looking(closure, march(5), none))) == "started"
+    _ = send("a", closure)
+    _ = send("a", adopt(7))
+    expect is_done(send("a", advance_to(5, revision: 3)))
+    expect work_in().0 == [span(1, 2), span(4, 5), span(8, 8)]
+  })
+}
+
 const readme: [u8] = embed "../README.md"
 const ministry: [u8] = embed "../examples/ministry.json"
 
