@@ -74,7 +74,9 @@ To explain or adopt the direct schedule itself, give `"effort": {"rounds": 0}`. 
 - A program has a `name` and a `priority`? from 1 to 1,000. A higher one counts for more. The `cost` adds up each program's priority times the average wait for its milestones and its end, in hundredths of a day.
 - A task has a `name`, a `program`, its working `days`, the `crews`? that it needs by name, the tasks that it comes `after`?, and the date of its `permit`?. A task of 0 days is a milestone. One that's under way or done has the date that it `started`?, and may list its `work`? as spans.
 
-**Changes** have a `kind`: `crews` (`crew`, `count`, `from`?, `through`?), `permit` (`task`, `date`), `priority` (`program`, `priority`) or `duration` (`task`, `days`). A `crews` change with no `from` begins on the plan's `today`, and is saved with that date if it's adopted. If its `through` is before today, it's refused as `bad_call`.
+**Changes** have a `kind`: `crews` (`crew`, `count`, `from`?, `through`?), `permit` (`task`, `date`), `priority` (`program`, `priority`), `duration` (`task`, `days`) or `drop` (`task`). They apply in the order given. A `crews` change with no `from` begins on the plan's `today`, and is saved with that date if it's adopted. If its `through` is before today, it's refused as `bad_call`.
+
+A `drop` takes a task or a milestone out of the trial's plan, and frees its crews. Whatever came `after` it comes after its prerequisites instead, so the other work stays in order. It's in none of the trial's events, `held` included, and explaining it or naming it in a later change is `missing`. A program that loses its last task stays in the plan, with no date. A task that has started can't be dropped, and is refused as `started`.
 
 **Progress** is a list of reports. Each names a `task`, and has either `"waiting": true`, if it hasn't started, or some of these:
 - `started` is its real first day. Without it, the saved start is meant. It's the only one that a milestone can have.

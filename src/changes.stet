@@ -3,24 +3,30 @@ import format { Flat }
 import json { Json }
 import time { Date }
 import ./calendar { on_duty }
-import ./plan { Extra, Name, Plan, Priority, Task, WorkingDays, max_periods }
+import ./plan { Extra, Name, Plan, Priority, Task, WorkingDays, max_after, max_periods }
 import ./refusal { Refusal, refuse }
+import ./resolve { max_prerequisites }
 
 pub data MoreCrews { crew: Name, extra: Flat<Extra> }
 pub data NewPermit { task: Name, date: Date }
 pub data NewPriority { program: Name, priority: Priority }
 pub data NewDuration { task: Name, days: WorkingDays }
+pub data DroppedTask { task: Name }
 
 pub type Change =
   | crews(MoreCrews)
   | permit(NewPermit)
   | priority(NewPriority)
   | duration(NewDuration)
+  | drop(DroppedTask)
 
 pub Change is Json { tag = :member("kind") }
 
 pub fn apply(take plan: Plan, changes: [Change]) -> Plan fails Refusal {
-  claim if succeeds { has_started_tasks_of(result.tasks, (old plan).tasks) }
+  claim if succeeds {
+    has_started_tasks_of(result.tasks, (old plan).tasks, changes)
+  }
+
   claim if succeeds { result.today == (old plan).today }
 
   // **The past.** Only a change that names an earlier `from` alters the crews of a day that's gone.
@@ -47,10 +53,38 @@ pub fn apply(take plan: Plan, changes: [Change]) -> Plan fails Refusal {
           else refuse(:missing, "there's no program named {priority.program}")
         program.priority = priority.priority
       }
+      :drop(dropped) => plan.tasks = without(plan.tasks, dropped.task)
     }
   }
 
   plan
+}
+
+// What came after the task now comes after its prerequisites, so the other work stays in order.
+fn without(take tasks: List<Task>, name: Name) -> List<Task> fails Refusal {
+  passed_on = copy waiting_task(edit tasks, name).after
+  tasks.retain(task => task.name != name)
+  var prerequisites = 0
+  for edit task in tasks {
+    if task.after.has(name) { task.after = after_drop(task, name, passed_on) }
+    prerequisites += task.after.size
+    if prerequisites > max_prerequisites {
+      refuse(:bad_plan, "a plan can't have more than {max_prerequisites} prerequisites in all")
+    }
+  }
+
+  tasks
+}
+
+fn after_drop(task: Task, dropped: Name, passed_on: [Name]) -> List<Name> fails Refusal {
+  var names = Set.of(task.after)
+  names.extend(passed_on)
+  after = names.keys().filter(name => name != dropped)
+  if after.size > max_after {
+    refuse(:bad_plan, "{task.name} can't come after more than {max_after} tasks")
+  }
+
+  after
 }
 
 // Unlike an extra in an uploaded plan, a change with no `from` begins today.
@@ -63,9 +97,17 @@ fn with_first_day(extra: Extra, today: Date) -> Extra fails Refusal {
   Extra { ..extra, from: today }
 }
 
-spec fn has_started_tasks_of(tasks: [Task], before: [Task]) -> Bool {
-  tasks.size == before.size
-    and every id, task in before { task.started is none or identical(tasks[id], task) }
+pub spec fn drops(changes: [Change], name: Name) -> Bool {
+  changes.any(change => change is :drop(dropped) and dropped.task == name)
+}
+
+spec fn has_started_tasks_of(tasks: [Task], before: [Task], changes: [Change]) -> Bool {
+  every task in before {
+    task.started is none or any kept in tasks {
+      identical(kept, Task { ..task, after: kept.after })
+        and (kept.after == task.after or task.after.any(name => drops(changes, name)))
+    }
+  }
 }
 
 spec fn reaches_back(change: Change, today: Date) -> Bool {

@@ -1,5 +1,5 @@
 import ./report
-import ./samples { drafted, march, two_surveys }
+import ./samples { drafted, march, milestone, survey, two_surveys }
 
 // The start of the clinic's survey, and of the school's.
 fn starts_after(changes: Str, plan: Plan = two_surveys()) -> (Date, Date) {
@@ -54,4 +54,51 @@ test "a change that would move started work is refused" {
 test "a crew's calendar can't grow without limit" {
   more = Change.crews(MoreCrews { crew: "surveyors", extra: Flat(Extra { count: 1 }) })
   expect apply(two_surveys(), List.filled(501, more)) fails Refusal { code: :bad_plan, .. }
+}
+
+fn dropping(names: [Name]) -> List<Change> { names.map(task => Change.drop(DroppedTask { task })) }
+
+// The footings take no crews, so only `after` keeps the walls from going up with them.
+fn chain() -> Plan {
+  tasks: List<Task> = [
+    Task { name: "footings", program: "school", days: 7 },
+    Task { ..survey("check", "school", 2, ["footings"]), permit: march(15) },
+    milestone("approved", "school", ["check", "check"]),
+    Task { name: "walls", program: "school", days: 3, after: ["approved"] },
+  ]
+  Plan { ..two_surveys(), tasks }
+}
+
+test "what came after dropped tasks waits for what came before them, but not for their permits" {
+  names = each<List<Name>>(["check"], ["check", "approved"], ["approved", "check"])
+  expect drafted(apply(chain(), dropping(names))).start_dates().last() == march(8)
+}
+
+test "a prerequisite that's passed on is listed once" {
+  var plan = chain()
+  plan.tasks[2].after.push("footings")
+  expect apply(plan, dropping(["check"])).tasks[1].after == ["footings"]
+}
+
+test "every task can be dropped" {
+  emptied = apply(chain(), dropping(chain().tasks.map(task => task.name)))
+  expect emptied == Plan { ..chain(), tasks: [] } and drafted(emptied).cost() == 0
+}
+
+// A thousand milestones lead to `gate`, and `followers` more come after it.
+fn funnel(followers: Int) -> Plan {
+  var tasks = List.filled_by(1_000, i => milestone("a{i}", "school", []))
+  tasks.push(milestone("gate", "school", tasks.map(task => task.name)))
+  for i in 0..followers { tasks.push(milestone("b{i}", "school", ["gate"])) }
+  Plan { ..two_surveys(), tasks }
+}
+
+test "a drop can take a plan up to the limits on prerequisites, but not past them" {
+  gate = dropping(["gate"])
+  expect apply(funnel(100), gate).tasks.sum(task => task.after.size) == 100_000
+  expect apply(funnel(101), gate) fails Refusal { code: :bad_plan, .. }
+
+  var crowded = funnel(2)
+  crowded.tasks[1_002].after.push("b0")
+  expect apply(crowded, gate) fails Refusal { code: :bad_plan, .. }
 }

@@ -123,16 +123,14 @@ fn trial(job: Job, loaded: Loaded, call: BeginTrial, changed: Notify) -> Outcome
 
 // Started work has the same past. The rest of it differs only by closures, unless it's reported on.
 spec fn keeps_started_work(saved: Plan, tried: Plan, call: BeginTrial) -> Bool {
-  keeps_past(saved, tried)
-    and tried.tasks.size == saved.tasks.size
-    and every id, task in saved.tasks {
-      task.started is none
-        or is_reported(task, call.progress else [])
-        or is_same_work(task, tried.tasks[id], tried)
-    }
+  keeps_past(saved, tried) and every task in saved.tasks {
+    task.started is none
+      or is_reported(task, call.progress else [])
+      or tried.tasks.any(kept => is_same_work(task, kept, tried))
+  }
 }
 
-// Advances as the call asks, and then applies its changes. Also returns the tasks that were held.
+// Advances as the call asks, and then applies its changes. Also returns the held tasks that remain.
 fn begin_trial(saved: Scenario, call: BeginTrial) -> (Planner, List<Name>?) fails Refusal {
   claim if succeeds { keeps_started_work(saved.plan, result.0.best.plan, call) }
 
@@ -143,11 +141,8 @@ fn begin_trial(saved: Scenario, call: BeginTrial) -> (Planner, List<Name>?) fail
   }
 
   first = Planner.for_trial(saved, later.scenario.plan, call.changes, call.effort.seed)
-  prove every id, task in saved.plan.tasks {
-    task.started is none or started.has_same_past(task, first.best.plan.tasks[id], saved.plan.today)
-  }
-
-  (first, later.held)
+  kept = first.best.plan.task_ids()
+  (first, later.held.map(names => names.filter(name => kept.has(name))))
 }
 
 // Calls `announce` for the first schedule, and for each improvement on it.

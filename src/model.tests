@@ -81,6 +81,7 @@ pub fn bad_change(plan: Plan, changes: [Change]) -> Code? {
       :priority(_) => {}
       :permit(new) => if task_named(plan, new.task).started is not none { return :started }
       :duration(new) => if task_named(plan, new.task).started is not none { return :started }
+      :drop(gone) => if task_named(plan, gone.task).started is not none { return :started }
     }
   }
 
@@ -106,10 +107,24 @@ pub fn changed(take plan: Plan, changes: [Change]) -> Plan {
       :duration(new) => for edit task in plan.tasks {
         if task.name == new.task { task.days = new.days }
       }
+      :drop(gone) => plan.tasks = tasks_without(plan, gone.task)
     }
   }
 
   plan
+}
+
+// A task that came after `gone` lists its other prerequisites and then those of `gone`, once each.
+fn tasks_without(plan: Plan, gone: Name) -> List<Task> {
+  plan.tasks.filter(task => task.name != gone).map(task => {
+    if not task.after.has(gone) { return task }
+    var after = List<Name>()
+    for name in task.after + task_named(plan, gone).after {
+      if name != gone { after.push_unique(name) }
+    }
+
+    Task { ..task, after }
+  })
 }
 
 // A changed plan once its started work has made up the days that it lost. Returns none if some task

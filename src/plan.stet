@@ -4,6 +4,7 @@ import json { Json }
 import time { Date }
 
 pub const max_periods = 500
+pub const max_after = 1_000
 
 pub type Name = Text where is_name(it), "must be 1 to 64 letters, digits, '-', '_' or '.'"
 pub type CrewCount = Int where 0 <= it <= 1_000
@@ -57,7 +58,7 @@ pub data Task {
   program: Name,
   days: WorkingDays,
   crews: Map<Name, CrewsNeeded> where it.size <= 8 = Map(),
-  after: List<Name> where it.size <= 1_000 = [],
+  after: List<Name> where it.size <= max_after = [],
   permit: Date? = none,  // the first day on which it's allowed to start
   started: Date? = none,
   work: List<Span>? = none,  // a started task's working days, which by default follow the calendar

@@ -71,12 +71,7 @@ pub fn Planner.for_trial(saved: Scenario, from: Plan, to_try: [Change], seed: u6
 
   // No change that can be tried moves started work, or alters what's left of it but by a closure.
   claim if succeeds {
-    tried = result.best.plan
-    tried.today == from.today
-      and tried.tasks.size == from.tasks.size
-      and every id, task in from.tasks {
-        task.started is none or started.is_same_work(task, tried.tasks[id], tried)
-      }
+    result.best.plan.today == from.today and started.keeps_work(from, result.best.plan)
   }
 
   (plan, problem) = resolve_changed(changes.apply(from, to_try), from)
