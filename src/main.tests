@@ -8,11 +8,12 @@ import server/scenarios {
   set_disk_fault, checkpoint, power_loss, send_sigterm, start, wait, write_bytes, write_bytes_until,
 }
 import ./audit { Audit, direct_from }
+import ./changes { Change, DroppedTask }
 import ./links { Explanation }
 import ./model
 import ./plan { Crew, Extra, Name, Plan, Program, Span, Task }
 import ./progress { Report }
-import ./random_plans { days_after, some_changes, some_plan, some_reports }
+import ./random_plans { days_after, some_changes, some_drops, some_plan, some_reports }
 import ./report { Summary, TaskDates }
 import ./samples { march, milestone, span, survey }
 import ./update_model
@@ -865,13 +866,8 @@ test "a change can't name a task that's unknown, or that an earlier change dropp
   permit = site_permit.replace("site", "route")
   with_server(() => {
     save_with_paving()
-    for changes in [
-      dropping("bridge"),
-      "{route},{route}",
-      "{route},{shorter}",
-      "{route},{permit}",
-    ] {
-      expect code_of(send("a", trial(7, changes))) == "missing"
+    for tried in [dropping("bridge"), "{route},{route}", "{route},{shorter}", "{route},{permit}"] {
+      expect code_of(send("a", trial(7, tried))) == "missing"
     }
 
     expect number(send("a", trial(7, "{shorter},{route}", usual)), "cost") == 1_300
@@ -1276,7 +1272,7 @@ fn Office.begin_trial(edit self, client: Client, with_update: Bool = false) {
 
   var from = copy saved.audit.plan
   if with_update {
-    from = (expect_update(reply, saved.audit, today, reports) else return).plan
+    from = (expect_update(reply, saved.audit, today, reports, picked) else return).plan
   }
 
   if model.bad_change(from, picked) is some(code) {
@@ -1323,14 +1319,21 @@ fn Office.advance(edit self, client: Client) {
 }
 
 // Returns the schedule that an update has to give, or none if it has to be refused, as it was.
-fn expect_update(reply: Str, saved: Audit, today: Date, reports: [Report]) -> Audit? {
+fn expect_update(
+  reply: Str,
+  saved: Audit,
+  today: Date,
+  reports: [Report],
+  changes: [Change] = [],
+) -> Audit? {
   match update_model.expected(saved, today, reports) {
     :refused(codes) => {
       expect codes.any(code => code.name == code_of(reply))
       none
     }
     :accepted(schedule, names) => {
-      if is_done(reply) { expect held(reply) == names.map(name => Text(name)) }
+      left = names.filter(name => not changes.has(:drop(DroppedTask { task: name })))
+      if is_done(reply) { expect held(reply) == left.map(name => Text(name)) }
       schedule
     }
   }
@@ -1422,6 +1425,22 @@ test "after any kind of save, the same plan can be uploaded again and costs no m
       :adopt_trial(:ann),
     ]
     for action in actions.first_items(office.rng.between(1, actions.size)) { office.act(action) }
+    office.upload_again(:bo)
+  })
+}
+
+test "after any drops are adopted, the download lacks them and can be uploaded again" (seed: u64) {
+  set_time_limit(120s)
+  with_server(() => {
+    var office = Office { rng: random.new(seed), max_tasks: 15 }
+    opening: List<Action> = [:replace(:ann), :enter_progress(:ann)]
+    for action in opening { office.act(action) }
+    before = downloaded_plan("a")
+    picked = some_drops(edit office.rng, before)
+    _ = send("a", trial(7, picked.map(change => json.encode(change)).join(","), quick))
+    adopted = send("a", adopt(7))
+    office.note_save(:ann, adopted, office.audited(:ann, capital, model.changed(before, picked)))
+    office.check_saved(:bo)
     office.upload_again(:bo)
   })
 }

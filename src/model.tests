@@ -72,17 +72,23 @@ pub fn advanced(plan: Plan, rows: [TaskDates], today: Date) -> Plan {
 
 // The refusal for the first change that can't be made, if they all name something in the plan.
 pub fn bad_change(plan: Plan, changes: [Change]) -> Code? {
+  var dropped = List<Name>()
   for change in changes {
-    match change {
+    name = match change {
       :crews(more) => {
         Extra { from, through, .. } = more.extra.value
         if from is none and (through else plan.today) < plan.today { return :bad_call }
+        continue
       }
-      :priority(_) => {}
-      :permit(new) => if task_named(plan, new.task).started is not none { return :started }
-      :duration(new) => if task_named(plan, new.task).started is not none { return :started }
-      :drop(gone) => if task_named(plan, gone.task).started is not none { return :started }
+      :priority(_) => continue
+      :permit(new) => new.task
+      :duration(new) => new.task
+      :drop(gone) => gone.task
     }
+
+    if dropped.has(name) { return :missing }
+    if task_named(plan, name).started is not none { return :started }
+    if change is :drop(_) { dropped.push(name) }
   }
 
   none
@@ -125,6 +131,16 @@ fn tasks_without(plan: Plan, gone: Name) -> List<Task> {
 
     Task { ..task, after }
   })
+}
+
+// Every task that has to be done before this one can start, directly or not.
+pub fn all_before(plan: Plan, task: Task) -> Set<Name> {
+  var found = Set.of(task.after)
+  for _ in plan.tasks {
+    for name in found.keys() { found.extend(task_named(plan, name).after) }
+  }
+
+  found
 }
 
 // A changed plan once its started work has made up the days that it lost. Returns none if some task

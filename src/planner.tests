@@ -5,7 +5,7 @@ import ./changes
 import ./links
 import ./model
 import ./plan { Crew, Extra, Program, Span, Task, Weekday }
-import ./random_plans { days_after, some_changes, some_plan }
+import ./random_plans { days_after, some_changes, some_drops, some_plan }
 import ./report
 import ./samples { crane_week, drafted, march, milestone, survey }
 
@@ -92,10 +92,11 @@ test "every schedule, summary and explanation holds up, through an upload and a 
 }
 
 test "most generated trials are accepted, and the rest meet each kind of refusal" {
-  outcomes = List.filled_by(60, seed => upload_advance_and_try(u64(seed)))
-  expect outcomes.count(outcome => outcome is none) >= 30
+  set_time_limit(120s)
+  outcomes = List.filled_by(200, seed => upload_advance_and_try(u64(seed)))
+  expect outcomes.count(outcome => outcome is none) >= 100
   expect outcomes.has(:started) and outcomes.has(:bad_plan) and outcomes.has(:no_room)
-  expect outcomes.has(:bad_call)
+  expect outcomes.has(:bad_call) and outcomes.has(:missing)
 }
 
 // A generated plan that has been searched for a while, and is often some days in.
@@ -119,6 +120,22 @@ test "a trial begins with the changed plan in the saved order, whatever its seed
   expected = direct_from(changed, audit_of(saved.plan, saved)) else return
   expect report.task_dates(Planner.for_trial(saved, saved.plan, picked, trial_seed).best)
     == expected.dates
+}
+
+test "however many tasks are dropped, the rest wait for each other just as they did" (seed: u64) {
+  var rng = random.new(seed)
+  saved = some_saved(edit rng)
+  picked = some_drops(edit rng, saved.plan)
+  tried = audited_search(model.changed(saved.plan, picked), saved, picked).plan
+  expect tried.tasks.size == saved.plan.tasks.size - picked.size
+
+  names = Set.of(tried.tasks.map(task => task.name))
+  for task in tried.tasks {
+    before = model.all_before(saved.plan, model.task_named(saved.plan, task.name))
+    expect model.all_before(tried, task) == before.intersection(names)
+  }
+
+  expect upload(tried) is none
 }
 
 test "a trial with no changes begins with every task where it was" (seed: u64) {

@@ -3,7 +3,7 @@
 import format { Flat }
 import random { Rng }
 import time { Date }
-import ./changes { Change, MoreCrews, NewDuration, NewPermit, NewPriority }
+import ./changes { Change, DroppedTask, MoreCrews, NewDuration, NewPermit, NewPriority }
 import ./plan { Crew, Extra, Name, Plan, Program, Span, Task, Weekday }
 import ./progress { Report }
 import ./report { TaskDates }
@@ -103,11 +103,11 @@ fn some_priority(edit rng: Rng) -> Int {
   rng.between(1, if rng.chance(0.2) { 1_000 } else { 5 })
 }
 
-// Changes of any kind, which may name started work or take its crews away.
+// Changes of any kind, which may name started or dropped work, or take crews away.
 pub fn some_changes(edit rng: Rng, plan: Plan) -> List<Change> {
   var picked = List<Change>()
-  for _ in 0..rng.below(5) {
-    match rng.below(4) {
+  for _ in 0..rng.below(6) {
+    match rng.below(5) {
       0 => if rng.choice(plan.crews) is some(crew) {
         extra = Flat(some_extra(edit rng, plan.today, may_leave: true))
         picked.push(:crews(MoreCrews { crew: crew.name, extra }))
@@ -118,6 +118,9 @@ pub fn some_changes(edit rng: Rng, plan: Plan) -> List<Change> {
       2 => if rng.choice(plan.tasks) is some(task) {
         picked.push(:duration(NewDuration { task: task.name, days: some_days(edit rng) }))
       }
+      3 => if rng.choice(plan.tasks) is some(task) {
+        picked.push(:drop(DroppedTask { task: task.name }))
+      }
       else => if rng.choice(plan.programs) is some(program) {
         priority = some_priority(edit rng)
         picked.push(:priority(NewPriority { program: program.name, priority }))
@@ -126,6 +129,13 @@ pub fn some_changes(edit rng: Rng, plan: Plan) -> List<Change> {
   }
 
   picked
+}
+
+// Drops any share of the waiting tasks, in any order.
+pub fn some_drops(edit rng: Rng, plan: Plan) -> List<Change> {
+  waiting = plan.tasks.filter(task => task.started is none)
+  rng.sample(waiting, rng.between(0, waiting.size))
+    .map(task => { Change.drop(DroppedTask { task: task.name }) })
 }
 
 // Reports on a few tasks, mostly those that were to be at work in the days up to `today`. Their
