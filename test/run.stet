@@ -183,6 +183,24 @@ fn update_everything(edit client: Client) {
   _ = client.call("upload", `"name": "largest", "effort": {"rounds": 0}, ` + fields)
 }
 
+// Drops as many tasks as a trial can, each from the middle of a chain.
+fn drop_a_thousand(edit client: Client) {
+  _ = client.upload("thinned", largest_plan())
+  dropped = List.filled_by(1_000, i => "t{i / 5 * 25 + 10 + i % 5}")
+  changes = dropped.map(name => "\{\"kind\": \"drop\", \"task\": \"{name}\"}").join(",")
+  _ = client.call(
+    "trial",
+    `"name": "thinned", "effort": {"rounds": 5}, ` + "\"changes\": [{changes}]",
+  )
+  _ = client.call("adopt", `"trial": 100`)
+  plan = json.decode<Plan>(client.call("download", `"name": "thinned"`).at("plan").json())
+  if plan.tasks.size != 4_000 or plan.tasks.any(task => dropped.has(task.name)) {
+    panic("the wrong tasks were dropped")
+  }
+
+  _ = client.upload("thinned-copy", plan)
+}
+
 fn search_for_a_second(edit client: Client) {
   _ = client.upload("slow", slowest_rounds())
   began = Clock.monotonic()
@@ -249,6 +267,7 @@ fn main() {
   }
 
   update_everything(edit client)
+  drop_a_thousand(edit client)
   search_for_a_second(edit client)
   upload_a_download(edit client)
   wait_only_for_a_listener(edit client, port)
