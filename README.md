@@ -1,6 +1,6 @@
 # Projects sharing scarce crews
 
-A scheduling server for a project office whose programs compete for the same crews. Upload tasks, prerequisites and crew calendars, and it builds a schedule and streams improvements to it. Try an extra crew, a late permit or a new priority, several at once, and adopt the one you like. Each week, enter what really happened. Ask what holds a milestone back, and it traces the date through prerequisites, calendar gaps and busy crews.
+A scheduling server for a project office whose programs compete for the same crews. Upload tasks, prerequisites and crew calendars, and it builds a schedule and streams improvements to it. Try an extra crew, a late permit, a new priority or leaving out a task, several at once, and adopt the one you like. Each week, enter what really happened. Ask what holds a milestone back, and it traces the date through prerequisites, calendar gaps and busy crews.
 
 ## Running it
 
@@ -120,6 +120,7 @@ Proved, for calls that aren't refused:
 - **Advancing.** Without `progress`, it marks just the work that was to start before the new date as started, on the days that it had.
 - **Explanations.** Every link names a real prerequisite, calendar gap or crew shortage, by name and date. A prerequisite's date is the day after its last, a shortage names exactly the tasks that held the crews, and the origin's date is the plan's. The trace behind the links is one chain from the task that was asked about, and accounts for every idle day since the last thing that each task waited for.
 - **Trials.** A trial's search never touches the saved plans. `adopt` saves the trial's own schedule, and only over the revision that it began from. Applying a trial's changes leaves the number of crews on each day before today alone, unless one of them gives an earlier `from`.
+- **Drops.** A trial's plan has no task that it drops, and still has every other saved task. So no `after` names a dropped task, and nor does the trial's `held`. Each drop, taken by itself, changes the other tasks only by putting its prerequisites in its place.
 - **Saves.** A save or a delete goes ahead only if the plan is at the revision that it was given, and changes no other plan. No revision is used twice, and no save sets a plan's `today` back.
 
 The proofs take the store and the standard library at their word. The store's rules, on started work's past, dates and revisions, are also checked at every write.
@@ -127,7 +128,8 @@ The proofs take the store and the standard library at their word. The store's ru
 Only tested:
 - That a sound plan is accepted and an unsound one gets the right refusal, that the search's schedules pass the check, and that every task has an explanation. On small problems the search is compared with trying every order.
 - That a plan whose crews leave is accepted if it has a schedule. This can fail when there's almost no time to spare.
-- That a downloaded plan can be uploaded again, and then costs no more.
+- That a downloaded plan can be uploaded again, even after a drop, and then costs no more.
+- That after several drops the remaining tasks wait for each other just as they did, and that `held` keeps the tasks that weren't dropped.
 - That a search ends soon after its time is up.
 - What else each of a trial's changes does to the plan, that the trial schedules that plan, and that `advance` without `progress` leaves the dates of waiting tasks alone.
 - The days that a report gives its task, which unreported tasks start or are held, and how waiting tasks then follow.
@@ -141,6 +143,6 @@ Only tested:
 - The protocol and its JSON, that each call answers from the right plan or trial, and that trials don't affect each other.
 - That each call gets one last event after its client stops sending, and that its searches are abandoned if it has gone or the server shuts down.
 - That a saved plan comes back with the same schedule, that just one of two racing writes wins, and that a confirmed write survives a crash, a power failure or a full disk.
-- The largest plan, with 16 trials at once, and with a report on every task, on the built server.
+- The largest plan, with 16 trials at once, with a report on every task, and with 1,000 tasks dropped, on the built server.
 
 Schedules, updates, summaries, explanations and refusals are tested on generated plans, which have up to 40 tasks and 5 kinds of crew, and begin in any century. Separate code works out what to expect from the names and dates ([src/model.tests](src/model.tests), [src/update_model.tests](src/update_model.tests), [src/audit.tests](src/audit.tests)).

@@ -3,6 +3,7 @@ import format { Flat }
 import json { Json }
 import time { Date }
 import ./calendar { on_duty }
+import ./meaning { has_unique_task_names }
 import ./plan { Extra, Name, Plan, Priority, Task, WorkingDays, max_after, max_periods }
 import ./refusal { Refusal, refuse }
 import ./resolve { max_prerequisites }
@@ -23,6 +24,8 @@ pub type Change =
 pub Change is Json { tag = :member("kind") }
 
 pub fn apply(take plan: Plan, changes: [Change]) -> Plan fails Refusal {
+  proved require has_unique_task_names(plan.tasks)
+  claim if succeeds { lacks_just_dropped(result.tasks, (old plan).tasks, changes) }
   claim if succeeds {
     has_started_tasks_of(result.tasks, (old plan).tasks, changes)
   }
@@ -35,7 +38,11 @@ pub fn apply(take plan: Plan, changes: [Change]) -> Plan fails Refusal {
   }
 
   today = plan.today
-  for change in changes {
+  for at, change in changes {
+    invariant has_unique_task_names(plan.tasks)
+    invariant has_started_tasks_of(plan.tasks, (old plan).tasks, changes)
+    invariant lacks_just_dropped(plan.tasks, (old plan).tasks, changes[..at])
+
     match change {
       :crews(more) => {
         edit crew = plan.crews.first_where(each => each.name == more.crew)
@@ -62,11 +69,32 @@ pub fn apply(take plan: Plan, changes: [Change]) -> Plan fails Refusal {
 
 // What came after the task now comes after its prerequisites, so the other work stays in order.
 fn without(take tasks: List<Task>, name: Name) -> List<Task> fails Refusal {
-  passed_on = copy waiting_task(edit tasks, name).after
+  proved require has_unique_task_names(tasks)
+  claim if succeeds { has_unique_task_names(result) }
+  claim if succeeds {
+    every kept in result {
+      kept.name != name and (old tasks).any(task => task.name == kept.name)
+    }
+  }
+
+  // **Drops.** The task hadn't started, and the rest still wait for each other.
+  claim if succeeds {
+    any gone in old tasks {
+      gone.name == name and gone.started is none and every task in old tasks {
+        task.name == name or result.any(kept => is_relinked(task, kept, gone))
+      }
+    }
+  }
+
+  dropped = copy waiting_task(edit tasks, name)
   tasks.retain(task => task.name != name)
+  spec others = tasks
   var prerequisites = 0
-  for edit task in tasks {
-    if task.after.has(name) { task.after = after_drop(task, name, passed_on) }
+  for id, edit task in tasks {
+    invariant every done in 0..id { is_relinked(others[done], tasks[done], dropped) }
+    invariant every later in id..tasks.size { identical(tasks[later], others[later]) }
+
+    if task.after.has(name) { task.after = after_drop(task, dropped) }
     prerequisites += task.after.size
     if prerequisites > max_prerequisites {
       refuse(:bad_plan, "a plan can't have more than {max_prerequisites} prerequisites in all")
@@ -76,10 +104,27 @@ fn without(take tasks: List<Task>, name: Name) -> List<Task> fails Refusal {
   tasks
 }
 
-fn after_drop(task: Task, dropped: Name, passed_on: [Name]) -> List<Name> fails Refusal {
+spec fn is_relinked(task: Task, kept: Task, gone: Task) -> Bool {
+  identical(kept, Task { ..task, after: kept.after })
+    and if task.after.has(gone.name) {
+      takes_on(task, kept.after, gone)
+    } else {
+      kept.after == task.after
+    }
+}
+
+spec fn takes_on(task: Task, after: [Name], gone: Task) -> Bool {
+  every name: Name {
+    after.has(name) == (name != gone.name and (task.after.has(name) or gone.after.has(name)))
+  }
+}
+
+fn after_drop(task: Task, dropped: Task) -> List<Name> fails Refusal {
+  claim if succeeds { takes_on(task, result, dropped) }
+
   var names = Set.of(task.after)
-  names.extend(passed_on)
-  after = names.keys().filter(name => name != dropped)
+  names.extend(dropped.after)
+  after = names.keys().filter(name => name != dropped.name)
   if after.size > max_after {
     refuse(:bad_plan, "{task.name} can't come after more than {max_after} tasks")
   }
@@ -99,6 +144,13 @@ fn with_first_day(extra: Extra, today: Date) -> Extra fails Refusal {
 
 pub spec fn drops(changes: [Change], name: Name) -> Bool {
   changes.any(change => change is :drop(dropped) and dropped.task == name)
+}
+
+// No task has a name that the changes drop, and every other task of `before` is still there.
+pub spec fn lacks_just_dropped(tasks: [Task], before: [Task], changes: [Change]) -> Bool {
+  every kept in tasks { not drops(changes, kept.name) } and every task in before {
+    drops(changes, task.name) or tasks.any(kept => kept.name == task.name)
+  }
 }
 
 spec fn has_started_tasks_of(tasks: [Task], before: [Task], changes: [Change]) -> Bool {

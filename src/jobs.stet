@@ -5,6 +5,7 @@ import format { Flat }
 import json { Json }
 import tasks { Notify }
 import server/saved_state
+import ./changes { drops, lacks_just_dropped }
 import ./closures { only_makes_up }
 import ./plan { Name, Plan }
 import ./planner { Planner }
@@ -109,6 +110,15 @@ fn trial(job: Job, loaded: Loaded, call: BeginTrial, changed: Notify) -> Outcome
       and keeps_started_work(loaded.scenario.plan, kept.scenario.plan, call)
   }
 
+  // **Drops.** It has every saved task but those that it drops, which aren't in `held` either.
+  claim before Session.keep_trial(_, kept) {
+    lacks_just_dropped(kept.scenario.plan.tasks, loaded.scenario.plan.tasks, call.changes)
+  }
+
+  claim if succeeds and result.held is some(names) {
+    names.all(name => not drops(call.changes, name))
+  }
+
   Loaded { revision, scenario: baseline } = loaded
   (first, held) = compute(() => begin_trial(baseline, call))
   prove keeps_started_work(baseline.plan, first.best.plan, call)
@@ -133,6 +143,11 @@ spec fn keeps_started_work(saved: Plan, tried: Plan, call: BeginTrial) -> Bool {
 // Advances as the call asks, and then applies its changes. Also returns the held tasks that remain.
 fn begin_trial(saved: Scenario, call: BeginTrial) -> (Planner, List<Name>?) fails Refusal {
   claim if succeeds { keeps_started_work(saved.plan, result.0.best.plan, call) }
+  claim if succeeds {
+    lacks_just_dropped(result.0.best.plan.tasks, saved.plan.tasks, call.changes)
+  }
+
+  claim if succeeds and result.1 is some(names) { names.all(name => not drops(call.changes, name)) }
 
   later = if call.today is none and call.progress is none {
     Advanced { scenario: saved }

@@ -28,10 +28,14 @@ pub spec fn has_same_terms(problem: Problem, plan: Plan, first: Date) -> Bool {
     and every id, task in plan.tasks { is_same_task(problem.tasks[id], task, plan, first) }
 }
 
-pub spec fn has_unique_names(plan: Plan) -> Bool {
-  every i, a in plan.tasks {
-    every j, b in plan.tasks { i == j or a.name != b.name }
+pub spec fn has_unique_task_names(tasks: [Task]) -> Bool {
+  every i, a in tasks {
+    every j, b in tasks { i == j or a.name != b.name }
   }
+}
+
+pub spec fn has_unique_names(plan: Plan) -> Bool {
+  has_unique_task_names(plan.tasks)
     and every i, a in plan.crews {
       every j, b in plan.crews { i == j or a.name != b.name }
     }

@@ -2,6 +2,7 @@
 import ./board { Board, NoRoom }
 import ./changes { Change }
 import ./closures
+import ./meaning
 import ./plan { Name, Plan }
 import ./problem { Problem }
 import ./refusal { Refusal, refuse }
@@ -68,6 +69,10 @@ fn starts_in(known: Scenario, plan: Plan) -> List<Int> {
 pub fn Planner.for_trial(saved: Scenario, from: Plan, to_try: [Change], seed: u64) -> Planner
     fails Refusal {
   require from.lists_started_work()
+  proved require meaning.has_unique_task_names(from.tasks)
+  claim if succeeds {
+    changes.lacks_just_dropped(result.best.plan.tasks, from.tasks, to_try)
+  }
 
   // No change that can be tried moves started work, or alters what's left of it but by a closure.
   claim if succeeds {

@@ -47,6 +47,10 @@ pub fn apply(saved: Scenario, today: Date, reports: [Report?]) -> Plan fails Ref
     result.today == today and result.tasks.size == saved.plan.tasks.size
   }
 
+  claim if succeeds {
+    every id, was in saved.plan.tasks { result.tasks[id].name == was.name }
+  }
+
   // **Reports.** One changes only its own task, and never that task's past.
   claim if succeeds {
     every id, was in saved.plan.tasks {

@@ -19,6 +19,10 @@ pub fn advance(saved: Scenario, today: Date, reported: List<Report>?) -> Advance
     result.scenario.plan.today == today and today >= saved.plan.today
   }
 
+  claim if succeeds {
+    every id, task in saved.plan.tasks { result.scenario.plan.tasks.get(id)?.name == task.name }
+  }
+
   // **Started work.** Its past stays, and so does the rest unless there's a report on it.
   claim if succeeds {
     keeps_unreported(saved.plan, result.scenario.plan, reported else [])
@@ -85,6 +89,7 @@ spec fn has_same_days(task: Task, kept: Task) -> Bool {
 // reached. The days here are those of `saved`.
 fn start_unreported(edit plan: Plan, saved: Scenario, reports: [Report?]) {
   claim plan.today == (old plan).today and plan.tasks.size == (old plan).tasks.size
+  claim every id, task in (old plan).tasks { plan.tasks[id].name == task.name }
   claim every id, task in (old plan).tasks {
     task.started is none or identical(plan.tasks[id], task)
   }
