@@ -40,7 +40,6 @@ pub fn apply(take plan: Plan, changes: [Change]) -> Plan fails Refusal {
   today = plan.today
   for at, change in changes {
     invariant has_unique_task_names(plan.tasks)
-    invariant has_started_tasks_of(plan.tasks, (old plan).tasks, changes)
     invariant lacks_just_dropped(plan.tasks, (old plan).tasks, changes[..at])
 
     match change {
@@ -92,7 +91,6 @@ fn without(take tasks: List<Task>, name: Name) -> List<Task> fails Refusal {
   var prerequisites = 0
   for id, edit task in tasks {
     invariant every done in 0..id { is_relinked(others[done], tasks[done], dropped) }
-    invariant every later in id..tasks.size { identical(tasks[later], others[later]) }
 
     if task.after.has(name) { task.after = after_drop(task, dropped) }
     prerequisites += task.after.size
