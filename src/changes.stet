@@ -144,11 +144,14 @@ pub spec fn drops(changes: [Change], name: Name) -> Bool {
   changes.any(change => change is :drop(dropped) and dropped.task == name)
 }
 
-// No task has a name that the changes drop, and every other task of `before` is still there.
+// Whether `tasks` has the names in `before`, but for those that the changes drop.
 pub spec fn lacks_just_dropped(tasks: [Task], before: [Task], changes: [Change]) -> Bool {
-  every kept in tasks { not drops(changes, kept.name) } and every task in before {
-    drops(changes, task.name) or tasks.any(kept => kept.name == task.name)
+  every kept in tasks {
+    not drops(changes, kept.name) and before.any(task => task.name == kept.name)
   }
+    and every task in before {
+      drops(changes, task.name) or tasks.any(kept => kept.name == task.name)
+    }
 }
 
 spec fn has_started_tasks_of(tasks: [Task], before: [Task], changes: [Change]) -> Bool {

@@ -79,12 +79,22 @@ pub fn Planner.for_trial(saved: Scenario, from: Plan, to_try: [Change], seed: u6
     result.best.plan.today == from.today and started.keeps_work(from, result.best.plan)
   }
 
-  (plan, problem) = resolve_changed(changes.apply(from, to_try), from)
+  changed = changes.apply(from, to_try)
+  spec given = changed.tasks
+  (plan, problem) = resolve_changed(changed, from)
   saved_starts = starts_in(saved, plan)
   in_order = Search.in_order(problem, seed, saved_starts)
   is_direct = in_order is not none
   search = in_order else any_order(plan, problem, seed, saved_starts)
   best = scenario.checked(plan, problem, search.starts())
+
+  // Making up lost days and listing work both leave each task in its place.
+  prove every id, task in given {
+    task.started is none
+      or task.work is none
+      or started.is_same_work(task, best.plan.tasks[id], best.plan)
+  }
+
   Planner { best, cost: best.cost(), direct: if is_direct { best } else { none }, search }
 }
 
