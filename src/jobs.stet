@@ -156,8 +156,9 @@ fn begin_trial(saved: Scenario, call: BeginTrial) -> (Planner, List<Name>?) fail
   }
 
   first = Planner.for_trial(saved, later.scenario.plan, call.changes, call.effort.seed)
+  held = later.held else return (first, none)
   kept = first.best.plan.task_ids()
-  (first, later.held.map(names => names.filter(name => kept.has(name))))
+  (first, held.filter(name => kept.has(name)))
 }
 
 // Calls `announce` for the first schedule, and for each improvement on it.
