@@ -110,18 +110,20 @@ The search itself isn't proved. Every schedule is checked at run time before it'
 - A task starts on its first working day and is done the morning after its last. Unless it has started, it pauses only on days when the calendar lacks its crews.
 - Started work is on exactly the days that the plan lists, and nothing else is booked before today.
 
-Also checked at run time: each improvement costs less than the one before. It's proved that a search announces no others.
+Each improvement is also checked at run time to cost less than the one before, and it's proved that a search announces only those that do.
 
 Proved, for calls that aren't refused:
 - **The plan.** The check uses just the plan's tasks, prerequisites, permits, needs and calendars. An upload saves the plan that it was given, with the days of its started work filled in, or in a replacement, made up after a closure.
 - **Dates.** `schedule` lists every task, with the start and the working days that were checked.
 - **Started work.** No trial, and no save over a plan, drops it or changes its start or its days before the saved `today`. A saved plan always lists its days.
-- **What's left of it.** `advance` changes a started task's days only if there's a report on it. Without one, a trial or a replacement keeps their number, takes away only days from `today` on that lack its crews, and adds only days after its old end.
-- **Advancing.** Without `progress`, it marks just the work that was to start before the new date as started, on the days that it had.
-- **Explanations.** Every link names a real prerequisite, calendar gap or crew shortage, by name and date. A prerequisite's date is the day after its last, a shortage names exactly the tasks that held the crews, and the origin's date is the plan's. The trace behind the links is one chain from the task that was asked about, and accounts for every idle day since the last thing that each task waited for.
-- **Trials.** A trial's search never touches the saved plans. `adopt` saves the trial's own schedule, and only over the revision that it began from. Applying a trial's changes leaves the number of crews on each day before today alone, unless one of them gives an earlier `from`.
-- **Drops.** A trial's plan has no task that it drops, and still has every other saved task. So no `after` names a dropped task, and nor does the trial's `held`. Each drop, taken by itself, changes the other tasks only by putting its prerequisites in its place.
+- **What's left of it.** `advance` changes a started task's days only if there's a report on it. In a trial or a replacement, a started task with no report keeps its number of days. It loses only days from `today` on that lack its crews, and makes them up after its old end.
+- **Advancing.** The step that moves the date without `progress` starts just the work that was to start before the new date, on the days that it had.
+- **Explanations.** Every link names a real prerequisite, calendar gap or crew shortage, by name and date. A prerequisite's date is the day after its last, a shortage names exactly the tasks that held the crews, and the origin's date is the plan's. The trace behind the links is one chain from the task that was asked about. For each waiting task on it, it accounts for every idle day since the last thing that the task waited for. It stops at a task that has started, so it doesn't show the days that such a task lost, even to a closure.
+- **Trials.** A trial's search never touches the saved plans. `adopt` saves one of the trial's own schedules, and only over the revision that it began from. Applying a trial's changes leaves the number of crews on each day before today alone, unless one of them gives an earlier `from`.
+- **Drops.** A trial's plan has no task that it drops, and still has every other saved task. So no `after` names a dropped task, and nor does the trial's `held`. The step that drops one task changes the others only by putting its prerequisites in its place.
 - **Saves.** A save or a delete goes ahead only if the plan is at the revision that it was given, and changes no other plan. No revision is used twice, and no save sets a plan's `today` back.
+
+A trial or an `advance` makes a changed plan in several steps, and its schedule is checked against that plan. It's only tested that the steps add up to just the changes that were asked for. For example, no proof would notice if a waiting task lost a prerequisite or a permit on the way.
 
 The proofs take the store and the standard library at their word. The store's rules, on started work's past, dates and revisions, are also checked at every write.
 
@@ -130,8 +132,8 @@ Only tested:
 - That a plan whose crews leave is accepted if it has a schedule. This can fail when there's almost no time to spare.
 - That a downloaded plan can be uploaded again, even after a drop, and then costs no more.
 - That after several drops the remaining tasks wait for each other just as they did, and that `held` keeps the tasks that weren't dropped.
-- That a search ends soon after its time is up.
-- What else each of a trial's changes does to the plan, that the trial schedules that plan, and that `advance` without `progress` leaves the dates of waiting tasks alone.
+- That a search ends soon after its time is up, and that the schedule which an upload or `adopt` saves is the last one that was announced.
+- That `advance` without `progress` leaves the dates of waiting tasks alone.
 - The days that a report gives its task, which unreported tasks start or are held, and how waiting tasks then follow.
 - That `advance` saves just the schedule that a trial shows with the same `today` and `progress`, no changes and `rounds` 0.
 - That a closure is accepted when it should be, and that lost days are made up on the first days possible.
