@@ -47,3 +47,76 @@ All of it ran on the built server.
 - Eight clients racing to save one revision, a slow reader after a half close, a half-sent line during a search, and the 1,001st plan.
 - A second server on the same folder, and a store that's cut short or has a flipped bit, all of which refuse to start. A folder reached through a link works.
 - Random plans that have a schedule, with crews hired for set dates. With a week to spare at each end, 4 of 168 were refused, and with a month, none.
+
+## 2027-01-09, second review, at 9788a38
+Two bugs, and both need a server that's short of memory. To get that, start it on an empty folder with `STET_MEMORY=512M`, which stands for a small machine or container. Both inputs use this script, saved as `client.py`.
+
+```python
+import json, socket
+
+def connect():
+    wire = socket.create_connection(("127.0.0.1", 7400), timeout=130).makefile("rw")
+    def call(kind, **fields):
+        print(json.dumps({"id": call.id, "call": kind, **fields}), file=wire, flush=True)
+        call.id += 1
+        return next(e for e in map(json.loads, wire) if e["event"] != "improved")
+    call.id = 1
+    return call
+
+def plan(tasks, crews):
+    return {"today": "2027-03-01", "programs": [{"name": "roads"}],
+            "crews": [{"name": f"c{i}", "count": 50} for i in range(crews)],
+            "tasks": [{"name": f"t{i}", "program": "roads", "days": 5,
+                       "crews": {f"c{i % crews}": 1}} for i in range(tasks)]}
+```
+
+### Bug 1: after a restart, the server can't serve the plans that it saved
+**Input.** Save 200 plans. None is refused, and `schedule`, `trial` and `advance` all still work. Stop the server with SIGTERM, start it again in the same way, and call `plans`.
+
+```python
+from client import *
+call = connect()
+for i in range(200):
+    assert call("upload", name=f"p{i}", plan=plan(5000, 1), effort={"rounds": 0})["event"] == "done"
+```
+
+**Right answer.** The 200 plans, or else a `full` for the uploads that it couldn't keep. NOTES.md says that a confirmed plan is never lost (rule 6), and a server should be able to go on with the same data and the same memory.
+
+**What it did.** It prints `listening`, and then answers no call. `plans` got nothing in 130 s. Nor does `delete` get an answer, so no client can make room, and another restart changes nothing. With 190 plans, every call's connection is reset instead. With 165, `plans` and `delete` work, but `trial` and `advance` are refused as `full`, though they worked before the restart. It hangs at 256M and 1G too, once it's been filled until an upload is `full`, and after `kill -9`. The plans are still on disk: all 200 came back when the limit was raised to 1G.
+
+### Bug 2: other clients' ended trials make an `advance` lose its connection, with no event
+**Input.** One plan of 100 tasks and 100 kinds of crew. Two clients each ask for 32 trials, one at a time, and stay connected. A third then enters the weekly update.
+
+```python
+from client import *
+connect()("upload", name="a", plan=plan(100, 100))
+planners = [connect(), connect()]
+for call in planners:
+    for _ in range(32):
+        call("trial", name="a", changes=[], effort={"rounds": 0})
+print(connect()("advance", name="a", revision=1, today="2027-03-08"))
+```
+
+**Right answer.** A `done`, or a refusal as `full`, which is what the last 29 of the trials get. Rule 10 promises one last event for each call. Its exception is for a line that there's no memory to read, and this line is under 100 bytes. `plans`, `schedule` and `explain` are all answered at that point.
+
+**What it did.** It reset the connection, and sent nothing, in every run. Nothing was saved, but the client isn't told that. With a plan of 5,000 tasks at 256M, `explain` was reset in the same way, and trials were refused as `unsure`, though a trial saves nothing. It clears once the clients that hold the trials disconnect.
+
+### For the owner to decide
+These are as the documents describe, and the first review doesn't list them, but they could hurt a user. Each was tried.
+1. **`stop` doesn't cancel an upload, but saves it.** Someone who began to replace the example with a file that lacks most of its tasks, and stopped it, had overwritten the plan. No call gets the old one back.
+2. **News that comes a week late can't be entered.** `b` comes after `a`, and an `advance` has assumed that both went to plan. In fact `a` is still going. Reporting its days `left` is `bad_plan`, and adding that `b` is `waiting` is `started`. The only way out is to delete the plan.
+3. **One of two busy surveyors can't have a day off.** If each is on a started task, taking one away for a day is refused as `started`. Taking both away is accepted.
+4. **Finished work never leaves a plan.** A year after it ended, removing it is `started`. So a standing plan fills up toward its 5,000 tasks. Lowering a crew's `count`, or taking Friday out of its `weekdays`, is also `started`, over a day of the year before. The message doesn't point to `extra` or `closed`.
+5. **An explanation doesn't name an extra crew's arrival.** `b` starts on 17 March because a second surveyor comes that day. Its chain goes on to the 60-day task that has the first surveyor, and ends at that task's start, though moving that task a week wouldn't move `b`.
+6. **A trial of a Saturday crew does nothing, without remark.** Adding one of a Monday to Friday crew for 6 March gives `shift` 0 for a six-day task, which reads as if Saturday work wouldn't help.
+7. **A stray blank line closes the connection.** That abandons a running upload, which then wasn't saved, and the connection's trials.
+
+### What else was tried, and held
+All of it ran on the built server.
+- About 47,000 generated plans, each through 12 advances, adopted trials or edited replacements. The edits changed calendars, crews, dates, starts and the order of the lists, and added or removed tasks. Half of the plans had dates up to and past the end of the 30 years. A separate check of rules 1 to 3 found nothing, every task had an explanation, an empty trial's `direct` was always 0, and nothing panicked.
+- Weekly updates with overruns, on a plan of 2,400 tasks, until all its work was done.
+- Data folders that were written by the builds at 135a43c and bd652d4. Their schedules and downloads came back the same, and a deleted plan's revision wasn't used again.
+- 150 stops by SIGTERM, SIGINT or SIGKILL while four clients made about 9,000 saves. No confirmed save was lost.
+- Writes that fail at a limit on file size. They're refused as `full`, `delete` still works, and saves go on once there's room.
+- 480 searches at once from 30 connections, with no memory limit. `explain` took at most 0.03 s meanwhile.
+- An explanation of 22 MB, 1,000 drops that each change 100 long `after` lists (2 s), an unknown field at every depth of six kinds of call, and dates and numbers in other forms.
