@@ -148,7 +148,18 @@ pub fn Audit.check_explanation(self, name: Name, explanation: Explanation) {
   }
 
   expect (origin.kind is :started) == (@task(current).started is not none)
-  if origin.kind is not :started { @check_idle_days(current, origin.date, gaps) }
+  if origin.kind is :started {
+    @check_lost_days(current, gaps)
+  } else {
+    @check_idle_days(current, origin.date, gaps)
+  }
+}
+
+// Started work may skip any day, but just those that lack its crews are named as gaps.
+fn Audit.check_lost_days(self, name: Name, gaps: [Date]) {
+  row = @row(name)
+  days = row.start.through(row.work.last()?.through else row.start)
+  expect gaps.sorted() == days.filter(date => not model.has_crews(@plan, @task(name), date))
 }
 
 // Once a task is free to start, each day until it's done is either worked or named as a gap.

@@ -12,7 +12,7 @@ pub data Shortage { day: Day, need: Need, in_use: Int, holders: List<TaskId>, ne
 pub type Cause = prerequisite(TaskId) | shortage(Shortage) | permit | today | started
 
 // `cause` held the task until `released`. From then until its end, each day was either a gap or
-// available for it to work. A task that has started has no gaps, since its days are simply given.
+// available for it to work. A task that has started was released on its first day.
 pub data Step { task: TaskId, cause: Cause, released: Day, gaps: List<Gap> }
 
 spec fn is_real_gap(problem: Problem, task: Task, gap: Gap) -> Bool {
@@ -59,14 +59,13 @@ pub spec fn is_real_step(schedule: Schedule, step: Step) -> Bool {
     // The cause is the last thing that it waited for.
     and task.permit <= step.released <= booking.start
     and task.after.all(before => schedule.bookings[before].end <= step.released)
-    // From then until its end, each day is either worked or named as a gap.
     and (step.cause is :started) == (task.started is not none)
-    and if step.cause is :started {
-      step.gaps.is_empty()
-    } else {
-      every day in step.released..booking.end {
-        step.gaps.any(gap => gap.day == day) != booking.works_on(day)
-      }
+    // From then until its end, just the days that lack its crews are named as gaps. It works on all
+    // the others, unless it has started and its days are given.
+    and every day in step.released..booking.end {
+      step.gaps.any(gap => gap.day == day) != schedule.problem.is_open(task, day)
+        and (step.cause is :started
+          or step.gaps.any(gap => gap.day == day) != booking.works_on(day))
     }
 }
 

@@ -55,7 +55,6 @@ test "every task has an explanation, which accounts for each day that it paused"
   found = scheduled(problem_of(sketch))
   for id, booking in found.bookings {
     step = trace_back(found, id)[0]
-    if step.cause is :started { continue }
     expect step.gaps.size + booking.days.size == booking.end - step.released
     expect step.gaps.all(gap => not booking.days.has(gap.day))
   }
