@@ -98,7 +98,7 @@ A trial advances before it applies its changes, so they can't rescue an update t
 
 When a call also moves the date, a closure counts from the new `today`. So if started work lost a day between the two dates, save that closure first, and then enter the update.
 
-**Explanations** have `links`, from the task backward. Each has a sentence in `text`, and a `kind` of `prerequisite`, `calendar_gap` or `crew_shortage`. The `origin` says where the chain ends: at a `permit`, at work that has `started`, or `today`.
+**Explanations** have `links`, from the task backward. Each has a sentence in `text`, and a `kind` of `prerequisite`, `calendar_gap` or `crew_shortage`. The `origin` says where the chain ends: at a `permit`, at work that has `started`, or `today`. A started task has a `calendar_gap` for the days between its first and last that lack its crews, before or after `today`. A day that its `work` skips with the crews on duty gets no link.
 
 **Limits.** A plan may span 30 years, with 5,000 tasks, 200 programs, 100 kinds of crew, 100,000 prerequisites and 250,000 working days. [src/plan.stet](src/plan.stet) has the limits on single fields. A line may be 32 MiB, and the server holds 1,000 plans. A connection runs 16 searches at a time and remembers its last 32 trials.
 
@@ -118,7 +118,7 @@ Proved, for calls that aren't refused:
 - **Started work.** No trial, and no save over a plan, drops it or changes its start or its days before the saved `today`. A saved plan always lists its days.
 - **What's left of it.** `advance` changes a started task's days only if there's a report on it. In a trial or a replacement, a started task with no report keeps its number of days. It loses only days from `today` on that lack its crews, and makes them up after its old end.
 - **Advancing.** The step that moves the date without `progress` starts just the work that was to start before the new date, on the days that it had.
-- **Explanations.** Every link names a real prerequisite, calendar gap or crew shortage, by name and date. A prerequisite's date is the day after its last, a shortage names exactly the tasks that held the crews, and the origin's date is the plan's. The trace behind the links is one chain from the task that was asked about. For each waiting task on it, it accounts for every idle day since the last thing that the task waited for. It stops at a task that has started, so it doesn't show the days that such a task lost, even to a closure.
+- **Explanations.** Every link names a real prerequisite, calendar gap or crew shortage, by name and date. A prerequisite's date is the day after its last, a shortage names exactly the tasks that held the crews, and the origin's date is the plan's. The trace behind the links is one chain from the task that was asked about. For each waiting task on it, it accounts for every idle day since the last thing that the task waited for. It stops at a task that has started, and has just those of that task's days, from its first to its last, that lack its crews.
 - **Trials.** A trial's search never touches the saved plans. `adopt` saves one of the trial's own schedules, and only over the revision that it began from. Applying a trial's changes leaves the number of crews on each day before today alone, unless one of them gives an earlier `from`.
 - **Drops.** A trial's plan has no task that it drops, and still has every other saved task. So no `after` names a dropped task, and nor does the trial's `held`. The step that drops one task changes the others only by putting its prerequisites in its place.
 - **Saves.** A save or a delete goes ahead only if the plan is at the revision that it was given, and changes no other plan. No revision is used twice, and no save sets a plan's `today` back.

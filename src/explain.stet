@@ -117,7 +117,8 @@ fn step_of(schedule: Schedule, id: TaskId) -> Step {
   task = problem.tasks[id]
   booking = schedule.bookings[id]
   if task.started is not none {
-    return Step { task: id, cause: :started, released: booking.start, gaps: [] }
+    gaps = gaps_between(problem, task, booking.start, booking.end)
+    return Step { task: id, cause: :started, released: booking.start, gaps }
   }
 
   (ready, ready_cause) = readiness(schedule, id)
