@@ -86,6 +86,32 @@ fn slowest_rounds() -> Plan {
   Plan { today: day(0), crews, programs: [Program { name: "p" }], tasks }
 }
 
+// The inspectors leave in time only if the schools go first, but the roads matter more.
+fn roads_and_schools(sites: Size, crews: Int, inspectors_leave: Date) -> Plan {
+  var tasks = List<Task>()
+  for (program, survey_days, check_days) in [("roads", 10, 1), ("schools", 1, 9)] {
+    for i in 0..sites {
+      var survey = Task { name: "{program}-survey-{i}", program, days: survey_days }
+      var check = Task { name: "{program}-check-{i}", program, days: check_days }
+      survey.crews["surveyors"] = 1
+      check.crews["inspectors"] = 1
+      check.after.push(survey.name)
+      tasks.append([survey, check])
+    }
+  }
+
+  hire = Extra { count: crews, through: inspectors_leave }
+  Plan {
+    today: day(0),
+    crews: [
+      Crew { name: "surveyors", count: crews },
+      Crew { name: "inspectors", count: 0, extra: [hire] },
+    ],
+    programs: [Program { name: "roads", priority: 2 }, Program { name: "schools" }],
+    tasks,
+  }
+}
+
 unique type Client { socket: net.Conn, lines: streams.LineReader }
 
 fn Client.new(port: net.Port) -> Client {
@@ -100,9 +126,13 @@ fn Client.send(self, id: Int, kind: Str, fields: Str) {
   @socket.add("\{\"id\": {id}, \"call\": \"{kind}\"{comma} {fields}}\n".bytes)
 }
 
-fn Client.next_event(edit self) -> json.Doc {
+fn Client.next_event_or_refusal(edit self) -> json.Doc {
   if not @socket.next_line(edit @lines) { panic("the server closed the connection") }
-  event = json.parse(@lines.line())
+  json.parse(@lines.line())
+}
+
+fn Client.next_event(edit self) -> json.Doc {
+  event = @next_event_or_refusal()
   if event.at("event").text() == "refused" { panic("refused: {event.at("message").text()}") }
   event
 }
@@ -209,6 +239,36 @@ fn search_for_a_second(edit client: Client) {
   if taken > 8s { panic("a search of one second took {taken}") }
 }
 
+// Each search is stopped once it has a schedule.
+fn find_room_with_any_seed(edit client: Client) {
+  plans = [
+    roads_and_schools(1_000, 10, Date { year: 2032, month: 3, day: 22 }),
+    roads_and_schools(400, 1, Date { year: 2049, month: 2, day: 1 }),
+  ]
+  for i, plan in plans {
+    for seed in 0..10 {
+      fields = "\"name\": \"sound-{i}-{seed}\", \"effort\": \{\"seconds\": 3, \"seed\": {seed}}"
+      client.send(1, "upload", "{fields}, \"plan\": {json.encode(plan)}")
+      _ = client.next_event()
+      client.send(2, "stop", `"search": 1`)
+      _ = client.wait_for(1)
+    }
+  }
+}
+
+fn give_up_in_time(edit client: Client) {
+  plan = json.encode(roads_and_schools(1_000, 10, Date { year: 2030, month: 3, day: 22 }))
+  effort = `"effort": {"seconds": 3, "rounds": 1000000000}`
+  began = Clock.monotonic()
+  client.send(1, "upload", "\"name\": \"unsound\", {effort}, \"plan\": {plan}")
+  var event = client.next_event_or_refusal()
+  while event.at("id").int() != 1 { event = client.next_event_or_refusal() }
+  taken = Clock.monotonic() - began
+  if event.at("code").text() != "no_room" or not 3s <= taken <= 10s {
+    panic("a search of 3 seconds ended after {taken} with {event.json()}")
+  }
+}
+
 fn upload_a_download(edit client: Client) {
   revision = client.upload("wordy", wordy_plan())
   _ = client.call(
@@ -269,6 +329,8 @@ fn main() {
   update_everything(edit client)
   drop_a_thousand(edit client)
   search_for_a_second(edit client)
+  find_room_with_any_seed(edit client)
+  give_up_in_time(edit client)
   upload_a_download(edit client)
   wait_only_for_a_listener(edit client, port)
 
