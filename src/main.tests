@@ -899,6 +899,56 @@ test "a task can't be dropped once it has started, whether it's under way, done 
   })
 }
 
+// The ways to ask for a schedule of a plan in which the surveyor leaves a day too soon.
+type Crowding = upload | replacement | loan
+
+// Saves a few surveys, and returns a search in which each of them fits, but not all together.
+fn crowded_search(edit rng: Rng, how: Crowding, effort: Str) -> Text {
+  tasks = List.filled_by(rng.between(2, 6), i => survey("t{i}", "p", rng.between(2, 4)))
+  crews = [Crew { name: "surveyors", count: 1, weekdays: plan.Weekday.all }]
+  var crowded = Plan { today: march(1), crews, programs: [Program { name: "p" }], tasks }
+  expect is_done(send("a", upload(json.encode(crowded))))
+  last_day = march(tasks.sum(task => task.days))
+  crowded.crews[0].extra = [Extra { count: -1, from: last_day }]
+  match how {
+    :upload => upload(json.encode(crowded), id: 7, name: "other", effort: effort)
+    :replacement => {
+      upload(json.encode(crowded), id: 7, effort: effort)
+        .replace(`"plan":`, `"replaces": 1, "plan":`)
+    }
+    :loan => lend_surveyor("\"from\": \"{last_day}\"").replace(usual, effort)
+  }
+}
+
+fn says_effort_may_help(event: Str) -> Bool {
+  code_of(event) == "no_room" and event.contains("more effort may find a schedule")
+}
+
+test "a search that finds no schedule uses all its rounds, and says that more may help" (
+  seed: u64,
+  how: Crowding,
+) {
+  set_time_limit(120s)
+  with_server(() => {
+    var rng = random.new(seed)
+    rounds = rng.below(400)
+    refused = send("a", crowded_search(edit rng, how, "\{\"rounds\": {rounds}, \"seed\": {seed}}"))
+    expect says_effort_may_help(refused) and refused.contains(" after {rounds} round")
+    expect send("a", list_plans).count("revision") == 1
+  })
+}
+
+test "a search that has no schedule yet ends when it's stopped, or when its time is up" {
+  how = each(Crowding.all)
+  with_server(() => {
+    var rng = random.new(0)
+    line = crowded_search(edit rng, how, endless)
+    events = send_all("a", [line, call(6, "stop", `"search": 7`)])
+    expect events[0].contains(`"was_running":true`) and says_effort_may_help(events[1])
+    expect says_effort_may_help(send("a", line.replace(endless, `{"seconds": 0}`)))
+  })
+}
+
 const readme: [u8] = embed "../README.md"
 const ministry: [u8] = embed "../examples/ministry.json"
 
