@@ -19,6 +19,7 @@
 12. `advance` saves exactly the schedule that a trial shows with the same `today` and `progress`, no changes and `rounds` 0.
 13. No schedule, explanation or download of a plan names a task that was dropped from it.
 14. Once a drop is adopted, the plan's download can be uploaded again.
+15. An upload or a trial is refused as `no_room` only if no order of work could fit, or it has spent its `effort` or been stopped. A refusal that only gave up says so.
 
 ## Other rules that a user would notice
 - A task works on each day that the calendar has all the crews it needs, and pauses on the others. It never pauses for another task. One that needs no crews, such as curing concrete, runs through weekends.
@@ -37,11 +38,11 @@
 - In a trial with `today` or `progress`, the direct schedule keeps the order of the saved plan, and not that of the schedule which the update alone would give.
 - A started task's listed `work` may skip days on which its crews were on duty, since it says what really happened.
 - An explanation follows one chain. When prerequisites end on the same day it follows one of them, and it prefers a prerequisite to a permit of the same date. A shortage is given for the last day on which it kept the task from starting, and the chain goes on with the holder that finishes first.
-- In a search, `no_room` means that a task can't fit its calendars at all, or that none of up to 5,000 orders of work fitted (fewer in a large plan). So if crews exist only for a limited time and there's little to spare, a schedule may still exist, and another `seed` may find it.
+- The rounds and seconds that a search spends on finding its first schedule come out of those that it has for improving it.
 - A replacement with an earlier `today` is refused for that, whatever else is wrong with its plan, but a wrong revision is still `conflict`. A plan that has been deleted can be uploaded again with any date.
 - An upload may correct the crews of started work, but that can't change its days. A day is lost only if the new calendar lacks both the crews that were saved and the corrected ones.
 - An upload that replaces a plan begins from the saved order of work, by the tasks' names. So the same plan is always accepted again, and never costs more.
-- A search that's stopped or out of time still finds its first schedule, and finishes the round that it's in. A stopped upload saves its best so far.
+- A search that's stopped or out of time still makes its first tries for a schedule, and finishes the round that it's in. A stopped upload saves its best so far.
 - A milestone that a trial has made out of a task has neither `shift` nor `direct`.
 - A dropped task's permit goes with it, and holds nothing else back.
 - A drop is refused as `bad_plan` if passing on its prerequisites would give a task more than 1,000, or the plan more than 100,000, even if a later change would drop some of them.

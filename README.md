@@ -61,6 +61,8 @@ A call is one line of JSON over TCP, with an `id` of your choice and the `call`'
 
 **Searches.** `upload` and `trial` go on in the background, so wait for an upload's `done` before you use its plan. Each sends `improved` for its first schedule and for every better one, with the `cost` and the date of each program and milestone. A search ends after `effort`'s `rounds` (2,000) or `seconds` (30), and its `seed` (0) picks the random choices. It's a heuristic, so the result may not be the best possible. A trial belongs to its connection.
 
+**No room.** When crews are only there for a while, few orders of work may fit. A search tries up to 5,000 whatever its `effort`, and fewer in a large plan (about 50 for 4,000 tasks). If it has no schedule by then, it tries one more in each round, until its `rounds` or `seconds` are spent or it's stopped. It's then refused as `no_room`, with a message that more effort may find a schedule. So a plan that has one can be refused however much time it has to spare, and more `rounds` and `seconds`, or another `seed`, may find it. A `no_room` without those words means that no order could fit.
+
 **Closing.** If a client shuts down only its sending side, as `nc -N` does, each call that it has sent runs to its last event, and then the server closes the connection. Each call needs its newline. Once an event can't be delivered, the connection's searches are abandoned. So an upload whose client has gone may or may not be saved, and `plans` will show which. A shutdown of the server doesn't wait for searches.
 
 **Reading a trial.** A trial's first schedule is its *direct* schedule: the changed plan in the saved order of work. Waiting tasks get their crews in the order of their saved starts, or as the plan lists them where those are equal, each from the earliest day that keeps every rule. The search then looks for a better order. Each program and milestone has two figures, both in days later than the saved plan:
@@ -129,7 +131,7 @@ The proofs take the store and the standard library at their word. The store's ru
 
 Only tested:
 - That a sound plan is accepted and an unsound one gets the right refusal, that the search's schedules pass the check, and that every task has an explanation. On small problems the search is compared with trying every order.
-- That a plan whose crews leave is accepted if it has a schedule. This can fail when there's almost no time to spare.
+- That a plan whose crews leave is accepted if it has a schedule. No search can promise that, so it's also tested that one which gives up has spent its effort, and says so.
 - That a downloaded plan can be uploaded again, even after a drop, and then costs no more.
 - That after several drops the remaining tasks wait for each other just as they did, and that `held` keeps the tasks that weren't dropped.
 - That a search ends soon after its time is up, and that the schedule which an upload or `adopt` saves is the last one that was announced.

@@ -8,7 +8,7 @@ import server/saved_state
 import ./changes { drops, lacks_just_dropped }
 import ./closures { only_makes_up }
 import ./plan { Name, Plan }
-import ./planner { Planner }
+import ./planner { Draft, Planner }
 import ./protocol { BeginTrial }
 import ./refusal { Refusal }
 import ./report { Summary }
@@ -85,14 +85,17 @@ fn upload(job: Job, plan: Frozen<Plan>, replaces: Revision?, changed: Notify) ->
   // An old file may have other faults that only come from its date, so that's checked first.
   database.state().check_date(job.name, replaces, plan.today)
   replaced = if replaces is none { none } else { state.get(job.name) }
-  first = compute(() => {
+  deadline = deadline_of(job)
+  draft = compute(() => {
     baseline = replaced.map(saved => scenario.restore(saved.plan, saved.starts))
-    Planner(plan, job.effort.seed, baseline)
+    Draft(plan, job.effort.seed, baseline)
   })
+
+  first = first_schedule(job, draft, deadline)
 
   // The save only goes ahead over the revision that's checked here.
   database.state().check_upload(job.name, replaces, first.best)
-  (last, ended_by) = search(job, first, changed, planner => {
+  (last, ended_by) = search(job, first, deadline, changed, planner => {
     Session.post(protocol.improved(job.id, progress(planner)))
   })
 
@@ -120,9 +123,11 @@ fn trial(job: Job, loaded: Loaded, call: BeginTrial, changed: Notify) -> Outcome
   }
 
   Loaded { revision, scenario: baseline } = loaded
-  (first, held) = compute(() => begin_trial(baseline, call))
+  deadline = deadline_of(job)
+  (draft, held) = compute(() => begin_trial(baseline, call))
+  first = first_schedule(job, draft, deadline)
   prove keeps_started_work(baseline.plan, first.best.plan, call)
-  (last, ended_by) = search(job, first, changed, planner => {
+  (last, ended_by) = search(job, first, deadline, changed, planner => {
     step = planner.step
     Session.keep_trial(job.id, Trial { name: job.name, revision, step, scenario: planner.best })
     Session.post(protocol.improved(job.id, progress(planner, baseline)))
@@ -141,10 +146,10 @@ spec fn keeps_started_work(saved: Plan, tried: Plan, call: BeginTrial) -> Bool {
 }
 
 // Advances as the call asks, and then applies its changes. Also returns the held tasks that remain.
-fn begin_trial(saved: Scenario, call: BeginTrial) -> (Planner, List<Name>?) fails Refusal {
-  claim if succeeds { keeps_started_work(saved.plan, result.0.best.plan, call) }
+fn begin_trial(saved: Scenario, call: BeginTrial) -> (Draft, List<Name>?) fails Refusal {
+  claim if succeeds { keeps_started_work(saved.plan, result.0.resolved.plan, call) }
   claim if succeeds {
-    lacks_just_dropped(result.0.best.plan.tasks, saved.plan.tasks, call.changes)
+    lacks_just_dropped(result.0.resolved.plan.tasks, saved.plan.tasks, call.changes)
   }
 
   claim if succeeds and result.1 is some(names) { names.all(name => not drops(call.changes, name)) }
@@ -155,16 +160,41 @@ fn begin_trial(saved: Scenario, call: BeginTrial) -> (Planner, List<Name>?) fail
     update.advance(saved, call.today else saved.plan.today, call.progress)
   }
 
-  first = Planner.for_trial(saved, later.scenario.plan, call.changes, call.effort.seed)
-  held = later.held else return (first, none)
-  kept = first.best.plan.task_ids()
-  (first, held.filter(name => kept.has(name)))
+  draft = Draft.for_trial(saved, later.scenario.plan, call.changes, call.effort.seed)
+  held = later.held else return (draft, none)
+  kept = draft.resolved.plan.task_ids()
+  (draft, held.filter(name => kept.has(name)))
+}
+
+fn deadline_of(job: Job) -> MonotonicTime {
+  Clock.monotonic() + Duration.from_seconds(job.effort.seconds)
+}
+
+// Returns none if the search may go on.
+fn ending(job: Job, rounds: Size, deadline: MonotonicTime) -> Ending? {
+  if rounds >= job.effort.rounds { return :rounds }
+  if Session.should_stop(job.id) { return :stop }
+  if Clock.monotonic() >= deadline { :seconds } else { none }
+}
+
+// Looks for an order of work that fits, for as long as the job's effort lasts.
+fn first_schedule(job: Job, take draft: Draft, deadline: MonotonicTime) -> Planner fails Refusal {
+  claim if succeeds { identical(result.best.plan, (old draft).resolved.plan) }
+
+  while draft.rounds_in_vain() is some(rounds) and ending(job, rounds, deadline) is none {
+    invariant identical(draft.resolved.plan, (old draft).resolved.plan)
+
+    draft = compute(() => draft.continued(job.effort.rounds))
+  }
+
+  compute(() => Planner(draft))
 }
 
 // Calls `announce` for the first schedule, and for each improvement on it.
 fn search(
   job: Job,
   take first: Planner,
+  deadline: MonotonicTime,
   changed: Notify,
   announce: fn(Planner),
 ) -> (Planner, Ending) {
@@ -181,7 +211,6 @@ fn search(
   claim before tell(next, _) { identical(next.best.plan, first.best.plan) }
   claim if succeeds { identical(result.0.best.plan, first.best.plan) }
 
-  deadline = Clock.monotonic() + Duration.from_seconds(job.effort.seconds)
   var planner = first, announced: Size? = none
   loop {
     invariant match announced {
@@ -201,9 +230,7 @@ fn search(
       announced = planner.step
     }
 
-    if planner.rounds() >= job.effort.rounds { return (planner, :rounds) }
-    if Session.should_stop(job.id) { return (planner, :stop) }
-    if Clock.monotonic() >= deadline { return (planner, :seconds) }
+    if ending(job, planner.rounds(), deadline) is some(limit) { return (planner, limit) }
     planner = continued(planner, job.effort.rounds)
   }
 }

@@ -4,12 +4,121 @@ import ./changes { Change }
 import ./closures
 import ./meaning
 import ./plan { Name, Plan }
-import ./problem { Problem }
+import ./problem { Problem, TaskId }
 import ./refusal { Refusal, refuse }
 import ./resolve { first_date, horizon, resolve, resolve_changed }
-import ./scenario { Scenario }
-import ./search { Search, order_of_work }
+import ./scenario { Resolved, Scenario }
+import ./search { Opening, Search, order_of_work }
 import ./started
+
+// A plan before its first schedule. It may still be looking for an order of work that fits.
+pub type Draft { pub readonly resolved: Resolved, opening: Opening, is_direct: Bool = false }
+
+// `baseline` is the scenario that this plan replaces. Its order is the first guess.
+pub fn Draft.new(given: Frozen<Plan>, seed: u64 = 0, baseline: Scenario? = none) -> Draft
+    fails Refusal {
+  claim if succeeds { closures.only_makes_up(given, result.resolved.plan) }
+  claim if succeeds and baseline is none { scenario.only_lists_work(given, result.resolved.plan) }
+
+  (plan, problem) = match baseline {
+    some(saved) => resolve_changed(given, saved.plan)
+    none => (given, Frozen.of(resolve(given)))
+  }
+
+  any_order(Resolved(plan, problem), seed, baseline.map(known => starts_in(known, plan)))
+}
+
+fn any_order(resolved: Resolved, seed: u64, take like: List<Int>?) -> Draft fails Refusal {
+  claim if succeeds { identical(result.resolved, resolved) }
+
+  opening = search.open(resolved.problem, seed, like) catch NoRoom(no_room) {
+    refuse(:no_room, no_room_for(resolved.plan, no_room.task))
+  }
+
+  Draft { resolved, opening }
+}
+
+// Has the order of work of `saved`, unless that doesn't fit.
+fn saved_order_first(resolved: Resolved, saved: Scenario, seed: u64) -> Draft fails Refusal {
+  claim if succeeds { identical(result.resolved, resolved) }
+
+  starts = starts_in(saved, resolved.plan)
+  direct =
+    Search.in_order(resolved.problem, seed, starts) else return any_order(resolved, seed, starts)
+  Draft { resolved, opening: :found(direct), is_direct: true }
+}
+
+// The plan in the order of work that `saved` has, with no search for another.
+pub fn in_saved_order(plan: Frozen<Plan>, saved: Scenario) -> Scenario fails Refusal {
+  claim if succeeds { scenario.only_lists_work(plan, result.plan) }
+
+  problem = Frozen.of(resolve(plan))
+  var board = Board(problem)
+  order = order_of_work(problem, starts_in(saved, plan))
+  dates = board.shift_earlier(order) catch NoRoom(no_room) {
+    refuse(:no_room, no_room_for(plan, no_room.task))
+  }
+
+  Resolved(plan, problem).scheduled(dates.starts)
+}
+
+fn no_room_for(plan: Plan, task: TaskId) -> Text {
+  "found no room for {plan.tasks[task].name} within 30 years of {first_date(plan)}"
+}
+
+// The day on which each of the plan's tasks starts in another scenario. New tasks come last.
+fn starts_in(known: Scenario, plan: Plan) -> List<Int> {
+  var starts = Map<Name, Int>()
+  for id, task in known.plan.tasks { starts[task.name] = known.schedule.bookings[id].start }
+  plan.tasks.map(task => starts.get(task.name) else horizon)
+}
+
+// Tries changes to `from`, which is the saved plan or that plan on a later day.
+pub fn Draft.for_trial(saved: Scenario, from: Plan, to_try: [Change], seed: u64) -> Draft
+    fails Refusal {
+  require from.lists_started_work()
+  proved require meaning.has_unique_task_names(from.tasks)
+  claim if succeeds {
+    changes.lacks_just_dropped(result.resolved.plan.tasks, from.tasks, to_try)
+  }
+
+  // No change that can be tried moves started work, or alters what's left of it but by a closure.
+  claim if succeeds {
+    result.resolved.plan.today == from.today and started.keeps_work(from, result.resolved.plan)
+  }
+
+  changed = changes.apply(from, to_try)
+  spec given = changed.tasks
+  (plan, problem) = resolve_changed(changed, from)
+  resolved = Resolved(plan, problem)
+
+  // Making up lost days and listing work both leave each task in its place.
+  prove every id, task in given {
+    task.started is none
+      or task.work is none
+      or started.is_same_work(task, resolved.plan.tasks[id], resolved.plan)
+  }
+
+  saved_order_first(resolved, saved, seed)
+}
+
+// The rounds that it has spent on looking for an order, or none if it has one.
+pub fn Draft.rounds_in_vain(self) -> Size? {
+  if @opening is :looking(room) { room.rounds } else { none }
+}
+
+// Looks until an order fits, or for a few milliseconds' worth of rounds.
+pub fn Draft.continued(self, last_round: Size) -> Draft {
+  claim identical(result.resolved, @resolved)
+
+  :looking(room) = @opening else return self
+  problem = @resolved.problem
+  Draft { ..self, opening: room.continued(problem, slice_end(problem, room.rounds, last_round)) }
+}
+
+fn slice_end(problem: Problem, rounds: Size, last_round: Size) -> Size {
+  min(rounds + (20_000 / (problem.tasks.size + 1)).clamp(1, 100), last_round)
+}
 
 // `step` counts the improvements on the first schedule. In a trial, that's the `direct` one, which
 // has the changed plan in the saved order of work, unless that order doesn't fit.
@@ -22,80 +131,21 @@ pub type Planner {
 }
   claim @cost == @best.cost()
 
-// `baseline` is the scenario that this plan replaces. Its order is the first guess.
-pub fn Planner.new(given: Frozen<Plan>, seed: u64 = 0, baseline: Scenario? = none) -> Planner
-    fails Refusal {
-  claim if succeeds { closures.only_makes_up(given, result.best.plan) }
-  claim if succeeds and baseline is none { scenario.only_lists_work(given, result.best.plan) }
+// Gives up if the draft has no order yet.
+pub fn Planner.new(draft: Draft) -> Planner fails Refusal {
+  claim if succeeds { identical(result.best.plan, draft.resolved.plan) }
 
-  (plan, problem) = match baseline {
-    some(saved) => resolve_changed(given, saved.plan)
-    none => (given, Frozen.of(resolve(given)))
+  match draft.opening {
+    :found(search) => {
+      best = draft.resolved.scheduled(search.starts())
+      Planner { best, cost: best.cost(), direct: if draft.is_direct { best } else { none }, search }
+    }
+    :looking(room) => {
+      failure = no_room_for(draft.resolved.plan, room.crowded_out)
+      rounds = room.rounds.with_noun("round", "rounds")
+      refuse(:no_room, "{failure} after {rounds}, but more effort may find a schedule")
+    }
   }
-
-  search = any_order(plan, problem, seed, baseline.map(known => starts_in(known, plan)))
-  best = scenario.checked(plan, problem, search.starts())
-  Planner { best, cost: best.cost(), search }
-}
-
-fn any_order(plan: Plan, problem: Problem, seed: u64, take like: List<Int>?) -> Search {
-  Search(problem, seed, like) catch NoRoom(no_room) { refuse_room(plan, no_room) }
-}
-
-// The plan in the order of work that `saved` has, with no search for another.
-pub fn in_saved_order(plan: Frozen<Plan>, saved: Scenario) -> Scenario fails Refusal {
-  claim if succeeds { scenario.only_lists_work(plan, result.plan) }
-
-  problem = Frozen.of(resolve(plan))
-  var board = Board(problem)
-  order = order_of_work(problem, starts_in(saved, plan))
-  dates = board.shift_earlier(order) catch NoRoom(no_room) { refuse_room(plan, no_room) }
-  scenario.checked(plan, problem, dates.starts)
-}
-
-fn refuse_room(plan: Plan, no_room: NoRoom) -> never fails Refusal {
-  name = plan.tasks[no_room.task].name
-  refuse(:no_room, "found no room for {name} within 30 years of {first_date(plan)}")
-}
-
-// The day on which each of the plan's tasks starts in another scenario. New tasks come last.
-fn starts_in(known: Scenario, plan: Plan) -> List<Int> {
-  var starts = Map<Name, Int>()
-  for id, task in known.plan.tasks { starts[task.name] = known.schedule.bookings[id].start }
-  plan.tasks.map(task => starts.get(task.name) else horizon)
-}
-
-// Tries changes to `from`, which is the saved plan or that plan on a later day.
-pub fn Planner.for_trial(saved: Scenario, from: Plan, to_try: [Change], seed: u64) -> Planner
-    fails Refusal {
-  require from.lists_started_work()
-  proved require meaning.has_unique_task_names(from.tasks)
-  claim if succeeds {
-    changes.lacks_just_dropped(result.best.plan.tasks, from.tasks, to_try)
-  }
-
-  // No change that can be tried moves started work, or alters what's left of it but by a closure.
-  claim if succeeds {
-    result.best.plan.today == from.today and started.keeps_work(from, result.best.plan)
-  }
-
-  changed = changes.apply(from, to_try)
-  spec given = changed.tasks
-  (plan, problem) = resolve_changed(changed, from)
-  saved_starts = starts_in(saved, plan)
-  in_order = Search.in_order(problem, seed, saved_starts)
-  is_direct = in_order is not none
-  search = in_order else any_order(plan, problem, seed, saved_starts)
-  best = scenario.checked(plan, problem, search.starts())
-
-  // Making up lost days and listing work both leave each task in its place.
-  prove every id, task in given {
-    task.started is none
-      or task.work is none
-      or started.is_same_work(task, best.plan.tasks[id], best.plan)
-  }
-
-  Planner { best, cost: best.cost(), direct: if is_direct { best } else { none }, search }
 }
 
 pub fn Planner.rounds(self) -> Size { @search.rounds }
@@ -114,9 +164,8 @@ pub fn Planner.continued(self, last_round: Size) -> Planner {
   claim result.follows(self)
 
   problem = @best.schedule.problem
-  slice = (20_000 / (problem.tasks.size + 1)).clamp(1, 100)
   var search = @search
-  search.improve(problem, min(search.rounds + slice, last_round))
+  search.improve(problem, slice_end(problem, search.rounds, last_round))
   if search.cost() == @search.cost() { return Planner { ..self, search } }
 
   // The search works out its costs from dates that haven't been checked.

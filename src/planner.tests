@@ -29,8 +29,8 @@ fn audit(plan: Plan, found: Scenario, baseline: Scenario? = none, direct: Scenar
 // Searches, and checks each schedule on the way.
 fn audited_search(plan: Plan, baseline: Scenario? = none, to_try: [Change] = []) -> Scenario {
   var planner = match baseline {
-    some(saved) => Planner.for_trial(saved, saved.plan, to_try, 0)
-    none => Planner(Frozen.of(plan))
+    some(saved) => Planner(Draft.for_trial(saved, saved.plan, to_try, 0))
+    none => Planner(Draft(Frozen.of(plan)))
   }
 
   audit(plan, planner.best, baseline, planner.direct)
@@ -69,7 +69,7 @@ fn upload_advance_and_try(seed: u64) -> refusal.Code? {
   changed = model.changed(later.plan, picked)
   expect changes.apply(later.plan, picked) == changed
   if model.changed_fault(changed) is some(code) {
-    expect Planner.for_trial(later, later.plan, picked, 0) fails Refusal { code, .. }
+    expect Draft.for_trial(later, later.plan, picked, 0) fails Refusal { code, .. }
     return code
   }
 
@@ -101,7 +101,7 @@ test "most generated trials are accepted, and the rest meet each kind of refusal
 
 // A generated plan that has been searched for a while, and is often some days in.
 fn some_saved(edit rng: Rng) -> Scenario {
-  var planner = Planner(Frozen.of(some_plan(edit rng)))
+  var planner = Planner(Draft(Frozen.of(some_plan(edit rng))))
   last_round = rng.below(20)
   while planner.rounds() < last_round { planner = planner.continued(last_round) }
   planner.best.advanced(days_after(planner.best.plan.today, max(rng.between(-10, 20), 0)))
@@ -118,7 +118,7 @@ test "a trial begins with the changed plan in the saved order, whatever its seed
   changed = model.made_up(model.changed(saved.plan, picked)) else return
   if model.fault(changed) is not none { return }
   expected = direct_from(changed, audit_of(saved.plan, saved)) else return
-  expect report.task_dates(Planner.for_trial(saved, saved.plan, picked, trial_seed).best)
+  expect report.task_dates(Planner(Draft.for_trial(saved, saved.plan, picked, trial_seed)).best)
     == expected.dates
 }
 
@@ -141,7 +141,7 @@ test "however many tasks are dropped, the rest wait for each other just as they 
 test "a trial with no changes begins with every task where it was" (seed: u64) {
   var rng = random.new(seed)
   saved = some_saved(edit rng)
-  expect report.task_dates(Planner.for_trial(saved, saved.plan, [], seed).best)
+  expect report.task_dates(Planner(Draft.for_trial(saved, saved.plan, [], seed)).best)
     == report.task_dates(saved)
 }
 
@@ -153,7 +153,7 @@ test "of tasks that started together, the first listed gets the crew, whatever w
   crews = [Crew { name: "surveyors", count: 3 }]
   saved = drafted(Plan { today: march(1), crews, programs: [Program { name: "p" }], tasks })
   fewer = json.decode<Change>(`{"kind": "crews", "crew": "surveyors", "count": -2}`)
-  dates = report.task_dates(Planner.for_trial(saved, saved.plan, [fewer], 0).best)
+  dates = report.task_dates(Planner(Draft.for_trial(saved, saved.plan, [fewer], 0)).best)
   expect dates.filter(row => not row.work.is_empty()).map(row => row.start)
     == [march(1), march(2), march(3)]
 }
@@ -270,7 +270,7 @@ test "whatever a plan's shape, a slice is one round or a little work" (seed: u64
   set_time_limit(120s)
   var rng = random.new(seed)
   plan = some_heavy_plan(edit rng)
-  sliced = Planner(Frozen.of(plan)).continued(1_000)
+  sliced = Planner(Draft(Frozen.of(plan))).continued(1_000)
 
   // Each round has to look at the calendar for every day on which a task waits or works.
   days_per_round = sliced.best.schedule.bookings.sum(booking => booking.end)

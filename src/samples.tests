@@ -1,7 +1,7 @@
 // Plans that the tests of several modules share.
 import time { Date }
 import ./plan { Crew, CrewsNeeded, Extra, Name, Plan, Program, Span, Task, WorkingDays }
-import ./planner { Planner }
+import ./planner { Draft, Planner }
 import ./scenario { Scenario }
 
 // 2027-03-01 is a Monday.
@@ -45,4 +45,4 @@ pub fn crane_week() -> Plan {
 }
 
 // A plan's first schedule, before any search.
-pub fn drafted(plan: Plan) -> Scenario { Planner(Frozen.of(plan)).best }
+pub fn drafted(plan: Plan) -> Scenario { Planner(Draft(Frozen.of(plan))).best }

@@ -36,14 +36,28 @@ pub spec fn Scenario.is_work_of(self, id: Int, spans: [Span]) -> Bool {
   every day: Int { covers(spans, day) == @works_on(id, day) }
 }
 
-// `problem` has to be what `resolve` made of the plan, and `starts` has to come from the search.
-pub fn checked(plan: Frozen<Plan>, problem: Frozen<Problem>, starts: [Day]) -> Scenario {
+// All of a scenario but its schedule.
+pub type Resolved {
+  pub readonly plan: Frozen<Plan>,
+  pub readonly problem: Frozen<Problem>,
+  first: Date,
+}
+  claim stands_for(@problem, @plan, @first) and @plan.lists_started_work()
+
+// `problem` has to be what `resolve` made of the plan.
+pub fn Resolved.new(plan: Frozen<Plan>, problem: Frozen<Problem>) -> Resolved {
   proved require stands_for(problem, plan, first_date(plan))
   claim only_lists_work(plan, result.plan)
 
   first = first_date(plan)
-  listed = Frozen.of(with_work_listed(plan, problem, first))
-  Scenario { plan: listed, schedule: checked_schedule(problem, starts), first }
+  Resolved { plan: Frozen.of(with_work_listed(plan, problem, first)), problem, first }
+}
+
+// `starts` has to come from the search.
+pub fn Resolved.scheduled(self, starts: [Day]) -> Scenario {
+  claim identical(result.plan, @plan)
+
+  Scenario { plan: @plan, schedule: checked_schedule(@problem, starts), first: @first }
 }
 
 // The same plan with another of the search's schedules.

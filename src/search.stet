@@ -35,14 +35,34 @@ pub type Search {
   rng: Rng,
 }
 
+// A search begins once it has an order that fits.
+pub type Opening = found(Search) | looking(RoomSearch)
+
+// Every search makes this many tries for its first schedule, whatever its effort.
+const room_tries = 5_000
+const room_steps = 200_000_000
+
 // Begins with the best of a few rules of thumb. `like` has the starts of a schedule for a similar
-// problem, whose order is kept unless another does better.
-pub fn Search.new(problem: Problem, seed: u64 = 0, take like: List<Int>? = none) -> Search
-    fails NoRoom {
-  var board = Board(problem), rng = random.new(seed)
+// problem, whose order is kept unless another does better. Fails only if no order could fit.
+pub fn open(problem: Problem, seed: u64 = 0, take like: List<Int>? = none) -> Opening fails NoRoom {
+  var board = Board(problem)
+  rng = random.new(seed)
   similar = if like is some(starts) { guess(edit board, problem, starts) } else { none }
-  first = best_guess(edit board, problem, similar) else find_room(edit board, problem, edit rng)
-  Search { best: first, current: first, recent_costs: List.filled(memory_rounds, first.cost), rng }
+  if best_guess(edit board, problem, similar) is some(first) { return :found(Search(first, rng)) }
+
+  check_each_fits(problem)
+  var room = RoomSearch { order: reorder(problem, problem.order, last_chance_first(problem)), rng }
+  for _ in 0..room_tries {
+    if room.try_order(edit board, problem) is some(search) { return :found(search) }
+    if board.steps >= room_steps { break }
+  }
+
+  :looking(room)
+}
+
+fn Search.new(first: Attempt, rng: Rng, rounds: Size = 0) -> Search {
+  recent_costs = List.filled(memory_rounds, first.cost)
+  Search { rounds, best: first, current: first, recent_costs, last_change: rounds, rng }
 }
 
 // The tasks in the order of `starts`, and equal ones in the order of their ids.
@@ -79,29 +99,41 @@ fn best_guess(edit board: Board, problem: Problem, take known: Attempt?) -> Atte
   best
 }
 
-// Nothing can stop a search before its first schedule, so looking for one has limits of its own.
-const room_tries = 5_000
-const room_steps = 200_000_000
+// Looks for any order that fits, when crews are only there for a while.
+pub type RoomSearch {
+  pub readonly rounds: Size = 0,         // the tries since those that every search makes
+  pub readonly crowded_out: TaskId = 0,  // the task that found no room in the last try
+  order: List<TaskId>,
+  rng: Rng,
+}
 
-// Looks for any order that fits, when crews are only there for a while. A task that finds no room
-// goes further forward in the next try, along with its prerequisites.
-fn find_room(edit board: Board, problem: Problem, edit rng: Rng) -> Attempt fails NoRoom {
-  check_each_fits(problem)
-  var order = reorder(problem, problem.order, last_chance_first(problem)), tries = 0
-  loop {
-    return attempt(edit board, problem, order) catch NoRoom(no_room) {
-      tries += 1
-      if tries == room_tries or board.steps >= room_steps { fail no_room }
-      var keys = List.filled(order.size, 0)
-      for position, id in order { keys[id] = position }
-      keys[no_room.task] = rng.below(keys[no_room.task] + 1) - 1
-
-      // Its prerequisites may be in each other's way.
-      if rng.chance(0.5) { disturb(edit keys, problem, order, order.size, edit rng) }
-      order = reorder(problem, order, keys)
-      continue
-    }
+// Goes on until an order fits, it has done `last_round` rounds in all, or it has done a slice of
+// work.
+pub fn RoomSearch.continued(take self, problem: Problem, last_round: Size) -> Opening {
+  var board = Board(problem)
+  while @rounds < last_round and board.steps < slice_steps {
+    @rounds += 1
+    if @try_order(edit board, problem) is some(search) { return :found(search) }
   }
+
+  :looking(self)
+}
+
+// A task that finds no room goes further forward in the next try, along with its prerequisites.
+fn RoomSearch.try_order(edit self, edit board: Board, problem: Problem) -> Search? {
+  first = attempt(edit board, problem, @order) catch NoRoom(no_room) {
+    @crowded_out = no_room.task
+    var keys = List.filled(@order.size, 0)
+    for position, id in @order { keys[id] = position }
+    keys[no_room.task] = @rng.below(keys[no_room.task] + 1) - 1
+
+    // Its prerequisites may be in each other's way.
+    if @rng.chance(0.5) { disturb(edit keys, problem, @order, @order.size, edit @rng) }
+    @order = reorder(problem, @order, keys)
+    return none
+  }
+
+  Search(first, @rng, @rounds)
 }
 
 // Fails if a task would have no room even if no two tasks competed, which no order can help.

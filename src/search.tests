@@ -3,8 +3,13 @@ import ./problem { Need, Task }
 import ./schedule
 import ./sketches { Sketch, problem_of }
 
+fn opened(problem: Problem, seed: u64 = 0) -> Search {
+  :found(search) = open(problem, seed) else panic("it has room")
+  search
+}
+
 fn finished(problem: Problem, rounds: Size, seed: u64 = 0) -> Search {
-  var search = Search(problem, seed)
+  var search = opened(problem, seed)
   while search.rounds < rounds { search.improve(problem, rounds) }
   search
 }
@@ -59,7 +64,7 @@ test "on small problems, it finds as good a schedule as trying every order does"
     problem = random_problem(u64(seed))
     best = lowest_cost(problem, [])
     expect finished(problem, 500).cost() == best
-    if Search(problem).cost() > best { improved += 1 }
+    if opened(problem).cost() > best { improved += 1 }
   }
 
   expect improved >= 10  // The first guess isn't enough for these.
@@ -67,14 +72,14 @@ test "on small problems, it finds as good a schedule as trying every order does"
 
 test "the result doesn't depend on where the search was paused" {
   problem = random_problem(1)
-  var paused = Search(problem)
+  var paused = opened(problem)
   for round in 1..=50 { paused.improve(problem, round) }
   expect paused.current == finished(problem, 50).current
 }
 
 test "orders that run past the horizon are passed over" {
   seed = u64(each(0..10))
-  first_end = Search(random_problem(seed)).best.dates.ends.max() else panic("it has tasks")
+  first_end = opened(random_problem(seed)).best.dates.ends.max() else panic("it has tasks")
   search = finished(random_problem(seed, horizon: first_end), 200)
   expect search.rounds == 200 and search.best.dates.ends.all(end => end <= first_end)
 }

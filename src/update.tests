@@ -1,7 +1,7 @@
 import random { Rng }
 import ./audit { Audit }
 import ./links
-import ./planner { Planner }
+import ./planner { Draft, Planner }
 import ./random_plans { days_after, some_plan, some_reports }
 import ./refusal { Code }
 import ./report
@@ -16,7 +16,7 @@ fn audit_of(found: Scenario) -> Audit {
 // task.
 fn some_weeks(seed: u64) -> List<(Code?, Bool)> {
   var rng = random.new(seed), outcomes = List<(Code?, Bool)>()
-  var saved = Planner(Frozen.of(some_plan(edit rng, max_tasks: 30))).continued(5).best
+  var saved = Planner(Draft(Frozen.of(some_plan(edit rng, max_tasks: 30)))).continued(5).best
   for _ in 0..4 {
     before = audit_of(saved)
     today = days_after(saved.plan.today, rng.below(15))
@@ -36,7 +36,8 @@ fn some_weeks(seed: u64) -> List<(Code?, Bool)> {
           schedule.check_explanation(task.name, links.explanation(later.scenario, task.name))
         }
 
-        expect audit_of(Planner.for_trial(saved, later.scenario.plan, [], seed).best) == schedule
+        expect audit_of(Planner(Draft.for_trial(saved, later.scenario.plan, [], seed)).best)
+          == schedule
         saved = scenario.restore(later.scenario.plan, later.scenario.start_dates())
         outcomes.push((none, not held.is_empty()))
       }
@@ -67,7 +68,7 @@ test "generated updates are often accepted, often hold tasks, and meet the usual
 
 test "with nothing to report, work goes as scheduled" (seed: u64) {
   var rng = random.new(seed)
-  saved = Planner(Frozen.of(some_plan(edit rng))).continued(5).best
+  saved = Planner(Draft(Frozen.of(some_plan(edit rng)))).continued(5).best
   today = days_after(saved.plan.today, rng.below(40))
   later = advance(saved, today, some([]))
   expect audit_of(later.scenario) == audit_of(saved.advanced(today)) and later.held == some([])
