@@ -759,6 +759,64 @@ test "an update that doesn't fit in the saved order has no room, in an advance o
   })
 }
 
+// Saves `a`, `b` and `c` in that order. `c` also needs a rig, which is hired through 12 March.
+fn save_with_rig() {
+  var drilling = survey("c", "p", 3)
+  drilling.crews["rig"] = 1
+  rig = Crew { name: "rig", count: 0, extra: [Extra { count: 1, through: march(12) }] }
+  plan = Plan {
+    today: march(1),
+    crews: [Crew { name: "surveyors", count: 1 }, rig],
+    programs: [Program { name: "p" }],
+    tasks: [survey("a", "p", 2), survey("b", "p", 3, ["a"]), drilling],
+  }
+
+  _ = send("a", upload(json.encode(plan), effort: no_search))
+  expect work_by_name(capital) == [("a", [span(1, 2)]), ("b", [span(3, 5)]), ("c", [span(8, 10)])]
+}
+
+fn try_overrun(left: Int, changes: Str = "", effort: Str = no_search) -> Text {
+  send("a", looking(trial(7, changes, effort), march(2), [on("a", left: left)]))
+}
+
+test "an overrun that the saved order can't take gets another, in a trial and an advance alike" {
+  (left, cost, end, work) = each<(Int, Int, Int, List<List<Span>>)>(
+    (4, 1_400, 16, [[span(1, 5)], [span(11, 12), span(15, 15)], [span(8, 10)]]),
+    (6, 1_600, 18, [[span(1, 5), span(8, 9)], [span(15, 17)], [span(10, 12)]]),
+  )
+  with_server(() => {
+    save_with_rig()
+    tried = try_overrun(left)
+    expect is_done(tried)
+    saved = send("a", report_on(2, [on("a", left: left)]))
+    for (event, which) in [(tried, `"trial": 7`), (saved, capital)] {
+      expect figures(event) == (cost, [(march(end), end - 11, none)]) and held(event) == []
+      expect work_by_name(which).map(row => row.1) == work
+    }
+  })
+}
+
+test "an overrun that no order can take has no room, and saves nothing" {
+  with_server(() => {
+    save_with_rig()
+    expect code_of(try_overrun(7)) == "no_room"
+    expect code_of(send("a", report_on(2, [on("a", left: 7)]))) == "no_room"
+    expect number(send("a", show), "revision") == 1
+  })
+}
+
+test "a change can't rescue an update that has no room, but can make the saved order fit" {
+  longer_hire = `{"kind": "crews", "crew": "rig", "count": 1}`
+  with_server(() => {
+    save_with_rig()
+    expect code_of(try_overrun(7, longer_hire)) == "no_room"
+    tried = try_overrun(4, longer_hire)
+    expect is_done(tried)
+    expect figures(tried).1 == [(march(16), 5, 5)]
+    expect work_by_name(`"trial": 7`)[1] == ("b", [span(8, 10)])
+  })
+}
+
 test "an update that needs an extra crew is accepted once that crew has been saved" {
   with_server(() => {
     save_first_week()
