@@ -743,7 +743,7 @@ test "a trial's changes meet the plan as it is on the trial's date" {
   })
 }
 
-test "an update that doesn't fit in the saved order has no room, in an advance or a trial" {
+test "an update that outlasts its crews has no room, in an advance or a trial" {
   with_server(() => {
     save_first_week()
     _ = send("a", lend_surveyor(`"from": "2027-03-16"`))
@@ -1427,7 +1427,7 @@ fn Office.begin_trial(edit self, client: Client, with_update: Bool = false) {
 
   var from = copy saved.audit.plan
   if with_update {
-    from = (expect_update(reply, saved.audit, today, reports, picked) else return).plan
+    from = expect_update(reply, saved.audit, today, reports, picked) else return
   }
 
   if model.bad_change(from, picked) is some(code) {
@@ -1473,23 +1473,28 @@ fn Office.advance(edit self, client: Client) {
   }
 }
 
-// Returns the schedule that an update has to give, or none if it has to be refused, as it was.
+// Returns the plan that an update has to give, or none if it has to be refused, as it was.
 fn expect_update(
   reply: Str,
   saved: Audit,
   today: Date,
   reports: [Report],
   changes: [Change] = [],
-) -> Audit? {
+) -> Plan? {
   match update_model.expected(saved, today, reports) {
     :refused(codes) => {
       expect codes.any(code => code.name == code_of(reply))
       none
     }
-    :accepted(schedule, names) => {
+    :sound(plan, names) => {
+      if direct_from(plan, saved) is none and not is_done(reply) and code_of(reply) == "no_room" {
+        expect model.may_have_no_room(plan)
+        return none
+      }
+
       left = names.filter(name => not changes.has(:drop(DroppedTask { task: name })))
       if is_done(reply) { expect held(reply) == left.map(name => Text(name)) }
-      schedule
+      plan
     }
   }
 }
@@ -1501,13 +1506,14 @@ fn Office.enter_progress(edit self, client: Client) {
   tried = @send(client, looking(trial(8, "", no_search), today, reports))
   fields = "\"revision\": {saved.revision}, {capital}"
   reply = @send(client, looking(call(4, "advance", fields), today, reports))
-  schedule = expect_update(reply, saved.audit, today, reports) else {
+  plan = expect_update(reply, saved.audit, today, reports) else {
     expect code_of(tried) == code_of(reply)
     return
   }
 
   expect is_done(reply) and held(tried) == held(reply)
-  expect @audited(client, `"trial": 8`, schedule.plan) == schedule
+  schedule = @audited(client, `"trial": 8`, plan)
+  expect schedule == (direct_from(plan, saved.audit) else schedule)
   schedule.check_summary(json.decode<Summary>(tried), saved.audit)
   expect goals(reply).map(goal => (goal.0, goal.1)) == goals(tried).map(goal => (goal.0, goal.1))
   @note_save(client, reply, schedule)

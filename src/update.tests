@@ -1,6 +1,7 @@
 import random { Rng }
-import ./audit { Audit }
+import ./audit { Audit, direct_from }
 import ./links
+import ./plan { Crew, Extra, Program }
 import ./planner { Draft, Planner }
 import ./random_plans { days_after, some_plan, some_reports }
 import ./refusal { Code }
@@ -27,7 +28,8 @@ fn some_weeks(seed: u64) -> List<(Code?, Bool)> {
         expect codes.any(each => each == code)
         outcomes.push((code, false))
       }
-      :accepted(schedule, held) => {
+      :sound(plan, held) => {
+        schedule = direct_from(plan, before) else panic("these crews never leave")
         later = advance(saved, today, reports)
         expect audit_of(later.scenario) == schedule and later.held == held
         schedule.check_schedule()
@@ -64,6 +66,69 @@ test "generated updates are often accepted, often hold tasks, and meet the usual
   for code in [Code.bad_call, Code.bad_plan, Code.started] {
     expect outcomes.count(outcome => outcome.0 == code) >= 5
   }
+}
+
+// A few surveys, of which some also need a crew that leaves soon after their saved days.
+fn some_hired_work(edit rng: Rng) -> Scenario {
+  var plan = Plan { ..two_surveys(), programs: [Program { name: "p" }], tasks: [] }
+  plan.crews[0].count = rng.between(1, 2)
+  for i in 0..rng.between(3, 5) {
+    after: List<Name> = if i > 0 and rng.chance(0.3) { ["t{rng.below(i)}"] } else { [] }
+    plan.tasks.push(survey("t{i}", "p", rng.between(2, 4), after))
+  }
+
+  free = drafted(plan)
+  for id, row in report.task_dates(free) {
+    if row.start == plan.today or rng.chance(0.5) { continue }
+    hire = Extra {
+      count: 1,
+      through: days_after(row.work[row.work.size - 1].through, rng.below(4)),
+    }
+
+    plan.crews.push(Crew { name: row.name, count: 0, extra: [hire] })
+    plan.tasks[id].crews[row.name] = 1
+  }
+
+  scenario.restore(Frozen.of(plan), free.start_dates())
+}
+
+type Fit = saved_order | another_order | no_order
+
+fn overrun_hired_work(seed: u64) -> Fit {
+  var rng = random.new(seed)
+  saved = some_hired_work(edit rng)
+  before = audit_of(saved)
+  reports = before.dates
+    .filter(row => row.start == march(1))
+    .map(row => Report { task: row.name, left: rng.between(1, 6) })
+  :sound(plan, held) = update_model.expected(before, march(2), reports) else panic("they're true")
+  if not update_model.fits_some_order(plan) {
+    expect refusal_of(saved, march(2), reports) == :no_room
+    return :no_order
+  }
+
+  expect refusal_of(saved, march(2), reports) is none
+  later = advance(saved, march(2), reports)
+  schedule = audit_of(later.scenario)
+  expect schedule.plan == plan and later.held == held
+  schedule.check_schedule()
+  for task in plan.tasks {
+    schedule.check_explanation(task.name, links.explanation(later.scenario, task.name))
+  }
+
+  expect schedule == (direct_from(plan, before) else return :another_order)
+  :saved_order
+}
+
+test "true reports on a small plan are accepted just when some order of work fits" (seed: u64) {
+  set_time_limit(120s)
+  _ = overrun_hired_work(seed)
+}
+
+test "generated overruns often need another order, and often fit the saved one or none" {
+  set_time_limit(120s)
+  fits = List.filled_by(60, seed => overrun_hired_work(u64(seed)))
+  for fit in Fit.all { expect fits.count(each => each == fit) >= 5 }
 }
 
 test "with nothing to report, work goes as scheduled" (seed: u64) {

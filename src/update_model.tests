@@ -1,15 +1,17 @@
 // What README.md and NOTES.md say about reports, written the slow and obvious way, in names and
 // dates. It calls none of the code that it judges.
 import time { Date }
-import ./audit { Audit, direct_from }
+import ./audit { Audit }
 import ./model { days_of, has_crews, has_day, spans_of, task_named }
 import ./plan { Name, Plan, Task }
 import ./progress { Report }
 import ./random_plans { days_after }
 import ./refusal { Code }
+import ./report { TaskDates }
 
-// If several reports are bad, the refusal may be for any of them.
-pub type Expected = accepted(schedule: Audit, held: List<Name>) | refused(List<Code>)
+// If several reports are bad, the refusal may be for any of them. A sound update has to be accepted
+// if some order of work fits its plan, and then has the saved order if that does.
+pub type Expected = sound(plan: Plan, held: List<Name>) | refused(List<Code>)
 
 // The reports have to be on different tasks of the plan, and have fields that go together.
 pub fn expected(saved: Audit, today: Date, reports: [Report]) -> Expected {
@@ -44,7 +46,26 @@ pub fn expected(saved: Audit, today: Date, reports: [Report]) -> Expected {
     saved.row(name).start < today and task_named(plan, name).started is none
   })
 
-  :accepted(direct_from(plan, saved) else return :refused([:no_room]), held)
+  :sound(plan, held)
+}
+
+// Tries every order of the waiting tasks that begins with `placed`, so there can only be a few.
+pub fn fits_some_order(plan: Plan, placed: [Name] = []) -> Bool {
+  ready = plan.tasks.filter(task => {
+    task.started is none
+      and not placed.has(task.name)
+      and task.after.all(name => placed.has(name) or task_named(plan, name).started is not none)
+  })
+
+  if not ready.is_empty() {
+    return ready.any(task => fits_some_order(plan, placed + [task.name]))
+  }
+
+  turns = List.filled_by(placed.size, i => {
+    TaskDates { name: placed[i], start: days_after(plan.today, i), work: [] }
+  })
+
+  model.direct(plan, turns) is not none
 }
 
 fn reported(saved: Audit, today: Date, report: Report) -> Task fails Code {
