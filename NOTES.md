@@ -16,7 +16,7 @@
 9. A saved plan's `today` never goes back.
 10. A client that's still listening to a running server gets one last event for each call, unless it broke the protocol, or the server had no memory to read its line and so closed the connection.
 11. What's left of started work changes only by a report on it or by a day that its calendar loses, never by a search.
-12. `advance` saves exactly the schedule that a trial shows with the same `today` and `progress`, no changes and `rounds` 0.
+12. `advance` saves exactly the schedule that a trial shows with the same `today` and `progress`, no changes, `rounds` 0 and the default `seed`, also when the order has to change.
 13. No schedule, explanation or download of a plan names a task that was dropped from it.
 14. Once a drop is adopted, the plan's download can be uploaded again.
 15. An upload or a trial is refused as `no_room` only if no order of work could fit, or it has spent its `effort` or been stopped. A refusal that only gave up says so.
@@ -35,7 +35,8 @@
 - A `finished` before the saved `today` has to be the last day that a started task worked before then. Any other is `started`, except that a later day without its crews is `bad_plan`.
 - `"waiting": false` is the same as leaving it out. An empty `progress` counts as given, so its `done` has `shift` and `held`.
 - A report that takes a task over 3,000 `days` is `bad_call`, as in an upload.
-- In a trial with `today` or `progress`, the direct schedule keeps the order of the saved plan, and not that of the schedule which the update alone would give.
+- In a trial with `today` or `progress`, the direct schedule keeps the order of the saved plan, and not that of the schedule which the update alone would give. So it has `direct` if its changes make the saved order fit again.
+- A trial with both `progress` and changes may look for an order twice, first for the update alone. Each look has all the `rounds`, and they share the `seconds`.
 - A started task's listed `work` may skip days on which its crews were on duty, since it says what really happened.
 - An explanation follows one chain. When prerequisites end on the same day it follows one of them, and it prefers a prerequisite to a permit of the same date. A shortage is given for the last day on which it kept the task from starting, and the chain goes on with the holder that finishes first.
 - The rounds and seconds that a search spends on finding its first schedule come out of those that it has for improving it.

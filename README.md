@@ -69,7 +69,7 @@ A call is one line of JSON over TCP, with an `id` of your choice and the `call`'
 - Read `direct` to learn what the changes do by themselves. It's the shift in the direct schedule, so it's the same in every event and for any `effort`, and 0 with no changes. In a trial with `progress`, it includes what the reports do.
 - Read `shift` to learn what you'd get by adopting this schedule. It includes whatever the search has reshuffled, which may have nothing to do with the changes.
 
-To explain or adopt the direct schedule itself, give `"effort": {"rounds": 0}`. If the saved order doesn't fit the changed plan, there's no `direct`, and the trial begins with another order.
+To explain or adopt the direct schedule itself, give `"effort": {"rounds": 0}`. If the saved order doesn't fit the plan with its progress and changes, there's no `direct`, and the trial begins with another order.
 
 **Plans.** A plan has `today`, `crews`, `programs` and `tasks`. A span is `{"from": date, "through": date}`, with both days included.
 - A crew has a `name`, a `count`, `weekdays`? (Monday to Friday), `closed`? spans, and `extra`? entries, each with a `count` that may be negative, `from`? and `through`?. An end that's left out is open.
@@ -90,7 +90,7 @@ A reported task keeps its days before the saved `today`. From there, or from its
 - A task that was to start before the new date starts on its saved days, if its prerequisites were done by then and its crews are free on all those days. Otherwise it's still waiting.
 - A milestone is passed on the day that it's reached (the saved `today` at the earliest), if that's before the new date.
 
-Waiting tasks then follow the saved order of work, and if that doesn't fit, it's `no_room`. The `done` gives each program and milestone its `shift`, and `held` lists the unreported tasks and milestones that were to start before the new date and haven't.
+Waiting tasks then follow the saved order of work. If that doesn't fit, they get another, which an `advance` looks for as a search with `rounds` 0 and the default `seed` does. If it gives up, try the update in a trial with more `effort`, and adopt that. The `done` gives each program and milestone its `shift`, and `held` lists the unreported tasks and milestones that were to start before the new date and haven't.
 
 A report is refused as `missing` if its task is unknown. It's `bad_call` if it's the task's second, says nothing, has fields that don't go together, or has a start or finish that isn't before the new `today`. It's `started` if it would undo or move a start, or change a started task's days before the saved `today`, and `bad_plan` if its start or finish isn't a working day. Other impossible facts are refused as an upload of them would be.
 
@@ -136,8 +136,8 @@ Only tested:
 - That after several drops the remaining tasks wait for each other just as they did, and that `held` keeps the tasks that weren't dropped.
 - That a search ends soon after its time is up, and that the schedule which an upload or `adopt` saves is the last one that was announced.
 - That `advance` without `progress` leaves the dates of waiting tasks alone.
-- The days that a report gives its task, which unreported tasks start or are held, and how waiting tasks then follow.
-- That `advance` saves just the schedule that a trial shows with the same `today` and `progress`, no changes and `rounds` 0.
+- The days that a report gives its task, which unreported tasks start or are held, and how waiting tasks then follow. On small plans, whether an update has room is compared with trying every order.
+- That `advance` saves just the schedule that a trial shows with the same `today` and `progress`, no changes, `rounds` 0 and the default `seed`, also when the order has to change.
 - That a closure is accepted when it should be, and that lost days are made up on the first days possible.
 - The weekly update above.
 - That started work which an upload doesn't list is filled in from the calendar.

@@ -12,11 +12,11 @@ import ./planner { Draft, Planner }
 import ./protocol { BeginTrial }
 import ./refusal { Refusal }
 import ./report { Summary }
-import ./scenario { Scenario, only_lists_work }
+import ./scenario { Resolved, Scenario, only_lists_work }
 import ./session { Job, Loaded, Session, Trial }
 import ./started { is_same_work, keeps_past }
 import ./state { Revision, database }
-import ./update { Advanced, is_reported }
+import ./update { is_reported }
 
 // Returns once it's canceled, which also ends the searches.
 pub fn run_all(changed: Notify) {
@@ -124,8 +124,13 @@ fn trial(job: Job, loaded: Loaded, call: BeginTrial, changed: Notify) -> Outcome
 
   Loaded { revision, scenario: baseline } = loaded
   deadline = deadline_of(job)
-  (draft, held) = compute(() => begin_trial(baseline, call))
+  (later, were_held) = updated_plan(job, baseline, call, deadline)
+  prove is_update_of(baseline.plan, later.plan, call)
+  draft = compute(() => with_changes(baseline, later, call))
+  prove keeps_started_work(baseline.plan, draft.resolved.plan, call)
+  prove lacks_just_dropped(draft.resolved.plan.tasks, baseline.plan.tasks, call.changes)
   first = first_schedule(job, draft, deadline)
+  held = were_held.map(names => still_in(first.best.plan, names))
   prove keeps_started_work(baseline.plan, first.best.plan, call)
   (last, ended_by) = search(job, first, deadline, changed, planner => {
     step = planner.step
@@ -145,25 +150,53 @@ spec fn keeps_started_work(saved: Plan, tried: Plan, call: BeginTrial) -> Bool {
   }
 }
 
-// Advances as the call asks, and then applies its changes. Also returns the held tasks that remain.
-fn begin_trial(saved: Scenario, call: BeginTrial) -> (Draft, List<Name>?) fails Refusal {
-  claim if succeeds { keeps_started_work(saved.plan, result.0.resolved.plan, call) }
-  claim if succeeds {
-    lacks_just_dropped(result.0.resolved.plan.tasks, saved.plan.tasks, call.changes)
+// It has the same tasks, and its started work differs only by the call's reports.
+spec fn is_update_of(saved: Plan, later: Plan, call: BeginTrial) -> Bool {
+  later.today >= saved.today
+    and every id, task in saved.tasks { later.tasks.get(id)?.name == task.name }
+    and update.keeps_unreported(saved, later, call.progress else [])
+}
+
+fn with_changes(saved: Scenario, later: Resolved, call: BeginTrial) -> Draft fails Refusal {
+  claim if succeeds and is_update_of(saved.plan, later.plan, call) {
+    keeps_started_work(saved.plan, result.resolved.plan, call)
+      and lacks_just_dropped(result.resolved.plan.tasks, saved.plan.tasks, call.changes)
   }
 
-  claim if succeeds and result.1 is some(names) { names.all(name => not drops(call.changes, name)) }
+  Draft.for_trial(saved, later.plan, call.changes, call.effort.seed)
+}
 
-  later = if call.today is none and call.progress is none {
-    Advanced { scenario: saved }
-  } else {
-    update.advance(saved, call.today else saved.plan.today, call.progress)
+fn still_in(plan: Plan, names: [Name]) -> List<Name> {
+  claim every name in result { plan.tasks.any(task => task.name == name) }
+
+  kept = plan.task_ids()
+  names.filter(name => kept.has(name))
+}
+
+// The plan that a trial's changes apply to, and the tasks that its progress holds.
+fn updated_plan(
+  job: Job,
+  saved: Scenario,
+  call: BeginTrial,
+  deadline: MonotonicTime,
+) -> (Resolved, List<Name>?) fails Refusal {
+  claim if succeeds { is_update_of(saved.plan, result.0.plan, call) }
+
+  reports = call.progress else {
+    today = call.today else return (saved.resolved(), none)
+    return (compute(() => update.advance(saved, today, none)).scenario.resolved(), none)
   }
 
-  draft = Draft.for_trial(saved, later.scenario.plan, call.changes, call.effort.seed)
-  held = later.held else return (draft, none)
-  kept = draft.resolved.plan.task_ids()
-  (draft, held.filter(name => kept.has(name)))
+  (updated, held) =
+    compute(() => update.with_reports(saved, call.today else saved.plan.today, reports))
+
+  // Changes can't rescue an update that has no room by itself.
+  if not call.changes.is_empty() {
+    alone = compute(() => Draft.saved_order_first(updated, saved, job.effort.seed))
+    _ = first_schedule(job, alone, deadline)
+  }
+
+  (updated, held)
 }
 
 fn deadline_of(job: Job) -> MonotonicTime {

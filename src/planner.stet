@@ -1,5 +1,5 @@
 // Runs the search for one plan, a short slice at a time, and keeps its best result as a Scenario.
-import ./board { Board, NoRoom }
+import ./board { NoRoom }
 import ./changes { Change }
 import ./closures
 import ./meaning
@@ -8,14 +8,16 @@ import ./problem { Problem, TaskId }
 import ./refusal { Refusal, refuse }
 import ./resolve { first_date, horizon, resolve, resolve_changed }
 import ./scenario { Resolved, Scenario }
-import ./search { Opening, Search, order_of_work }
+import ./search { Opening, Search }
 import ./started
+
+pub const default_seed: u64 = 0
 
 // A plan before its first schedule. It may still be looking for an order of work that fits.
 pub type Draft { pub readonly resolved: Resolved, opening: Opening, is_direct: Bool = false }
 
 // `baseline` is the scenario that this plan replaces. Its order is the first guess.
-pub fn Draft.new(given: Frozen<Plan>, seed: u64 = 0, baseline: Scenario? = none) -> Draft
+pub fn Draft.new(given: Frozen<Plan>, seed: u64 = default_seed, baseline: Scenario? = none) -> Draft
     fails Refusal {
   claim if succeeds { closures.only_makes_up(given, result.resolved.plan) }
   claim if succeeds and baseline is none { scenario.only_lists_work(given, result.resolved.plan) }
@@ -39,27 +41,14 @@ fn any_order(resolved: Resolved, seed: u64, take like: List<Int>?) -> Draft fail
 }
 
 // Has the order of work of `saved`, unless that doesn't fit.
-fn saved_order_first(resolved: Resolved, saved: Scenario, seed: u64) -> Draft fails Refusal {
+pub fn Draft.saved_order_first(resolved: Resolved, saved: Scenario, seed: u64) -> Draft
+    fails Refusal {
   claim if succeeds { identical(result.resolved, resolved) }
 
   starts = starts_in(saved, resolved.plan)
   direct =
     Search.in_order(resolved.problem, seed, starts) else return any_order(resolved, seed, starts)
   Draft { resolved, opening: :found(direct), is_direct: true }
-}
-
-// The plan in the order of work that `saved` has, with no search for another.
-pub fn in_saved_order(plan: Frozen<Plan>, saved: Scenario) -> Scenario fails Refusal {
-  claim if succeeds { scenario.only_lists_work(plan, result.plan) }
-
-  problem = Frozen.of(resolve(plan))
-  var board = Board(problem)
-  order = order_of_work(problem, starts_in(saved, plan))
-  dates = board.shift_earlier(order) catch NoRoom(no_room) {
-    refuse(:no_room, no_room_for(plan, no_room.task))
-  }
-
-  Resolved(plan, problem).scheduled(dates.starts)
 }
 
 fn no_room_for(plan: Plan, task: TaskId) -> Text {
@@ -99,7 +88,7 @@ pub fn Draft.for_trial(saved: Scenario, from: Plan, to_try: [Change], seed: u64)
       or started.is_same_work(task, resolved.plan.tasks[id], resolved.plan)
   }
 
-  saved_order_first(resolved, saved, seed)
+  Draft.saved_order_first(resolved, saved, seed)
 }
 
 // The rounds that it has spent on looking for an order, or none if it has one.

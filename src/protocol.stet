@@ -4,6 +4,7 @@ import json { Json }
 import time { Date }
 import ./changes { Change }
 import ./plan { Name, Plan }
+import ./planner { default_seed }
 import ./progress { Report }
 import ./refusal { Refusal, refuse }
 import ./state { Revision }
@@ -16,7 +17,7 @@ pub type CallId = Int where 0 <= it < 1 << 53
 pub data Effort {
   rounds: Size where it <= 1_000_000_000 = 2_000,
   seconds: Size where it <= 600 = 30,
-  seed: u64 = 0,
+  seed: u64 = default_seed,
 }
 
 // To replace a saved plan, give the revision that it's at.

@@ -60,6 +60,10 @@ pub fn Resolved.scheduled(self, starts: [Day]) -> Scenario {
   Scenario { plan: @plan, schedule: checked_schedule(@problem, starts), first: @first }
 }
 
+pub fn Scenario.resolved(self) -> Resolved {
+  Resolved { plan: @plan, problem: @schedule.problem, first: @first }
+}
+
 // The same plan with another of the search's schedules.
 pub fn Scenario.rescheduled(self, starts: [Day]) -> Scenario {
   Scenario { ..self, schedule: checked_schedule(@schedule.problem, starts) }

@@ -1,12 +1,13 @@
 // Moves a saved plan on to a new date. `advance` and a trial both do that here, so they agree.
 import time { Date }
 import ./plan { Name, Plan, Task, covers, same_days }
-import ./planner
+import ./planner { Draft, Planner, default_seed }
 import ./problem { Day, Problem, TaskId }
 import ./progress { Report }
 import ./promises
 import ./refusal { Refusal, refuse }
-import ./scenario { Scenario }
+import ./resolve { resolve }
+import ./scenario { Resolved, Scenario }
 import ./search
 import ./started { has_same_past }
 
@@ -47,6 +48,21 @@ pub fn advance(saved: Scenario, today: Date, reported: List<Report>?) -> Advance
     return Advanced { scenario: later }
   }
 
+  (updated, held) = with_reports(saved, today, given)
+  Advanced { scenario: Planner(Draft.saved_order_first(updated, saved, default_seed)).best, held }
+}
+
+// The plan on the new date, before its waiting tasks are scheduled. Also returns those that are
+// held.
+pub fn with_reports(saved: Scenario, today: Date, given: [Report]) -> (Resolved, List<Name>)
+    fails Refusal {
+  claim if succeeds { result.0.plan.today == today and today >= saved.plan.today }
+  claim if succeeds {
+    every id, task in saved.plan.tasks { result.0.plan.tasks.get(id)?.name == task.name }
+  }
+
+  claim if succeeds { keeps_unreported(saved.plan, result.0.plan, given) }
+
   if today < saved.plan.today {
     refuse(:bad_call, "the plan is already at {saved.plan.today}")
   }
@@ -61,7 +77,8 @@ pub fn advance(saved: Scenario, today: Date, reported: List<Report>?) -> Advance
     if reports[id] is none and task.started is none and start < today { held.push(task.name) }
   }
 
-  Advanced { scenario: planner.in_saved_order(Frozen.of(plan), saved), held }
+  problem = Frozen.of(resolve(plan))
+  (Resolved(Frozen.of(plan), problem), held)
 }
 
 // Each started task has the same past, and all the same days unless there's a report on it.

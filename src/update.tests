@@ -112,6 +112,8 @@ fn overrun_hired_work(seed: u64) -> Fit {
   schedule = audit_of(later.scenario)
   expect schedule.plan == plan and later.held == held
   schedule.check_schedule()
+  (updated, _) = with_reports(saved, march(2), reports)
+  expect audit_of(Planner(Draft.for_trial(saved, updated.plan, [], default_seed)).best) == schedule
   for task in plan.tasks {
     schedule.check_explanation(task.name, links.explanation(later.scenario, task.name))
   }
