@@ -4,8 +4,8 @@ import exec
 import json
 import net
 import settings
-import streams
 import time { Date }
+import ./driver { Client, start_server }
 import /src/plan { Crew, Extra, Name, Plan, Program, Span, Task, Weekday }
 import /src/progress { Report }
 
@@ -110,61 +110,6 @@ fn roads_and_schools(sites: Size, crews: Int, inspectors_leave: Date) -> Plan {
     programs: [Program { name: "roads", priority: 2 }, Program { name: "schools" }],
     tasks,
   }
-}
-
-unique type Client { socket: net.Conn, lines: streams.LineReader }
-
-fn Client.new(port: net.Port) -> Client {
-  Client {
-    socket: net.connect("127.0.0.1", port),
-    lines: streams.LineReader.new_fail_fast(64 << 20),
-  }
-}
-
-fn Client.send(self, id: Int, kind: Str, fields: Str) {
-  comma = if fields.is_empty() { "" } else { "," }
-  @socket.add("\{\"id\": {id}, \"call\": \"{kind}\"{comma} {fields}}\n".bytes)
-}
-
-fn Client.next_event_or_refusal(edit self) -> json.Doc {
-  if not @socket.next_line(edit @lines) { panic("the server closed the connection") }
-  json.parse(@lines.line())
-}
-
-fn Client.next_event(edit self) -> json.Doc {
-  event = @next_event_or_refusal()
-  if event.at("event").text() == "refused" { panic("refused: {event.at("message").text()}") }
-  event
-}
-
-// Passes over other events until this call is done.
-fn Client.wait_for(edit self, id: Int) -> json.Doc {
-  loop {
-    event = @next_event()
-    if event.at("id").int() == id and event.at("event").text() == "done" { return event }
-  }
-}
-
-fn Client.call(edit self, kind: Str, fields: Str) -> json.Doc {
-  @send(100, kind, fields)
-  @wait_for(100)
-}
-
-// Returns the new revision.
-fn Client.upload(edit self, name: Str, plan: Plan) -> Int {
-  effort = `"effort": {"rounds": 5}`
-  @call("upload", "\"name\": \"{name}\", {effort}, \"plan\": {json.encode(plan)}")
-    .at("revision")
-    .int()
-}
-
-fn start_server(port: net.Port) -> exec.Child {
-  program = Env.get("PROGRAM") else panic("PROGRAM isn't set")
-  command = exec.any_program(program, ["--port", "{port}"])
-  :started(server) = exec.start(command, exec.Start { output: :pipe, error: :inherit })
-    else panic("the server didn't start")
-  if Exec.stream(server, :output)?.next() is none { panic("the server didn't start") }
-  server
 }
 
 // None of these trials would end for ten minutes, so each reply shows that they share the server.
