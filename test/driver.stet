@@ -43,6 +43,20 @@ pub fn Client.call(edit self, kind: Str, fields: Str) -> json.Doc {
   @wait_for(100)
 }
 
+// Waits for a call's last event, and returns "done" or the code of its refusal.
+pub fn Client.next_outcome(edit self) -> Text {
+  loop {
+    event = @next_event_or_refusal()
+    if event.at("event").text() == "improved" { continue }
+    return event.at("code").as_text() else "done"
+  }
+}
+
+pub fn Client.outcome(edit self, id: Int, kind: Str, fields: Str) -> Text {
+  @send(id, kind, fields)
+  @next_outcome()
+}
+
 // Returns the new revision.
 pub fn Client.upload(edit self, name: Str, plan: Plan) -> Int {
   effort = `"effort": {"rounds": 5}`
@@ -51,11 +65,18 @@ pub fn Client.upload(edit self, name: Str, plan: Plan) -> Int {
     .int()
 }
 
-pub fn start_server(port: net.Port) -> exec.Child {
+// `memory` is its limit in MiB.
+pub fn launch(port: net.Port, memory: Int?, error: exec.Stdio) -> exec.Child {
   program = Env.get("PROGRAM") else panic("PROGRAM isn't set")
   command = exec.any_program(program, ["--port", "{port}"])
-  :started(server) = exec.start(command, exec.Start { output: :pipe, error: :inherit })
-    else panic("the server didn't start")
+  var start = exec.Start { output: :pipe, error }
+  if memory is some(limit) { start.settings.push(exec.any_env("STET_MEMORY", "{limit}M")) }
+  :started(server) = exec.start(command, start) else panic("the server didn't start")
+  server
+}
+
+pub fn start_server(port: net.Port, memory: Int? = none) -> exec.Child {
+  server = launch(port, memory, :inherit)
   if Exec.stream(server, :output)?.next() is none { panic("the server didn't start") }
   server
 }
