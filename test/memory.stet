@@ -3,10 +3,11 @@ import exec
 import io
 import json
 import net
+import random { Rng }
 import settings
 import time { Date }
 import ./driver { Client, launch, start_server }
-import /src/plan { Crew, Plan, Program, Task }
+import /src/plan { Crew, Extra, Name, Plan, Program, Span, Task }
 
 const march_1 = Date { year: 2027, month: 3, day: 1 }
 const no_search = `"effort": {"rounds": 0}`
@@ -24,6 +25,36 @@ fn wide(tasks: Size, crews: Size) -> Plan {
     }),
   }
 }
+
+// Any of its lists may be what takes the memory, and its work may take far more once it's listed.
+fn some_plan(edit rng: Rng) -> Plan {
+  width = pick(edit rng, [1, 64])
+  periods = pick(edit rng, [0, 0, 257, 500])
+  crews = List.filled_by(pick(edit rng, [1, 8, 33, 100]), i => Crew {
+    name: "c{i}".pad_start(width, '_'),
+    count: 1_000,
+    weekdays: [:mon, :wed, :fri],
+    closed: List.filled(periods, Span { from: march_1, through: march_1 }),
+    extra: List.filled(periods, Extra { count: 1 }),
+  })
+
+  size = pick(edit rng, [130, 1_025, 5_000])
+  days = min(pick(edit rng, [1, 17, 1_025]), 250_000 / size)
+  needs = min(pick(edit rng, [1, 5, 8]), crews.size)
+  prerequisites = min(pick(edit rng, [0, 17, 65]), 100_000 / size)
+  names = List<Name>.filled_by(size, i => "t{i}".pad_start(width, '_'))
+  program = Program { name: "p".repeat(width) }
+  tasks = List.filled_by(size, i => {
+    var task = Task { name: names[i], program: program.name, days }
+    for k in 0..needs { task.crews[crews[(i + k) % crews.size].name] = 1 }
+    if i >= prerequisites { task.after = names[..prerequisites] }
+    task
+  })
+
+  Plan { today: march_1, crews, programs: [program], tasks }
+}
+
+fn pick(edit rng: Rng, choices: [Int]) -> Int { choices[rng.below(choices.size)] }
 
 fn with_empty_server(port: net.Port, memory: Int) -> exec.Child {
   io.remove_tree("data")
@@ -48,13 +79,15 @@ fn upload_copies(port: net.Port, plan: Plan, at_most: Size) -> Size {
 }
 
 // Returns the fields that name each plan and its revision, in the order of the names.
-fn expect_plans(edit client: Client, count: Size) -> List<Text> {
+fn expect_plans(edit client: Client, count: Size) -> List<(Text, Text)> {
   listed = client.call("plans", "").at("plans").items().list()
   if listed.map(row => row.at("name").text()) != List.filled_by(count, i => "p{i}").sorted() {
     panic("it lists {listed.size} plans, but confirmed {count}")
   }
 
-  listed.map(row => "\"name\": {row.at("name").json()}, \"revision\": {row.at("revision").int()}")
+  listed.map(row => {
+    ("\"name\": {row.at("name").json()}", "\"revision\": {row.at("revision").int()}")
+  })
 }
 
 fn restart_when_full(port: net.Port, is_killed: Bool) {
@@ -70,6 +103,32 @@ fn restart_when_full(port: net.Port, is_killed: Bool) {
   _ = client.call("advance", `"name": "p1", "revision": 2, "today": "2027-03-08"`)
   _ = client.call("delete", `"name": "p2", "revision": 3`)
   _ = exec.stop(restarted, :kill, 10s)
+}
+
+// After each restart, it does to every plan something that needs more memory than the last time.
+fn serve_all_that_was_confirmed(port: net.Port, seed: u64) {
+  var rng = random.new(seed)
+  plan = some_plan(edit rng)
+  memory = pick(edit rng, [96, 160, 256])
+  var server = with_empty_server(port, memory)
+  saved = upload_copies(port, plan, 1_000)
+  Log.line("seed {seed}: {saved} plans fit in {memory}M")
+  for calls in [["advance", "download"], ["download", "delete"]] {
+    _ = exec.stop(server, :kill, 10s)
+    server = start_server(port, memory)
+    var client = Client(port)
+    for (name, revision) in expect_plans(edit client, saved) {
+      for kind in calls {
+        _ = client.call(kind, match kind {
+          "download" => name
+          "delete" => "{name}, {revision}"
+          else => "{name}, {revision}, \"today\": \"2050-01-01\", \"progress\": []"
+        })
+      }
+    }
+  }
+
+  _ = exec.stop(server, :kill, 10s)
 }
 
 fn restart_with_too_little(port: net.Port) {
@@ -94,4 +153,5 @@ fn main() {
   port = settings.port("PORT") else panic("PORT isn't set")
   for is_killed in [false, true] { restart_when_full(port, is_killed) }
   restart_with_too_little(port)
+  for seed in 0..8 { serve_all_that_was_confirmed(port, u64(seed)) }
 }
