@@ -104,6 +104,19 @@ When a call also moves the date, a closure counts from the new `today`. So if st
 
 **Limits.** A plan may span 30 years, with 5,000 tasks, 200 programs, 100 kinds of crew, 100,000 prerequisites and 250,000 working days. [src/plan.stet](src/plan.stet) has the limits on single fields. A line may be 32 MiB, and the server holds 1,000 plans. A connection runs 16 searches at a time and remembers its last 32 trials.
 
+**Memory.** The server keeps its plans in memory. Its limit is the container's or the machine's, unless you set one, as in `STET_MEMORY=2G tmp/main --port 7400`. In a container, set it to about two thirds of the container's.
+
+| Tasks of 5 days | Kinds of crew | A saved plan counts as | A trial of it counts as |
+|-:|-:|-:|-:|
+| 100 | 5 | 0.1 MB | 1 MB |
+| 100 | 100 | 0.1 MB | 11 MB |
+| 5,000 | 1 | 5 MB | 9 MB |
+| 5,000 | 100 | 5 MB | 20 MB |
+
+A plan counts as what it may take once all its work has started, so longer tasks count for more, as do long names and many prerequisites. At every limit at once, that's about 40 MB, and 60 MB for a trial. The server keeps three times its largest plan's trial free for calls. With that room, uploads may fill half of the limit, and an `advance` or an `adopt` that makes a plan larger may fill 60%. Past that they're refused as `full`. So 512M holds about 50 plans of 5,000 tasks, and after a restart with the same limit it can list, download, advance and delete them all.
+
+If the saved plans alone take over 70% of the limit, the server doesn't start. It says how much to give it, and exits with 102 without changing them.
+
 ## What's proved, and what isn't
 
 The search itself isn't proved. Every schedule is checked at run time before it's sent or saved, and the check is proved to pass only those that keep these rules. [src/promises.stet](src/promises.stet) states them in the plan's own names and dates.
@@ -147,6 +160,7 @@ Only tested:
 - The protocol and its JSON, that each call answers from the right plan or trial, and that trials don't affect each other.
 - That each call gets one last event after its client stops sending, and that its searches are abandoned if it has gone or the server shuts down.
 - That a saved plan comes back with the same schedule, that just one of two racing writes wins, and that a confirmed write survives a crash, a power failure or a full disk.
+- That a server which has been filled with plans of any shape can serve them all after a restart, and that it doesn't start without the memory. What a plan needs is an estimate.
 - The largest plan, with 16 trials at once, with a report on every task, and with 1,000 tasks dropped, on the built server.
 
 Schedules, updates, summaries, explanations and refusals are tested on generated plans, which have up to 40 tasks and 5 kinds of crew, and begin in any century. Separate code works out what to expect from the names and dates ([src/model.tests](src/model.tests), [src/update_model.tests](src/update_model.tests), [src/audit.tests](src/audit.tests)).

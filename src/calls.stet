@@ -65,7 +65,7 @@ pub fn answer(id: CallId, line: [u8]) -> Text? fails Refusal {
 // A running trial could improve at any moment, and the client would adopt dates it hadn't seen.
 fn adopt(id: CallId) -> Receipt {
   // What's saved is the trial's own schedule, and only over the revision that it began from.
-  claim before state.save(name, replaces, saved) {
+  claim before state.save(name, replaces, saved, _) {
     last find_trial(id) returned tried
       and name == tried.name
       and replaces == tried.revision
@@ -81,10 +81,10 @@ fn adopt(id: CallId) -> Receipt {
 }
 
 fn advance(call: protocol.Advance) -> Receipt {
-  claim before state.save(name, replaces, _) { name == call.name and replaces == call.revision }
+  claim before state.save(name, replaces, _, _) { name == call.name and replaces == call.revision }
 
   // What's saved is the update that was asked for.
-  claim before state.save(_, _, kept) {
+  claim before state.save(_, _, kept, _) {
     last load(_) returned loaded
       and loaded.revision == call.revision
       and kept.plan.today == call.today
@@ -104,11 +104,11 @@ fn advance(call: protocol.Advance) -> Receipt {
 
 fn save(name: Name, replaces: Revision, scenario: Scenario) -> Receipt {
   claim if succeeds {
-    any state.save(_, _, _) returned revision { revision == result.revision }
+    any state.save(_, _, _, _) returned revision { revision == result.revision }
   }
 
   Receipt {
-    revision: state.save(name, replaces, scenario),
+    revision: state.save(name, replaces, scenario, :updated_plans),
     summary: Flat(report.summary(scenario)),
   }
 }

@@ -7,6 +7,7 @@ import tasks { Notify }
 import server/saved_state
 import ./changes { drops, lacks_just_dropped }
 import ./closures { only_makes_up }
+import ./memory
 import ./plan { Name, Plan }
 import ./planner { Draft, Planner }
 import ./protocol { BeginTrial }
@@ -64,18 +65,18 @@ fn run(job: Job, changed: Notify) -> Text {
 fn upload(job: Job, plan: Frozen<Plan>, replaces: Revision?, changed: Notify) -> Outcome {
   // An upload is only confirmed once it has been saved, against the revision that the client gave.
   claim if succeeds {
-    any state.save(name, seen, _) returned revision {
+    any state.save(name, seen, _, _) returned revision {
       name == job.name and seen == replaces and revision == result.revision
     }
   }
 
   // What's saved is a schedule of the plan that was uploaded. Only a replacement makes up days.
-  claim before state.save(_, _, saved) {
+  claim before state.save(_, _, saved, _) {
     only_makes_up(plan, saved.plan) and (replaces is not none or only_lists_work(plan, saved.plan))
   }
 
   // It has been checked against the started work of the revision that it replaces.
-  claim before state.save(_, _, saved) {
+  claim before state.save(_, _, saved, _) {
     last state.State.check_upload(_, name, seen, checked) returned _
       and name == job.name
       and seen == replaces
@@ -95,11 +96,12 @@ fn upload(job: Job, plan: Frozen<Plan>, replaces: Revision?, changed: Notify) ->
 
   // The save only goes ahead over the revision that's checked here.
   database.state().check_upload(job.name, replaces, first.best)
+  database.state().check_memory(job.name, first.best.plan, memory.Use.uploaded_plans.bytes())
   (last, ended_by) = search(job, first, deadline, changed, planner => {
     Session.post(protocol.improved(job.id, progress(planner)))
   })
 
-  revision = state.save(job.name, replaces, last.best)
+  revision = state.save(job.name, replaces, last.best, :uploaded_plans)
   Outcome { revision, ended_by, progress: Flat(progress(last)) }
 }
 

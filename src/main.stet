@@ -7,6 +7,7 @@ import system
 import tasks
 import server/listener
 import server/saved_state
+import ./memory
 import ./state { database }
 import ./talk
 
@@ -35,6 +36,7 @@ fn main() {
   options = cli.read<Options>("crews")
   folder: Path = options.data?.path() else "data"
   with saved_state.Store = database.open_in(folder) {
+    memory.check_at_start()
     database.upkeep().run(() => listen(options.port))
   }
 }

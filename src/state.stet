@@ -5,6 +5,8 @@ import server/rules
 import server/saved_state
 import server/store
 import ./closures
+import ./footprint { Footprint }
+import ./memory
 import ./plan { Name, Plan }
 import ./refusal { Refusal, refuse }
 import ./scenario { Scenario }
@@ -18,8 +20,19 @@ pub type Revision = Int
 // The rest of a schedule follows from the date on which each task starts.
 pub data Saved { revision: Revision, plan: Frozen<Plan>, starts: List<Date> }
 
+// These add up the plans' footprints, and put the plans in order of size.
+data Sizes { totals: store.Index<Text>, scenario: store.Index<Int> }
+
+Sizes is store.Indexes<Name, Saved> {
+  fn add_keys(edit self, _name: Name, saved: Saved) {
+    size = Footprint.of(saved.plan)
+    @totals.add_amount("plan", size.plan)
+    @scenario.add(size.scenario())
+  }
+}
+
 pub type State {
-  plans: store.Table<Name, Saved> = store.Table(max_rows: max_plans),
+  plans: store.Table<Name, Saved, store.InMemory, Sizes> = store.Table(max_rows: max_plans),
   last_revision: Revision = 0,
 }
 
@@ -115,6 +128,24 @@ pub fn State.check_upload(self, name: Name, replaces: Revision?, scenario: Scena
   if closures.altered_task(saved.plan, scenario) is some(task) { refuse_moved(task) }
 }
 
+fn State.largest_scenario(self) -> Size {
+  largest = @plans.all_by(it => it.scenario).reversed().limit(1).values()
+  largest.sum(saved => Footprint.of(saved.plan).scenario())
+}
+
+// Refuses a plan if saving it would take all the plans, with room for a call, over `allowed` bytes.
+// One that needs no more than the plan it replaces always fits.
+pub fn State.check_memory(self, name: Name, plan: Plan, allowed: Int) fails Refusal {
+  size = Footprint.of(plan)
+  added = size.plan - (@plans.get(name).map(saved => Footprint.of(saved.plan).plan) else 0)
+  largest = @largest_scenario()
+  if added <= 0 and size.scenario() <= largest { return }
+  total = @plans.sum_by(it => it.totals, "plan") + added
+  if total + memory.room_for_a_call(max(largest, size.scenario())) > allowed {
+    memory.refuse_short()
+  }
+}
+
 fn refuse_moved(task: Name) -> never fails Refusal {
   refuse(:started, "{task} has started, so it has to stay in the plan with the same work")
 }
@@ -165,16 +196,19 @@ pub fn find(name: Name) -> Saved fails Refusal {
 }
 
 // Returns once the plan is on disk.
-pub fn save(name: Name, replaces: Revision?, scenario: Scenario) -> Revision fails Refusal {
+pub fn save(name: Name, replaces: Revision?, scenario: Scenario, share: memory.Use) -> Revision
+    fails Refusal {
   claim if succeeds { saved_state.Database.change returned _ }
   claim before State.put(_, key, seen, saved) {
     key == name and seen == replaces and identical(saved, scenario)
   }
 
-  database.change(
-    rules.no_caller(),
-    (state, _) => state.put(name, replaces, scenario),
-  ) catch error.Error(e) {
+  allowed = share.bytes()
+  database.change(rules.no_caller(), (state, _) => {
+    state.check_revision(name, replaces)  // A wrong revision is a conflict, whatever the size.
+    state.check_memory(name, scenario.plan, allowed)
+    state.put(name, replaces, scenario)
+  }) catch error.Error(e) {
     refuse_unsaved(e)
   }
 }
