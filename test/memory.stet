@@ -11,6 +11,7 @@ import /src/plan { Crew, Extra, Name, Plan, Program, Span, Task }
 
 const march_1 = Date { year: 2027, month: 3, day: 1 }
 const no_search = `"effort": {"rounds": 0}`
+const empty_trial = `"name": "p0", "changes": [], ` + no_search
 
 // Tasks of five days that each need one of these kinds of crew, in turn.
 fn wide(tasks: Size, crews: Size) -> Plan {
@@ -149,8 +150,42 @@ fn restart_with_too_little(port: net.Port) {
   _ = exec.stop(restarted, :kill, 10s)
 }
 
+// Each of these clients asks for 32 trials of p0, one at a time. Returns how many were done before
+// the first that was `full`.
+fn hold_trials(edit clients: [Client]) -> Size {
+  var had_rooms = List<Bool>()
+  for edit client in clients {
+    for id in 0..32 {
+      had_rooms.push(had_room(client.outcome(id, "trial", empty_trial)))
+    }
+  }
+
+  had_rooms.find(false) else had_rooms.size
+}
+
+fn advance_beside_ended_trials(port: net.Port) {
+  server = with_empty_server(port, 512)
+  _ = upload_copies(port, wide(100, 100), 1)
+  var planners = List.filled_by(2, _ => Client(port)), office = Client(port)
+  done = hold_trials(edit planners)
+  if done < 16 { panic("it only had room for {done} trials") }
+  _ = office.call("advance", `"name": "p0", "revision": 1, "today": "2027-03-08"`)
+  _ = exec.stop(server, :kill, 10s)
+}
+
+fn explain_beside_ended_trials(port: net.Port) {
+  server = with_empty_server(port, 256)
+  _ = upload_copies(port, wide(5_000, 100), 1)
+  var planners = List.filled_by(4, _ => Client(port)), office = Client(port)
+  _ = hold_trials(edit planners)
+  _ = office.call("explain", `"name": "p0", "task": "t4999"`)
+  _ = exec.stop(server, :kill, 10s)
+}
+
 fn main() {
   port = settings.port("PORT") else panic("PORT isn't set")
+  advance_beside_ended_trials(port)
+  explain_beside_ended_trials(port)
   for is_killed in [false, true] { restart_when_full(port, is_killed) }
   restart_with_too_little(port)
   for seed in 0..8 { serve_all_that_was_confirmed(port, u64(seed)) }
