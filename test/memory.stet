@@ -5,12 +5,14 @@ import json
 import net
 import random { Rng }
 import settings
+import tasks
 import time { Date }
 import ./driver { Client, launch, start_server }
 import /src/plan { Crew, Extra, Name, Plan, Program, Span, Task }
 
 const march_1 = Date { year: 2027, month: 3, day: 1 }
 const no_search = `"effort": {"rounds": 0}`
+const last_update = `"today": "2050-01-01", "progress": []`
 const empty_trial = `"name": "p0", "changes": [], ` + no_search
 
 // Tasks of five days that each need one of these kinds of crew, in turn.
@@ -123,7 +125,7 @@ fn serve_all_that_was_confirmed(port: net.Port, seed: u64) {
         _ = client.call(kind, match kind {
           "download" => name
           "delete" => "{name}, {revision}"
-          else => "{name}, {revision}, \"today\": \"2050-01-01\", \"progress\": []"
+          else => "{name}, {revision}, {last_update}"
         })
       }
     }
@@ -182,11 +184,81 @@ fn explain_beside_ended_trials(port: net.Port) {
   _ = exec.stop(server, :kill, 10s)
 }
 
+// The ways in which a client that has gone quiet can still hold memory.
+type Hoard = ended_trials | running_trials | running_uploads | last_look
+
+fn hoard(edit client: Client, what: Hoard, plan: Str) {
+  endless = `"effort": {"rounds": 1000000000, "seconds": 600}`
+  if what is :last_look {
+    return drop(had_room(client.outcome(1, "schedule", `"name": "p0"`)))
+  }
+
+  for id in 0..16 {
+    match what {
+      :running_trials => client.send(id, "trial", `"name": "p0", "changes": [], ` + endless)
+      :running_uploads => client.send(id, "upload", "\"name\": \"u\", {endless}, \"plan\": {plan}")
+      else => client.send(id, "trial", empty_trial)
+    }
+
+    // A search holds its memory from its first event on.
+    var event = client.next_event_or_refusal()
+    while event.at("id").int() != id { event = client.next_event_or_refusal() }
+    if event.at("code").as_text() is some(code) and not had_room(code) { return }
+  }
+}
+
+fn serve_the_office_whatever_others_hold(port: net.Port, what: Hoard, seed: u64) {
+  var rng = random.new(seed)
+  plan = some_plan(edit rng)
+  server = with_empty_server(port, 256)
+  saved = upload_copies(port, plan, 3)
+  var others = List.filled_by(24, _ => Client(port)), office = Client(port)
+  for edit client in others { hoard(edit client, what, json.encode(plan)) }
+  for (name, revision) in expect_plans(edit office, saved) {
+    _ = office.call("explain", "{name}, \"task\": \"{plan.tasks[0].name}\"")
+    _ = office.call("advance", "{name}, {revision}, {last_update}")
+    _ = office.call("schedule", name)
+    _ = office.call("download", name)
+  }
+
+  _ = exec.stop(server, :kill, 10s)
+}
+
+// Together, these calls need several times the memory that there is.
+fn answer_every_call_in_a_rush(port: net.Port) {
+  server = with_empty_server(port, 256)
+  _ = upload_copies(port, wide(5_000, 100), 1)
+  calls = [
+    ("trial", empty_trial),
+    ("explain", `"name": "p0", "task": "t4999"`),
+    ("schedule", `"name": "p0"`),
+    ("download", `"name": "p0"`),
+  ]
+  var clients = List.filled_by(24, _ => Client(port))
+  for i, client in clients {
+    for id in 0..8 {
+      (kind, fields) = calls[(i + id) % calls.size]
+      client.send(id, kind, fields)
+    }
+  }
+
+  tasks.each(edit clients, (_, client) => {
+    for _ in 0..8 { _ = had_room(client.next_outcome()) }
+  })
+
+  _ = exec.stop(server, :kill, 10s)
+}
+
 fn main() {
   port = settings.port("PORT") else panic("PORT isn't set")
-  advance_beside_ended_trials(port)
-  explain_beside_ended_trials(port)
   for is_killed in [false, true] { restart_when_full(port, is_killed) }
   restart_with_too_little(port)
   for seed in 0..8 { serve_all_that_was_confirmed(port, u64(seed)) }
+  advance_beside_ended_trials(port)
+  explain_beside_ended_trials(port)
+  for seed in 0..8 {
+    serve_the_office_whatever_others_hold(port, Hoard.all[seed % 4], u64(seed))
+  }
+
+  answer_every_call_in_a_rush(port)
 }
