@@ -21,6 +21,7 @@
 14. Once a drop is adopted, the plan's download can be uploaded again.
 15. An upload or a trial is refused as `no_room` only if no order of work could fit, or it has spent its `effort` or been stopped. A refusal that only gave up says so.
 16. With the same memory, a restarted server can list, download, advance and delete every plan that it confirmed.
+17. Trials and other searches never take the memory that everyone's other calls need. A call that's been read, but lacks memory, gets `full`.
 
 ## Other rules that a user would notice
 - A task works on each day that the calendar has all the crews it needs, and pauses on the others. It never pauses for another task. One that needs no crews, such as curing concrete, runs through weekends.
@@ -52,5 +53,6 @@
 - A new search replaces the trial that had its id, even if it's refused. Using the id of a search that's still running closes the connection, and so does a line that isn't a JSON object with an id, one that takes over a minute to arrive, or an hour of silence.
 - If a client stops sending partway through a line, that part isn't a call and gets no event. The calls before it still run to their ends.
 - A folder that was filled with more memory, or by an older build, may be over the plans' share of the limit and still start. Its plans can then be advanced, replaced and deleted as memory allows, but a save that makes one larger is `full`.
+- A write that runs out of memory after it has reached the disk is `unsure`, since `full` says that nothing changed. A search that's refused partway leaves no trial behind.
 - A call with a field that the server doesn't know is refused.
 - Revisions are numbered across all plans, so one plan's may skip numbers.

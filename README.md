@@ -113,7 +113,9 @@ When a call also moves the date, a closure counts from the new `today`. So if st
 | 5,000 | 1 | 5 MB | 9 MB |
 | 5,000 | 100 | 5 MB | 20 MB |
 
-A plan counts as what it may take once all its work has started, so longer tasks count for more, as do long names and many prerequisites. At every limit at once, that's about 40 MB, and 60 MB for a trial. The server keeps three times its largest plan's trial free for calls. With that room, uploads may fill half of the limit, and an `advance` or an `adopt` that makes a plan larger may fill 60%. Past that they're refused as `full`. So 512M holds about 50 plans of 5,000 tasks, and after a restart with the same limit it can list, download, advance and delete them all.
+A plan counts as what it may take once all its work has started, so longer tasks count for more, as do long names and many prerequisites. At every limit at once, that's about 40 MB, and 60 MB for a trial. Uploads may fill 55% of the limit, less four trials of the largest plan, and an `advance` or an `adopt` that makes a plan larger may fill 60%. Past that they're refused as `full`. So 512M holds about 55 plans of 5,000 tasks, and after a restart with the same limit it can list, download, advance and delete them all.
+
+A trial holds its memory until its id is used for another search, 32 later trials replace it, or its connection closes. A search counts twice while it runs. One that wouldn't leave room for everyone's other calls is refused as `full`, which for a trial is at 60% of the limit, less two trials of the largest plan. Any other call that lacks memory, as when many large ones come at once, gets `full` too, and has changed nothing.
 
 If the saved plans alone take over 70% of the limit, the server doesn't start. It says how much to give it, and exits with 102 without changing them.
 
@@ -161,6 +163,7 @@ Only tested:
 - That each call gets one last event after its client stops sending, and that its searches are abandoned if it has gone or the server shuts down.
 - That a saved plan comes back with the same schedule, that just one of two racing writes wins, and that a confirmed write survives a crash, a power failure or a full disk.
 - That a server which has been filled with plans of any shape can serve them all after a restart, and that it doesn't start without the memory. What a plan needs is an estimate.
+- That other clients' trials, searches and connections leave room for a call, and that each call in a rush is `done` or `full`.
 - The largest plan, with 16 trials at once, with a report on every task, and with 1,000 tasks dropped, on the built server.
 
 Schedules, updates, summaries, explanations and refusals are tested on generated plans, which have up to 40 tasks and 5 kinds of crew, and begin in any century. Separate code works out what to expect from the names and dates ([src/model.tests](src/model.tests), [src/update_model.tests](src/update_model.tests), [src/audit.tests](src/audit.tests)).

@@ -1,16 +1,16 @@
 // Carries out each kind of call.
 import format { Flat }
 import json { Json }
-import server/config
 import ./jobs
 import ./links { Explanation }
+import ./memory
 import ./plan { Name, Plan }
 import ./protocol { CallId }
 import ./refusal { Refusal, refuse }
 import ./report { Summary, TaskDates }
 import ./scenario { Scenario }
 import ./session { Job, Loaded, Session, Trial }
-import ./state { Revision }
+import ./state { Revision, database }
 import ./update
 
 // Says which schedule a reply is about, since a trial may have improved since its last event.
@@ -25,7 +25,7 @@ data Downloaded is Json { revision: Revision, plan: Frozen<Plan> }
 data Deleted is Json { name: Name }
 
 // Returns the call's only event, or none if it has begun a search, which posts its own.
-pub fn answer(id: CallId, line: [u8]) -> Text? fails Refusal {
+pub fn answer(id: CallId, line: [u8]) -> protocol.Line? fails Refusal {
   // This comes before any refusal, or the client could take an older trial for this one.
   if protocol.asks_for_search(line) { Session.forget_trial(id) }
 
@@ -138,13 +138,15 @@ fn find(plan_name: Name?, trial_id: CallId?) -> (Version, Scenario) {
   }
 }
 
-// Rebuilding the largest plan takes a tenth of a second, so the connection keeps its last one.
+// Rebuilding the largest plan takes a tenth of a second, so the connection keeps its last one while
+// memory is plentiful.
 fn load(name: Name) -> Loaded {
   saved = state.find(name)
   if Session.loaded(saved.revision) is some(loaded) { return loaded }
   restored = jobs.compute(() => scenario.restore(saved.plan, saved.starts))
   loaded = Loaded { revision: saved.revision, scenario: restored }
-  Session.keep_loaded(loaded)
+  can_keep = memory.Use.cached_schedules.has_room(database.state().room_to_keep())
+  Session.keep_loaded(if can_keep { loaded } else { none })
   loaded
 }
 
@@ -153,7 +155,6 @@ fn find_trial(id: CallId) -> Trial {
 }
 
 fn begin(take job: Job) {
-  if not config.has_memory_for_growth() { refuse(:full, "the server is short of memory") }
   if not Session.begin(job) {
     refuse(:full, "a connection can run {session.max_searches} searches at a time")
   }

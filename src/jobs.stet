@@ -3,10 +3,12 @@
 import cores
 import format { Flat }
 import json { Json }
+import runtime { Reservation }
 import tasks { Notify }
 import server/saved_state
 import ./changes { drops, lacks_just_dropped }
 import ./closures { only_makes_up }
+import ./footprint { Footprint }
 import ./memory
 import ./plan { Name, Plan }
 import ./planner { Draft, Planner }
@@ -25,14 +27,9 @@ pub fn run_all(changed: Notify) {
     max_tasks: session.max_searches,
     () => changed.wait_for_item(() => Session.next_job()),
     job => {
-      last_event = tasks.isolated(() => run(job, changed)) catch e {
-        match e {
-          Refusal(refusal) => protocol.refused(job.id, refusal)
-          tasks.StopReport(report) => {
-            Log.line("a search was stopped: {report}")
-            protocol.refused(job.id, Refusal { code: :unsure, message: "the search broke off" })
-          }
-        }
+      last_event = memory.isolated(() => run(job, changed)) catch refusal {
+        Session.forget_trial(job.id)
+        protocol.refused(job.id, refusal)
       }
 
       Session.finish(job.id, last_event)
@@ -53,13 +50,26 @@ data Outcome is Json {
 }
 
 // Returns the job's last event.
-fn run(job: Job, changed: Notify) -> Text {
+fn run(job: Job, changed: Notify) -> protocol.Line {
+  _room = match job.purpose {
+    :upload(plan, _) => set_aside(plan, :uploads)
+    :trial(loaded, _) => set_aside(loaded.scenario.plan, :trials)
+  }
+
   outcome = match job.purpose {
     :upload(plan, replaces) => upload(job, plan, replaces, changed)
     :trial(loaded, call) => trial(job, loaded, call, changed)
   }
 
   protocol.done(job.id, outcome)
+}
+
+// Lets a search in if that leaves room for everyone's other calls. A schedule's worth is set aside
+// while it runs, which covers its first one and then the board that it works on.
+fn set_aside(plan: Plan, share: memory.Use) -> Reservation fails Refusal {
+  bytes = Footprint.of(plan).scenario()
+  if not share.has_room(bytes + database.state().room_to_keep()) { memory.refuse_short() }
+  runtime.reserve(bytes) else memory.refuse_short()
 }
 
 fn upload(job: Job, plan: Frozen<Plan>, replaces: Revision?, changed: Notify) -> Outcome {

@@ -86,15 +86,18 @@ data Event<T> { id: CallId?, event: Kind, body: Flat<T> }
 
 Event<T: Json> is Json
 
-fn event<T: Json + Copy + Owned>(id: CallId?, kind: Kind, take body: T) -> Text {
-  json.encode(Event { id, event: kind, body: Flat(body) }) + "\n"
+// An event as it's sent. It's shared, so that once it has been made it needs no more memory.
+pub type Line = Frozen<Text>
+
+fn event<T: Json + Copy + Owned>(id: CallId?, kind: Kind, take body: T) -> Line {
+  Frozen.of(json.encode(Event { id, event: kind, body: Flat(body) }) + "\n")
 }
 
-pub fn improved<T: Json + Copy + Owned>(id: CallId, take body: T) -> Text {
+pub fn improved<T: Json + Copy + Owned>(id: CallId, take body: T) -> Line {
   event(id, :improved, body)
 }
 
-pub fn done<T: Json + Copy + Owned>(id: CallId, take body: T) -> Text { event(id, :done, body) }
+pub fn done<T: Json + Copy + Owned>(id: CallId, take body: T) -> Line { event(id, :done, body) }
 
 // A refusal with no id is about the whole connection, which then closes.
-pub fn refused(id: CallId?, refusal: Refusal) -> Text { event(id, :refused, refusal) }
+pub fn refused(id: CallId?, refusal: Refusal) -> Line { event(id, :refused, refusal) }

@@ -5,7 +5,7 @@ must only panic explicitly
 
 import tasks { Notify }
 import ./plan { Name, Plan }
-import ./protocol { BeginTrial, CallId, Effort }
+import ./protocol { BeginTrial, CallId, Effort, Line }
 import ./scenario { Scenario }
 import ./state { Revision }
 
@@ -51,7 +51,7 @@ pub type Calls {
   searches: Map<CallId, Status> = Map(),
   trials: Map<CallId, Trial> = Map(),  // oldest first
   last_loaded: Loaded? = none,
-  outbox: Deque<Text> = Deque(),
+  outbox: Deque<Line> = Deque(),
 }
 
 pub fn Calls.new(changed: Notify) -> Calls { Calls { changed } }
@@ -80,7 +80,7 @@ pub fn Calls.should_stop(self, id: CallId) -> Bool { @searches.get(id) == :stopp
 
 // Ends a search and posts its last event in one step, so a client that has seen the event can use
 // the id again at once.
-pub fn Calls.finish(edit self, id: CallId, take event: Text) {
+pub fn Calls.finish(edit self, id: CallId, take event: Line) {
   @searches.swap_remove(id)
   @post(event)
 }
@@ -98,14 +98,14 @@ pub fn Calls.forget_trial(edit self, id: CallId) { @trials.retain((each, _) => e
 
 pub fn Calls.trial(self, id: CallId) -> Trial? { @trials.get(id) }
 
-pub fn Calls.keep_loaded(edit self, take loaded: Loaded) { @last_loaded = loaded }
+pub fn Calls.keep_loaded(edit self, take loaded: Loaded?) { @last_loaded = loaded }
 
 // No two saves share a revision, even of different plans, so what this returns is never stale.
 pub fn Calls.loaded(self, revision: Revision) -> Loaded? {
   if @last_loaded?.revision == revision { @last_loaded } else { none }
 }
 
-pub fn Calls.post(edit self, take event: Text) {
+pub fn Calls.post(edit self, take event: Line) {
   @outbox.push_back(event)
   @changed.wake_all()
 }
@@ -115,7 +115,7 @@ pub fn Calls.has_output(self) -> Bool { not @outbox.is_empty() }
 // Whether the client has yet to be sent some call's last event.
 pub fn Calls.owes_events(self) -> Bool { @has_output() or not @searches.is_empty() }
 
-pub fn Calls.take_output(edit self) -> Text? {
+pub fn Calls.take_output(edit self) -> Line? {
   event = try @outbox.pop_front()
   @changed.wake_all()
   event

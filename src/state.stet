@@ -27,6 +27,7 @@ Sizes is store.Indexes<Name, Saved> {
   fn add_keys(edit self, _name: Name, saved: Saved) {
     size = Footprint.of(saved.plan)
     @totals.add_amount("plan", size.plan)
+    @totals.add_amount("growth", size.growth)
     @scenario.add(size.scenario())
   }
 }
@@ -133,17 +134,22 @@ fn State.largest_scenario(self) -> Size {
   largest.sum(saved => Footprint.of(saved.plan).scenario())
 }
 
-// Refuses a plan if saving it would take all the plans, with room for a call, over `allowed` bytes.
-// One that needs no more than the plan it replaces always fits.
+// Refuses a plan if saving it would take all the plans, with room for a call beside a trial, over
+// `allowed` bytes. One that needs no more than the plan it replaces always fits.
 pub fn State.check_memory(self, name: Name, plan: Plan, allowed: Int) fails Refusal {
   size = Footprint.of(plan)
   added = size.plan - (@plans.get(name).map(saved => Footprint.of(saved.plan).plan) else 0)
   largest = @largest_scenario()
   if added <= 0 and size.scenario() <= largest { return }
   total = @plans.sum_by(it => it.totals, "plan") + added
-  if total + memory.room_for_a_call(max(largest, size.scenario())) > allowed {
+  if total + 2 * memory.room_for_a_call(max(largest, size.scenario())) > allowed {
     memory.refuse_short()
   }
+}
+
+// The memory that has to stay free for the saved plans: for their work to start, and for a call.
+pub fn State.room_to_keep(self) -> Size {
+  @plans.sum_by(it => it.totals, "growth") + memory.room_for_a_call(@largest_scenario())
 }
 
 fn refuse_moved(task: Name) -> never fails Refusal {

@@ -4,6 +4,7 @@ import tasks { Notify }
 import server/listener
 import ./calls
 import ./jobs
+import ./memory
 import ./protocol
 import ./refusal { Code, Refusal }
 import ./session { Session }
@@ -50,7 +51,10 @@ fn converse(edit connection: listener.Connection, changed: Notify) {
       return connection.send(goodbye(:bad_call, "call {id} is still running"))
     }
 
-    reply = calls.answer(id, line) catch refusal { protocol.refused(id, refusal) }
+    reply = memory.isolated(() => calls.answer(id, line)) catch refusal {
+      protocol.refused(id, refusal)
+    }
+
     if reply is some(event) { Session.post(event) }
   }
 }
@@ -68,11 +72,13 @@ fn finish_calls(edit connection: listener.Connection, changed: Notify) {
 }
 
 fn send_events(edit connection: listener.Connection) {
-  while Session.take_output() is some(event) { connection.send(event) }
+  while Session.take_output() is some(event) { connection.send(event.value) }
   connection.mark_idle()  // A shutdown doesn't wait for the next call, or for a search.
 }
 
-fn goodbye(code: Code, message: Str) -> Text { protocol.refused(none, Refusal { code, message }) }
+fn goodbye(code: Code, message: Str) -> Text {
+  protocol.refused(none, Refusal { code, message }).value
+}
 
 pub fn send_goodbye(socket: net.Conn, reason: listener.EndReason) {
   line = match reason {

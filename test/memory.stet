@@ -81,6 +81,19 @@ fn upload_copies(port: net.Port, plan: Plan, at_most: Size) -> Size {
   at_most
 }
 
+// Starts a server with the lowest of a few limits that takes the plan at all, and uploads copies of
+// it. Also returns that limit, and how many copies it saved.
+fn tight_server(port: net.Port, plan: Plan, at_most: Size) -> (exec.Child, Int, Size) {
+  for memory in [96, 128, 160, 200, 256, 320, 400, 512] {
+    server = with_empty_server(port, memory)
+    saved = upload_copies(port, plan, at_most)
+    if saved > 0 { return (server, memory, saved) }
+    _ = exec.stop(server, :kill, 10s)
+  }
+
+  panic("512M has no room for one plan")
+}
+
 // Returns the fields that name each plan and its revision, in the order of the names.
 fn expect_plans(edit client: Client, count: Size) -> List<(Text, Text)> {
   listed = client.call("plans", "").at("plans").items().list()
@@ -112,10 +125,8 @@ fn restart_when_full(port: net.Port, is_killed: Bool) {
 fn serve_all_that_was_confirmed(port: net.Port, seed: u64) {
   var rng = random.new(seed)
   plan = some_plan(edit rng)
-  memory = pick(edit rng, [96, 160, 256])
-  var server = with_empty_server(port, memory)
-  saved = upload_copies(port, plan, 1_000)
-  Log.line("seed {seed}: {saved} plans fit in {memory}M")
+  (first_server, memory, saved) = tight_server(port, plan, 1_000)
+  var server = first_server
   for calls in [["advance", "download"], ["download", "delete"]] {
     _ = exec.stop(server, :kill, 10s)
     server = start_server(port, memory)
@@ -187,10 +198,11 @@ fn explain_beside_ended_trials(port: net.Port) {
 // The ways in which a client that has gone quiet can still hold memory.
 type Hoard = ended_trials | running_trials | running_uploads | last_look
 
-fn hoard(edit client: Client, what: Hoard, plan: Str) {
+// Returns false once it has been refused.
+fn hoard(edit client: Client, what: Hoard, plan: Str) -> Bool {
   endless = `"effort": {"rounds": 1000000000, "seconds": 600}`
   if what is :last_look {
-    return drop(had_room(client.outcome(1, "schedule", `"name": "p0"`)))
+    return had_room(client.outcome(1, "schedule", `"name": "p0"`))
   }
 
   for id in 0..16 {
@@ -203,17 +215,24 @@ fn hoard(edit client: Client, what: Hoard, plan: Str) {
     // A search holds its memory from its first event on.
     var event = client.next_event_or_refusal()
     while event.at("id").int() != id { event = client.next_event_or_refusal() }
-    if event.at("code").as_text() is some(code) and not had_room(code) { return }
+    if event.at("code").as_text() is some(code) { return had_room(code) }
   }
+
+  true
 }
 
 fn serve_the_office_whatever_others_hold(port: net.Port, what: Hoard, seed: u64) {
   var rng = random.new(seed)
   plan = some_plan(edit rng)
-  server = with_empty_server(port, 256)
-  saved = upload_copies(port, plan, 3)
-  var others = List.filled_by(24, _ => Client(port)), office = Client(port)
-  for edit client in others { hoard(edit client, what, json.encode(plan)) }
+  (server, memory, saved) = tight_server(port, plan, 3)
+
+  // It takes one connection for each 8M.
+  var others = List.filled_by(memory / 8 - 4, _ => Client(port)), office = Client(port)
+  encoded = json.encode(plan)
+  for edit client in others {
+    if not hoard(edit client, what, encoded) { break }
+  }
+
   for (name, revision) in expect_plans(edit office, saved) {
     _ = office.call("explain", "{name}, \"task\": \"{plan.tasks[0].name}\"")
     _ = office.call("advance", "{name}, {revision}, {last_update}")
