@@ -1,6 +1,7 @@
 // Estimates the bytes of memory that a plan takes. What's in use can't be measured in its place,
 // since a plan takes more once it has been read back from the disk, and grows as its work starts.
-// The figures are a little over what was measured, and test/memory.stet checks that they suffice.
+// The figures are a little over what was measured, and the scripts in test/ check that they
+// suffice.
 import ./plan { Crew, Name, Plan, Task }
 import ./resolve { horizon, max_working_days }
 
