@@ -10,6 +10,7 @@ import ./filling {
   expect_plans, had_room, last_update, no_search, some_plan, tight_server, upload_copies, wide,
   with_empty_server,
 }
+import /src/progress { Report }
 
 const empty_trial = `"name": "p0", "changes": [], ` + no_search
 
@@ -93,6 +94,28 @@ fn serve_the_office_whatever_others_hold(port: net.Port, what: Hoard, seed: u64)
   _ = exec.stop(server, :kill, 10s)
 }
 
+// The plan is small, but each trial's reports give it 150,000 spans of work.
+fn advance_beside_swollen_trials(port: net.Port) {
+  server = with_empty_server(port, 256)
+  var plan = wide(100, 1)
+  (plan.crews[0].count, plan.crews[0].weekdays) = (100, [:mon, :wed, :fri])
+  _ = upload_copies(port, plan, 1)
+  reports = json.encode(plan.tasks.map(task => Report { task: task.name, left: 1_500 }))
+  update = "\"today\": \"2027-03-02\", \"progress\": {reports}"
+  var planners = List.filled_by(4, _ => Client(port)), office = Client(port)
+  _ = office.upload("large", wide(5_000, 100))
+  for client in planners {
+    for id in 0..16 { client.send(id, "trial", "{empty_trial}, {update}") }
+  }
+
+  for edit client in planners {
+    for _ in 0..16 { _ = had_room(client.next_outcome()) }
+  }
+
+  _ = office.call("advance", `"name": "large", "revision": 2, ` + last_update)
+  _ = exec.stop(server, :kill, 10s)
+}
+
 // Together, these calls need several times the memory that there is.
 fn answer_every_call_in_a_rush(port: net.Port) {
   server = with_empty_server(port, 256)
@@ -122,6 +145,7 @@ fn main() {
   port = settings.port("PORT") else panic("PORT isn't set")
   advance_beside_ended_trials(port)
   explain_beside_ended_trials(port)
+  advance_beside_swollen_trials(port)
   for seed in 0..8 {
     serve_the_office_whatever_others_hold(port, Hoard.all[seed % 4], u64(seed))
   }
