@@ -5,6 +5,7 @@ import format { Flat }
 import json { Json }
 import runtime { Reservation }
 import tasks { Notify }
+import server/config
 import server/saved_state
 import ./changes { drops, lacks_just_dropped }
 import ./closures { only_makes_up }
@@ -51,14 +52,15 @@ data Outcome is Json {
 
 // Returns the job's last event.
 fn run(job: Job, changed: Notify) -> protocol.Line {
+  keep_free = database.state().room_to_keep()
   _room = match job.purpose {
-    :upload(plan, _) => set_aside(plan, :uploads)
-    :trial(loaded, _) => set_aside(loaded.scenario.plan, :trials)
+    :upload(plan, _) => set_aside(plan, :uploads, keep_free)
+    :trial(loaded, _) => set_aside(loaded.scenario.plan, :trials, keep_free)
   }
 
   outcome = match job.purpose {
     :upload(plan, replaces) => upload(job, plan, replaces, changed)
-    :trial(loaded, call) => trial(job, loaded, call, changed)
+    :trial(loaded, call) => trial(job, loaded, call, keep_free, changed)
   }
 
   protocol.done(job.id, outcome)
@@ -66,9 +68,9 @@ fn run(job: Job, changed: Notify) -> protocol.Line {
 
 // Lets a search in if that leaves room for everyone's other calls. A schedule's worth is set aside
 // while it runs, which covers its first one and then the board that it works on.
-fn set_aside(plan: Plan, share: memory.Use) -> Reservation fails Refusal {
+fn set_aside(plan: Plan, share: memory.Use, keep_free: Size) -> Reservation fails Refusal {
   bytes = Footprint.of(plan).scenario()
-  if not share.has_room(bytes + database.state().room_to_keep()) { memory.refuse_short() }
+  if not share.has_room(bytes + keep_free) { memory.refuse_short() }
   runtime.reserve(bytes) else memory.refuse_short()
 }
 
@@ -115,7 +117,7 @@ fn upload(job: Job, plan: Frozen<Plan>, replaces: Revision?, changed: Notify) ->
   Outcome { revision, ended_by, progress: Flat(progress(last)) }
 }
 
-fn trial(job: Job, loaded: Loaded, call: BeginTrial, changed: Notify) -> Outcome {
+fn trial(job: Job, loaded: Loaded, call: BeginTrial, keep_free: Size, changed: Notify) -> Outcome {
   // **Trials.** A trial never touches the saved plans.
   claim never uses saved_state.Store
 
@@ -136,13 +138,11 @@ fn trial(job: Job, loaded: Loaded, call: BeginTrial, changed: Notify) -> Outcome
 
   Loaded { revision, scenario: baseline } = loaded
   deadline = deadline_of(job)
-  (later, were_held) = updated_plan(job, baseline, call, deadline)
-  prove is_update_of(baseline.plan, later.plan, call)
-  draft = compute(() => with_changes(baseline, later, call))
-  prove keeps_started_work(baseline.plan, draft.resolved.plan, call)
-  prove lacks_just_dropped(draft.resolved.plan.tasks, baseline.plan.tasks, call.changes)
+  (draft, held) = begin_trial(job, baseline, call, deadline)
   first = first_schedule(job, draft, deadline)
-  held = were_held.map(names => still_in(first.best.plan, names))
+
+  // Its reports and changes may have made it far larger than the plan that it was let in for.
+  if not config.has_memory_for_growth(keep_free) { memory.refuse_short() }
   prove keeps_started_work(baseline.plan, first.best.plan, call)
   (last, ended_by) = search(job, first, deadline, changed, planner => {
     step = planner.step
@@ -155,6 +155,7 @@ fn trial(job: Job, loaded: Loaded, call: BeginTrial, changed: Notify) -> Outcome
 
 // Started work has the same past. The rest of it differs only by closures, unless it's reported on.
 spec fn keeps_started_work(saved: Plan, tried: Plan, call: BeginTrial) -> Bool {
+  opaque
   keeps_past(saved, tried) and every task in saved.tasks {
     task.started is none
       or is_reported(task, call.progress else [])
@@ -162,8 +163,31 @@ spec fn keeps_started_work(saved: Plan, tried: Plan, call: BeginTrial) -> Bool {
   }
 }
 
+// Advances as the call asks, and then applies its changes. Also returns the held tasks that remain.
+fn begin_trial(
+  job: Job,
+  saved: Scenario,
+  call: BeginTrial,
+  deadline: MonotonicTime,
+) -> (Draft, List<Name>?) fails Refusal {
+  claim if succeeds { keeps_started_work(saved.plan, result.0.resolved.plan, call) }
+  claim if succeeds {
+    lacks_just_dropped(result.0.resolved.plan.tasks, saved.plan.tasks, call.changes)
+  }
+
+  claim if succeeds and result.1 is some(names) { names.all(name => not drops(call.changes, name)) }
+
+  (later, held) = updated_plan(job, saved, call, deadline)
+  prove is_update_of(saved.plan, later.plan, call)
+  draft = compute(() => with_changes(saved, later, call))
+  prove keeps_started_work(saved.plan, draft.resolved.plan, call)
+  prove lacks_just_dropped(draft.resolved.plan.tasks, saved.plan.tasks, call.changes)
+  (draft, held.map(names => still_in(draft.resolved.plan, names)))
+}
+
 // It has the same tasks, and its started work differs only by the call's reports.
 spec fn is_update_of(saved: Plan, later: Plan, call: BeginTrial) -> Bool {
+  opaque
   later.today >= saved.today
     and every id, task in saved.tasks { later.tasks.get(id)?.name == task.name }
     and update.keeps_unreported(saved, later, call.progress else [])
