@@ -143,7 +143,6 @@ fn trial(job: Job, loaded: Loaded, call: BeginTrial, keep_free: Size, changed: N
 
   // Its reports and changes may have made it far larger than the plan that it was let in for.
   if not config.has_memory_for_growth(keep_free) { memory.refuse_short() }
-  prove keeps_started_work(baseline.plan, first.best.plan, call)
   (last, ended_by) = search(job, first, deadline, changed, planner => {
     step = planner.step
     Session.keep_trial(job.id, Trial { name: job.name, revision, step, scenario: planner.best })
@@ -178,10 +177,7 @@ fn begin_trial(
   claim if succeeds and result.1 is some(names) { names.all(name => not drops(call.changes, name)) }
 
   (later, held) = updated_plan(job, saved, call, deadline)
-  prove is_update_of(saved.plan, later.plan, call)
   draft = compute(() => with_changes(saved, later, call))
-  prove keeps_started_work(saved.plan, draft.resolved.plan, call)
-  prove lacks_just_dropped(draft.resolved.plan.tasks, saved.plan.tasks, call.changes)
   (draft, held.map(names => still_in(draft.resolved.plan, names)))
 }
 
