@@ -31,7 +31,8 @@ pub type Search {
   best: Attempt,
   current: Attempt,
   recent_costs: List<Int>,
-  last_change: Size = 0,  // the round in which the current cost last changed
+  last_change: Size = 0,     // the round in which the current cost last changed
+  has_guessed: Bool = true,  // whether it has tried the rules of thumb
   rng: Rng,
 }
 
@@ -70,17 +71,15 @@ pub fn order_of_work(problem: Problem, starts: [Int]) -> List<TaskId> {
   reorder(problem, problem.order, List.filled_by(starts.size, id => starts[id] * starts.size + id))
 }
 
-// Begins with that order. A rule of thumb that does better is left for `improve` to find. Returns
-// none if the order doesn't fit.
+// Begins with that order. The rules of thumb are left for `improve`, since an update only needs
+// this schedule. Returns none if the order doesn't fit.
 pub fn Search.in_order(problem: Problem, seed: u64, starts: [Int]) -> Search? {
   var board = Board(problem)
   best = attempt(edit board, problem, order_of_work(problem, starts)) catch NoRoom(_) {
     return none
   }
 
-  current = best_guess(edit board, problem, best) else panic("one guess fits")
-  recent_costs = List.filled(memory_rounds, current.cost)
-  Search { best, current, recent_costs, rng: random.new(seed) }
+  Search { ..Search(best, random.new(seed)), has_guessed: false }
 }
 
 // Gives the tasks their crews in the order of their keys. Returns none if that leaves no room.
@@ -158,6 +157,12 @@ pub fn Search.improve(edit self, problem: Problem, last_round: Size) {
   claim @cost() < old @cost() or identical(@best, old @best)
 
   var board = Board(problem)
+  if not @has_guessed {
+    @current = best_guess(edit board, problem, @best) else panic("one guess fits")
+    @recent_costs.fill(@current.cost)
+    @has_guessed = true
+  }
+
   while @current.cost >= @best.cost {
     if @rounds >= last_round or board.steps >= slice_steps { return }
     slot = @rounds % memory_rounds
