@@ -1,8 +1,7 @@
 # Notes
 
 ## Open questions
-- **Should what came after a dropped task still wait for what came before it?** The ticket doesn't say, and none of its cases drops the middle of a chain. It does wait, because of rule 1: otherwise waiving a check would let a school be ready before its footings are poured. So a task's `after` takes on the dropped task's prerequisites. To cut that link too, upload an edited download.
-- **May a task that has started be dropped?** The ticket makes no exception, but that would break rule 3. So it's refused as `started`, even if the task is done or is a milestone that's been passed. To cut a task short, report it `finished`.
+- **Does a trial have `direct` if its update alone needs another order, but its changes make the saved order fit again?** The ticket says that "such a trial has no `direct`", but its cases have no changes. It does have it, since `direct` is the changed plan in the saved order of work, and that schedule exists.
 
 ## Rules that must always hold
 1. No task starts before its prerequisites finish, or before its permit comes.
@@ -37,7 +36,7 @@
 - A `finished` before the saved `today` has to be the last day that a started task worked before then. Any other is `started`, except that a later day without its crews is `bad_plan`.
 - `"waiting": false` is the same as leaving it out. An empty `progress` counts as given, so its `done` has `shift` and `held`.
 - A report that takes a task over 3,000 `days` is `bad_call`, as in an upload.
-- In a trial with `today` or `progress`, the direct schedule keeps the order of the saved plan, and not that of the schedule which the update alone would give. So it has `direct` if its changes make the saved order fit again.
+- In a trial with `today` or `progress`, the direct schedule keeps the order of the saved plan, and not that of the schedule which the update alone would give.
 - A trial with both `progress` and changes may look for an order twice, first for the update alone. Each look has all the `rounds`, and they share the `seconds`.
 - A started task's listed `work` may skip days on which its crews were on duty, since it says what really happened.
 - An explanation follows one chain. When prerequisites end on the same day it follows one of them, and it prefers a prerequisite to a permit of the same date. A shortage is given for the last day on which it kept the task from starting, and the chain goes on with the holder that finishes first.
@@ -47,6 +46,7 @@
 - An upload that replaces a plan begins from the saved order of work, by the tasks' names. So the same plan is always accepted again, and never costs more.
 - A search that's stopped or out of time still makes its first tries for a schedule, and finishes the round that it's in. A stopped upload saves its best so far.
 - A milestone that a trial has made out of a task has neither `shift` nor `direct`.
+- A task that has started can't be dropped even if it's done, or is a milestone that's been passed. To cut a task short, report it `finished`.
 - A dropped task's permit goes with it, and holds nothing else back.
 - A drop is refused as `bad_plan` if passing on its prerequisites would give a task more than 1,000, or the plan more than 100,000, even if a later change would drop some of them.
 - A trial's own `today` and `progress` can start a task, which then can't be dropped. Report it as `waiting` to drop it.
