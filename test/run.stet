@@ -184,7 +184,8 @@ fn search_for_a_second(edit client: Client) {
   if taken > 8s { panic("a search of one second took {taken}") }
 }
 
-// Each search is stopped once it has a schedule.
+// A hundred rounds take the built server under a second, and are the same work on any machine. Each
+// search is stopped once it has a schedule.
 fn find_room_with_any_seed(edit client: Client) {
   plans = [
     roads_and_schools(1_000, 10, Date { year: 2032, month: 3, day: 22 }),
@@ -192,7 +193,7 @@ fn find_room_with_any_seed(edit client: Client) {
   ]
   for i, plan in plans {
     for seed in 0..10 {
-      fields = "\"name\": \"sound-{i}-{seed}\", \"effort\": \{\"seconds\": 3, \"seed\": {seed}}"
+      fields = "\"name\": \"sound-{i}-{seed}\", \"effort\": \{\"rounds\": 100, \"seed\": {seed}}"
       client.send(1, "upload", "{fields}, \"plan\": {json.encode(plan)}")
       _ = client.next_event()
       client.send(2, "stop", `"search": 1`)
