@@ -20,7 +20,7 @@ import ./update_model
 
 with scenarios
 
-fn with_server(scenario: fn()) { scenarios.run(main, settings: ["--port", "8090"], scenario) }
+pub fn with_server(scenario: fn()) { scenarios.run(main, settings: ["--port", "8090"], scenario) }
 
 // Sends lines on the named connection, which stays open. Returns the events that arrive until as
 // many calls have ended as there were lines.
@@ -93,65 +93,11 @@ fn code_of(event: Str) -> Text { json.parse(event).at("code").text() }
 const capital = `"name": "capital"`
 const show = `{"id": 2, "call": "schedule", "name": "capital"}`
 
-test "an uploaded plan gets a schedule" {
-  with_server(() => {
-    expect code_of(send("a", show)) == "missing"
-    expect send("a", upload())
-      == `{"id":1,"event":"done","revision":1,"ended_by":"rounds","step":0,"round":50,"cost":2200,`
-        + `"programs":[{"name":"school","date":"2027-03-06"},{"name":"clinic","date":"2027-03-13"}],`
-        + `"milestones":[{"name":"clinic-ready","date":"2027-03-13"}]}`
-    expect json.parse(send("b", show)).at("tasks").item(0).json()
-      == `{"name":"clinic-survey","start":"2027-03-08",`
-        + `"work":[{"from":"2027-03-08","through":"2027-03-12"}]}`
-  })
-}
-
-test "each improvement is better than the last, and the best is saved" {
-  with_server(() => {
-    events = send_all("a", [upload(many_surveys(), effort: `{"rounds": 300}`)])
-    costs = events.filter(is_improvement).map(event => number(event, "cost"))
-    expect costs.size >= 3
-    for i in 1..costs.size {
-      expect costs[i] < costs[i - 1] and number(events[i], "step") == i
-    }
-
-    expect number(events[costs.size], "cost") == costs.last()
-    expect number(send("a", show), "cost") == costs.last()
-  })
-}
-
-test "other calls are answered while a search goes on, and it can be stopped" {
-  with_server(() => {
-    _ = send("a", upload())
-    lines = [upload(id: 5, name: "other", effort: endless), show, call(6, "stop", `"search": 5`)]
-    endings = send_all("a", lines).filter(is_done)
-    expect endings.map(event => number(event, "id")) == [2, 6, 5]
-    expect endings[1].contains(`"was_running":true`) and endings[2].contains(`"ended_by":"stop"`)
-    expect send("a", call(6, "stop", `"search": 5`)).contains(`"was_running":false`)
-  })
-}
-
-test "a search ends when its time is up" {
-  with_server(() => {
-    expect send("a", upload(effort: `{"seconds": 0}`)).contains(`"ended_by":"seconds"`)
-  })
-}
-
 test "reusing the id of a running search closes the connection, and that abandons the search" {
   with_server(() => {
     reply = write_bytes("a", "{upload(effort: endless)}\n{upload()}\n", 1s)
     expect reply.bytes().contains("call 1 is still running") and reply.is_closed()
     expect code_of(send("b", show)) == "missing"
-  })
-}
-
-test "a connection can run only so many searches at once" {
-  with_server(() => {
-    searches = List.filled_by(17, id => upload(id: id, name: "plan{id}", effort: endless))
-    stops = List.filled_by(16, id => call(100 + id, "stop", "\"search\": {id}"))
-    events = send_all("a", (searches + stops))
-    expect events.count(is_done) == 32
-    expect events.any(event => number(event, "id") == 16 and code_of(event) == "full")
   })
 }
 

@@ -1,4 +1,5 @@
 // Plans that the tests of several modules share.
+import random
 import time { Date }
 import ./plan { Crew, CrewsNeeded, Extra, Name, Plan, Program, Span, Task, WorkingDays }
 import ./planner { Draft, Planner }
@@ -29,6 +30,20 @@ pub fn two_surveys() -> Plan {
       survey("school-survey", "school", 5),
     ],
   }
+}
+
+// Work is best done in a different order from the one that the rules of thumb pick.
+pub fn many_surveys() -> Plan {
+  var rng = random.new(2)
+  tasks = List.filled_by(24, i => {
+    after: List<Name> = if i >= 6 { ["t{i - 3 * rng.between(1, 2)}"] } else { [] }
+    var task = survey("t{i}", "p{i % 3}", rng.between(1, 9), after)
+    task.crews["surveyors"] = rng.between(1, 3)
+    task
+  })
+
+  programs = List.filled_by(3, i => Program { name: "p{i}", priority: i + 1 })
+  Plan { today: march(1), crews: [Crew { name: "surveyors", count: 4 }], programs, tasks }
 }
 
 // The crane is hired for the second week, so the bridge has to be surveyed before the school.
