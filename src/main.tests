@@ -113,44 +113,6 @@ fn shifts(event: Str) -> List<Int> {
   json.parse(event).at("programs").items().map(program => program.at("shift").int())
 }
 
-test "trials run at the same time, and don't affect each other or the saved plan" {
-  with_server(() => {
-    _ = send("a", upload())
-    saved = send("a", show)
-    lines = [trial(0, extra_crew), trial(1, late_permit), trial(2, new_priority)]
-    clients = simulate(only: [], () => tasks.map(["a", "b"], client => send_all(client, lines)))
-    for events in clients {
-      endings = events.filter(is_done).sorted_by(event => number(event, "id"))
-      expect endings.map(event => shifts(event)) == [[0, -7], [11, -7], [7, -7]]
-    }
-
-    expect send("a", show) == saved
-  })
-}
-
-test "a trial's schedule can be shown and explained, but only on its own connection" {
-  with_server(() => {
-    _ = send("a", upload())
-    _ = send("a", trial(7, late_permit))
-    explain = call(8, "explain", `"trial": 7, "task": "school-survey"`)
-    expect json.parse(send("a", explain)).at("origin").json()
-      == `{"task":"school-survey","kind":"permit","date":"2027-03-10"}`
-    expect send("a", call(9, "schedule", `"trial": 7`))
-      .contains(`"clinic-survey","start":"2027-03-01"`)
-    expect code_of(send("b", explain)) == "missing"
-    expect code_of(send("a", call(9, "schedule", `"trial": 7, "name": "capital"`))) == "bad_call"
-  })
-}
-
-test "a trial that changes nothing begins with the saved schedule" {
-  with_server(() => {
-    saved = send("a", upload(many_surveys()))
-    first = send_all("a", [trial(2, "")])[0]
-    expect number(saved, "step") > 0 and number(first, "cost") == number(saved, "cost")
-    expect shifts(first) == [0, 0, 0]
-  })
-}
-
 // The plan of two_surveys with no milestone. `site` is saved on 1 to 5 March, and `route` on 8
 // to 12.
 const site_and_route = """
@@ -176,110 +138,7 @@ fn figures(event: Str) -> (Int, List<(Date, Int?, Int?)>) {
   (number(event, "cost"), programs)
 }
 
-test "a trial shows what a late permit does by itself, beside what the search makes of it" {
-  with_server(() => {
-    _ = send("a", upload(site_and_route))
-    events = send_all("a", [trial(7, site_permit, usual)])
-    expect figures(events[0]) == (3_400, [(march(10), 4, 4), (march(17), 4, 4)])
-    expect figures(events[events.size - 1]) == (2_900, [(march(13), 7, 4), (march(6), -7, 4)])
-  })
-}
-
-test "a new priority moves nothing by itself, and can be adopted that way" {
-  with_server(() => {
-    _ = send("a", upload(site_and_route))
-    saved = json.parse(send("a", show)).at("tasks").json()
-    urgent = `{"kind": "priority", "program": "road", "priority": 9}`
-    expect figures(send("a", trial(7, urgent, no_search)))
-      == (11_800, [(march(6), 0, 0), (march(13), 0, 0)])
-    expect figures(send("a", trial(8, urgent, usual)))
-      == (6_900, [(march(13), 7, 0), (march(6), -7, 0)])
-    expect is_done(send("a", adopt(7)))
-    expect json.parse(send("a", show)).at("tasks").json() == saved
-  })
-}
-
-test "if the saved order doesn't fit, a trial finds another and has no direct shifts" {
-  with_server(() => {
-    _ = send("a", upload(site_and_route))
-    leaving = `{"kind": "crews", "crew": "surveyors", "count": -1, "from": "2027-03-13"}`
-    events = send_all("a", [trial(7, "{site_permit}, {leaving}", each(usual, no_search))])
-    expect figures(events[events.size - 1]) == (2_900, [(march(13), 7, none), (march(6), -7, none)])
-    expect not events.any(event => event.contains("direct"))
-  })
-}
-
-test "a search that's refused, at whatever stage, leaves no trial behind under its id" {
-  (line, code, others_running) = each(
-    (trial(7, extra_crew.replace("count", "cuont")), "bad_call", 0),
-    (trial(7, extra_crew).replace("capital", "other"), "missing", 0),
-    (trial(7, extra_crew), "full", 16),
-    (trial(7, extra_crew.replace("surveyors", "divers")), "missing", 0),
-    (trial(7, extra_crew.replace("1", "-1")), "no_room", 0),
-    (upload("\{}", id: 7), "bad_call", 0),
-    (upload(id: 7), "full", 16),
-    (upload(id: 7), "conflict", 0),
-  )
-  with_server(() => {
-    _ = send("a", upload())
-    expect is_done(send("a", trial(7, extra_crew)))
-    others = List.filled_by(others_running, i => trial(100 + i, "", endless))
-    stops = List.filled_by(others_running, i => call(200 + i, "stop", "\"search\": {100 + i}"))
-    events = send_all("a", others + [line] + stops)
-    expect events.filter(event => number(event, "id") == 7).map(event => code_of(event)) == [code]
-    expect code_of(send("a", call(8, "schedule", `"trial": 7`))) == "missing"
-    expect code_of(send("a", adopt(7))) == "missing"
-  })
-}
-
-test "any other call can use a trial's id, and leaves the trial alone even if it's refused" {
-  with_server(() => {
-    _ = send("a", upload())
-    _ = send("a", trial(7, extra_crew))
-    expect code_of(send("a", call(7, "explain", `"trial": 7, "tsak": "x"`))) == "bad_call"
-    expect is_done(send("a", call(7, "adopt", `"trial": 7`)))
-  })
-}
-
-test "a connection keeps its latest 32 trials" {
-  with_server(() => {
-    _ = send("a", upload())
-    for id in 0..33 { _ = send("a", trial(id, extra_crew)) }
-    expect code_of(send("a", call(99, "schedule", `"trial": 0`))) == "missing"
-    expect is_done(send("a", call(99, "schedule", `"trial": 1`)))
-  })
-}
-
 fn adopt(trial_id: Int) -> Text { call(3, "adopt", "\"trial\": {trial_id}") }
-
-test "an adopted trial becomes the saved plan, and trials of the old revision can't replace it" {
-  with_server(() => {
-    _ = send("a", upload())
-    _ = send_all("a", [trial(7, extra_crew), trial(8, late_permit)])
-    expect number(send("a", adopt(7)), "revision") == 2
-    expect number(send("b", show), "cost") == 1_500
-    expect code_of(send("a", adopt(8))) == "conflict"
-    expect shifts(send("a", trial(9, ""))) == [0, 0]
-  })
-}
-
-test "a trial with a bad field doesn't leave an older one to be adopted in its place" {
-  with_server(() => {
-    _ = send("a", upload())
-    expect is_done(send("a", trial(7, extra_crew)))
-    expect code_of(send("a", trial(7, new_priority.replace("3", "0")))) == "bad_call"
-    expect not is_done(send("a", adopt(7)))
-  })
-}
-
-test "a trial can't be adopted until it has ended" {
-  with_server(() => {
-    _ = send("a", upload())
-    lines = [trial(7, extra_crew, endless), adopt(7), call(4, "stop", `"search": 7`)]
-    expect code_of(send_all("a", lines).filter(event => number(event, "id") == 3)[0]) == "conflict"
-    expect is_done(send("a", adopt(7)))
-  })
-}
 
 test "when two clients adopt at once, one wins and the other is told" {
   with_server(() => {

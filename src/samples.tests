@@ -32,6 +32,15 @@ pub fn two_surveys() -> Plan {
   }
 }
 
+// Two surveys with no milestone. `site` gets 1 to 5 March, and `route` 8 to 12.
+pub fn site_and_route() -> Plan {
+  Plan {
+    ..two_surveys(),
+    programs: [Program { name: "school", priority: 2 }, Program { name: "road" }],
+    tasks: [survey("site", "school", 5), survey("route", "road", 5)],
+  }
+}
+
 // Work is best done in a different order from the one that the rules of thumb pick.
 pub fn many_surveys() -> Plan {
   var rng = random.new(2)
