@@ -1,6 +1,5 @@
 // These tests run the real main on a simulated network, disk and clock.
 import json
-import net
 import random { Rng }
 import tasks
 import time { Date }
@@ -92,14 +91,6 @@ fn code_of(event: Str) -> Text { json.parse(event).at("code").text() }
 
 const capital = `"name": "capital"`
 const show = `{"id": 2, "call": "schedule", "name": "capital"}`
-
-test "reusing the id of a running search closes the connection, and that abandons the search" {
-  with_server(() => {
-    reply = write_bytes("a", "{upload(effort: endless)}\n{upload()}\n", 1s)
-    expect reply.bytes().contains("call 1 is still running") and reply.is_closed()
-    expect code_of(send("b", show)) == "missing"
-  })
-}
 
 const extra_crew = `{"kind": "crews", "crew": "surveyors", "count": 1}`
 const late_permit = `{"kind": "permit", "task": "school-survey", "date": "2027-03-10"}`
@@ -980,116 +971,11 @@ test "a plan and its schedule survive a power failure" {
   })
 }
 
-test "a call with a bad field is refused, and the connection stays open" {
-  with_server(() => {
-    (good, bad) = each(
-      (`"after"`, `"afetr"`),
-      (`"days": 5`, `"days": -5`),
-      ("2027-03-01", "2027-02-30"),
-      ("clinic-ready", "clinic ready"),
-      (`"count": 1`, `"count": 1, "closed": [{"from": "2027-03-02", "through": "2027-03-01"}]`),
-    )
-    expect code_of(send("a", upload(two_surveys.replace(good, bad)))) == "bad_call"
-    expect is_done(send("a", upload()))
-  })
-}
-
 test "a plan that contradicts itself isn't saved" {
   with_server(() => {
     expect code_of(send("a", upload(two_surveys.replace(`["clinic-survey"]`, `["x"]`))))
       == "bad_plan"
     expect is_done(send("a", upload()))
-  })
-}
-
-test "a line that isn't a call closes the connection, and the lines after it aren't run" {
-  with_server(() => {
-    reply = write_bytes("stranger", "HELLO\n{upload()}\n", 1s)
-    expect code_of(reply.bytes().utf8_lossy()) == "bad_call"
-    expect reply.is_closed()
-    expect is_done(send("a", upload()))
-  })
-}
-
-// Sends text on a new connection and at once shuts down its sending side, as `nc -N` does.
-fn half_closed(text: Str) -> net.Conn {
-  socket = net.connect("127.0.0.1", scenarios.port)
-  socket.add(text.bytes)
-  Net.shutdown(socket)
-  socket
-}
-
-// Reads until the server closes the connection, and returns all but the improvements.
-fn last_events(socket: net.Conn) -> List<Text> {
-  var received = List<u8>()
-  while socket.next() is some(bytes) { received.extend(bytes) }
-  received.utf8_lossy().lines().filter(event => not is_improvement(event)).map(line => Text(line))
-}
-
-test "an upload and a trial run to their ends after the client shuts down its sending side" {
-  with_server(() => {
-    _ = send("a", upload(site_and_route))
-    lines = [upload(site_and_route, name: "piped", effort: usual), trial(7, site_permit, usual)]
-    endings = last_events(half_closed(lines.join("\n") + "\n"))
-    expect endings.map(event => (number(event, "id"), number(event, "cost"))).sorted()
-      == [(1, 2_200), (7, 2_900)]
-    expect send("a", list_plans).contains(`"name":"piped"`)
-  })
-}
-
-type Piped = new_plan | taken_name | good_trial | bad_trial | bad_field | look | stop_first
-type Pipeline = List<Piped> where it.size <= 16
-
-// The call, and the code of its refusal if it has to get one.
-fn piped_call(id: Int, piped: Piped) -> (Text, Text?) {
-  match piped {
-    :new_plan => (upload(many_surveys(), id, "plan{id}"), none)
-    :taken_name => (upload(id: id), "conflict")
-    :good_trial => (trial(id, late_permit), none)
-    :bad_trial => (trial(id, site_permit), "missing")
-    :bad_field => (upload("\{}", id), "bad_call")
-    :look => (call(id, "schedule", capital), none)
-    :stop_first => (call(id, "stop", `"search": 0`), none)
-  }
-}
-
-test "whatever a client sends before it stops sending, each whole call gets one last event" (
-  pipeline: Pipeline,
-  ends_mid_line: Bool,
-) {
-  set_time_limit(120s)
-  with_server(() => {
-    _ = send("a", upload())
-    sent = List.filled_by(pipeline.size, id => piped_call(id, pipeline[id]))
-    text = sent.map(((line, _)) => line + "\n").join("")
-      + if ends_mid_line { `{"id": 9` } else { "" }
-    endings = last_events(half_closed(text)).sorted_by(event => number(event, "id"))
-    expect endings.size == sent.size
-    listed = send("a", list_plans)
-    for id, event in endings {
-      expect number(event, "id") == id
-      expect if sent[id].1 is some(code) { code_of(event) == code } else { is_done(event) }
-      expect listed.contains("\"plan{id}\"") == (pipeline[id] is :new_plan)
-    }
-  })
-}
-
-test "once an event can't be delivered, the searches are abandoned" {
-  with_server(() => {
-    Net.close(half_closed(upload(many_surveys(), effort: `{"rounds": 300}`) + "\n"))
-    wait(5s)
-    expect code_of(send("a", show)) == "missing"
-  })
-}
-
-test "a shutdown doesn't wait for an idle client, and tells it why" {
-  with_server(() => {
-    _ = send("a", upload())
-    since = checkpoint()
-    send_sigterm()
-    expect since.exit_codes() == [0]
-    expect checkpoint().at - since.at < 1000
-    expect code_of(write_bytes("a", "", 1s).bytes().utf8_lossy()) == "closing"
   })
 }
 

@@ -7,7 +7,7 @@ import ../progress { Report }
 import ../samples { march, two_surveys }
 
 // One field of a JSON object.
-pub fn field<T: Json>(name: Str, value: T) -> Text { "\"{name}\": {json.encode(value)}" }
+fn field<T: Json>(name: Str, value: T) -> Text { "\"{name}\": {json.encode(value)}" }
 
 fn optional<T: Json>(name: Str, value: T?) -> Text? { field(name, try value) }
 
