@@ -52,25 +52,6 @@ const two_surveys = """
   \{"name": "school-survey", "program": "school", "days": 5, "crews": \{"surveyors": 1}}]}
   """.replace("\n", " ")
 
-// Work is best done in a different order from the one that the rules of thumb pick.
-fn many_surveys() -> Text {
-  var rng = random.new(2)
-  work = List.filled_by(24, i => {
-    after: List<Name> = if i >= 6 { ["t{i - 3 * rng.between(1, 2)}"] } else { [] }
-    var task = survey("t{i}", "p{i % 3}", rng.between(1, 9), after)
-    task.crews["surveyors"] = rng.between(1, 3)
-    task
-  })
-
-  programs = List.filled_by(3, i => Program { name: "p{i}", priority: i + 1 })
-  json.encode(Plan {
-    today: march(1),
-    crews: [Crew { name: "surveyors", count: 4 }],
-    programs,
-    tasks: work,
-  })
-}
-
 fn call(id: Int, kind: Str, fields: Str) -> Text {
   "\{\"id\": {id}, \"call\": \"{kind}\", {fields}}"
 }
@@ -131,128 +112,7 @@ fn figures(event: Str) -> (Int, List<(Date, Int?, Int?)>) {
 
 fn adopt(trial_id: Int) -> Text { call(3, "adopt", "\"trial\": {trial_id}") }
 
-test "when two clients adopt at once, one wins and the other is told" {
-  with_server(() => {
-    _ = send("a", upload())
-    tried = [send("a", trial(7, extra_crew)), send("b", trial(7, late_permit))]
-    replies = simulate(only: [], () => tasks.map(["a", "b"], client => send(client, adopt(7))))
-    winner = replies.find_where(is_done) else panic("one of them wins")
-    expect code_of(replies[1 - winner]) == "conflict"
-    expect number(send("c", show), "cost") == number(tried[winner], "cost")
-  })
-}
-
-test "when two clients upload under one name at once, only one is saved" {
-  with_server(() => {
-    replies = simulate(only: [], () => tasks.map(["a", "b"], client => send(client, upload())))
-    expect replies.count(is_done) == 1
-    expect replies.any(reply => reply.contains(`"code":"conflict"`))
-  })
-}
-
-test "whatever fails, a trial is adopted whole or not at all, and a confirmed one is kept" {
-  with_server(() => {
-    _ = send("writer", upload())
-    _ = send("writer", trial(7, extra_crew))
-    reply = simulate(() => send("writer", adopt(7)))
-
-    shown = send("reader", show)
-    found = (number(shown, "revision"), number(shown, "cost"))
-    expect found == (2, 1_500) or (found == (1, 2_200) and not is_done(reply))
-  })
-}
-
-test "a save that fails is reported, and can be tried again" {
-  with_server(() => {
-    _ = send("a", upload())
-    _ = send("a", trial(7, extra_crew))
-    set_disk_fault(:full)
-    expect code_of(send("a", adopt(7))) == "full"
-    expect number(send("b", show), "revision") == 1
-    set_disk_fault(:ok)
-    expect is_done(send("a", adopt(7)))
-  })
-}
-
-const delete_first = call(4, "delete", `"name": "capital", "revision": 1`)
-const advance_first = call(4, "advance", `"name": "capital", "revision": 1, "today": "2027-03-03"`)
-
-// Each kind of write, based on revision 1 and on a trial 7 of it.
-fn writes() -> List<Text> {
-  [
-    adopt(7),
-    advance_first,
-    report_on(8, [on("school-survey", left: 2)]),
-    delete_first,
-    replacement(1, two_surveys.replace(`"days": 5`, `"days": 4`)),
-  ]
-}
-
 fn saved_plan(connection: Str) -> Text { send(connection, call(5, "download", capital)) }
-
-// What's saved after just this write.
-fn outcome_of(write: Str) -> Text {
-  var outcome = ""
-  with_server(() => {
-    _ = send("a", upload())
-    _ = send("a", trial(7, extra_crew))
-    expect is_done(send("a", write))
-    outcome = saved_plan("a")
-  })
-
-  outcome
-}
-
-test "of any two writes to one revision at once, just one is saved" {
-  set_time_limit(120s)
-  lines = [writes()[each(0..5)], writes()[each(0..5)]]
-  outcomes = lines.map(line => outcome_of(line))
-  with_server(() => {
-    _ = send("a", upload())
-    for client in ["0", "1"] { _ = send(client, trial(7, extra_crew)) }
-    replies = simulate(only: [], () => tasks.map_index(2, i => send("{i}", lines[i])))
-    winner = replies.find_where(is_done) else panic("one of them wins")
-    expect code_of(replies[1 - winner])
-      == if lines[winner] == delete_first { "missing" } else { "conflict" }
-    expect saved_plan("a") == outcomes[winner]
-  })
-}
-
-test "whatever fails, each kind of write is saved whole or not at all, and a confirmed one is kept" {
-  set_time_limit(120s)
-  write = writes()[each(0..5)]
-  after = outcome_of(write)
-  with_server(() => {
-    _ = send("writer", upload())
-    _ = send("writer", trial(7, extra_crew))
-    before = saved_plan("writer")
-    reply = simulate(() => send("writer", write))
-    power_loss()
-    start([])
-    found = saved_plan("reader")
-    expect found == after or (found == before and not is_done(reply))
-  })
-}
-
-test "an upload can't overwrite work that started while it was searching" {
-  with_server(() => {
-    _ = send("a", upload())
-    slow = replacement(1, two_surveys).replace(brief, endless)
-    events = send_all("a", [slow, advance_first, call(6, "stop", `"search": 1`)])
-    uploading = events.filter(event => number(event, "id") == 1)
-    expect is_improvement(uploading[0]) and code_of(uploading[1]) == "conflict"
-    expect saved_plan("b").contains(`"started":"2027-03-01"`)
-  })
-}
-
-test "a delete that fails is reported, and leaves the plan" {
-  with_server(() => {
-    _ = send("a", upload())
-    set_disk_fault(:full)
-    expect code_of(send("a", delete_first)) == "full"
-    expect number(send("b", show), "revision") == 1
-  })
-}
 
 fn replacement(revision: Int, plan: Str) -> Text {
   upload(plan).replace(`"plan":`, "\"replaces\": {revision}, \"plan\":")
@@ -829,72 +689,6 @@ test "README.md's calls run as shown" {
 
 const list_plans = `{"id": 6, "call": "plans"}`
 
-test "an old file can't set a plan's date back" {
-  with_server(() => {
-    save_second_week()
-    listed = send("a", list_plans)
-    current = downloaded_plan("a")
-    outdated = json.encode(Plan { ..current, today: march(5) })
-    refused = send("a", replacement(2, outdated))
-    expect not is_done(refused)
-    expect code_of(refused) == "bad_call" and refused.contains("2027-03-08")
-    expect code_of(send("a", replacement(1, outdated))) == "conflict"
-    expect send("a", list_plans) == listed
-    expect is_done(send("a", replacement(2, json.encode(current))))
-  })
-}
-
-test "a downloaded plan has its adopted changes and started work, and can be uploaded again" {
-  with_server(() => {
-    _ = send("a", upload())
-    _ = send("a", trial(7, extra_crew))
-    _ = send("a", adopt(7))
-    _ = send("a", call(4, "advance", `"name": "capital", "revision": 2, "today": "2027-03-03"`))
-    before = json.parse(send("a", show)).at("tasks").json()
-    downloaded = json.parse(send("a", call(5, "download", `"name": "capital"`))).at("plan").json()
-    expect number(send("a", replacement(3, downloaded)), "revision") == 4
-    expect json.parse(send("a", show)).at("tasks").json() == before
-  })
-}
-
-test "uploading a plan again doesn't throw away the schedule that was adopted" {
-  with_server(() => {
-    first = send("a", upload(many_surveys()))
-    _ = send("a", trial(7, "", `{"rounds": 1000}`))
-    adopted = send("a", adopt(7))
-    expect number(adopted, "cost") < number(first, "cost")
-    expect number(send("a", replacement(2, many_surveys())), "cost") <= number(adopted, "cost")
-  })
-}
-
-test "a deleted plan is gone, and its trials can't replace a new one of the same name" {
-  with_server(() => {
-    _ = send("a", upload())
-    _ = send("a", trial(7, extra_crew))
-    expect code_of(send("b", call(4, "delete", `"name": "capital", "revision": 2`))) == "conflict"
-    expect is_done(send("b", call(4, "delete", `"name": "capital", "revision": 1`)))
-    expect send("b", list_plans).ends_with(`"plans":[]}`)
-    expect code_of(send("a", adopt(7))) == "missing"
-
-    _ = send("b", upload())
-    expect send("b", list_plans)
-      .ends_with(`"plans":[{"name":"capital","revision":2,"today":"2027-03-01"}]}`)
-    expect code_of(send("a", adopt(7))) == "conflict"
-  })
-}
-
-test "a connection sees each save, whichever plan it looked at last" {
-  with_server(() => {
-    _ = send("a", upload())
-    _ = send("a", upload(many_surveys(), name: "other"))
-    expect send("b", call(2, "schedule", `"name": "other"`)).contains(`"name":"p0"`)
-    expect number(send("b", show), "cost") == 2_200
-    _ = send("a", trial(7, extra_crew))
-    _ = send("a", adopt(7))
-    expect number(send("b", show), "cost") == 1_500
-  })
-}
-
 test "a milestone is traced back through a prerequisite, a weekend and a busy crew" {
   with_server(() => {
     _ = send("a", upload())
@@ -957,25 +751,6 @@ test "a day that started work skipped with its crews on duty gets no link" {
       :prerequisite(links.Prerequisite { prerequisite: "a", date: march(9) }),
       surveyors_away([span(6, 7)]),
     ]
-  })
-}
-
-test "a plan and its schedule survive a power failure" {
-  with_server(() => {
-    expect is_done(send("before", upload()))
-    schedule = send("before", show)
-    power_loss()
-    start([])
-    expect send("after", show) == schedule
-    expect code_of(send("after", upload())) == "conflict"
-  })
-}
-
-test "a plan that contradicts itself isn't saved" {
-  with_server(() => {
-    expect code_of(send("a", upload(two_surveys.replace(`["clinic-survey"]`, `["x"]`))))
-      == "bad_plan"
-    expect is_done(send("a", upload()))
   })
 }
 

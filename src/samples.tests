@@ -18,6 +18,12 @@ pub fn milestone(name: Name, program: Name, after: [Name]) -> Task {
   Task { name, program, days: 0, after }
 }
 
+// These tasks of the program `p` share one surveyor.
+pub fn plan_of(tasks: [Task], today: Int = 1) -> Plan {
+  crews = [Crew { name: "surveyors", count: 1 }]
+  Plan { today: march(today), crews, programs: [Program { name: "p" }], tasks }
+}
+
 // Two programs each need the only surveyor for a week, and the school matters more.
 pub fn two_surveys() -> Plan {
   Plan {

@@ -51,7 +51,7 @@ pub fn Event.ended_by(self) -> Text { @get<Text>("ended_by") }
 pub fn Event.was_running(self) -> Bool { @get<Bool>("was_running") }
 pub fn Event.held(self) -> List<Name> { @get<List<Name>>("held") }
 pub fn Event.tasks(self) -> List<TaskDates> { @get<List<TaskDates>>("tasks") }
-pub fn Event.plan(self) -> Plan { @get<Plan>("plan") }
+pub fn Event.plan(self) -> Plan { json.decode_strict<Plan>(@json("plan")) }
 pub fn Event.summary(self) -> Summary { json.decode<Summary>(@text) }
 pub fn Event.explanation(self) -> Explanation { json.decode<Explanation>(@text) }
 
