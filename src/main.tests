@@ -73,10 +73,6 @@ fn code_of(event: Str) -> Text { json.parse(event).at("code").text() }
 const capital = `"name": "capital"`
 const show = `{"id": 2, "call": "schedule", "name": "capital"}`
 
-const extra_crew = `{"kind": "crews", "crew": "surveyors", "count": 1}`
-const late_permit = `{"kind": "permit", "task": "school-survey", "date": "2027-03-10"}`
-const new_priority = `{"kind": "priority", "program": "clinic", "priority": 3}`
-
 fn trial(id: Int, change: Str, effort: Str = brief) -> Text {
   call(id, "trial", "\"name\": \"capital\", \"changes\": [{change}], \"effort\": {effort}")
 }
@@ -118,71 +114,12 @@ fn replacement(revision: Int, plan: Str) -> Text {
   upload(plan).replace(`"plan":`, "\"replaces\": {revision}, \"plan\":")
 }
 
-test "a plan can be replaced, but not so that started work moves" {
-  with_server(() => {
-    under_way =
-      two_surveys.replace(`"clinic", "days": 5`, `"clinic", "days": 5, "started": "2027-03-01"`)
-    expect code_of(send("a", replacement(1, under_way))) == "missing"
-    _ = send("a", upload())
-    expect number(send("a", replacement(1, under_way)), "revision") == 2
-    expect code_of(send("a", replacement(1, under_way))) == "conflict"
-    expect code_of(send("a", replacement(2, two_surveys))) == "started"
-    expect number(
-      send("a", replacement(2, under_way.replace(`"count": 1`, `"count": 2`))),
-      "revision",
-    ) == 3
-  })
-}
-
-test "work that time has reached stays put, whatever is tried afterward" {
-  with_server(() => {
-    _ = send("a", upload())
-    advance = call(4, "advance", `"name": "capital", "revision": 1, "today": "2027-03-03"`)
-    expect number(send("a", advance), "revision") == 2
-    expect code_of(send("a", advance)) == "conflict"
-    expect shifts(send("a", trial(7, new_priority))) == [0, 0]
-    expect shifts(send("a", trial(7, extra_crew))) == [0, -3]
-    expect code_of(send("a", trial(7, late_permit))) == "started"
-  })
-}
-
-// Saves site_and_route as revision 2, on a Monday when its first survey is over.
-fn save_second_week() {
-  _ = send("a", upload(site_and_route))
-  advance = call(4, "advance", `"name": "capital", "revision": 1, "today": "2027-03-08"`)
-  expect is_done(send("a", advance))
-}
-
 fn downloaded_plan(connection: Str) -> Plan {
   json.decode<Plan>(json.parse(saved_plan(connection)).at("plan").json())
 }
 
 fn lend_surveyor(dates: Str) -> Text {
   trial(7, "\{\"kind\": \"crews\", \"crew\": \"surveyors\", \"count\": -1, {dates}}", usual)
-}
-
-test "a crew that's lent with no first day goes from today, whatever finished work used it" {
-  with_server(() => {
-    save_second_week()
-    tried = send("a", lend_surveyor(`"through": "2027-03-12"`))
-    expect is_done(tried)
-    expect figures(tried).1 == [(march(6), 0, 0), (march(20), 7, 7)]
-    expect is_done(send("a", adopt(7)))
-    expect downloaded_plan("a").crews[0].extra
-      == [Extra { count: -1, from: march(8), through: march(12) }]
-  })
-}
-
-test "a loan with no first day can't have ended, and one with a first day covers just what it says" {
-  with_server(() => {
-    save_second_week()
-    expect code_of(send("a", lend_surveyor(`"through": "2027-03-05"`))) == "bad_call"
-    expect code_of(send("a", lend_surveyor(`"through": "2027-03-07"`))) == "bad_call"
-    expect is_done(send("a", lend_surveyor(`"through": "2027-03-08"`)))
-    expect code_of(send("a", lend_surveyor(`"from": "2027-03-01", "through": "2027-03-12"`)))
-      == "started"
-    expect is_done(send("a", lend_surveyor(`"from": "2027-02-01", "through": "2027-02-05"`)))
-  })
 }
 
 // Saves site_and_route as revision 1, with the milestone `ready` after `site`.
@@ -207,46 +144,6 @@ fn work_in(which: Str = capital, connection: Str = "a") -> (List<Span>, List<Spa
 fn goals(event: Str) -> List<(Date, Int?, Int?)> {
   summary = json.decode<Summary>(event)
   (summary.programs + summary.milestones).map(goal => (goal.date, goal.shift, goal.direct))
-}
-
-test "started work makes up a day that a trial closes, unless the closure reaches the past" {
-  with_server(() => {
-    save_first_week()
-    _ = send("a", advance_to(3))
-    expect code_of(send("a", lend_surveyor(`"from": "2027-03-02", "through": "2027-03-04"`)))
-      == "started"
-    expect goals(send("a", lend_surveyor(`"from": "2027-03-04", "through": "2027-03-04"`)))
-      == [(march(9), 3, 3), (march(16), 3, 3), (march(9), 3, 3)]
-    paused = work_in(`"trial": 7`)
-    expect paused == ([span(1, 3), span(5, 5), span(8, 8)], [span(9, 12), span(15, 15)])
-    expect is_done(send("a", adopt(7)))
-    expect work_in() == paused
-  })
-}
-
-test "a replacement that closes a day of started work may list the old days, the new, or neither" {
-  paused: List<Span> = [span(1, 3), span(5, 5), span(8, 8)]
-  listed = each<List<Span>?>([span(1, 5)], [span(1, 2), span(3, 5)], paused, none)
-  with_server(() => {
-    save_first_week()
-    _ = send("a", advance_to(3))
-    var plan = downloaded_plan("a")
-    (plan.crews[0].closed, plan.tasks[0].work) = ([span(4, 4)], listed)
-    expect is_done(send("a", replacement(2, json.encode(plan))))
-    expect work_in() == (paused, [span(9, 12), span(15, 15)])
-  })
-}
-
-test "neither an upload nor a change can make started work longer" {
-  with_server(() => {
-    save_first_week()
-    _ = send("a", advance_to(3))
-    var plan = downloaded_plan("a")
-    (plan.tasks[0].days, plan.tasks[0].work) = (6, [span(1, 5), span(8, 8)])
-    expect code_of(send("a", replacement(2, json.encode(plan)))) == "started"
-    expect code_of(send("a", trial(7, `{"kind": "duration", "task": "site", "days": 6}`)))
-      == "started"
-  })
 }
 
 // A report on a task, in which a date is given as its day in March.

@@ -47,6 +47,13 @@ pub fn site_and_route() -> Plan {
   }
 }
 
+// The same, with the milestone `ready` after `site`.
+pub fn site_ready_route() -> Plan {
+  var plan = site_and_route()
+  plan.tasks.insert(1, milestone("ready", "school", ["site"]))
+  plan
+}
+
 // Work is best done in a different order from the one that the rules of thumb pick.
 pub fn many_surveys() -> Plan {
   var rng = random.new(2)
