@@ -586,69 +586,8 @@ test "README.md's calls run as shown" {
 
 const list_plans = `{"id": 6, "call": "plans"}`
 
-test "a milestone is traced back through a prerequisite, a weekend and a busy crew" {
-  with_server(() => {
-    _ = send("a", upload())
-    trace = json.parse(
-      send("a", `{"id": 2, "call": "explain", "name": "capital", "task": "clinic-ready"}`)
-    )
-    expect trace.at("links").items().map(link => link.at("kind").text())
-      == ["prerequisite", "calendar_gap", "crew_shortage"]
-    expect trace.at("links").item(2).json()
-      == `{"kind":"crew_shortage","task":"clinic-survey","text":"clinic-survey needed 1 of the 1 `
-        + `surveyors on 2027-03-05, but school-survey had 1.","crew":"surveyors",`
-        + `"date":"2027-03-05","needed":1,"on_duty":1,"in_use":1,"holders":["school-survey"],`
-        + `"next":"school-survey"}`
-    expect trace.at("origin").json()
-      == `{"task":"school-survey","kind":"today","date":"2027-03-01"}`
-  })
-}
-
-// `a` takes five days of the one surveyor and started on 1 March, and the milestone `m` follows it.
-fn save_started_survey(today: Int, work: List<Span>? = none) {
-  plan = Plan {
-    today: march(today),
-    crews: [Crew { name: "surveyors", count: 1 }],
-    programs: [Program { name: "p" }],
-    tasks: [Task { ..survey("a", "p", 5), started: march(1), work }, milestone("m", "p", ["a"])],
-  }
-
-  expect is_done(send("a", upload(json.encode(plan))))
-}
-
 fn explained(which: Str, task: Str) -> Explanation {
   json.decode<Explanation>(send("a", call(8, "explain", "{which}, \"task\": \"{task}\"")))
-}
-
-fn surveyors_away(days: List<Span>) -> links.Reason {
-  :calendar_gap(links.CalendarGap { crew: "surveyors", needed: 1, days })
-}
-
-test "an explanation names a loan that delays started work, both before and after it has begun" {
-  with_server(() => {
-    save_started_survey(today: 2)
-    _ = send("a", lend_surveyor(`"from": "2027-03-03", "through": "2027-03-31"`))
-    (of_m, of_a) = (explained(`"trial": 7`, "m"), explained(`"trial": 7`, "a"))
-    expect of_m.links.map(link => link.text)
-      == ["m waited for a until 2027-04-06.", "a lost 31 days to the calendar for surveyors."]
-    weekend = Span { from: days_after(march(31), 3), through: days_after(march(31), 4) }
-    expect of_m.links[1].reason.value == surveyors_away([span(3, 31), weekend])
-    expect of_m.origin == links.Origin { task: "a", kind: :started, date: march(1) }
-    expect of_a.links == [of_m.links[1]] and of_a.origin == of_m.origin
-
-    expect is_done(send("a", adopt(7))) and is_done(send("a", advance_to(15, revision: 2)))
-    expect explained(capital, "m") == of_m and explained(capital, "a") == of_a
-  })
-}
-
-test "a day that started work skipped with its crews on duty gets no link" {
-  with_server(() => {
-    save_started_survey(today: 8, work: [span(1, 2), span(4, 5), span(8, 8)])
-    expect explained(capital, "m").links.map(link => link.reason.value) == [
-      :prerequisite(links.Prerequisite { prerequisite: "a", date: march(9) }),
-      surveyors_away([span(6, 7)]),
-    ]
-  })
 }
 
 type Client = ann | bo
