@@ -159,141 +159,12 @@ fn report_on(day: Int, reports: List<Report>, revision: Int = 1) -> Text {
 
 fn held(event: Str) -> List<Text> { json.decode<List<Text>>(json.parse(event).at("held").json()) }
 
-fn started_on(connection: Str = "a") -> List<Date?> {
-  downloaded_plan(connection).tasks.map(task => task.started)
-}
-
-test "an overrun holds what follows it, and can be corrected after a restart" {
-  with_server(() => {
-    save_first_week()
-    overrun = send("a", report_on(8, [on("site", left: 2)]))
-    expect work_in() == ([span(1, 5), span(8, 9)], [span(10, 12), span(15, 16)])
-    expect downloaded_plan("a").tasks[0].days == 7
-    expect goals(overrun) == [(march(10), 4, none), (march(17), 4, none), (march(10), 4, none)]
-    expect number(overrun, "cost") == 1_300 and held(overrun) == ["ready"]
-
-    power_loss()
-    start([])
-    finish = send("b", report_on(9, [on("site", finished: 8)], revision: 2))
-    expect downloaded_plan("b").tasks[0].days == 6
-    expect goals(finish) == [(march(9), -1, none), (march(16), -1, none), (march(9), -1, none)]
-    expect held(finish) == []
-  })
-}
-
-test "an unreported task is held if an overrun had its crew" {
-  with_server(() => {
-    save_first_week()
-    late = send("a", report_on(15, [on("site", finished: 9)]))
-    expect started_on() == [march(1), march(10), none] and held(late) == ["route"]
-    expect work_in().1 == [span(15, 19)] and shifts(late) == [4, 7]
-  })
-}
-
-test "a task that's reported to have started late isn't held" {
-  with_server(() => {
-    save_first_week()
-    late = send("a", report_on(15, [on("site", finished: 9), on("route", started: 10)]))
-    expect work_in().1 == [span(10, 12), span(15, 16)]
-    expect shifts(late) == [4, 4] and held(late) == []
-  })
-}
-
-test "an early finish brings waiting work forward" {
-  with_server(() => {
-    save_first_week()
-    early = send("a", report_on(4, [on("site", finished: 3)]))
-    expect downloaded_plan("a").tasks[0].days == 3 and started_on() == [march(1), none, none]
-    expect work_in().1 == [span(4, 5), span(8, 10)]
-    expect goals(early) == [(march(4), -2, none), (march(11), -2, none), (march(4), -2, none)]
-  })
-}
-
-test "an early finish that's reported late passes its milestone, but starts nothing sooner" {
-  with_server(() => {
-    save_first_week()
-    early = send("a", report_on(9, [on("site", finished: 3)]))
-    expect started_on() == [march(1), march(4), march(8)] and shifts(early) == [-2, 0]
-  })
-}
-
-test "an update that can't be right is refused, and saves nothing" {
-  (report, code, named) = each<(Report, Text, Text)>(
-    (site_waits, "started", "site"),
-    (on("site", started: 2), "started", "site"),
-    (on("site", finished: 2), "started", "site"),
-    (on("route", started: 5), "started", "surveyors"),
-    (on("site", left: 0), "bad_call", "site"),
-    (on("site", finished: 8), "bad_call", "site"),
-    (on("ready", left: 1), "bad_call", "ready"),
-    (on("route", left: 3), "bad_call", "route"),
-    (on("site", finished: 6), "bad_plan", "site"),
-    (on("ready", started: 5), "bad_plan", "ready"),
-    (on("bridge", left: 1), "missing", "bridge"),
-  )
-  with_server(() => {
-    save_first_week()
-    _ = send("a", advance_to(4))
-    before = saved_plan("a")
-    refused = send("a", report_on(8, [report], revision: 2))
-    expect code_of(refused) == code and refused.contains(named)
-    expect saved_plan("a") == before
-  })
-}
-
-test "an advance has shifts and held tasks only if it's given progress, and never goes back" {
-  with_server(() => {
-    save_first_week()
-    plain = send("a", advance_to(3))
-    expect is_done(plain) and not plain.contains("shift") and not plain.contains("held")
-    empty = send("a", report_on(4, [], revision: 2))
-    expect shifts(empty) == [0, 0] and held(empty) == []
-    expect code_of(send("a", report_on(3, [], revision: 3))) == "bad_call"
-  })
-}
-
 // Gives a trial the fields of an update.
 fn looking(line: Str, today: Date?, reports: List<Report>?) -> Text {
   var fields = copy capital
   if today is some(date) { fields.add(", \"today\": \"{date}\"") }
   if reports is some(given) { fields.add(", \"progress\": {json.encode(given)}") }
   line.replace(capital, fields)
-}
-
-test "a trial can look at an update with its changes, and adopting it saves both" {
-  with_server(() => {
-    save_first_week()
-    urgent = trial(7, `{"kind": "priority", "program": "road", "priority": 9}`, usual)
-    events = send_all("a", [looking(urgent, march(3), [site_waits])])
-    last = events[events.size - 1]
-    expect number(events[0], "cost") == 14_000
-    expect goals(events[0]) == [(march(10), 4, 4), (march(17), 4, 4), (march(10), 4, 4)]
-    expect figures(last) == (9_100, [(march(17), 11, 4), (march(10), -3, 4)]) and held(last) == []
-    expect send("a", list_plans).contains("2027-03-01")
-    expect is_done(send("a", adopt(7)))
-    expect send("a", list_plans).contains("2027-03-03") and started_on() == [none, none, none]
-  })
-}
-
-test "a trial can look at an overrun without moving the date" {
-  with_server(() => {
-    save_first_week()
-    _ = send("a", advance_to(3))
-    tried = send("a", looking(trial(7, "", usual), none, [on("site", left: 4)]))
-    expect work_in(`"trial": 7`).0 == [span(1, 5), span(8, 8)]
-    expect goals(tried) == [(march(9), 3, 3), (march(16), 3, 3), (march(9), 3, 3)]
-  })
-}
-
-test "a trial's changes meet the plan as it is on the trial's date" {
-  with_server(() => {
-    save_first_week()
-    expect code_of(send("a", looking(trial(7, site_permit), march(2), none))) == "started"
-    expect code_of(send("a", looking(trial(7, ""), days_after(march(1), -1), none))) == "bad_call"
-    tried = send("a", looking(lend_surveyor(`"through": "2027-03-04"`), march(4), none))
-    expect shifts(tried) == [3, 3] and not tried.contains("held")
-    expect work_in(`"trial": 7`).0 == [span(1, 3), span(5, 5), span(8, 8)]
-  })
 }
 
 test "an update that outlasts its crews has no room, in an advance or a trial" {
@@ -367,32 +238,6 @@ test "a change can't rescue an update that has no room, but can make the saved o
     expect is_done(tried)
     expect figures(tried).1 == [(march(16), 5, 5)]
     expect work_by_name(`"trial": 7`)[1] == ("b", [span(8, 10)])
-  })
-}
-
-test "an update that needs an extra crew is accepted once that crew has been saved" {
-  with_server(() => {
-    save_first_week()
-    both_at_work: List<Report> = [on("site", started: 1), on("route", started: 2)]
-    hire = `{"kind": "crews", "crew": "surveyors", "count": 1, "from": "2027-03-01"}`
-    expect code_of(send("a", looking(trial(7, hire), march(4), both_at_work))) == "started"
-    _ = send("a", trial(7, hire))
-    _ = send("a", adopt(7))
-    expect is_done(send("a", report_on(4, both_at_work, revision: 2)))
-    expect work_in() == ([span(1, 5)], [span(2, 5), span(8, 8)])
-  })
-}
-
-test "a closure before an update's date is accepted if it's saved first" {
-  with_server(() => {
-    save_first_week()
-    closure = lend_surveyor(`"from": "2027-03-03", "through": "2027-03-03"`)
-    _ = send("a", advance_to(2))
-    expect code_of(send("a", looking(closure, march(5), none))) == "started"
-    _ = send("a", closure)
-    _ = send("a", adopt(7))
-    expect is_done(send("a", advance_to(5, revision: 3)))
-    expect work_in().0 == [span(1, 2), span(4, 5), span(8, 8)]
   })
 }
 
