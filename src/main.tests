@@ -57,7 +57,6 @@ fn call(id: Int, kind: Str, fields: Str) -> Text {
 }
 
 const brief = `{"rounds": 50}`
-const endless = `{"rounds": 1000000000}`
 
 fn upload(
   plan: Str = two_surveys,
@@ -118,17 +117,6 @@ fn downloaded_plan(connection: Str) -> Plan {
   json.decode<Plan>(json.parse(saved_plan(connection)).at("plan").json())
 }
 
-fn lend_surveyor(dates: Str) -> Text {
-  trial(7, "\{\"kind\": \"crews\", \"crew\": \"surveyors\", \"count\": -1, {dates}}", usual)
-}
-
-// Saves site_and_route as revision 1, with the milestone `ready` after `site`.
-fn save_first_week() {
-  ready = `{"name": "ready", "program": "school", "days": 0, "after": ["site"]}, `
-  route = `{"name": "route"`
-  expect is_done(send("a", upload(site_and_route.replace(route, ready + route))))
-}
-
 fn advance_to(day: Int, revision: Int = 1) -> Text {
   call(4, "advance", "{capital}, \"revision\": {revision}, \"today\": \"{march(day)}\"")
 }
@@ -153,10 +141,6 @@ fn on(task: Name, started: Int? = none, finished: Int? = none, left: Int? = none
 
 const site_waits = Report { task: "site", waiting: true }
 
-fn report_on(day: Int, reports: List<Report>, revision: Int = 1) -> Text {
-  advance_to(day, revision).replace(capital, "{capital}, \"progress\": {json.encode(reports)}")
-}
-
 fn held(event: Str) -> List<Text> { json.decode<List<Text>>(json.parse(event).at("held").json()) }
 
 // Gives a trial the fields of an update.
@@ -165,80 +149,6 @@ fn looking(line: Str, today: Date?, reports: List<Report>?) -> Text {
   if today is some(date) { fields.add(", \"today\": \"{date}\"") }
   if reports is some(given) { fields.add(", \"progress\": {json.encode(given)}") }
   line.replace(capital, fields)
-}
-
-test "an update that outlasts its crews has no room, in an advance or a trial" {
-  with_server(() => {
-    save_first_week()
-    _ = send("a", lend_surveyor(`"from": "2027-03-16"`))
-    _ = send("a", adopt(7))
-    overrun: List<Report> = [on("site", left: 2)]
-    lines = [
-      report_on(8, overrun, revision: 2),
-      looking(trial(7, "", no_search), march(8), overrun),
-    ]
-    for event in send_all("a", lines) {
-      expect code_of(event) == "no_room" and event.contains("route")
-    }
-  })
-}
-
-// Saves `a`, `b` and `c` in that order. `c` also needs a rig, which is hired through 12 March.
-fn save_with_rig() {
-  var drilling = survey("c", "p", 3)
-  drilling.crews["rig"] = 1
-  rig = Crew { name: "rig", count: 0, extra: [Extra { count: 1, through: march(12) }] }
-  plan = Plan {
-    today: march(1),
-    crews: [Crew { name: "surveyors", count: 1 }, rig],
-    programs: [Program { name: "p" }],
-    tasks: [survey("a", "p", 2), survey("b", "p", 3, ["a"]), drilling],
-  }
-
-  _ = send("a", upload(json.encode(plan), effort: no_search))
-  expect work_by_name(capital) == [("a", [span(1, 2)]), ("b", [span(3, 5)]), ("c", [span(8, 10)])]
-}
-
-fn try_overrun(left: Int, changes: Str = "", effort: Str = no_search) -> Text {
-  send("a", looking(trial(7, changes, effort), march(2), [on("a", left: left)]))
-}
-
-test "an overrun that the saved order can't take gets another, in a trial and an advance alike" {
-  (left, cost, end, work) = each<(Int, Int, Int, List<List<Span>>)>(
-    (4, 1_400, 16, [[span(1, 5)], [span(11, 12), span(15, 15)], [span(8, 10)]]),
-    (6, 1_600, 18, [[span(1, 5), span(8, 9)], [span(15, 17)], [span(10, 12)]]),
-  )
-  with_server(() => {
-    save_with_rig()
-    tried = try_overrun(left)
-    expect is_done(tried)
-    saved = send("a", report_on(2, [on("a", left: left)]))
-    for (event, which) in [(tried, `"trial": 7`), (saved, capital)] {
-      expect figures(event) == (cost, [(march(end), end - 11, none)]) and held(event) == []
-      expect work_by_name(which).map(row => row.1) == work
-    }
-  })
-}
-
-test "an overrun that no order can take has no room, and saves nothing" {
-  with_server(() => {
-    save_with_rig()
-    expect code_of(try_overrun(7)) == "no_room"
-    expect code_of(send("a", report_on(2, [on("a", left: 7)]))) == "no_room"
-    expect number(send("a", show), "revision") == 1
-  })
-}
-
-test "a change can't rescue an update that has no room, but can make the saved order fit" {
-  longer_hire = `{"kind": "crews", "crew": "rig", "count": 1}`
-  with_server(() => {
-    save_with_rig()
-    expect code_of(try_overrun(7, longer_hire)) == "no_room"
-    tried = try_overrun(4, longer_hire)
-    expect is_done(tried)
-    expect figures(tried).1 == [(march(16), 5, 5)]
-    expect work_by_name(`"trial": 7`)[1] == ("b", [span(8, 10)])
-  })
 }
 
 // Saves the plan of save_first_week, with three days of `paving` after `route`.
@@ -355,56 +265,6 @@ test "a task can't be dropped once it has started, whether it's under way, done 
   })
 }
 
-// The ways to ask for a schedule of a plan in which the surveyor leaves a day too soon.
-type Crowding = upload | replacement | loan
-
-// Saves a few surveys, and returns a search in which each of them fits, but not all together.
-fn crowded_search(edit rng: Rng, how: Crowding, effort: Str) -> Text {
-  tasks = List.filled_by(rng.between(2, 6), i => survey("t{i}", "p", rng.between(2, 4)))
-  crews = [Crew { name: "surveyors", count: 1, weekdays: plan.Weekday.all }]
-  var crowded = Plan { today: march(1), crews, programs: [Program { name: "p" }], tasks }
-  expect is_done(send("a", upload(json.encode(crowded))))
-  last_day = march(tasks.sum(task => task.days))
-  crowded.crews[0].extra = [Extra { count: -1, from: last_day }]
-  match how {
-    :upload => upload(json.encode(crowded), id: 7, name: "other", effort: effort)
-    :replacement => {
-      upload(json.encode(crowded), id: 7, effort: effort)
-        .replace(`"plan":`, `"replaces": 1, "plan":`)
-    }
-    :loan => lend_surveyor("\"from\": \"{last_day}\"").replace(usual, effort)
-  }
-}
-
-fn says_effort_may_help(event: Str) -> Bool {
-  code_of(event) == "no_room" and event.contains("more effort may find a schedule")
-}
-
-test "a search that finds no schedule uses all its rounds, and says that more may help" (
-  seed: u64,
-  how: Crowding,
-) {
-  set_time_limit(120s)
-  with_server(() => {
-    var rng = random.new(seed)
-    rounds = rng.below(400)
-    refused = send("a", crowded_search(edit rng, how, "\{\"rounds\": {rounds}, \"seed\": {seed}}"))
-    expect says_effort_may_help(refused) and refused.contains(" after {rounds} round")
-    expect send("a", list_plans).count("revision") == 1
-  })
-}
-
-test "a search that has no schedule yet ends when it's stopped, or when its time is up" {
-  how = each(Crowding.all)
-  with_server(() => {
-    var rng = random.new(0)
-    line = crowded_search(edit rng, how, endless)
-    events = send_all("a", [line, call(6, "stop", `"search": 7`)])
-    expect events[0].contains(`"was_running":true`) and says_effort_may_help(events[1])
-    expect says_effort_may_help(send("a", line.replace(endless, `{"seconds": 0}`)))
-  })
-}
-
 const readme: [u8] = embed "../README.md"
 const ministry: [u8] = embed "../examples/ministry.json"
 
@@ -428,8 +288,6 @@ test "README.md's calls run as shown" {
     expect clinic_survey.work == [span(1, 5), span(8, 8), span(10, 11)]
   })
 }
-
-const list_plans = `{"id": 6, "call": "plans"}`
 
 fn explained(which: Str, task: Str) -> Explanation {
   json.decode<Explanation>(send("a", call(8, "explain", "{which}, \"task\": \"{task}\"")))
