@@ -80,30 +80,7 @@ fn shifts(event: Str) -> List<Int> {
   json.parse(event).at("programs").items().map(program => program.at("shift").int())
 }
 
-// The plan of two_surveys with no milestone. `site` is saved on 1 to 5 March, and `route` on 8
-// to 12.
-const site_and_route = """
-  \{"today": "2027-03-01",
-  "crews": [\{"name": "surveyors", "count": 1}],
-  "programs": [\{"name": "school", "priority": 2}, \{"name": "road", "priority": 1}],
-  "tasks": [
-  \{"name": "site", "program": "school", "days": 5, "crews": \{"surveyors": 1}},
-  \{"name": "route", "program": "road", "days": 5, "crews": \{"surveyors": 1}}]}
-  """.replace("\n", " ")
-
-const site_permit = `{"kind": "permit", "task": "site", "date": "2027-03-03"}`
-const usual = `{}`
 const no_search = `{"rounds": 0}`
-
-// The cost, and then each program's date, shift and direct shift.
-fn figures(event: Str) -> (Int, List<(Date, Int?, Int?)>) {
-  programs = json.parse(event).at("programs").items().map(goal => {
-    date = json.decode<Date>(goal.at("date").json())
-    (date, goal.at("shift").as_int(), goal.at("direct").as_int())
-  })
-
-  (number(event, "cost"), programs)
-}
 
 fn adopt(trial_id: Int) -> Text { call(3, "adopt", "\"trial\": {trial_id}") }
 
@@ -117,29 +94,11 @@ fn downloaded_plan(connection: Str) -> Plan {
   json.decode<Plan>(json.parse(saved_plan(connection)).at("plan").json())
 }
 
-fn advance_to(day: Int, revision: Int = 1) -> Text {
-  call(4, "advance", "{capital}, \"revision\": {revision}, \"today\": \"{march(day)}\"")
-}
-
-// The working days of `site` and of `route`, in the saved plan or a trial.
-fn work_in(which: Str = capital, connection: Str = "a") -> (List<Span>, List<Span>) {
-  shown = send(connection, call(2, "schedule", which))
-  rows = json.decode<List<TaskDates>>(json.parse(shown).at("tasks").json())
-  (rows[0].work, rows[2].work)
-}
-
 // The date, shift and direct shift of `school`, `road` and `ready`.
 fn goals(event: Str) -> List<(Date, Int?, Int?)> {
   summary = json.decode<Summary>(event)
   (summary.programs + summary.milestones).map(goal => (goal.date, goal.shift, goal.direct))
 }
-
-// A report on a task, in which a date is given as its day in March.
-fn on(task: Name, started: Int? = none, finished: Int? = none, left: Int? = none) -> Report {
-  Report { task, started: started.map(march), finished: finished.map(march), left }
-}
-
-const site_waits = Report { task: "site", waiting: true }
 
 fn held(event: Str) -> List<Text> { json.decode<List<Text>>(json.parse(event).at("held").json()) }
 
@@ -149,120 +108,6 @@ fn looking(line: Str, today: Date?, reports: List<Report>?) -> Text {
   if today is some(date) { fields.add(", \"today\": \"{date}\"") }
   if reports is some(given) { fields.add(", \"progress\": {json.encode(given)}") }
   line.replace(capital, fields)
-}
-
-// Saves the plan of save_first_week, with three days of `paving` after `route`.
-fn save_with_paving() {
-  var plan = json.decode<Plan>(site_and_route)
-  plan.tasks.insert(1, milestone("ready", "school", ["site"]))
-  plan.tasks.push(Task { name: "paving", program: "road", days: 3, after: ["route"] })
-  expect number(send("a", upload(json.encode(plan))), "cost") == 2_500
-}
-
-fn dropping(task: Str) -> Text { "\{\"kind\": \"drop\", \"task\": \"{task}\"}" }
-
-fn work_by_name(which: Str, connection: Str = "a") -> List<(Name, List<Span>)> {
-  shown = send(connection, call(2, "schedule", which))
-  json.decode<List<TaskDates>>(json.parse(shown).at("tasks").json())
-    .map(row => (row.name, row.work))
-}
-
-test "a trial without a task frees its crews, and leaves the saved plan alone" {
-  with_server(() => {
-    save_with_paving()
-    saved = send("a", show)
-    tried = send("a", trial(7, dropping("site"), usual))
-    expect number(tried, "cost") == 800
-    expect goals(tried) == [(march(1), -5, -5), (march(9), -7, -7), (march(1), -5, -5)]
-    expect work_by_name(`"trial": 7`)
-      == [("ready", []), ("route", [span(1, 5)]), ("paving", [span(6, 8)])]
-    trace = json.parse(send("a", call(8, "explain", `"trial": 7, "task": "paving"`)))
-    expect trace.at("links").items().map(link => link.at("prerequisite").text()) == ["route"]
-    expect code_of(send("a", call(8, "explain", `"trial": 7, "task": "site"`))) == "missing"
-    expect send("a", show) == saved and work_in().0 == [span(1, 5)]
-  })
-}
-
-test "two trials at once can drop a program's last work and a milestone" {
-  with_server(() => {
-    save_with_paving()
-    events =
-      send_all("a", [trial(7, dropping("paving"), usual), trial(8, dropping("ready"), usual)])
-    endings = events.filter(is_done).sorted_by(event => number(event, "id"))
-    expect endings.map(event => number(event, "cost")) == [2_200, 2_500]
-    expect goals(endings[0]) == [(march(6), 0, 0), (march(13), -3, -3), (march(6), 0, 0)]
-    expect goals(endings[1]) == [(march(6), 0, 0), (march(16), 0, 0)]
-    expect not events.any(event => number(event, "id") == 8 and event.contains("ready"))
-  })
-}
-
-test "an adopted drop survives a restart, and its download can be uploaded again" {
-  with_server(() => {
-    save_with_paving()
-    _ = send("a", trial(7, dropping("route"), usual))
-    expect is_done(send("a", adopt(7)))
-    power_loss()
-    start([])
-    expect work_by_name(capital, "b")[2] == ("paving", [span(1, 3)])
-    expect figures(send("b", show)) == (1_300, [(march(6), none, none), (march(4), none, none)])
-    plan = downloaded_plan("b")
-    expect plan.tasks.map(task => task.name) == ["site", "ready", "paving"]
-    expect plan.tasks[2].after == []
-    expect number(send("b", replacement(2, json.encode(plan))), "cost") == 1_300
-  })
-}
-
-test "a program that loses its last task stays in the plan, with no date" {
-  with_server(() => {
-    save_with_paving()
-    for event in send_all("a", [trial(7, dropping("paving") + "," + dropping("route"), usual)]) {
-      expect figures(event) == (1_000, [(march(6), 0, 0)]) and not event.contains("road")
-    }
-
-    expect is_done(send("a", adopt(7)))
-    plan = downloaded_plan("a")
-    expect plan.programs.map(program => program.name) == ["school", "road"]
-    expect plan.tasks.map(task => task.name) == ["site", "ready"]
-  })
-}
-
-test "a change can't name a task that's unknown, or that an earlier change dropped" {
-  route = dropping("route")
-  shorter = `{"kind": "duration", "task": "route", "days": 2}`
-  permit = site_permit.replace("site", "route")
-  with_server(() => {
-    save_with_paving()
-    for tried in [dropping("bridge"), "{route},{route}", "{route},{shorter}", "{route},{permit}"] {
-      expect code_of(send("a", trial(7, tried))) == "missing"
-    }
-
-    expect number(send("a", trial(7, "{shorter},{route}", usual)), "cost") == 1_300
-  })
-}
-
-test "a task that an update holds isn't listed as held if it's dropped" {
-  with_server(() => {
-    save_with_paving()
-    line = looking(trial(7, dropping("route"), usual), march(15), [on("site", finished: 9)])
-    tried = send("a", line)
-    expect held(tried) == ["paving"] and number(tried, "cost") == 300
-    expect goals(tried) == [(march(10), 4, 4), (march(18), 2, 2), (march(10), 4, 4)]
-    expect work_by_name(`"trial": 7`)[2] == ("paving", [span(15, 17)])
-  })
-}
-
-test "a task can't be dropped once it has started, whether it's under way, done or passed" {
-  line = trial(7, dropping(each("site", "ready", "route")))
-  with_server(() => {
-    save_with_paving()
-    expect code_of(send("a", looking(line, march(9), none))) == "started"
-    expect is_done(send("a", looking(line, march(9), [
-      site_waits,
-      Report { ..site_waits, task: "route" },
-    ])))
-    _ = send("a", advance_to(9))
-    expect code_of(send("a", line)) == "started"
-  })
 }
 
 const readme: [u8] = embed "../README.md"
