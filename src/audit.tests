@@ -1,13 +1,19 @@
-// Checks what a client is told against the spec's words, using only names and dates. It calls none
-// of the code that it judges, so it covers the translation to and from the proved core.
+// Checks what a client is told against the spec's words, using only names and dates. The checks
+// call none of the code that they judge, so they cover the translation to and from the proved core.
 import time { Date }
 import ./links { Explanation, Link }
 import ./model { days_of, has_day }
 import ./plan { Name, Plan, Task }
 import ./random_plans { days_after }
 import ./report { Goal, Summary, TaskDates }
+import ./scenario { Scenario }
 
 pub data Audit { plan: Plan, dates: List<TaskDates> }
+
+// What a client would be shown of a scenario.
+pub fn audit_of(found: Scenario) -> Audit {
+  Audit { plan: found.plan, dates: report.task_dates(found) }
+}
 
 fn Audit.task(self, name: Name) -> Task { model.task_named(@plan, name) }
 

@@ -1,6 +1,6 @@
 import json
 import random { Rng }
-import ./audit { Audit, direct_from }
+import ./audit { Audit, audit_of, direct_from }
 import ./changes
 import ./links
 import ./model
@@ -9,16 +9,12 @@ import ./random_plans { days_after, some_changes, some_drops, some_plan }
 import ./report
 import ./samples { crane_week, drafted, march, milestone, survey }
 
-fn audit_of(plan: Plan, found: Scenario) -> Audit {
-  Audit { plan, dates: report.task_dates(found) }
-}
-
 fn audit(plan: Plan, found: Scenario, baseline: Scenario? = none, direct: Scenario? = none) {
-  checker = audit_of(plan, found)
+  checker = Audit { ..audit_of(found), plan }
   checker.check_schedule()
   checker.check_summary(report.summary(found))
   if baseline is some(saved) {
-    checker.check_summary(report.comparison(found, saved, direct), audit_of(saved.plan, saved))
+    checker.check_summary(report.comparison(found, saved, direct), audit_of(saved))
   }
 
   for task in plan.tasks {
@@ -80,7 +76,7 @@ fn upload_advance_and_try(seed: u64) -> refusal.Code? {
   }
 
   expect tried.plan.value == made_up
-  audit_of(made_up, tried).check_past(audit_of(later.plan, later))
+  audit_of(tried).check_past(audit_of(later))
 
   none
 }
@@ -117,7 +113,7 @@ test "a trial begins with the changed plan in the saved order, whatever its seed
   if model.bad_change(saved.plan, picked) is not none { return }
   changed = model.made_up(model.changed(saved.plan, picked)) else return
   if model.fault(changed) is not none { return }
-  expected = direct_from(changed, audit_of(saved.plan, saved)) else return
+  expected = direct_from(changed, audit_of(saved)) else return
   expect report.task_dates(Planner(Draft.for_trial(saved, saved.plan, picked, trial_seed)).best)
     == expected.dates
 }

@@ -1,5 +1,5 @@
 import random { Rng }
-import ./audit { Audit, direct_from }
+import ./audit { audit_of, direct_from }
 import ./links
 import ./plan { Crew, Extra, Program }
 import ./planner { Draft, Planner }
@@ -8,10 +8,6 @@ import ./refusal { Code }
 import ./report
 import ./samples { drafted, march, milestone, survey, two_surveys }
 import ./update_model
-
-fn audit_of(found: Scenario) -> Audit {
-  Audit { plan: found.plan, dates: report.task_dates(found) }
-}
 
 // Takes a generated plan through a few updates. Returns each one's refusal, or whether it held a
 // task.
