@@ -1,9 +1,9 @@
 // Carries out each kind of call.
 import format { Flat }
 import json { Json }
-import ./jobs
 import ./links { Explanation }
 import ./memory
+import ./offload { compute }
 import ./plan { Name, Plan }
 import ./protocol { CallId }
 import ./refusal { Refusal, refuse }
@@ -93,7 +93,7 @@ fn advance(call: protocol.Advance) -> Receipt {
 
   Loaded { revision, scenario: saved } = load(call.name)
   if revision != call.revision { refuse(:conflict, "{call.name} is at revision {revision}") }
-  later = jobs.compute(() => update.advance(saved, call.today, call.progress))
+  later = compute(() => update.advance(saved, call.today, call.progress))
   prove later.scenario.plan.today == call.today
   prove update.keeps_unreported(saved.plan, later.scenario.plan, call.progress else [])
   receipt = save(call.name, revision, later.scenario)
@@ -143,7 +143,7 @@ fn find(plan_name: Name?, trial_id: CallId?) -> (Version, Scenario) {
 fn load(name: Name) -> Loaded {
   saved = state.find(name)
   if Session.loaded(saved.revision) is some(loaded) { return loaded }
-  restored = jobs.compute(() => scenario.restore(saved.plan, saved.starts))
+  restored = compute(() => scenario.restore(saved.plan, saved.starts))
   loaded = Loaded { revision: saved.revision, scenario: restored }
   can_keep = memory.Use.cached_schedules.has_room(database.state().room_to_keep())
   Session.keep_loaded(if can_keep { loaded } else { none })

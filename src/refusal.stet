@@ -17,3 +17,5 @@ pub data Refusal is Json { code: Code, message: Text }
 pub fn refuse(code: Code, take message: Text) -> never fails Refusal {
   fail Refusal { code, message }
 }
+
+pub fn refuse_closing() -> never fails Refusal { refuse(:closing, "the connection is closing") }
