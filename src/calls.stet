@@ -108,7 +108,7 @@ fn save(name: Name, replaces: Revision, scenario: Scenario) -> Receipt {
   }
 
   Receipt {
-    revision: state.save(name, replaces, scenario, :updated_plans),
+    revision: state.save(name, replaces, scenario, :advance_or_adopt),
     summary: Flat(report.summary(scenario)),
   }
 }
@@ -145,7 +145,7 @@ fn load(name: Name) -> Loaded {
   if Session.loaded(saved.revision) is some(loaded) { return loaded }
   restored = compute(() => scenario.restore(saved.plan, saved.starts))
   loaded = Loaded { revision: saved.revision, scenario: restored }
-  can_keep = memory.Use.cached_schedules.has_room(database.state().room_to_keep())
+  can_keep = memory.may_cache_schedule(database.state().footprints())
   Session.keep_loaded(if can_keep { loaded } else { none })
   loaded
 }

@@ -11,6 +11,9 @@ pub data Footprint {
   schedule: Size,  // one schedule for it, with each crew's calendar by the day
 }
 
+// The footprints of all the saved plans together.
+pub data Totals { plans: Size, growth: Size, largest_scenario: Size }
+
 pub fn Footprint.of(plan: Plan) -> Footprint {
   // A plan with more days than this will be refused as `bad_plan`, and not for their memory.
   days = min(plan.tasks.sum(task => task.days), max_working_days)

@@ -5,8 +5,8 @@ import server/rules
 import server/saved_state
 import server/store
 import ./closures
-import ./footprint { Footprint }
-import ./memory
+import ./footprint { Footprint, Totals }
+import ./memory { PlansBudget, PlansShare }
 import ./plan { Name, Plan }
 import ./refusal { Refusal, refuse }
 import ./scenario { Scenario }
@@ -129,27 +129,19 @@ pub fn State.check_upload(self, name: Name, replaces: Revision?, scenario: Scena
   if closures.altered_task(saved.plan, scenario) is some(task) { refuse_moved(task) }
 }
 
-fn State.largest_scenario(self) -> Size {
+pub fn State.footprints(self) -> Totals {
   largest = @plans.all_by(it => it.scenario).reversed().limit(1).values()
-  largest.sum(saved => Footprint.of(saved.plan).scenario())
-}
-
-// Refuses a plan if saving it would take all the plans, with room for a call beside a trial, over
-// `allowed` bytes. One that needs no more than the plan it replaces always fits.
-pub fn State.check_memory(self, name: Name, plan: Plan, allowed: Int) fails Refusal {
-  size = Footprint.of(plan)
-  added = size.plan - (@plans.get(name).map(saved => Footprint.of(saved.plan).plan) else 0)
-  largest = @largest_scenario()
-  if added <= 0 and size.scenario() <= largest { return }
-  total = @plans.sum_by(it => it.totals, "plan") + added
-  if total + 2 * memory.room_for_a_call(max(largest, size.scenario())) > allowed {
-    memory.refuse_short()
+  Totals {
+    plans: @plans.sum_by(it => it.totals, "plan"),
+    growth: @plans.sum_by(it => it.totals, "growth"),
+    largest_scenario: largest.sum(saved => Footprint.of(saved.plan).scenario()),
   }
 }
 
-// The memory that has to stay free for the saved plans: for their work to start, and for a call.
-pub fn State.room_to_keep(self) -> Size {
-  @plans.sum_by(it => it.totals, "growth") + memory.room_for_a_call(@largest_scenario())
+// Refuses a plan if the budget has no room to save it under this name.
+pub fn State.check_fits(self, name: Name, plan: Plan, budget: PlansBudget) fails Refusal {
+  replaced = @plans.get(name).map(saved => Footprint.of(saved.plan))
+  budget.check(@footprints(), Footprint.of(plan), replaced)
 }
 
 fn refuse_moved(task: Name) -> never fails Refusal {
@@ -202,17 +194,17 @@ pub fn find(name: Name) -> Saved fails Refusal {
 }
 
 // Returns once the plan is on disk.
-pub fn save(name: Name, replaces: Revision?, scenario: Scenario, share: memory.Use) -> Revision
+pub fn save(name: Name, replaces: Revision?, scenario: Scenario, share: PlansShare) -> Revision
     fails Refusal {
   claim if succeeds { saved_state.Database.change returned _ }
   claim before State.put(_, key, seen, saved) {
     key == name and seen == replaces and identical(saved, scenario)
   }
 
-  allowed = share.bytes()
+  budget = PlansBudget(share)
   database.change(rules.no_caller(), (state, _) => {
     state.check_revision(name, replaces)  // A wrong revision is a conflict, whatever the size.
-    state.check_memory(name, scenario.plan, allowed)
+    state.check_fits(name, scenario.plan, budget)
     state.put(name, replaces, scenario)
   }) catch error.Error(e) {
     refuse_unsaved(e)

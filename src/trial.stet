@@ -1,9 +1,8 @@
 // Searches for a schedule for a saved plan with an update and some changes, and saves nothing.
 import format { Flat }
-import server/config
 import server/saved_state
 import ./changes { drops, lacks_just_dropped }
-import ./memory
+import ./memory { Admission }
 import ./offload { compute }
 import ./plan { Name, Plan }
 import ./planner { Draft }
@@ -15,7 +14,7 @@ import ./session { Loaded, Session, Trial }
 import ./started { is_same_work, keeps_past }
 import ./update { is_reported }
 
-pub fn run(runner: Runner, loaded: Loaded, call: BeginTrial, keep_free: Size) -> Outcome {
+pub fn run(runner: Runner, loaded: Loaded, call: BeginTrial, admission: Admission) -> Outcome {
   // **Trials.** A trial never touches the saved plans.
   claim never uses saved_state.Store
 
@@ -37,9 +36,7 @@ pub fn run(runner: Runner, loaded: Loaded, call: BeginTrial, keep_free: Size) ->
   Loaded { revision, scenario: baseline } = loaded
   (draft, held) = begin_trial(runner, baseline, call)
   first = runner.first_schedule(draft)
-
-  // Its reports and changes may have made it far larger than the plan that it was let in for.
-  if not config.has_memory_for_growth(keep_free) { memory.refuse_short() }
+  admission.check_again()
   (last, ended_by) = runner.improve(first, planner => {
     step = planner.step
     Session.keep_trial(runner.id, Trial { name: call.name, revision, step, scenario: planner.best })

@@ -44,11 +44,11 @@ pub fn run(runner: Runner, name: Name, plan: Frozen<Plan>, replaces: Revision?) 
 
   // The save only goes ahead over the revision that's checked here.
   database.state().check_upload(name, replaces, first.best)
-  database.state().check_memory(name, first.best.plan, memory.Use.uploaded_plans.bytes())
+  database.state().check_fits(name, first.best.plan, memory.PlansBudget(:upload))
   (last, ended_by) = runner.improve(first, planner => {
     Session.post(protocol.improved(runner.id, best_so_far(planner)))
   })
 
-  revision = state.save(name, replaces, last.best, :uploaded_plans)
+  revision = state.save(name, replaces, last.best, :upload)
   Outcome { revision, ended_by, best: Flat(best_so_far(last)) }
 }
