@@ -16,6 +16,12 @@ pub type Board {
 
 pub fn Board.new(problem: Problem) -> Board { Board { problem, free: problem.on_duty } }
 
+// Some milliseconds of a board's work. A round may take a few steps or many millions, since that
+// depends on how long its tasks wait and work.
+const slice_steps = 4_000_000
+
+pub fn Board.has_done_a_slice(self) -> Bool { @steps >= slice_steps }
+
 // Starts each task as early as the ones before it allow. A task has to come after its
 // prerequisites in `order`.
 pub fn Board.shift_earlier(edit self, order: [TaskId]) -> Dates fails NoRoom {

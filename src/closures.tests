@@ -1,9 +1,9 @@
 import format { Flat }
 import random
 import ./changes { Change, MoreCrews }
+import ./draft { Draft }
 import ./model
 import ./plan { Crew, Extra, Program }
-import ./planner { Draft, Planner }
 import ./random_plans { days_after, some_plan }
 import ./samples { drafted, march, span, survey }
 
@@ -23,7 +23,7 @@ fn under_way(surveys: [List<Span>]) -> Scenario {
 fn after_loan(saved: Scenario, from: Int, through: Int?) -> List<Span> {
   extra = Flat(Extra { count: -1, from: march(from), through: through.map(march) })
   loan = Change.crews(MoreCrews { crew: "surveyors", extra })
-  Planner(Draft.for_trial(saved, saved.plan, [loan], 0)).best.work(0)
+  Draft.for_trial(saved, saved.plan, [loan], 0).schedule_or_give_up().best.work(0)
 }
 
 test "a lost day is made up on the next working day after the task's end" {
@@ -59,7 +59,7 @@ test "started tasks that fit alone but not together don't pause for each other" 
 
 // What an upload over `saved` would be scheduled as, or none if that alters its started work.
 fn replaced(saved: Scenario, plan: Plan) -> Plan? {
-  found = Planner(Draft(Frozen.of(plan), 0, saved)).best
+  found = Draft(Frozen.of(plan), 0, saved).schedule_or_give_up().best
   if altered_task(saved.plan, found) is none { found.plan.value } else { none }
 }
 

@@ -1,11 +1,13 @@
 import json
 import random { Rng }
 import ./audit { Audit, audit_of, direct_from }
-import ./changes
+import ./changes { Change }
+import ./draft { Draft }
 import ./links
 import ./model
-import ./plan { Crew, Extra, Program, Span, Task, Weekday }
+import ./plan { Crew, Extra, Plan, Program, Span, Task, Weekday }
 import ./random_plans { days_after, some_changes, some_drops, some_plan }
+import ./refusal { Refusal }
 import ./report
 import ./samples { crane_week, drafted, march, milestone, survey }
 
@@ -25,13 +27,13 @@ fn audit(plan: Plan, found: Scenario, baseline: Scenario? = none, direct: Scenar
 // Searches, and checks each schedule on the way.
 fn audited_search(plan: Plan, baseline: Scenario? = none, to_try: [Change] = []) -> Scenario {
   var planner = match baseline {
-    some(saved) => Planner(Draft.for_trial(saved, saved.plan, to_try, 0))
-    none => Planner(Draft(Frozen.of(plan)))
+    some(saved) => Draft.for_trial(saved, saved.plan, to_try, 0).schedule_or_give_up()
+    none => Draft(Frozen.of(plan)).schedule_or_give_up()
   }
 
   audit(plan, planner.best, baseline, planner.direct)
   while planner.rounds() < 20 {
-    next = planner.continued(20)
+    next = planner.search_further(20)
     if next.step > planner.step {
       expect report.summary(next.best).cost < report.summary(planner.best).cost
       audit(plan, next.best, baseline, next.direct)
@@ -97,9 +99,9 @@ test "most generated trials are accepted, and the rest meet each kind of refusal
 
 // A generated plan that has been searched for a while, and is often some days in.
 fn some_saved(edit rng: Rng) -> Scenario {
-  var planner = Planner(Draft(Frozen.of(some_plan(edit rng))))
+  var planner = Draft(Frozen.of(some_plan(edit rng))).schedule_or_give_up()
   last_round = rng.below(20)
-  while planner.rounds() < last_round { planner = planner.continued(last_round) }
+  while planner.rounds() < last_round { planner = planner.search_further(last_round) }
   planner.best.advanced(days_after(planner.best.plan.today, max(rng.between(-10, 20), 0)))
 }
 
@@ -114,8 +116,9 @@ test "a trial begins with the changed plan in the saved order, whatever its seed
   changed = model.made_up(model.changed(saved.plan, picked)) else return
   if model.fault(changed) is not none { return }
   expected = direct_from(changed, audit_of(saved)) else return
-  expect report.task_dates(Planner(Draft.for_trial(saved, saved.plan, picked, trial_seed)).best)
-    == expected.dates
+  expect report.task_dates(
+    Draft.for_trial(saved, saved.plan, picked, trial_seed).schedule_or_give_up().best
+  ) == expected.dates
 }
 
 test "however many tasks are dropped, the rest wait for each other just as they did" (seed: u64) {
@@ -137,7 +140,7 @@ test "however many tasks are dropped, the rest wait for each other just as they 
 test "a trial with no changes begins with every task where it was" (seed: u64) {
   var rng = random.new(seed)
   saved = some_saved(edit rng)
-  expect report.task_dates(Planner(Draft.for_trial(saved, saved.plan, [], seed)).best)
+  expect report.task_dates(Draft.for_trial(saved, saved.plan, [], seed).schedule_or_give_up().best)
     == report.task_dates(saved)
 }
 
@@ -149,7 +152,8 @@ test "of tasks that started together, the first listed gets the crew, whatever w
   crews = [Crew { name: "surveyors", count: 3 }]
   saved = drafted(Plan { today: march(1), crews, programs: [Program { name: "p" }], tasks })
   fewer = json.decode<Change>(`{"kind": "crews", "crew": "surveyors", "count": -2}`)
-  dates = report.task_dates(Planner(Draft.for_trial(saved, saved.plan, [fewer], 0)).best)
+  dates =
+    report.task_dates(Draft.for_trial(saved, saved.plan, [fewer], 0).schedule_or_give_up().best)
   expect dates.filter(row => not row.work.is_empty()).map(row => row.start)
     == [march(1), march(2), march(3)]
 }
@@ -266,7 +270,7 @@ test "whatever a plan's shape, a slice is one round or a little work" (seed: u64
   set_time_limit(120s)
   var rng = random.new(seed)
   plan = some_heavy_plan(edit rng)
-  sliced = Planner(Draft(Frozen.of(plan))).continued(1_000)
+  sliced = Draft(Frozen.of(plan)).schedule_or_give_up().search_further(1_000)
 
   // Each round has to look at the calendar for every day on which a task waits or works.
   days_per_round = sliced.best.schedule.bookings.sum(booking => booking.end)

@@ -3,8 +3,8 @@ import format { Flat }
 import json { Json }
 import time { Date }
 import ./changes { Change }
+import ./draft { default_seed }
 import ./plan { Name, Plan }
-import ./planner { default_seed }
 import ./progress { Report }
 import ./refusal { Refusal, refuse }
 import ./state { Revision }

@@ -2,9 +2,10 @@
 import format { Flat }
 import json { Json }
 import tasks { Notify }
+import ./draft { Draft }
 import ./offload { compute }
 import ./plan { Name }
-import ./planner { Draft, Planner }
+import ./planner { Planner }
 import ./protocol { CallId, Effort }
 import ./refusal { Refusal, refuse_closing }
 import ./report { Summary }
@@ -50,13 +51,13 @@ fn Runner.ending(self, rounds: Size) -> Ending? {
 pub fn Runner.first_schedule(self, take draft: Draft) -> Planner fails Refusal {
   claim if succeeds { identical(result.best.plan, (old draft).resolved.plan) }
 
-  while draft.rounds_in_vain() is some(rounds) and @ending(rounds) is none {
+  while draft.order is :looking(room) and @ending(room.rounds) is none {
     invariant identical(draft.resolved.plan, (old draft).resolved.plan)
 
-    draft = compute(() => draft.continued(@effort.rounds))
+    draft = compute(() => draft.look_further(@effort.rounds))
   }
 
-  compute(() => Planner(draft))
+  compute(() => draft.schedule_or_give_up())
 }
 
 // Calls `announce` for the first schedule, and for each improvement on it.
@@ -94,14 +95,14 @@ pub fn Runner.improve(self, take first: Planner, announce: fn(Planner)) -> (Plan
     }
 
     if @ending(planner.rounds()) is some(limit) { return (planner, limit) }
-    planner = continued(planner, @effort.rounds)
+    planner = compute_slice(planner, @effort.rounds)
   }
 }
 
-fn continued(planner: Planner, last_round: Size) -> Planner {
+fn compute_slice(planner: Planner, last_round: Size) -> Planner {
   claim if succeeds { result.follows(planner) }
 
-  compute(() => planner.continued(last_round))
+  compute(() => planner.search_further(last_round))
 }
 
 // A claim can't name the calls of a parameter, so they go through here.

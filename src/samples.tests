@@ -1,8 +1,8 @@
 // Plans that the tests of several modules share.
 import random
 import time { Date }
+import ./draft { Draft }
 import ./plan { Crew, CrewsNeeded, Extra, Name, Plan, Program, Span, Task, WorkingDays }
-import ./planner { Draft, Planner }
 import ./scenario { Scenario }
 
 // 2027-03-01 is a Monday.
@@ -82,4 +82,4 @@ pub fn crane_week() -> Plan {
 }
 
 // A plan's first schedule, before any search.
-pub fn drafted(plan: Plan) -> Scenario { Planner(Draft(Frozen.of(plan))).best }
+pub fn drafted(plan: Plan) -> Scenario { Draft(Frozen.of(plan)).schedule_or_give_up().best }

@@ -1,16 +1,23 @@
 import ./explain
-import ./problem { Need, Task }
+import ./opening
+import ./problem { Need, Task, TaskId }
 import ./schedule
 import ./sketches { Sketch, problem_of }
 
 fn opened(problem: Problem, seed: u64 = 0) -> Search {
-  :found(search) = open(problem, seed) else panic("it has room")
-  search
+  :found(first) = opening.in_any_order(problem, seed) else panic("it has room")
+  var board = Board(problem)
+  Search(edit board, problem, first)
+}
+
+fn Search.run_slice(edit self, problem: Problem, last_round: Size) {
+  var board = Board(problem)
+  @improve(edit board, problem, last_round)
 }
 
 fn finished(problem: Problem, rounds: Size, seed: u64 = 0) -> Search {
   var search = opened(problem, seed)
-  while search.rounds < rounds { search.improve(problem, rounds) }
+  while search.rounds < rounds { search.run_slice(problem, rounds) }
   search
 }
 
@@ -73,7 +80,7 @@ test "on small problems, it finds as good a schedule as trying every order does"
 test "the result doesn't depend on where the search was paused" {
   problem = random_problem(1)
   var paused = opened(problem)
-  for round in 1..=50 { paused.improve(problem, round) }
+  for round in 1..=50 { paused.run_slice(problem, round) }
   expect paused.current == finished(problem, 50).current
 }
 

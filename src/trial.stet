@@ -2,10 +2,10 @@
 import format { Flat }
 import server/saved_state
 import ./changes { drops, lacks_just_dropped }
+import ./draft { Draft }
 import ./memory { Admission }
 import ./offload { compute }
 import ./plan { Name, Plan }
-import ./planner { Draft }
 import ./protocol { BeginTrial }
 import ./refusal { Refusal }
 import ./runner { Outcome, Runner, best_so_far }

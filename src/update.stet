@@ -1,14 +1,15 @@
 // Moves a saved plan on to a new date. `advance` and a trial both do that here, so they agree.
 import time { Date }
+import ./draft { Draft, default_seed }
+import ./orders { order_of_work }
 import ./plan { Name, Plan, Task, covers, same_days }
-import ./planner { Draft, Planner, default_seed }
+import ./planner { Planner }
 import ./problem { Day, Problem, TaskId }
 import ./progress { Report }
 import ./promises
 import ./refusal { Refusal, refuse }
 import ./resolve { resolve }
 import ./scenario { Resolved, Scenario }
-import ./search
 import ./started { has_same_past }
 
 // `held` has the unreported tasks that were to start before the new date and haven't. It's none if
@@ -49,7 +50,10 @@ pub fn advance(saved: Scenario, today: Date, reported: List<Report>?) -> Advance
   }
 
   (updated, held) = with_reports(saved, today, given)
-  Advanced { scenario: Planner(Draft.saved_order_first(updated, saved, default_seed)).best, held }
+  Advanced {
+    scenario: Draft.saved_order_first(updated, saved, default_seed).schedule_or_give_up().best,
+    held,
+  }
 }
 
 // The plan on the new date, before its waiting tasks are scheduled. Also returns those that are
@@ -115,7 +119,7 @@ fn start_unreported(edit plan: Plan, saved: Scenario, reports: [Report?]) {
   bookings = saved.schedule.bookings
   today: Day = time.days_between(saved.first, plan.today)
   var underway = Underway(saved, plan)
-  for id in search.order_of_work(problem, bookings.map(booking => Int(booking.start))) {
+  for id in order_of_work(problem, bookings.map(booking => Int(booking.start))) {
     if plan.tasks[id].started is not none or reports[id] is not none { continue }
     task = problem.tasks[id]
     ready = problem.ready_day(task, underway.ends)

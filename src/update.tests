@@ -1,8 +1,8 @@
 import random { Rng }
 import ./audit { audit_of, direct_from }
+import ./draft { Draft }
 import ./links
 import ./plan { Crew, Extra, Program }
-import ./planner { Draft, Planner }
 import ./random_plans { days_after, some_plan, some_reports }
 import ./refusal { Code }
 import ./report
@@ -13,7 +13,9 @@ import ./update_model
 // task.
 fn some_weeks(seed: u64) -> List<(Code?, Bool)> {
   var rng = random.new(seed), outcomes = List<(Code?, Bool)>()
-  var saved = Planner(Draft(Frozen.of(some_plan(edit rng, max_tasks: 30)))).continued(5).best
+  var saved = Draft(Frozen.of(some_plan(edit rng, max_tasks: 30)))
+    .schedule_or_give_up()
+    .search_further(5).best
   for _ in 0..4 {
     before = audit_of(saved)
     today = days_after(saved.plan.today, rng.below(15))
@@ -34,8 +36,9 @@ fn some_weeks(seed: u64) -> List<(Code?, Bool)> {
           schedule.check_explanation(task.name, links.explanation(later.scenario, task.name))
         }
 
-        expect audit_of(Planner(Draft.for_trial(saved, later.scenario.plan, [], seed)).best)
-          == schedule
+        expect audit_of(
+          Draft.for_trial(saved, later.scenario.plan, [], seed).schedule_or_give_up().best
+        ) == schedule
         saved = scenario.restore(later.scenario.plan, later.scenario.start_dates())
         outcomes.push((none, not held.is_empty()))
       }
@@ -109,7 +112,8 @@ fn overrun_hired_work(seed: u64) -> Fit {
   expect schedule.plan == plan and later.held == held
   schedule.check_schedule()
   (updated, _) = with_reports(saved, march(2), reports)
-  expect audit_of(Planner(Draft.for_trial(saved, updated.plan, [], default_seed)).best) == schedule
+  expect audit_of(Draft.for_trial(saved, updated.plan, [], default_seed).schedule_or_give_up().best)
+    == schedule
   for task in plan.tasks {
     schedule.check_explanation(task.name, links.explanation(later.scenario, task.name))
   }
@@ -131,7 +135,7 @@ test "generated overruns often need another order, and often fit the saved one o
 
 test "with nothing to report, work goes as scheduled" (seed: u64) {
   var rng = random.new(seed)
-  saved = Planner(Draft(Frozen.of(some_plan(edit rng)))).continued(5).best
+  saved = Draft(Frozen.of(some_plan(edit rng))).schedule_or_give_up().search_further(5).best
   today = days_after(saved.plan.today, rng.below(40))
   later = advance(saved, today, some([]))
   expect audit_of(later.scenario) == audit_of(saved.advanced(today)) and later.held == some([])

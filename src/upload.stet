@@ -1,10 +1,10 @@
 // Searches for a schedule for a plan that a client has sent, and saves the best.
 import format { Flat }
 import ./closures { only_makes_up }
+import ./draft { Draft }
 import ./memory
 import ./offload { compute }
 import ./plan { Name, Plan }
-import ./planner { Draft }
 import ./protocol
 import ./runner { Outcome, Runner, best_so_far }
 import ./scenario { only_lists_work }
