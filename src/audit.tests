@@ -5,14 +5,14 @@ import ./links { Explanation, Link }
 import ./model { days_of, has_day }
 import ./plan { Name, Plan, Task }
 import ./random_plans { days_after }
-import ./report { Goal, Summary, TaskDates }
 import ./scenario { Scenario }
+import ./views { Goal, Summary, TaskDates }
 
 pub data Audit { plan: Plan, dates: List<TaskDates> }
 
 // What a client would be shown of a scenario.
 pub fn audit_of(found: Scenario) -> Audit {
-  Audit { plan: found.plan, dates: report.task_dates(found) }
+  Audit { plan: found.plan, dates: views.task_dates(found) }
 }
 
 fn Audit.task(self, name: Name) -> Task { model.task_named(@plan, name) }

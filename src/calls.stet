@@ -7,11 +7,11 @@ import ./offload { compute }
 import ./plan { Name, Plan }
 import ./protocol { CallId }
 import ./refusal { Refusal, refuse }
-import ./report { Summary, TaskDates }
 import ./scenario { Scenario }
 import ./session { Job, Loaded, Session, Trial }
 import ./state { Revision, database }
 import ./update
+import ./views { Summary, TaskDates }
 
 // Says which schedule a reply is about, since a trial may have improved since its last event.
 data Version { revision: Revision, step: Size? = none }
@@ -98,7 +98,7 @@ fn advance(call: protocol.Advance) -> Receipt {
   prove update.keeps_unreported(saved.plan, later.scenario.plan, call.progress else [])
   receipt = save(call.name, revision, later.scenario)
   if call.progress is none { return receipt }
-  summary = Flat(report.comparison(later.scenario, saved, none))
+  summary = Flat(views.comparison(later.scenario, saved, none))
   Receipt { ..receipt, summary, held: later.held }
 }
 
@@ -109,14 +109,14 @@ fn save(name: Name, replaces: Revision, scenario: Scenario) -> Receipt {
 
   Receipt {
     revision: state.save(name, replaces, scenario, :advance_or_adopt),
-    summary: Flat(report.summary(scenario)),
+    summary: Flat(views.summary(scenario)),
   }
 }
 
 fn full_schedule(call: protocol.Show) -> FullSchedule {
   (version, found) = find(call.name, call.trial)
-  summary = Flat(report.summary(found))
-  FullSchedule { version: Flat(version), summary, tasks: report.task_dates(found) }
+  summary = Flat(views.summary(found))
+  FullSchedule { version: Flat(version), summary, tasks: views.task_dates(found) }
 }
 
 fn trace_of(call: protocol.Explain) -> Trace {

@@ -1,9 +1,9 @@
-import ./report
 import ./samples { drafted, march, milestone, survey, two_surveys }
+import ./views
 
 // The start of the clinic's survey, and of the school's.
 fn starts_after(changes: Str, plan: Plan = two_surveys()) -> (Date, Date) {
-  dates = report.task_dates(drafted(apply(plan, json.decode_strict<List<Change>>(changes))))
+  dates = views.task_dates(drafted(apply(plan, json.decode_strict<List<Change>>(changes))))
   (dates[0].start, dates[2].start)
 }
 

@@ -5,7 +5,7 @@ import ./changes { Change }
 import ./plan { Extra, Name, Plan, Span, Task }
 import ./random_plans { days_after }
 import ./refusal { Code }
-import ./report { TaskDates }
+import ./views { TaskDates }
 
 pub fn days_of(spans: [Span]) -> List<Date> {
   spans.flat_map(span => span.from.through(span.through))

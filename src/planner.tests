@@ -8,15 +8,15 @@ import ./model
 import ./plan { Crew, Extra, Plan, Program, Span, Task, Weekday }
 import ./random_plans { days_after, some_changes, some_drops, some_plan }
 import ./refusal { Refusal }
-import ./report
 import ./samples { crane_week, drafted, march, milestone, survey }
+import ./views
 
 fn audit(plan: Plan, found: Scenario, baseline: Scenario? = none, direct: Scenario? = none) {
   checker = Audit { ..audit_of(found), plan }
   checker.check_schedule()
-  checker.check_summary(report.summary(found))
+  checker.check_summary(views.summary(found))
   if baseline is some(saved) {
-    checker.check_summary(report.comparison(found, saved, direct), audit_of(saved))
+    checker.check_summary(views.comparison(found, saved, direct), audit_of(saved))
   }
 
   for task in plan.tasks {
@@ -35,7 +35,7 @@ fn audited_search(plan: Plan, baseline: Scenario? = none, to_try: [Change] = [])
   while planner.rounds() < 20 {
     next = planner.search_further(20)
     if next.step > planner.step {
-      expect report.summary(next.best).cost < report.summary(planner.best).cost
+      expect views.summary(next.best).cost < views.summary(planner.best).cost
       audit(plan, next.best, baseline, next.direct)
     }
 
@@ -50,12 +50,12 @@ fn upload_advance_and_try(seed: u64) -> refusal.Code? {
   var rng = random.new(seed)
   plan = some_plan(edit rng)
   uploaded = audited_search(plan)
-  rows = report.task_dates(uploaded)
+  rows = views.task_dates(uploaded)
 
   today = days_after(plan.today, rng.below(if rng.chance(0.1) { 200 } else { 15 }))
   later = uploaded.advanced(today)
   expect later.plan.value == model.advanced(plan, rows, today)
-  expect report.task_dates(later) == rows
+  expect views.task_dates(later) == rows
   audit(later.plan, later)
 
   picked = some_changes(edit rng, later.plan)
@@ -116,7 +116,7 @@ test "a trial begins with the changed plan in the saved order, whatever its seed
   changed = model.made_up(model.changed(saved.plan, picked)) else return
   if model.fault(changed) is not none { return }
   expected = direct_from(changed, audit_of(saved)) else return
-  expect report.task_dates(
+  expect views.task_dates(
     Draft.for_trial(saved, saved.plan, picked, trial_seed).schedule_or_give_up().best
   ) == expected.dates
 }
@@ -140,8 +140,8 @@ test "however many tasks are dropped, the rest wait for each other just as they 
 test "a trial with no changes begins with every task where it was" (seed: u64) {
   var rng = random.new(seed)
   saved = some_saved(edit rng)
-  expect report.task_dates(Draft.for_trial(saved, saved.plan, [], seed).schedule_or_give_up().best)
-    == report.task_dates(saved)
+  expect views.task_dates(Draft.for_trial(saved, saved.plan, [], seed).schedule_or_give_up().best)
+    == views.task_dates(saved)
 }
 
 test "of tasks that started together, the first listed gets the crew, whatever waits for what" {
@@ -153,7 +153,7 @@ test "of tasks that started together, the first listed gets the crew, whatever w
   saved = drafted(Plan { today: march(1), crews, programs: [Program { name: "p" }], tasks })
   fewer = json.decode<Change>(`{"kind": "crews", "crew": "surveyors", "count": -2}`)
   dates =
-    report.task_dates(Draft.for_trial(saved, saved.plan, [fewer], 0).schedule_or_give_up().best)
+    views.task_dates(Draft.for_trial(saved, saved.plan, [fewer], 0).schedule_or_give_up().best)
   expect dates.filter(row => not row.work.is_empty()).map(row => row.start)
     == [march(1), march(2), march(3)]
 }
@@ -188,7 +188,7 @@ test "an upload's started work is scheduled around if it's sound, and refused if
 // A plan whose work went as scheduled. Some tasks list that by the day, and some don't list it.
 fn some_sound_progress(edit rng: Rng) -> Plan {
   fresh = some_plan(edit rng, max_tasks: 20)
-  rows = report.task_dates(drafted(fresh))
+  rows = views.task_dates(drafted(fresh))
   var plan = model.advanced(fresh, rows, days_after(fresh.today, rng.below(30)))
   for edit task in plan.tasks {
     days = model.days_of(task.work else continue)
@@ -294,7 +294,7 @@ fn some_tight_plan(seed: u64, max_tasks: Int) -> Plan {
     shuffled.programs.push(Program { name: task.name, priority: 1 << rng.below(10) })
   }
 
-  dates = report.task_dates(drafted(shuffled))
+  dates = views.task_dates(drafted(shuffled))
   for edit crew in plan.crews {
     var last = plan.today
     for id, task in shuffled.tasks {

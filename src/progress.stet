@@ -1,43 +1,15 @@
-// Reports of what really happened, and the days that they give their tasks.
+// Checks reports against the saved plan, and works out the days that they give their tasks.
 import json { Json }
 import time { Date }
 import ./dates { spans_before, spans_of }
 import ./meaning
-import ./plan { Name, Plan, Task, covers, WorkingDays }
+import ./plan { Name, Plan, Task, WorkingDays, covers }
 import ./problem { Day, Problem, TaskId }
 import ./refusal { Refusal, refuse }
+import ./report { Report }
 import ./resolve { first_date, horizon, max_working_days }
 import ./scenario { Scenario }
 import ./started { has_same_past }
-
-// `left` counts working days from the new date. Its range is checked along with the other fields,
-// so that the refusal can name the task.
-pub data Report is Json {
-  task: Name,
-  waiting: Bool = false,
-  started: Date? = none,
-  finished: Date? = none,
-  left: Int? = none,
-}
-
-// The report on each of the plan's tasks, if it has one.
-pub fn by_task(plan: Plan, reports: [Report]) -> List<Report?> fails Refusal {
-  claim if succeeds {
-    result.size == plan.tasks.size and every id, task in plan.tasks {
-      result[id] is none or reports.any(report => report.task == task.name)
-    }
-  }
-
-  ids = plan.task_ids()
-  var found = List<Report?>.filled(plan.tasks.size, none)
-  for report in reports {
-    id = ids.get(report.task) else refuse(:missing, "there's no task named {report.task}")
-    if found[id] is not none { refuse(:bad_call, "{report.task} is reported twice") }
-    found[id] = report
-  }
-
-  found
-}
 
 // The saved plan on a later day, with each reported task's real start and days. Nothing has checked
 // yet that they fit with other work.

@@ -1,6 +1,8 @@
+import json
 import ./dates { joined }
 import ./plan { Extra, Span }
 import ./refusal { Code }
+import ./report { by_task }
 import ./samples { drafted, march, span, survey, two_surveys }
 
 // The school's survey is saved on 1 to 5 March, and the clinic's on 8 to 12.

@@ -5,8 +5,8 @@ import time { Date }
 import ./changes { Change }
 import ./draft { default_seed }
 import ./plan { Name, Plan }
-import ./progress { Report }
 import ./refusal { Refusal, refuse }
+import ./report { Report }
 import ./state { Revision }
 
 // The client numbers its calls, and each event carries the number of the call that it answers.

@@ -5,8 +5,8 @@ import random { Rng }
 import time { Date }
 import ./changes { Change, DroppedTask, MoreCrews, NewDuration, NewPermit, NewPriority }
 import ./plan { Crew, Extra, Name, Plan, Program, Span, Task, Weekday }
-import ./progress { Report }
-import ./report { TaskDates }
+import ./report { Report }
+import ./views { TaskDates }
 
 pub fn days_after(date: Date, days: Int) -> Date {
   date.plus_days(days) else panic("it's between the years 0 and 9999")

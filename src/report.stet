@@ -1,74 +1,38 @@
-// What a client is told about a schedule.
+// What really happened to a task, as a client reports it.
 import json { Json }
 import time { Date }
-import ./plan { Name, Span }
-import ./scenario { Scenario }
+import ./plan { Name, Plan, Task }
+import ./refusal { Refusal, refuse }
 
-// `date` is the first morning on which all the work that leads to it is done.
-// In a trial or an advance with progress, `shift` is how many days later that is than in the saved
-// plan. In a trial, `direct` is its shift in the direct schedule.
-pub data Goal { name: Name, date: Date, shift: Int? = none, direct: Int? = none }
+// `left` counts working days from the new date. Its range is checked along with the other fields,
+// so that the refusal can name the task.
+pub data Report is Json {
+  task: Name,
+  waiting: Bool = false,
+  started: Date? = none,
+  finished: Date? = none,
+  left: Int? = none,
+}
 
-pub data Summary is Json { cost: Int, programs: List<Goal>, milestones: List<Goal> }
+pub spec fn is_reported(task: Task, reports: [Report]) -> Bool {
+  reports.any(report => report.task == task.name)
+}
 
-pub fn summary(scenario: Scenario) -> Summary {
-  problem = scenario.schedule.problem
-  ends = scenario.schedule.bookings.map(booking => booking.end)
-  var programs = List<Goal>(), milestones = List<Goal>()
-  for id, latest in problem.program_ends(ends) {
-    end = latest else continue
-    programs.push(Goal { name: scenario.plan.programs[id].name, date: scenario.date(end) })
-  }
-
-  for id, task in scenario.plan.tasks {
-    if task.days == 0 {
-      milestones.push(Goal { name: task.name, date: scenario.date(ends[id]) })
+// The report on each of the plan's tasks, if it has one.
+pub fn by_task(plan: Plan, reports: [Report]) -> List<Report?> fails Refusal {
+  claim if succeeds {
+    result.size == plan.tasks.size and every id, task in plan.tasks {
+      result[id] is none or reports.any(report => report.task == task.name)
     }
   }
 
-  Summary { cost: scenario.cost(), programs, milestones }
-}
-
-pub fn comparison(scenario: Scenario, baseline: Scenario, direct: Scenario?) -> Summary {
-  var after = summary(scenario)
-  before = summary(baseline)
-  in_order = direct.map(each => summary(each))
-  note_shifts(edit after.programs, before.programs, in_order?.programs else [])
-  note_shifts(edit after.milestones, before.milestones, in_order?.milestones else [])
-  after
-}
-
-fn note_shifts(edit goals: [Goal], before: [Goal], direct: [Goal]) {
-  saved_dates = Map.of(before, goal => (goal.name, goal.date))
-  direct_dates = Map.of(direct, goal => (goal.name, goal.date))
-  for edit goal in goals {
-    // A change of duration can turn a task into a milestone, which has nothing to be compared with.
-    saved = saved_dates.get(goal.name) else continue
-    goal.shift = time.days_between(saved, goal.date)
-    goal.direct = direct_dates.get(goal.name).map(date => time.days_between(saved, date))
-  }
-}
-
-pub data TaskDates is Json { name: Name, start: Date, work: List<Span> }
-
-pub fn task_dates(scenario: Scenario) -> List<TaskDates> {
-  // A client is shown every task, on just the dates that src/promises.stet is about.
-  claim result.size == scenario.plan.tasks.size
-  claim every id, row in result { shows_task(row, scenario, id) }
-
-  var rows = List<TaskDates>()
-  for id, task in scenario.plan.tasks {
-    start = scenario.date(scenario.schedule.bookings[id].start)
-    rows.push(TaskDates { name: task.name, start, work: scenario.work(id) })
+  ids = plan.task_ids()
+  var found = List<Report?>.filled(plan.tasks.size, none)
+  for report in reports {
+    id = ids.get(report.task) else refuse(:missing, "there's no task named {report.task}")
+    if found[id] is not none { refuse(:bad_call, "{report.task} is reported twice") }
+    found[id] = report
   }
 
-  rows
-}
-
-spec fn shows_task(row: TaskDates, scenario: Scenario, id: Int) -> Bool {
-  task = scenario.plan.tasks.get(id) else return false
-  row.name == task.name
-    and row.start.day_number() == scenario.start(id)
-    and row.work.sum(span => span.length()) == task.days
-    and scenario.is_work_of(id, row.work)
+  found
 }

@@ -8,10 +8,10 @@ import ./plan { Name }
 import ./planner { Planner }
 import ./protocol { CallId, Effort }
 import ./refusal { Refusal, refuse_closing }
-import ./report { Summary }
 import ./scenario { Scenario }
 import ./session { Session }
 import ./state { Revision }
+import ./views { Summary }
 
 // Which limit ended a search.
 pub type Ending = rounds | seconds | stop
@@ -112,8 +112,8 @@ pub fn best_so_far(planner: Planner, baseline: Scenario? = none) -> BestSoFar {
   claim result.step == planner.step and result.summary.value.cost == planner.cost
 
   summary = match baseline {
-    some(saved) => report.comparison(planner.best, saved, planner.direct)
-    none => report.summary(planner.best)
+    some(saved) => views.comparison(planner.best, saved, planner.direct)
+    none => views.summary(planner.best)
   }
 
   BestSoFar { step: planner.step, round: planner.rounds(), summary: Flat(summary) }

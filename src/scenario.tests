@@ -1,6 +1,6 @@
 import ./links
-import ./report
 import ./samples { drafted, march, two_surveys }
+import ./views
 
 fn started_tasks(scenario: Scenario) -> List<Bool> {
   scenario.plan.tasks.map(task => task.started is not none)
@@ -17,8 +17,8 @@ test "a task has started once its first day is over" {
 test "time passing changes no date, and leaves every task explained" {
   first = drafted(Plan { ..two_surveys(), today: march(6) })
   later = first.advanced(march(each(6..12))).advanced(march(each(12..24)))
-  expect report.task_dates(later) == report.task_dates(first)
-  expect report.task_dates(restore(later.plan, later.start_dates())) == report.task_dates(first)
+  expect views.task_dates(later) == views.task_dates(first)
+  expect views.task_dates(restore(later.plan, later.start_dates())) == views.task_dates(first)
   for task in later.plan.tasks { expect links.explanation(later, task.name).task == task.name }
 }
 

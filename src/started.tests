@@ -1,8 +1,8 @@
 import ./closures
 import ./links
 import ./plan { Extra, Span }
-import ./report
 import ./samples { drafted, march, milestone, span, survey, two_surveys }
+import ./views
 
 // The clinic's survey began on Thursday the 4th, and it's now Monday the 8th.
 fn under_way() -> Plan {
@@ -19,7 +19,7 @@ fn complaint(change: fn(edit Plan)) -> Text {
 }
 
 test "started work keeps its crew, even from a program with a higher priority" {
-  dates = report.task_dates(drafted(under_way()))
+  dates = views.task_dates(drafted(under_way()))
   expect dates[0].work == [span(4, 5), span(8, 10)]
   expect dates[2].start == march(11)
 }
@@ -32,13 +32,13 @@ test "a trace ends at work that has started" {
 test "once it's scheduled, started work doesn't move when the calendar opens up" {
   var later = copy drafted(under_way()).plan.value
   later.crews[0].weekdays = [:mon, :tue, :wed, :thu, :fri, :sat, :sun]
-  expect report.task_dates(drafted(later))[0].work == [span(4, 5), span(8, 10)]
+  expect views.task_dates(drafted(later))[0].work == [span(4, 5), span(8, 10)]
 }
 
 test "a milestone that has been passed adds nothing to the cost, and takes nothing off" {
   var longer = under_way()
   longer.tasks.push(Task { ..milestone("signed", "school", []), started: march(1) })
-  expect report.summary(drafted(longer)).cost == report.summary(drafted(under_way())).cost
+  expect views.summary(drafted(longer)).cost == views.summary(drafted(under_way())).cost
 }
 
 test "a start has to be possible" {

@@ -8,11 +8,12 @@ import ./offload { compute }
 import ./plan { Name, Plan }
 import ./protocol { BeginTrial }
 import ./refusal { Refusal }
+import ./report { is_reported }
 import ./runner { Outcome, Runner, best_so_far }
 import ./scenario { Resolved, Scenario }
 import ./session { Loaded, Session, Trial }
 import ./started { is_same_work, keeps_past }
-import ./update { is_reported }
+import ./update
 
 pub fn run(runner: Runner, loaded: Loaded, call: BeginTrial, admission: Admission) -> Outcome {
   // **Trials.** A trial never touches the saved plans.

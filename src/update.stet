@@ -5,9 +5,10 @@ import ./orders { order_of_work }
 import ./plan { Name, Plan, Task, covers, same_days }
 import ./planner { Planner }
 import ./problem { Day, Problem, TaskId }
-import ./progress { Report }
+import ./progress
 import ./promises
 import ./refusal { Refusal, refuse }
+import ./report { Report, is_reported }
 import ./resolve { resolve }
 import ./scenario { Resolved, Scenario }
 import ./started { has_same_past }
@@ -71,7 +72,7 @@ pub fn with_reports(saved: Scenario, today: Date, given: [Report]) -> (Resolved,
     refuse(:bad_call, "the plan is already at {saved.plan.today}")
   }
 
-  reports = progress.by_task(saved.plan, given)
+  reports = report.by_task(saved.plan, given)
   var plan = progress.apply(saved, today, reports)
   start_unreported(edit plan, saved, reports)
 
@@ -93,10 +94,6 @@ pub spec fn keeps_unreported(before: Plan, after: Plan, reports: [Report]) -> Bo
         and (is_reported(task, reports) or has_same_days(task, after.tasks[id]))
     }
   }
-}
-
-pub spec fn is_reported(task: Task, reports: [Report]) -> Bool {
-  reports.any(report => report.task == task.name)
 }
 
 spec fn has_same_days(task: Task, kept: Task) -> Bool {

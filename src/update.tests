@@ -5,9 +5,9 @@ import ./links
 import ./plan { Crew, Extra, Program }
 import ./random_plans { days_after, some_plan, some_reports }
 import ./refusal { Code }
-import ./report
 import ./samples { drafted, march, milestone, survey, two_surveys }
 import ./update_model
+import ./views
 
 // Takes a generated plan through a few updates. Returns each one's refusal, or whether it held a
 // task.
@@ -77,7 +77,7 @@ fn some_hired_work(edit rng: Rng) -> Scenario {
   }
 
   free = drafted(plan)
-  for id, row in report.task_dates(free) {
+  for id, row in views.task_dates(free) {
     if row.start == plan.today or rng.chance(0.5) { continue }
     hire = Extra {
       count: 1,

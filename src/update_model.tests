@@ -4,10 +4,10 @@ import time { Date }
 import ./audit { Audit }
 import ./model { days_of, has_crews, has_day, spans_of, task_named }
 import ./plan { Name, Plan, Task }
-import ./progress { Report }
 import ./random_plans { days_after }
 import ./refusal { Code }
-import ./report { TaskDates }
+import ./report { Report }
+import ./views { TaskDates }
 
 // If several reports are bad, the refusal may be for any of them. A sound update has to be accepted
 // if some order of work fits its plan, and then has the saved order if that does.

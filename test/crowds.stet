@@ -10,7 +10,7 @@ import ./filling {
   expect_plans, had_room, last_update, no_search, some_plan, tight_server, upload_copies, wide,
   with_empty_server,
 }
-import /src/progress { Report }
+import /src/report { Report }
 
 const empty_trial = `"name": "p0", "changes": [], ` + no_search
 

@@ -7,7 +7,7 @@ import settings
 import time { Date }
 import ./driver { Client, start_server }
 import /src/plan { Crew, Extra, Name, Plan, Program, Span, Task, Weekday }
-import /src/progress { Report }
+import /src/report { Report }
 
 fn day(n: Int) -> Date {
   Date { year: 2027, month: 3, day: 1 }.plus_days(n) else panic("too late")

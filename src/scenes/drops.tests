@@ -2,7 +2,7 @@
 import server/scenarios { power_loss, start }
 import ../main { with_server }
 import ../plan { Task }
-import ../progress { Report }
+import ../report { Report }
 import ../samples { march, plan_of, site_ready_route, span, survey }
 import ./events { send, send_all }
 import ./requests {

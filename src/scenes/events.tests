@@ -4,7 +4,7 @@ import time { Date }
 import server/scenarios { write_bytes_until }
 import ../links { Explanation }
 import ../plan { Name, Plan, Span }
-import ../report { Summary, TaskDates }
+import ../views { Summary, TaskDates }
 
 // One line from the server.
 pub data Event { text: Text }

@@ -3,7 +3,7 @@ import random { Rng }
 import server/scenarios
 import ../main { with_server }
 import ../plan { Crew, Extra, Plan, Span, Weekday }
-import ../progress { Report }
+import ../report { Report }
 import ../samples { march, plan_of, site_ready_route, span, survey }
 import ./events { Event, send, send_all }
 import ./requests {

@@ -8,8 +8,8 @@ import ../changes { Change, DroppedTask }
 import ../main { with_server }
 import ../model
 import ../plan { Plan }
-import ../progress { Report }
 import ../random_plans { days_after, some_changes, some_drops, some_plan, some_reports }
+import ../report { Report }
 import ../update_model
 import ./events { Event, send }
 import ./requests {

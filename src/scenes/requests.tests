@@ -3,7 +3,7 @@
 import json { Json }
 import time { Date }
 import ../plan { Name, Plan }
-import ../progress { Report }
+import ../report { Report }
 import ../samples { march, two_surveys }
 
 // One field of a JSON object.

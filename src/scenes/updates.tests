@@ -2,8 +2,8 @@
 import time { Date }
 import server/scenarios { power_loss, start }
 import ../main { with_server }
-import ../progress { Report }
 import ../random_plans { days_after }
+import ../report { Report }
 import ../samples { march, site_ready_route, span }
 import ./events { send, send_all }
 import ./requests {
