@@ -4,12 +4,10 @@ import time { Date }
 import ./calendar { on_duty }
 import ./dates { joined, spans_of }
 import ./meaning { day_of, has_same_terms, lists, lists_by_date }
-import ./plan { Name, Plan, Span, Task, covers, same_days }
+import ./pinning
+import ./plan { Name, Plan, Span, Task, covers, needed, same_days }
 import ./problem { Booking, Day, Problem, TaskId }
-import ./promises { needed }
 import ./refusal { Refusal, refuse }
-import ./scenario { Scenario }
-import ./started
 
 spec fn is_closed(plan: Plan, task: Task, day: Int) -> Bool {
   any crew in plan.crews { on_duty(crew, day) < needed(task, crew.name) }
@@ -78,40 +76,12 @@ fn lists_saved_days(task: Task, was: Task) -> Bool {
   has_same_start_and_length(was, task) and task.work is some(spans) and was.work == joined(spans)
 }
 
-// Returns a task that had started in `saved`, and whose days aren't just what closures leave it.
-pub fn altered_task(saved: Plan, scenario: Scenario) -> Name? {
-  claim if result is none { started.keeps_work(saved, scenario.plan) }
-
-  ids = scenario.plan.task_ids()
-  for was in saved.tasks {
-    if was.started is none { continue }
-    if ids.get(was.name) is not some(id) or not is_kept(was, scenario, id) { return was.name }
-  }
-
-  none
-}
-
-fn is_kept(was: Task, scenario: Scenario, id: TaskId) -> Bool {
-  proved require scenario.plan.tasks.get(id)?.name == was.name
-  claim if result {
-    started.is_same_work(was, scenario.plan.tasks[id], scenario.plan)
-  }
-
-  plan = scenario.plan
-  if not has_same_start_and_length(was, plan.tasks[id]) { return false }
-  work = work_after_closures(plan, scenario.schedule.problem, scenario.first, id, was) catch _ {
-    return false
-  }
-
-  plan.tasks[id].work == work
-}
-
-fn has_same_start_and_length(was: Task, task: Task) -> Bool {
+pub fn has_same_start_and_length(was: Task, task: Task) -> Bool {
   was.started is not none and task.started == was.started and task.days == was.days
 }
 
 // The work of the task at this position, which was saved as `was`.
-fn work_after_closures(
+pub fn work_after_closures(
   plan: Plan,
   problem: Problem,
   first: Date,
@@ -130,7 +100,7 @@ fn work_after_closures(
   spans = try was.work
   if spans.all(span => span.through < plan.today) { return spans }
   start = time.days_between(first, try was.started)
-  booking = started.listed_booking(was, spans, start, first, problem.horizon)
+  booking = pinning.listed_booking(was, spans, start, first, problem.horizon)
   task = problem.tasks[id]
   lost = booking.days.filter(day => problem.calendar_gap(task, day) is not none)
   first_lost = lost.first() else return spans

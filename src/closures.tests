@@ -6,6 +6,8 @@ import ./model
 import ./plan { Crew, Extra, Program }
 import ./random_plans { days_after, some_plan }
 import ./samples { drafted, march, span, survey }
+import ./scenario { Scenario }
+import ./started { altered_task }
 
 // It's Wednesday the 3rd, and each of these surveys has a surveyor of its own.
 fn under_way(surveys: [List<Span>]) -> Scenario {

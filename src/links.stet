@@ -5,9 +5,9 @@ import time { Date }
 import ./calendar { on_duty }
 import ./explain { Shortage, Step, is_real_step }
 import ./meaning
-import ./plan { Name, Plan, Span, covers }
+import ./plan { Name, Plan, Span, covers, needed }
 import ./problem { Need, TaskId }
-import ./promises { held, needed }
+import ./promises { held }
 import ./refusal { Refusal, refuse }
 import ./scenario { Scenario }
 

@@ -64,6 +64,8 @@ pub data Task {
   work: List<Span>? = none,  // a started task's working days, which by default follow the calendar
 }
 
+pub spec fn needed(task: Task, crew: Name) -> Int { task.crews.get(crew) else 0 }
+
 pub data Plan {
   today: Date,
   crews: List<Crew> where it.size <= 100,

@@ -2,7 +2,7 @@
 // date's `day_number()`, and a task's id is its position in the plan.
 import ./calendar { on_duty }
 import ./meaning { lists_by_date }
-import ./plan { Crew, Name, Plan, Task, covers }
+import ./plan { Crew, Name, Plan, Task, covers, needed }
 import ./problem { CrewId, Need, TaskId }
 import ./scenario { Scenario }
 import ./schedule { at_work, crews_used }
@@ -95,8 +95,6 @@ pub proof fn started_work_never_moves(before: Scenario, after: Scenario, id: Tas
     keeps_listed_work(after, kept, day)
   }
 }
-
-pub spec fn needed(task: Task, crew: Name) -> Int { task.crews.get(crew) else 0 }
 
 // The number of crews of this name that a task has at work on a day.
 pub spec fn held(scenario: Scenario, id: Int, crew: Name, day: Int) -> Int {

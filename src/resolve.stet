@@ -4,10 +4,10 @@ import time { Date }
 import ./calendar
 import ./closures
 import ./meaning
+import ./pinning
 import ./plan { Name, Plan }
 import ./problem { Day, Need, Problem, Task, TaskId }
 import ./refusal { refuse }
-import ./started
 
 pub const horizon = 10_958            // 30 years
 pub const max_working_days = 250_000  // of all of a plan's tasks together
@@ -28,7 +28,7 @@ pub fn resolve(plan: Plan) -> Problem {
   claim if succeeds { meaning.stands_for(result, plan, first_date(plan)) }
 
   var problem = terms(plan)
-  started.pin(edit problem, plan, first_date(plan))
+  pinning.pin(edit problem, plan, first_date(plan))
   problem
 }
 
@@ -39,7 +39,7 @@ pub fn resolve_changed(take plan: Plan, saved: Plan) -> (Frozen<Plan>, Frozen<Pr
 
   var problem = terms(plan)
   closures.make_up(edit plan, problem, first_date(plan), saved)
-  started.pin(edit problem, plan, first_date(plan))
+  pinning.pin(edit problem, plan, first_date(plan))
   (Frozen.of(plan), Frozen.of(problem))
 }
 

@@ -4,7 +4,6 @@ import time { Date }
 import server/rules
 import server/saved_state
 import server/store
-import ./closures
 import ./footprint { Footprint, Totals }
 import ./memory { PlansBudget, PlansShare }
 import ./plan { Name, Plan }
@@ -126,7 +125,7 @@ pub fn State.check_upload(self, name: Name, replaces: Revision?, scenario: Scena
 
   @check_put(name, replaces, scenario)
   saved = @plans.get(name) else return
-  if closures.altered_task(saved.plan, scenario) is some(task) { refuse_moved(task) }
+  if started.altered_task(saved.plan, scenario) is some(task) { refuse_moved(task) }
 }
 
 pub fn State.footprints(self) -> Totals {
