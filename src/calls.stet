@@ -9,6 +9,7 @@ import ./protocol { CallId }
 import ./refusal { Refusal, refuse }
 import ./scenario { Scenario }
 import ./session { Job, Loaded, Session, Trial }
+import ./started
 import ./state { Revision, database }
 import ./update
 import ./views { Summary, TaskDates }
@@ -88,14 +89,14 @@ fn advance(call: protocol.Advance) -> Receipt {
     last load(_) returned loaded
       and loaded.revision == call.revision
       and kept.plan.today == call.today
-      and update.keeps_unreported(loaded.scenario.plan, kept.plan, call.progress else [])
+      and started.is_allowed_in_update(loaded.scenario.plan, kept.plan, call.progress else [])
   }
 
   Loaded { revision, scenario: saved } = load(call.name)
   if revision != call.revision { refuse(:conflict, "{call.name} is at revision {revision}") }
   later = compute(() => update.advance(saved, call.today, call.progress))
   prove later.scenario.plan.today == call.today
-  prove update.keeps_unreported(saved.plan, later.scenario.plan, call.progress else [])
+  prove started.is_allowed_in_update(saved.plan, later.scenario.plan, call.progress else [])
   receipt = save(call.name, revision, later.scenario)
   if call.progress is none { return receipt }
   summary = Flat(views.comparison(later.scenario, saved, none))

@@ -7,7 +7,7 @@ import ./plan { Crew, Extra, Program }
 import ./random_plans { days_after, some_plan }
 import ./samples { drafted, march, span, survey }
 import ./scenario { Scenario }
-import ./started { altered_task }
+import ./started { task_changed_beyond_closures }
 
 // It's Wednesday the 3rd, and each of these surveys has a surveyor of its own.
 fn under_way(surveys: [List<Span>]) -> Scenario {
@@ -62,7 +62,7 @@ test "started tasks that fit alone but not together don't pause for each other" 
 // What an upload over `saved` would be scheduled as, or none if that alters its started work.
 fn replaced(saved: Scenario, plan: Plan) -> Plan? {
   found = Draft(Frozen.of(plan), 0, saved).schedule_or_give_up().best
-  if altered_task(saved.plan, found) is none { found.plan.value } else { none }
+  if task_changed_beyond_closures(saved.plan, found) is none { found.plan.value } else { none }
 }
 
 test "a replacement can't use a closure to put the lost day anywhere else" {

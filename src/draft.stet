@@ -74,7 +74,8 @@ pub fn Draft.for_trial(saved: Scenario, from: Plan, to_try: [Change], seed: u64)
 
   // No change that can be tried moves started work, or alters what's left of it but by a closure.
   claim if succeeds {
-    result.resolved.plan.today == from.today and started.keeps_work(from, result.resolved.plan)
+    result.resolved.plan.today == from.today
+      and started.all_keep_days_but_for_closures(from, result.resolved.plan)
   }
 
   changed = changes.apply(from, to_try)
@@ -86,7 +87,7 @@ pub fn Draft.for_trial(saved: Scenario, from: Plan, to_try: [Change], seed: u64)
   prove every id, task in given {
     task.started is none
       or task.work is none
-      or started.is_same_work(task, resolved.plan.tasks[id], resolved.plan)
+      or started.keeps_days_but_for_closures(task, resolved.plan.tasks[id], resolved.plan)
   }
 
   Draft.saved_order_first(resolved, saved, seed)

@@ -9,7 +9,7 @@ import ./refusal { Refusal, refuse }
 import ./report { Report }
 import ./resolve { first_date, horizon, max_working_days }
 import ./scenario { Scenario }
-import ./started { has_same_past }
+import ./started { keeps_past_days }
 
 // The saved plan on a later day, with each reported task's real start and days. Nothing has checked
 // yet that they fit with other work.
@@ -29,7 +29,7 @@ pub fn apply(saved: Scenario, today: Date, reports: [Report?]) -> Plan fails Ref
       if reports[id] is none {
         identical(result.tasks[id], was)
       } else {
-        was.started is none or has_same_past(was, result.tasks[id], saved.plan.today)
+        was.started is none or keeps_past_days(was, result.tasks[id], saved.plan.today)
       }
     }
   }
@@ -155,7 +155,7 @@ fn Calendar.as_reported(
 ) -> Task fails Refusal {
   claim if succeeds { result.started == start }
   claim if succeeds and was.started == start and was.work is not none {
-    has_same_past(was, result, saved_today)
+    keeps_past_days(was, result, saved_today)
   }
 
   kept = spans_before(was.work else [], saved_today)

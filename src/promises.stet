@@ -6,7 +6,7 @@ import ./plan { Crew, Name, Plan, Task, covers, needed }
 import ./problem { CrewId, Need, TaskId }
 import ./scenario { Scenario }
 import ./schedule { at_work, crews_used }
-import ./started { keeps_past }
+import ./started { all_keep_past_days }
 
 // **Prerequisites.** No task starts before all that it comes after is done, or before its permit.
 pub proof fn waits_for_prerequisites(scenario: Scenario, id: TaskId) {
@@ -78,7 +78,7 @@ pub proof fn keeps_listed_work(scenario: Scenario, id: TaskId, day: Int) {
 // Whatever else differs between two scenarios, if one's plan keeps the past of the other's, then
 // its schedule has that work on the same days. Saves and trials are proved to keep it.
 pub proof fn started_work_never_moves(before: Scenario, after: Scenario, id: TaskId, day: Int) {
-  require keeps_past(before.plan, after.plan)
+  require all_keep_past_days(before.plan, after.plan)
   require id < before.plan.tasks.size, before.plan.tasks[id].started is not none
 
   spec name = before.plan.tasks[id].name

@@ -5,7 +5,7 @@ import ./samples { drafted, march, span }
 fn moved_by(before: Plan, change: fn(edit Plan)) -> Name? {
   var changed = under_way()
   change(edit changed)
-  altered_task(before, drafted(changed))
+  task_changed_beyond_closures(before, drafted(changed))
 }
 
 test "a new version of a plan can change anything but its started work" {
@@ -26,7 +26,7 @@ test "a new version of a plan can change anything but its started work" {
 test "work that isn't listed counts as moved, since a new calendar could move it" {
   var reopened = under_way()
   reopened.crews[0].weekdays = plan.Weekday.all
-  expect moved_task(under_way(), reopened) == "clinic-survey"
+  expect task_changed_in_the_past(under_way(), reopened) == "clinic-survey"
 }
 
 test "started work has moved if its start or a day before today differs, and not otherwise" {
@@ -41,7 +41,7 @@ test "started work has moved if its start or a day before today differs, and not
   )
   var after = copy before.value
   (after.tasks[0].started, after.tasks[0].work) = (work[0].from, work)
-  expect (moved_task(before, after) is not none) == has_moved
+  expect (task_changed_in_the_past(before, after) is not none) == has_moved
   after.tasks.remove_range(0, 2)
-  expect moved_task(before, after) == "clinic-survey"
+  expect task_changed_in_the_past(before, after) == "clinic-survey"
 }

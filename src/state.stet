@@ -43,13 +43,14 @@ pub const database = saved_state.Database<State>.new()
 pub State is saved_state.Stored {
   // This runs after every change, and nothing is saved if a rule is broken.
   fn rules(before: State, after: State, edit tx: saved_state.Tx) {
-    keeps_started_work = after.plans.all_changes(before.plans, (_, was, now) => match (was, now) {
-      (some(earlier), some(later)) => started.moved_task(earlier.plan, later.plan) is none
+    keeps_past_days = after.plans.all_changes(before.plans, (_, was, now) => match (was, now) {
+      (some(earlier), some(later)) =>
+        started.task_changed_in_the_past(earlier.plan, later.plan) is none
       else => true
     })
 
-    kept_started_work = tx.keeps_rule("work that has started never moves", keeps_started_work)
-    proved require kept_started_work
+    kept_past_days = tx.keeps_rule("work that has started never moves", keeps_past_days)
+    proved require kept_past_days
 
     lists_work = after.plans.all_changes(before.plans, (_, _, now) => {
       now is not some(later) or later.plan.lists_started_work()
@@ -103,14 +104,16 @@ fn State.check_put(self, name: Name, replaces: Revision?, scenario: Scenario) fa
   claim succeeds == match @plans.row(name) {
     some(saved) => replaces == saved.revision
       and saved.plan.today <= scenario.plan.today
-      and started.moved_task(saved.plan, scenario.plan) is none
+      and started.task_changed_in_the_past(saved.plan, scenario.plan) is none
     none => replaces is none and @plans.size() < max_plans
   }
 
   @check_revision(name, replaces)
   @check_date(name, replaces, scenario.plan.today)
   if @plans.get(name) is some(saved) {
-    if started.moved_task(saved.plan, scenario.plan) is some(task) { refuse_moved(task) }
+    if started.task_changed_in_the_past(saved.plan, scenario.plan) is some(task) {
+      refuse_moved(task)
+    }
   } else if @plans.size() >= max_plans {
     refuse(:full, "the server already has {max_plans} plans")
   }
@@ -120,12 +123,12 @@ fn State.check_put(self, name: Name, replaces: Revision?, scenario: Scenario) fa
 // way but by a closure.
 pub fn State.check_upload(self, name: Name, replaces: Revision?, scenario: Scenario) fails Refusal {
   claim if succeeds and @plans.row(name) is some(saved) {
-    replaces == saved.revision and started.keeps_work(saved.plan, scenario.plan)
+    replaces == saved.revision and started.all_keep_days_but_for_closures(saved.plan, scenario.plan)
   }
 
   @check_put(name, replaces, scenario)
   saved = @plans.get(name) else return
-  if started.altered_task(saved.plan, scenario) is some(task) { refuse_moved(task) }
+  if started.task_changed_beyond_closures(saved.plan, scenario) is some(task) { refuse_moved(task) }
 }
 
 pub fn State.footprints(self) -> Totals {

@@ -8,11 +8,10 @@ import ./offload { compute }
 import ./plan { Name, Plan }
 import ./protocol { BeginTrial }
 import ./refusal { Refusal }
-import ./report { is_reported }
 import ./runner { Outcome, Runner, best_so_far }
 import ./scenario { Resolved, Scenario }
 import ./session { Loaded, Session, Trial }
-import ./started { is_same_work, keeps_past }
+import ./started
 import ./update
 
 pub fn run(runner: Runner, loaded: Loaded, call: BeginTrial, admission: Admission) -> Outcome {
@@ -22,7 +21,11 @@ pub fn run(runner: Runner, loaded: Loaded, call: BeginTrial, admission: Admissio
   // Each of its schedules keeps the started work, and remembers which revision it began from.
   claim before Session.keep_trial(_, kept) {
     kept.revision == loaded.revision
-      and keeps_started_work(loaded.scenario.plan, kept.scenario.plan, call)
+      and started.is_allowed_in_trial(
+        loaded.scenario.plan,
+        kept.scenario.plan,
+        call.progress else [],
+      )
   }
 
   // **Drops.** It has every saved task but those that it drops, which aren't in `held` either.
@@ -47,20 +50,13 @@ pub fn run(runner: Runner, loaded: Loaded, call: BeginTrial, admission: Admissio
   Outcome { revision, ended_by, best: Flat(best_so_far(last, baseline)), held }
 }
 
-// Started work has the same past. The rest of it differs only by closures, unless it's reported on.
-spec fn keeps_started_work(saved: Plan, tried: Plan, call: BeginTrial) -> Bool {
-  opaque
-  keeps_past(saved, tried) and every task in saved.tasks {
-    task.started is none
-      or is_reported(task, call.progress else [])
-      or tried.tasks.any(kept => is_same_work(task, kept, tried))
-  }
-}
-
 // Advances as the call asks, and then applies its changes. Also returns the held tasks that remain.
 fn begin_trial(runner: Runner, saved: Scenario, call: BeginTrial) -> (Draft, List<Name>?)
     fails Refusal {
-  claim if succeeds { keeps_started_work(saved.plan, result.0.resolved.plan, call) }
+  claim if succeeds {
+    started.is_allowed_in_trial(saved.plan, result.0.resolved.plan, call.progress else [])
+  }
+
   claim if succeeds {
     lacks_just_dropped(result.0.resolved.plan.tasks, saved.plan.tasks, call.changes)
   }
@@ -77,12 +73,12 @@ spec fn is_update_of(saved: Plan, later: Plan, call: BeginTrial) -> Bool {
   opaque
   later.today >= saved.today
     and every id, task in saved.tasks { later.tasks.get(id)?.name == task.name }
-    and update.keeps_unreported(saved, later, call.progress else [])
+    and started.is_allowed_in_update(saved, later, call.progress else [])
 }
 
 fn with_changes(saved: Scenario, later: Resolved, call: BeginTrial) -> Draft fails Refusal {
   claim if succeeds and is_update_of(saved.plan, later.plan, call) {
-    keeps_started_work(saved.plan, result.resolved.plan, call)
+    started.is_allowed_in_trial(saved.plan, result.resolved.plan, call.progress else [])
       and lacks_just_dropped(result.resolved.plan.tasks, saved.plan.tasks, call.changes)
   }
 

@@ -11,7 +11,7 @@ import ./refusal { Refusal, refuse }
 import ./report { Report, is_reported }
 import ./resolve { resolve }
 import ./scenario { Resolved, Scenario }
-import ./started { has_same_past }
+import ./started { is_allowed_in_update, keeps_all_days, keeps_past_days }
 
 // `held` has the unreported tasks that were to start before the new date and haven't. It's none if
 // no progress was given.
@@ -28,13 +28,13 @@ pub fn advance(saved: Scenario, today: Date, reported: List<Report>?) -> Advance
 
   // **Started work.** Its past stays, and so does the rest unless there's a report on it.
   claim if succeeds {
-    keeps_unreported(saved.plan, result.scenario.plan, reported else [])
+    is_allowed_in_update(saved.plan, result.scenario.plan, reported else [])
   }
 
   given = reported else {
     later = saved.advanced(today)
     prove every id, task in saved.plan.tasks {
-      task.started is none or has_same_days(task, later.plan.tasks[id])
+      task.started is none or keeps_all_days(task, later.plan.tasks[id])
     } by {
       prove if task.started is not none and task.work is some(spans) {
         saved.is_work_of(id, spans) and task.started?.day_number() == saved.start(id)
@@ -66,7 +66,7 @@ pub fn with_reports(saved: Scenario, today: Date, given: [Report]) -> (Resolved,
     every id, task in saved.plan.tasks { result.0.plan.tasks.get(id)?.name == task.name }
   }
 
-  claim if succeeds { keeps_unreported(saved.plan, result.0.plan, given) }
+  claim if succeeds { is_allowed_in_update(saved.plan, result.0.plan, given) }
 
   if today < saved.plan.today {
     refuse(:bad_call, "the plan is already at {saved.plan.today}")
@@ -84,23 +84,6 @@ pub fn with_reports(saved: Scenario, today: Date, given: [Report]) -> (Resolved,
 
   problem = Frozen.of(resolve(plan))
   (Resolved(Frozen.of(plan), problem), held)
-}
-
-// Each started task has the same past, and all the same days unless there's a report on it.
-pub spec fn keeps_unreported(before: Plan, after: Plan, reports: [Report]) -> Bool {
-  after.tasks.size == before.tasks.size and every id, task in before.tasks {
-    if task.started is not none {
-      has_same_past(task, after.tasks[id], before.today)
-        and (is_reported(task, reports) or has_same_days(task, after.tasks[id]))
-    }
-  }
-}
-
-spec fn has_same_days(task: Task, kept: Task) -> Bool {
-  identical(kept, Task { ..task, work: kept.work })
-    and task.work is some(spans)
-    and kept.work is some(kept_spans)
-    and same_days(spans, kept_spans)
 }
 
 // Starts the unreported tasks that could go ahead as scheduled, and passes the milestones that were
