@@ -136,6 +136,8 @@ fn with_start_dates(plan: Frozen<Plan>, starts: [Date]) -> Scenario fails Refusa
 
 // The same schedule on a later day. Whatever was to start before then has started.
 pub fn Scenario.advanced(self, today: Date) -> Scenario fails Refusal {
+  require today >= @plan.today
+
   // **Advancing.** Just the work that it passes is marked as started, on the days that it had.
   claim if succeeds {
     identical(result.plan.value, Plan { ..@plan.value, today, tasks: result.plan.tasks })
@@ -143,7 +145,6 @@ pub fn Scenario.advanced(self, today: Date) -> Scenario fails Refusal {
       and every id, task in result.plan.tasks { is_advanced(task, self, id, today) }
   }
 
-  if today < @plan.today { refuse(:bad_call, "the plan is already at {@plan.today}") }
   var tasks = List<Task>()
   for id in 0..@plan.tasks.size { tasks.push(@task_as_of(today, id)) }
   with_start_dates(Frozen.of(Plan { ..@plan.value, today, tasks }), @start_dates())

@@ -22,8 +22,7 @@ test "time passing changes no date, and leaves every task explained" {
   for task in later.plan.tasks { expect links.explanation(later, task.name).task == task.name }
 }
 
-test "time doesn't go back, or past the horizon" {
+test "time doesn't go past the horizon" {
   first = drafted(two_surveys())
-  expect first.advanced(march(9)).advanced(march(8)) fails Refusal { code: :bad_call, .. }
   expect first.advanced(Date { year: 2100, month: 1, day: 1 }) fails Refusal { code: :bad_plan, .. }
 }

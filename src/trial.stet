@@ -3,16 +3,18 @@ import format { Flat }
 import server/saved_state
 import ./changes { drops, lacks_just_dropped }
 import ./draft { Draft }
+import ./meaning
 import ./memory { Admission }
 import ./offload { compute }
 import ./plan { Name, Plan }
+import ./planner { Planner }
 import ./protocol { BeginTrial }
 import ./refusal { Refusal }
 import ./runner { Outcome, Runner, best_so_far }
 import ./scenario { Resolved, Scenario }
 import ./session { Loaded, Session, Trial }
-import ./started
-import ./update
+import ./started { is_allowed_in_trial }
+import ./update { Update, is_update_of }
 
 pub fn run(runner: Runner, loaded: Loaded, call: BeginTrial, admission: Admission) -> Outcome {
   // **Trials.** A trial never touches the saved plans.
@@ -21,11 +23,7 @@ pub fn run(runner: Runner, loaded: Loaded, call: BeginTrial, admission: Admissio
   // Each of its schedules keeps the started work, and remembers which revision it began from.
   claim before Session.keep_trial(_, kept) {
     kept.revision == loaded.revision
-      and started.is_allowed_in_trial(
-        loaded.scenario.plan,
-        kept.scenario.plan,
-        call.progress else [],
-      )
+      and is_allowed_in_trial(loaded.scenario.plan, kept.scenario.plan, call.progress else [])
   }
 
   // **Drops.** It has every saved task but those that it drops, which aren't in `held` either.
@@ -38,8 +36,7 @@ pub fn run(runner: Runner, loaded: Loaded, call: BeginTrial, admission: Admissio
   }
 
   Loaded { revision, scenario: baseline } = loaded
-  (draft, held) = begin_trial(runner, baseline, call)
-  first = runner.first_schedule(draft)
+  (first, held) = begin(runner, baseline, call)
   admission.check_again()
   (last, ended_by) = runner.improve(first, planner => {
     step = planner.step
@@ -50,39 +47,38 @@ pub fn run(runner: Runner, loaded: Loaded, call: BeginTrial, admission: Admissio
   Outcome { revision, ended_by, best: Flat(best_so_far(last, baseline)), held }
 }
 
-// Advances as the call asks, and then applies its changes. Also returns the held tasks that remain.
-fn begin_trial(runner: Runner, saved: Scenario, call: BeginTrial) -> (Draft, List<Name>?)
+// Updates the plan as the call asks, and then applies its changes. Also returns the held tasks that
+// remain.
+fn begin(runner: Runner, saved: Scenario, call: BeginTrial) -> (Planner, List<Name>?)
     fails Refusal {
-  claim if succeeds {
-    started.is_allowed_in_trial(saved.plan, result.0.resolved.plan, call.progress else [])
-  }
-
-  claim if succeeds {
-    lacks_just_dropped(result.0.resolved.plan.tasks, saved.plan.tasks, call.changes)
-  }
-
+  claim if succeeds { is_trial_of(saved.plan, result.0.best.plan, call) }
   claim if succeeds and result.1 is some(names) { names.all(name => not drops(call.changes, name)) }
 
-  (later, held) = updated_plan(runner, saved, call)
-  draft = compute(() => with_changes(saved, later, call))
-  (draft, held.map(names => still_in(draft.resolved.plan, names)))
-}
-
-// It has the same tasks, and its started work differs only by the call's reports.
-spec fn is_update_of(saved: Plan, later: Plan, call: BeginTrial) -> Bool {
-  opaque
-  later.today >= saved.today
-    and every id, task in saved.tasks { later.tasks.get(id)?.name == task.name }
-    and started.is_allowed_in_update(saved, later, call.progress else [])
-}
-
-fn with_changes(saved: Scenario, later: Resolved, call: BeginTrial) -> Draft fails Refusal {
-  claim if succeeds and is_update_of(saved.plan, later.plan, call) {
-    started.is_allowed_in_trial(saved.plan, result.resolved.plan, call.progress else [])
-      and lacks_just_dropped(result.resolved.plan.tasks, saved.plan.tasks, call.changes)
+  update = compute(() => Update(saved, call.today, call.progress, call.effort.seed))
+  if update is :reported(draft, held) {
+    // It's scheduled by itself even if there are changes, since they can't rescue an update that
+    // has no room.
+    alone = runner.first_schedule(draft)
+    if call.changes.is_empty() { return (alone, held) }
   }
 
-  Draft.for_trial(saved, later.plan, call.changes, call.effort.seed)
+  changed = compute(() => with_changes(saved, update.plan(), call))
+  first = runner.first_schedule(changed)
+  (first, update.held().map(names => still_in(first.best.plan, names)))
+}
+
+spec fn is_trial_of(saved: Plan, tried: Plan, call: BeginTrial) -> Bool {
+  is_allowed_in_trial(saved, tried, call.progress else [])
+    and lacks_just_dropped(tried.tasks, saved.tasks, call.changes)
+}
+
+fn with_changes(saved: Scenario, updated: Plan, call: BeginTrial) -> Draft fails Refusal {
+  proved require meaning.has_unique_task_names(updated.tasks)
+  claim if succeeds and is_update_of(saved.plan, updated, call.progress else []) {
+    is_trial_of(saved.plan, result.resolved.plan, call)
+  }
+
+  Draft.for_trial(saved, updated, call.changes, call.effort.seed)
 }
 
 fn still_in(plan: Plan, names: [Name]) -> List<Name> {
@@ -90,26 +86,4 @@ fn still_in(plan: Plan, names: [Name]) -> List<Name> {
 
   kept = plan.task_ids()
   names.filter(name => kept.has(name))
-}
-
-// The plan that a trial's changes apply to, and the tasks that its progress holds.
-fn updated_plan(runner: Runner, saved: Scenario, call: BeginTrial) -> (Resolved, List<Name>?)
-    fails Refusal {
-  claim if succeeds { is_update_of(saved.plan, result.0.plan, call) }
-
-  reports = call.progress else {
-    today = call.today else return (saved.resolved(), none)
-    return (compute(() => update.advance(saved, today, none)).scenario.resolved(), none)
-  }
-
-  (updated, held) =
-    compute(() => update.with_reports(saved, call.today else saved.plan.today, reports))
-
-  // Changes can't rescue an update that has no room by itself.
-  if not call.changes.is_empty() {
-    alone = compute(() => Draft.saved_order_first(updated, saved, runner.effort.seed))
-    _ = runner.first_schedule(alone)
-  }
-
-  (updated, held)
 }

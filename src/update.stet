@@ -1,4 +1,6 @@
-// Moves a saved plan on to a new date. `advance` and a trial both do that here, so they agree.
+// Moves a saved plan on to a new date. `advance` and a trial agree because both begin with
+// `Update.new`, which takes every step. They differ only in the seed that they give it, and in how
+// long they go on looking if its draft has no order of work yet.
 import time { Date }
 import ./draft { Draft, default_seed }
 import ./orders { order_of_work }
@@ -13,63 +15,100 @@ import ./resolve { resolve }
 import ./scenario { Resolved, Scenario }
 import ./started { is_allowed_in_update, keeps_all_days, keeps_past_days }
 
-// `held` has the unreported tasks that were to start before the new date and haven't. It's none if
-// no progress was given.
-pub data Advanced { scenario: Scenario, held: List<Name>? = none }
+pub type Update =
+  // No progress was given, so the saved schedule stands.
+  | as_scheduled(Scenario)
+  // The waiting tasks need new dates. `held` has the unreported ones that were to start before the
+  // new date and haven't.
+  | reported(draft: Draft, held: List<Name>)
 
-pub fn advance(saved: Scenario, today: Date, reported: List<Report>?) -> Advanced fails Refusal {
-  claim if succeeds {
-    result.scenario.plan.today == today and today >= saved.plan.today
-  }
-
-  claim if succeeds {
-    every id, task in saved.plan.tasks { result.scenario.plan.tasks.get(id)?.name == task.name }
-  }
+// Without a `today`, the date stays.
+pub fn Update.new(saved: Scenario, today: Date?, reports: List<Report>?, seed: u64) -> Update
+    fails Refusal {
+  claim if succeeds { result.plan().today == (today else saved.plan.today) }
 
   // **Started work.** Its past stays, and so does the rest unless there's a report on it.
-  claim if succeeds {
-    is_allowed_in_update(saved.plan, result.scenario.plan, reported else [])
+  claim if succeeds { is_update_of(saved.plan, result.plan(), reports else []) }
+
+  date = today else saved.plan.today
+  if date < saved.plan.today {
+    refuse(:bad_call, "the plan is already at {saved.plan.today}")
   }
 
-  given = reported else {
-    later = saved.advanced(today)
-    prove every id, task in saved.plan.tasks {
-      task.started is none or keeps_all_days(task, later.plan.tasks[id])
+  given = reports
+    else return :as_scheduled(if today is none { saved } else { without_reports(saved, date) })
+  (updated, held) = with_reports(saved, date, given)
+  :reported(Draft.saved_order_first(updated, saved, seed), held)
+}
+
+pub fn Update.plan(self) -> Frozen<Plan> {
+  match self {
+    :as_scheduled(scenario) => scenario.plan
+    :reported(draft, _) => draft.resolved.plan
+  }
+}
+
+pub fn Update.held(self) -> List<Name>? {
+  if self is :reported(_, held) { held } else { none }
+}
+
+// It has the same tasks, and its started work differs only by the reports.
+pub spec fn is_update_of(saved: Plan, later: Plan, reports: [Report]) -> Bool {
+  opaque
+  later.today >= saved.today
+    and every id, task in saved.tasks { later.tasks.get(id)?.name == task.name }
+    and is_allowed_in_update(saved, later, reports)
+}
+
+pub data Advanced { scenario: Scenario, held: List<Name>? }
+
+// An update with the default seed, and no rounds of looking.
+pub fn advance(saved: Scenario, today: Date, reports: List<Report>?) -> Advanced fails Refusal {
+  claim if succeeds {
+    result.scenario.plan.today == today
+      and is_update_of(saved.plan, result.scenario.plan, reports else [])
+  }
+
+  update = Update(saved, today, reports, default_seed)
+  scenario = match update {
+    :as_scheduled(later) => later
+    :reported(draft, _) => draft.schedule_or_give_up().best
+  }
+
+  Advanced { scenario, held: update.held() }
+}
+
+fn without_reports(saved: Scenario, today: Date) -> Scenario fails Refusal {
+  require today >= saved.plan.today
+  claim if succeeds {
+    result.plan.today == today and is_update_of(saved.plan, result.plan, [])
+  }
+
+  later = saved.advanced(today)
+  prove every id, task in saved.plan.tasks {
+    task.started is none or keeps_all_days(task, later.plan.tasks[id])
+  } by {
+    prove if task.started is not none and task.work is some(spans) {
+      saved.is_work_of(id, spans) and task.started?.day_number() == saved.start(id)
     } by {
-      prove if task.started is not none and task.work is some(spans) {
-        saved.is_work_of(id, spans) and task.started?.day_number() == saved.start(id)
+      prove every day: Int {
+        if task.work is some(spans) { covers(spans, day) == saved.works_on(id, day) }
       } by {
-        prove every day: Int {
-          if task.work is some(spans) { covers(spans, day) == saved.works_on(id, day) }
-        } by {
-          promises.keeps_listed_work(saved, id, day)
-        }
+        promises.keeps_listed_work(saved, id, day)
       }
     }
-
-    return Advanced { scenario: later }
   }
 
-  (updated, held) = with_reports(saved, today, given)
-  Advanced {
-    scenario: Draft.saved_order_first(updated, saved, default_seed).schedule_or_give_up().best,
-    held,
-  }
+  later
 }
 
 // The plan on the new date, before its waiting tasks are scheduled. Also returns those that are
 // held.
-pub fn with_reports(saved: Scenario, today: Date, given: [Report]) -> (Resolved, List<Name>)
+fn with_reports(saved: Scenario, today: Date, given: [Report]) -> (Resolved, List<Name>)
     fails Refusal {
-  claim if succeeds { result.0.plan.today == today and today >= saved.plan.today }
+  require today >= saved.plan.today
   claim if succeeds {
-    every id, task in saved.plan.tasks { result.0.plan.tasks.get(id)?.name == task.name }
-  }
-
-  claim if succeeds { is_allowed_in_update(saved.plan, result.0.plan, given) }
-
-  if today < saved.plan.today {
-    refuse(:bad_call, "the plan is already at {saved.plan.today}")
+    result.0.plan.today == today and is_update_of(saved.plan, result.0.plan, given)
   }
 
   reports = report.by_task(saved.plan, given)

@@ -133,6 +133,12 @@ test "generated overruns often need another order, and often fit the saved one o
   for fit in Fit.all { expect fits.count(each => each == fit) >= 5 }
 }
 
+test "time doesn't go back, with or without progress" {
+  saved = drafted(two_surveys()).advanced(march(9))
+  reports = each<List<Report>?>(none, some([]))
+  expect advance(saved, march(8), reports) fails Refusal { code: :bad_call, .. }
+}
+
 test "with nothing to report, work goes as scheduled" (seed: u64) {
   var rng = random.new(seed)
   saved = Draft(Frozen.of(some_plan(edit rng))).schedule_or_give_up().search_further(5).best
