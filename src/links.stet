@@ -7,7 +7,7 @@ import ./explain { Shortage, Step, is_real_step }
 import ./meaning
 import ./plan { Name, Plan, Span, covers, needed }
 import ./problem { Need, TaskId }
-import ./promises { held }
+import ./promises { in_use_by }
 import ./refusal { Refusal, refuse }
 import ./scenario { Scenario }
 
@@ -86,7 +86,7 @@ spec fn is_real_shortage(scenario: Scenario, id: Int, short: CrewShortage) -> Bo
     and short.holders.has(short.next)
     and short.holders.all(holder => scenario.plan.tasks.any(each => each.name == holder))
     and every other, each in scenario.plan.tasks {
-      short.holders.has(each.name) == (held(scenario, other, short.crew, day) > 0)
+      short.holders.has(each.name) == (in_use_by(scenario, other, short.crew, day) > 0)
     }
 }
 

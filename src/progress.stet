@@ -40,7 +40,7 @@ pub fn apply(saved: Scenario, today: Date, reports: [Report?]) -> Plan fails Ref
     if report is some(given) { plan.tasks[id].started = real_start(given, saved, id, today) }
   }
 
-  calendar = Calendar { problem: resolve.terms(plan), first: first_date(plan) }
+  availability = Availability { problem: resolve.terms(plan), first: first_date(plan) }
   var total = 0
   for id, task in plan.tasks {
     if reports[id] is none or task.started is none { total += task.days }
@@ -49,7 +49,7 @@ pub fn apply(saved: Scenario, today: Date, reports: [Report?]) -> Plan fails Ref
   for id, report in reports {
     given = report else continue
     start = plan.tasks[id].started else continue
-    task = calendar.as_reported(id, saved.plan.tasks[id], given, start, saved.plan.today)
+    task = availability.as_reported(id, saved.plan.tasks[id], given, start, saved.plan.today)
     total += task.days
     if total > max_working_days {
       refuse(:bad_plan, "{task.name} would take the plan over {max_working_days} working days")
@@ -121,16 +121,16 @@ fn check_dates(report: Report, start: Date, today: Date) fails Refusal {
   }
 }
 
-// The calendars of the plan on its new date. `first` is the date of day 0.
-type Calendar { problem: Problem, first: Date }
+// The days that have each task's crews, in the plan on its new date. `first` is the date of day 0.
+type Availability { problem: Problem, first: Date }
 
-fn Calendar.day(self, date: Date) -> Day { time.days_between(@first, date) }
+fn Availability.day(self, date: Date) -> Day { time.days_between(@first, date) }
 
-fn Calendar.is_open(self, id: TaskId, day: Day) -> Bool {
+fn Availability.is_open(self, id: TaskId, day: Day) -> Bool {
   @problem.calendar_gap(@problem.tasks[id], day) is none
 }
 
-fn Calendar.count_open(self, id: TaskId, from: Day, until: Day) -> Size {
+fn Availability.count_open(self, id: TaskId, from: Day, until: Day) -> Size {
   var count = 0
   for day in from..until {
     if @is_open(id, day) { count += 1 }
@@ -139,13 +139,13 @@ fn Calendar.count_open(self, id: TaskId, from: Day, until: Day) -> Size {
   count
 }
 
-fn Calendar.check_open(self, id: TaskId, name: Name, date: Date) fails Refusal {
+fn Availability.check_open(self, id: TaskId, name: Name, date: Date) fails Refusal {
   if not @is_open(id, @day(date)) { refuse(:bad_plan, "{date} isn't a working day of {name}") }
 }
 
 // A task keeps its days before the saved date. From there, or from its start if it had been
 // waiting, it follows the calendar.
-fn Calendar.as_reported(
+fn Availability.as_reported(
   self,
   id: TaskId,
   was: Task,

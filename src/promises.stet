@@ -97,13 +97,13 @@ pub proof fn started_work_never_moves(before: Scenario, after: Scenario, id: Tas
 }
 
 // The number of crews of this name that a task has at work on a day.
-pub spec fn held(scenario: Scenario, id: Int, crew: Name, day: Int) -> Int {
+pub spec fn in_use_by(scenario: Scenario, id: Int, crew: Name, day: Int) -> Int {
   task = scenario.plan.tasks.get(id) else return 0
   if scenario.works_on(id, day) { needed(task, crew) } else { 0 }
 }
 
 pub spec fn in_use(scenario: Scenario, crew: Name, day: Int) -> Int {
-  range_list(0, scenario.plan.tasks.size).sum(id => held(scenario, id, crew, day))
+  range_list(0, scenario.plan.tasks.size).sum(id => in_use_by(scenario, id, crew, day))
 }
 
 // A need that the scheduler knows by number is one that the plan has by name.
@@ -121,7 +121,7 @@ pub proof fn in_use_by_number(scenario: Scenario, crew: CrewId, day: Int) {
   spec bookings = scenario.schedule.bookings
   spec offset = day - scenario.first.day_number()
   claim every id in 0..tasks.size {
-    held(scenario, id, name, day) == crews_used(tasks, bookings, id, crew, offset)
+    in_use_by(scenario, id, name, day) == crews_used(tasks, bookings, id, crew, offset)
   } by {
     needed_by_number(scenario, id, crew)
   }

@@ -30,11 +30,11 @@ test "an empty plan has an empty schedule" {
 
 test "a permit can hold a milestone until the horizon, but not past it" {
   last = days_after(march(1), horizon)
-  var held = two_surveys()
-  held.tasks[1].permit = last
-  expect summary(drafted(held)).milestones == [Goal { name: "clinic-ready", date: last }]
-  held.tasks[1].permit = each(days_after(last, 1), Date { year: 9999, month: 12, day: 31 })
-  expect drafted(held) fails Refusal { code: :no_room, .. }
+  var delayed = two_surveys()
+  delayed.tasks[1].permit = last
+  expect summary(drafted(delayed)).milestones == [Goal { name: "clinic-ready", date: last }]
+  delayed.tasks[1].permit = each(days_after(last, 1), Date { year: 9999, month: 12, day: 31 })
+  expect drafted(delayed) fails Refusal { code: :no_room, .. }
 }
 
 test "a task that needs more crews than there ever are is refused" {
