@@ -6,7 +6,7 @@ import ./calendar { on_duty }
 import ./meaning { has_unique_task_names }
 import ./plan { Extra, Name, Plan, Priority, Task, WorkingDays, max_after, max_periods }
 import ./refusal { Refusal, refuse }
-import ./resolve { max_prerequisites }
+import ./resolve { check_prerequisite_count }
 
 pub data MoreCrews { crew: Name, extra: Flat<Extra> }
 pub data NewPermit { task: Name, date: Date }
@@ -94,9 +94,7 @@ fn without(take tasks: List<Task>, name: Name) -> List<Task> fails Refusal {
 
     if task.after.has(name) { task.after = after_drop(task, dropped) }
     prerequisites += task.after.size
-    if prerequisites > max_prerequisites {
-      refuse(:bad_plan, "a plan can't have more than {max_prerequisites} prerequisites in all")
-    }
+    check_prerequisite_count(prerequisites)
   }
 
   tasks

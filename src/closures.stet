@@ -4,7 +4,7 @@ import time { Date }
 import ./calendar { on_duty }
 import ./dates { joined, spans_of }
 import ./meaning { day_of, has_same_terms, lists, lists_by_date }
-import ./pinning
+import ./pinning { refuse_too_few_days }
 import ./plan { Name, Plan, Span, Task, covers, needed, same_days }
 import ./problem { Booking, Day, Problem, TaskId }
 import ./refusal { Refusal, refuse }
@@ -110,8 +110,7 @@ pub fn work_after_closures(
   if first_lost == start or first_lost < problem.today { return spans }
   if not lost.all(day => lacks_crews(plan, problem, was, day)) { return spans }
 
-  added = problem.open_days(task, booking.end, lost.size)
-    else refuse(:no_room, "the calendar has too few days to finish {was.name}")
+  added = problem.open_days(task, booking.end, lost.size) else refuse_too_few_days(was.name)
   days = booking.days.filter(day => problem.calendar_gap(task, day) is none) + added
   now = spans_of(first, days)
   prove every day in lost { day >= first_lost }

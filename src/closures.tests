@@ -13,7 +13,7 @@ import ./started { task_changed_beyond_closures }
 fn under_way(surveys: [List<Span>]) -> Scenario {
   tasks = List.filled_by(surveys.size, id => {
     work = surveys[id]
-    days = work.sum(each => time.days_between(each.from, each.through) + 1)
+    days = dates.count_days(work)
     Task { ..survey("t{id}", "p", days), started: work[0].from, work }
   })
 

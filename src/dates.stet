@@ -1,4 +1,4 @@
-// Turns a problem's days back into dates. `first` is the date of day 0.
+// Turns a problem's days into dates, and works with spans of them. `first` is the date of day 0.
 import time { Date }
 import ./meaning { day_of, lists }
 import ./plan { Span, covers, same_days }
@@ -32,6 +32,10 @@ pub fn spans_of(first: Date, days: [Day]) -> List<Span> {
   }
 
   spans
+}
+
+pub fn count_days(spans: [Span]) -> Int {
+  spans.sum(span => time.days_between(span.from, span.through) + 1)
 }
 
 // The part of some spans that comes before a date.

@@ -3,6 +3,7 @@ import format { Flat }
 import json { Json }
 import time { Date }
 import ./calendar { on_duty }
+import ./dates { count_days }
 import ./explain { Shortage, Step, is_real_step }
 import ./meaning
 import ./plan { Name, Plan, Span, covers, needed }
@@ -221,7 +222,7 @@ fn link(task: Name, take reason: Reason) -> Link {
   text = match reason {
     :prerequisite(wait) => "{task} waited for {wait.prerequisite} until {wait.date}."
     :calendar_gap(gap) => {
-      days = gap.days.sum(span => time.days_between(span.from, span.through) + 1)
+      days = count_days(gap.days)
       "{task} lost {days.with_noun("day", "days")} to the calendar for {gap.crew}."
     }
     :crew_shortage(short) => "{task} needed {short.needed} of the {short.on_duty} {short.crew} on "

@@ -1,7 +1,7 @@
 // Books the work that a plan says has started on its own days, and checks that they're possible.
 import time { Date }
 import ./meaning { has_same_progress, has_same_terms, lists, stands_for }
-import ./plan { Plan, Task }
+import ./plan { Name, Plan, Task }
 import ./problem { Booking, Day, Problem }
 import ./refusal { Refusal, refuse }
 import ./schedule
@@ -26,8 +26,7 @@ pub fn pin(edit problem: Problem, plan: Plan, first: Date) fails Refusal {
       booking = if task.work is some(spans) {
         listed_booking(task, spans, start, first, problem.horizon)
       } else {
-        problem.booking_from(problem.tasks[id], start)
-          else refuse(:no_room, "the calendar has too few days to finish {task.name}")
+        problem.booking_from(problem.tasks[id], start) else refuse_too_few_days(task.name)
       }
 
       if booking.start != start {
@@ -42,6 +41,10 @@ pub fn pin(edit problem: Problem, plan: Plan, first: Date) fails Refusal {
 
   check_order(problem, plan)
   check_crews(problem, plan, first)
+}
+
+pub fn refuse_too_few_days(task: Name) -> never fails Refusal {
+  refuse(:no_room, "the calendar has too few days to finish {task}")
 }
 
 pub fn listed_booking(

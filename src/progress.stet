@@ -1,8 +1,9 @@
 // Checks reports against the saved plan, and works out the days that they give their tasks.
 import json { Json }
 import time { Date }
-import ./dates { spans_before, spans_of }
+import ./dates { count_days, spans_before, spans_of }
 import ./meaning
+import ./pinning { refuse_too_few_days }
 import ./plan { Name, Plan, Task, WorkingDays, covers }
 import ./problem { Day, Problem, TaskId }
 import ./refusal { Refusal, refuse }
@@ -167,7 +168,7 @@ fn Availability.as_reported(
   }
 
   @check_open(id, was.name, start)
-  worked = kept.sum(span => time.days_between(span.from, span.through) + 1)
+  worked = count_days(kept)
   total = match (report.finished, report.left) {
     (some(last), _) => worked + @count_open(id, @day(from), @day(last) + 1)
     (none, some(left)) => left.checked_add(worked + @count_open(id, @day(from), @problem.today))
@@ -177,7 +178,7 @@ fn Availability.as_reported(
 
   days = WorkingDays.of(total) else refuse_length(was.name)
   rest = @problem.open_days(@problem.tasks[id], @day(from), days - worked)
-    else refuse(:no_room, "the calendar has too few days to finish {was.name}")
+    else refuse_too_few_days(was.name)
   later = spans_of(@first, rest)
   prove every day: Int {
     if covers(later, day) { day >= from.day_number() }

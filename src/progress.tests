@@ -1,5 +1,6 @@
 import json
 import ./dates { joined }
+import ./model
 import ./plan { Extra, Span }
 import ./refusal { Code }
 import ./report { by_task }
@@ -17,7 +18,7 @@ fn work(saved: Scenario, day: Int, report: Report) -> List<Span> {
   task = applied(saved, day, [report]).tasks.first_where(each => each.name == report.task)
     else panic("it's in the plan")
   spans = joined(task.work else [])
-  expect task.days == spans.sum(each => time.days_between(each.from, each.through) + 1)
+  expect task.days == model.days_of(spans).size
   expect task.started == spans.first()?.from
   spans
 }

@@ -7,7 +7,7 @@ import ./meaning
 import ./pinning
 import ./plan { Name, Plan }
 import ./problem { Day, Need, Problem, Task, TaskId }
-import ./refusal { refuse }
+import ./refusal { Refusal, refuse }
 
 pub const horizon = 10_958            // 30 years
 pub const max_working_days = 250_000  // of all of a plan's tasks together
@@ -61,10 +61,7 @@ pub fn terms(plan: Plan) -> Problem {
     refuse(:bad_plan, "a plan can't have more than {max_working_days} working days in all")
   }
 
-  if plan.tasks.sum(task => task.after.size) > max_prerequisites {
-    refuse(:bad_plan, "a plan can't have more than {max_prerequisites} prerequisites in all")
-  }
-
+  check_prerequisite_count(plan.tasks.sum(task => task.after.size))
   tasks = numbered_tasks(plan, first)
   Problem {
     today,
@@ -73,6 +70,12 @@ pub fn terms(plan: Plan) -> Problem {
     priorities: plan.programs.map(program => Int(program.priority)),
     order: dependency_order(plan, tasks),
     tasks,
+  }
+}
+
+pub fn check_prerequisite_count(total: Int) fails Refusal {
+  if total > max_prerequisites {
+    refuse(:bad_plan, "a plan can't have more than {max_prerequisites} prerequisites in all")
   }
 }
 
