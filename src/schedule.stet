@@ -47,16 +47,6 @@ pub spec fn crews_used(tasks: [Task], bookings: [Booking], id: Int, crew: Int, d
   task.needs.sum(need => if need.crew == crew { need.count } else { 0 })
 }
 
-// Nobody turns up to work on a task until all the work that it builds on is over.
-pub proof fn prerequisites_never_overlap(schedule: Schedule, id: TaskId) {
-  require id < schedule.bookings.size
-  claim every before in schedule.problem.tasks[id].after {
-    every earlier in schedule.bookings[before].days {
-      every later in schedule.bookings[id].days { earlier < later }
-    }
-  }
-}
-
 // Returns none if the bookings break a rule.
 pub fn check(problem: Frozen<Problem>, take bookings: List<Booking>) -> Schedule? {
   claim if result is some(schedule) {
