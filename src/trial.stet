@@ -3,7 +3,6 @@ import format { Flat }
 import server/saved_state
 import ./changes { drops, lacks_just_dropped }
 import ./draft { Draft }
-import ./meaning
 import ./memory { Admission }
 import ./offload { compute }
 import ./plan { Name, Plan }
@@ -55,30 +54,55 @@ fn begin(runner: Runner, saved: Scenario, call: BeginTrial) -> (Planner, List<Na
   claim if succeeds and result.1 is some(names) { names.all(name => not drops(call.changes, name)) }
 
   update = compute(() => Update(saved, call.today, call.progress, call.effort.seed))
+  updated = update.resolved()
+  prove is_update_of(saved.plan, updated.plan, call.progress else [])
   if update is :reported(draft, held) {
+    prove is_update_of(saved.plan, draft.resolved.plan, call.progress else [])
+
     // It's scheduled by itself even if there are changes, since they can't rescue an update that
     // has no room.
     alone = runner.first_schedule(draft)
-    if call.changes.is_empty() { return (alone, held) }
+    prove identical(alone.best.plan, draft.resolved.plan)
+    if call.changes.is_empty() {
+      proof update_is_a_trial(saved.plan, alone.best.plan, call)
+      return (alone, held)
+    }
   }
 
-  changed = compute(() => with_changes(saved, update.plan(), call))
+  changed = with_changes(saved, updated, call)
+  prove is_trial_of(saved.plan, changed.resolved.plan, call)
   first = runner.first_schedule(changed)
   (first, update.held().map(names => still_in(first.best.plan, names)))
 }
 
 spec fn is_trial_of(saved: Plan, tried: Plan, call: BeginTrial) -> Bool {
+  opaque
   is_allowed_in_trial(saved, tried, call.progress else [])
     and lacks_just_dropped(tried.tasks, saved.tasks, call.changes)
 }
 
-fn with_changes(saved: Scenario, updated: Plan, call: BeginTrial) -> Draft fails Refusal {
-  proved require meaning.has_unique_task_names(updated.tasks)
-  claim if succeeds and is_update_of(saved.plan, updated, call.progress else []) {
+// An update keeps stricter rules than a trial has to.
+proof fn update_is_a_trial(saved: Plan, updated: Plan, call: BeginTrial) {
+  require is_update_of(saved, updated, call.progress else []), call.changes.is_empty()
+  claim is_trial_of(saved, updated, call)
+
+  prove every id, task in saved.tasks {
+    if started.keeps_all_days(task, updated.tasks[id]) {
+      started.keeps_days_but_for_closures(task, updated.tasks[id], updated)
+    }
+  }
+}
+
+fn with_changes(saved: Scenario, updated: Resolved, call: BeginTrial) -> Draft fails Refusal {
+  claim if succeeds and is_update_of(saved.plan, updated.plan, call.progress else []) {
     is_trial_of(saved.plan, result.resolved.plan, call)
   }
 
-  Draft.for_trial(saved, updated, call.changes, call.effort.seed)
+  draft = compute(() => Draft.for_trial(saved, updated.plan, call.changes, call.effort.seed))
+  prove draft.resolved.plan.today == updated.plan.today
+  prove lacks_just_dropped(draft.resolved.plan.tasks, updated.plan.tasks, call.changes)
+  prove started.all_keep_days_but_for_closures(updated.plan, draft.resolved.plan)
+  draft
 }
 
 fn still_in(plan: Plan, names: [Name]) -> List<Name> {

@@ -25,10 +25,14 @@ pub type Update =
 // Without a `today`, the date stays.
 pub fn Update.new(saved: Scenario, today: Date?, reports: List<Report>?, seed: u64) -> Update
     fails Refusal {
-  claim if succeeds { result.plan().today == (today else saved.plan.today) }
+  claim if succeeds {
+    result.resolved().plan.today == (today else saved.plan.today)
+  }
 
   // **Started work.** Its past stays, and so does the rest unless there's a report on it.
-  claim if succeeds { is_update_of(saved.plan, result.plan(), reports else []) }
+  claim if succeeds {
+    is_update_of(saved.plan, result.resolved().plan, reports else [])
+  }
 
   date = today else saved.plan.today
   if date < saved.plan.today {
@@ -41,10 +45,10 @@ pub fn Update.new(saved: Scenario, today: Date?, reports: List<Report>?, seed: u
   :reported(Draft.saved_order_first(updated, saved, seed), held)
 }
 
-pub fn Update.plan(self) -> Frozen<Plan> {
+pub fn Update.resolved(self) -> Resolved {
   match self {
-    :as_scheduled(scenario) => scenario.plan
-    :reported(draft, _) => draft.resolved.plan
+    :as_scheduled(scenario) => scenario.resolved()
+    :reported(draft, _) => draft.resolved
   }
 }
 
