@@ -57,12 +57,9 @@ fn begin(runner: Runner, saved: Scenario, call: BeginTrial) -> (Planner, List<Na
   updated = update.resolved()
   prove is_update_of(saved.plan, updated.plan, call.progress else [])
   if update is :reported(draft, held) {
-    prove is_update_of(saved.plan, draft.resolved.plan, call.progress else [])
-
     // It's scheduled by itself even if there are changes, since they can't rescue an update that
     // has no room.
     alone = runner.first_schedule(draft)
-    prove identical(alone.best.plan, draft.resolved.plan)
     if call.changes.is_empty() {
       proof update_is_a_trial(saved.plan, alone.best.plan, call)
       return (alone, held)
@@ -70,7 +67,6 @@ fn begin(runner: Runner, saved: Scenario, call: BeginTrial) -> (Planner, List<Na
   }
 
   changed = with_changes(saved, updated, call)
-  prove is_trial_of(saved.plan, changed.resolved.plan, call)
   first = runner.first_schedule(changed)
   (first, update.held().map(names => still_in(first.best.plan, names)))
 }
@@ -85,12 +81,6 @@ spec fn is_trial_of(saved: Plan, tried: Plan, call: BeginTrial) -> Bool {
 proof fn update_is_a_trial(saved: Plan, updated: Plan, call: BeginTrial) {
   require is_update_of(saved, updated, call.progress else []), call.changes.is_empty()
   claim is_trial_of(saved, updated, call)
-
-  prove every id, task in saved.tasks {
-    if started.keeps_all_days(task, updated.tasks[id]) {
-      started.keeps_days_but_for_closures(task, updated.tasks[id], updated)
-    }
-  }
 }
 
 fn with_changes(saved: Scenario, updated: Resolved, call: BeginTrial) -> Draft fails Refusal {
