@@ -19,6 +19,7 @@ There are none.
 13. A client that's still listening to a running server gets one last event for each call, which is `full` if the call lacks memory. The server closes the connection instead only if the client broke the protocol, or there was no memory to read its line.
 
 ## Other rules that a user would notice
+README.md and its reference, PROTOCOL.md, have the main ones.
 
 ### Schedules
 - A task works on each day that the calendar has all the crews it needs, and pauses on the others. It never pauses for another task. One that needs no crews, such as curing concrete, runs through weekends.

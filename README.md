@@ -1,169 +1,86 @@
 # Projects sharing scarce crews
 
-A scheduling server for a project office whose programs compete for the same crews. Upload tasks, prerequisites and crew calendars, and it builds a schedule and streams improvements to it. Try an extra crew, a late permit, a new priority or leaving out a task, several at once, and adopt the one you like. Each week, enter what really happened. Ask what holds a milestone back, and it traces the date through prerequisites, calendar gaps and busy crews.
+This is a scheduling server for a project office whose building programs compete for the same crews, such as surveyors and inspectors. You upload the tasks, their prerequisites and the crews' calendars, and it finds a schedule. You can then try changes without saving them, ask what holds a milestone back, and enter what really happened each week.
 
-## Running it
+## Using it
+
+Build the server and start it:
 
     stet build
     tmp/main --port 7400 --data data
 
-It listens on 127.0.0.1 only, since it has no sign-in, and keeps its plans in the folder `data`. In another bash shell, connect and upload [the example](examples/ministry.json):
+It keeps its plans in the folder `data`. It has no sign-in, so it listens only on 127.0.0.1.
+
+Each call is one line of JSON over TCP, with an `id` of your choice. The answers carry that `id`, and the last one is `done` or `refused`. Wait for it before you go on to the next step below.
+
+### Upload a plan
+
+[The example](examples/ministry.json) has a school, a clinic and a bridge. In another bash shell, connect and upload it:
 
     exec 3<>/dev/tcp/127.0.0.1/7400; cat <&3 &
     echo '{"id":1,"call":"upload","name":"capital","plan":'"$(tr -d '\n' < examples/ministry.json)"'}' >&3
 
-When that's `done`, try two changes at once, and ask about the clinic:
+The server sends `improved` for each better schedule that it finds, with the date of every program and milestone, and saves the best.
+
+### Try a change
+
+A *trial* schedules the plan with some changes, and saves nothing. Try a second inspector and a late permit side by side, and meanwhile ask what holds the clinic back:
 
     echo '{"id":2,"call":"trial","name":"capital","changes":[{"kind":"crews","crew":"inspectors","count":1}]}' >&3
     echo '{"id":3,"call":"trial","name":"capital","changes":[{"kind":"permit","task":"clinic-footings","date":"2027-04-05"}]}' >&3
     echo '{"id":4,"call":"explain","name":"capital","task":"clinic-ready"}' >&3
 
-The second inspector brings the clinic forward by a day in the saved order of work (`direct`), and by 15 once the search has reordered it (`shift`). The late permit puts it back by 9 either way. The explanation begins:
+A trial gives each program two figures, in days later than the saved plan. `direct` is what the change does if work stays in its saved order, and `shift` is what you get once the server has reordered it. The second inspector brings the clinic forward by 1 day directly, and by 15 after reordering. The late permit puts it back by 9 either way.
+
+The explanation traces the clinic's date backward. It begins:
 
 > clinic-ready waited for clinic-check until 2027-04-14.
 > clinic-check lost 3 days to the calendar for inspectors.
 > clinic-check needed 1 of the 1 inspectors on 2027-04-05, but school-check had 1.
 
-To keep the second inspector:
+To keep the second inspector, adopt that trial:
 
     echo '{"id":5,"call":"adopt","trial":2}' >&3
 
-## A weekly update
+### Enter a week's progress
 
-A week later, the bridge's survey has finished two days late, and the clinic's has three days to go where it should have had one. Everything else went to plan. Look at what that does first:
+You only report what didn't go to plan. A week later, the bridge's survey has finished two days late, and the clinic's has three days to go where it should have had one. Look at that in a trial first:
 
     echo '{"id":6,"call":"trial","name":"capital","today":"2027-03-08","progress":[{"task":"bridge-survey","finished":"2027-03-05"},{"task":"clinic-survey","left":3}],"changes":[],"effort":{"rounds":0}}' >&3
 
-The school has a `shift` of 4 days, the clinic 0 and the bridge 1. `held` is `["bridge-piers"]`, which was to start on 4 March but had to wait for its survey. To save just that schedule, over the revision that the trial gave:
+The school has a `shift` of 4 days, the clinic 0 and the bridge 1. `held` lists `bridge-piers`, which was to start on 4 March but had to wait for its survey. To save that schedule, call `advance` with the `revision` that the trial gave:
 
     echo '{"id":7,"call":"advance","name":"capital","revision":2,"today":"2027-03-08","progress":[{"task":"bridge-survey","finished":"2027-03-05"},{"task":"clinic-survey","left":3}]}' >&3
 
-If both surveyors are then called away tomorrow, the clinic's survey makes that day up on 11 March. The school slips by 1 more day, and the bridge by 4:
+Work that has started keeps its days, unless it's reported on or its crews are taken away. If both surveyors are called away tomorrow, the clinic's survey makes that day up on 11 March. The school then slips by 1 more day, and the bridge by 4:
 
     echo '{"id":8,"call":"trial","name":"capital","changes":[{"kind":"crews","crew":"surveyors","count":-2,"from":"2027-03-09","through":"2027-03-09"}]}' >&3
 
-## The protocol
+[PROTOCOL.md](PROTOCOL.md) describes every call and field, the limits, and how much memory the server needs.
 
-A call is one line of JSON over TCP, with an `id` of your choice and the `call`'s name. Each event that answers it is a line with that `id` and an `event`. A call ends with one `done`, or one `refused` that has a `code` and a `message` ([src/refusal.stet](src/refusal.stet) lists the codes). Fields marked ? are optional.
+## What's proved, and what's only tested
 
-| Call | Fields | What it does |
-|-|-|-|
-| `upload` | `name`, `plan`, `replaces`?, `effort`? | Searches for a schedule and saves the best. To replace a plan, give its revision in `replaces`. A `today` before the saved plan's is refused as `bad_call`. |
-| `trial` | `name`, `today`?, `progress`?, `changes`, `effort`? | Searches with the changes, and saves nothing. With `today` or `progress`, it first advances as `advance` would. |
-| `stop` | `search` | Ends the upload or trial with that id, which keeps its best so far. |
-| `adopt` | `trial` | Saves a trial that has ended, with its date and progress, unless the plan has been saved since it began. |
-| `schedule` | `name` or `trial` | Lists each task's `start` and its days of `work`. |
-| `explain` | `name` or `trial`, `task` | Traces a milestone or any other task backward. |
-| `advance` | `name`, `revision`, `today`, `progress`? | Moves the plan's date on. Without `progress`, work that was to start before then has started. |
-| `plans` | | Lists the saved plans and their revisions. |
-| `download` | `name` | Returns a plan in the form that `upload` takes. |
-| `delete` | `name`, `revision` | Removes a plan. |
-
-**Searches.** `upload` and `trial` go on in the background, so wait for an upload's `done` before you use its plan. Each sends `improved` for its first schedule and for every better one, with the `cost` and the date of each program and milestone. A search ends after `effort`'s `rounds` (2,000) or `seconds` (30), and its `seed` (0) picks the random choices. It's a heuristic, so the result may not be the best possible. A trial belongs to its connection.
-
-**No room.** When crews are only there for a while, few orders of work may fit. A search tries up to 5,000 whatever its `effort`, and fewer in a large plan (about 50 for 4,000 tasks). If it has no schedule by then, it tries one more in each round, until its `rounds` or `seconds` are spent or it's stopped. It's then refused as `no_room`, with a message that more effort may find a schedule. So a plan that has one can be refused however much time it has to spare, and more `rounds` and `seconds`, or another `seed`, may find it. A `no_room` without those words means that no order could fit.
-
-**Closing.** If a client shuts down only its sending side, as `nc -N` does, each call that it has sent runs to its last event, and then the server closes the connection. Each call needs its newline. Once an event can't be delivered, the connection's searches are abandoned. So an upload whose client has gone may or may not be saved, and `plans` will show which. A shutdown of the server doesn't wait for searches.
-
-**Reading a trial.** A trial's first schedule is its *direct* schedule: the changed plan in the saved order of work. Waiting tasks get their crews in the order of their saved starts, or as the plan lists them where those are equal, each from the earliest day that keeps every rule. The search then looks for a better order. Each program and milestone has two figures, both in days later than the saved plan:
-- Read `direct` to learn what the changes do by themselves. It's the shift in the direct schedule, so it's the same in every event and for any `effort`, and 0 with no changes. In a trial with `progress`, it includes what the reports do.
-- Read `shift` to learn what you'd get by adopting this schedule. It includes whatever the search has reshuffled, which may have nothing to do with the changes.
-
-To explain or adopt the direct schedule itself, give `"effort": {"rounds": 0}`. If the saved order doesn't fit the plan with its progress and changes, there's no `direct`, and the trial begins with another order.
-
-**Plans.** A plan has `today`, `crews`, `programs` and `tasks`. A span is `{"from": date, "through": date}`, with both days included.
-- A crew has a `name`, a `count`, `weekdays`? (Monday to Friday), `closed`? spans, and `extra`? entries, each with a `count` that may be negative, `from`? and `through`?. An end that's left out is open.
-- A program has a `name` and a `priority`? from 1 to 1,000. A higher one counts for more. The `cost` adds up each program's priority times the average wait for its milestones and its end, in hundredths of a day.
-- A task has a `name`, a `program`, its working `days`, the `crews`? that it needs by name, the tasks that it comes `after`?, and the date of its `permit`?. A task of 0 days is a milestone. One that's under way or done has the date that it `started`?, and may list its `work`? as spans.
-
-**Changes** have a `kind`: `crews` (`crew`, `count`, `from`?, `through`?), `permit` (`task`, `date`), `priority` (`program`, `priority`), `duration` (`task`, `days`) or `drop` (`task`). They apply in the order given. A `crews` change with no `from` begins on the plan's `today`, and is saved with that date if it's adopted. If its `through` is before today, it's refused as `bad_call`.
-
-A `drop` takes a task or a milestone out of the trial's plan, and frees its crews. Whatever came `after` it comes after its prerequisites instead, so the other work stays in order. It's in none of the trial's events, `held` included, and explaining it or naming it in a later change is `missing`. A program that loses its last task stays in the plan, with no date. A task that has started can't be dropped, and is refused as `started`.
-
-**Progress** is a list of reports. Each names a `task`, and has either `"waiting": true`, if it hasn't started, or some of these:
-- `started` is its real first day. Without it, the saved start is meant. It's the only one that a milestone can have.
-- `finished` is its real last day.
-- `left` is its working days still to go from the new `today`, at least 1. It can't go with `finished`.
-
-A reported task keeps its days before the saved `today`. From there, or from its start if it had been waiting, it works whenever the calendar has its crews, and its `days` becomes the new total. With `started` alone, the total stays. The unreported tasks are settled next, in the saved order of work:
-- Started work keeps its days.
-- A task that was to start before the new date starts on its saved days, if its prerequisites were done by then and its crews are free on all those days. Otherwise it's still waiting.
-- A milestone is passed on the day that it's reached (the saved `today` at the earliest), if that's before the new date.
-
-Waiting tasks then follow the saved order of work. If that doesn't fit, they get another, which an `advance` looks for as a search with `rounds` 0 and the default `seed` does. If it gives up, try the update in a trial with more `effort`, and adopt that. The `done` gives each program and milestone its `shift`, and `held` lists the unreported tasks and milestones that were to start before the new date and haven't.
-
-A report is refused as `missing` if its task is unknown. It's `bad_call` if it's the task's second, says nothing, has fields that don't go together, or has a start or finish that isn't before the new `today`. It's `started` if it would undo or move a start, or change a started task's days before the saved `today`, and `bad_plan` if its start or finish isn't a working day. Other impossible facts are refused as an upload of them would be.
-
-A trial advances before it applies its changes, so they can't rescue an update that's refused by itself. If an update needs an extra crew, save that crew first, and then enter the update.
-
-**Closures.** If a change or a replacement's calendar leaves a started task without its crews on one of its days from `today` on, it loses that day and makes it up at its end. The replacement may list the old days or the new. Nothing pauses for another task, so started tasks that fit alone but not together are refused as `started`. So is any other change to started work's days by an upload or a change, and a closure can't take a started task's first day.
-
-When a call also moves the date, a closure counts from the new `today`. So if started work lost a day between the two dates, save that closure first, and then enter the update.
-
-**Explanations** have `links`, from the task backward. Each has a sentence in `text`, and a `kind` of `prerequisite`, `calendar_gap` or `crew_shortage`. The `origin` says where the chain ends: at a `permit`, at work that has `started`, or `today`. A started task has a `calendar_gap` for the days between its first and last that lack its crews, before or after `today`. A day that its `work` skips with the crews on duty gets no link.
-
-**Limits.** A plan may span 30 years, with 5,000 tasks, 200 programs, 100 kinds of crew, 100,000 prerequisites and 250,000 working days. [src/plan.stet](src/plan.stet) has the limits on single fields. A line may be 32 MiB, and the server holds 1,000 plans. A connection runs 16 searches at a time and remembers its last 32 trials.
-
-**Memory.** The server keeps its plans in memory. Its limit is the container's or the machine's, unless you set one, as in `STET_MEMORY=2G tmp/main --port 7400`. In a container, set it to about two thirds of the container's.
-
-| Tasks of 5 days | Kinds of crew | A saved plan counts as | A trial of it counts as |
-|-:|-:|-:|-:|
-| 100 | 5 | 0.1 MB | 1 MB |
-| 100 | 100 | 0.1 MB | 11 MB |
-| 5,000 | 1 | 5 MB | 9 MB |
-| 5,000 | 100 | 5 MB | 20 MB |
-
-A plan counts as what it may take once all its work has started, so longer tasks count for more, as do long names and many prerequisites. At every limit at once, that's about 40 MB, and 60 MB for a trial. Uploads may fill 55% of the limit, less four trials of the largest plan, and an `advance` or an `adopt` that makes a plan larger may fill 60%. Past that they're refused as `full`. So 512M holds about 55 plans of 5,000 tasks, and after a restart with the same limit it can list, download, advance and delete them all.
-
-A trial holds its memory until its id is used for another search, 32 later trials replace it, or its connection closes. A search counts twice while it runs. One that wouldn't leave room for everyone's other calls is refused as `full`, which for a trial is at 60% of the limit, less two trials of the largest plan. Any other call that lacks memory, as when many large ones come at once, gets `full` too, and has changed nothing.
-
-If the saved plans alone take over 70% of the limit, the server doesn't start. It says how much to give it, and exits with 102 without changing them.
-
-## What's proved, and what isn't
-
-The search itself isn't proved. Every schedule is checked at run time before it's sent or saved, and the check is proved to pass only those that keep these rules. [src/promises.stet](src/promises.stet) states them in the plan's own names and dates.
+The search isn't proved, and may not find the best schedule. Instead, every schedule is checked before it's sent or saved, and that check is proved to pass only those that keep these rules ([src/promises.stet](src/promises.stet)):
 - Every task gets all its working days, and none starts before its prerequisites finish or its permit comes.
-- No day uses more crews than the weekdays, closures and extras give.
-- A task starts on its first working day and is done the morning after its last. Unless it has started, it pauses only on days when the calendar lacks its crews.
-- Started work is on exactly the days that the plan lists, and nothing else is booked before today.
+- No day uses more crews than the calendars give.
+- A task that hasn't started is never booked before today, and pauses only when the calendar lacks its crews. Started work is on exactly the days that the plan lists.
 
-Each improvement is also checked at run time to cost less than the one before, and it's proved that a search announces only those that do.
+Each improvement is also checked, as the server runs, to cost less than the one before.
 
-Proved, for calls that aren't refused:
-- **The plan.** The check uses just the plan's tasks, prerequisites, permits, needs and calendars. An upload saves the plan that it was given, with the days of its started work filled in, or in a replacement, made up after a closure.
-- **Dates.** `schedule` lists every task, with the start and the working days that were checked.
-- **Started work.** No trial, and no save over a plan, drops it or changes its start or its days before the saved `today`. A saved plan always lists its days.
-- **What's left of it.** `advance` changes a started task's days only if there's a report on it. In a trial or a replacement, a started task with no report keeps its number of days. It loses only days from `today` on that lack its crews, and makes them up after its old end.
-- **Advancing.** The step that moves the date without `progress` starts just the work that was to start before the new date, on the days that it had.
-- **Explanations.** Every link names a real prerequisite, calendar gap or crew shortage, by name and date. A prerequisite's date is the day after its last, a shortage names exactly the tasks that held the crews, and the origin's date is the plan's. The trace behind the links is one chain from the task that was asked about. For each waiting task on it, it accounts for every idle day since the last thing that the task waited for. It stops at a task that has started, and has just those of that task's days, from its first to its last, that lack its crews.
-- **Trials.** A trial's search never touches the saved plans. `adopt` saves one of the trial's own schedules, and only over the revision that it began from. Applying a trial's changes leaves the number of crews on each day before today alone, unless one of them gives an earlier `from`.
-- **Drops.** A trial's plan has no task that it drops, and still has every other saved task. So no `after` names a dropped task, and nor does the trial's `held`. The step that drops one task changes the others only by putting its prerequisites in its place.
-- **Saves.** A save or a delete goes ahead only if the plan is at the revision that it was given, and changes no other plan. No revision is used twice, and no save sets a plan's `today` back.
+These are proved of every call that isn't refused, taking Stet's store and standard library at their word:
+- **Plans.** An upload saves the plan that it was given, apart from filling in or making up the days of started work. `schedule` lists every task on the days that were checked.
+- **Started work.** No trial or save drops it, or changes its start or its days before the saved `today`. Without a report, it can only lose days that lack its crews, and makes them up after its old end.
+- **Advancing.** The step that moves the date without `progress` starts just the work that was to start before then, on the days that it had.
+- **Explanations.** Every link names a real prerequisite, calendar gap or crew shortage. The trace behind the links is one chain from the task that was asked about.
+- **Trials.** A trial never touches the saved plans, and has every saved task except those that it drops. `adopt` saves one of its schedules, and only over the revision that it began from.
+- **Saves.** A save or a delete goes ahead only at the revision that it was given, and changes no other plan. No revision is used twice, and no save sets a plan's `today` back.
 
-A trial or an `advance` makes a changed plan in several steps, and its schedule is checked against that plan. It's only tested that the steps add up to just the changes that were asked for. For example, no proof would notice if a waiting task lost a prerequisite or a permit on the way.
-
-The proofs take the store and the standard library at their word. The store's rules, on started work's past, dates and revisions, are also checked at every write.
-
-Only tested:
-- That a sound plan is accepted and an unsound one gets the right refusal, that the search's schedules pass the check, and that every task has an explanation. On small problems the search is compared with trying every order.
-- That a plan whose crews leave is accepted if it has a schedule. No search can promise that, so it's also tested that one which gives up has spent its effort, and says so.
-- That a downloaded plan can be uploaded again, even after a drop, and then costs no more.
-- That after several drops the remaining tasks wait for each other just as they did, and that `held` keeps the tasks that weren't dropped.
-- That a search ends soon after its time is up, and that the schedule which an upload or `adopt` saves is the last one that was announced.
-- That `advance` without `progress` leaves the dates of waiting tasks alone.
-- The days that a report gives its task, which unreported tasks start or are held, and how waiting tasks then follow. On small plans, whether an update has room is compared with trying every order.
-- That `advance` saves just the schedule that a trial shows with the same `today` and `progress`, no changes, `rounds` 0 and the default `seed`, also when the order has to change.
-- That a closure is accepted when it should be, and that lost days are made up on the first days possible.
-- The weekly update above.
-- That started work which an upload doesn't list is filled in from the calendar.
-- The formula for the cost, and the dates and shifts of programs and milestones.
-- That a trial begins with its direct schedule, and that `direct` comes from that whatever the effort.
-- That an explanation's links cover its whole trace in order, and their sentences.
-- The protocol and its JSON, that each call answers from the right plan or trial, and that trials don't affect each other.
-- That each call gets one last event after its client stops sending, and that its searches are abandoned if it has gone or the server shuts down.
-- That a saved plan comes back with the same schedule, that just one of two racing writes wins, and that a confirmed write survives a crash, a power failure or a full disk.
-- That a server which has been filled with plans of any shape can serve them all after a restart, and that it doesn't start without the memory. What a plan needs is an estimate.
-- That other clients' trials, searches and connections leave room for a call, and that each call in a rush is `done` or `full`.
-- The largest plan, with 16 trials at once, with a report on every task, and with 1,000 tasks dropped, on the built server.
-
-Schedules, updates, summaries, explanations and refusals are tested on generated plans, which have up to 40 tasks and 5 kinds of crew, and begin in any century. Separate code works out what to expect from the names and dates ([src/model.tests](src/model.tests), [src/update_model.tests](src/update_model.tests), [src/audit.tests](src/audit.tests)).
+The rest is only tested, much of it on generated plans against a slow, separate model. That includes:
+- A sound plan is accepted, an unsound one gets the right refusal, and a search that gives up has spent its effort.
+- A trial or an `advance` makes just the changes that were asked for. No proof would notice if a waiting task lost a prerequisite on the way.
+- Reports and closures give tasks the right days, and `advance` saves the schedule that a trial of the same update shows before any search.
+- Costs, the dates of programs and milestones, `shift`, `direct` and `held` are right.
+- Every task has an explanation, whose links and sentences cover its whole trace.
+- Each call gets one last event, from the right plan or trial, and trials don't affect each other.
+- A download can be uploaded again, just one of two racing writes wins, and a confirmed write survives a crash, a power failure or a full disk.
+- The largest plans can be served, searches leave memory for other calls, and a full server can serve its plans after a restart.

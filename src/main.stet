@@ -1,6 +1,6 @@
 // crews --port N [--data DIR]
 //
-// A scheduling server for projects that share scarce crews. README.md describes its protocol.
+// A scheduling server for projects that share scarce crews. PROTOCOL.md describes its protocol.
 import cli
 import net
 import system

@@ -1,4 +1,4 @@
-// What README.md and NOTES.md say about reports, written the slow and obvious way, in names and
+// What PROTOCOL.md and NOTES.md say about reports, written the slow and obvious way, in names and
 // dates. It calls none of the code that it judges.
 import time { Date }
 import ./audit { Audit }

@@ -1,4 +1,4 @@
-// Fills a server that has little memory. A scene in src/main.tests has no such limit.
+// Fills a server that has little memory. A scene in src/scenes has no such limit.
 import exec
 import io
 import json

@@ -1,5 +1,5 @@
 // Runs the built server at its limits, with real sockets, threads and a real kill. Tests of
-// behavior, races and disk failures are in src/main.tests.
+// behavior, races and disk failures are in src/scenes.
 import exec
 import json
 import net
