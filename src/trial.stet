@@ -53,7 +53,7 @@ fn begin(runner: Runner, saved: Scenario, call: BeginTrial) -> (Planner, List<Na
   claim if succeeds { is_trial_of(saved.plan, result.0.best.plan, call) }
   claim if succeeds and result.1 is some(names) { names.all(name => not drops(call.changes, name)) }
 
-  update = compute(() => Update(saved, call.today, call.progress, call.effort.seed))
+  update = update_for(saved, call)
   updated = update.resolved()
   prove is_update_of(saved.plan, updated.plan, call.progress else [])
   if update is :reported(draft, held) {
@@ -69,6 +69,15 @@ fn begin(runner: Runner, saved: Scenario, call: BeginTrial) -> (Planner, List<Na
   changed = with_changes(saved, updated, call)
   first = runner.first_schedule(changed)
   (first, update.held().map(names => still_in(first.best.plan, names)))
+}
+
+fn update_for(saved: Scenario, call: BeginTrial) -> Update fails Refusal {
+  claim if succeeds {
+    is_update_of(saved.plan, result.resolved().plan, call.progress else [])
+  }
+
+  if call.today is none and call.progress is none { return :as_scheduled(saved) }
+  compute(() => Update(saved, call.today else saved.plan.today, call.progress, call.effort.seed))
 }
 
 spec fn is_trial_of(saved: Plan, tried: Plan, call: BeginTrial) -> Bool {

@@ -22,26 +22,21 @@ pub type Update =
   // new date and haven't.
   | reported(draft: Draft, held: List<Name>)
 
-// Without a `today`, the date stays.
-pub fn Update.new(saved: Scenario, today: Date?, reports: List<Report>?, seed: u64) -> Update
+pub fn Update.new(saved: Scenario, today: Date, reports: List<Report>?, seed: u64) -> Update
     fails Refusal {
-  claim if succeeds {
-    result.resolved().plan.today == (today else saved.plan.today)
-  }
+  claim if succeeds { result.resolved().plan.today == today }
 
   // **Started work.** Its past stays, and so does the rest unless there's a report on it.
   claim if succeeds {
     is_update_of(saved.plan, result.resolved().plan, reports else [])
   }
 
-  date = today else saved.plan.today
-  if date < saved.plan.today {
+  if today < saved.plan.today {
     refuse(:bad_call, "the plan is already at {saved.plan.today}")
   }
 
-  given = reports
-    else return :as_scheduled(if today is none { saved } else { without_reports(saved, date) })
-  (updated, held) = with_reports(saved, date, given)
+  given = reports else return :as_scheduled(without_reports(saved, today))
+  (updated, held) = with_reports(saved, today, given)
   :reported(Draft.saved_order_first(updated, saved, seed), held)
 }
 
