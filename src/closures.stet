@@ -5,9 +5,9 @@ import ./calendar { on_duty }
 import ./dates { joined, spans_of }
 import ./meaning { day_of, has_same_terms, lists, lists_by_date }
 import ./pinning { refuse_too_few_days }
-import ./plan { Name, Plan, Span, Task, covers, needed, same_days }
+import ./plan { Plan, Span, Task, covers, needed, same_days }
 import ./problem { Booking, Day, Problem, TaskId }
-import ./refusal { Refusal, refuse }
+import ./refusal { Refusal }
 
 spec fn is_closed(plan: Plan, task: Task, day: Int) -> Bool {
   any crew in plan.crews { on_duty(crew, day) < needed(task, crew.name) }

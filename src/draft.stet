@@ -3,7 +3,7 @@ import ./board { NoRoom }
 import ./changes { Change }
 import ./closures
 import ./meaning
-import ./opening { Finding, RoomSearch, in_any_order, in_given_order }
+import ./opening { Finding, in_any_order, in_given_order }
 import ./plan { Name, Plan }
 import ./planner { Planner, slice_end }
 import ./problem { TaskId }

@@ -1,6 +1,5 @@
 // Runs a connection's uploads and trials side by side.
 import tasks { Notify }
-import ./footprint { Footprint }
 import ./memory
 import ./protocol
 import ./runner { Runner }

@@ -3,7 +3,7 @@
 import time { Date }
 import ./calendar
 import ./plan { Plan, Task, covers }
-import ./problem { Booking, Problem }
+import ./problem { Problem }
 
 pub spec fn day_of(first: Date, date: Date) -> Int { date.day_number() - first.day_number() }
 

@@ -1,5 +1,5 @@
 // Checks reports against the saved plan, and works out the days that they give their tasks.
-import json { Json }
+import json
 import time { Date }
 import ./dates { count_days, spans_before, spans_of }
 import ./meaning

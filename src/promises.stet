@@ -2,7 +2,7 @@
 // date's `day_number()`, and a task's id is its position in the plan.
 import ./calendar { on_duty }
 import ./meaning { lists_by_date }
-import ./plan { Crew, Name, Plan, Task, covers, needed }
+import ./plan { Name, covers, needed }
 import ./problem { CrewId, Need, TaskId }
 import ./scenario { Scenario }
 import ./schedule { at_work, crews_used }

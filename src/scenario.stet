@@ -1,10 +1,10 @@
 // A plan together with a schedule for it.
 import time { Date }
 import ./dates { date_of, spans_of }
-import ./meaning { has_same_progress, has_same_terms, lists, stands_for }
+import ./meaning { stands_for }
 import ./plan { Plan, Span, Task, covers, same_days }
 import ./problem { Booking, Day, Problem, TaskId }
-import ./refusal { Refusal, refuse }
+import ./refusal { Refusal }
 import ./resolve { first_date, resolve }
 import ./schedule { Schedule }
 

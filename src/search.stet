@@ -4,7 +4,7 @@
 // shifts all work as late as it can go and back as early as it can go, which closes up the holes
 // that were left. The same problem and seed always give the same schedules.
 import random { Rng }
-import ./board { Board, Dates, NoRoom }
+import ./board { Board, NoRoom }
 import ./opening { Opening }
 import ./orders { Attempt, attempt, best_guess, disturb, reorder }
 import ./problem { Day, Problem, TaskId }

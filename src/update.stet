@@ -4,16 +4,15 @@
 import time { Date }
 import ./draft { Draft, default_seed }
 import ./orders { order_of_work }
-import ./plan { Name, Plan, Task, covers, same_days }
-import ./planner { Planner }
+import ./plan { Name, Plan, covers }
 import ./problem { Day, Problem, TaskId }
 import ./progress
 import ./promises
 import ./refusal { Refusal, refuse }
-import ./report { Report, is_reported }
+import ./report { Report }
 import ./resolve { resolve }
 import ./scenario { Resolved, Scenario }
-import ./started { is_allowed_in_update, keeps_all_days, keeps_past_days }
+import ./started { is_allowed_in_update, keeps_all_days }
 
 pub type Update =
   // No progress was given, so the saved schedule stands.
