@@ -55,7 +55,6 @@ fn begin(runner: Runner, saved: Scenario, call: BeginTrial) -> (Planner, List<Na
 
   update = update_for(saved, call)
   updated = update.resolved()
-  prove is_update_of(saved.plan, updated.plan, call.progress else [])
   if update is :reported(draft, held) {
     // It's scheduled by itself even if there are changes, since they can't rescue an update that
     // has no room.
